@@ -1,0 +1,49 @@
+// Signing up, logging in and being given a role. Everyone chooses their own password, so that an
+// admin can't sign in their name. Accounts aren't deleted, since permits bear their names.
+import error
+import json { Json }
+import server/http { Anyone, NoLimit, Request, Response, SignedIn, Staff }
+import server/members
+import server/verbs { Verbs }
+import ./state { database, Role }
+
+pub fn add_routes(edit router: http.Router<Text>) {
+  router.write("POST /logout", log_out)
+  router.write("PUT /people/:name/role", set_role)
+
+  // These hash a password, so they get a longer time limit.
+  router.with(members.slow, group => {
+    group.write("POST /join", join)
+    group.write("POST /login", log_in)
+  })
+}
+
+// server/members limits the rate of these two itself.
+fn join(_: Anyone<NoLimit>, request: Request) -> Response {
+  members.sign_up_by_name(request, database)
+}
+
+fn log_in(_: Anyone<NoLimit>, request: Request) -> Response {
+  members.log_in_by_name(request, database)
+}
+
+fn log_out(caller: SignedIn<Text>, request: Request) -> Response {
+  members.log_out(request, caller, database)
+}
+
+// The field has to be sent, and null takes the role away.
+data NewRole is Json { role: Role?? }
+
+fn set_role(admin: Staff<Text>, request: Request, name: Str, body: NewRole) -> Response {
+  new_role = error.check_field("role", body.role, "is needed")
+  database.write(request, admin, (state, tx) => {
+    member = error.found(tx.members.any_by_name(name))
+    match new_role {
+      some(role) => state.roles.put(member.id, role)
+      none => state.roles.remove(member.id)
+    }
+
+    tx.withhold_stored_responses(member.id)
+    http.empty(204)
+  })
+}

@@ -1,0 +1,23 @@
+// These tests run the real server on a simulated network, disk and clock.
+import server/scenarios { TestClient, anonymous, as_user }
+
+fn with_server(scene: fn()) {
+  scenarios.run(main, settings: ["ADMIN_NAME=root", "ADMIN_PASSWORD=root password"], scene)
+}
+
+fn signed_in(path: Str, name: Str) -> TestClient {
+  as_user(name).with_login(anonymous().post(path, "name={name}&password={name}+password", :form))
+}
+
+test "only an admin gives out roles" with scenarios {
+  with_server(() => {
+    (admin, ann) = (signed_in("/login", "root"), signed_in("/join", "ann"))
+    expect anonymous().put("/people/ann/role", `{"role":"planner"}`).status() == 401
+    expect ann.put("/people/ann/role", `{"role":"planner"}`).status() == 403
+    expect admin.put("/people/ann/role", `{"role":"planner"}`).status() == 204
+    expect admin.put("/people/ann/role", `{"role":null}`).status() == 204
+    expect admin.put("/people/ann/role", `{}`).status() == 400
+    expect admin.put("/people/ann/role", `{"role":"captain"}`).status() == 400
+    expect admin.put("/people/bo/role", `{"role":"planner"}`).status() == 404
+  })
+}

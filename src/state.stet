@@ -1,0 +1,29 @@
+// The stored data, and the rules that every change to it has to pass.
+import json { Json }
+import server/saved_state { Tx }
+import server/store
+
+// The library's own role for whoever manages accounts. It gives no part in the work on a permit.
+pub const admin_rank = 1
+
+pub type Role = planner | operator | area_authority | crew_lead
+pub Role is Json
+
+pub type State {
+  pub roles: store.Table<Text, Role> = store.Table(),  // by member id
+}
+
+pub State is store.Tables
+
+pub const database = saved_state.Database<State>.new()
+
+pub State is saved_state.Stored {
+  keeps_members = true
+
+  fn rules(before: State, after: State, edit tx: Tx) {
+    State { roles } = after  // A new table won't compile until it's listed here.
+
+    by_admin = roles.all_changes(before.roles, (_, _, _) => tx.role >= admin_rank)
+    tx.guard_rule("only an admin changes a role", by_admin)
+  }
+}
