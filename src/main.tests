@@ -1,5 +1,7 @@
 // These tests run the real server on a simulated network, disk and clock.
+import json
 import server/scenarios { TestClient, anonymous, as_user }
+import ./samples { platform, platform_json }
 
 fn with_server(scene: fn()) {
   scenarios.run(main, settings: ["ADMIN_NAME=root", "ADMIN_PASSWORD=root password"], scene)
@@ -19,5 +21,24 @@ test "only an admin gives out roles" with scenarios {
     expect admin.put("/people/ann/role", `{}`).status() == 400
     expect admin.put("/people/ann/role", `{"role":"captain"}`).status() == 400
     expect admin.put("/people/bo/role", `{"role":"planner"}`).status() == 404
+  })
+}
+
+test "an admin loads the piping, and those who have a role can read it" with scenarios {
+  with_server(() => {
+    (admin, ann) = (signed_in("/login", "root"), signed_in("/join", "ann"))
+    expect admin.get("/piping").status() == 404
+    expect ann.put("/piping", platform_json).status() == 403
+    expect admin.put("/piping", platform_json).status() == 204
+
+    refused = admin.put("/piping", platform_json.replace("V-102", "V-101"))
+    expect refused.status() == 422
+    expect refused.json_at("details") == `[{"kind":"repeated_tag","name":"V-101"}]`
+
+    expect ann.get("/piping").status() == 403
+    _ = admin.put("/people/ann/role", `{"role":"operator"}`)
+    expect ann.get("/piping").body == json.encode(platform())
+    _ = admin.put("/people/ann/role", `{"role":null}`)
+    expect ann.get("/piping").status() == 403
   })
 }

@@ -2,6 +2,7 @@
 import json { Json }
 import server/saved_state { Tx }
 import server/store
+import ./board { Board }
 
 // The library's own role for whoever manages accounts. It gives no part in the work on a permit.
 pub const admin_rank = 1
@@ -11,6 +12,7 @@ pub Role is Json
 
 pub type State {
   pub roles: store.Table<Text, Role> = store.Table(),  // by member id
+  pub board: Board = Board(),
 }
 
 pub State is store.Tables
@@ -21,7 +23,7 @@ pub State is saved_state.Stored {
   keeps_members = true
 
   fn rules(before: State, after: State, edit tx: Tx) {
-    State { roles } = after  // A new table won't compile until it's listed here.
+    State { roles, board: _ } = after  // A new table won't compile until it's listed here.
 
     by_admin = roles.all_changes(before.roles, (_, _, _) => tx.role >= admin_rank)
     tx.guard_rule("only an admin changes a role", by_admin)

@@ -1,0 +1,73 @@
+// A platform's piping: sections of pipe, the valves between them, and the vents that drain them.
+import json { Json }
+
+// A section is all of the pipe that's connected with no valve in between.
+pub type Section = Text where 1 <= it.size <= 64
+
+// The name of a valve or a vent. It has to fit in a URL's path as it is.
+pub type Tag = Text
+  where 1 <= it.size <= 64 and it.bytes.all(is_tag_byte),
+    "must be 1 to 64 letters, digits, hyphens or underscores"
+
+fn is_tag_byte(byte: u8) -> Bool { byte is 'A'..='Z' | 'a'..='z' | '0'..='9' | '-' | '_' }
+
+pub type ValveCount = Int where 1 <= it <= 9
+pub type Position = open | closed
+pub Position is Json
+
+// A section that's always under pressure. Every path from it to any work has to cross
+// `required_closed` closed valves.
+pub data Source { section: Section, required_closed: ValveCount }
+
+// Pressure passes an open valve in both directions. `normal` is its position in production.
+pub data Valve { tag: Tag, from: Section, to: Section, normal: Position }
+
+// A valve from a section to the open air. It's normally closed.
+pub data Vent { tag: Tag, section: Section }
+
+pub data Piping {
+  sections: List<Section>,
+  sources: List<Source>,
+  valves: List<Valve>,
+  vents: List<Vent>,
+}
+  where sections.size <= 10_000 and sources.size <= 10_000, "may have at most 10,000 sections",
+    valves.size + vents.size <= 20_000, "may have at most 20,000 valves and vents"
+
+pub Piping is Json
+
+pub type FlawKind = no_source | repeated_section | unknown_section | repeated_tag | joins_itself
+pub data Flaw is Json { kind: FlawKind, name: Text? = none }
+
+// Returns the slips in the drawing. Any of them could hide a path from a trace.
+pub fn Piping.flaws(self) -> List<Flaw> {
+  var flaws = List<Flaw>()
+  if @sources.is_empty() { flaws.push(Flaw { kind: :no_source }) }
+  for name in repeats(@sections) { flaws.push(Flaw { kind: :repeated_section, name }) }
+
+  known = Set.of(@sections)
+  named = @sources.map(source => source.section)
+    + @valves.map(valve => valve.from)
+    + @valves.map(valve => valve.to)
+    + @vents.map(vent => vent.section)
+
+  for name in Set.of(named).difference(known) { flaws.push(Flaw { kind: :unknown_section, name }) }
+
+  tags = @valves.map(valve => valve.tag) + @vents.map(vent => vent.tag)
+  for name in repeats(tags) { flaws.push(Flaw { kind: :repeated_tag, name }) }
+  for valve in @valves {
+    if valve.from == valve.to { flaws.push(Flaw { kind: :joins_itself, name: valve.tag }) }
+  }
+
+  flaws
+}
+
+// Returns each name that's in the list more than once.
+pub fn repeats<T: Key + Copy + Owned>(names: [T]) -> List<T> {
+  var seen = Set<T>(), repeated = Set<T>()
+  for name in names {
+    if seen.has(name) { repeated.add(name) } else { seen.add(name) }
+  }
+
+  repeated.keys()
+}

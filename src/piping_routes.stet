@@ -1,0 +1,34 @@
+// Loading and reading the piping.
+import error
+import server/http { Request, Response, SignedIn, Staff }
+import server/verbs { Verbs }
+import ./access
+import ./board
+import ./piping { Piping }
+import ./refusals
+import ./state { database }
+
+pub fn add_routes(edit router: http.Router<Text>) {
+  router.read("GET /piping", show)
+  router.with(http.Options { max_body: 16 << 20, cpu: 2s }, group => {
+    // allow(mass-assignment): the admin supplies the whole drawing.
+    group.write("PUT /piping", load)
+  })
+}
+
+fn show(caller: SignedIn<Text>, request: Request) -> Piping {
+  database.read(request, state => {
+    access.check_reader(state, caller)
+    error.found(state.board.piping())
+  })
+}
+
+fn load(admin: Staff<Text>, request: Request, piping: Piping) -> Response {
+  database.write(request, admin, (state, _) => {
+    state.board.replace_piping(piping) catch board.Refusal(refusal) {
+      return refusals.response_to(refusal)
+    }
+
+    http.empty(204)
+  })
+}
