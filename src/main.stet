@@ -10,12 +10,14 @@ import server/http
 import server/members
 import server/saved_state
 import ./accounts
+import ./permit_routes
 import ./piping_routes
 import ./state { admin_rank, database }
 
 fn add_routes(edit router: http.Router<Text>) {
   accounts.add_routes(edit router)
   piping_routes.add_routes(edit router)
+  permit_routes.add_routes(edit router)
   router.health("/healthz", () => true)
 }
 

@@ -1,7 +1,7 @@
 // These tests run the real server on a simulated network, disk and clock.
 import json
 import server/scenarios { TestClient, anonymous, as_user }
-import ./samples { platform, platform_json }
+import ./samples { platform, platform_json, separator_a }
 
 fn with_server(scene: fn()) {
   scenarios.run(main, settings: ["ADMIN_NAME=root", "ADMIN_PASSWORD=root password"], scene)
@@ -40,5 +40,19 @@ test "an admin loads the piping, and those who have a role can read it" with sce
     expect ann.get("/piping").body == json.encode(platform())
     _ = admin.put("/people/ann/role", `{"role":null}`)
     expect ann.get("/piping").status() == 403
+  })
+}
+
+test "a plan can be checked against the piping" with scenarios {
+  with_server(() => {
+    (admin, plan) = (signed_in("/login", "root"), json.encode(separator_a()))
+    expect admin.post("/plans/check", plan).text_at("error") == "no_piping"
+    _ = admin.put("/piping", platform_json)
+    expect admin.post("/plans/check", plan).json_at("is_acceptable") == "true"
+
+    verdict = admin.post("/plans/check", plan.replace(`"V-106",`, ""))
+    expect verdict.json_at("is_acceptable") == "false"
+    expect verdict.text_at("problems.0.example.source") == "wash_water"
+    expect admin.post("/plans/check", `{"work":[],"close":[],"open":[]}`).status() == 400
   })
 }

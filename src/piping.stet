@@ -36,6 +36,10 @@ pub data Piping {
 
 pub Piping is Json
 
+pub fn Piping.tags(self) -> List<Tag> {
+  @valves.map(valve => valve.tag) + @vents.map(vent => vent.tag)
+}
+
 pub type FlawKind = no_source | repeated_section | unknown_section | repeated_tag | joins_itself
 pub data Flaw is Json { kind: FlawKind, name: Text? = none }
 
@@ -53,8 +57,7 @@ pub fn Piping.flaws(self) -> List<Flaw> {
 
   for name in Set.of(named).difference(known) { flaws.push(Flaw { kind: :unknown_section, name }) }
 
-  tags = @valves.map(valve => valve.tag) + @vents.map(vent => vent.tag)
-  for name in repeats(tags) { flaws.push(Flaw { kind: :repeated_tag, name }) }
+  for name in repeats(@tags()) { flaws.push(Flaw { kind: :repeated_tag, name }) }
   for valve in @valves {
     if valve.from == valve.to { flaws.push(Flaw { kind: :joins_itself, name: valve.tag }) }
   }
@@ -62,10 +65,21 @@ pub fn Piping.flaws(self) -> List<Flaw> {
   flaws
 }
 
+pub spec fn all_differ(names: [Text]) -> Bool {
+  every i in 0..names.size {
+    every j in 0..i { names[i] != names[j] }
+  }
+}
+
 // Returns each name that's in the list more than once.
-pub fn repeats<T: Key + Copy + Owned>(names: [T]) -> List<T> {
-  var seen = Set<T>(), repeated = Set<T>()
-  for name in names {
+pub fn repeats(names: [Text]) -> List<Text> {
+  claim result.is_empty() == all_differ(names)
+
+  var seen = Set<Text>(), repeated = Set<Text>()
+  for done, name in names {
+    invariant every other: Text { seen.has(other) == names[..done].has(other) }
+    invariant repeated.is_empty() == all_differ(names[..done])
+
     if seen.has(name) { repeated.add(name) } else { seen.add(name) }
   }
 

@@ -1,9 +1,33 @@
 // What the tests of several modules share.
 import json
 import ./piping { Piping }
+import ./plans { Plan }
 
 pub const platform_json: Str = embed "../examples/platform.json"
 
 pub fn platform() -> Piping {
   json.try_decode<Piping>(platform_json) else panic("the example platform can't be read")
+}
+
+// Two closed valves on each process line, with a bleed between them, and one on the wash water.
+pub fn separator_a() -> Plan {
+  Plan {
+    work: ["separator_a"],
+    close: ["V-101", "V-102", "V-103", "V-104", "V-106", "V-301", "V-302"],
+    open: ["D-101", "D-102", "D-103"],
+  }
+}
+
+// It shares only the crossover's valves with separator A.
+pub fn separator_b() -> Plan {
+  Plan {
+    work: ["separator_b"],
+    close: ["V-201", "V-202", "V-203", "V-204", "V-301", "V-302"],
+    open: ["D-202"],
+  }
+}
+
+// The gauge has no vent of its own, so it drains through separator A.
+pub fn level_gauge() -> Plan {
+  Plan { ..separator_a(), work: ["level_gauge"], open: ["V-105", "D-102"] }
 }

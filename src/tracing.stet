@@ -2,6 +2,7 @@
 // as closed counts as open, whatever its normal position, since anyone might open it.
 part proofs/tracing
 
+import json { Json }
 import ./piping { Section, Source, Tag, Valve }
 
 // Whether the valves of `path`, in order, lead from `start` to `end`. A path may double back.
@@ -49,7 +50,7 @@ fn Trace.shortfall(self, section: Section) -> Size { @shortfalls.get(section) el
 
 pub fn Trace.reaches(self, section: Section) -> Bool { @shortfall(section) > 0 }
 
-pub data Path { source: Section, valves: List<Tag> }
+pub data Path is Json { source: Section, valves: List<Tag>, closed: Int, required_closed: Int }
 
 // For a section that's reached, returns a path to it which has too few closed valves.
 pub fn Trace.path_to(self, section: Section) -> Path {
@@ -59,7 +60,9 @@ pub fn Trace.path_to(self, section: Section) -> Path {
     at = far_side(valve, at)
   }
 
-  Path { source: at, valves: valves.reversed() }
+  required_closed = @shortfall(at)
+  closed = required_closed - @shortfall(section)
+  Path { source: at, valves: valves.reversed(), closed, required_closed }
 }
 
 // A breadth-first search, which visits a section again if it finds a worse path to it. That can

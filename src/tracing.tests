@@ -8,7 +8,8 @@ fn traced(closed: [Tag]) -> Trace {
 test "pressure goes round a closed valve, and flows backward" {
   trace = traced(["V-101", "V-102", "V-106"])
   expect trace.reaches("separator_a")
-  expect trace.path_to("separator_a") == Path { source: "export_line", valves: ["V-104", "V-103"] }
+  expect trace.path_to("separator_a")
+    == Path { source: "export_line", valves: ["V-104", "V-103"], closed: 0, required_closed: 2 }
 }
 
 test "a normally closed valve counts only if it's named" {
@@ -45,6 +46,9 @@ test "a trace agrees with trying every path" (links: List<Link>, demands: List<(
     on_path = valves.filter(valve => path.valves.has(valve.tag))
     count = path.valves.count(tag => closed.has(tag))
     expect fewest_closed(on_path, closed, path.source, section) == count
-    expect sources.any(source => source.section == path.source and count < source.required_closed)
+    expect count == path.closed and count < path.required_closed
+    expect sources.any(
+      source => source.section == path.source and source.required_closed == path.required_closed
+    )
   }
 }
