@@ -1,7 +1,9 @@
 // These tests run the real server on a simulated network, disk and clock.
 import json
-import server/scenarios { TestClient, anonymous, as_user }
-import ./samples { platform, platform_json, separator_a }
+import tasks
+import server/scenarios { Reply, TestClient, kill, start, anonymous, as_user }
+import ./plans { Plan }
+import ./samples { level_gauge, platform, platform_json, separator_a }
 
 fn with_server(scene: fn()) {
   scenarios.run(main, settings: ["ADMIN_NAME=root", "ADMIN_PASSWORD=root password"], scene)
@@ -9,6 +11,49 @@ fn with_server(scene: fn()) {
 
 fn signed_in(path: Str, name: Str) -> TestClient {
   as_user(name).with_login(anonymous().post(path, "name={name}&password={name}+password", :form))
+}
+
+// Someone for each part in a permit's life.
+data Crew {
+  admin: TestClient,
+  planner: TestClient,
+  setter: TestClient,
+  verifier: TestClient,
+  authority: TestClient,
+  day_lead: TestClient,
+  night_lead: TestClient,
+}
+
+fn hire(admin: TestClient, name: Str, role: Str) -> TestClient {
+  client = signed_in("/join", name)
+  expect admin.put("/people/{name}/role", json.object().put("role", role).finish()).status() == 204
+  client
+}
+
+// Loads the example piping, and gives everyone their role. Each name ends with `suffix`.
+fn muster(suffix: Str = "") -> Crew {
+  admin = signed_in("/login", "root")
+  _ = admin.put("/piping", platform_json)
+  Crew {
+    admin,
+    planner: hire(admin, "pia{suffix}", "planner"),
+    setter: hire(admin, "ola{suffix}", "operator"),
+    verifier: hire(admin, "vera{suffix}", "operator"),
+    authority: hire(admin, "astrid{suffix}", "area_authority"),
+    day_lead: hire(admin, "dag{suffix}", "crew_lead"),
+    night_lead: hire(admin, "nora{suffix}", "crew_lead"),
+  }
+}
+
+fn application(plan: Plan) -> Text {
+  json.object().put("title", "Repair").put("plan", plan).finish()
+}
+
+fn Crew.submit(self, plan: Plan) -> Reply { @planner.post("/permits", application(plan)) }
+
+// It's sound, but it closes the valve that the level gauge drains through.
+fn shuts_gauge() -> Plan {
+  Plan { ..separator_a(), close: separator_a().close + ["V-105"] }
 }
 
 test "only an admin gives out roles" with scenarios {
@@ -54,5 +99,37 @@ test "a plan can be checked against the piping" with scenarios {
     expect verdict.json_at("is_acceptable") == "false"
     expect verdict.text_at("problems.0.example.source") == "wash_water"
     expect admin.post("/plans/check", `{"work":[],"close":[],"open":[]}`).status() == 400
+  })
+}
+
+test "a planner's sound plan becomes a permit, whose valves stay held after a crash"
+    with scenarios {
+  with_server(() => {
+    crew = muster()
+    expect crew.setter.post("/permits", application(level_gauge())).status() == 403
+
+    unsafe = crew.submit(Plan { ..level_gauge(), open: ["D-102"] })
+    expect unsafe.status() == 422 and unsafe.text_at("details.0.kind") == "work_not_drained"
+
+    id = crew.submit(level_gauge()).text_at("id")
+    kill()
+    start([])
+    expect crew.setter.get("/permits/{id}").text_at("planned.by") == "pia"
+
+    refused = crew.submit(shuts_gauge())
+    expect refused.status() == 409 and refused.text_at("details.0.permits.0") == id
+
+    verdict = crew.planner.post("/plans/check", json.encode(shuts_gauge()))
+    expect verdict.json_at("is_acceptable") == "false"
+    expect verdict.json_at("conflicts") == refused.json_at("details")
+    expect crew.admin.put("/piping", platform_json).text_at("error") == "piping_in_use"
+  })
+}
+
+test "of two opposed plans that arrive together, just one gets a permit" with scenarios {
+  with_server(() => {
+    (crew, plans) = (muster(), [level_gauge(), shuts_gauge()])
+    statuses = simulate(only: [], () => tasks.map_index(2, i => crew.submit(plans[i]).status()))
+    expect statuses.sorted() == [201, 409]
   })
 }

@@ -1,23 +1,52 @@
-// Checking a plan.
+// Checking a plan, and asking for a permit.
 import error
 import json { Json }
-import server/http { Request, SignedIn }
+import server/http { Request, Response, SignedIn }
 import server/verbs { Verbs }
 import ./access
+import ./board { Conflict }
+import ./permits { Permit, Title }
 import ./plans { Plan, Problem }
+import ./refusals
 import ./state { database }
+import ./views { PermitView, permit_view }
 
-pub fn add_routes(edit router: http.Router<Text>) { router.read("POST /plans/check", check_plan) }
+pub fn add_routes(edit router: http.Router<Text>) {
+  router.read("POST /plans/check", check_plan)
+  router.write("POST /permits", submit)
+  router.read("GET /permits/:id", show)
+}
 
-data Verdict is Json { is_acceptable: Bool, problems: List<Problem> }
+data Verdict is Json { is_acceptable: Bool, problems: List<Problem>, conflicts: List<Conflict> }
 
 // This saves nothing, so a planner can try a plan as often as they like.
-fn check_plan(caller: SignedIn<Text>, request: Request, plan: Plan) -> Verdict {
+fn check_plan(caller: SignedIn<Text>, request: Request, plan: Plan) -> Response {
   database.read(request, state => {
     access.check_reader(state, caller)
-    piping =
-      state.board.piping() else fail error.conflict("No piping has been loaded.", "no_piping")
-    problems = plan.problems(piping)
-    Verdict { is_acceptable: problems.is_empty(), problems }
+    piping = state.board.piping() else return refusals.response_to(:no_piping)
+    (problems, conflicts) = (plan.problems(piping), state.board.conflicts(plan))
+    is_acceptable = problems.is_empty() and conflicts.is_empty()
+    http.json_of(200, Verdict { is_acceptable, problems, conflicts })
+  })
+}
+
+data Application is Json { title: Title, plan: Plan }
+
+fn submit(caller: SignedIn<Text>, request: Request, application: Application) -> Response {
+  database.write(request, caller, (state, tx) => {
+    permit = Permit(application.title, application.plan, access.signature(state, tx, :plan))
+    id = tx.new_id()
+    state.board.add_permit(id, permit) catch board.Refusal(refusal) {
+      return refusals.response_to(refusal)
+    }
+
+    http.json_of(201, permit_view(id, permit))
+  })
+}
+
+fn show(caller: SignedIn<Text>, request: Request, id: Str) -> PermitView {
+  database.read(request, state => {
+    access.check_reader(state, caller)
+    permit_view(id, error.found(state.board.permit(id)))
   })
 }

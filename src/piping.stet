@@ -40,6 +40,12 @@ pub fn Piping.tags(self) -> List<Tag> {
   @valves.map(valve => valve.tag) + @vents.map(vent => vent.tag)
 }
 
+pub fn Piping.normal_positions(self) -> Map<Tag, Position> {
+  var positions = Map.of(@valves, valve => (valve.tag, valve.normal))
+  for vent in @vents { positions[vent.tag] = :closed }
+  positions
+}
+
 pub type FlawKind = no_source | repeated_section | unknown_section | repeated_tag | joins_itself
 pub data Flaw is Json { kind: FlawKind, name: Text? = none }
 

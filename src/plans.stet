@@ -19,6 +19,11 @@ pub Plan is Json
 
 pub fn Plan.tags(self) -> List<Tag> { @close + @open }
 
+// The position that the plan demands of one of its `tags`.
+pub fn Plan.position_of(self, tag: Tag) -> Position {
+  if @close.has(tag) { :closed } else { :open }
+}
+
 pub data Names { names: List<Text> }
 
 // Everything that pressure reaches, and one path by which it gets to the first of those.

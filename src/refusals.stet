@@ -1,12 +1,23 @@
 // The response to each refusal. It has the same `error` and `message` as the library's own errors.
 import json { Json }
 import server/http { Response }
-import ./board
+import ./board { max_live_permits }
 
 pub fn response_to(refusal: board.Refusal) -> Response {
   match refusal {
+    :no_piping => conflict("no_piping", "No piping has been loaded.")
     :invalid_piping(flaws) => with_details(422, "invalid_piping", "The piping has flaws.", flaws)
+    :piping_in_use => conflict("piping_in_use", "Every valve has to be restored first.")
+    :unsafe_plan(problems) => with_details(422, "unsafe_plan", "The plan isn't safe.", problems)
+    :conflicts(valves) =>
+      with_details(409, "valve_conflict", "Other work holds these valves.", valves)
+    :too_many_permits =>
+      conflict("too_many_permits", "{max_live_permits} permits are live already.")
   }
+}
+
+fn conflict(code: Str, message: Str) -> Response {
+  http.json(409, json.object().put("error", code).put("message", message).finish())
 }
 
 fn with_details<T: Json>(status: u16, code: Str, message: Str, details: T) -> Response {

@@ -1,5 +1,6 @@
 // What the tests of several modules share.
 import json
+import ./permits { Person, Signature }
 import ./piping { Piping }
 import ./plans { Plan }
 
@@ -30,4 +31,10 @@ pub fn separator_b() -> Plan {
 // The gauge has no vent of its own, so it drains through separator A.
 pub fn level_gauge() -> Plan {
   Plan { ..separator_a(), work: ["level_gauge"], open: ["V-105", "D-102"] }
+}
+
+pub fn person(name: Str) -> Person { Person { id: "id of {name}", name } }
+
+pub fn signed(name: Str, at: Moment = Moment.epoch()) -> Signature {
+  Signature { by: person(name), at }
 }
