@@ -12,11 +12,12 @@ pub fn check_reader(state: State, caller: SignedIn<Text>) {
   }
 }
 
-pub type Action = plan
+pub type Action = plan | operate
 
 table may(role: Role, action: Action) -> Bool {
-  :planner | :plan => true
-  _        | _     => false
+  :planner  | :plan    => true
+  :operator | :operate => true
+  _         | _        => false
 }
 
 // The caller's signature for an action, if their role allows it.

@@ -2,7 +2,7 @@
 // edited only by the methods here.
 import json { Json }
 import server/store
-import ./permits { Permit }
+import ./permits { Permit, Signature, Step }
 import ./piping { Flaw, Piping, Position, Tag }
 import ./plans { Plan, Problem }
 
@@ -19,6 +19,8 @@ pub type Refusal =
   | unsafe_plan(List<Problem>)
   | conflicts(List<Conflict>)
   | too_many_permits
+  | no_such_permit
+  | step(permits.Refusal)
 
 pub const max_live_permits = 1_000
 
@@ -93,4 +95,12 @@ pub fn Board.add_permit(edit self, id: Str, take permit: Permit) {
   }
 
   @permits.insert(id, permit)
+}
+
+// Returns the permit as it is after the step.
+pub fn Board.take_step(edit self, id: Str, step: Step, take signature: Signature) -> Permit {
+  var permit = @permits.get(id) else fail Refusal.no_such_permit
+  permit.take_step(step, signature) catch refusal { fail Refusal.step(refusal) }
+  @permits.put(id, permit)
+  permit
 }

@@ -51,6 +51,17 @@ fn application(plan: Plan) -> Text {
 
 fn Crew.submit(self, plan: Plan) -> Reply { @planner.post("/permits", application(plan)) }
 
+const closed = `{"position":"closed"}`
+const open = `{"position":"open"}`
+
+fn Crew.isolate(self, id: Str, plan: Plan) {
+  for tag in plan.close + plan.open {
+    seen = if plan.close.has(tag) { closed } else { open }
+    expect @setter.post("/permits/{id}/valves/{tag}/set", seen).status() == 200
+    expect @verifier.post("/permits/{id}/valves/{tag}/verify", seen).status() == 200
+  }
+}
+
 // It's sound, but it closes the valve that the level gauge drains through.
 fn shuts_gauge() -> Plan {
   Plan { ..separator_a(), close: separator_a().close + ["V-105"] }
@@ -131,5 +142,24 @@ test "of two opposed plans that arrive together, just one gets a permit" with sc
     (crew, plans) = (muster(), [level_gauge(), shuts_gauge()])
     statuses = simulate(only: [], () => tasks.map_index(2, i => crew.submit(plans[i]).status()))
     expect statuses.sorted() == [201, 409]
+  })
+}
+
+test "one operator sets each valve, and another verifies it" with scenarios {
+  with_server(() => {
+    crew = muster()
+    id = crew.submit(level_gauge()).text_at("id")
+    valve = "/permits/{id}/valves/V-101"
+    expect crew.planner.post("{valve}/set", closed).status() == 403
+    expect crew.setter.post("/permits/none/valves/V-101/set", closed).status() == 404
+    expect crew.setter.post("{valve}/set", closed).text_at("status") == "isolating"
+    expect crew.setter.post("{valve}/verify", closed).text_at("error") == "same_operator"
+    expect crew.authority.post("{valve}/verify", closed).status() == 403
+
+    crew.isolate(id, level_gauge())
+    permit = crew.planner.get("/permits/{id}")
+    expect permit.text_at("status") == "isolated"
+    expect permit.text_at("valves.0.set.by") == "ola"
+    expect permit.text_at("valves.0.verified.by") == "vera"
   })
 }

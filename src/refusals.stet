@@ -5,19 +5,21 @@ import ./board { max_live_permits }
 
 pub fn response_to(refusal: board.Refusal) -> Response {
   match refusal {
-    :no_piping => conflict("no_piping", "No piping has been loaded.")
+    :no_piping => plain(409, "no_piping", "No piping has been loaded.")
     :invalid_piping(flaws) => with_details(422, "invalid_piping", "The piping has flaws.", flaws)
-    :piping_in_use => conflict("piping_in_use", "Every valve has to be restored first.")
+    :piping_in_use => plain(409, "piping_in_use", "Every valve has to be restored first.")
     :unsafe_plan(problems) => with_details(422, "unsafe_plan", "The plan isn't safe.", problems)
     :conflicts(valves) =>
       with_details(409, "valve_conflict", "Other work holds these valves.", valves)
     :too_many_permits =>
-      conflict("too_many_permits", "{max_live_permits} permits are live already.")
+      plain(409, "too_many_permits", "{max_live_permits} permits are live already.")
+    :no_such_permit => plain(404, "not_found", "There's no such permit.")
+    :step(reason) => plain(409, reason.name, reason.message)
   }
 }
 
-fn conflict(code: Str, message: Str) -> Response {
-  http.json(409, json.object().put("error", code).put("message", message).finish())
+fn plain(status: u16, code: Str, message: Str) -> Response {
+  http.json(status, json.object().put("error", code).put("message", message).finish())
 }
 
 fn with_details<T: Json>(status: u16, code: Str, message: Str, details: T) -> Response {

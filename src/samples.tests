@@ -1,6 +1,6 @@
 // What the tests of several modules share.
 import json
-import ./permits { Person, Signature }
+import ./permits { Person, Report, Signature, Step }
 import ./piping { Piping }
 import ./plans { Plan }
 
@@ -37,4 +37,16 @@ pub fn person(name: Str) -> Person { Person { id: "id of {name}", name } }
 
 pub fn signed(name: Str, at: Moment = Moment.epoch()) -> Signature {
   Signature { by: person(name), at }
+}
+
+// The steps that isolate a plan's work, each with the name of the operator who takes it.
+pub fn isolating_steps(plan: Plan) -> List<(Step, Text)> {
+  var steps = List<(Step, Text)>()
+  for tag in plan.tags() {
+    report = Report { tag, position: plan.position_of(tag) }
+    steps.push((:set(report), "ola"))
+    steps.push((:verify(report), "vera"))
+  }
+
+  steps
 }
