@@ -12,12 +12,14 @@ pub fn check_reader(state: State, caller: SignedIn<Text>) {
   }
 }
 
-pub type Action = plan | operate
+pub type Action = plan | operate | issue | lead
 
 table may(role: Role, action: Action) -> Bool {
-  :planner  | :plan    => true
-  :operator | :operate => true
-  _         | _        => false
+  :planner        | :plan    => true
+  :operator       | :operate => true
+  :area_authority | :issue   => true
+  :crew_lead      | :lead    => true
+  _               | _        => false
 }
 
 // The caller's signature for an action, if their role allows it.
@@ -28,4 +30,12 @@ pub fn signature(state: State, tx: Tx, action: Action) -> Signature {
 
   member = tx.members.get(tx.user_id) else panic("accounts are never removed")
   Signature { by: Person { id: tx.user_id, name: member.name }, at: tx.now }
+}
+
+pub fn crew_lead(state: State, tx: Tx, name: Str) -> Person {
+  if tx.members.any_by_name(name) is some(member) and state.roles.get(member.id) == :crew_lead {
+    return Person { id: member.id, name: member.name }
+  }
+
+  fail error.new(422, "No crew lead has that name.", code: "unknown_crew_lead")
 }

@@ -1,7 +1,7 @@
 // These tests run the real server on a simulated network, disk and clock.
 import json
 import tasks
-import server/scenarios { Reply, TestClient, kill, start, anonymous, as_user }
+import server/scenarios { Reply, TestClient, kill, wait, start, anonymous, as_user }
 import ./plans { Plan }
 import ./samples { level_gauge, platform, platform_json, separator_a }
 
@@ -60,6 +60,19 @@ fn Crew.isolate(self, id: Str, plan: Plan) {
     expect @setter.post("/permits/{id}/valves/{tag}/set", seen).status() == 200
     expect @verifier.post("/permits/{id}/valves/{tag}/verify", seen).status() == 200
   }
+}
+
+fn Crew.issue(self, id: Str, crew_lead: Str) -> Reply {
+  @authority.post("/permits/{id}/issue", json.object().put("crew_lead", crew_lead).finish())
+}
+
+// Takes a plan all the way to a permit that the day's crew is working on, and returns its id.
+fn Crew.start_work(self, plan: Plan) -> Text {
+  id = @submit(plan).text_at("id")
+  @isolate(id, plan)
+  expect @issue(id, @day_lead.name).status() == 200
+  expect @day_lead.post("/permits/{id}/accept", "").text_at("status") == "working"
+  id
 }
 
 // It's sound, but it closes the valve that the level gauge drains through.
@@ -161,5 +174,27 @@ test "one operator sets each valve, and another verifies it" with scenarios {
     expect permit.text_at("status") == "isolated"
     expect permit.text_at("valves.0.set.by") == "ola"
     expect permit.text_at("valves.0.verified.by") == "vera"
+  })
+}
+
+test "a permit is suspended at the shift change, until it's issued and accepted again"
+    with scenarios {
+  with_server(() => {
+    crew = muster()  // It's just after 10:00 in Norway.
+    id = crew.start_work(level_gauge())
+    permit = "/permits/{id}"
+    expect crew.day_lead.get(permit).text_at("issue.shift_ends") == "2027-03-01T18:00:00.000Z"
+    wait(8h + 50m)
+    expect crew.day_lead.get(permit).text_at("status") == "working"
+    wait(10m)
+    expect crew.day_lead.get(permit).text_at("status") == "suspended"
+    expect crew.submit(shuts_gauge()).text_at("error") == "valve_conflict"
+
+    expect crew.night_lead.post("{permit}/accept", "").text_at("error") == "not_issued"
+    expect crew.night_lead.post("{permit}/issue", `{"crew_lead":"nora"}`).status() == 403
+    for name in ["ola", "nobody"] { expect crew.issue(id, name).status() == 422 }
+    expect crew.issue(id, "nora").text_at("status") == "issued"
+    expect crew.day_lead.post("{permit}/accept", "").text_at("error") == "other_crew"
+    expect crew.night_lead.post("{permit}/accept", "").text_at("status") == "working"
   })
 }

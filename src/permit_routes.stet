@@ -40,13 +40,14 @@ fn submit(caller: SignedIn<Text>, request: Request, application: Application) ->
       return refusals.response_to(refusal)
     }
 
-    http.json_of(201, permit_view(id, permit))
+    http.json_of(201, permit_view(id, permit, tx.now))
   })
 }
 
 fn show(caller: SignedIn<Text>, request: Request, id: Str) -> PermitView {
+  now = Clock.now()
   database.read(request, state => {
     access.check_reader(state, caller)
-    permit_view(id, error.found(state.board.permit(id)))
+    permit_view(id, error.found(state.board.permit(id)), now)
   })
 }

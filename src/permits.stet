@@ -2,6 +2,7 @@
 import server/store
 import ./piping { Position, Tag }
 import ./plans { Plan }
+import ./shifts { Shift }
 
 pub type Title = Text where 1 <= it.size <= 500
 pub data Person { id: Text, name: Text }
@@ -13,7 +14,10 @@ pub data Setting { set: Signature, verified: Signature? = none }
 // What an operator reports of a valve.
 pub data Report { tag: Tag, position: Position }
 
-pub type Step = set(Report) | verify(Report)
+// The area authority's leave for one crew lead to work for one shift, once that lead accepts it.
+pub data Issue { issued: Signature, crew_lead: Person, shift: Shift, accepted: Signature? = none }
+
+pub type Step = set(Report) | verify(Report) | issue(crew_lead: Person) | accept
 
 pub table Refusal  | message: Str {
   not_in_plan      | "The plan doesn't list that valve."
@@ -22,9 +26,14 @@ pub table Refusal  | message: Str {
   not_set          | "That valve hasn't been set."
   already_verified | "That valve has been verified already."
   same_operator    | "A valve has to be verified by someone other than the operator who set it."
+  not_isolated     | "Every valve has to be set and verified first."
+  not_issued       | "The area authority hasn't issued the permit for this shift."
+  other_crew       | "The permit is issued to another crew lead."
+  already_accepted | "The permit has been accepted for this shift already."
 }
 
-pub type Status = isolating | isolated
+// Work may go on only while a permit is `working`. It's `suspended` once its shift is over.
+pub type Status = isolating | isolated | issued | working | suspended
 
 // Each permit has its own settings, even of a valve that another permit already holds.
 pub type Permit {
@@ -32,6 +41,7 @@ pub type Permit {
   pub readonly plan: Plan,
   pub readonly planned: Signature,
   pub readonly settings: Map<Tag, Setting> = Map(),
+  pub readonly issue: Issue? = none,
 }
 
 pub Permit is store.Row
@@ -50,14 +60,18 @@ pub fn Permit.has_barriers(self) -> Bool { @plan.close.all(tag => @is_verified(t
 
 fn Permit.is_isolated(self) -> Bool { @has_barriers() and @plan.open.all(tag => @is_verified(tag)) }
 
-pub fn Permit.status(self) -> Status {
-  if @is_isolated() { :isolated } else { :isolating }
+pub fn Permit.status(self, now: Moment) -> Status {
+  issue = @issue else return if @is_isolated() { :isolated } else { :isolating }
+  if issue.shift != shifts.at(now) { return :suspended }
+  if issue.accepted is none { :issued } else { :working }
 }
 
 pub fn Permit.take_step(edit self, step: Step, take signature: Signature) {
   match step {
     :set(report) => @set(report, signature)
     :verify(report) => @verify(report, signature)
+    :issue(crew_lead) => @issue_to(crew_lead, signature)
+    :accept => @accept(signature)
   }
 }
 
@@ -80,4 +94,24 @@ fn Permit.check_report(self, report: Report) {
   if not @plan.tags().has(report.tag) { fail Refusal.not_in_plan }
   if report.position != @plan.position_of(report.tag) { fail Refusal.wrong_position }
   if @is_verified(report.tag) { fail Refusal.already_verified }
+}
+
+// This replaces any earlier issue and its acceptance, so it also hands the work to another lead.
+fn Permit.issue_to(edit self, crew_lead: Person, take signature: Signature) {
+  if not @is_isolated() { fail Refusal.not_isolated }
+  @issue = Issue { shift: shifts.at(signature.at), issued: signature, crew_lead }
+}
+
+fn Permit.accept(edit self, take signature: Signature) {
+  issue = @issue_for(signature)
+  if issue.accepted is not none { fail Refusal.already_accepted }
+  @issue = Issue { ..issue, accepted: signature }
+}
+
+// The issue that a crew lead signs under, which has to be theirs and for the current shift.
+fn Permit.issue_for(self, signature: Signature) -> Issue {
+  issue = @issue else fail Refusal.not_issued
+  if issue.shift != shifts.at(signature.at) { fail Refusal.not_issued }
+  if issue.crew_lead.id != signature.by.id { fail Refusal.other_crew }
+  issue
 }

@@ -1,6 +1,23 @@
-import ./samples { isolating_steps, separator_b, signed }
+import ./samples { isolating_steps, person, separator_b, signed }
 
 fn new_permit() -> Permit { Permit("work", separator_b(), signed("pia")) }
+
+// These are in consecutive shifts.
+const day = Moment.epoch() + 12h
+const night = day + 12h
+
+fn isolated_permit() -> Permit {
+  var permit = new_permit()
+  for (step, name) in isolating_steps(permit.plan) { permit.take_step(step, signed(name)) }
+  permit
+}
+
+fn working_permit() -> Permit {
+  var permit = isolated_permit()
+  permit.take_step(:issue(person("dag")), signed("astrid", day))
+  permit.take_step(:accept, signed("dag", day))
+  permit
+}
 
 const first_valve = Report { tag: "V-201", position: :closed }
 
@@ -36,7 +53,7 @@ test "a report has to match the plan" {
 test "the vent stays shut until the last closed valve is verified" {
   var permit = new_permit()
   for index, (step, name) in isolating_steps(permit.plan) {
-    expect permit.status() == :isolating
+    expect permit.status(day) == :isolating
     if index < 2 * permit.plan.close.size {
       vent = Report { tag: "D-202", position: :open }
       expect permit.take_step(:set(vent), signed("ola")) fails Refusal.barriers_first
@@ -45,5 +62,42 @@ test "the vent stays shut until the last closed valve is verified" {
     permit.take_step(step, signed(name))
   }
 
-  expect permit.status() == :isolated
+  expect permit.status(day) == :isolated
+}
+
+test "a permit isn't issued while any valve is unverified" {
+  var permit = new_permit()
+  for (step, name) in isolating_steps(permit.plan) {
+    expect permit.take_step(:issue(person("dag")), signed("astrid")) fails Refusal.not_isolated
+    permit.take_step(step, signed(name))
+  }
+}
+
+test "work begins when the crew lead who is named accepts" {
+  var permit = isolated_permit()
+  expect permit.take_step(:accept, signed("dag", day)) fails Refusal.not_issued
+  permit.take_step(:issue(person("dag")), signed("astrid", day))
+  expect permit.status(day) == :issued
+  expect permit.take_step(:accept, signed("nora", day)) fails Refusal.other_crew
+  permit.take_step(:accept, signed("dag", day))
+  expect permit.status(day) == :working
+  expect permit.take_step(:accept, signed("dag", day)) fails Refusal.already_accepted
+}
+
+test "each shift needs a fresh issue and a fresh acceptance, even from the same lead" {
+  var permit = working_permit()
+  (later, lead) = (each(night, day + 24h, day - 12h), each("dag", "nora"))
+  expect permit.status(later) == :suspended
+  expect permit.take_step(:accept, signed(lead, later)) fails Refusal.not_issued
+  permit.take_step(:issue(person(lead)), signed("astrid", later))
+  expect permit.status(later) == :issued
+  permit.take_step(:accept, signed(lead, later))
+  expect permit.status(later) == :working
+}
+
+test "a handover within a shift stops the work until the new lead accepts" {
+  var permit = working_permit()
+  permit.take_step(:issue(person("nora")), signed("astrid", day))
+  expect permit.status(day) == :issued
+  expect permit.take_step(:accept, signed("dag", day)) fails Refusal.other_crew
 }

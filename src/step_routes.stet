@@ -1,11 +1,10 @@
 // The steps that people sign for on a permit. Each responds with the permit as it then is.
 import json { Json }
 import server/http { Request, Response, SignedIn }
-import server/saved_state { Tx }
 import server/verbs { Verbs }
 import ./access { Action }
 import ./board
-import ./permits { Report, Step }
+import ./permits { Report, Signature, Step }
 import ./piping { Position, Tag }
 import ./refusals
 import ./state { database, State }
@@ -14,26 +13,46 @@ import ./views { permit_view }
 pub fn add_routes(edit router: http.Router<Text>) {
   router.write("POST /permits/:id/valves/:tag/set", set)
   router.write("POST /permits/:id/valves/:tag/verify", verify)
+  router.write("POST /permits/:id/issue", issue)
+  router.write("POST /permits/:id/accept", accept)
 }
 
 // An operator says what they see, so that the service can catch a valve that's the wrong way.
 data Seen is Json { position: Position }
 
 fn set(caller: SignedIn<Text>, request: Request, id: Str, tag: Tag, seen: Seen) -> Response {
-  step = Step.set(Report { tag, position: seen.position })
-  database.write(request, caller, (state, tx) => sign(edit state, edit tx, :operate, id, step))
+  sign(caller, request, :operate, id, :set(Report { tag, position: seen.position }))
 }
 
 fn verify(caller: SignedIn<Text>, request: Request, id: Str, tag: Tag, seen: Seen) -> Response {
-  step = Step.verify(Report { tag, position: seen.position })
-  database.write(request, caller, (state, tx) => sign(edit state, edit tx, :operate, id, step))
+  sign(caller, request, :operate, id, :verify(Report { tag, position: seen.position }))
 }
 
-fn sign(edit state: State, edit tx: Tx, action: Action, id: Str, step: Step) -> Response {
-  signature = access.signature(state, tx, action)
+data Recipient is Json { crew_lead: Text }
+
+fn issue(caller: SignedIn<Text>, request: Request, id: Str, recipient: Recipient) -> Response {
+  database.write(request, caller, (state, tx) => {
+    signature = access.signature(state, tx, :issue)
+    crew_lead = access.crew_lead(state, tx, recipient.crew_lead)
+    take_step(edit state, id, :issue(crew_lead), signature)
+  })
+}
+
+fn accept(caller: SignedIn<Text>, request: Request, id: Str) -> Response {
+  sign(caller, request, :lead, id, :accept)
+}
+
+fn sign(caller: SignedIn<Text>, request: Request, action: Action, id: Str, step: Step) -> Response {
+  database.write(request, caller, (state, tx) => {
+    signature = access.signature(state, tx, action)
+    take_step(edit state, id, step, signature)
+  })
+}
+
+fn take_step(edit state: State, id: Str, step: Step, signature: Signature) -> Response {
   permit = state.board.take_step(id, step, signature) catch board.Refusal(refusal) {
     return refusals.response_to(refusal)
   }
 
-  http.json_of(200, permit_view(id, permit))
+  http.json_of(200, permit_view(id, permit, signature.at))
 }

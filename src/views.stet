@@ -1,6 +1,6 @@
 // What clients are shown of a permit. These aren't the stored types, so either can change alone.
 import json { Json }
-import ./permits { Permit, Signature, Status }
+import ./permits { Issue, Permit, Signature, Status }
 import ./piping { Position, Tag }
 import ./plans { Plan }
 
@@ -10,6 +10,8 @@ pub fn signed(signature: Signature) -> Signed { Signed { by: signature.by.name, 
 
 data ValveView { tag: Tag, position: Position, set: Signed?, verified: Signed? }
 
+data IssueView { issued: Signed, crew_lead: Text, shift_ends: Moment, accepted: Signed? }
+
 pub data PermitView is Json {
   id: Text,
   title: Text,
@@ -17,9 +19,10 @@ pub data PermitView is Json {
   plan: Plan,
   planned: Signed,
   valves: List<ValveView>,
+  issue: IssueView?,
 }
 
-pub fn permit_view(id: Str, permit: Permit) -> PermitView {
+pub fn permit_view(id: Str, permit: Permit, now: Moment) -> PermitView {
   valves = permit.plan.tags().map(tag => {
     setting = permit.settings.get(tag)
     ValveView {
@@ -33,9 +36,19 @@ pub fn permit_view(id: Str, permit: Permit) -> PermitView {
   PermitView {
     id,
     title: permit.title,
-    status: permit.status(),
+    status: permit.status(now),
     plan: permit.plan,
     planned: signed(permit.planned),
     valves,
+    issue: permit.issue.map(issue_view),
+  }
+}
+
+fn issue_view(issue: Issue) -> IssueView {
+  IssueView {
+    issued: signed(issue.issued),
+    crew_lead: issue.crew_lead.name,
+    shift_ends: issue.shift.ends,
+    accepted: issue.accepted.map(signed),
   }
 }
