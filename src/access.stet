@@ -12,14 +12,14 @@ pub fn check_reader(state: State, caller: SignedIn<Text>) {
   }
 }
 
-pub type Action = plan | operate | issue | lead
+pub type Action = plan | operate | issue | lead | cancel
 
 table may(role: Role, action: Action) -> Bool {
-  :planner        | :plan    => true
-  :operator       | :operate => true
-  :area_authority | :issue   => true
-  :crew_lead      | :lead    => true
-  _               | _        => false
+  :planner        | :plan or :cancel  => true
+  :operator       | :operate          => true
+  :area_authority | :issue or :cancel => true
+  :crew_lead      | :lead             => true
+  _               | _                 => false
 }
 
 // The caller's signature for an action, if their role allows it.

@@ -198,3 +198,21 @@ test "a permit is suspended at the shift change, until it's issued and accepted 
     expect crew.night_lead.post("{permit}/accept", "").text_at("status") == "working"
   })
 }
+
+test "a crew lead finishes work, and a planner or the area authority cancels what never began"
+    with scenarios {
+  with_server(() => {
+    crew = muster()
+    first = crew.submit(level_gauge()).text_at("id")
+    second = crew.submit(level_gauge()).text_at("id")
+    id = crew.start_work(level_gauge())
+    expect crew.authority.post("/permits/{id}/cancel", "").text_at("error") == "work_has_begun"
+    expect crew.authority.post("/permits/{id}/finish", "").status() == 403
+    expect crew.day_lead.post("/permits/{id}/finish", "").text_at("status") == "finished"
+
+    for (client, unused) in [(crew.planner, first), (crew.authority, second)] {
+      expect crew.setter.post("/permits/{unused}/cancel", "").status() == 403
+      expect client.post("/permits/{unused}/cancel", "").text_at("ended.by") == client.name
+    }
+  })
+}

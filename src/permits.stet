@@ -17,7 +17,7 @@ pub data Report { tag: Tag, position: Position }
 // The area authority's leave for one crew lead to work for one shift, once that lead accepts it.
 pub data Issue { issued: Signature, crew_lead: Person, shift: Shift, accepted: Signature? = none }
 
-pub type Step = set(Report) | verify(Report) | issue(crew_lead: Person) | accept
+pub type Step = set(Report) | verify(Report) | issue(crew_lead: Person) | accept | finish | cancel
 
 pub table Refusal  | message: Str {
   not_in_plan      | "The plan doesn't list that valve."
@@ -30,10 +30,13 @@ pub table Refusal  | message: Str {
   not_issued       | "The area authority hasn't issued the permit for this shift."
   other_crew       | "The permit is issued to another crew lead."
   already_accepted | "The permit has been accepted for this shift already."
+  not_accepted     | "The crew lead hasn't accepted the permit for this shift."
+  work_has_begun   | "The pipe may be open, so a crew lead has to finish this permit."
+  ended            | "The permit has been finished or canceled."
 }
 
 // Work may go on only while a permit is `working`. It's `suspended` once its shift is over.
-pub type Status = isolating | isolated | issued | working | suspended
+pub type Status = isolating | isolated | issued | working | suspended | finished | canceled
 
 // Each permit has its own settings, even of a valve that another permit already holds.
 pub type Permit {
@@ -42,6 +45,8 @@ pub type Permit {
   pub readonly planned: Signature,
   pub readonly settings: Map<Tag, Setting> = Map(),
   pub readonly issue: Issue? = none,
+  pub readonly has_work_begun: Bool = false,
+  pub readonly ended: Signature? = none,
 }
 
 pub Permit is store.Row
@@ -52,7 +57,7 @@ pub fn Permit.new(take title: Title, take plan: Plan, take planned: Signature) -
 }
 
 // A live permit relies on every valve in its plan.
-pub fn Permit.is_live(self) -> Bool { true }
+pub fn Permit.is_live(self) -> Bool { @ended is none }
 
 fn Permit.is_verified(self, tag: Tag) -> Bool { @settings.get(tag)?.verified is not none }
 
@@ -61,17 +66,24 @@ pub fn Permit.has_barriers(self) -> Bool { @plan.close.all(tag => @is_verified(t
 fn Permit.is_isolated(self) -> Bool { @has_barriers() and @plan.open.all(tag => @is_verified(tag)) }
 
 pub fn Permit.status(self, now: Moment) -> Status {
+  if not @is_live() {
+    return if @has_work_begun { :finished } else { :canceled }
+  }
+
   issue = @issue else return if @is_isolated() { :isolated } else { :isolating }
   if issue.shift != shifts.at(now) { return :suspended }
   if issue.accepted is none { :issued } else { :working }
 }
 
 pub fn Permit.take_step(edit self, step: Step, take signature: Signature) {
+  if not @is_live() { fail Refusal.ended }
   match step {
     :set(report) => @set(report, signature)
     :verify(report) => @verify(report, signature)
     :issue(crew_lead) => @issue_to(crew_lead, signature)
     :accept => @accept(signature)
+    :finish => @finish(signature)
+    :cancel => @cancel(signature)
   }
 }
 
@@ -106,6 +118,18 @@ fn Permit.accept(edit self, take signature: Signature) {
   issue = @issue_for(signature)
   if issue.accepted is not none { fail Refusal.already_accepted }
   @issue = Issue { ..issue, accepted: signature }
+  @has_work_begun = true
+}
+
+// Only the lead who has the work now can know that the pipe is closed up again.
+fn Permit.finish(edit self, take signature: Signature) {
+  if @issue_for(signature).accepted is none { fail Refusal.not_accepted }
+  @ended = signature
+}
+
+fn Permit.cancel(edit self, take signature: Signature) {
+  if @has_work_begun { fail Refusal.work_has_begun }
+  @ended = signature
 }
 
 // The issue that a crew lead signs under, which has to be theirs and for the current shift.

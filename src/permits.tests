@@ -101,3 +101,29 @@ test "a handover within a shift stops the work until the new lead accepts" {
   expect permit.status(day) == :issued
   expect permit.take_step(:accept, signed("dag", day)) fails Refusal.other_crew
 }
+
+test "only the lead who has accepted this shift's issue can finish" {
+  var permit = working_permit()
+  expect permit.take_step(:finish, signed("nora", day)) fails Refusal.other_crew
+  expect permit.take_step(:finish, signed("dag", night)) fails Refusal.not_issued
+  permit.take_step(:issue(person("nora")), signed("astrid", night))
+  expect permit.take_step(:finish, signed("nora", night)) fails Refusal.not_accepted
+  permit.take_step(:accept, signed("nora", night))
+  permit.take_step(:finish, signed("nora", night))
+  expect permit.status(night) == :finished
+}
+
+test "once work has begun, a permit can't be canceled, even between crews" {
+  var permit = working_permit()
+  expect permit.take_step(:cancel, signed("pia", each(day, night))) fails Refusal.work_has_begun
+  permit.take_step(:issue(person("nora")), signed("astrid", night))
+  expect permit.take_step(:cancel, signed("pia", night)) fails Refusal.work_has_begun
+}
+
+test "a canceled permit takes no more steps" (step: Step) {
+  var permit = isolated_permit()
+  permit.take_step(:issue(person("dag")), signed("astrid", day))
+  permit.take_step(:cancel, signed("pia", day))
+  expect permit.status(day) == :canceled
+  expect permit.take_step(step, signed("dag", day)) fails Refusal.ended
+}

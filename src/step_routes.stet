@@ -15,6 +15,8 @@ pub fn add_routes(edit router: http.Router<Text>) {
   router.write("POST /permits/:id/valves/:tag/verify", verify)
   router.write("POST /permits/:id/issue", issue)
   router.write("POST /permits/:id/accept", accept)
+  router.write("POST /permits/:id/finish", finish)
+  router.write("POST /permits/:id/cancel", cancel)
 }
 
 // An operator says what they see, so that the service can catch a valve that's the wrong way.
@@ -40,6 +42,14 @@ fn issue(caller: SignedIn<Text>, request: Request, id: Str, recipient: Recipient
 
 fn accept(caller: SignedIn<Text>, request: Request, id: Str) -> Response {
   sign(caller, request, :lead, id, :accept)
+}
+
+fn finish(caller: SignedIn<Text>, request: Request, id: Str) -> Response {
+  sign(caller, request, :lead, id, :finish)
+}
+
+fn cancel(caller: SignedIn<Text>, request: Request, id: Str) -> Response {
+  sign(caller, request, :cancel, id, :cancel)
 }
 
 fn sign(caller: SignedIn<Text>, request: Request, action: Action, id: Str, step: Step) -> Response {

@@ -20,6 +20,7 @@ pub data PermitView is Json {
   planned: Signed,
   valves: List<ValveView>,
   issue: IssueView?,
+  ended: Signed?,
 }
 
 pub fn permit_view(id: Str, permit: Permit, now: Moment) -> PermitView {
@@ -41,6 +42,7 @@ pub fn permit_view(id: Str, permit: Permit, now: Moment) -> PermitView {
     planned: signed(permit.planned),
     valves,
     issue: permit.issue.map(issue_view),
+    ended: permit.ended.map(signed),
   }
 }
 
