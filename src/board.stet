@@ -7,17 +7,34 @@ import ./piping { Flaw, Piping, Position, Tag }
 import ./plans { Plan, Problem }
 
 // A valve or a vent that's out of production. It's held from when a permit first lists it.
-pub data Hold { position: Position, normal: Position }
+pub data Hold {
+  position: Position,
+  normal: Position,
 
-// A valve that a plan can't have. `permits` are the live ones that rely on it.
-pub data Conflict is Json { tag: Tag, held: Position, permits: List<Text> }
+  // For one that's open, the closed valves of ended permits that may be all that keeps pressure
+  // from it. They stay closed until it's restored.
+  behind: Set<Tag> = Set(),
+}
+
+// A held valve, and what keeps it from being restored.
+pub data HeldValve is Json {
+  tag: Tag,
+  held: Position,
+  normal: Position,
+  is_released: Bool,
+  permits: List<Text>,   // The live permits that rely on it.
+  waits_for: List<Tag>,  // The open valves that have to be restored before it.
+}
+
+// `safe_to_restore` is in the order to do it.
+pub data Restoration is Json { safe_to_restore: List<HeldValve>, still_held: List<HeldValve> }
 
 pub type Refusal =
   | no_piping
   | invalid_piping(List<Flaw>)
   | piping_in_use
   | unsafe_plan(List<Problem>)
-  | conflicts(List<Conflict>)
+  | conflicts(List<HeldValve>)
   | too_many_permits
   | no_such_permit
   | step(permits.Refusal)
@@ -40,10 +57,18 @@ PermitIndexes is store.Indexes<Text, Permit> {
   }
 }
 
+data HoldIndexes { behind: store.Index<Tag> }
+
+HoldIndexes is store.Indexes<Tag, Hold> {
+  fn add_keys(edit self, _tag: Tag, hold: Hold) {
+    for tag in hold.behind { @behind.add(tag) }
+  }
+}
+
 pub type Board {
   drawings: store.Table<Int, Piping> = store.Table(),
   permits: store.Table<Text, Permit, store.InMemory, PermitIndexes> = store.Table(),
-  pub readonly holds: store.Table<Tag, Hold> = store.Table(),
+  holds: store.Table<Tag, Hold, store.InMemory, HoldIndexes> = store.Table(),
 }
 
 pub Board is store.Tables { may edit }
@@ -55,8 +80,29 @@ pub fn Board.piping(self) -> Piping? { @drawings.get(piping_key) }
 pub fn Board.permit(self, id: Str) -> Permit? { @permits.get(id) }
 
 // The ids of the live permits that list this valve.
-pub fn Board.relying_on(self, tag: Tag) -> List<Text> {
+fn Board.relying_on(self, tag: Tag) -> List<Text> {
   @permits.all_with_key(it => it.relies_on, tag).keys()
+}
+
+fn Board.is_relied_on(self, tag: Tag) -> Bool { @permits.count_by(it => it.relies_on, tag) > 0 }
+
+fn Board.waits_for(self, tag: Tag) -> List<Tag> { @holds.all_with_key(it => it.behind, tag).keys() }
+
+// Whether an operator may be told to restore this valve, after those that it waits for.
+fn Board.is_released(self, tag: Tag) -> Bool {
+  not @is_relied_on(tag) and not @waits_for(tag).any(opened => @is_relied_on(opened))
+}
+
+pub fn Board.held_valve(self, tag: Tag) -> HeldValve? {
+  (held, normal) = try @holds.read(tag, hold => (hold.position, hold.normal))
+  HeldValve {
+    tag,
+    held,
+    normal,
+    is_released: @is_released(tag),
+    permits: @relying_on(tag),
+    waits_for: @waits_for(tag),
+  }
 }
 
 // Every plan was traced on the piping as it is, so that can't change while any valve is held.
@@ -67,11 +113,12 @@ pub fn Board.replace_piping(edit self, take piping: Piping) {
   @drawings.put(piping_key, piping)
 }
 
-pub fn Board.conflicts(self, plan: Plan) -> List<Conflict> {
+// The valves that a plan can't have. That includes a released one in either position, since an
+// operator may be on the way to restore it.
+pub fn Board.conflicts(self, plan: Plan) -> List<HeldValve> {
   plan.tags().filter_map(tag => {
-    hold = try @holds.get(tag)
-    if hold.position == plan.position_of(tag) { return none }
-    Conflict { tag, held: hold.position, permits: @relying_on(tag) }
+    held = try @holds.read(tag, hold => hold.position)
+    if held == plan.position_of(tag) and not @is_released(tag) { none } else { @held_valve(tag) }
   })
 }
 
@@ -102,5 +149,40 @@ pub fn Board.take_step(edit self, id: Str, step: Step, take signature: Signature
   var permit = @permits.get(id) else fail Refusal.no_such_permit
   permit.take_step(step, signature) catch refusal { fail Refusal.step(refusal) }
   @permits.put(id, permit)
+
+  // A permit that never had its barriers never let anything be opened, or shielded what was.
+  if not permit.is_live() and permit.has_barriers() { @leave_barriers(permit.plan) }
   permit
+}
+
+// Keeps an ended permit's closed valves shut for as long as what it opened needs them. That's until
+// it's restored, unless a live permit keeps it open behind verified barriers of its own.
+fn Board.leave_barriers(edit self, plan: Plan) {
+  var shielded = Set<Tag>()
+  for row in @permits.all_with_key(it => it.live, live_key) {
+    other = row.value()
+    if other.has_barriers() { shielded.extend(other.plan.open) }
+  }
+
+  for tag in plan.open {
+    if shielded.has(tag) { continue }
+    is_held = @holds.update(tag, hold => hold.behind.extend(plan.close))
+    if not is_held { panic("a permit's valves are held until it ends") }
+  }
+}
+
+// What can be restored of a plan's valves now. It starts with whatever they wait for, which may be
+// a vent that another crew has left open.
+pub fn Board.restoration(self, plan: Plan) -> Restoration {
+  var tags = Set.of(plan.open)
+  for tag in plan.close {
+    if @is_released(tag) { tags.extend(@waits_for(tag)) }
+  }
+
+  tags.extend(plan.close)
+  valves = tags.keys().filter_map(tag => @held_valve(tag)).sorted_by(valve => valve.held is :closed)
+  Restoration {
+    safe_to_restore: valves.filter(valve => valve.is_released),
+    still_held: valves.filter(valve => not valve.is_released),
+  }
 }

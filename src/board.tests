@@ -1,4 +1,4 @@
-import ./samples { level_gauge, platform, separator_a, separator_b, signed }
+import ./samples { isolating_steps, level_gauge, platform, separator_a, separator_b, signed }
 
 fn board_with(plans: [(Str, Plan)]) -> Board {
   var board = Board()
@@ -9,6 +9,17 @@ fn board_with(plans: [(Str, Plan)]) -> Board {
 
 fn Board.submit(edit self, id: Str, plan: Plan) {
   @add_permit(id, Permit("work", plan, signed("pia")))
+}
+
+fn Board.plan(self, id: Str) -> Plan { (@permit(id) else panic("no such permit")).plan }
+
+fn Board.isolate(edit self, id: Str) {
+  for (step, name) in isolating_steps(@plan(id)) { _ = @take_step(id, step, signed(name)) }
+}
+
+// Ends a permit, and returns the valves that are then safe to restore.
+fn Board.end(edit self, id: Str) -> List<Tag> {
+  @restoration(@take_step(id, :cancel, signed("pia")).plan).safe_to_restore.map(valve => valve.tag)
 }
 
 test "an unsafe plan gets no permit, and holds nothing" {
@@ -26,8 +37,9 @@ test "a permit can't close another's drain, or open another's barrier" {
   shuts_gauge = Plan { ..separator_a(), close: separator_a().close + ["V-105"] }
   var board = board_with([("gauge", level_gauge())])
   expect board.submit("a", shuts_gauge) fails Refusal.conflicts(_)
-  expect board.conflicts(shuts_gauge)
-    == [Conflict { tag: "V-105", held: :open, permits: ["gauge"] }]
+  expect board.conflicts(shuts_gauge) is [valve]
+    and valve.tag == "V-105"
+    and valve.permits == ["gauge"]
 
   board = board_with([("a", shuts_gauge)])
   expect board.submit("gauge", level_gauge()) fails Refusal.conflicts(_)
@@ -44,4 +56,53 @@ test "there's a limit on live permits" {
   plan = separator_b()
   for number in 0..max_live_permits { board.submit("{number}", plan) }
   expect board.submit("last", plan) fails Refusal.too_many_permits
+}
+
+test "ending a permit releases its vents and then its valves, apart from those that another needs" {
+  var board = board_with([("a", separator_a()), ("b", separator_b())])
+  board.isolate("a")
+  expect board.restoration(separator_a()).safe_to_restore == []
+  expect board.end("a") == ["D-101", "D-102", "D-103", "V-101", "V-102", "V-103", "V-104", "V-106"]
+  expect board.restoration(separator_a()).still_held.map(valve => (valve.tag, valve.permits))
+    == [("V-301", ["b"]), ("V-302", ["b"])]
+}
+
+test "the last permit on a valve lists the vents that other crews have left open behind it" {
+  var board = board_with([("a", separator_a()), ("b", separator_b())])
+  for id in ["a", "b"] { board.isolate(id) }
+  _ = board.end("a")
+  expect board.end("b") == ["D-202", "D-101", "D-102", "D-103"] + separator_b().close
+}
+
+// This isolates both separators as one, so it needs nothing closed on the crossover.
+fn both_separators() -> Plan {
+  close: List<Tag> = [
+    "V-101", "V-102", "V-103", "V-104", "V-106", "V-201", "V-202", "V-203", "V-204",
+  ]
+  Plan { work: ["separator_b"], close, open: ["D-202"] }
+}
+
+test "a shared vent keeps its old barriers until the other permit's are verified" {
+  var board = board_with([("b", separator_b()), ("both", both_separators())])
+  board.isolate("b")
+  if each(false, true) {
+    board.isolate("both")
+    expect board.end("b") == ["V-301", "V-302"]
+  } else {
+    expect board.end("b") == []
+    expect board.held_valve("V-301")?.waits_for == ["D-202"]
+    board.submit("b again", separator_b())  // What isn't released can still be shared.
+  }
+}
+
+test "a permit that never had its barriers leaves none behind" {
+  var board = board_with([("b", separator_b()), ("both", both_separators())])
+  expect board.end("b") == ["V-301", "V-302"]
+}
+
+test "no new permit can rely on a valve that an operator has been told to restore" {
+  var board = board_with([("a", separator_a())])
+  _ = board.end("a")
+  expect board.submit("b", separator_b()) fails Refusal.conflicts(_)
+  expect board.conflicts(separator_b()).map(valve => valve.tag) == ["V-301", "V-302"]
 }

@@ -3,7 +3,7 @@ import json
 import tasks
 import server/scenarios { Reply, TestClient, kill, wait, start, anonymous, as_user }
 import ./plans { Plan }
-import ./samples { level_gauge, platform, platform_json, separator_a }
+import ./samples { level_gauge, platform, platform_json, separator_a, separator_b }
 
 fn with_server(scene: fn()) {
   scenarios.run(main, settings: ["ADMIN_NAME=root", "ADMIN_PASSWORD=root password"], scene)
@@ -214,5 +214,18 @@ test "a crew lead finishes work, and a planner or the area authority cancels wha
       expect crew.setter.post("/permits/{unused}/cancel", "").status() == 403
       expect client.post("/permits/{unused}/cancel", "").text_at("ended.by") == client.name
     }
+  })
+}
+
+test "finishing work yields the valves that are safe to restore" with scenarios {
+  with_server(() => {
+    crew = muster()
+    (a, b) = (crew.start_work(separator_a()), crew.start_work(separator_b()))
+    finished = crew.day_lead.post("/permits/{b}/finish", "")
+    expect finished.int_at("restoration.safe_to_restore.size") == 5
+    expect finished.text_at("restoration.safe_to_restore.0.tag") == "D-202"
+    expect finished.text_at("restoration.safe_to_restore.1.waits_for.0") == "D-202"
+    expect finished.text_at("restoration.still_held.0.permits.0") == a
+    expect crew.setter.get("/permits/{b}/restoration").body == finished.json_at("restoration")
   })
 }

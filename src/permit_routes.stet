@@ -4,7 +4,7 @@ import json { Json }
 import server/http { Request, Response, SignedIn }
 import server/verbs { Verbs }
 import ./access
-import ./board { Conflict }
+import ./board { HeldValve, Restoration }
 import ./permits { Permit, Title }
 import ./plans { Plan, Problem }
 import ./refusals
@@ -15,9 +15,10 @@ pub fn add_routes(edit router: http.Router<Text>) {
   router.read("POST /plans/check", check_plan)
   router.write("POST /permits", submit)
   router.read("GET /permits/:id", show)
+  router.read("GET /permits/:id/restoration", show_restoration)
 }
 
-data Verdict is Json { is_acceptable: Bool, problems: List<Problem>, conflicts: List<Conflict> }
+data Verdict is Json { is_acceptable: Bool, problems: List<Problem>, conflicts: List<HeldValve> }
 
 // This saves nothing, so a planner can try a plan as often as they like.
 fn check_plan(caller: SignedIn<Text>, request: Request, plan: Plan) -> Response {
@@ -49,5 +50,12 @@ fn show(caller: SignedIn<Text>, request: Request, id: Str) -> PermitView {
   database.read(request, state => {
     access.check_reader(state, caller)
     permit_view(id, error.found(state.board.permit(id)), now)
+  })
+}
+
+fn show_restoration(caller: SignedIn<Text>, request: Request, id: Str) -> Restoration {
+  database.read(request, state => {
+    access.check_reader(state, caller)
+    state.board.restoration(error.found(state.board.permit(id)).plan)
   })
 }

@@ -9,8 +9,12 @@ pub fn response_to(refusal: board.Refusal) -> Response {
     :invalid_piping(flaws) => with_details(422, "invalid_piping", "The piping has flaws.", flaws)
     :piping_in_use => plain(409, "piping_in_use", "Every valve has to be restored first.")
     :unsafe_plan(problems) => with_details(422, "unsafe_plan", "The plan isn't safe.", problems)
-    :conflicts(valves) =>
-      with_details(409, "valve_conflict", "Other work holds these valves.", valves)
+    :conflicts(valves) => with_details(
+      409,
+      "valve_conflict",
+      "These valves are held the other way, or being restored.",
+      valves,
+    )
     :too_many_permits =>
       plain(409, "too_many_permits", "{max_live_permits} permits are live already.")
     :no_such_permit => plain(404, "not_found", "There's no such permit.")

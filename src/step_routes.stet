@@ -8,7 +8,7 @@ import ./permits { Report, Signature, Step }
 import ./piping { Position, Tag }
 import ./refusals
 import ./state { database, State }
-import ./views { permit_view }
+import ./views { PermitView, permit_view }
 
 pub fn add_routes(edit router: http.Router<Text>) {
   router.write("POST /permits/:id/valves/:tag/set", set)
@@ -64,5 +64,6 @@ fn take_step(edit state: State, id: Str, step: Step, signature: Signature) -> Re
     return refusals.response_to(refusal)
   }
 
-  http.json_of(200, permit_view(id, permit, signature.at))
+  restoration = if permit.is_live() { none } else { some(state.board.restoration(permit.plan)) }
+  http.json_of(200, PermitView { ..permit_view(id, permit, signature.at), restoration })
 }

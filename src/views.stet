@@ -1,5 +1,6 @@
 // What clients are shown of a permit. These aren't the stored types, so either can change alone.
 import json { Json }
+import ./board { Restoration }
 import ./permits { Issue, Permit, Signature, Status }
 import ./piping { Position, Tag }
 import ./plans { Plan }
@@ -21,6 +22,7 @@ pub data PermitView is Json {
   valves: List<ValveView>,
   issue: IssueView?,
   ended: Signed?,
+  restoration: Restoration? = none,  // Only the step that ends a permit responds with this.
 }
 
 pub fn permit_view(id: Str, permit: Permit, now: Moment) -> PermitView {
