@@ -6,7 +6,8 @@ import ./permits { Permit, Signature, Step }
 import ./piping { Flaw, Piping, Position, Tag }
 import ./plans { Plan, Problem }
 
-// A valve or a vent that's out of production. It's held from when a permit first lists it.
+// A valve or a vent that's out of production. It's held from when a permit first lists it
+// until an operator has restored it.
 pub data Hold {
   position: Position,
   normal: Position,
@@ -38,6 +39,9 @@ pub type Refusal =
   | too_many_permits
   | no_such_permit
   | step(permits.Refusal)
+  | not_held
+  | still_needed(HeldValve)
+  | not_normal
 
 pub const max_live_permits = 1_000
 
@@ -103,6 +107,13 @@ pub fn Board.held_valve(self, tag: Tag) -> HeldValve? {
     permits: @relying_on(tag),
     waits_for: @waits_for(tag),
   }
+}
+
+// A page of the held valves, by tag. If `released` is given, only those that match it.
+pub fn Board.held_valves(self, released: Bool?, cursor: Str, limit: Int) -> store.Page<HeldValve> {
+  @holds.all().page(cursor, limit, (tag, _) => {
+    if released is none or released == @is_released(tag) { @held_valve(tag) } else { none }
+  })
 }
 
 // Every plan was traced on the piping as it is, so that can't change while any valve is held.
@@ -185,4 +196,12 @@ pub fn Board.restoration(self, plan: Plan) -> Restoration {
     safe_to_restore: valves.filter(valve => valve.is_released),
     still_held: valves.filter(valve => not valve.is_released),
   }
+}
+
+// Records that a valve is back in its normal position, which frees it for any plan.
+pub fn Board.restore(edit self, tag: Tag, position: Position) {
+  valve = @held_valve(tag) else fail Refusal.not_held
+  if @is_relied_on(tag) or not valve.waits_for.is_empty() { fail Refusal.still_needed(valve) }
+  if position != valve.normal { fail Refusal.not_normal }
+  @holds.remove(tag)
 }

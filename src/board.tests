@@ -106,3 +106,16 @@ test "no new permit can rely on a valve that an operator has been told to restor
   expect board.submit("b", separator_b()) fails Refusal.conflicts(_)
   expect board.conflicts(separator_b()).map(valve => valve.tag) == ["V-301", "V-302"]
 }
+
+test "a valve is restored to its normal position, after its vents and when nobody relies on it" {
+  var board = board_with([("a", separator_a()), ("b", separator_b())])
+  board.isolate("b")
+  expect board.restore("D-202", :closed) fails Refusal.still_needed(_)
+  _ = board.end("b")
+  expect board.restore("V-201", :open) fails Refusal.still_needed(_)
+  expect board.restore("D-202", :open) fails Refusal.not_normal
+  board.restore("D-202", :closed)
+  board.restore("V-201", :open)
+  expect board.restore("V-201", :open) fails Refusal.not_held
+  expect board.restore("V-301", :closed) fails Refusal.still_needed(_)
+}

@@ -14,12 +14,14 @@ import ./permit_routes
 import ./piping_routes
 import ./state { admin_rank, database }
 import ./step_routes
+import ./valve_routes
 
 fn add_routes(edit router: http.Router<Text>) {
   accounts.add_routes(edit router)
   piping_routes.add_routes(edit router)
   permit_routes.add_routes(edit router)
   step_routes.add_routes(edit router)
+  valve_routes.add_routes(edit router)
   router.health("/healthz", () => true)
 }
 

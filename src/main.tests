@@ -75,6 +75,16 @@ fn Crew.start_work(self, plan: Plan) -> Text {
   id
 }
 
+// Restores the valves that a finish or a cancel has listed, in their order.
+fn Crew.restore(self, ended: Reply) {
+  for index in 0..ended.int_at("restoration.safe_to_restore.size") {
+    valve = "restoration.safe_to_restore.{index}"
+    (tag, normal) = (ended.text_at("{valve}.tag"), ended.text_at("{valve}.normal"))
+    seen = json.object().put("position", normal).finish()
+    expect @setter.post("/valves/{tag}/restore", seen).status() == 204
+  }
+}
+
 // It's sound, but it closes the valve that the level gauge drains through.
 fn shuts_gauge() -> Plan {
   Plan { ..separator_a(), close: separator_a().close + ["V-105"] }
@@ -227,5 +237,43 @@ test "finishing work yields the valves that are safe to restore" with scenarios 
     expect finished.text_at("restoration.safe_to_restore.1.waits_for.0") == "D-202"
     expect finished.text_at("restoration.still_held.0.permits.0") == a
     expect crew.setter.get("/permits/{b}/restoration").body == finished.json_at("restoration")
+  })
+}
+
+test "once its valves are restored, a finished permit is in nobody's way" with scenarios {
+  with_server(() => {
+    crew = muster()
+    id = crew.start_work(level_gauge())
+    expect crew.setter.post("/valves/V-101/restore", open).text_at("details.permits.0") == id
+    expect crew.setter.get("/valves?released=true").int_at("valves.size") == 0
+
+    finished = crew.day_lead.post("/permits/{id}/finish", "")
+    expect crew.submit(shuts_gauge()).status() == 409
+    expect crew.setter.get("/valves?released=false").int_at("valves.size") == 0
+    next = crew.setter.get("/valves?released=true&limit=5").text_at("next")
+    expect crew.setter.get("/valves?released=true&from={next}").int_at("valves.size") == 4
+    expect crew.day_lead.post("/valves/D-102/restore", closed).status() == 403
+
+    crew.restore(finished)
+    expect crew.setter.get("/valves").int_at("valves.size") == 0
+    expect crew.admin.put("/piping", platform_json).status() == 204
+    expect crew.submit(shuts_gauge()).status() == 201
+  })
+}
+
+test "a valve that's shared as its permit finishes is either kept or refused" with scenarios {
+  with_server(() => {
+    crew = muster()
+    a = crew.start_work(separator_a())
+    replies = simulate(only: [], () => tasks.map_index(2, i => {
+      if i == 0 {
+        crew.day_lead.post("/permits/{a}/finish", "")
+      } else {
+        crew.submit(separator_b())
+      }
+    }))
+
+    is_listed = replies[0].json_at("restoration.safe_to_restore").contains("V-301")
+    expect replies[1].status() == if is_listed { 409 } else { 201 }
   })
 }

@@ -5,10 +5,10 @@ import server/verbs { Verbs }
 import ./access { Action }
 import ./board
 import ./permits { Report, Signature, Step }
-import ./piping { Position, Tag }
+import ./piping { Tag }
 import ./refusals
 import ./state { database, State }
-import ./views { PermitView, permit_view }
+import ./views { PermitView, Seen, permit_view }
 
 pub fn add_routes(edit router: http.Router<Text>) {
   router.write("POST /permits/:id/valves/:tag/set", set)
@@ -18,9 +18,6 @@ pub fn add_routes(edit router: http.Router<Text>) {
   router.write("POST /permits/:id/finish", finish)
   router.write("POST /permits/:id/cancel", cancel)
 }
-
-// An operator says what they see, so that the service can catch a valve that's the wrong way.
-data Seen is Json { position: Position }
 
 fn set(caller: SignedIn<Text>, request: Request, id: Str, tag: Tag, seen: Seen) -> Response {
   sign(caller, request, :operate, id, :set(Report { tag, position: seen.position }))

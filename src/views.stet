@@ -1,9 +1,14 @@
-// What clients are shown of a permit. These aren't the stored types, so either can change alone.
+// What clients send and are shown. These aren't the stored types, so either can change alone.
 import json { Json }
 import ./board { Restoration }
 import ./permits { Issue, Permit, Signature, Status }
 import ./piping { Position, Tag }
 import ./plans { Plan }
+
+pub type PageSize = Int where 1 <= it <= 500
+
+// An operator says what they see, so that the service can catch a valve that's the wrong way.
+pub data Seen is Json { position: Position }
 
 pub data Signed is Json { by: Text, at: Moment }
 

@@ -1,0 +1,37 @@
+// The valves that are out of production, and putting them back.
+import json { Json }
+import server/http { Request, Response, SignedIn }
+import server/verbs { Verbs }
+import ./access
+import ./board { HeldValve }
+import ./piping { Tag }
+import ./refusals
+import ./state { database }
+import ./views { PageSize, Seen }
+
+pub fn add_routes(edit router: http.Router<Text>) {
+  router.read("GET /valves", list)
+  router.write("POST /valves/:tag/restore", restore)
+}
+
+data Wanted is http.Query { released: Bool? = none, from: Text = "", limit: PageSize = 100 }
+data Valves is Json { valves: List<HeldValve>, next: Text? }
+
+fn list(caller: SignedIn<Text>, request: Request, wanted: Wanted) -> Valves {
+  database.read(request, state => {
+    access.check_reader(state, caller)
+    page = state.board.held_valves(wanted.released, wanted.from, wanted.limit)
+    Valves { valves: page.items, next: page.next }
+  })
+}
+
+fn restore(caller: SignedIn<Text>, request: Request, tag: Tag, seen: Seen) -> Response {
+  database.write(request, caller, (state, tx) => {
+    _ = access.signature(state, tx, :operate)
+    state.board.restore(tag, seen.position) catch board.Refusal(refusal) {
+      return refusals.response_to(refusal)
+    }
+
+    http.empty(204)
+  })
+}
