@@ -10,6 +10,7 @@ import server/http
 import server/members
 import server/saved_state
 import ./accounts
+import ./log_routes
 import ./permit_routes
 import ./piping_routes
 import ./state { admin_rank, database }
@@ -22,6 +23,7 @@ fn add_routes(edit router: http.Router<Text>) {
   permit_routes.add_routes(edit router)
   step_routes.add_routes(edit router)
   valve_routes.add_routes(edit router)
+  log_routes.add_routes(edit router)
   router.health("/healthz", () => true)
 }
 

@@ -277,3 +277,29 @@ test "a valve that's shared as its permit finishes is either kept or refused" wi
     expect replies[1].status() == if is_listed { 409 } else { 201 }
   })
 }
+
+fn logged(reply: Reply) -> List<Text> {
+  entries = json.parse(reply.body).at("entries").items()
+  entries.map(entry => "{entry.at("by").text()} {entry.at("event").text()}")
+}
+
+test "the log keeps every signature, and nothing that was refused" with scenarios {
+  with_server(() => {
+    crew = muster()
+    id = crew.start_work(separator_b())
+    _ = crew.submit(separator_a())
+    expect crew.night_lead.post("/permits/{id}/finish", "").status() == 409
+    _ = crew.issue(id, "nora")
+    _ = crew.night_lead.post("/permits/{id}/accept", "")
+    crew.restore(crew.night_lead.post("/permits/{id}/finish", ""))
+
+    lines = logged(crew.planner.get("/log?permit={id}"))
+    expect lines.size == 20 and lines[..3] == ["pia submit", "ola set", "vera verify"]
+    expect lines[15..]
+      == ["astrid issue", "dag accept", "astrid issue", "nora accept", "nora finish"]
+
+    all = crew.planner.get("/log")
+    expect logged(all).size == 26 and logged(all)[21] == "ola restore"
+    expect all.text_at("entries.21.tag") == "D-202"
+  })
+}

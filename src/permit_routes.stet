@@ -41,6 +41,7 @@ fn submit(caller: SignedIn<Text>, request: Request, application: Application) ->
       return refusals.response_to(refusal)
     }
 
+    state.record(edit tx, :submit(id), permit.planned)
     http.json_of(201, permit_view(id, permit, tx.now))
   })
 }

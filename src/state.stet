@@ -3,6 +3,8 @@ import json { Json }
 import server/saved_state { Tx }
 import server/store
 import ./board { Board }
+import ./logbook { Entry, EntryIndexes, Event }
+import ./permits { Signature }
 
 // The library's own role for whoever manages accounts. It gives no part in the work on a permit.
 pub const admin_rank = 1
@@ -13,9 +15,14 @@ pub Role is Json
 pub type State {
   pub roles: store.Table<Text, Role> = store.Table(),  // by member id
   pub board: Board = Board(),
+  pub log: store.Table<Text, Entry, store.InMemory, EntryIndexes> = store.Table(),
 }
 
 pub State is store.Tables
+
+pub fn State.record(edit self, edit tx: Tx, take event: Event, take signature: Signature) {
+  @log.insert(tx.new_id(), Entry { event, signature })
+}
 
 pub const database = saved_state.Database<State>.new()
 
@@ -23,9 +30,15 @@ pub State is saved_state.Stored {
   keeps_members = true
 
   fn rules(before: State, after: State, edit tx: Tx) {
-    State { roles, board: _ } = after  // A new table won't compile until it's listed here.
+    State { roles, board: _, log } = after  // A new table won't compile until it's listed here.
 
     by_admin = roles.all_changes(before.roles, (_, _, _) => tx.role >= admin_rank)
     tx.guard_rule("only an admin changes a role", by_admin)
+
+    is_true_record = log.all_changes(before.log, (_, old_entry, entry) => {
+      old_entry is none and entry?.signature.by.id == tx.user_id
+    })
+
+    tx.guard_rule("the log is only added to, in the caller's name", is_true_record)
   }
 }

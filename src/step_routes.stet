@@ -1,6 +1,7 @@
 // The steps that people sign for on a permit. Each responds with the permit as it then is.
 import json { Json }
 import server/http { Request, Response, SignedIn }
+import server/saved_state { Tx }
 import server/verbs { Verbs }
 import ./access { Action }
 import ./board
@@ -33,7 +34,7 @@ fn issue(caller: SignedIn<Text>, request: Request, id: Str, recipient: Recipient
   database.write(request, caller, (state, tx) => {
     signature = access.signature(state, tx, :issue)
     crew_lead = access.crew_lead(state, tx, recipient.crew_lead)
-    take_step(edit state, id, :issue(crew_lead), signature)
+    take_step(edit state, edit tx, id, :issue(crew_lead), signature)
   })
 }
 
@@ -52,15 +53,22 @@ fn cancel(caller: SignedIn<Text>, request: Request, id: Str) -> Response {
 fn sign(caller: SignedIn<Text>, request: Request, action: Action, id: Str, step: Step) -> Response {
   database.write(request, caller, (state, tx) => {
     signature = access.signature(state, tx, action)
-    take_step(edit state, id, step, signature)
+    take_step(edit state, edit tx, id, step, signature)
   })
 }
 
-fn take_step(edit state: State, id: Str, step: Step, signature: Signature) -> Response {
+fn take_step(
+  edit state: State,
+  edit tx: Tx,
+  id: Str,
+  step: Step,
+  signature: Signature,
+) -> Response {
   permit = state.board.take_step(id, step, signature) catch board.Refusal(refusal) {
     return refusals.response_to(refusal)
   }
 
+  state.record(edit tx, :step(id, step), signature)
   restoration = if permit.is_live() { none } else { some(state.board.restoration(permit.plan)) }
   http.json_of(200, PermitView { ..permit_view(id, permit, signature.at), restoration })
 }

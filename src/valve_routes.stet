@@ -4,6 +4,7 @@ import server/http { Request, Response, SignedIn }
 import server/verbs { Verbs }
 import ./access
 import ./board { HeldValve }
+import ./permits { Report }
 import ./piping { Tag }
 import ./refusals
 import ./state { database }
@@ -27,11 +28,12 @@ fn list(caller: SignedIn<Text>, request: Request, wanted: Wanted) -> Valves {
 
 fn restore(caller: SignedIn<Text>, request: Request, tag: Tag, seen: Seen) -> Response {
   database.write(request, caller, (state, tx) => {
-    _ = access.signature(state, tx, :operate)
+    signature = access.signature(state, tx, :operate)
     state.board.restore(tag, seen.position) catch board.Refusal(refusal) {
       return refusals.response_to(refusal)
     }
 
+    state.record(edit tx, :restore(Report { tag, position: seen.position }), signature)
     http.empty(204)
   })
 }

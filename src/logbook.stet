@@ -1,0 +1,22 @@
+// Everything that anyone has signed for. A permit has only its latest issue, and a restored valve
+// leaves the board, so this is the only record of earlier shifts and of who restored what.
+import server/store
+import ./permits { Report, Signature, Step }
+
+pub type Event = submit(permit: Text) | step(permit: Text, step: Step) | restore(Report)
+pub data Entry { event: Event, signature: Signature }
+
+pub fn Event.permit(self) -> Text? {
+  match self {
+    :submit(id) | :step(id, _) => id
+    :restore(_) => none
+  }
+}
+
+pub data EntryIndexes { permit: store.Index<Text> }
+
+pub EntryIndexes is store.Indexes<Text, Entry> {
+  fn add_keys(edit self, _id: Text, entry: Entry) {
+    if entry.event.permit() is some(id) { @permit.add(id) }
+  }
+}
