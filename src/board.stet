@@ -2,7 +2,7 @@
 // edited only by the methods here.
 import json { Json }
 import server/store
-import ./permits { Permit, Signature, Step }
+import ./permits { Permit, Signature, Status, Step }
 import ./piping { Flaw, Piping, Position, Tag }
 import ./plans { Plan, Problem }
 
@@ -29,6 +29,8 @@ pub data HeldValve is Json {
 
 // `safe_to_restore` is in the order to do it.
 pub data Restoration is Json { safe_to_restore: List<HeldValve>, still_held: List<HeldValve> }
+
+pub data Summary is Json { id: Text, title: Text, status: Status }
 
 pub type Refusal =
   | no_piping
@@ -82,6 +84,26 @@ pub fn Board.new() -> Board { Board {} }
 pub fn Board.piping(self) -> Piping? { @drawings.get(piping_key) }
 
 pub fn Board.permit(self, id: Str) -> Permit? { @permits.get(id) }
+
+// A page of the permits, newest first.
+pub fn Board.list_permits(
+  self,
+  only_live: Bool,
+  cursor: Str,
+  limit: Int,
+  now: Moment,
+) -> store.Page<Summary> {
+  if only_live {
+    live = @permits.all_with_key(it => it.live, live_key)
+    live.reversed().page(cursor, limit, (id, permit) => summary(id, permit, now))
+  } else {
+    @permits.all().reversed().page(cursor, limit, (id, permit) => summary(id, permit, now))
+  }
+}
+
+fn summary(id: Str, permit: Permit, now: Moment) -> Summary {
+  Summary { id, title: permit.title, status: permit.status(now) }
+}
 
 // The ids of the live permits that list this valve.
 fn Board.relying_on(self, tag: Tag) -> List<Text> {

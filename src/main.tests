@@ -303,3 +303,21 @@ test "the log keeps every signature, and nothing that was refused" with scenario
     expect all.text_at("entries.21.tag") == "D-202"
   })
 }
+
+test "the incoming shift can list the permits that are still live" with scenarios {
+  with_server(() => {
+    crew = muster()
+    (a, b) = (crew.start_work(separator_a()), crew.start_work(separator_b()))
+    _ = crew.day_lead.post("/permits/{b}/finish", "")
+    wait(9h)
+
+    live = crew.night_lead.get("/permits?only_live=true")
+    expect live.int_at("permits.size") == 1 and live.text_at("permits.0.id") == a
+    expect live.text_at("permits.0.status") == "suspended"
+
+    newest = crew.night_lead.get("/permits?limit=1")
+    expect newest.text_at("permits.0.status") == "finished"
+    expect crew.night_lead.get("/permits?from={newest.text_at("next")}").text_at("permits.0.id")
+      == a
+  })
+}

@@ -1,19 +1,20 @@
-// Checking a plan, and asking for a permit.
+// Checking a plan, asking for a permit, and reading permits.
 import error
 import json { Json }
 import server/http { Request, Response, SignedIn }
 import server/verbs { Verbs }
 import ./access
-import ./board { HeldValve, Restoration }
+import ./board { HeldValve, Restoration, Summary }
 import ./permits { Permit, Title }
 import ./plans { Plan, Problem }
 import ./refusals
 import ./state { database }
-import ./views { PermitView, permit_view }
+import ./views { PageSize, PermitView, permit_view }
 
 pub fn add_routes(edit router: http.Router<Text>) {
   router.read("POST /plans/check", check_plan)
   router.write("POST /permits", submit)
+  router.read("GET /permits", list)
   router.read("GET /permits/:id", show)
   router.read("GET /permits/:id/restoration", show_restoration)
 }
@@ -43,6 +44,18 @@ fn submit(caller: SignedIn<Text>, request: Request, application: Application) ->
 
     state.record(edit tx, :submit(id), permit.planned)
     http.json_of(201, permit_view(id, permit, tx.now))
+  })
+}
+
+data Wanted is http.Query { only_live: Bool = false, from: Text = "", limit: PageSize = 100 }
+data Permits is Json { permits: List<Summary>, next: Text? }
+
+fn list(caller: SignedIn<Text>, request: Request, wanted: Wanted) -> Permits {
+  now = Clock.now()
+  database.read(request, state => {
+    access.check_reader(state, caller)
+    page = state.board.list_permits(wanted.only_live, wanted.from, wanted.limit, now)
+    Permits { permits: page.items, next: page.next }
   })
 }
 
