@@ -205,10 +205,11 @@ fn Board.leave_barriers(edit self, plan: Plan) {
 }
 
 // What can be restored of a plan's valves now. It starts with whatever they wait for, which may be
-// a vent that another crew has left open.
+// a vent that another crew has left open. Long after a permit has ended, another may have held its
+// valves the other way, so this goes by how they're held and not by the plan.
 pub fn Board.restoration(self, plan: Plan) -> Restoration {
   var tags = Set.of(plan.open)
-  for tag in plan.close {
+  for tag in plan.tags() {
     if @is_released(tag) { tags.extend(@waits_for(tag)) }
   }
 

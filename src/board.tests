@@ -119,3 +119,15 @@ test "a valve is restored to its normal position, after its vents and when nobod
   expect board.restore("V-201", :open) fails Refusal.not_held
   expect board.restore("V-301", :closed) fails Refusal.still_needed(_)
 }
+
+test "an old permit's list is complete even if its valve has since been held the other way" {
+  var board = board_with([("gauge", level_gauge())])
+  for tag in board.end("gauge") { board.restore(tag, platform().normal_positions()[tag]) }
+
+  close = both_separators().close + ["V-105"]
+  board.submit("later", Plan { ..both_separators(), close })
+  board.isolate("later")
+  _ = board.end("later")
+  only_v_105 = Plan { ..level_gauge(), close: [] }
+  expect board.restoration(only_v_105).safe_to_restore.map(valve => valve.tag) == ["D-202", "V-105"]
+}

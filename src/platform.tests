@@ -1,0 +1,182 @@
+// Random days on a small platform. Operators move real valves just as the board tells them to, and
+// after every move the test looks at the pipes themselves for anything that would hurt a crew.
+import random
+import ./board { Board }
+import ./model { fewest_closed }
+import ./permits { Permit, Report, Step }
+import ./piping { Piping, Position, Source, Tag, Valve, Vent }
+import ./plans { Plan }
+import ./samples { person, signed }
+
+// A line from the wells, with a vent on each section, and a bypass round its middle valve.
+//
+//     wells -V1- s1 -V2- s2 -V3,V4- s3 -V5- s4
+fn line() -> Piping {
+  joints = [("wells", "s1"), ("s1", "s2"), ("s2", "s3"), ("s2", "s3"), ("s3", "s4")]
+  Piping {
+    sections: ["wells", "s1", "s2", "s3", "s4"],
+    sources: [Source { section: "wells", required_closed: 1 }],
+    valves: List.filled_by(5, i => {
+      Valve {
+        tag: "V{i + 1}",
+        from: joints[i].0,
+        to: joints[i].1,
+        normal: if i == 3 { :closed } else { :open },
+      }
+    }),
+    vents: List.filled_by(4, i => Vent { tag: "D{i + 1}", section: "s{i + 1}" }),
+  }
+}
+
+// These are all sound, and many share a valve or want it the other way.
+const sound_plans: List<Plan> = [
+  Plan { work: ["s4"], close: ["V1"], open: ["D4"] },
+  Plan { work: ["s4"], close: ["V2"], open: ["D4"] },
+  Plan { work: ["s4"], close: ["V5"], open: ["D4"] },
+  Plan { work: ["s4"], close: ["V3", "V4"], open: ["D3", "V5"] },
+  Plan { work: ["s3"], close: ["V1", "V2"], open: ["D1", "D3"], required_closed: 2 },
+  Plan { work: ["s2"], close: ["V1", "D1"], open: ["V4", "D3"] },
+]
+
+type World {
+  piping: Piping = line(),
+  board: Board = Board(),
+  positions: Map<Tag, Position> = Map(),  // Where the valves really are.
+  submitted: List<Plan> = [],             // A permit's id is its index here.
+  live: List<Int> = [],
+  told_to_restore: Set<Tag> = Set(),
+  now: Moment = Moment.epoch(),
+}
+
+fn World.normal(self, tag: Tag) -> Position {
+  @piping.valves.first_where(valve => valve.tag == tag)?.normal else :closed
+}
+
+fn World.position(self, tag: Tag) -> Position { @positions.get(tag) else @normal(tag) }
+
+fn World.permit(self, id: Int) -> Permit { @board.permit("{id}") else panic("no such permit") }
+
+fn World.is_relied_on(self, tag: Tag) -> Bool {
+  @live.any(id => @submitted[id].close.has(tag) or @submitted[id].open.has(tag))
+}
+
+fn World.take_step(edit self, id: Int, step: Step, name: Str) -> Bool {
+  _ = @board.take_step("{id}", step, signed(name, @now)) catch _ { return false }
+  true
+}
+
+fn World.submit(edit self, plan: Plan) {
+  is_opposed = @live.any(id => {
+    other = @submitted[id]
+    plan.close.any(tag => other.open.has(tag)) or plan.open.any(tag => other.close.has(tag))
+  })
+
+  id = @submitted.size
+  @board.add_permit("{id}", Permit("work", plan, signed("pia"))) catch _ {
+    // The only other reason to refuse is a valve that an ended permit has left.
+    expect is_opposed or (plan.close + plan.open).any(tag => {
+      @board.held_valve(tag) is not none and not @is_relied_on(tag)
+    })
+
+    return
+  }
+
+  expect not is_opposed
+  @submitted.push(plan)
+  @live.push(id)
+}
+
+// The operators try the vents first, and stop after `count` valves.
+fn World.operate(edit self, id: Int, count: Int) {
+  plan = copy @submitted[id]
+  var moved = 0
+  for tag in plan.open + plan.close + plan.open {
+    position: Position = if plan.close.has(tag) { :closed } else { :open }
+    if moved == count or not @take_step(id, :set(Report { tag, position }), "ola") { continue }
+    @positions[tag] = position
+    expect @take_step(id, :verify(Report { tag, position }), "vera")
+    @expect_no_harm()
+    moved += 1
+  }
+}
+
+fn World.end(edit self, id: Int) {
+  if not @take_step(id, :cancel, "pia") {
+    expect @take_step(id, :issue(person("dag")), "astrid") and @take_step(id, :accept, "dag")
+    expect @take_step(id, :finish, "dag")
+  }
+
+  @live.retain(other => other != id)
+  for valve in @board.restoration(@submitted[id]).safe_to_restore {
+    @told_to_restore.add(valve.tag)
+  }
+}
+
+// An operator tries to restore a valve, whether or not it has been listed.
+fn World.restore(edit self, tag: Tag) -> Bool {
+  @board.restore(tag, @normal(tag)) catch _ { return false }
+  expect not @is_relied_on(tag)
+  @positions[tag] = @normal(tag)
+  _ = @told_to_restore.swap_remove(tag)
+  @expect_no_harm()
+  true
+}
+
+// Every valve on the list can be restored, in the order that it's given.
+fn World.follow_list(edit self, id: Int) {
+  listed = @board.restoration(@submitted[id]).safe_to_restore
+  for valve in listed { expect @restore(valve.tag) }
+}
+
+fn World.expect_no_harm(self) {
+  valves = @piping.valves
+  closed = valves.map(valve => valve.tag).filter(tag => @position(tag) is :closed)
+  open_vents = @piping.vents.filter(vent => @position(vent.tag) is :open)
+  for vent in open_vents {
+    expect fewest_closed(valves, closed, "wells", vent.section) != 0
+  }
+
+  for tag in @told_to_restore { expect not @is_relied_on(tag) }
+
+  for id in @live {
+    if @permit(id).status(@now) is :isolating { continue }
+    plan = @submitted[id]
+    for section in plan.work {
+      expect fewest_closed(valves, closed, "wells", section) is some(count)
+        and count >= plan.required_closed
+      expect open_vents.any(vent => fewest_closed(valves, closed, vent.section, section) == 0)
+    }
+  }
+}
+
+fn World.take_a_turn(edit self, edit rng: random.Rng) {
+  id = if @live.is_empty() { none } else { some(@live[rng.below(@live.size)]) }
+  match (rng.below(10), id) {
+    (0 | 1, _) | (_, none) if rng.below(2) == 0 => @submit(sound_plans[rng.below(sound_plans.size)])
+    (2 | 3 | 4, some(live)) => @operate(live, 1 + rng.below(4))
+    (5, some(live)) =>
+      _ = @take_step(live, :issue(person("dag")), "astrid") and @take_step(live, :accept, "dag")
+    (6, some(live)) => @end(live)
+    (7, _) if not @submitted.is_empty() => @follow_list(rng.below(@submitted.size))
+    (8, _) => @now += 7h
+    else => {
+      tags = @piping.tags()
+      _ = @restore(tags[rng.below(tags.size)])
+    }
+  }
+}
+
+test "no order of work exposes a crew or a vent, and every valve comes back" (seed: u32) {
+  var world = World {}, rng = random.new(seed)
+  world.board.replace_piping(line())
+  for _ in 0..60 {
+    world.take_a_turn(edit rng)
+    world.expect_no_harm()
+  }
+
+  for id in copy world.live { world.end(id) }
+  for id in 0..world.submitted.size { world.follow_list(id) }
+  for tag in line().tags() {
+    expect world.position(tag) == world.normal(tag) and world.board.held_valve(tag) is none
+  }
+}
