@@ -51,7 +51,11 @@ pub const max_live_permits = 1_000
 const piping_key = 0
 
 // Only live permits are indexed.
-data PermitIndexes { live: store.Index<Int>, relies_on: store.Index<Tag> }
+data PermitIndexes {
+  live: store.Index<Int>,
+  relies_on: store.Index<Tag>,
+  shields: store.Index<Tag>,  // What it keeps open, once its barriers are verified.
+}
 
 const live_key = 0
 
@@ -60,6 +64,8 @@ PermitIndexes is store.Indexes<Text, Permit> {
     if not permit.is_live() { return }
     @live.add(live_key)
     for tag in permit.plan.tags() { @relies_on.add(tag) }
+    if not permit.has_barriers() { return }
+    for tag in permit.plan.open { @shields.add(tag) }
   }
 }
 
@@ -191,14 +197,8 @@ pub fn Board.take_step(edit self, id: Str, step: Step, take signature: Signature
 // Keeps an ended permit's closed valves shut for as long as what it opened needs them. That's until
 // it's restored, unless a live permit keeps it open behind verified barriers of its own.
 fn Board.leave_barriers(edit self, plan: Plan) {
-  var shielded = Set<Tag>()
-  for row in @permits.all_with_key(it => it.live, live_key) {
-    other = row.value()
-    if other.has_barriers() { shielded.extend(other.plan.open) }
-  }
-
   for tag in plan.open {
-    if shielded.has(tag) { continue }
+    if @permits.count_by(it => it.shields, tag) > 0 { continue }
     is_held = @holds.update(tag, hold => hold.behind.extend(plan.close))
     if not is_held { panic("a permit's valves are held until it ends") }
   }

@@ -20,11 +20,15 @@ import ./valve_routes
 fn add_routes(edit router: http.Router<Text>) {
   accounts.add_routes(edit router)
   piping_routes.add_routes(edit router)
-  permit_routes.add_routes(edit router)
-  step_routes.add_routes(edit router)
   valve_routes.add_routes(edit router)
   log_routes.add_routes(edit router)
   router.health("/healthz", () => true)
+
+  // On the largest piping and plans, these can come close to the usual limit of 250 ms.
+  router.with(http.Options { cpu: 2s }, group => {
+    permit_routes.add_routes(edit group)
+    step_routes.add_routes(edit group)
+  })
 }
 
 fn sign_in(request: http.SignInRequest) -> auth.SignIn<Text> {
@@ -35,7 +39,7 @@ fn main() {
   system.private_file_modes()
   host = settings.host("HOST") else "127.0.0.1"
   port = settings.port("PORT") else 8080
-  http_config = http.Config { max_body: 65_536, staff_role: admin_rank }
+  http_config = http.Config { max_body: 256 << 10, staff_role: admin_rank }
 
   // Check the settings first, since opening the data may upgrade it, and that can't be undone.
   http_config.validate(host)

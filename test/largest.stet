@@ -1,0 +1,159 @@
+// Runs the largest piping, the largest plan and the most permits through the built server, and
+// checks that what they hold outlasts a kill. It prints how long each kind of request takes.
+import exec
+import json
+import settings
+import web
+
+// Starts the server, and waits until it says that it's ready.
+fn start() -> exec.Child {
+  program = settings.program("PROGRAM") else panic("PROGRAM isn't set")
+  options = exec.Start {
+    output: :pipe,
+    settings: [
+      exec.EnvVar { name: "ADMIN_NAME", value: "root" },
+      exec.EnvVar { name: "ADMIN_PASSWORD", value: "root password" },
+    ],
+    overrides: exec.any_environment(),
+  }
+
+  :started(server) = exec.start(program, options) else panic("the server didn't start")
+  if Exec.stream(server, :output)?.next() is none { panic("the server didn't start") }
+  server
+}
+
+fn signed_in(path: Url, name: Str) -> web.Client {
+  url = settings.url("URL") else panic("URL isn't set")
+  var client = web.Client { site: web.site(url) }
+  login = json.object().put("name", name).put("password", "{name} password").finish()
+  token = call(client, "POST", path, login).at("token").text()
+  client.auth = web.bearer_from_secret(token, url)
+  client
+}
+
+// This fails unless the response is a success.
+fn call(client: web.Client, method: Str, path: Url, body: Str = "") -> json.Doc {
+  request = web.Request {
+    method,
+    body: :bytes("application/json", copy body.bytes),
+    max_body: 64 << 20,
+  }
+
+  reply = client.request(path, request).body
+  json.parse(if reply.is_empty() { "null".bytes } else { reply[..] })
+}
+
+fn timed(what: Str, client: web.Client, method: Str, path: Url, body: Str = "") -> json.Doc {
+  began = Clock.monotonic()
+  reply = call(client, method, path, body)
+  Console.print("{what}: {(Clock.monotonic() - began).ms()} ms")
+  reply
+}
+
+fn hire(admin: web.Client, name: Str, role: Str) -> web.Client {
+  client = signed_in("/join", name)
+  _ = call(admin, "PUT", "/people/{name}/role", json.object().put("role", role).finish())
+  client
+}
+
+// Every name is as long as it may be.
+fn section(number: Int) -> Text { "s{number.zero_pad(63)}" }
+fn valve(number: Int) -> Text { "V{number.zero_pad(63)}" }
+fn vent(number: Int) -> Text { "D{number.zero_pad(63)}" }
+
+data Source is json.Json { section: Text, required_closed: Int }
+data Valve is json.Json { tag: Text, from: Text, to: Text, normal: Text = "open" }
+data Vent is json.Json { tag: Text, section: Text }
+
+fn joint(number: Int, from: Int, to: Int) -> Valve {
+  Valve { tag: valve(number), from: section(from), to: section(to) }
+}
+
+// A line of `size` sections, whose last 200 have vents. `bypasses` join those before the last 400.
+// Its sources require from 1 to 9 closed valves, so that a trace visits sections again and again.
+fn piping(size: Size, bypasses: Size) -> Text {
+  line = List.filled_by(size - 1, i => joint(i, i, i + 1))
+  loops = List.filled_by(bypasses, i => joint(size + i, i % (size - 403), i % (size - 403) + 2))
+  sources = List.filled_by(9, i => {
+    Source { section: section((size - 401) * (8 - i) / 8), required_closed: i + 1 }
+  })
+
+  vents = List.filled_by(200, i => Vent { tag: vent(i), section: section(size - 200 + i) })
+
+  json.object()
+    .put("sections", List.filled_by(size, i => section(i)))
+    .put("sources", sources)
+    .put("valves", line + loops)
+    .put("vents", vents)
+    .finish()
+}
+
+data Plan is json.Json { work: List<Text>, close: List<Text>, open: List<Text> }
+
+fn plan_for(size: Size) -> Plan {
+  Plan {
+    work: List.filled_by(200, i => section(size - 200 + i)),
+    close: List.filled_by(200, i => valve(size - 400 + i)),
+    open: List.filled_by(200, i => vent(i)),
+  }
+}
+
+fn application(plan: Plan) -> Text {
+  json.object().put("title", "t".repeat(500)).put("plan", plan).finish()
+}
+
+const closed = `{"position":"closed"}`
+const open = `{"position":"open"}`
+
+fn isolate(setter: web.Client, verifier: web.Client, id: Str, plan: Plan) {
+  for tag in plan.close + plan.open {
+    seen = if plan.close.has(tag) { closed } else { open }
+    _ = call(setter, "POST", "/permits/{id}/valves/{tag}/set", seen)
+    _ = call(verifier, "POST", "/permits/{id}/valves/{tag}/verify", seen)
+  }
+}
+
+fn main() {
+  var server = start()
+  admin = signed_in("/login", "root")
+  (planner, lead) = (hire(admin, "pia", "planner"), hire(admin, "dag", "crew_lead"))
+  (setter, verifier) = (hire(admin, "ola", "operator"), hire(admin, "vera", "operator"))
+
+  _ = timed("load the piping", admin, "PUT", "/piping", piping(10_000, 9_801))
+  _ = timed("read the piping", lead, "GET", "/piping")
+  var plan = plan_for(10_000)
+  leaky =
+    timed("check a leak", planner, "POST", "/plans/check", json.encode(Plan { ..plan, close: [] }))
+  if leaky.at("is_acceptable").bool() { panic("a leak was missed") }
+
+  var id = timed("submit", planner, "POST", "/permits", application(plan)).at("id").text()
+  isolate(setter, verifier, id, plan)
+  ended = timed("end", planner, "POST", "/permits/{id}/cancel")
+  for listed in ended.at("restoration").at("safe_to_restore").items() {
+    seen = json.object().put("position", listed.at("normal").text()).finish()
+    _ = call(setter, "POST", "/valves/{listed.at("tag").text()}/restore", seen)
+  }
+
+  // This is refused unless every valve was restored.
+  _ = call(admin, "PUT", "/piping", piping(410, 0))
+  plan = plan_for(410)
+  for _ in 0..999 {
+    id = call(planner, "POST", "/permits", application(plan)).at("id").text()
+  }
+
+  _ = timed("submit the 1,000th", planner, "POST", "/permits", application(plan))
+  isolate(setter, verifier, id, plan)
+  last = timed("end one of 1,000", planner, "POST", "/permits/{id}/cancel")
+  if last.at("restoration").at("safe_to_restore").items().count() > 0 {
+    panic("a hold was released")
+  }
+
+  _ = exec.stop(server, :kill, 0s)
+  server = start()
+  _ = timed("list the valves", lead, "GET", "/valves?limit=500")
+  _ = timed("list the permits", lead, "GET", "/permits?only_live=true&limit=500")
+  _ = timed("read the log", lead, "GET", "/log?limit=500")
+  left = timed("read a restoration", lead, "GET", "/permits/{id}/restoration")
+  if left.at("still_held").items().count() != 400 { panic("a hold was lost") }
+  if exec.stop(server, :term, 10s) is not :exited(0) { panic("the server didn't stop cleanly") }
+}
