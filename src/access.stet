@@ -29,7 +29,7 @@ pub fn signature(state: State, tx: Tx, action: Action) -> Signature {
   }
 
   member = tx.members.get(tx.user_id) else panic("accounts are never removed")
-  Signature { by: Person { id: tx.user_id, name: member.name }, at: tx.now }
+  Signature(Person { id: tx.user_id, name: member.name }, tx.now)
 }
 
 pub fn crew_lead(state: State, tx: Tx, name: Str) -> Person {

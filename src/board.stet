@@ -61,6 +61,10 @@ const live_key = 0
 
 PermitIndexes is store.Indexes<Text, Permit> {
   fn add_keys(edit self, _id: Text, permit: Permit) {
+    claim every tag: Tag {
+      @relies_on.has(tag) == ((old @relies_on).has(tag) or relies_on(permit, tag))
+    }
+
     if not permit.is_live() { return }
     @live.add(live_key)
     for tag in permit.plan.tags() { @relies_on.add(tag) }
@@ -86,6 +90,43 @@ pub type Board {
 pub Board is store.Tables { may edit }
 
 pub fn Board.new() -> Board { Board {} }
+
+spec fn relies_on(permit: Permit, tag: Tag) -> Bool {
+  permit.is_live() and (permit.plan.close.has(tag) or permit.plan.open.has(tag))
+}
+
+// No live permit lists this valve. It's about the permits themselves, and not their index.
+spec fn Board.is_free(self, tag: Tag) -> Bool {
+  every id: Text {
+    if @permits.row(id) is some(permit) { not relies_on(permit, tag) }
+  }
+}
+
+spec fn Board.holds_for(self, plan: Plan) -> Bool {
+  (every tag in plan.close { @holds.row(tag)?.position == :closed })
+    and every tag in plan.open { @holds.row(tag)?.position == :open }
+}
+
+// Each live permit's plan is sound on the piping as it is now, and all of its valves are held as it
+// demands. src/state.stet has every change prove that it keeps this true.
+pub spec fn Board.is_valid(self) -> Bool {
+  every id: Text {
+    if @permits.row(id) is some(permit) and permit.is_live() {
+      @drawings.row(piping_key) is some(piping)
+        and permit.plan.is_sound(piping)
+        and @holds_for(permit.plan)
+    }
+  }
+}
+
+// No two live permits demand opposite positions of one valve.
+pub proof fn permits_agree(board: Board, first: Text, second: Text) {
+  require board.is_valid()
+
+  claim if board.permits.row(first) is some(a) and board.permits.row(second) is some(b) {
+    not (a.is_live() and b.is_live() and any tag in a.plan.close { b.plan.open.has(tag) })
+  }
+}
 
 pub fn Board.piping(self) -> Piping? { @drawings.get(piping_key) }
 
@@ -116,7 +157,11 @@ fn Board.relying_on(self, tag: Tag) -> List<Text> {
   @permits.all_with_key(it => it.relies_on, tag).keys()
 }
 
-fn Board.is_relied_on(self, tag: Tag) -> Bool { @permits.count_by(it => it.relies_on, tag) > 0 }
+fn Board.is_relied_on(self, tag: Tag) -> Bool {
+  claim result == not @is_free(tag)
+
+  @permits.count_by(it => it.relies_on, tag) > 0
+}
 
 fn Board.waits_for(self, tag: Tag) -> List<Tag> { @holds.all_with_key(it => it.behind, tag).keys() }
 
@@ -126,6 +171,11 @@ fn Board.is_released(self, tag: Tag) -> Bool {
 }
 
 pub fn Board.held_valve(self, tag: Tag) -> HeldValve? {
+  claim (result is none) == (@holds.row(tag) is none)
+  claim if result is some(valve) {
+    valve.tag == tag and (not valve.is_released or @is_free(tag))
+  }
+
   (held, normal) = try @holds.read(tag, hold => (hold.position, hold.normal))
   HeldValve {
     tag,
@@ -146,6 +196,8 @@ pub fn Board.held_valves(self, released: Bool?, cursor: Str, limit: Int) -> stor
 
 // Every plan was traced on the piping as it is, so that can't change while any valve is held.
 pub fn Board.replace_piping(edit self, take piping: Piping) {
+  claim if (old self).is_valid() { @is_valid() }
+
   flaws = piping.flaws()
   if not flaws.is_empty() { fail Refusal.invalid_piping(flaws) }
   if @holds.size() > 0 { fail Refusal.piping_in_use }
@@ -155,6 +207,10 @@ pub fn Board.replace_piping(edit self, take piping: Piping) {
 // The valves that a plan can't have. That includes a released one in either position, since an
 // operator may be on the way to restore it.
 pub fn Board.conflicts(self, plan: Plan) -> List<HeldValve> {
+  claim not result.is_empty() or every tag in plan.tags() {
+    if @holds.row(tag) is some(hold) { hold.position == plan.position_of(tag) }
+  }
+
   plan.tags().filter_map(tag => {
     held = try @holds.read(tag, hold => hold.position)
     if held == plan.position_of(tag) and not @is_released(tag) { none } else { @held_valve(tag) }
@@ -163,6 +219,8 @@ pub fn Board.conflicts(self, plan: Plan) -> List<HeldValve> {
 
 // Adds a permit, and holds its valves from this moment on.
 pub fn Board.add_permit(edit self, id: Str, take permit: Permit) {
+  claim if (old self).is_valid() { @is_valid() }
+
   piping = @piping() else fail Refusal.no_piping
   problems = permit.plan.problems(piping)
   if not problems.is_empty() { fail Refusal.unsafe_plan(problems) }
@@ -173,18 +231,40 @@ pub fn Board.add_permit(edit self, id: Str, take permit: Permit) {
     fail Refusal.too_many_permits
   }
 
-  normal_positions = piping.normal_positions()
-  for tag in permit.plan.tags() {
-    if @holds.has(tag) { continue }
-    normal = normal_positions.get(tag) else panic("a sound plan names only known valves")
-    @holds.insert(tag, Hold { position: permit.plan.position_of(tag), normal })
+  proof plans.sound_plan_is_definite(permit.plan, piping)
+  @hold(permit.plan, piping.normal_positions())
+  prove @holds_for(permit.plan)
+  @permits.insert(id, permit)
+}
+
+// Holds those of the plan's valves that aren't held yet.
+fn Board.hold(edit self, plan: Plan, normal_positions: Map<Tag, Position>) {
+  claim every tag: Tag {
+    @holds.row(tag)?.position == match (old @holds).row(tag) {
+      some(hold) => some(hold.position)
+      none => if plan.tags().has(tag) { some(plan.position_of(tag)) } else { none }
+    }
   }
 
-  @permits.insert(id, permit)
+  tags = plan.tags()
+  for done, tag in tags {
+    invariant every other: Tag {
+      @holds.row(other)?.position == match (old @holds).row(other) {
+        some(hold) => some(hold.position)
+        none => if tags[..done].has(other) { some(plan.position_of(other)) } else { none }
+      }
+    }
+
+    if @holds.has(tag) { continue }
+    normal = normal_positions.get(tag) else panic("a sound plan names only known valves")
+    @holds.insert(tag, Hold { position: plan.position_of(tag), normal })
+  }
 }
 
 // Returns the permit as it is after the step.
 pub fn Board.take_step(edit self, id: Str, step: Step, take signature: Signature) -> Permit {
+  claim if (old self).is_valid() { @is_valid() }
+
   var permit = @permits.get(id) else fail Refusal.no_such_permit
   permit.take_step(step, signature) catch refusal { fail Refusal.step(refusal) }
   @permits.put(id, permit)
@@ -197,6 +277,8 @@ pub fn Board.take_step(edit self, id: Str, step: Step, take signature: Signature
 // Keeps an ended permit's closed valves shut for as long as what it opened needs them. That's until
 // it's restored, unless a live permit keeps it open behind verified barriers of its own.
 fn Board.leave_barriers(edit self, plan: Plan) {
+  claim if (old self).is_valid() { @is_valid() }
+
   for tag in plan.open {
     if @permits.count_by(it => it.shields, tag) > 0 { continue }
     is_held = @holds.update(tag, hold => hold.behind.extend(plan.close))
@@ -208,6 +290,9 @@ fn Board.leave_barriers(edit self, plan: Plan) {
 // a vent that another crew has left open. Long after a permit has ended, another may have held its
 // valves the other way, so this goes by how they're held and not by the plan.
 pub fn Board.restoration(self, plan: Plan) -> Restoration {
+  // A valve is never listed as safe to restore while any live permit relies on it.
+  claim every valve in result.safe_to_restore { @is_free(valve.tag) }
+
   var tags = Set.of(plan.open)
   for tag in plan.tags() {
     if @is_released(tag) { tags.extend(@waits_for(tag)) }
@@ -223,6 +308,10 @@ pub fn Board.restoration(self, plan: Plan) -> Restoration {
 
 // Records that a valve is back in its normal position, which frees it for any plan.
 pub fn Board.restore(edit self, tag: Tag, position: Position) {
+  // A valve is never restored while any live permit relies on it.
+  claim if succeeds { (old self).is_free(tag) }
+  claim if (old self).is_valid() { @is_valid() }
+
   valve = @held_valve(tag) else fail Refusal.not_held
   if @is_relied_on(tag) or not valve.waits_for.is_empty() { fail Refusal.still_needed(valve) }
   if position != valve.normal { fail Refusal.not_normal }

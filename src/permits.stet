@@ -6,7 +6,14 @@ import ./shifts { Shift }
 
 pub type Title = Text where 1 <= it.size <= 500
 pub data Person { id: Text, name: Text }
-pub data Signature { by: Person, at: Moment }
+
+pub type Signature { pub readonly by: Person, pub readonly at: Moment, pub readonly shift: Shift }
+pub Signature is store.Row
+pub Signature is Equal
+
+pub fn Signature.new(take by: Person, at: Moment) -> Signature {
+  Signature { by, at, shift: shifts.at(at) }
+}
 
 // An operator's word that a valve is in its position, and a second one's that they've seen it so.
 pub data Setting { set: Signature, verified: Signature? = none }
@@ -15,7 +22,7 @@ pub data Setting { set: Signature, verified: Signature? = none }
 pub data Report { tag: Tag, position: Position }
 
 // The area authority's leave for one crew lead to work for one shift, once that lead accepts it.
-pub data Issue { issued: Signature, crew_lead: Person, shift: Shift, accepted: Signature? = none }
+pub data Issue { issued: Signature, crew_lead: Person, accepted: Signature? = none }
 
 pub type Step = set(Report) | verify(Report) | issue(crew_lead: Person) | accept | finish | cancel
 
@@ -48,6 +55,24 @@ pub type Permit {
   pub readonly has_work_begun: Bool = false,
   pub readonly ended: Signature? = none,
 }
+  // Nobody verifies their own work.
+  claim @settings.all((_, setting) => setting.verified?.by.id != setting.set.by.id)
+
+  // Nothing is opened until every valve to close is verified.
+  // allow(slow-guard): a plan has at most 400 valves.
+  claim @settings.all((tag, _) => @plan.close.has(tag))
+    or every tag in @plan.close { @settings.get(tag)?.verified is not none }
+
+  // It's issued only once every valve is verified.
+  claim @issue is none
+    or every tag in @plan.close + @plan.open { @settings.get(tag)?.verified is not none }
+
+  // It's accepted only by the lead that it's issued to, and in the same shift.
+  claim if @issue is some(issue) and issue.accepted is some(accepted) {
+    accepted.by.id == issue.crew_lead.id
+      and accepted.shift == issue.issued.shift
+      and @has_work_begun
+  }
 
 pub Permit is store.Row
 pub Permit is Equal
@@ -66,16 +91,35 @@ pub fn Permit.has_barriers(self) -> Bool { @plan.close.all(tag => @is_verified(t
 fn Permit.is_isolated(self) -> Bool { @has_barriers() and @plan.open.all(tag => @is_verified(tag)) }
 
 pub fn Permit.status(self, now: Moment) -> Status {
+  // Nobody works on a permit that wasn't issued and accepted in the current shift.
+  claim if result is :working {
+    @is_live()
+      and @issue is some(issue)
+      and issue.accepted is some(accepted)
+      and issue.issued.shift == shifts.at(now)
+      and accepted.shift == shifts.at(now)
+  }
+
   if not @is_live() {
     return if @has_work_begun { :finished } else { :canceled }
   }
 
   issue = @issue else return if @is_isolated() { :isolated } else { :isolating }
-  if issue.shift != shifts.at(now) { return :suspended }
+  if issue.issued.shift != shifts.at(now) { return :suspended }
   if issue.accepted is none { :issued } else { :working }
 }
 
 pub fn Permit.take_step(edit self, step: Step, take signature: Signature) {
+  claim @plan == old @plan
+  claim if succeeds { (old self).is_live() }
+
+  // Once the pipe may be open, only the lead who accepted the work for this shift can end it.
+  claim if succeeds and not @is_live() and old @has_work_begun {
+    (old @issue)?.accepted is some(accepted)
+      and accepted.by.id == signature.by.id
+      and accepted.shift == signature.shift
+  }
+
   if not @is_live() { fail Refusal.ended }
   match step {
     :set(report) => @set(report, signature)
@@ -111,7 +155,7 @@ fn Permit.check_report(self, report: Report) {
 // This replaces any earlier issue and its acceptance, so it also hands the work to another lead.
 fn Permit.issue_to(edit self, crew_lead: Person, take signature: Signature) {
   if not @is_isolated() { fail Refusal.not_isolated }
-  @issue = Issue { shift: shifts.at(signature.at), issued: signature, crew_lead }
+  @issue = Issue { issued: signature, crew_lead }
 }
 
 fn Permit.accept(edit self, take signature: Signature) {
@@ -135,7 +179,7 @@ fn Permit.cancel(edit self, take signature: Signature) {
 // The issue that a crew lead signs under, which has to be theirs and for the current shift.
 fn Permit.issue_for(self, signature: Signature) -> Issue {
   issue = @issue else fail Refusal.not_issued
-  if issue.shift != shifts.at(signature.at) { fail Refusal.not_issued }
+  if issue.issued.shift != signature.shift { fail Refusal.not_issued }
   if issue.crew_lead.id != signature.by.id { fail Refusal.other_crew }
   issue
 }

@@ -36,7 +36,13 @@ pub data Piping {
 
 pub Piping is Json
 
+pub spec fn Piping.has_tag(self, tag: Tag) -> Bool {
+  (any valve in @valves { valve.tag == tag }) or any vent in @vents { vent.tag == tag }
+}
+
 pub fn Piping.tags(self) -> List<Tag> {
+  claim every tag: Tag { result.has(tag) == @has_tag(tag) }
+
   @valves.map(valve => valve.tag) + @vents.map(vent => vent.tag)
 }
 

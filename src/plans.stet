@@ -45,7 +45,7 @@ pub spec fn Plan.isolates(self, piping: Piping) -> Bool {
     every source in piping.sources {
       every walk: Walk {
         if leads(piping.valves, source.section, walk.path, section) {
-          crossed(walk.path, Set.of(@close)) >= max(source.required_closed, @required_closed)
+          crossed(walk.path, @close) >= max(source.required_closed, @required_closed)
         }
       }
     }
@@ -58,7 +58,7 @@ spec fn Plan.shields(self, piping: Piping, section: Section) -> Bool {
   every source in piping.sources {
     every walk: Walk {
       if leads(piping.valves, source.section, walk.path, section) {
-        crossed(walk.path, Set.of(@close)) >= 1
+        crossed(walk.path, @close) >= 1
       }
     }
   }
@@ -83,15 +83,29 @@ pub spec fn Plan.drains(self, piping: Piping) -> Bool {
 // Everything that it names is in the piping, and no valve is listed twice.
 spec fn Plan.is_well_named(self, piping: Piping) -> Bool {
   (every section in @work { piping.sections.has(section) })
-    and (every tag in @close + @open { piping.tags().has(tag) })
+    and (every tag in @close + @open { piping.has_tag(tag) })
     and all_differ(@close + @open)
 }
 
 pub spec fn Plan.is_sound(self, piping: Piping) -> Bool {
+  opaque
+
   @is_well_named(piping)
     and @isolates(piping)
     and @opens_nothing_to_pressure(piping)
     and @drains(piping)
+}
+
+pub proof fn sound_plan_is_definite(plan: Plan, piping: Piping) {
+  require plan.is_sound(piping)
+
+  claim every tag in plan.open { not plan.close.has(tag) }
+
+  prove every j in 0..plan.open.size {
+    every i in 0..plan.close.size {
+      (plan.close + plan.open)[plan.close.size + j] != (plan.close + plan.open)[i]
+    }
+  }
 }
 
 // Returns what's wrong with the plan. A slip in its names is reported alone, since a trace of such
@@ -133,7 +147,7 @@ fn Plan.leak_to_work(self, piping: Piping) -> Leak? {
     Source { ..source, required_closed: max(source.required_closed, @required_closed) }
   })
 
-  trace = tracing.follow(piping.valves, Set.of(@close), sources)
+  trace = tracing.follow(piping.valves, @close, sources)
   exposed = @work.filter(section => trace.reaches(section))
   first = try exposed.first()
   Leak { names: exposed, example: trace.path_to(first) }
@@ -143,7 +157,7 @@ fn Plan.leak_to_opened(self, piping: Piping) -> Leak? {
   claim (result is none) == @opens_nothing_to_pressure(piping)
 
   sources = piping.sources.map(source => Source { ..source, required_closed: 1 })
-  trace = tracing.follow(piping.valves, Set.of(@close), sources)
+  trace = tracing.follow(piping.valves, @close, sources)
   opened = Set.of(@open)
   vents = piping.vents.filter(vent => opened.has(vent.tag) and trace.reaches(vent.section))
 
@@ -163,6 +177,6 @@ fn Plan.undrained(self, piping: Piping) -> List<Section> {
     .filter(vent => @open.has(vent.tag))
     .map(vent => Source { section: vent.section, required_closed: 1 })
 
-  trace = tracing.follow(piping.valves.filter(valve => @open.has(valve.tag)), Set(), outlets)
+  trace = tracing.follow(piping.valves.filter(valve => @open.has(valve.tag)), [], outlets)
   @work.filter(section => not trace.reaches(section))
 }

@@ -35,9 +35,7 @@ pub fn level_gauge() -> Plan {
 
 pub fn person(name: Str) -> Person { Person { id: "id of {name}", name } }
 
-pub fn signed(name: Str, at: Moment = Moment.epoch()) -> Signature {
-  Signature { by: person(name), at }
-}
+pub fn signed(name: Str, at: Moment = Moment.epoch()) -> Signature { Signature(person(name), at) }
 
 // The steps that isolate a plan's work, each with the name of the operator who takes it.
 pub fn isolating_steps(plan: Plan) -> List<(Step, Text)> {

@@ -24,13 +24,15 @@ pub fn State.record(edit self, edit tx: Tx, take event: Event, take signature: S
   @log.insert(tx.new_id(), Entry { event, signature })
 }
 
+pub proof fn starts_valid() { claim State {}.board.is_valid() }
+
 pub const database = saved_state.Database<State>.new()
 
 pub State is saved_state.Stored {
   keeps_members = true
 
   fn rules(before: State, after: State, edit tx: Tx) {
-    State { roles, board: _, log } = after  // A new table won't compile until it's listed here.
+    State { roles, board, log } = after  // A new table won't compile until it's listed here.
 
     by_admin = roles.all_changes(before.roles, (_, _, _) => tx.role >= admin_rank)
     tx.guard_rule("only an admin changes a role", by_admin)
@@ -40,5 +42,10 @@ pub State is saved_state.Stored {
     })
 
     tx.guard_rule("the log is only added to, in the caller's name", is_true_record)
+
+    // This is never run. It's proved for every route, including any that's added later.
+    if not tx.skips_proof {
+      proved require if before.board.is_valid() { board.is_valid() }
+    }
   }
 }

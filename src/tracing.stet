@@ -14,7 +14,7 @@ pub spec fn leads(valves: [Valve], start: Section, path: [Valve], end: Section) 
       or (last.from == end and leads(valves, start, earlier, last.to)))
 }
 
-pub spec fn crossed(path: [Valve], closed: Set<Tag>) -> Int {
+pub spec fn crossed(path: [Valve], closed: [Tag]) -> Int {
   path.count(valve => closed.has(valve.tag))
 }
 
@@ -25,7 +25,7 @@ pub spec data Walk { path: List<Valve> }
 // that source requires.
 pub spec fn falls_short(
   valves: [Valve],
-  closed: Set<Tag>,
+  closed: [Tag],
   sources: [Source],
   section: Section,
   missing: Int,
@@ -67,7 +67,7 @@ pub fn Trace.path_to(self, section: Section) -> Path {
 
 // A breadth-first search, which visits a section again if it finds a worse path to it. That can
 // happen only as many times as a source requires closed valves.
-pub fn follow(valves: [Valve], closed: Set<Tag>, sources: [Source]) -> Trace {
+pub fn follow(valves: [Valve], closed: [Tag], sources: [Source]) -> Trace {
   claim every section: Section {
     result.reaches(section) == falls_short(valves, closed, sources, section, 1)
   }
@@ -88,7 +88,7 @@ pub fn follow(valves: [Valve], closed: Set<Tag>, sources: [Source]) -> Trace {
     }
   }
 
-  links = links_of(valves)
+  (links, shut) = (links_of(valves), Set.of(closed))
   while queue.pop_front() is some(section) {
     invariant trace.starts_from(sources)
     invariant trace.is_real(valves, closed, sources)
@@ -107,7 +107,7 @@ pub fn follow(valves: [Valve], closed: Set<Tag>, sources: [Source]) -> Trace {
 
       valve = valves[index]
       neighbor = far_side(valve, section)
-      passed_on = trace.shortfall(section) - if closed.has(valve.tag) { 1 } else { 0 }
+      passed_on = trace.shortfall(section) - if shut.has(valve.tag) { 1 } else { 0 }
       if passed_on > trace.shortfall(neighbor) {
         proof one_valve_further(valves, closed, sources, section, trace.shortfall(section), valve)
         trace.shortfalls[neighbor] = passed_on

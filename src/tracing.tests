@@ -1,9 +1,7 @@
 import ./model { fewest_closed }
 import ./samples { platform }
 
-fn traced(closed: [Tag]) -> Trace {
-  follow(platform().valves, Set.of(closed), platform().sources)
-}
+fn traced(closed: [Tag]) -> Trace { follow(platform().valves, closed, platform().sources) }
 
 test "pressure goes round a closed valve, and flows backward" {
   trace = traced(["V-101", "V-102", "V-106"])
@@ -31,7 +29,7 @@ test "a trace agrees with trying every path" (links: List<Link>, demands: List<(
   sources = demands.first_items(3)
     .map(((spot, demand)) => Source { section: "s{spot}", required_closed: demand })
 
-  trace = follow(valves, Set.of(closed), sources)
+  trace = follow(valves, closed, sources)
   for spot in 0..=5 {
     section: Section = "s{spot}"
     expect trace.reaches(section) == sources.any(source => {

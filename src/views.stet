@@ -57,7 +57,7 @@ fn issue_view(issue: Issue) -> IssueView {
   IssueView {
     issued: signed(issue.issued),
     crew_lead: issue.crew_lead.name,
-    shift_ends: issue.shift.ends,
+    shift_ends: issue.issued.shift.ends,
     accepted: issue.accepted.map(signed),
   }
 }

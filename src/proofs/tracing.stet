@@ -19,19 +19,19 @@ spec fn Trace.starts_from(self, sources: [Source]) -> Bool {
 }
 
 // Each shortfall comes from a path that exists.
-spec fn Trace.is_real(self, valves: [Valve], closed: Set<Tag>, sources: [Source]) -> Bool {
+spec fn Trace.is_real(self, valves: [Valve], closed: [Tag], sources: [Source]) -> Bool {
   every section: Section {
     not @reaches(section) or falls_short(valves, closed, sources, section, @shortfall(section))
   }
 }
 
-spec fn Trace.has_passed(self, valve: Valve, closed: Set<Tag>, section: Section) -> Bool {
+spec fn Trace.has_passed(self, valve: Valve, closed: [Tag], section: Section) -> Bool {
   @shortfall(far_side(valve, section)) + (if closed.has(valve.tag) { 1 } else { 0 })
     >= @shortfall(section)
 }
 
 // The section's shortfall has been passed on to all of its neighbors.
-spec fn Trace.is_settled(self, valves: [Valve], closed: Set<Tag>, section: Section) -> Bool {
+spec fn Trace.is_settled(self, valves: [Valve], closed: [Tag], section: Section) -> Bool {
   every valve in valves {
     not touches(valve, section) or @has_passed(valve, closed, section)
   }
@@ -39,7 +39,7 @@ spec fn Trace.is_settled(self, valves: [Valve], closed: Set<Tag>, section: Secti
 
 proof fn one_valve_further(
   valves: [Valve],
-  closed: Set<Tag>,
+  closed: [Tag],
   sources: [Source],
   section: Section,
   missing: Int,
@@ -77,7 +77,7 @@ proof fn one_valve_further(
 
 proof fn shown_by(
   valves: [Valve],
-  closed: Set<Tag>,
+  closed: [Tag],
   sources: [Source],
   section: Section,
   missing: Int,
@@ -90,7 +90,7 @@ proof fn shown_by(
   claim falls_short(valves, closed, sources, section, missing)
 }
 
-proof fn finds_every_path(trace: Trace, valves: [Valve], closed: Set<Tag>, sources: [Source]) {
+proof fn finds_every_path(trace: Trace, valves: [Valve], closed: [Tag], sources: [Source]) {
   require trace.starts_from(sources)
   require every section: Section { trace.is_settled(valves, closed, section) }
 
@@ -114,7 +114,7 @@ proof fn finds_every_path(trace: Trace, valves: [Valve], closed: Set<Tag>, sourc
 proof fn follows_path(
   trace: Trace,
   valves: [Valve],
-  closed: Set<Tag>,
+  closed: [Tag],
   start: Section,
   path: [Valve],
   end: Section,
