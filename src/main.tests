@@ -1,6 +1,8 @@
 // These tests run the real server on a simulated network, disk and clock.
 import json
 import tasks
+import server/access_test { Customer }
+import server/request_search
 import server/scenarios { Reply, TestClient, kill, wait, start, anonymous, as_user }
 import ./plans { Plan }
 import ./samples { level_gauge, platform, platform_json, separator_a, separator_b }
@@ -319,5 +321,98 @@ test "the incoming shift can list the permits that are still live" with scenario
     expect newest.text_at("permits.0.status") == "finished"
     expect crew.night_lead.get("/permits?from={newest.text_at("next")}").text_at("permits.0.id")
       == a
+  })
+}
+
+fn Crew.submit_once(self, plan: Plan, key: Int) -> Reply {
+  @planner.with_header("idempotency-key", "key-{key}").post("/permits", application(plan))
+}
+
+// This runs many times, each with a different crash, power loss or disk fault.
+test "whatever fails, an acknowledged permit keeps its valves, and a retry doesn't repeat it"
+    with scenarios {
+  set_time_limit(5m)
+  with_server(() => {
+    (crew, wanted) = (muster(), [level_gauge(), shuts_gauge(), separator_b()])
+    replies = simulate(() => tasks.map_index(3, i => crew.submit_once(wanted[i], i)))
+    holders = crew.setter.get("/valves")
+    for reply in replies {
+      if reply.end is :status(201) { expect holders.contains(reply.text_at("id")) }
+    }
+
+    retries = tasks.map_index(3, i => crew.submit_once(wanted[i], i).status())
+    expect retries == [201, 409, 201] or retries == [409, 201, 201]
+    expect crew.setter.get("/permits").int_at("permits.size") == 2
+    expect crew.setter.get("/log").int_at("entries.size") == 2
+  })
+}
+
+test "whatever fails, a permit's valves are released just if it has finished" with scenarios {
+  set_time_limit(5m)
+  with_server(() => {
+    crew = muster()
+    id = crew.start_work(separator_b())
+    reply = simulate(() => crew.day_lead.post("/permits/{id}/finish", ""))
+    is_finished = crew.setter.get("/permits/{id}").text_at("status") == "finished"
+    if reply.end is :status(200) { expect is_finished }
+    expect crew.setter.get("/valves?released=true").int_at("valves.size")
+      == if is_finished { 7 } else { 0 }
+    expect crew.setter.post("/valves/V-201/restore", open).text_at("error") == "still_needed"
+  })
+}
+
+// Everyone shares one platform, so a customer here is a crew. Its set-up passes through every
+// route, and says which of them each role may write to.
+fn set_up_crew(name: Str) -> Customer {
+  crew = muster("-{name}")
+  gauge = level_gauge()
+  _ = crew.planner.post("/plans/check", json.encode(gauge))
+  crew.restore(crew.day_lead.post("/permits/{crew.start_work(gauge)}/finish", ""))
+  crew.restore(crew.planner.post("/permits/{crew.submit(gauge).text_at("id")}/cancel", ""))
+
+  (stranger, spare) = (signed_in("/join", "stranger-{name}"), signed_in("/login", crew.setter.name))
+  writes = "POST PUT /* except /join /login /logout /plans/check"
+  Customer {
+    people: [
+      crew.admin,
+      crew.planner,
+      crew.setter,
+      crew.verifier,
+      crew.authority,
+      crew.day_lead,
+      stranger,
+    ],
+    leavers: [(spare, spare.new_request("POST", "/logout", ""))],
+    refused: [
+      (stranger, "/* except /join /login /logout /healthz"),
+      (crew.admin, "{writes} /piping /people/*"),
+      (crew.planner, "{writes} /permits /permits/:id/cancel"),
+      (crew.setter, "{writes} /permits/:id/valves/* /valves/*"),
+      (crew.authority, "{writes} /permits/:id/issue /permits/:id/cancel"),
+      (crew.day_lead, "{writes} /permits/:id/accept /permits/:id/finish"),
+    ],
+  }
+}
+
+// This finds each route by itself, including any that's added later.
+test "each role is refused every route that isn't its own" with scenarios {
+  set_time_limit(10m)
+  access_test.run(with_server, set_up_crew, [:shared("/*")])
+}
+
+test "no sequence of requests breaks a rule or panics" (seed: request_search.Seed) with scenarios {
+  set_time_limit(5m)
+  request_search.run(with_server, seed, set_up_crew)
+}
+
+test "an account with no role sees nothing of the board" with scenarios {
+  with_server(() => {
+    (crew, stranger) = (muster(), signed_in("/join", "stranger"))
+    permit = "/permits/{crew.submit(level_gauge()).text_at("id")}"
+    paths: List<Text> = ["/piping", "/permits", permit, "{permit}/restoration", "/valves", "/log"]
+    for path in paths {
+      expect crew.day_lead.get(path).status() == 200
+      expect stranger.get(path).status() == 403 and anonymous().get(path).status() == 401
+    }
   })
 }
