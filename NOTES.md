@@ -24,3 +24,23 @@ SPEC.md is silent on these. Each answer is what the program does today.
 6. Nobody works on a permit that wasn't issued and accepted in the current shift.
 
 ## Other rules
+- A plan has to be safe by itself. A valve that it doesn't list counts as open to pressure, even if
+  it's normally closed or another permit holds it, and as closed to draining.
+- A plan may close a vent or open a valve. Whatever it opens needs one closed valve on every path
+  from a source, and not the full required number.
+- Each permit sets and verifies all of its own valves, even those that another already holds.
+- Until a valve is verified, any operator can set it again, and someone else then has to verify it.
+- The area authority can issue a permit again at any time, which stops the work until it's accepted.
+- A suspended permit can't be finished or canceled, once work has begun, until a lead accepts it again.
+- An ended permit's valves stay held until an operator records each as restored, even if none was
+  recorded as set, since someone may have moved one.
+- A released valve can't be in a new plan until it's restored, because an operator may be on the way
+  to it. So to correct a plan, submit the new one before canceling the old.
+- If a permit's closed valves were all verified, they aren't restored until what it opened has been.
+  The exception is a valve or vent that another live permit keeps open, if that permit's closed valves
+  were all verified by the time this one ended.
+- A person has one role at a time, and an admin may give themselves one. Taking it away doesn't undo
+  what they've signed. Accounts, permits and the log are never deleted.
+- The piping has at most 10,000 sections, 10,000 sources, and 20,000 valves and vents. A source
+  requires 1 to 9 closed valves. A plan has at most 200 each of sections, valves to close and valves
+  to open, and at most 1,000 permits are live at once.
