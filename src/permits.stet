@@ -12,6 +12,8 @@ pub Signature is store.Row
 pub Signature is Equal
 
 pub fn Signature.new(take by: Person, at: Moment) -> Signature {
+  claim result.at == at and result.shift == shifts.at(at)
+
   Signature { by, at, shift: shifts.at(at) }
 }
 
@@ -112,6 +114,7 @@ pub fn Permit.status(self, now: Moment) -> Status {
 pub fn Permit.take_step(edit self, step: Step, take signature: Signature) {
   claim @plan == old @plan
   claim if succeeds { (old self).is_live() }
+  claim @has_work_begun or not old @has_work_begun
 
   // Once the pipe may be open, only the lead who accepted the work for this shift can end it.
   claim if succeeds and not @is_live() and old @has_work_begun {
