@@ -100,12 +100,6 @@ pub proof fn sound_plan_is_definite(plan: Plan, piping: Piping) {
   require plan.is_sound(piping)
 
   claim every tag in plan.open { not plan.close.has(tag) }
-
-  prove every j in 0..plan.open.size {
-    every i in 0..plan.close.size {
-      (plan.close + plan.open)[plan.close.size + j] != (plan.close + plan.open)[i]
-    }
-  }
 }
 
 // Returns what's wrong with the plan. A slip in its names is reported alone, since a trace of such
