@@ -107,9 +107,16 @@ spec fn Board.holds_for(self, plan: Plan) -> Bool {
     and every tag in plan.open { @holds.row(tag)?.position == :open }
 }
 
+// src/state.stet has every change prove that it keeps this true.
+pub spec fn Board.is_valid(self) -> Bool { @has_no_flaws() and @protects_live_permits() }
+
+spec fn Board.has_no_flaws(self) -> Bool {
+  if @drawings.row(piping_key) is some(piping) { piping.is_flawless() }
+}
+
 // Each live permit's plan is sound on the piping as it is now, and all of its valves are held as it
-// demands. src/state.stet has every change prove that it keeps this true.
-pub spec fn Board.is_valid(self) -> Bool {
+// demands.
+spec fn Board.protects_live_permits(self) -> Bool {
   every id: Text {
     if @permits.row(id) is some(permit) and permit.is_live() {
       @drawings.row(piping_key) is some(piping)
@@ -196,6 +203,7 @@ pub fn Board.held_valves(self, released: Bool?, cursor: Str, limit: Int) -> stor
 
 // Every plan was traced on the piping as it is, so that can't change while any valve is held.
 pub fn Board.replace_piping(edit self, take piping: Piping) {
+  claim succeeds == (piping.is_flawless() and (old @holds).size() == 0)
   claim if (old self).is_valid() { @is_valid() }
 
   flaws = piping.flaws()

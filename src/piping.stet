@@ -55,26 +55,49 @@ pub fn Piping.normal_positions(self) -> Map<Tag, Position> {
 pub type FlawKind = no_source | repeated_section | unknown_section | repeated_tag | joins_itself
 pub data Flaw is Json { kind: FlawKind, name: Text? = none }
 
+// Each name means one thing. The claims about paths count closed valves by tag and join sections by
+// name, so they mean what they say only on such a drawing.
+pub spec fn Piping.is_flawless(self) -> Bool {
+  opaque
+
+  not @sources.is_empty()
+    and all_differ(@sections)
+    and @lists_its_sections()
+    and all_differ(@valves.map(valve => valve.tag) + @vents.map(vent => vent.tag))
+    and every valve in @valves { valve.from != valve.to }
+}
+
+spec fn Piping.lists_its_sections(self) -> Bool {
+  (every source in @sources { @sections.has(source.section) })
+    and (every valve in @valves { @sections.has(valve.from) and @sections.has(valve.to) })
+    and every vent in @vents { @sections.has(vent.section) }
+}
+
 // Returns the slips in the drawing. Any of them could hide a path from a trace.
 pub fn Piping.flaws(self) -> List<Flaw> {
+  claim result.is_empty() == @is_flawless()
+
   var flaws = List<Flaw>()
   if @sources.is_empty() { flaws.push(Flaw { kind: :no_source }) }
-  for name in repeats(@sections) { flaws.push(Flaw { kind: :repeated_section, name }) }
+  loops = @valves.filter(valve => valve.from == valve.to).map(valve => valve.tag)
+  flaws
+    + flaws_of(:repeated_section, repeats(@sections))
+    + flaws_of(:unknown_section, @unknown_sections())
+    + flaws_of(:repeated_tag, repeats(@tags()))
+    + flaws_of(:joins_itself, loops)
+}
 
-  known = Set.of(@sections)
+fn flaws_of(kind: FlawKind, names: [Text]) -> List<Flaw> { names.map(name => Flaw { kind, name }) }
+
+fn Piping.unknown_sections(self) -> List<Section> {
+  claim result.is_empty() == @lists_its_sections()
+
   named = @sources.map(source => source.section)
     + @valves.map(valve => valve.from)
     + @valves.map(valve => valve.to)
     + @vents.map(vent => vent.section)
 
-  for name in Set.of(named).difference(known) { flaws.push(Flaw { kind: :unknown_section, name }) }
-
-  for name in repeats(@tags()) { flaws.push(Flaw { kind: :repeated_tag, name }) }
-  for valve in @valves {
-    if valve.from == valve.to { flaws.push(Flaw { kind: :joins_itself, name: valve.tag }) }
-  }
-
-  flaws
+  Set.of(named).difference(Set.of(@sections)).keys()
 }
 
 pub spec fn all_differ(names: [Text]) -> Bool {
