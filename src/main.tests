@@ -177,7 +177,9 @@ test "one operator sets each valve, and another verifies it" with scenarios {
     valve = "/permits/{id}/valves/V-101"
     expect crew.planner.post("{valve}/set", closed).status() == 403
     expect crew.setter.post("/permits/none/valves/V-101/set", closed).status() == 404
+    expect crew.setter.post("{valve}/set", open).text_at("error") == "wrong_position"
     expect crew.setter.post("{valve}/set", closed).text_at("status") == "isolating"
+    expect crew.verifier.post("{valve}/verify", open).text_at("error") == "wrong_position"
     expect crew.setter.post("{valve}/verify", closed).text_at("error") == "same_operator"
     expect crew.authority.post("{valve}/verify", closed).status() == 403
 
@@ -255,6 +257,7 @@ test "once its valves are restored, a finished permit is in nobody's way" with s
     next = crew.setter.get("/valves?released=true&limit=5").text_at("next")
     expect crew.setter.get("/valves?released=true&from={next}").int_at("valves.size") == 4
     expect crew.day_lead.post("/valves/D-102/restore", closed).status() == 403
+    expect crew.setter.post("/valves/D-102/restore", open).text_at("error") == "wrong_position"
 
     crew.restore(finished)
     expect crew.setter.get("/valves").int_at("valves.size") == 0

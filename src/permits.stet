@@ -92,7 +92,19 @@ pub fn Permit.has_barriers(self) -> Bool { @plan.close.all(tag => @is_verified(t
 
 fn Permit.is_isolated(self) -> Bool { @has_barriers() and @plan.open.all(tag => @is_verified(tag)) }
 
+// One person has set the valve, and another has verified it.
+spec fn Permit.has_two_signatures(self, tag: Tag) -> Bool {
+  @settings.get(tag) is some(setting)
+    and setting.verified is some(verified)
+    and verified.by.id != setting.set.by.id
+}
+
 pub fn Permit.status(self, now: Moment) -> Status {
+  claim (result is :finished | :canceled) == not @is_live()
+  claim if @is_live() {
+    (result is not :isolating) == every tag in @plan.close + @plan.open { @has_two_signatures(tag) }
+  }
+
   // Nobody works on a permit that wasn't issued and accepted in the current shift.
   claim if result is :working {
     @is_live()
@@ -115,6 +127,22 @@ pub fn Permit.take_step(edit self, step: Step, take signature: Signature) {
   claim @plan == old @plan
   claim if succeeds { (old self).is_live() }
   claim @has_work_begun or not old @has_work_begun
+
+  // A valve is set or verified only in the position that the plan demands.
+  claim if succeeds and step is :set(report) | :verify(report) {
+    @plan.demands(report.tag, report.position)
+  }
+
+  // It gets a signature only from a report about that very valve.
+  claim every tag: Tag {
+    @settings.get(tag) == (old @settings).get(tag) or match step {
+      :set(report) => report.tag == tag and @settings.get(tag) == Setting { set: signature }
+      :verify(report) => report.tag == tag
+        and @settings.get(tag)?.set == (old @settings).get(tag)?.set
+        and @settings.get(tag)?.verified == signature
+      else => false
+    }
+  }
 
   // Once the pipe may be open, only the lead who accepted the work for this shift can end it.
   claim if succeeds and not @is_live() and old @has_work_begun {

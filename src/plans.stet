@@ -24,6 +24,14 @@ pub fn Plan.position_of(self, tag: Tag) -> Position {
   if @close.has(tag) { :closed } else { :open }
 }
 
+// Whether the plan wants the valve in this position. A sound plan lists no valve both ways.
+pub spec fn Plan.demands(self, tag: Tag, position: Position) -> Bool {
+  match position {
+    :closed => @close.has(tag)
+    :open => @open.has(tag) and not @close.has(tag)
+  }
+}
+
 pub data Names { names: List<Text> }
 
 // Everything that pressure reaches, and one path by which it gets to the first of those.

@@ -31,6 +31,13 @@ pub data PermitView is Json {
 }
 
 pub fn permit_view(id: Str, permit: Permit, now: Moment) -> PermitView {
+  claim result.status == permit.status(now)
+  claim result.valves.map(valve => valve.tag) == permit.plan.close + permit.plan.open
+  claim every valve in result.valves { permit.plan.demands(valve.tag, valve.position) }
+  claim if result.status is :isolated | :issued | :working | :suspended {
+    every valve in result.valves { valve.set is not none and valve.verified is not none }
+  }
+
   valves = permit.plan.tags().map(tag => {
     setting = permit.settings.get(tag)
     ValveView {
