@@ -139,6 +139,15 @@ pub fn Board.piping(self) -> Piping? { @drawings.get(piping_key) }
 
 pub fn Board.permit(self, id: Str) -> Permit? { @permits.get(id) }
 
+// Whether `rule` is true of each permit that this change has added, edited or removed.
+pub inline fn Board.all_permit_changes(
+  self,
+  before: Board,
+  rule: fn(Permit?, Permit?) -> Bool,
+) -> Bool {
+  @permits.all_changes(before.permits, (_, old_permit, permit) => rule(old_permit, permit))
+}
+
 // A page of the permits, newest first.
 pub fn Board.list_permits(
   self,

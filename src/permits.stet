@@ -214,3 +214,22 @@ fn Permit.issue_for(self, signature: Signature) -> Issue {
   if issue.crew_lead.id != signature.by.id { fail Refusal.other_crew }
   issue
 }
+
+// Whether a change that `caller` makes at `now` may turn `before` into this permit. It's a rule for
+// every route, so it looks only at the two permits, and not at the steps above.
+pub fn Permit.may_follow(self, before: Permit, caller: Str, now: Moment) -> Bool {
+  is_same_job = @title == before.title and @plan == before.plan and @planned == before.planned
+  forgets_nothing = (@has_work_begun or not before.has_work_begun)
+    and before.settings.all((tag, setting) => {
+      setting.verified is none or @settings.get(tag) == setting
+    })
+
+  before.is_live()
+    and is_same_job
+    and forgets_nothing
+    and (@is_live() or not @has_work_begun or before.is_worked_by(caller, now))
+}
+
+fn Permit.is_worked_by(self, lead: Str, now: Moment) -> Bool {
+  @issue?.accepted is some(accepted) and accepted.by.id == lead and accepted.shift == shifts.at(now)
+}

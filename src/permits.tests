@@ -127,3 +127,17 @@ test "a canceled permit takes no more steps" (step: Step) {
   expect permit.status(day) == :canceled
   expect permit.take_step(step, signed("dag", day)) fails Refusal.ended
 }
+
+test "no change swaps a plan, forgets a verification or begun work, or edits an ended permit" {
+  (before, dag) = (working_permit(), person("dag").id)
+  finished = Permit { ..before, ended: signed("dag", day) }
+  expect finished.may_follow(before, dag, day)
+  expect not finished.may_follow(before, person("nora").id, day)
+  expect not finished.may_follow(before, dag, night)
+  expect not before.may_follow(finished, dag, day)
+
+  other_plan = Plan { ..before.plan, work: ["separator_a"] }
+  expect not Permit { ..before, plan: other_plan }.may_follow(before, dag, day)
+  expect not isolated_permit().may_follow(before, dag, day)
+  expect not new_permit().may_follow(isolated_permit(), dag, day)
+}

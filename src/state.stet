@@ -43,6 +43,15 @@ pub State is saved_state.Stored {
 
     tx.guard_rule("the log is only added to, in the caller's name", is_true_record)
 
+    is_protected = board.all_permit_changes(before.board, (old_permit, new_permit) => {
+      earlier = old_permit else return true
+      new_permit is some(permit) and permit.may_follow(earlier, tx.user_id, tx.now)
+    })
+
+    kept_permits =
+      tx.keeps_rule("a permit is kept, and only its lead ends begun work", is_protected)
+    proved require kept_permits
+
     // This is never run. It's proved for every route, including any that's added later.
     if not tx.skips_proof {
       proved require if before.board.is_valid() { board.is_valid() }

@@ -1,6 +1,7 @@
 // These tests break each rule in `State.rules` on purpose. The routes never do, so nothing else
 // would notice if a rule were weakened or removed.
-import ./samples { person, signed }
+import ./permits { Permit }
+import ./samples { isolating_steps, person, platform, separator_b, signed }
 
 // Returns the name of the rule that refuses this edit, if any does.
 fn broken_rule(before: State, make_edit: fn(edit State)) -> Text? {
@@ -29,4 +30,30 @@ test "the log is only added to, in the caller's name" {
   expect broken_rule(before, state => state.log.put("1", Entry { ..entry, event: :submit("b") }))
     == rule
   expect broken_rule(before, state => state.log.remove("1")) == rule
+}
+
+// The lead has accepted permit "b" in the shift that `broken_rule` makes its change in.
+fn with_work_by(lead: Str) -> State {
+  var state = State {}
+  state.board.replace_piping(platform())
+  state.board.add_permit("b", Permit("work", separator_b(), signed("pia")))
+  for (step, name) in isolating_steps(separator_b()) {
+    _ = state.board.take_step("b", step, signed(name))
+  }
+
+  _ = state.board.take_step("b", :issue(person(lead)), signed("astrid"))
+  _ = state.board.take_step("b", :accept, signed(lead))
+  state.roles.put(person("ann").id, :crew_lead)
+  state
+}
+
+fn finish_as(edit state: State, name: Str) {
+  _ = state.board.take_step("b", :finish, signed(name)) catch _ { panic("it's their permit") }
+}
+
+test "a permit is kept, and only its lead ends begun work" {
+  rule = "a permit is kept, and only its lead ends begun work"
+  expect broken_rule(with_work_by("ann"), state => finish_as(edit state, "ann")) is none
+  expect broken_rule(with_work_by("dag"), state => finish_as(edit state, "dag")) == rule
+  expect broken_rule(with_work_by("ann"), state => state.board = Board()) == rule
 }
