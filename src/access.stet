@@ -2,7 +2,8 @@
 import error
 import server/http { SignedIn }
 import server/saved_state { Tx }
-import ./permits { Person, Signature }
+import ./permits { Issue, Permit, Person, Signature, Step }
+import ./shifts
 import ./state { admin_rank, Role, State }
 
 // Everyone who works on the platform may see the whole board.
@@ -13,6 +14,13 @@ pub fn check_reader(state: State, caller: SignedIn<Text>) {
 }
 
 pub type Action = plan | operate | issue | lead | cancel
+
+pub table action_for(step: Step) -> Action {
+  :set(_) or :verify(_) => :operate
+  :issue(_)             => :issue
+  :accept or :finish    => :lead
+  :cancel               => :cancel
+}
 
 table may(role: Role, action: Action) -> Bool {
   :planner        | :plan or :cancel  => true
@@ -38,4 +46,42 @@ pub fn crew_lead(state: State, tx: Tx, name: Str) -> Person {
   }
 
   fail error.new(422, "No crew lead has that name.", code: "unknown_crew_lead")
+}
+
+// Who makes a change, and when.
+pub data Signer { id: Text, role: Role?, now: Moment }
+
+fn Signer.signs(self, signature: Signature, role: Role) -> Bool {
+  @role == role
+    and signature.by.id == @id
+    and signature.at == @now
+    and signature.shift == shifts.at(@now)
+}
+
+// Whether each signature that a change puts on a permit is this person's, and theirs to give. It's
+// a rule for every route, so it names the roles itself, and doesn't ask `may`.
+pub fn Signer.signs_changes(self, before: Permit?, after: Permit) -> Bool {
+  is_planned = before?.planned == after.planned or @signs(after.planned, :planner)
+  are_valves_signed = after.settings.all((tag, setting) => {
+    earlier = if before is some(permit) { permit.settings.get(tag) } else { none }
+    earlier == setting or match setting.verified {
+      some(verified) => earlier?.set == setting.set and @signs(verified, :operator)
+      none => @signs(setting.set, :operator)
+    }
+  })
+
+  is_issued = before?.issue == after.issue or match after.issue {
+    some(issue) if issue.accepted is some(accepted) =>
+      before?.issue == Issue { ..issue, accepted: none } and @signs(accepted, :crew_lead)
+    some(issue) => @signs(issue.issued, :area_authority)
+    none => false
+  }
+
+  is_ended = before?.ended == after.ended or match after.ended {
+    some(ended) if after.has_work_begun => @signs(ended, :crew_lead)
+    some(ended) => @signs(ended, :planner) or @signs(ended, :area_authority)
+    none => false
+  }
+
+  is_planned and are_valves_signed and is_issued and is_ended
 }

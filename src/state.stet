@@ -2,6 +2,7 @@
 import json { Json }
 import server/saved_state { Tx }
 import server/store
+import ./access { Signer }
 import ./board { Board }
 import ./logbook { Entry, EntryIndexes, Event }
 import ./permits { Signature }
@@ -51,6 +52,14 @@ pub State is saved_state.Stored {
     kept_permits =
       tx.keeps_rule("a permit is kept, and only its lead ends begun work", is_protected)
     proved require kept_permits
+
+    signer = Signer { id: tx.user_id, role: before.roles.get(tx.user_id), now: tx.now }
+    is_signed = board.all_permit_changes(before.board, (old_permit, new_permit) => {
+      signer.signs_changes(old_permit, new_permit else return true)
+    })
+
+    kept_signatures = tx.keeps_rule("people sign for themselves, in their own role", is_signed)
+    proved require kept_signatures
 
     // This is never run. It's proved for every route, including any that's added later.
     if not tx.skips_proof {

@@ -1,11 +1,11 @@
 // These tests break each rule in `State.rules` on purpose. The routes never do, so nothing else
 // would notice if a rule were weakened or removed.
-import ./permits { Permit }
+import ./permits { Permit, Report, Step }
 import ./samples { isolating_steps, person, platform, separator_b, signed }
 
 // Returns the name of the rule that refuses this edit, if any does.
-fn broken_rule(before: State, make_edit: fn(edit State)) -> Text? {
-  var after = copy before, tx = saved_state.fake_tx(person("ann").id, Moment.epoch())
+fn broken_rule(before: State, make_edit: fn(edit State), caller: Str = "ann") -> Text? {
+  var after = copy before, tx = saved_state.fake_tx(person(caller).id, Moment.epoch())
   make_edit(edit after)
   saved_state.run_rules(before, after, edit tx)
   tx.broken_rule.map(failure => "{failure.text()}")
@@ -32,28 +32,74 @@ test "the log is only added to, in the caller's name" {
   expect broken_rule(before, state => state.log.remove("1")) == rule
 }
 
-// The lead has accepted permit "b" in the shift that `broken_rule` makes its change in.
-fn with_work_by(lead: Str) -> State {
+fn submit(edit state: State, id: Str, planner: Str) {
+  permit = Permit("work", separator_b(), signed(planner))
+  state.board.add_permit(id, permit) catch _ { panic("the plan is sound") }
+}
+
+fn with_permit() -> State {
   var state = State {}
   state.board.replace_piping(platform())
-  state.board.add_permit("b", Permit("work", separator_b(), signed("pia")))
-  for (step, name) in isolating_steps(separator_b()) {
-    _ = state.board.take_step("b", step, signed(name))
-  }
+  submit(edit state, "b", "pia")
+  state
+}
 
-  _ = state.board.take_step("b", :issue(person(lead)), signed("astrid"))
-  _ = state.board.take_step("b", :accept, signed(lead))
+fn sign(edit state: State, step: Step, signature: Signature) {
+  _ = state.board.take_step("b", step, signature) catch _ { panic("the steps are in order") }
+}
+
+// The lead has accepted permit "b" in the shift that `broken_rule` makes its change in.
+fn with_work_by(lead: Str) -> State {
+  var state = with_permit()
+  for (step, name) in isolating_steps(separator_b()) { sign(edit state, step, signed(name)) }
+  sign(edit state, :issue(person(lead)), signed("astrid"))
+  sign(edit state, :accept, signed(lead))
   state.roles.put(person("ann").id, :crew_lead)
   state
 }
 
-fn finish_as(edit state: State, name: Str) {
-  _ = state.board.take_step("b", :finish, signed(name)) catch _ { panic("it's their permit") }
-}
-
 test "a permit is kept, and only its lead ends begun work" {
   rule = "a permit is kept, and only its lead ends begun work"
-  expect broken_rule(with_work_by("ann"), state => finish_as(edit state, "ann")) is none
-  expect broken_rule(with_work_by("dag"), state => finish_as(edit state, "dag")) == rule
+  expect broken_rule(with_work_by("ann"), state => sign(edit state, :finish, signed("ann"))) is none
+  expect broken_rule(with_work_by("dag"), state => sign(edit state, :finish, signed("dag"))) == rule
   expect broken_rule(with_work_by("ann"), state => state.board = Board()) == rule
+}
+
+// Each signature in a permit's life after its plan's, with who gives it and in what role.
+fn signatures() -> List<(Step, Text, Role)> {
+  isolating_steps(separator_b()).map(((step, name)) => (step, name, Role.operator)) + [
+    (:issue(person("dag")), "astrid", :area_authority),
+    (:accept, "dag", :crew_lead),
+    (:finish, "dag", :crew_lead),
+  ]
+}
+
+const own_signatures = "people sign for themselves, in their own role"
+
+test "each step is signed by the caller, at the time, and in the role that it's for" {
+  var state = with_permit()
+  for (step, name, needed) in signatures() {
+    for role in Role.all {
+      state.roles.put(person(name).id, role)
+      expect broken_rule(state, after => sign(edit after, step, signed(name)), name)
+        == if role == needed { none } else { some(own_signatures) }
+    }
+
+    for holder in [name[..], "ann"] { state.roles.put(person(holder).id, needed) }
+    late = signed(name, Moment.epoch() + 1m)
+    expect broken_rule(state, after => sign(edit after, step, late), name) == own_signatures
+    expect broken_rule(state, after => sign(edit after, step, signed(name)), "ann") is not none
+    sign(edit state, step, signed(name))
+  }
+}
+
+test "only a planner submits a plan, and only they or the area authority cancel it" {
+  var state = with_permit()
+  role = each(Role.all)
+  state.roles.put(person("ann").id, role)
+  expect broken_rule(state, after => submit(edit after, "again", "ann"))
+    == if role is :planner { none } else { some(own_signatures) }
+  expect broken_rule(state, after => submit(edit after, "again", "pia")) == own_signatures
+  expect broken_rule(state, after => sign(edit after, :cancel, signed("ann")))
+    == if role is :planner | :area_authority { none } else { some(own_signatures) }
 }

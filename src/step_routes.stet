@@ -3,7 +3,7 @@ import json { Json }
 import server/http { Request, Response, SignedIn }
 import server/saved_state { Tx }
 import server/verbs { Verbs }
-import ./access { Action }
+import ./access
 import ./board
 import ./permits { Report, Signature, Step }
 import ./piping { Tag }
@@ -21,11 +21,11 @@ pub fn add_routes(edit router: http.Router<Text>) {
 }
 
 fn set(caller: SignedIn<Text>, request: Request, id: Str, tag: Tag, seen: Seen) -> Response {
-  sign(caller, request, :operate, id, :set(Report { tag, position: seen.position }))
+  sign(caller, request, id, :set(Report { tag, position: seen.position }))
 }
 
 fn verify(caller: SignedIn<Text>, request: Request, id: Str, tag: Tag, seen: Seen) -> Response {
-  sign(caller, request, :operate, id, :verify(Report { tag, position: seen.position }))
+  sign(caller, request, id, :verify(Report { tag, position: seen.position }))
 }
 
 data Recipient is Json { crew_lead: Text }
@@ -39,20 +39,20 @@ fn issue(caller: SignedIn<Text>, request: Request, id: Str, recipient: Recipient
 }
 
 fn accept(caller: SignedIn<Text>, request: Request, id: Str) -> Response {
-  sign(caller, request, :lead, id, :accept)
+  sign(caller, request, id, :accept)
 }
 
 fn finish(caller: SignedIn<Text>, request: Request, id: Str) -> Response {
-  sign(caller, request, :lead, id, :finish)
+  sign(caller, request, id, :finish)
 }
 
 fn cancel(caller: SignedIn<Text>, request: Request, id: Str) -> Response {
-  sign(caller, request, :cancel, id, :cancel)
+  sign(caller, request, id, :cancel)
 }
 
-fn sign(caller: SignedIn<Text>, request: Request, action: Action, id: Str, step: Step) -> Response {
+fn sign(caller: SignedIn<Text>, request: Request, id: Str, step: Step) -> Response {
   database.write(request, caller, (state, tx) => {
-    signature = access.signature(state, tx, action)
+    signature = access.signature(state, tx, access.action_for(step))
     take_step(edit state, edit tx, id, step, signature)
   })
 }
