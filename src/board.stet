@@ -1,6 +1,6 @@
 // The permit board: the piping, the permits, and the valves that they hold. Its tables can be
 // edited only by the methods here.
-part board_rules
+part board_rules, proofs/board
 
 import json { Json }
 import server/store
@@ -67,18 +67,33 @@ PermitIndexes is store.Indexes<Text, Permit> {
       @relies_on.has(tag) == ((old @relies_on).has(tag) or relies_on(permit, tag))
     }
 
+    claim every tag: Tag {
+      @shields.has(tag) == ((old @shields).has(tag) or shields(permit, tag))
+    }
+
+    claim @live.has(live_key) == ((old @live).has(live_key) or permit.is_live())
+
     if not permit.is_live() { return }
     @live.add(live_key)
-    for tag in permit.plan.tags() { @relies_on.add(tag) }
-    if not permit.has_barriers() { return }
-    for tag in permit.plan.open { @shields.add(tag) }
+    add_all(edit @relies_on, permit.plan.tags())
+    if permit.has_barriers() { add_all(edit @shields, permit.plan.open) }
   }
+}
+
+fn add_all(edit index: store.Index<Tag>, tags: [Tag]) {
+  claim every tag: Tag { index.has(tag) == ((old index).has(tag) or tags.has(tag)) }
+
+  for tag in tags { index.add(tag) }
 }
 
 data HoldIndexes { behind: store.Index<Tag> }
 
 HoldIndexes is store.Indexes<Tag, Hold> {
   fn add_keys(edit self, _tag: Tag, hold: Hold) {
+    claim every tag: Tag {
+      @behind.has(tag) == ((old @behind).has(tag) or hold.behind.has(tag))
+    }
+
     for tag in hold.behind { @behind.add(tag) }
   }
 }
@@ -137,17 +152,27 @@ fn Board.is_relied_on(self, tag: Tag) -> Bool {
   @permits.count_by(it => it.relies_on, tag) > 0
 }
 
-fn Board.waits_for(self, tag: Tag) -> List<Tag> { @holds.all_with_key(it => it.behind, tag).keys() }
+fn Board.waits_for(self, tag: Tag) -> List<Tag> {
+  claim every opened: Tag { result.has(opened) == @is_barrier_for(tag, opened) }
+
+  @holds.all_with_key(it => it.behind, tag).keys()
+}
 
 // Whether an operator may be told to restore this valve, after those that it waits for.
 fn Board.is_released(self, tag: Tag) -> Bool {
+  claim result == @is_unneeded(tag)
+
   not @is_relied_on(tag) and not @waits_for(tag).any(opened => @is_relied_on(opened))
 }
 
 pub fn Board.held_valve(self, tag: Tag) -> HeldValve? {
   claim (result is none) == (@holds.row(tag) is none)
   claim if result is some(valve) {
-    valve.tag == tag and (not valve.is_released or @is_free(tag))
+    valve.tag == tag
+      and valve.held == @holds.row(tag)?.position
+      and valve.normal == @holds.row(tag)?.normal
+      and valve.is_released == @has_released(tag)
+      and every opened: Tag { valve.waits_for.has(opened) == @is_barrier_for(tag, opened) }
   }
 
   (held, normal) = try @holds.read(tag, hold => (hold.position, hold.normal))
@@ -171,7 +196,7 @@ pub fn Board.held_valves(self, released: Bool?, cursor: Str, limit: Int) -> stor
 // Every plan was traced on the piping as it is, so that can't change while any valve is held.
 pub fn Board.replace_piping(edit self, take piping: Piping) {
   claim succeeds == (piping.is_flawless() and (old @holds).size() == 0)
-  claim if (old self).is_valid() { @is_valid() }
+  claim if (old self).is_valid() { @is_valid() and @may_follow(old self) }
 
   flaws = piping.flaws()
   if not flaws.is_empty() { fail Refusal.invalid_piping(flaws) }
@@ -182,9 +207,7 @@ pub fn Board.replace_piping(edit self, take piping: Piping) {
 // The valves that a plan can't have. That includes a released one in either position, since an
 // operator may be on the way to restore it.
 pub fn Board.conflicts(self, plan: Plan) -> List<HeldValve> {
-  claim not result.is_empty() or every tag in plan.tags() {
-    if @holds.row(tag) is some(hold) { hold.position == plan.position_of(tag) }
-  }
+  claim result.is_empty() == @has_room_for(plan)
 
   plan.tags().filter_map(tag => {
     held = try @holds.read(tag, hold => hold.position)
@@ -194,7 +217,15 @@ pub fn Board.conflicts(self, plan: Plan) -> List<HeldValve> {
 
 // Adds a permit, and holds its valves from this moment on.
 pub fn Board.add_permit(edit self, id: Str, take permit: Permit) {
-  claim if (old self).is_valid() { @is_valid() }
+  // Just the sound plans that are in nobody's way get a permit, up to the limit.
+  claim succeeds
+    == ((old @drawings).row(piping_key) is some(piping)
+      and permit.plan.is_sound(piping)
+      and (old self).has_room_for(permit.plan)
+      and (old @permits).count_by(it => it.live, live_key) < 1_000)
+
+  claim if succeeds { @permits.row(id) == permit }
+  claim if (old self).is_valid() { @is_valid() and @may_follow(old self) }
 
   piping = @piping() else fail Refusal.no_piping
   problems = permit.plan.problems(piping)
@@ -210,25 +241,16 @@ pub fn Board.add_permit(edit self, id: Str, take permit: Permit) {
   @hold(permit.plan, piping.normal_positions())
   prove @holds_for(permit.plan)
   @permits.insert(id, permit)
+  proof if (old self).is_valid() { new_permit_keeps_releases(old self, self, id, old permit) }
 }
 
 // Holds those of the plan's valves that aren't held yet.
 fn Board.hold(edit self, plan: Plan, normal_positions: Map<Tag, Position>) {
-  claim every tag: Tag {
-    @holds.row(tag)?.position == match (old @holds).row(tag) {
-      some(hold) => some(hold.position)
-      none => if plan.tags().has(tag) { some(plan.position_of(tag)) } else { none }
-    }
-  }
+  claim @has_added_holds(old self, plan, plan.tags(), normal_positions)
 
   tags = plan.tags()
   for done, tag in tags {
-    invariant every other: Tag {
-      @holds.row(other)?.position == match (old @holds).row(other) {
-        some(hold) => some(hold.position)
-        none => if tags[..done].has(other) { some(plan.position_of(other)) } else { none }
-      }
-    }
+    invariant @has_added_holds(old self, plan, tags[..done], normal_positions)
 
     if @holds.has(tag) { continue }
     normal = normal_positions.get(tag) else panic("a sound plan names only known valves")
@@ -236,9 +258,28 @@ fn Board.hold(edit self, plan: Plan, normal_positions: Map<Tag, Position>) {
   }
 }
 
+spec fn Board.has_added_holds(
+  self,
+  before: Board,
+  plan: Plan,
+  tags: [Tag],
+  normal_positions: Map<Tag, Position>,
+) -> Bool {
+  every tag: Tag {
+    if before.holds.row(tag) is none and tags.has(tag) {
+      @holds.row(tag) is some(hold)
+        and hold.position == plan.position_of(tag)
+        and hold.normal == normal_positions.get(tag)
+        and hold.behind.is_empty()
+    } else {
+      identical(@holds.row(tag), before.holds.row(tag))
+    }
+  }
+}
+
 // Returns the permit as it is after the step.
 pub fn Board.take_step(edit self, id: Str, step: Step, take signature: Signature) -> Permit {
-  claim if (old self).is_valid() { @is_valid() }
+  claim if (old self).is_valid() { @is_valid() and @may_follow(old self) }
 
   var permit = @permits.get(id) else fail Refusal.no_such_permit
   permit.take_step(step, signature) catch refusal { fail Refusal.step(refusal) }
@@ -252,9 +293,31 @@ pub fn Board.take_step(edit self, id: Str, step: Step, take signature: Signature
 // Keeps an ended permit's closed valves shut for as long as what it opened needs them. That's until
 // it's restored, unless a live permit keeps it open behind verified barriers of its own.
 fn Board.leave_barriers(edit self, plan: Plan) {
-  claim if (old self).is_valid() { @is_valid() }
+  claim every tag: Tag { @holds.row(tag)?.position == (old @holds).row(tag)?.position }
 
-  for tag in plan.open {
+  claim every tag: Tag {
+    every opened: Tag {
+      @is_barrier_for(tag, opened)
+        == ((old self).is_barrier_for(tag, opened)
+          or (plan.close.has(tag) and plan.open.has(opened) and not @is_shielded(opened)))
+    }
+  }
+
+  for done, tag in plan.open {
+    invariant every other: Tag {
+      @holds.row(other)?.position == (old @holds).row(other)?.position
+    }
+
+    invariant every other: Tag {
+      every opened: Tag {
+        @is_barrier_for(other, opened)
+          == ((old self).is_barrier_for(other, opened)
+            or (plan.close.has(other)
+              and plan.open[..done].has(opened)
+              and not @is_shielded(opened)))
+      }
+    }
+
     if @permits.count_by(it => it.shields, tag) > 0 { continue }
     is_held = @holds.update(tag, hold => hold.behind.extend(plan.close))
     if not is_held { panic("a permit's valves are held until it ends") }
@@ -285,7 +348,7 @@ pub fn Board.restoration(self, plan: Plan) -> Restoration {
 pub fn Board.restore(edit self, tag: Tag, position: Position) {
   // A valve is never restored while any live permit relies on it.
   claim if succeeds { (old self).is_free(tag) }
-  claim if (old self).is_valid() { @is_valid() }
+  claim if (old self).is_valid() { @is_valid() and @may_follow(old self) }
 
   valve = @held_valve(tag) else fail Refusal.not_held
   if @is_relied_on(tag) or not valve.waits_for.is_empty() { fail Refusal.still_needed(valve) }

@@ -5,10 +5,43 @@ spec fn relies_on(permit: Permit, tag: Tag) -> Bool {
   permit.is_live() and (permit.plan.close.has(tag) or permit.plan.open.has(tag))
 }
 
-// No live permit lists this valve. It's about the permits themselves, and not their index.
+// The permit keeps it open, behind closed valves that have all been verified.
+spec fn shields(permit: Permit, opened: Tag) -> Bool {
+  permit.is_live() and permit.has_barriers() and permit.plan.open.has(opened)
+}
+
+spec fn Board.is_shielded(self, opened: Tag) -> Bool {
+  any id: Text { @permits.row(id) is some(permit) and shields(permit, opened) }
+}
+
+// No live permit lists this valve.
 spec fn Board.is_free(self, tag: Tag) -> Bool {
   every id: Text {
     if @permits.row(id) is some(permit) { not relies_on(permit, tag) }
+  }
+}
+
+// The valve has to stay closed until `opened` is restored.
+spec fn Board.is_barrier_for(self, tag: Tag, opened: Tag) -> Bool {
+  @holds.row(opened) is some(hold) and hold.behind.has(tag)
+}
+
+// No live permit needs the valve, either for itself or to keep pressure from what it keeps open.
+spec fn Board.is_unneeded(self, tag: Tag) -> Bool {
+  @is_free(tag) and every opened: Tag {
+    if @is_barrier_for(tag, opened) { @is_free(opened) }
+  }
+}
+
+// An operator may be on the way to restore it.
+spec fn Board.has_released(self, tag: Tag) -> Bool {
+  @holds.row(tag) is not none and @is_unneeded(tag)
+}
+
+// Each of the plan's valves is in production, or is held as the plan demands and isn't released.
+spec fn Board.has_room_for(self, plan: Plan) -> Bool {
+  every tag in plan.close + plan.open {
+    if @holds.row(tag) is some(hold) { plan.demands(tag, hold.position) and not @has_released(tag) }
   }
 }
 
@@ -18,7 +51,19 @@ spec fn Board.holds_for(self, plan: Plan) -> Bool {
 }
 
 // src/state.stet has every change prove that it keeps this true.
-pub spec fn Board.is_valid(self) -> Bool { @has_no_flaws() and @protects_live_permits() }
+pub spec fn Board.is_valid(self) -> Bool {
+  @has_no_flaws() and @protects_live_permits() and @holds_barriers()
+}
+
+spec fn Board.holds_barriers(self) -> Bool {
+  every tag: Tag {
+    every opened: Tag {
+      if @is_barrier_for(tag, opened) {
+        @holds.row(tag)?.position == :closed and @holds.row(opened)?.position == :open
+      }
+    }
+  }
+}
 
 spec fn Board.has_no_flaws(self) -> Bool {
   if @drawings.row(piping_key) is some(piping) { piping.is_flawless() }
@@ -42,5 +87,16 @@ pub proof fn permits_agree(board: Board, first: Text, second: Text) {
 
   claim if board.permits.row(first) is some(a) and board.permits.row(second) is some(b) {
     not (a.is_live() and b.is_live() and any tag in a.plan.close { b.plan.open.has(tag) })
+  }
+}
+
+// How a valid board may change. src/state.stet has every change prove this too.
+pub spec fn Board.may_follow(self, before: Board) -> Bool { @keeps_releases(before) }
+
+// A list in an operator's hand stays true: nobody comes to need a released valve before it's
+// restored.
+spec fn Board.keeps_releases(self, before: Board) -> Bool {
+  every tag: Tag {
+    if before.has_released(tag) { @is_unneeded(tag) }
   }
 }

@@ -64,6 +64,7 @@ pub State is saved_state.Stored {
     // This is never run. It's proved for every route, including any that's added later.
     if not tx.skips_proof {
       proved require if before.board.is_valid() { board.is_valid() }
+      proved require if before.board.is_valid() { board.may_follow(before.board) }
     }
   }
 }
