@@ -188,6 +188,11 @@ pub fn Board.held_valve(self, tag: Tag) -> HeldValve? {
 
 // A page of the held valves, by tag. If `released` is given, only those that match it.
 pub fn Board.held_valves(self, released: Bool?, cursor: Str, limit: Int) -> store.Page<HeldValve> {
+  claim every valve in result.items {
+    valve.is_released == @has_released(valve.tag)
+      and (released is none or released == valve.is_released)
+  }
+
   @holds.all().page(cursor, limit, (tag, _) => {
     if released is none or released == @is_released(tag) { @held_valve(tag) } else { none }
   })
@@ -258,25 +263,6 @@ fn Board.hold(edit self, plan: Plan, normal_positions: Map<Tag, Position>) {
   }
 }
 
-spec fn Board.has_added_holds(
-  self,
-  before: Board,
-  plan: Plan,
-  tags: [Tag],
-  normal_positions: Map<Tag, Position>,
-) -> Bool {
-  every tag: Tag {
-    if before.holds.row(tag) is none and tags.has(tag) {
-      @holds.row(tag) is some(hold)
-        and hold.position == plan.position_of(tag)
-        and hold.normal == normal_positions.get(tag)
-        and hold.behind.is_empty()
-    } else {
-      identical(@holds.row(tag), before.holds.row(tag))
-    }
-  }
-}
-
 // Returns the permit as it is after the step.
 pub fn Board.take_step(edit self, id: Str, step: Step, take signature: Signature) -> Permit {
   claim if (old self).is_valid() { @is_valid() and @may_follow(old self) }
@@ -293,7 +279,7 @@ pub fn Board.take_step(edit self, id: Str, step: Step, take signature: Signature
 // Keeps an ended permit's closed valves shut for as long as what it opened needs them. That's until
 // it's restored, unless a live permit keeps it open behind verified barriers of its own.
 fn Board.leave_barriers(edit self, plan: Plan) {
-  claim every tag: Tag { @holds.row(tag)?.position == (old @holds).row(tag)?.position }
+  claim @holds_the_same_way(old self)
 
   claim every tag: Tag {
     every opened: Tag {
@@ -304,10 +290,7 @@ fn Board.leave_barriers(edit self, plan: Plan) {
   }
 
   for done, tag in plan.open {
-    invariant every other: Tag {
-      @holds.row(other)?.position == (old @holds).row(other)?.position
-    }
-
+    invariant @holds_the_same_way(old self)
     invariant every other: Tag {
       every opened: Tag {
         @is_barrier_for(other, opened)
@@ -329,25 +312,76 @@ fn Board.leave_barriers(edit self, plan: Plan) {
 // valves the other way, so this goes by how they're held and not by the plan.
 pub fn Board.restoration(self, plan: Plan) -> Restoration {
   // A valve is never listed as safe to restore while any live permit relies on it.
-  claim every valve in result.safe_to_restore { @is_free(valve.tag) }
+  claim every valve in result.safe_to_restore { @has_released(valve.tag) }
+
+  // None of the plan's released valves is left out.
+  claim every tag in plan.close + plan.open {
+    if @has_released(tag) {
+      any valve in result.safe_to_restore { valve.tag == tag }
+    }
+  }
+
+  // An operator moves a valve before recording it, so the order of this list is all that stops them
+  // from letting pressure in behind an open vent.
+  claim if @is_valid() { @is_safe_order(result.safe_to_restore) }
+
+  valves = @held_among(@tags_to_restore(plan))
+  safe_to_restore = valves.filter(valve => valve.is_released)
+  prove @lists_open_first(safe_to_restore)
+  prove every tag in @tags_to_restore(plan) {
+    if @has_released(tag) {
+      any valve in safe_to_restore { valve.tag == tag }
+    }
+  }
+
+  proof if @is_valid() {
+    list_is_in_safe_order(self, plan, @tags_to_restore(plan), safe_to_restore)
+  }
+
+  Restoration { safe_to_restore, still_held: valves.filter(valve => not valve.is_released) }
+}
+
+// The plan's valves, and whatever those that are released wait for.
+fn Board.tags_to_restore(self, plan: Plan) -> List<Tag> {
+  claim every tag: Tag {
+    result.has(tag) == (plan.tags().has(tag) or @is_awaited(tag, plan.tags()))
+  }
 
   var tags = Set.of(plan.open)
-  for tag in plan.tags() {
+  listed = plan.tags()
+  for done, tag in listed {
+    invariant every other: Tag {
+      tags.has(other) == (plan.open.has(other) or @is_awaited(other, listed[..done]))
+    }
+
     if @is_released(tag) { tags.extend(@waits_for(tag)) }
   }
 
   tags.extend(plan.close)
-  valves = tags.keys().filter_map(tag => @held_valve(tag)).sorted_by(valve => valve.held is :closed)
-  Restoration {
-    safe_to_restore: valves.filter(valve => valve.is_released),
-    still_held: valves.filter(valve => not valve.is_released),
+  tags.keys()
+}
+
+// Those of the valves that are held, with the open ones first.
+fn Board.held_among(self, tags: [Tag]) -> List<HeldValve> {
+  claim every valve in result {
+    tags.has(valve.tag) and valve.is_released == @has_released(valve.tag)
   }
+
+  claim every tag in tags {
+    @holds.row(tag) is none or any valve in result { valve.tag == tag }
+  }
+
+  claim @lists_open_first(result)
+
+  tags.filter_map(tag => @held_valve(tag)).sorted_by(valve => valve.held is :closed)
 }
 
 // Records that a valve is back in its normal position, which frees it for any plan.
 pub fn Board.restore(edit self, tag: Tag, position: Position) {
-  // A valve is never restored while any live permit relies on it.
-  claim if succeeds { (old self).is_free(tag) }
+  // A valve is restored just if no live permit relies on it, and nothing is still open behind it.
+  claim succeeds == ((old @holds).row(tag)?.normal == position and (old self).is_restorable(tag))
+  claim if succeeds { @holds.row(tag) is none }
+  claim @holds.differs_only_at(old @holds, tag)
   claim if (old self).is_valid() { @is_valid() and @may_follow(old self) }
 
   valve = @held_valve(tag) else fail Refusal.not_held

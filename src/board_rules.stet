@@ -33,9 +33,25 @@ spec fn Board.is_unneeded(self, tag: Tag) -> Bool {
   }
 }
 
+// Nothing that's still open needs it closed, so it can be restored at once.
+spec fn Board.is_restorable(self, tag: Tag) -> Bool {
+  @is_free(tag) and every opened: Tag { not @is_barrier_for(tag, opened) }
+}
+
 // An operator may be on the way to restore it.
 spec fn Board.has_released(self, tag: Tag) -> Bool {
   @holds.row(tag) is not none and @is_unneeded(tag)
+}
+
+// Whatever is open behind each of these valves comes before it.
+spec fn Board.is_safe_order(self, valves: [HeldValve]) -> Bool {
+  every i in 0..valves.size {
+    every opened: Tag {
+      if @is_barrier_for(valves[i].tag, opened) {
+        any j in 0..i { valves[j].tag == opened }
+      }
+    }
+  }
 }
 
 // Each of the plan's valves is in production, or is held as the plan demands and isn't released.
@@ -52,7 +68,19 @@ spec fn Board.holds_for(self, plan: Plan) -> Bool {
 
 // src/state.stet has every change prove that it keeps this true.
 pub spec fn Board.is_valid(self) -> Bool {
-  @has_no_flaws() and @protects_live_permits() and @holds_barriers()
+  @has_no_flaws() and @protects_live_permits() and @holds_barriers() and @knows_normals()
+}
+
+// A valve is restored to its position in the drawing, and a vent is restored by closing it.
+spec fn Board.knows_normals(self) -> Bool {
+  if @drawings.row(piping_key) is some(piping) {
+    (every valve in piping.valves { @restores_to(valve.tag, valve.normal) })
+      and every vent in piping.vents { @restores_to(vent.tag, :closed) }
+  }
+}
+
+spec fn Board.restores_to(self, tag: Tag, position: Position) -> Bool {
+  if @holds.row(tag) is some(hold) { hold.normal == position }
 }
 
 spec fn Board.holds_barriers(self) -> Bool {

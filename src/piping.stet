@@ -47,6 +47,11 @@ pub fn Piping.tags(self) -> List<Tag> {
 }
 
 pub fn Piping.normal_positions(self) -> Map<Tag, Position> {
+  claim every vent in @vents { result.get(vent.tag) == :closed }
+  claim if @is_flawless() {
+    every valve in @valves { result.get(valve.tag) == valve.normal }
+  }
+
   var positions = Map.of(@valves, valve => (valve.tag, valve.normal))
   for vent in @vents { positions[vent.tag] = :closed }
   positions

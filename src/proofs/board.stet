@@ -25,3 +25,68 @@ proof fn new_permit_keeps_releases(before: Board, after: Board, id: Text, permit
     }
   }
 }
+
+spec fn Board.holds_the_same_way(self, before: Board) -> Bool {
+  every tag: Tag {
+    @holds.row(tag)?.position == before.holds.row(tag)?.position
+      and @holds.row(tag)?.normal == before.holds.row(tag)?.normal
+  }
+}
+
+spec fn Board.has_added_holds(
+  self,
+  before: Board,
+  plan: Plan,
+  tags: [Tag],
+  normal_positions: Map<Tag, Position>,
+) -> Bool {
+  every tag: Tag {
+    if before.holds.row(tag) is none and tags.has(tag) {
+      @holds.row(tag) is some(hold)
+        and hold.position == plan.position_of(tag)
+        and hold.normal == normal_positions.get(tag)
+        and hold.behind.is_empty()
+    } else {
+      identical(@holds.row(tag), before.holds.row(tag))
+    }
+  }
+}
+
+spec fn Board.is_awaited(self, opened: Tag, tags: [Tag]) -> Bool {
+  any tag in tags { @is_unneeded(tag) and @is_barrier_for(tag, opened) }
+}
+
+spec fn Board.lists_open_first(self, valves: [HeldValve]) -> Bool {
+  (every valve in valves { @holds.row(valve.tag)?.position == valve.held })
+    and every i in 0..valves.size {
+      every j in 0..i { valves[j].held is :open or valves[i].held is :closed }
+    }
+}
+
+proof fn list_is_in_safe_order(board: Board, plan: Plan, tags: [Tag], valves: [HeldValve]) {
+  require board.holds_barriers(), board.lists_open_first(valves)
+  require every tag: Tag {
+    tags.has(tag) == (plan.tags().has(tag) or board.is_awaited(tag, plan.tags()))
+  }
+
+  require every valve in valves { tags.has(valve.tag) and board.has_released(valve.tag) }
+  require every tag in tags {
+    if board.has_released(tag) {
+      any valve in valves { valve.tag == tag }
+    }
+  }
+
+  claim board.is_safe_order(valves)
+
+  prove every i in 0..valves.size {
+    every opened: Tag {
+      if board.is_barrier_for(valves[i].tag, opened) {
+        any j in 0..i { valves[j].tag == opened }
+      }
+    }
+  } by {
+    prove plan.tags().has(valves[i].tag)
+    prove tags.has(opened)
+    prove board.has_released(opened)
+  }
+}
