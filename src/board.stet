@@ -1,12 +1,13 @@
 // The permit board: the piping, the permits, and the valves that they hold. Its tables can be
 // edited only by the methods here.
-part board_rules, proofs/board
+part board_rules, vent_safety, proofs/board
 
 import json { Json }
 import server/store
 import ./permits { Permit, Signature, Status, Step }
-import ./piping { Flaw, Piping, Position, Tag }
+import ./piping { Flaw, Piping, Position, Section, Tag }
 import ./plans { Plan, Problem }
+import ./tracing { Walk, leads }
 
 // A valve or a vent that's out of production. It's held from when a permit first lists it
 // until an operator has restored it.

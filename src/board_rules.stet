@@ -119,12 +119,36 @@ pub proof fn permits_agree(board: Board, first: Text, second: Text) {
 }
 
 // How a valid board may change. src/state.stet has every change prove this too.
-pub spec fn Board.may_follow(self, before: Board) -> Bool { @keeps_releases(before) }
+pub spec fn Board.may_follow(self, before: Board) -> Bool {
+  @keeps_releases(before) and @keeps_guards(before)
+}
 
 // A list in an operator's hand stays true: nobody comes to need a released valve before it's
 // restored.
 spec fn Board.keeps_releases(self, before: Board) -> Bool {
   every tag: Tag {
     if before.has_released(tag) { @is_unneeded(tag) }
+  }
+}
+
+// This permit's closed valves were all verified, and still have to stay closed for `opened`.
+spec fn Board.guards(self, id: Text, opened: Tag) -> Bool {
+  @permits.row(id) is some(permit)
+    and permit.has_barriers()
+    and permit.plan.open.has(opened)
+    and @holds.row(opened) is not none
+    and @drawings.row(piping_key) is some(piping)
+    and permit.plan.is_sound(piping)
+    and (permit.is_live() or every tag in permit.plan.close { @is_barrier_for(tag, opened) })
+}
+
+// A permit's closed valves guard what it opened until that's restored, or a live permit takes over.
+spec fn Board.keeps_guards(self, before: Board) -> Bool {
+  every id: Text {
+    every opened: Tag {
+      if before.guards(id, opened) and @holds.row(opened) is not none and not @is_shielded(opened) {
+        @guards(id, opened) and @permits.row(id)?.plan == before.permits.row(id)?.plan
+      }
+    }
   }
 }
