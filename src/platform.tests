@@ -1,10 +1,10 @@
-// Random days on a small platform. Operators move real valves just as the board tells them to, and
+// Random days on small platforms. Operators move real valves just as the board tells them to, and
 // after every move the test looks at the pipes themselves for anything that would hurt a crew.
 import random
 import ./board { Board }
-import ./model { fewest_closed }
+import ./model { fewest_closed, is_safe }
 import ./permits { Permit, Report, Step }
-import ./piping { Piping, Position, Source, Tag, Valve, Vent }
+import ./piping { Piping, Position, Section, Source, Tag, Valve, Vent }
 import ./plans { Plan }
 import ./samples { person, signed }
 
@@ -38,8 +38,60 @@ const sound_plans: List<Plan> = [
   Plan { work: ["s2"], close: ["V1", "D1"], open: ["V4", "D3"] },
 ]
 
+// Four to six sections, joined as a tree and then by up to three more valves, with one or two
+// sources. Most sections have a vent, even those that are sources.
+fn random_piping(edit rng: random.Rng) -> Piping {
+  size = 4 + rng.below(3)
+  sections: List<Section> = List.filled_by(size, i => "s{i}")
+  var valves = List<Valve>(), vents = List<Vent>()
+  for number in 1..size + rng.below(4) {
+    to = if number < size { number } else { 1 + rng.below(size - 1) }
+    normal: Position = if rng.below(4) == 0 { :closed } else { :open }
+    valves.push(Valve { tag: "V{number}", from: sections[rng.below(to)], to: sections[to], normal })
+  }
+
+  for number, section in sections {
+    if rng.below(4) > 0 { vents.push(Vent { tag: "D{number}", section }) }
+  }
+
+  sources = List.filled_by(1 + rng.below(2), i => {
+    Source { section: sections[i * rng.below(size)], required_closed: 1 + rng.below(3) / 2 }
+  })
+
+  Piping { sections, sources, valves, vents }
+}
+
+fn random_plan(piping: Piping, edit rng: random.Rng) -> Plan {
+  var close = List<Tag>(), open = List<Tag>()
+  for tag in piping.tags() {
+    match rng.below(5) {
+      0 | 1 => close.push(tag)
+      2 => open.push(tag)
+      else => {}
+    }
+  }
+
+  work = List.filled_by(1 + rng.below(2), _ => piping.sections[rng.below(piping.sections.size)])
+  Plan { work, close, open, required_closed: 1 + rng.below(4) / 3 }
+}
+
+// Up to six plans that the model finds safe. The plan check has to agree about each that's tried.
+fn random_sound_plans(piping: Piping, edit rng: random.Rng) -> List<Plan> {
+  var plans = List<Plan>()
+  for _ in 0..200 {
+    plan = random_plan(piping, edit rng)
+    is_sound = is_safe(piping, plan)
+    expect plan.problems(piping).is_empty() == is_sound
+    if is_sound { plans.push(plan) }
+    if plans.size == 6 { break }
+  }
+
+  plans
+}
+
 type World {
   piping: Piping = line(),
+  plans: List<Plan> = sound_plans,  // Those that a planner may submit.
   board: Board = Board(),
   positions: Map<Tag, Position> = Map(),  // Where the valves really are.
   submitted: List<Plan> = [],             // A permit's id is its index here.
@@ -133,7 +185,9 @@ fn World.expect_no_harm(self) {
   closed = valves.map(valve => valve.tag).filter(tag => @position(tag) is :closed)
   open_vents = @piping.vents.filter(vent => @position(vent.tag) is :open)
   for vent in open_vents {
-    expect fewest_closed(valves, closed, "wells", vent.section) != 0
+    for source in @piping.sources {
+      expect fewest_closed(valves, closed, source.section, vent.section) != 0
+    }
   }
 
   for tag in @told_to_restore { expect not @is_relied_on(tag) }
@@ -142,8 +196,11 @@ fn World.expect_no_harm(self) {
     if @permit(id).status(@now) is :isolating { continue }
     plan = @submitted[id]
     for section in plan.work {
-      expect fewest_closed(valves, closed, "wells", section) is some(count)
-        and count >= plan.required_closed
+      for source in @piping.sources {
+        expect fewest_closed(valves, closed, source.section, section) is some(count)
+          and count >= max(plan.required_closed, source.required_closed)
+      }
+
       expect open_vents.any(vent => fewest_closed(valves, closed, vent.section, section) == 0)
     }
   }
@@ -152,7 +209,7 @@ fn World.expect_no_harm(self) {
 fn World.take_a_turn(edit self, edit rng: random.Rng) {
   id = if @live.is_empty() { none } else { some(@live[rng.below(@live.size)]) }
   match (rng.below(10), id) {
-    (0 | 1, _) | (_, none) if rng.below(2) == 0 => @submit(sound_plans[rng.below(sound_plans.size)])
+    (0 | 1, _) | (_, none) if rng.below(2) == 0 => @submit(copy @plans[rng.below(@plans.size)])
     (2 | 3 | 4, some(live)) => @operate(live, 1 + rng.below(4))
     (5, some(live)) =>
       _ = @take_step(live, :issue(person("dag")), "astrid") and @take_step(live, :accept, "dag")
@@ -166,17 +223,38 @@ fn World.take_a_turn(edit self, edit rng: random.Rng) {
   }
 }
 
-test "no order of work exposes a crew or a vent, and every valve comes back" (seed: u32) {
-  var world = World {}, rng = random.new(seed)
-  world.board.replace_piping(line())
-  for _ in 0..60 {
-    world.take_a_turn(edit rng)
-    world.expect_no_harm()
+// Loads the piping, takes random turns, and then ends all work and restores what's listed.
+fn World.run(edit self, turns: Size, edit rng: random.Rng) {
+  @board.replace_piping(@piping)
+  for _ in 0..turns {
+    @take_a_turn(edit rng)
+    @expect_no_harm()
   }
 
-  for id in copy world.live { world.end(id) }
-  for id in 0..world.submitted.size { world.follow_list(id) }
-  for tag in line().tags() {
-    expect world.position(tag) == world.normal(tag) and world.board.held_valve(tag) is none
+  for id in copy @live { @end(id) }
+  for id in 0..@submitted.size { @follow_list(id) }
+  for tag in @piping.tags() {
+    expect @position(tag) == @normal(tag) and @board.held_valve(tag) is none
+  }
+}
+
+test "no order of work exposes a crew or a vent, and every valve comes back" (seed: u32) {
+  var world = World {}, rng = random.new(seed)
+  world.run(60, edit rng)
+}
+
+// The second drawing uses the first one's tags for other valves, and the old permits are still
+// there.
+test "that holds on random drawings too, one after another on the same board" (seed: u32) {
+  var world = World {}, rng = random.new(seed)
+  for _ in 0..2 {
+    world.plans = []
+    while world.plans.size < 3 {
+      world.piping = random_piping(edit rng)
+      world.plans = random_sound_plans(world.piping, edit rng)
+    }
+
+    world.positions = Map()
+    world.run(50, edit rng)
   }
 }
