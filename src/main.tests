@@ -364,13 +364,21 @@ test "whatever fails, a permit's valves are released just if it has finished" wi
   })
 }
 
+const all_but_accounts: Text = "/* except /join /login /logout /healthz"
+
+fn gauge_and_separator() -> Plan {
+  Plan { ..level_gauge(), work: ["level_gauge", "separator_a"] }
+}
+
 // Everyone shares one platform, so a customer here is a crew. Its set-up passes through every
 // route, and says which of them each role may write to.
 fn set_up_crew(name: Str) -> Customer {
   crew = muster("-{name}")
-  gauge = level_gauge()
+  gauge = gauge_and_separator()
   _ = crew.planner.post("/plans/check", json.encode(gauge))
-  crew.restore(crew.day_lead.post("/permits/{crew.start_work(gauge)}/finish", ""))
+  id = crew.start_work(gauge)
+  expect crew.setter.get("/permits").contains(id)
+  crew.restore(crew.day_lead.post("/permits/{id}/finish", ""))
   crew.restore(crew.planner.post("/permits/{crew.submit(gauge).text_at("id")}/cancel", ""))
 
   (stranger, spare) = (signed_in("/join", "stranger-{name}"), signed_in("/login", crew.setter.name))
@@ -387,7 +395,7 @@ fn set_up_crew(name: Str) -> Customer {
     ],
     leavers: [(spare, spare.new_request("POST", "/logout", ""))],
     refused: [
-      (stranger, "/* except /join /login /logout /healthz"),
+      (stranger, all_but_accounts),
       (crew.admin, "{writes} /piping /people/*"),
       (crew.planner, "{writes} /permits /permits/:id/cancel"),
       (crew.setter, "{writes} /permits/:id/valves/* /valves/*"),
@@ -403,6 +411,47 @@ test "each role is refused every route that isn't its own" with scenarios {
   access_test.run(with_server, set_up_crew, [:shared("/*")])
 }
 
+fn with_piping(scene: fn()) {
+  with_server(() => {
+    expect signed_in("/login", "root").put("/piping", platform_json).status() == 204
+    scene()
+  })
+}
+
+// The set-up above has to leave the board empty, so that the piping can be loaded again. This one
+// leaves a live permit, so that each read has something to show.
+fn set_up_readers(name: Str) -> Customer {
+  admin = signed_in("/login", "root")
+  (planner, dismissed) =
+    (hire(admin, "pia-{name}", "planner"), hire(admin, "per-{name}", "planner"))
+  (stranger, logged_out) =
+    (signed_in("/join", "stranger-{name}"), signed_in("/login", planner.name))
+  id = planner.post("/permits", application(gauge_and_separator())).text_at("id")
+  for path in board_reads(id) { expect planner.get(path).status() == 200 }
+  expect logged_out.post("/logout", "").status() == 204
+  expect admin.put("/people/{dismissed.name}/role", `{"role":null}`).status() == 204
+
+  Customer {
+    people: [admin, planner, stranger],
+    refused: [stranger, logged_out, dismissed].map(client => (client, all_but_accounts)),
+  }
+}
+
+fn board_reads(id: Str) -> List<Text> {
+  ["/piping", "/permits", "/permits/{id}", "/permits/{id}/restoration", "/valves", "/log"]
+}
+
+test "a busy board is refused to those who have no role, have lost it or have logged out"
+    with scenarios {
+  set_time_limit(10m)
+  access_test.run(with_piping, set_up_readers, [
+    :shared("/*"),
+    :untested("POST /permits/:id/*"),
+    :untested("POST /valves/*"),
+    :untested("PUT /piping"),
+  ])
+}
+
 test "no sequence of requests breaks a rule or panics" (seed: request_search.Seed) with scenarios {
   set_time_limit(5m)
   request_search.run(with_server, seed, set_up_crew)
@@ -411,11 +460,50 @@ test "no sequence of requests breaks a rule or panics" (seed: request_search.See
 test "an account with no role sees nothing of the board" with scenarios {
   with_server(() => {
     (crew, stranger) = (muster(), signed_in("/join", "stranger"))
-    permit = "/permits/{crew.submit(level_gauge()).text_at("id")}"
-    paths: List<Text> = ["/piping", "/permits", permit, "{permit}/restoration", "/valves", "/log"]
-    for path in paths {
+    for path in board_reads(crew.submit(level_gauge()).text_at("id")) {
       expect crew.day_lead.get(path).status() == 200
       expect stranger.get(path).status() == 403 and anonymous().get(path).status() == 401
     }
+  })
+}
+
+// Sends a request from a session that has logged out, then while its sender has no role, and then
+// properly. So it's a request that would have worked.
+fn Crew.post_after_leaving(
+  self,
+  client: TestClient,
+  role: Str,
+  path: Str,
+  body: Str = "",
+) -> Reply {
+  logged_out = signed_in("/login", client.name)
+  expect logged_out.post("/logout", "").status() == 204
+  expect logged_out.post(path, body).status() == 401
+
+  role_path = "/people/{client.name}/role"
+  expect @admin.put(role_path, `{"role":null}`).status() == 204
+  expect client.post(path, body).status() == 403
+  expect @admin.put(role_path, json.object().put("role", role).finish()).status() == 204
+
+  reply = client.post(path, body)
+  expect 200 <= reply.status() <= 204
+  reply
+}
+
+test "nobody signs for anything once they've logged out or lost their role" with scenarios {
+  with_server(() => {
+    (crew, plan) = (muster(), separator_b())
+    id = crew.post_after_leaving(crew.planner, "planner", "/permits", application(plan))
+      .text_at("id")
+    permit = "/permits/{id}"
+    _ = crew.post_after_leaving(crew.setter, "operator", "{permit}/valves/V-201/set", closed)
+    _ = crew.post_after_leaving(crew.verifier, "operator", "{permit}/valves/V-201/verify", closed)
+    crew.isolate(id, Plan { ..plan, close: plan.close[1..] })
+
+    to_dag = `{"crew_lead":"dag"}`
+    _ = crew.post_after_leaving(crew.authority, "area_authority", "{permit}/issue", to_dag)
+    _ = crew.post_after_leaving(crew.day_lead, "crew_lead", "{permit}/accept")
+    _ = crew.post_after_leaving(crew.day_lead, "crew_lead", "{permit}/finish")
+    _ = crew.post_after_leaving(crew.setter, "operator", "/valves/D-202/restore", closed)
   })
 }
