@@ -283,6 +283,38 @@ test "a valve that's shared as its permit finishes is either kept or refused" wi
   })
 }
 
+// Sends two requests at once, in many orders, and returns their statuses.
+fn race(first: fn() -> Reply, second: fn() -> Reply) -> List<Int> {
+  replies =
+    simulate(only: [], () => tasks.map_index(2, i => if i == 0 { first() } else { second() }))
+  replies.map(reply => Int(reply.status()))
+}
+
+test "a permit that's canceled as its crew accepts is either ended or worked on" with scenarios {
+  with_server(() => {
+    crew = muster()
+    id = crew.submit(separator_b()).text_at("id")
+    crew.isolate(id, separator_b())
+    _ = crew.issue(id, "dag")
+    statuses = race(
+      () => crew.planner.post("/permits/{id}/cancel", ""),
+      () => crew.day_lead.post("/permits/{id}/accept", ""),
+    )
+
+    released = crew.setter.get("/valves?released=true").int_at("valves.size")
+    expect (statuses == [200, 409] and released == 7) or (statuses == [409, 200] and released == 0)
+  })
+}
+
+test "a drawing that arrives with a plan is either refused or used to check it" with scenarios {
+  with_server(() => {
+    (crew, stricter) =
+      (muster(), platform_json.replace(`"required_closed": 2`, `"required_closed": 3`))
+    statuses = race(() => crew.admin.put("/piping", stricter), () => crew.submit(separator_b()))
+    expect statuses == [204, 422] or statuses == [409, 201]
+  })
+}
+
 fn logged(reply: Reply) -> List<Text> {
   entries = json.parse(reply.body).at("entries").items()
   entries.map(entry => "{entry.at("by").text()} {entry.at("event").text()}")
