@@ -88,7 +88,11 @@ pub fn Permit.is_live(self) -> Bool { @ended is none }
 
 fn Permit.is_verified(self, tag: Tag) -> Bool { @settings.get(tag)?.verified is not none }
 
-pub fn Permit.has_barriers(self) -> Bool { @plan.close.all(tag => @is_verified(tag)) }
+pub fn Permit.has_barriers(self) -> Bool {
+  claim result == every tag in @plan.close { @has_two_signatures(tag) }
+
+  @plan.close.all(tag => @is_verified(tag))
+}
 
 fn Permit.is_isolated(self) -> Bool { @has_barriers() and @plan.open.all(tag => @is_verified(tag)) }
 
@@ -128,9 +132,10 @@ pub fn Permit.take_step(edit self, step: Step, take signature: Signature) {
   claim if succeeds { (old self).is_live() }
   claim @has_work_begun or not old @has_work_begun
 
-  // A valve is set or verified only in the position that the plan demands.
+  // A valve is set or verified only in the position that the plan demands, and as open only
+  // behind the plan's verified barriers.
   claim if succeeds and step is :set(report) | :verify(report) {
-    @plan.demands(report.tag, report.position)
+    @plan.demands(report.tag, report.position) and (report.position is :closed or @has_barriers())
   }
 
   // It gets a signature only from a report about that very valve.
