@@ -266,6 +266,16 @@ fn Board.hold(edit self, plan: Plan, normal_positions: Map<Tag, Position>) {
 
 // Returns the permit as it is after the step.
 pub fn Board.take_step(edit self, id: Str, step: Step, take signature: Signature) -> Permit {
+  claim @permits.differs_only_at(old @permits, id)
+  claim if succeeds {
+    (old @permits).row(id) is some(before)
+      and @permits.row(id) is some(after)
+      and after.has_taken(before, step, signature)
+      and identical(result, after)
+  } else {
+    identical(self, old self)
+  }
+
   claim if (old self).is_valid() { @is_valid() and @may_follow(old self) }
 
   var permit = @permits.get(id) else fail Refusal.no_such_permit

@@ -127,6 +127,32 @@ pub fn Permit.status(self, now: Moment) -> Status {
   if issue.accepted is none { :issued } else { :working }
 }
 
+// The step puts its signature in one place, and in no other. So a valve gets one only from a report
+// about that very valve.
+pub spec fn Permit.has_taken(self, before: Permit, step: Step, signature: Signature) -> Bool {
+  @planned == before.planned
+    and (every tag: Tag {
+      match step {
+        :set(report) if report.tag == tag => @settings.get(tag) == Setting { set: signature }
+        :verify(report) if report.tag == tag => before.settings.get(tag) is some(setting)
+          and @settings.get(tag) == Setting { set: setting.set, verified: signature }
+        else => @settings.get(tag) == before.settings.get(tag)
+      }
+    })
+    and match step {
+      :issue(crew_lead) => @issue == Issue { issued: signature, crew_lead }
+      :accept => before.issue is some(issue)
+        and issue.accepted is none
+        and @issue == Issue { ..issue, accepted: signature }
+      else => @issue == before.issue
+    }
+    and match step {
+      :finish => @ended == signature and @has_work_begun
+      :cancel => @ended == signature and not @has_work_begun
+      else => @ended == before.ended
+    }
+}
+
 pub fn Permit.take_step(edit self, step: Step, take signature: Signature) {
   claim @plan == old @plan
   claim if succeeds { (old self).is_live() }
@@ -138,16 +164,7 @@ pub fn Permit.take_step(edit self, step: Step, take signature: Signature) {
     @plan.demands(report.tag, report.position) and (report.position is :closed or @has_barriers())
   }
 
-  // It gets a signature only from a report about that very valve.
-  claim every tag: Tag {
-    @settings.get(tag) == (old @settings).get(tag) or match step {
-      :set(report) => report.tag == tag and @settings.get(tag) == Setting { set: signature }
-      :verify(report) => report.tag == tag
-        and @settings.get(tag)?.set == (old @settings).get(tag)?.set
-        and @settings.get(tag)?.verified == signature
-      else => false
-    }
-  }
+  claim if succeeds { @has_taken(old self, step, signature) } else { identical(self, old self) }
 
   // Once the pipe may be open, only the lead who accepted the work for this shift can end it.
   claim if succeeds and not @is_live() and old @has_work_begun {
