@@ -338,12 +338,6 @@ pub fn Board.restoration(self, plan: Plan) -> Restoration {
 
   valves = @held_among(@tags_to_restore(plan))
   safe_to_restore = valves.filter(valve => valve.is_released)
-  prove @lists_open_first(safe_to_restore)
-  prove every tag in @tags_to_restore(plan) {
-    if @has_released(tag) {
-      any valve in safe_to_restore { valve.tag == tag }
-    }
-  }
 
   proof if @is_valid() {
     list_is_in_safe_order(self, plan, @tags_to_restore(plan), safe_to_restore)

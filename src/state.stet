@@ -61,7 +61,7 @@ pub State is saved_state.Stored {
     kept_signatures = tx.keeps_rule("people sign for themselves, in their own role", is_signed)
     proved require kept_signatures
 
-    // This is never run. It's proved for every route, including any that's added later.
+    // These are never run. They're proved for every route, including any that's added later.
     if not tx.skips_proof {
       proved require if before.board.is_valid() { board.is_valid() }
       proved require if before.board.is_valid() { board.may_follow(before.board) }

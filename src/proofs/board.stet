@@ -1,7 +1,6 @@
 // Why each change to the board keeps its rules.
 part of board
 
-// What a released valve waits for is released too, so a plan that has room lists neither.
 proof fn new_permit_keeps_releases(before: Board, after: Board, id: Text, permit: Permit) {
   require before.holds_barriers(), before.has_room_for(permit.plan)
   require after.permits.differs_only_at(before.permits, id), after.permits.row(id) == permit
@@ -17,6 +16,7 @@ proof fn new_permit_keeps_releases(before: Board, after: Board, id: Text, permit
     if before.has_released(tag) { after.is_free(tag) }
   }
 
+  // What a released valve waits for is released too, so the new plan doesn't list that either.
   prove every tag: Tag {
     every opened: Tag {
       if before.has_released(tag) and before.is_barrier_for(tag, opened) {
@@ -78,6 +78,8 @@ proof fn list_is_in_safe_order(board: Board, plan: Plan, tags: [Tag], valves: [H
 
   claim board.is_safe_order(valves)
 
+  // Only a closed valve waits, so it's one of the plan's own. What it waits for is then listed,
+  // released and open, which puts it earlier.
   prove every i in 0..valves.size {
     every opened: Tag {
       if board.is_barrier_for(valves[i].tag, opened) {
