@@ -12,6 +12,9 @@ SPEC.md is silent on these. Each answer is what the program does today.
    canceled. So it holds its valves before it's issued, and while it's suspended between shifts.
 4. **May the piping change while work goes on?** No. It can be replaced only when every valve has
    been restored. A platform that's never free of permits would need a way round that.
+5. **Should an operator have to ask before restoring a valve?** Today they move it and then record
+   it. If someone else has restored it meanwhile, and a new permit has closed it again, an operator
+   with the old list would open that permit's barrier, and be refused only afterward.
 
 ## Rules that must always hold
 1. Pressure can't reach my work: every path to it from a pressure source crosses the required number
@@ -22,6 +25,10 @@ SPEC.md is silent on these. Each answer is what the program does today.
 4. A valve is never released while any live permit relies on it.
 5. No permit is issued until one operator has set each of its valves, and another has verified it.
 6. Nobody works on a permit that wasn't issued and accepted in the current shift.
+7. My permit is never dropped or given another plan, and once work has begun, only the lead who has
+   accepted it for this shift can end it.
+8. A released valve stays released until it's restored.
+9. People sign only for themselves, and only for what their role allows.
 
 ## Other rules
 - A plan has to be safe by itself. A valve that it doesn't list counts as open to pressure, even if

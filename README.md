@@ -43,7 +43,8 @@ The admin and everyone who has a role can read everything.
 | `GET /valves` | any | The held valves, or with `?released=true` those to restore |
 | `GET /log` | any | Every signature, or with `?permit=ID` one permit's |
 
-The last three come in pages: send `limit`, and the previous page's `next` as `from`.
+The last three come in pages: send `limit`, and the previous page's `next` as `from`. `GET /valves`
+is in order of tag, which isn't a safe order to restore in, so heed each valve's `waits_for`.
 
 A permit's `status` goes from `isolating` to `isolated`, `issued` and `working`, is `suspended` when
 the shift changes, and ends as `finished` or `canceled`. Work is allowed only while it's `working`.
@@ -52,27 +53,69 @@ and a conflict gets 409, with the valves and the permits that hold them.
 
 ## What's proved
 
-These hold after every change that any route can make, given that the store works as documented.
+All of it is given that the store works as documented.
 
+### Of every change that any route can make
+These are in `State.rules`, so they also cover a route that's added later.
+
+- The stored drawing has no flaws. No two valves or vents share a tag, and each section that it names
+  is listed, once.
 - Every path from a pressure source to a live permit's work crosses the required number of valves
   that its own plan closes. The plan also drains the work to a vent, and opens nothing that pressure
-  can reach. The plan check reports no problem exactly when all of that is so and its names are right.
-- No two live permits demand opposite positions of one valve.
-- While a live permit relies on a valve, the valve stays held, isn't marked as released or put in
-  any permit's `safe_to_restore`, and can't be recorded as restored.
+  can reach.
+- No two live permits demand opposite positions of one valve, and each one's valves stay held.
+- A permit is never dropped, its plan never changes, and it never changes at all once it has ended.
+  A verification is never undone. Once work has begun, only the lead who accepted it for the current
+  shift can end it.
+- Each signature on a permit is the caller's own, at the time of the change. A planner submits, an
+  operator sets or verifies, the area authority issues, and a crew lead accepts or finishes. A planner
+  or the area authority cancels.
 - A permit is issued only when each of its valves has been set and then verified by someone else.
-  Nothing is recorded as opened on it until its closed valves are verified.
-- A permit is `working` only if it was issued in the current shift, and accepted in that shift by the
-  lead whom it names. Once work has begun, only that lead can end it, in the shift that they accepted.
+  Nothing is recorded as opened on it until its closed valves are verified. It's accepted only by the
+  lead whom it names, in the shift that it was issued in.
+- A released valve stays released, and is in no live permit's plan, until it's restored.
+- No vent is ever open to pressure, while isolating or restoring: every path from a source to a vent
+  that may be open crosses a valve that was verified as closed, and hasn't been restored since.
+  src/vent_safety.stet shows that, for operators who open only what a live permit lists, after its
+  closed valves are verified, and move a held valve back only when the service would record it.
+
+### Of the functions that the routes call
+That a route passes them what was sent, and sends back what they return, is only tested.
+
+- A drawing is accepted exactly when it has no flaws and no valve is held.
+- The plan check reports no problem exactly when a plan is as safe as above, and its names are right.
+  Such a plan gets its permit exactly when none of its valves is released or held the other way, and
+  fewer than 1,000 permits are live.
+- A valve is set or verified only in the position that the plan demands, and only by a report about
+  that valve. A refused step changes nothing.
+- A permit that's shown as `isolated`, `issued`, `working` or `suspended` has every valve verified.
+  It's `working` only if it was issued and accepted in the current shift.
+- A held valve is shown as released exactly when no live permit relies on it, or on anything that it
+  waits for.
+- `safe_to_restore` has only released valves, and all of the plan's that are. Each comes after
+  everything that it waits for.
+- A held valve can be restored exactly when no live permit relies on it, it waits for nothing, and
+  the position given is its normal one in the drawing, which for a vent is closed.
 
 ## What's only tested
 
-- That restoring never lets pressure out through a vent that's still open, and that every valve can
-  be restored in the end. A simulated platform checks both on random orders of work.
-- That a sound plan with no conflict gets its permit, and that the path shown for a leak is real.
-- Which shift a moment belongs to, including when the clocks change.
-- Who may call each route, the checks on a new drawing of the piping, and the JSON that's sent.
+- That a step which is in order is accepted, and that every valve can be restored in the end.
+  Simulated platforms check that on random drawings, plans and orders of work, and look at the pipes
+  themselves after each move.
+- That the path shown for a leak is real, and which names a refusal gives.
+- Which shift a moment belongs to, including when the clocks change. The proofs take that as given.
+- Signing in and out, who may read, load the piping or restore a valve, and that a permit is issued
+  to someone who is a crew lead.
+- The JSON that's read and sent, that the pages of a list leave nothing out, and that each signature
+  gets its line in the log.
 - Races between requests, crashes and disk faults, and the largest inputs (test/largest.stet).
 
-Every change is also checked as it runs, so that only an admin changes a role, and the log is only
-added to. Nothing can check that the drawing matches the platform, or that a signature is truthful.
+## What's checked as it runs
+
+Every change is refused unless only an admin changes a role, and the log is only added to, in the
+caller's name. Those two aren't proved. The proved rules about how a permit changes and who signs it
+are checked then too.
+
+Nothing can check that the drawing matches the platform, that a signature is truthful, or that two
+accounts are two people. Nor can the service stop a hand on a valve. It refuses to record a wrong
+move, but by then the move is made, so an operator has to work from a fresh list, in its order.
