@@ -539,3 +539,17 @@ test "nobody signs for anything once they've logged out or lost their role" with
     _ = crew.post_after_leaving(crew.setter, "operator", "/valves/D-202/restore", closed)
   })
 }
+
+test "a retried finish doesn't list valves that the next crew relies on" with scenarios {
+  with_server(() => {
+    crew = muster()
+    id = crew.start_work(separator_b())
+    lead = crew.day_lead.with_header("idempotency-key", "finish")
+    crew.restore(lead.post("/permits/{id}/finish", ""))
+    _ = crew.start_work(separator_b())
+
+    retried = lead.post("/permits/{id}/finish", "")
+    expect retried.int_at("restoration.safe_to_restore.size") == 0
+    expect retried.int_at("restoration.still_held.size") == 7
+  })
+}
