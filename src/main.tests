@@ -553,3 +553,73 @@ test "a retried finish doesn't list valves that the next crew relies on" with sc
     expect retried.int_at("restoration.still_held.size") == 7
   })
 }
+
+// A write that's sent with an idempotency key of its own.
+data Write { client: TestClient, path: Text, body: Text = "" }
+
+fn Write.send(self) -> Reply {
+  @client.with_header("idempotency-key", @path).post(@path, @body)
+}
+
+// Every step of a permit for separator B, up to its end.
+fn Crew.steps(self, id: Str, is_canceled: Bool) -> List<Write> {
+  (permit, plan) = ("/permits/{id}", separator_b())
+  var steps = List<Write>()
+  for tag in plan.close + plan.open {
+    body = if plan.close.has(tag) { closed } else { open }
+    steps.push(Write { client: @setter, path: "{permit}/valves/{tag}/set", body })
+    steps.push(Write { client: @verifier, path: "{permit}/valves/{tag}/verify", body })
+  }
+
+  steps.push(Write { client: @authority, path: "{permit}/issue", body: `{"crew_lead":"dag"}` })
+  if is_canceled {
+    steps.push(Write { client: @planner, path: "{permit}/cancel" })
+  } else {
+    steps.push(Write { client: @day_lead, path: "{permit}/accept" })
+    steps.push(Write { client: @day_lead, path: "{permit}/finish" })
+  }
+
+  steps
+}
+
+// Sends each write again, and compares its reply with what the board shows now.
+fn Crew.expect_fresh_repeats(self, id: Str, writes: [Write]) {
+  (permit, log) = (@admin.get("/permits/{id}"), @admin.get("/log"))
+  for write in writes {
+    repeat = write.send()
+    for field in ["id", "status", "valves"] {
+      expect repeat.json_at(field) == permit.json_at(field)
+    }
+
+    if permit.text_at("status") is "finished" | "canceled" {
+      expect repeat.json_at("restoration") == @admin.get("/permits/{id}/restoration").body
+    }
+  }
+
+  expect @admin.get("/log").body == log.body
+}
+
+test "a repeat of any write, at any later time, shows the permit as it is then" with scenarios {
+  with_server(() => {
+    (crew, ending) = (muster(), each("finished", "canceled", "suspended"))
+    submit = Write { client: crew.planner, path: "/permits", body: application(separator_b()) }
+    id = submit.send().text_at("id")
+    var writes = [submit] + crew.steps(id, is_canceled: ending == "canceled")
+    if ending == "suspended" { _ = writes.pop() }
+    for done in 1..writes.size {
+      expect writes[done].send().status() == 200
+      crew.expect_fresh_repeats(id, writes[..done + 1])
+    }
+
+    if ending == "suspended" { wait(9h) } else { crew.restore(writes[writes.size - 1].send()) }
+    expect crew.admin.get("/permits/{id}").text_at("status") == ending
+    _ = crew.start_work(separator_b())
+    crew.expect_fresh_repeats(id, writes)
+
+    // Someone who has lost their role can't go on watching the permit by repeating a write.
+    for write in writes {
+      _ = crew.admin.put("/people/{write.client.name}/role", `{"role":null}`)
+      expect write.send().text_at("error") == "already_done"
+    }
+  })
+}
