@@ -264,14 +264,12 @@ fn Board.hold(edit self, plan: Plan, normal_positions: Map<Tag, Position>) {
   }
 }
 
-// Returns the permit as it is after the step.
-pub fn Board.take_step(edit self, id: Str, step: Step, take signature: Signature) -> Permit {
+pub fn Board.take_step(edit self, id: Str, step: Step, take signature: Signature) {
   claim @permits.differs_only_at(old @permits, id)
   claim if succeeds {
     (old @permits).row(id) is some(before)
       and @permits.row(id) is some(after)
       and after.has_taken(before, step, signature)
-      and identical(result, after)
   } else {
     identical(self, old self)
   }
@@ -284,7 +282,6 @@ pub fn Board.take_step(edit self, id: Str, step: Step, take signature: Signature
 
   // A permit that never had its barriers never let anything be opened, or shielded what was.
   if not permit.is_live() and permit.has_barriers() { @leave_barriers(permit.plan) }
-  permit
 }
 
 // Keeps an ended permit's closed valves shut for as long as what it opened needs them. That's until

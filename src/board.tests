@@ -14,12 +14,13 @@ fn Board.submit(edit self, id: Str, plan: Plan) {
 fn Board.plan(self, id: Str) -> Plan { (@permit(id) else panic("no such permit")).plan }
 
 fn Board.isolate(edit self, id: Str) {
-  for (step, name) in isolating_steps(@plan(id)) { _ = @take_step(id, step, signed(name)) }
+  for (step, name) in isolating_steps(@plan(id)) { @take_step(id, step, signed(name)) }
 }
 
 // Ends a permit, and returns the valves that are then safe to restore.
 fn Board.end(edit self, id: Str) -> List<Tag> {
-  @restoration(@take_step(id, :cancel, signed("pia")).plan).safe_to_restore.map(valve => valve.tag)
+  @take_step(id, :cancel, signed("pia"))
+  @restoration(@plan(id)).safe_to_restore.map(valve => valve.tag)
 }
 
 test "an unsafe plan gets no permit, and holds nothing" {

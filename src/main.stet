@@ -39,7 +39,10 @@ fn main() {
   system.private_file_modes()
   host = settings.host("HOST") else "127.0.0.1"
   port = settings.port("PORT") else 8080
-  http_config = http.Config { max_body: 256 << 10, staff_role: admin_rank }
+
+  // A receipt is small enough to keep for a retry, and a view of the board, which goes stale,
+  // isn't.
+  http_config = http.Config { max_body: 256 << 10, max_kept_response: 100, staff_role: admin_rank }
 
   // Check the settings first, since opening the data may upgrade it, and that can't be undone.
   http_config.validate(host)

@@ -7,6 +7,7 @@ import ./access
 import ./board { HeldValve, Restoration, Summary }
 import ./permits { Permit, Title }
 import ./plans { Plan, Problem }
+import ./receipts
 import ./refusals
 import ./state { database }
 import ./views { PageSize, PermitView, permit_view }
@@ -35,7 +36,7 @@ fn check_plan(caller: SignedIn<Text>, request: Request, plan: Plan) -> Response 
 data Application is Json { title: Title, plan: Plan }
 
 fn submit(caller: SignedIn<Text>, request: Request, application: Application) -> Response {
-  database.write(request, caller, (state, tx) => {
+  outcome = database.write(request, caller, (state, tx) => {
     permit = Permit(application.title, application.plan, access.signature(state, tx, :plan))
     id = tx.new_id()
     state.board.add_permit(id, permit) catch board.Refusal(refusal) {
@@ -43,8 +44,10 @@ fn submit(caller: SignedIn<Text>, request: Request, application: Application) ->
     }
 
     state.record(edit tx, :submit(id), permit.planned)
-    http.json_of(201, permit_view(id, permit, tx.now))
+    receipts.for_permit(201, id)
   })
+
+  receipts.reply(request, outcome)
 }
 
 data Wanted is http.Query { only_live: Bool = false, from: Text = "", limit: PageSize = 100 }

@@ -113,7 +113,7 @@ fn World.is_relied_on(self, tag: Tag) -> Bool {
 }
 
 fn World.take_step(edit self, id: Int, step: Step, name: Str) -> Bool {
-  _ = @board.take_step("{id}", step, signed(name, @now)) catch _ { return false }
+  @board.take_step("{id}", step, signed(name, @now)) catch _ { return false }
   true
 }
 

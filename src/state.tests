@@ -45,7 +45,7 @@ fn with_permit() -> State {
 }
 
 fn sign(edit state: State, step: Step, signature: Signature) {
-  _ = state.board.take_step("b", step, signature) catch _ { panic("the steps are in order") }
+  state.board.take_step("b", step, signature) catch _ { panic("the steps are in order") }
 }
 
 // The lead has accepted permit "b" in the shift that `broken_rule` makes its change in.

@@ -7,9 +7,10 @@ import ./access
 import ./board
 import ./permits { Report, Signature, Step }
 import ./piping { Tag }
+import ./receipts
 import ./refusals
 import ./state { database, State }
-import ./views { PermitView, Seen, permit_view }
+import ./views { Seen }
 
 pub fn add_routes(edit router: http.Router<Text>) {
   router.write("POST /permits/:id/valves/:tag/set", set)
@@ -31,11 +32,13 @@ fn verify(caller: SignedIn<Text>, request: Request, id: Str, tag: Tag, seen: See
 data Recipient is Json { crew_lead: Text }
 
 fn issue(caller: SignedIn<Text>, request: Request, id: Str, recipient: Recipient) -> Response {
-  database.write(request, caller, (state, tx) => {
+  outcome = database.write(request, caller, (state, tx) => {
     signature = access.signature(state, tx, :issue)
     crew_lead = access.crew_lead(state, tx, recipient.crew_lead)
     take_step(edit state, edit tx, id, :issue(crew_lead), signature)
   })
+
+  receipts.reply(request, outcome)
 }
 
 fn accept(caller: SignedIn<Text>, request: Request, id: Str) -> Response {
@@ -51,10 +54,12 @@ fn cancel(caller: SignedIn<Text>, request: Request, id: Str) -> Response {
 }
 
 fn sign(caller: SignedIn<Text>, request: Request, id: Str, step: Step) -> Response {
-  database.write(request, caller, (state, tx) => {
+  outcome = database.write(request, caller, (state, tx) => {
     signature = access.signature(state, tx, access.action_for(step))
     take_step(edit state, edit tx, id, step, signature)
   })
+
+  receipts.reply(request, outcome)
 }
 
 fn take_step(
@@ -64,11 +69,10 @@ fn take_step(
   step: Step,
   signature: Signature,
 ) -> Response {
-  permit = state.board.take_step(id, step, signature) catch board.Refusal(refusal) {
+  state.board.take_step(id, step, signature) catch board.Refusal(refusal) {
     return refusals.response_to(refusal)
   }
 
   state.record(edit tx, :step(id, step), signature)
-  restoration = if permit.is_live() { none } else { some(state.board.restoration(permit.plan)) }
-  http.json_of(200, PermitView { ..permit_view(id, permit, signature.at), restoration })
+  receipts.for_permit(200, id)
 }

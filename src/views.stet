@@ -27,7 +27,7 @@ pub data PermitView is Json {
   valves: List<ValveView>,
   issue: IssueView?,
   ended: Signed?,
-  restoration: Restoration? = none,  // Only the step that ends a permit responds with this.
+  restoration: Restoration? = none,  // Only in the reply to a write, once the permit has ended.
 }
 
 pub fn permit_view(id: Str, permit: Permit, now: Moment) -> PermitView {
