@@ -96,6 +96,15 @@ test "a shared vent keeps its old barriers until the other permit's are verified
   }
 }
 
+test "the last permit on a vent lists the valves that other crews have left closed for it" {
+  var board = board_with([("b", separator_b()), ("both", both_separators())])
+  board.isolate("both")
+  expect board.end("both") == []
+  board.isolate("b")
+  expect board.end("b")
+    == ["D-202"] + separator_b().close + ["V-101", "V-102", "V-103", "V-104", "V-106"]
+}
+
 test "a permit that never had its barriers leaves none behind" {
   var board = board_with([("b", separator_b()), ("both", both_separators())])
   expect board.end("b") == ["V-301", "V-302"]
