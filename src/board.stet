@@ -274,6 +274,14 @@ pub fn Board.take_step(edit self, id: Str, step: Step, take signature: Signature
     identical(self, old self)
   }
 
+  // Every valve that a step releases is on that permit's list, whoever closed it.
+  claim every tag: Tag {
+    if @has_released(tag) and not (old self).has_released(tag) {
+      @permits.row(id) is some(after)
+        and any valve in @restoration(after.plan).safe_to_restore { valve.tag == tag }
+    }
+  }
+
   claim if (old self).is_valid() { @is_valid() and @may_follow(old self) }
 
   var permit = @permits.get(id) else fail Refusal.no_such_permit

@@ -232,6 +232,10 @@ fn World.run(edit self, turns: Size, edit rng: random.Rng) {
   }
 
   for id in copy @live { @end(id) }
+  for tag in @piping.tags() {
+    expect @position(tag) == @normal(tag) or @told_to_restore.has(tag)
+  }
+
   for id in 0..@submitted.size { @follow_list(id) }
   for tag in @piping.tags() {
     expect @position(tag) == @normal(tag) and @board.held_valve(tag) is none
