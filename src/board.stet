@@ -323,16 +323,16 @@ fn Board.leave_barriers(edit self, plan: Plan) {
   }
 }
 
-// What can be restored of a plan's valves now. It starts with whatever they wait for, which may be
-// a vent that another crew has left open. Long after a permit has ended, another may have held its
-// valves the other way, so this goes by how they're held and not by the plan.
+// What can be restored of a plan's valves now, along with any vent that another crew has left open
+// behind them, and any valve that was left closed for them. Long after a permit has ended, another
+// may have held its valves the other way, so this goes by how they're held and not by the plan.
 pub fn Board.restoration(self, plan: Plan) -> Restoration {
   // A valve is never listed as safe to restore while any live permit relies on it.
   claim every valve in result.safe_to_restore { @has_released(valve.tag) }
 
-  // None of the plan's released valves is left out.
-  claim every tag in plan.close + plan.open {
-    if @has_released(tag) {
+  // No released valve is left out that's in the plan, or was kept closed for one that is.
+  claim every tag: Tag {
+    if @has_released(tag) and (plan.tags().has(tag) or @is_barrier_for_any(tag, plan.tags())) {
       any valve in result.safe_to_restore { valve.tag == tag }
     }
   }
@@ -341,33 +341,51 @@ pub fn Board.restoration(self, plan: Plan) -> Restoration {
   // from letting pressure in behind an open vent.
   claim if @is_valid() { @is_safe_order(result.safe_to_restore) }
 
-  valves = @held_among(@tags_to_restore(plan))
+  listed = @with_leftovers(plan)
+  tags = @with_awaited(listed)
+  valves = @held_among(tags)
   safe_to_restore = valves.filter(valve => valve.is_released)
 
-  proof if @is_valid() {
-    list_is_in_safe_order(self, plan, @tags_to_restore(plan), safe_to_restore)
-  }
+  proof if @is_valid() { list_is_in_safe_order(self, listed, tags, safe_to_restore) }
 
   Restoration { safe_to_restore, still_held: valves.filter(valve => not valve.is_released) }
 }
 
-// The plan's valves, and whatever those that are released wait for.
-fn Board.tags_to_restore(self, plan: Plan) -> List<Tag> {
+// The plan's valves, and the released ones that other permits have left closed for them.
+fn Board.with_leftovers(self, plan: Plan) -> List<Tag> {
   claim every tag: Tag {
-    result.has(tag) == (plan.tags().has(tag) or @is_awaited(tag, plan.tags()))
+    result.has(tag)
+      == (plan.tags().has(tag) or (@is_unneeded(tag) and @is_barrier_for_any(tag, plan.tags())))
   }
 
-  var tags = Set.of(plan.open)
+  var barriers = Set<Tag>()
   listed = plan.tags()
   for done, tag in listed {
     invariant every other: Tag {
-      tags.has(other) == (plan.open.has(other) or @is_awaited(other, listed[..done]))
+      barriers.has(other) == @is_barrier_for_any(other, listed[..done])
+    }
+
+    if @holds.get(tag) is some(hold) { barriers.add_all(hold.behind) }
+  }
+
+  listed + barriers.keys().filter(tag => not listed.has(tag) and @is_released(tag))
+}
+
+// These valves, and whatever those that are released wait for.
+fn Board.with_awaited(self, listed: [Tag]) -> List<Tag> {
+  claim every tag: Tag {
+    result.has(tag) == (listed.has(tag) or @is_awaited(tag, listed))
+  }
+
+  var tags = Set.of(listed)
+  for done, tag in listed {
+    invariant every other: Tag {
+      tags.has(other) == (listed.has(other) or @is_awaited(other, listed[..done]))
     }
 
     if @is_released(tag) { tags.extend(@waits_for(tag)) }
   }
 
-  tags.extend(plan.close)
   tags.keys()
 }
 

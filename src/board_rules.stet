@@ -26,6 +26,10 @@ spec fn Board.is_barrier_for(self, tag: Tag, opened: Tag) -> Bool {
   @holds.row(opened) is some(hold) and hold.behind.has(tag)
 }
 
+spec fn Board.is_barrier_for_any(self, tag: Tag, tags: [Tag]) -> Bool {
+  any opened in tags { @is_barrier_for(tag, opened) }
+}
+
 // No live permit needs the valve, either for itself or to keep pressure from what it keeps open.
 spec fn Board.is_unneeded(self, tag: Tag) -> Bool {
   @is_free(tag) and every opened: Tag {

@@ -63,10 +63,10 @@ spec fn Board.lists_open_first(self, valves: [HeldValve]) -> Bool {
     }
 }
 
-proof fn list_is_in_safe_order(board: Board, plan: Plan, tags: [Tag], valves: [HeldValve]) {
+proof fn list_is_in_safe_order(board: Board, listed: [Tag], tags: [Tag], valves: [HeldValve]) {
   require board.holds_barriers(), board.lists_open_first(valves)
   require every tag: Tag {
-    tags.has(tag) == (plan.tags().has(tag) or board.is_awaited(tag, plan.tags()))
+    tags.has(tag) == (listed.has(tag) or board.is_awaited(tag, listed))
   }
 
   require every valve in valves { tags.has(valve.tag) and board.has_released(valve.tag) }
@@ -78,7 +78,7 @@ proof fn list_is_in_safe_order(board: Board, plan: Plan, tags: [Tag], valves: [H
 
   claim board.is_safe_order(valves)
 
-  // Only a closed valve waits, so it's one of the plan's own. What it waits for is then listed,
+  // Only a closed valve waits, so it's in `listed`. What it waits for is then in `tags`,
   // released and open, which puts it earlier.
   prove every i in 0..valves.size {
     every opened: Tag {
@@ -87,7 +87,7 @@ proof fn list_is_in_safe_order(board: Board, plan: Plan, tags: [Tag], valves: [H
       }
     }
   } by {
-    prove plan.tags().has(valves[i].tag)
+    prove listed.has(valves[i].tag)
     prove tags.has(opened)
     prove board.has_released(opened)
   }
