@@ -1,5 +1,6 @@
 // Runs the largest piping, the largest plan and the most permits through the built server, and
 // checks that what they hold outlasts a kill. It prints how long each kind of request takes.
+import error
 import exec
 import json
 import settings
@@ -113,6 +114,35 @@ fn isolate(setter: web.Client, verifier: web.Client, id: Str, plan: Plan) {
   }
 }
 
+fn restore(operator: web.Client, ended: json.Doc) {
+  for listed in ended.at("restoration").at("safe_to_restore").items() {
+    seen = json.object().put("position", listed.at("normal").text()).finish()
+    _ = call(operator, "POST", "/valves/{listed.at("tag").text()}/restore", seen)
+  }
+}
+
+// Replaces a permit again and again, each time with the same vents behind mostly new valves, for as
+// long as the server lets them be isolated. Returns the last one's id.
+fn pile_up_barriers(planner: web.Client, setter: web.Client, verifier: web.Client) -> Text {
+  base = plan_for(10_000)
+  var id: Text = call(planner, "POST", "/permits", application(base)).at("id").text()
+  for round in 0..30 {
+    plan = Plan {
+      ..copy base,
+      close: base.close[..9] + List.filled_by(191, i => valve(191 * round + i)),
+    }
+
+    next = call(planner, "POST", "/permits", application(plan)).at("id").text()
+    restore(setter, call(planner, "POST", "/permits/{id}/cancel"))
+    id = next
+    isolate(setter, verifier, id, Plan { ..plan, open: [] }) catch error.Error { code: "409", .. } {
+      break
+    }
+  }
+
+  id
+}
+
 fn main() {
   var server = start()
   admin = signed_in("/login", "root")
@@ -128,11 +158,10 @@ fn main() {
 
   var id = timed("submit", planner, "POST", "/permits", application(plan)).at("id").text()
   isolate(setter, verifier, id, plan)
-  ended = timed("end", planner, "POST", "/permits/{id}/cancel")
-  for listed in ended.at("restoration").at("safe_to_restore").items() {
-    seen = json.object().put("position", listed.at("normal").text()).finish()
-    _ = call(setter, "POST", "/valves/{listed.at("tag").text()}/restore", seen)
-  }
+  restore(setter, timed("end", planner, "POST", "/permits/{id}/cancel"))
+
+  id = pile_up_barriers(planner, setter, verifier)
+  restore(setter, timed("end the last of a chain", planner, "POST", "/permits/{id}/cancel"))
 
   // This is refused unless every valve was restored.
   _ = call(admin, "PUT", "/piping", piping(410, 0))
