@@ -1,3 +1,4 @@
+import random
 import ./samples { isolating_steps, level_gauge, platform, separator_a, separator_b, signed }
 
 fn board_with(plans: [(Str, Plan)]) -> Board {
@@ -140,4 +141,37 @@ test "an old permit's list is complete even if its valve has since been held the
   _ = board.end("later")
   only_v_105 = Plan { ..level_gauge(), close: [] }
   expect board.restoration(only_v_105).safe_to_restore.map(valve => valve.tag) == ["D-202", "V-105"]
+}
+
+// A line of 3,000 valves from the wells, with two vents at its end.
+fn long_line() -> Piping {
+  sections: List<Section> = List.filled_by(3_001, i => "s{i}")
+  valves = List.filled_by(3_000, i => {
+    piping.Valve { tag: "V{i}", from: sections[i], to: sections[i + 1], normal: :open }
+  })
+
+  vents = List.filled_by(2, i => piping.Vent { tag: "D{i}", section: "s3000" })
+  Piping { sections, sources: [piping.Source { section: "s0", required_closed: 1 }], valves, vents }
+}
+
+// Ending a permit saves up to 200 holds in one change, so it fails if they can grow without limit.
+test "no run of permits leaves more than 1,000 valves closed for one vent" (seed: u32) {
+  set_time_limit(120s)
+  var board = Board(), rng = random.new(seed)
+  board.replace_piping(long_line())
+  board.submit("waiting", Plan { work: ["s3000"], close: ["V0"], open: ["D0", "D1"] })
+  var live = List<Text>()
+  for number in 0..15 {
+    close: List<Tag> = List.filled_by(150 + rng.below(51), i => "V{200 * number + i}")
+    open: List<Tag> = if rng.below(2) == 0 { ["D0", "D1"] } else { ["D{rng.below(2)}"] }
+    board.submit("{number}", Plan { work: ["s3000"], close, open })
+    board.isolate("{number}") catch _ { expect number >= 5 }  // The first five always fit.
+    live.push("{number}")
+    while not live.is_empty() and rng.below(5) > 0 {
+      board.take_step(live.swap_remove(rng.below(live.size)), :cancel, signed("pia"))
+      for vent in ["D0", "D1"] {
+        expect board.holds.get(vent) is some(hold) and hold.behind.size <= 1_000
+      }
+    }
+  }
 }
