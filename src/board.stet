@@ -44,11 +44,16 @@ pub type Refusal =
   | too_many_permits
   | no_such_permit
   | step(permits.Refusal)
+  | too_many_barriers(opened: List<Tag>)
   | not_held
   | still_needed(HeldValve)
   | not_normal
 
 pub const max_live_permits = 1_000
+
+// The most valves in a hold's `behind`. Ending a permit saves up to 200 holds in one change, which
+// the store refuses if it's over 64 MiB.
+const max_barriers = 1_000
 
 // The piping is one row, so that a change which leaves it alone doesn't copy it.
 const piping_key = 0
@@ -285,11 +290,23 @@ pub fn Board.take_step(edit self, id: Str, step: Step, take signature: Signature
   claim if (old self).is_valid() { @is_valid() and @may_follow(old self) }
 
   var permit = @permits.get(id) else fail Refusal.no_such_permit
+  verifies_barrier = step is :verify(_) and not permit.has_barriers()
   permit.take_step(step, signature) catch refusal { fail Refusal.step(refusal) }
+  if verifies_barrier { @check_room_for_barriers(permit.plan) }
   @permits.put(id, permit)
 
   // A permit that never had its barriers never let anything be opened, or shielded what was.
   if not permit.is_live() and permit.has_barriers() { @leave_barriers(permit.plan) }
+}
+
+// A permit always has to be able to end, so this is checked before it has its barriers. From then
+// on it shields what it opens, and no other permit can take the room.
+fn Board.check_room_for_barriers(self, plan: Plan) {
+  crowded = plan.open.filter(tag => {
+    @holds.read(tag, hold => hold.behind.size + plan.close.size > max_barriers) == true
+  })
+
+  if not crowded.is_empty() { fail Refusal.too_many_barriers(crowded) }
 }
 
 // Keeps an ended permit's closed valves shut for as long as what it opened needs them. That's until

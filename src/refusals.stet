@@ -19,6 +19,12 @@ pub fn response_to(refusal: board.Refusal) -> Response {
       plain(409, "too_many_permits", "{max_live_permits} permits are live already.")
     :no_such_permit => plain(404, "not_found", "There's no such permit.")
     :step(reason) => plain(409, reason.name, reason.message)
+    :too_many_barriers(opened) => with_details(
+      409,
+      "too_many_barriers",
+      "Too many valves are left closed for these. End their permits, and restore them first.",
+      opened,
+    )
     :not_held => plain(404, "not_held", "That valve isn't held.")
     :still_needed(valve) => with_details(409, "still_needed", "It can't be restored yet.", valve)
     :not_normal => plain(409, "wrong_position", "That isn't the valve's normal position.")
