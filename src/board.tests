@@ -175,3 +175,14 @@ test "no run of permits leaves more than 1,000 valves closed for one vent" (seed
     }
   }
 }
+
+test "the released valves are listed after their vents, whatever those are called" {
+  var board = Board(), drawing = platform()
+  drawing.vents.push(piping.Vent { tag: "VENT-1", section: "separator_b" })
+  board.replace_piping(drawing)
+  board.submit("b", Plan { ..separator_b(), open: ["VENT-1"] })
+  board.isolate("b")
+  _ = board.end("b")
+  expect board.held_valves(true, "", 100).items.map(valve => valve.tag)
+    == ["VENT-1"] + separator_b().close
+}
