@@ -51,7 +51,8 @@ fn random_piping(edit rng: random.Rng) -> Piping {
   }
 
   for number, section in sections {
-    if rng.below(4) > 0 { vents.push(Vent { tag: "D{number}", section }) }
+    letter = if number % 2 == 0 { "D" } else { "X" }  // Some sort after the valves.
+    if rng.below(4) > 0 { vents.push(Vent { tag: "{letter}{number}", section }) }
   }
 
   sources = List.filled_by(1 + rng.below(2), i => {
@@ -180,6 +181,18 @@ fn World.follow_list(edit self, id: Int) {
   for valve in listed { expect @restore(valve.tag) }
 }
 
+// So can every valve on the pages of released ones, which leave none out.
+fn World.follow_pages(edit self, limit: Int) {
+  var page = @board.held_valves(true, "", limit), listed = copy page.items
+  while page.next is some(cursor) {
+    page = @board.held_valves(true, cursor, limit)
+    listed.extend(page.items)
+  }
+
+  for valve in listed { expect @restore(valve.tag) }
+  expect @told_to_restore.is_empty()
+}
+
 fn World.expect_no_harm(self) {
   valves = @piping.valves
   closed = valves.map(valve => valve.tag).filter(tag => @position(tag) is :closed)
@@ -216,6 +229,7 @@ fn World.take_a_turn(edit self, edit rng: random.Rng) {
     (6, some(live)) => @end(live)
     (7, _) if not @submitted.is_empty() => @follow_list(rng.below(@submitted.size))
     (8, _) => @now += 7h
+    (9, _) if rng.below(3) == 0 => @follow_pages(1 + rng.below(4))
     else => {
       tags = @piping.tags()
       _ = @restore(tags[rng.below(tags.size)])
