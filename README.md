@@ -44,7 +44,8 @@ The admin and everyone who has a role can read everything.
 | `GET /log` | any | Every signature, or with `?permit=ID` one permit's |
 
 The last three come in pages: send `limit`, and the previous page's `next` as `from`. `GET /valves`
-is in order of tag, which isn't a safe order to restore in, so heed each valve's `waits_for`.
+has the open valves first, which is a safe order to restore in. But a permit may end between two
+pages, so heed each valve's `waits_for`.
 
 A permit's `status` goes from `isolating` to `isolated`, `issued` and `working`, is `suspended` when
 the shift changes, and ends as `finished` or `canceled`. Work is allowed only while it's `working`.

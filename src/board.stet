@@ -92,7 +92,7 @@ fn add_all(edit index: store.Index<Tag>, tags: [Tag]) {
   for tag in tags { index.add(tag) }
 }
 
-data HoldIndexes { behind: store.Index<Tag> }
+data HoldIndexes { behind: store.Index<Tag>, open_first: store.Index<Int> }
 
 HoldIndexes is store.Indexes<Tag, Hold> {
   fn add_keys(edit self, _tag: Tag, hold: Hold) {
@@ -101,6 +101,7 @@ HoldIndexes is store.Indexes<Tag, Hold> {
     }
 
     for tag in hold.behind { @behind.add(tag) }
+    @open_first.add(if hold.position is :open { 0 } else { 1 })
   }
 }
 
@@ -192,14 +193,15 @@ pub fn Board.held_valve(self, tag: Tag) -> HeldValve? {
   }
 }
 
-// A page of the held valves, by tag. If `released` is given, only those that match it.
+// A page of the held valves, with the open ones first, since the closed ones wait for those. If
+// `released` is given, only those that match it.
 pub fn Board.held_valves(self, released: Bool?, cursor: Str, limit: Int) -> store.Page<HeldValve> {
   claim every valve in result.items {
     valve.is_released == @has_released(valve.tag)
       and (released is none or released == valve.is_released)
   }
 
-  @holds.all().page(cursor, limit, (tag, _) => {
+  @holds.all_by(it => it.open_first).page(cursor, limit, (tag, _) => {
     if released is none or released == @is_released(tag) { @held_valve(tag) } else { none }
   })
 }
