@@ -51,7 +51,7 @@ pub fn crew_lead(state: State, tx: Tx, name: Str) -> Person {
 // Who makes a change, and when.
 pub data Signer { id: Text, role: Role?, now: Moment }
 
-fn Signer.signs(self, signature: Signature, role: Role) -> Bool {
+pub fn Signer.signs(self, signature: Signature, role: Role) -> Bool {
   @role == role
     and signature.by.id == @id
     and signature.at == @now

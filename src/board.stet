@@ -128,6 +128,15 @@ pub inline fn Board.all_permit_changes(
   @permits.all_changes(before.permits, (_, old_permit, permit) => rule(old_permit, permit))
 }
 
+// The same for each hold.
+pub inline fn Board.all_hold_changes(
+  self,
+  before: Board,
+  rule: fn(Tag, Hold?, Hold?) -> Bool,
+) -> Bool {
+  @holds.all_changes(before.holds, (tag, old_hold, hold) => rule(tag, old_hold, hold))
+}
+
 // A page of the permits, newest first.
 pub fn Board.list_permits(
   self,
@@ -273,6 +282,7 @@ fn Board.hold(edit self, plan: Plan, normal_positions: Map<Tag, Position>) {
 
 pub fn Board.take_step(edit self, id: Str, step: Step, take signature: Signature) {
   claim @permits.differs_only_at(old @permits, id)
+  claim @holds_the_same_way(old self)
   claim if succeeds {
     (old @permits).row(id) is some(before)
       and @permits.row(id) is some(after)

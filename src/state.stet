@@ -5,7 +5,7 @@ import server/store
 import ./access { Signer }
 import ./board { Board }
 import ./logbook { Entry, EntryIndexes, Event }
-import ./permits { Signature }
+import ./permits { Report, Signature }
 
 // The library's own role for whoever manages accounts. It gives no part in the work on a permit.
 pub const admin_rank = 1
@@ -60,6 +60,23 @@ pub State is saved_state.Stored {
 
     kept_signatures = tx.keeps_rule("people sign for themselves, in their own role", is_signed)
     proved require kept_signatures
+
+    // The board's own rules count a valve as restored once its hold has gone.
+    is_held = board.all_hold_changes(before.board, (tag, old_hold, new_hold) => {
+      earlier = old_hold else return true
+      if new_hold is some(hold) { return hold.position == earlier.position }
+      restored = Event.restore(Report { tag, position: earlier.normal })
+      is_unsigned = log.all_changes(before.log, (_, _, entry) => {
+        not (entry is some(line)
+          and line.event == restored
+          and signer.signs(line.signature, :operator))
+      })
+
+      not is_unsigned
+    })
+
+    kept_holds = tx.keeps_rule("a valve is held until an operator signs for restoring it", is_held)
+    proved require kept_holds
 
     // These are never run. They're proved for every route, including any that's added later.
     if not tx.skips_proof {

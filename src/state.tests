@@ -103,3 +103,28 @@ test "only a planner submits a plan, and only they or the area authority cancel 
   expect broken_rule(state, after => sign(edit after, :cancel, signed("ann")))
     == if role is :planner | :area_authority { none } else { some(own_signatures) }
 }
+
+fn restore(edit state: State, entry: Entry?) {
+  state.board.restore("D-202", :closed) catch _ { panic("the vent is released") }
+  if entry is some(line) { state.log.put("1", line) }
+}
+
+test "a valve is held until an operator signs for restoring it" {
+  rule = "a valve is held until an operator signs for restoring it"
+  var state = with_permit()
+  sign(edit state, :cancel, signed("pia"))
+  seen = Report { tag: "D-202", position: :closed }
+  entry = Entry { event: :restore(seen), signature: signed("ann") }
+  for role in Role.all {
+    state.roles.put(person("ann").id, role)
+    expect broken_rule(state, after => restore(edit after, entry))
+      == if role is :operator { none } else { some(rule) }
+  }
+
+  state.roles.put(person("ann").id, :operator)
+  expect broken_rule(state, after => restore(edit after, none)) == rule
+  for other in [Report { ..seen, tag: "V-201" }, Report { ..seen, position: :open }] {
+    wrong = Entry { event: :restore(other), signature: signed("ann") }
+    expect broken_rule(state, after => restore(edit after, wrong)) == rule
+  }
+}
