@@ -359,6 +359,9 @@ pub fn Board.restoration(self, plan: Plan) -> Restoration {
   // A valve is never listed as safe to restore while any live permit relies on it.
   claim every valve in result.safe_to_restore { @has_released(valve.tag) }
 
+  // The operator is told the position that `restore` will ask for.
+  claim every valve in result.safe_to_restore { valve.normal == @holds.row(valve.tag)?.normal }
+
   // No released valve is left out that's in the plan, or was kept closed for one that is.
   claim every tag: Tag {
     if @has_released(tag) and (plan.tags().has(tag) or @is_barrier_for_any(tag, plan.tags())) {
@@ -421,7 +424,9 @@ fn Board.with_awaited(self, listed: [Tag]) -> List<Tag> {
 // Those of the valves that are held, with the open ones first.
 fn Board.held_among(self, tags: [Tag]) -> List<HeldValve> {
   claim every valve in result {
-    tags.has(valve.tag) and valve.is_released == @has_released(valve.tag)
+    tags.has(valve.tag)
+      and valve.is_released == @has_released(valve.tag)
+      and valve.normal == @holds.row(valve.tag)?.normal
   }
 
   claim every tag in tags {
