@@ -14,7 +14,16 @@ SPEC.md is silent on these. Each answer is what the program does today.
    been restored. A platform that's never free of permits would need a way round that.
 5. **Should an operator have to ask before restoring a valve?** Today they move it and then record
    it. If someone else has restored it meanwhile, and a new permit has closed it again, an operator
-   with the old list would open that permit's barrier, and be refused only afterward.
+   with the old list would open that permit's barrier, and be refused only afterward. The same goes
+   for opening the vent of a permit that has just been canceled.
+6. **Should a report that a barrier is open stop the work?** Today a report of the wrong position, or
+   of restoring a valve that's still needed, is refused and isn't logged, and the permit stays
+   `working`. It could instead suspend every permit on that valve until it's set and verified again.
+7. **How long are old permits and the log kept?** For good, in memory, with no quota. A planner who
+   submits and cancels the largest plans without a pause adds about 5 MB a second, and a full server
+   refuses writes. The alternatives are a daily quota, or moving the old ones to disk.
+8. **Should changes of role and of the piping be in the log, and passwords be changeable?** Today
+   they aren't. The only cure for a stolen account is to take its role away.
 
 ## Rules that must always hold
 1. Pressure can't reach my work: every path to it from a pressure source crosses the required number
@@ -27,7 +36,8 @@ SPEC.md is silent on these. Each answer is what the program does today.
 6. Nobody works on a permit that wasn't issued and accepted in the current shift.
 7. My permit is never dropped or given another plan, and once work has begun, only the lead who has
    accepted it for this shift can end it.
-8. A released valve stays released until it's restored.
+8. A released valve is on the list of the permit whose end released it. It stays released until an
+   operator signs for restoring it.
 9. People sign only for themselves, and only for what their role allows.
 
 ## Other rules
@@ -46,8 +56,12 @@ SPEC.md is silent on these. Each answer is what the program does today.
 - If a permit's closed valves were all verified, they aren't restored until what it opened has been.
   The exception is a valve or vent that another live permit keeps open, if that permit's closed valves
   were all verified by the time this one ended.
+- Valves that an ended permit has left closed for another's vent are released once no live permit
+  lists that vent. A plan's closed valves can't be verified if they and those left closed for something
+  that it opens add up to more than 1,000.
 - A person has one role at a time, and an admin may give themselves one. Taking it away doesn't undo
   what they've signed. Accounts, permits and the log are never deleted.
 - The piping has at most 10,000 sections, 10,000 sources, and 20,000 valves and vents. A source
   requires 1 to 9 closed valves. A plan has at most 200 each of sections, valves to close and valves
-  to open, and at most 1,000 permits are live at once.
+  to open, and at most 1,000 permits are live at once. A section's name or a tag has at most 64 bytes,
+  and a title 500. A tag has only ASCII letters, digits, hyphens and underscores.

@@ -52,6 +52,11 @@ the shift changes, and ends as `finished` or `canceled`. Work is allowed only wh
 A refusal has an `error` and a `message`. An unsafe plan gets 422, with a leaking path in `details`,
 and a conflict gets 409, with the valves and the permits that hold them.
 
+To retry a write safely, send the same `idempotency-key` header. It isn't done again, and the reply
+shows the permit as it is now, with its `restoration` if it has ended. A restoration of over about
+100 MB, which takes thousands of unrestored vents, can't be sent. The permit still ends, though the
+reply is a 500, and `GET /valves?released=true` has the valves.
+
 ## What's proved
 
 All of it is given that the store works as documented.
@@ -75,6 +80,7 @@ These are in `State.rules`, so they also cover a route that's added later.
   Nothing is recorded as opened on it until its closed valves are verified. It's accepted only by the
   lead whom it names, in the shift that it was issued in.
 - A released valve stays released, and is in no live permit's plan, until it's restored.
+- A valve stays held, in the same position, until an operator signs in the log for restoring it.
 - No vent is ever open to pressure, while isolating or restoring: every path from a source to a vent
   that may be open crosses a valve that was verified as closed, and hasn't been restored since.
   src/vent_safety.stet shows that, for operators who open only what a live permit lists, after its
@@ -93,8 +99,9 @@ That a route passes them what was sent, and sends back what they return, is only
   It's `working` only if it was issued and accepted in the current shift.
 - A held valve is shown as released exactly when no live permit relies on it, or on anything that it
   waits for.
-- `safe_to_restore` has only released valves, and all of the plan's that are. Each comes after
-  everything that it waits for.
+- `safe_to_restore` has only released valves. It has all of the plan's that are, and every valve
+  that ending the permit has just released, whoever closed it. Each has its normal position, and
+  comes after everything that it waits for.
 - A held valve can be restored exactly when no live permit relies on it, it waits for nothing, and
   the position given is its normal one in the drawing, which for a vent is closed.
 
@@ -103,20 +110,23 @@ That a route passes them what was sent, and sends back what they return, is only
 - That a step which is in order is accepted, and that every valve can be restored in the end.
   Simulated platforms check that on random drawings, plans and orders of work, and look at the pipes
   themselves after each move.
+- That `GET /valves` is in a safe order, that a retry's reply is fresh, and that no more than 1,000
+  valves are left closed for one vent.
 - That the path shown for a leak is real, and which names a refusal gives.
 - Which shift a moment belongs to, including when the clocks change. The proofs take that as given.
-- Signing in and out, who may read, load the piping or restore a valve, and that a permit is issued
-  to someone who is a crew lead.
+- Signing in and out, who may read or load the piping, and that a permit is issued to someone who is
+  a crew lead.
 - The JSON that's read and sent, that the pages of a list leave nothing out, and that each signature
-  gets its line in the log.
+  on a permit gets its line in the log.
 - Races between requests, crashes and disk faults, and the largest inputs (test/largest.stet).
 
 ## What's checked as it runs
 
 Every change is refused unless only an admin changes a role, and the log is only added to, in the
-caller's name. Those two aren't proved. The proved rules about how a permit changes and who signs it
-are checked then too.
+caller's name. Those two aren't proved. The proved rules about how a permit changes, who signs it and
+who restores a valve are checked then too.
 
-Nothing can check that the drawing matches the platform, that a signature is truthful, or that two
-accounts are two people. Nor can the service stop a hand on a valve. It refuses to record a wrong
-move, but by then the move is made, so an operator has to work from a fresh list, in its order.
+Nothing can check that the drawing matches the platform, that a signature is truthful, that two
+accounts are two people, or that the server's clock is right. Nor can the service stop a hand on a
+valve. It refuses to record a wrong move, but by then the move is made, so an operator has to work
+from a fresh list, in its order.
