@@ -12,10 +12,6 @@ proof fn new_permit_keeps_releases(before: Board, after: Board, id: Text, permit
 
   claim after.keeps_releases(before)
 
-  prove every tag: Tag {
-    if before.has_released(tag) { after.is_free(tag) }
-  }
-
   // What a released valve waits for is released too, so the new plan doesn't list that either.
   prove every tag: Tag {
     every opened: Tag {
@@ -86,9 +82,5 @@ proof fn list_is_in_safe_order(board: Board, listed: [Tag], tags: [Tag], valves:
         any j in 0..i { valves[j].tag == opened }
       }
     }
-  } by {
-    prove listed.has(valves[i].tag)
-    prove tags.has(opened)
-    prove board.has_released(opened)
   }
 }
