@@ -1,30 +1,5 @@
 # Notes
 
-## Open questions for the owner
-SPEC.md is silent on these. Each answer is what the program does today.
-
-1. **Who decides the required number of closed valves?** The piping does, for each pressure source.
-   A planner can ask for more, and never for fewer. A bleed between two closed valves is allowed,
-   but isn't demanded.
-2. **When does a shift change?** At 07:00 and 19:00, Norwegian time, whether or not anyone tells the
-   service. The area authority then has to issue the permit again, and a crew lead has to accept it.
-3. **When is a permit live?** From the moment that its plan is accepted until it's finished or
-   canceled. So it holds its valves before it's issued, and while it's suspended between shifts.
-4. **May the piping change while work goes on?** No. It can be replaced only when every valve has
-   been restored. A platform that's never free of permits would need a way round that.
-5. **Should an operator have to ask before restoring a valve?** Today they move it and then record
-   it. If someone else has restored it meanwhile, and a new permit has closed it again, an operator
-   with the old list would open that permit's barrier, and be refused only afterward. The same goes
-   for opening the vent of a permit that has just been canceled.
-6. **Should a report that a barrier is open stop the work?** Today a report of the wrong position, or
-   of restoring a valve that's still needed, is refused and isn't logged, and the permit stays
-   `working`. It could instead suspend every permit on that valve until it's set and verified again.
-7. **How long are old permits and the log kept?** For good, in memory, with no quota. A planner who
-   submits and cancels the largest plans without a pause adds about 5 MB a second, and a full server
-   refuses writes. The alternatives are a daily quota, or moving the old ones to disk.
-8. **Should changes of role and of the piping be in the log, and passwords be changeable?** Today
-   they aren't. The only cure for a stolen account is to take its role away.
-
 ## Rules that must always hold
 1. Pressure can't reach my work: every path to it from a pressure source crosses the required number
    of valves that my own permit keeps closed.
@@ -41,6 +16,17 @@ SPEC.md is silent on these. Each answer is what the program does today.
 9. People sign only for themselves, and only for what their role allows.
 
 ## Other rules
+- The piping gives the required number of closed valves, for each pressure source. A planner can ask
+  for more, and never for fewer. A bleed between two closed valves is allowed, but isn't demanded.
+- The shift changes at 07:00 and 19:00, Norwegian time, whether or not anyone tells the service.
+- A permit is live from the moment that its plan is accepted until it's finished or canceled. So it
+  holds its valves before it's issued, and while it's suspended between shifts.
+- The piping can be replaced only when every valve has been restored.
+- A refused request changes nothing and isn't logged, since it may be a mistyped tag. So a report that
+  a barrier is open doesn't stop the work.
+- Each accepted setting of a role gets a `role` line in the log, with `person` and `role` (null if it's
+  taken away), and each accepted drawing gets a `piping` line. Both are in the admin's name, and are
+  added even if the role or the drawing is the same as before.
 - A plan has to be safe by itself. A valve that it doesn't list counts as open to pressure, even if
   it's normally closed or another permit holds it, and as closed to draining.
 - A plan may close a vent or open a valve. Whatever it opens needs one closed valve on every path
@@ -60,7 +46,8 @@ SPEC.md is silent on these. Each answer is what the program does today.
   lists that vent. A plan's closed valves can't be verified if they and those left closed for something
   that it opens add up to more than 1,000.
 - A person has one role at a time, and an admin may give themselves one. Taking it away doesn't undo
-  what they've signed. Accounts, permits and the log are never deleted.
+  what they've signed. Accounts, permits and the log are kept for good, with no quota. A password
+  can't be changed.
 - The piping has at most 10,000 sections, 10,000 sources, and 20,000 valves and vents. A source
   requires 1 to 9 closed valves. A plan has at most 200 each of sections, valves to close and valves
   to open, and at most 1,000 permits are live at once. A section's name or a tag has at most 64 bytes,

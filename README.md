@@ -19,6 +19,15 @@ examples/platform.json. It needs curl and Python, and a server with no data yet.
 
     sh examples/walkthrough.sh
 
+Permits and the log are kept for good, in memory, with no quota. A planner who submits and cancels the
+largest plans without a pause adds about 5 MB a second. Once three quarters of the memory limit
+(`STET_MEMORY`, or else the machine's) is in use, writes get 507 until you raise it.
+
+A password can't be changed. If an account is stolen, the admin takes its role away, and its owner
+joins under a new name and is given the role there. What the thief signed still stands, so look for it
+in `GET /log`, and check those valves and permits on the platform. Nothing takes an admin's rights
+away, so keep that account with the most care.
+
 ## Routes
 
 Anyone can `POST /join` or `POST /login` with a `name` and a `password`, and gets a `token` to send
