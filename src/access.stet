@@ -1,6 +1,6 @@
 // Who may do what. Anyone can make an account, but it sees nothing until it's given a role.
 import error
-import server/http { SignedIn }
+import server/http { SignedIn, Staff }
 import server/saved_state { Tx }
 import ./permits { Issue, Permit, Person, Signature, Step }
 import ./shifts
@@ -36,6 +36,13 @@ pub fn signature(state: State, tx: Tx, action: Action) -> Signature {
     fail error.forbidden("Your role may not {action}.", code: "wrong_role")
   }
 
+  callers_signature(tx)
+}
+
+// An admin needs no role to sign for one, or for a drawing.
+pub fn admin_signature(_: Staff<Text>, tx: Tx) -> Signature { callers_signature(tx) }
+
+fn callers_signature(tx: Tx) -> Signature {
   member = tx.members.get(tx.user_id) else panic("accounts are never removed")
   Signature(Person { id: tx.user_id, name: member.name }, tx.now)
 }

@@ -5,6 +5,8 @@ import json { Json }
 import server/http { Anyone, NoLimit, Request, Response, SignedIn, Staff }
 import server/members
 import server/verbs { Verbs }
+import ./access
+import ./permits { Person }
 import ./state { database, Role }
 
 pub fn add_routes(edit router: http.Router<Text>) {
@@ -43,6 +45,8 @@ fn set_role(admin: Staff<Text>, request: Request, name: Str, body: NewRole) -> R
       none => state.roles.remove(member.id)
     }
 
+    person = Person { id: member.id, name: member.name }
+    state.record(edit tx, :role(person, new_role), access.admin_signature(admin, tx))
     tx.withhold_stored_responses(member.id)
     http.empty(204)
   })

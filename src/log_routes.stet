@@ -5,7 +5,7 @@ import server/verbs { Verbs }
 import ./access
 import ./logbook { Entry }
 import ./piping { Position, Tag }
-import ./state { database }
+import ./state { database, Role }
 import ./views { PageSize }
 
 pub fn add_routes(edit router: http.Router<Text>) { router.read("GET /log", list) }
@@ -20,6 +20,8 @@ data Line {
   tag: Tag? = none,
   position: Position? = none,
   crew_lead: Text? = none,
+  person: Text? = none,
+  role: Role?? = none,  // It's null for one that was taken away.
 }
 
 data Lines is Json { entries: List<Line>, next: Text? }
@@ -60,5 +62,7 @@ fn line(entry: Entry) -> Line {
     :step(_, :finish) => Line { ..base, event: "finish" }
     :step(_, :cancel) => Line { ..base, event: "cancel" }
     :restore(seen) => Line { ..base, event: "restore", tag: seen.tag, position: seen.position }
+    :role(person, role) => Line { ..base, event: "role", person: person.name, role: some(role) }
+    :piping => Line { ..base, event: "piping" }
   }
 }

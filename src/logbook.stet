@@ -1,15 +1,22 @@
 // Everything that anyone has signed for. A permit has only its latest issue, and a restored valve
 // leaves the board, so this is the only record of earlier shifts and of who restored what.
 import server/store
-import ./permits { Report, Signature, Step }
+import ./permits { Person, Report, Signature, Step }
+import ./state { Role }
 
-pub type Event = submit(permit: Text) | step(permit: Text, step: Step) | restore(Report)
+pub type Event =
+  | submit(permit: Text)
+  | step(permit: Text, step: Step)
+  | restore(Report)
+  | role(person: Person, role: Role?)
+  | piping
+
 pub data Entry { event: Event, signature: Signature }
 
 pub fn Event.permit(self) -> Text? {
   match self {
     :submit(id) | :step(id, _) => id
-    :restore(_) => none
+    :restore(_) | :role(_, _) | :piping => none
   }
 }
 

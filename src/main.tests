@@ -47,6 +47,9 @@ fn muster(suffix: Str = "") -> Crew {
   }
 }
 
+// That logs one drawing and six roles.
+const muster_lines = 7
+
 fn application(plan: Plan) -> Text {
   json.object().put("title", "Repair").put("plan", plan).finish()
 }
@@ -336,8 +339,27 @@ test "the log keeps every signature, and nothing that was refused" with scenario
       == ["astrid issue", "dag accept", "astrid issue", "nora accept", "nora finish"]
 
     all = crew.planner.get("/log")
-    expect logged(all).size == 26 and logged(all)[21] == "ola restore"
-    expect all.text_at("entries.21.tag") == "D-202"
+    expect logged(all).size == muster_lines + 26 and logged(all)[muster_lines + 21] == "ola restore"
+    expect all.text_at("entries.{muster_lines + 21}.tag") == "D-202"
+  })
+}
+
+test "each accepted drawing and setting of a role is logged in the admin's name" with scenarios {
+  with_server(() => {
+    admin = muster().admin
+    expect admin.put("/piping", platform_json).status() == 204
+    expect admin.put("/piping", platform_json.replace("V-102", "V-101")).status() == 422
+    expect admin.put("/people/dag/role", `{"role":"operator"}`).status() == 204
+    expect admin.put("/people/nobody/role", `{"role":"operator"}`).status() == 404
+    expect admin.put("/people/dag/role", `{"role":null}`).status() == 204
+
+    log = admin.get("/log")
+    expect logged(log)[muster_lines..] == ["root piping", "root role", "root role"]
+    expect not log.json_at("entries.{muster_lines}").contains("role")
+    for index, role in [`"operator"`, "null"] {
+      line = "entries.{muster_lines + 1 + index}"
+      expect log.text_at("{line}.person") == "dag" and log.json_at("{line}.role") == role
+    }
   })
 }
 
@@ -378,7 +400,7 @@ test "whatever fails, an acknowledged permit keeps its valves, and a retry doesn
     retries = tasks.map_index(3, i => crew.submit_once(wanted[i], i).status())
     expect retries == [201, 409, 201] or retries == [409, 201, 201]
     expect crew.setter.get("/permits").int_at("permits.size") == 2
-    expect crew.setter.get("/log").int_at("entries.size") == 2
+    expect crew.setter.get("/log").int_at("entries.size") == muster_lines + 2
   })
 }
 

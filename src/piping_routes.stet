@@ -24,11 +24,12 @@ fn show(caller: SignedIn<Text>, request: Request) -> Piping {
 }
 
 fn load(admin: Staff<Text>, request: Request, piping: Piping) -> Response {
-  database.write(request, admin, (state, _) => {
+  database.write(request, admin, (state, tx) => {
     state.board.replace_piping(piping) catch board.Refusal(refusal) {
       return refusals.response_to(refusal)
     }
 
+    state.record(edit tx, :piping, access.admin_signature(admin, tx))
     http.empty(204)
   })
 }
