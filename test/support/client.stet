@@ -1,0 +1,89 @@
+// What the scripts share: starting the built server, and calling it.
+import exec
+import json
+import settings
+import web
+
+// Starts the server, and waits until it says that it's ready.
+pub fn start() -> exec.Child {
+  program = settings.program("PROGRAM") else panic("PROGRAM isn't set")
+  options = exec.Start {
+    output: :pipe,
+    settings: [
+      exec.EnvVar { name: "ADMIN_NAME", value: "root" },
+      exec.EnvVar { name: "ADMIN_PASSWORD", value: "root password" },
+    ],
+    overrides: exec.any_environment(),
+  }
+
+  :started(server) = exec.start(program, options) else panic("the server didn't start")
+  if Exec.stream(server, :output)?.next() is none { panic("the server didn't start") }
+  server
+}
+
+pub fn signed_in(path: Url, name: Str) -> web.Client {
+  url = settings.url("URL") else panic("URL isn't set")
+  var client = web.Client { site: web.site(url) }
+  login = json.object().put("name", name).put("password", "{name} password").finish()
+  token = call(client, "POST", path, login).at("token").text()
+  client.auth = web.bearer_from_secret(token, url)
+  client
+}
+
+// This fails unless the response is a success.
+pub fn call(client: web.Client, method: Str, path: Url, body: Str = "") -> json.Doc {
+  request = web.Request {
+    method,
+    body: :bytes("application/json", copy body.bytes),
+    max_body: 64 << 20,
+  }
+
+  reply = client.request(path, request).body
+  json.parse(if reply.is_empty() { "null".bytes } else { reply[..] })
+}
+
+pub fn timed(what: Str, client: web.Client, method: Str, path: Url, body: Str = "") -> json.Doc {
+  began = Clock.monotonic()
+  reply = call(client, method, path, body)
+  Console.print("{what}: {(Clock.monotonic() - began).ms()} ms")
+  reply
+}
+
+pub fn hire(admin: web.Client, name: Str, role: Str) -> web.Client {
+  client = signed_in("/join", name)
+  _ = call(admin, "PUT", "/people/{name}/role", json.object().put("role", role).finish())
+  client
+}
+
+// Every name is as long as it may be.
+pub fn section(number: Int) -> Text { "s{number.zero_pad(63)}" }
+pub fn valve(number: Int) -> Text { "V{number.zero_pad(63)}" }
+pub fn vent(number: Int) -> Text { "D{number.zero_pad(63)}" }
+
+pub data Source is json.Json { section: Text, required_closed: Int }
+pub data Valve is json.Json { tag: Text, from: Text, to: Text, normal: Text = "open" }
+pub data Vent is json.Json { tag: Text, section: Text }
+
+pub data Plan is json.Json { work: List<Text>, close: List<Text>, open: List<Text> }
+
+pub fn application(plan: Plan) -> Text {
+  json.object().put("title", "t".repeat(500)).put("plan", plan).finish()
+}
+
+const closed = `{"position":"closed"}`
+const open = `{"position":"open"}`
+
+pub fn isolate(setter: web.Client, verifier: web.Client, id: Str, plan: Plan) {
+  for tag in plan.close + plan.open {
+    seen = if plan.close.has(tag) { closed } else { open }
+    _ = call(setter, "POST", "/permits/{id}/valves/{tag}/set", seen)
+    _ = call(verifier, "POST", "/permits/{id}/valves/{tag}/verify", seen)
+  }
+}
+
+pub fn restore(operator: web.Client, ended: json.Doc) {
+  for listed in ended.at("restoration").at("safe_to_restore").items() {
+    seen = json.object().put("position", listed.at("normal").text()).finish()
+    _ = call(operator, "POST", "/valves/{listed.at("tag").text()}/restore", seen)
+  }
+}
