@@ -35,7 +35,7 @@ pub fn call(client: web.Client, method: Str, path: Url, body: Str = "") -> json.
   request = web.Request {
     method,
     body: :bytes("application/json", copy body.bytes),
-    max_body: 64 << 20,
+    max_body: 512 << 20,
   }
 
   reply = client.request(path, request).body
@@ -45,8 +45,22 @@ pub fn call(client: web.Client, method: Str, path: Url, body: Str = "") -> json.
 pub fn timed(what: Str, client: web.Client, method: Str, path: Url, body: Str = "") -> json.Doc {
   began = Clock.monotonic()
   reply = call(client, method, path, body)
-  Console.print("{what}: {(Clock.monotonic() - began).ms()} ms")
+  print_time(what, began)
   reply
+}
+
+// The same, for a write that has to get 409.
+pub fn timed_conflict(what: Str, client: web.Client, path: Url, body: Str = "") -> json.Doc {
+  began = Clock.monotonic()
+  request = web.Request { method: "POST", body: :bytes("application/json", copy body.bytes) }
+  :response(reply) = client.send(path, request) else panic("there was no response")
+  print_time(what, began)
+  if reply.status != 409 { panic("it wasn't refused with 409") }
+  json.parse(reply.body)
+}
+
+fn print_time(what: Str, began: MonotonicTime) {
+  Console.print("{what}: {(Clock.monotonic() - began).ms()} ms")
 }
 
 pub fn hire(admin: web.Client, name: Str, role: Str) -> web.Client {
