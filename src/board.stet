@@ -28,7 +28,10 @@ pub data HeldValve is Json {
   is_released: Bool,
   permits: List<Text>,   // The live permits that rely on it.
   waits_for: List<Tag>,  // The open valves that have to be restored before it.
-}
+} where waits_for.size <= max_shown_waits
+
+// A valve may wait for nearly every vent in the drawing, and a reply may have thousands of valves.
+const max_shown_waits = 200
 
 // `safe_to_restore` is in the order to do it.
 pub data Restoration is Json { safe_to_restore: List<HeldValve>, still_held: List<HeldValve> }

@@ -1,5 +1,4 @@
-// Canceled permits that nobody has restored, on a tank that has every vent. Every valve joins it to
-// the wells.
+// Piles up canceled permits that nobody restores, and asks for the replies that show their valves.
 import exec
 import json
 import tasks
@@ -9,56 +8,79 @@ import ./client {
   timed_conflict, valve, vent,
 }
 
-fn tank(valves: Size, vents: Size) -> Text {
+// A line of sections from the wells to a tank, which has every vent. Each is joined to the next by
+// a bank of 200 valves.
+fn piping(banks: Size, vents: Size) -> Text {
+  sections: List<Text> = ["wells"] + List.filled_by(banks - 1, i => "s{i}") + ["tank"]
+  valves = List.filled_by(200 * banks, i => {
+    Valve { tag: valve(i), from: sections[i / 200], to: sections[i / 200 + 1] }
+  })
+
   json.object()
-    .put("sections", ["wells", "tank"])
+    .put("sections", sections)
     .put("sources", [Source { section: "wells", required_closed: 1 }])
-    .put("valves", List.filled_by(valves, i => Valve { tag: valve(i), from: "wells", to: "tank" }))
+    .put("valves", valves)
     .put("vents", List.filled_by(vents, i => Vent { tag: vent(i), section: "tank" }))
     .finish()
 }
 
-// Submits all of the plans, verifies their closed valves, and returns the permits' ids.
-fn set_barriers(admin: web.Client, planner: web.Client, plans: [Plan]) -> List<Text> {
-  (setter, verifier) = (hire(admin, "ola", "operator"), hire(admin, "vera", "operator"))
-  ids: List<Text> =
-    plans.map(plan => call(planner, "POST", "/permits", application(plan)).at("id").text())
+// It closes one bank of valves, and opens one group of 200 vents.
+fn plan_for(bank: Int, group: Int) -> Plan {
+  Plan {
+    work: ["tank"],
+    close: List.filled_by(200, i => valve(200 * bank + i)),
+    open: List.filled_by(200, i => vent(200 * group + i)),
+  }
+}
 
-  // The permits go side by side, each at a different valve.
+data Crew { planner: web.Client, setter: web.Client, verifier: web.Client }
+
+fn muster(drawing: Str) -> Crew {
+  admin = signed_in("/login", "root")
+  _ = call(admin, "PUT", "/piping", drawing)
+  Crew {
+    planner: hire(admin, "pia", "planner"),
+    setter: hire(admin, "ola", "operator"),
+    verifier: hire(admin, "vera", "operator"),
+  }
+}
+
+data Permit { id: Text, plan: Plan }
+
+fn Crew.submit(self, take plan: Plan) -> Permit {
+  Permit { id: call(@planner, "POST", "/permits", application(plan)).at("id").text(), plan }
+}
+
+// Sets and verifies the permits' closed valves side by side, with each at a different valve.
+fn Crew.set_barriers(self, permits: [Permit]) {
   for round in 0..200 {
-    _ = tasks.map_index(plans.size, i => {
-      close: List<Text> = [plans[i].close[(round + i) % 200]]
-      isolate(setter, verifier, ids[i], Plan { work: [], close, open: [] })
+    _ = tasks.map_index(permits.size, i => {
+      close: List<Text> = [permits[i].plan.close[(round + i) % 200]]
+      isolate(@setter, @verifier, permits[i].id, Plan { work: [], close, open: [] })
     })
   }
+}
 
-  ids
+fn Crew.cancel(self, permits: [Permit]) {
+  for permit in permits { _ = call(@planner, "POST", "/permits/{permit.id}/cancel") }
 }
 
 // Each permit closes the same 200 valves, and opens 200 vents of its own.
-pub fn run_deep(permits: Size) {
+pub fn run_deep(count: Size) {
   server = start()
-  admin = signed_in("/login", "root")
-  planner = hire(admin, "pia", "planner")
-  vents = List.filled_by(200 * permits, i => vent(i))
-  _ = call(admin, "PUT", "/piping", tank(200, vents.size))
-  close = List.filled_by(200, i => valve(i))
-  plans = List.filled_by(permits, i => Plan {
-    work: ["tank"],
-    close,
-    open: vents[200 * i..200 * i + 200],
-  })
+  vents = List.filled_by(200 * count, i => vent(i))
+  crew = muster(piping(1, vents.size))
+  permits = List.filled_by(count, i => crew.submit(plan_for(0, i)))
+  crew.set_barriers(permits)
+  crew.cancel(permits[..count - 1])
 
-  ids = set_barriers(admin, planner, plans)
-  (id, plan) = (ids[permits - 1], plans[permits - 1])
-  for earlier in ids[..permits - 1] { _ = call(planner, "POST", "/permits/{earlier}/cancel") }
-
+  (planner, id, plan) = (crew.planner, permits[count - 1].id, permits[count - 1].plan)
   ended = timed("cancel the last", planner, "POST", "/permits/{id}/cancel")
-  check_list(ended.at("restoration"), vents, close)
+  check_list(ended.at("restoration"), vents, plan.close)
   check_list(
     timed("read its restoration", planner, "GET", "/permits/{id}/restoration").root(),
     vents,
-    close,
+    plan.close,
   )
 
   verdict = timed("check its plan", planner, "POST", "/plans/check", json.encode(plan))
@@ -81,4 +103,31 @@ fn check_list(restoration: json.Node, vents: [Text], close: [Text]) {
   }
 
   if tags != vents + close { panic("safe_to_restore is wrong") }
+}
+
+// Each permit closes 200 valves of its own, and five at a time share 200 vents. One more keeps a
+// vent of each group open, so its end releases every valve at once.
+pub fn run_wide(count: Size) {
+  server = start()
+  groups = count.ceil_div(5)
+  crew = muster(piping(count, 200 * groups))
+  last = crew.submit(Plan { ..plan_for(0, 0), open: List.filled_by(groups, i => vent(200 * i)) })
+
+  // Those that share vents take turns, or one would take over from another and release its valves.
+  permits = List.filled_by(count, i => crew.submit(plan_for(i, i % groups)))
+  for turn in permits.chunks(groups) {
+    crew.set_barriers(turn)
+    crew.cancel(turn)
+  }
+
+  (planner, id) = (crew.planner, last.id)
+  ended = timed("cancel the last", planner, "POST", "/permits/{id}/cancel")
+  read = timed("read its restoration", planner, "GET", "/permits/{id}/restoration")
+  for restoration in [ended.at("restoration"), read.root()] {
+    listed = restoration.at("safe_to_restore").items().count()
+    if listed != 200 * (count + groups) { panic("a valve was left out") }
+  }
+
+  _ = timed("list the needed valves", planner, "GET", "/valves?released=false&limit=500")
+  if exec.stop(server, :term, 60s) is not :exited(0) { panic("the server didn't stop cleanly") }
 }
