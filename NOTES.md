@@ -45,6 +45,8 @@
 - Valves that an ended permit has left closed for another's vent are released once no live permit
   lists that vent. A plan's closed valves can't be verified if they and those left closed for something
   that it opens add up to more than 1,000.
+- `waits_for` shows the first 200 by tag, but the valve waits for all `waits_for_count` of them, and
+  `safe_to_restore` is never cut short.
 - A person has one role at a time, and an admin may give themselves one. Taking it away doesn't undo
   what they've signed. Accounts, permits and the log are kept for good, with no quota. A password
   can't be changed.

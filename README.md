@@ -21,7 +21,8 @@ examples/platform.json. It needs curl and Python, and a server with no data yet.
 
 Permits and the log are kept for good, in memory, with no quota. A planner who submits and cancels the
 largest plans without a pause adds about 5 MB a second. Once three quarters of the memory limit
-(`STET_MEMORY`, or else the machine's) is in use, writes get 507 until you raise it.
+(`STET_MEMORY`, or else the machine's) is in use, writes get 507 until you raise it. The largest
+restoration that the limits allow is a reply of 226 MB, which takes about 1 GB of memory to send.
 
 A password can't be changed. If an account is stolen, the admin takes its role away, and its owner
 joins under a new name and is given the role there. What the thief signed still stands, so look for it
@@ -54,7 +55,8 @@ The admin and everyone who has a role can read everything.
 
 The last three come in pages: send `limit`, and the previous page's `next` as `from`. `GET /valves`
 has the open valves first, which is a safe order to restore in. But a permit may end between two
-pages, so heed each valve's `waits_for`.
+pages, so heed each valve's `waits_for`. In every reply, that has only the first 200 in order of tag,
+and `waits_for_count` says how many the valve waits for in all.
 
 A permit's `status` goes from `isolating` to `isolated`, `issued` and `working`, is `suspended` when
 the shift changes, and ends as `finished` or `canceled`. Work is allowed only while it's `working`.
@@ -62,9 +64,7 @@ A refusal has an `error` and a `message`. An unsafe plan gets 422, with a leakin
 and a conflict gets 409, with the valves and the permits that hold them.
 
 To retry a write safely, send the same `idempotency-key` header. It isn't done again, and the reply
-shows the permit as it is now, with its `restoration` if it has ended. A restoration of over about
-100 MB, which takes thousands of unrestored vents, can't be sent. The permit still ends, though the
-reply is a 500, and `GET /valves?released=true` has the valves.
+shows the permit as it is now, with its `restoration` if it has ended.
 
 ## What's proved
 
@@ -127,7 +127,8 @@ That a route passes them what was sent, and sends back what they return, is only
   a crew lead.
 - The JSON that's read and sent, that the pages of a list leave nothing out, and that each signature
   on a permit gets its line in the log.
-- Races between requests, crashes and disk faults, and the largest inputs (test/largest.stet).
+- Races between requests, crashes and disk faults, and the largest inputs (test/). The scripts in slow/
+  have the largest backlogs of unrestored valves. They take minutes, so `sh slow/run` runs them.
 
 ## What's checked as it runs
 

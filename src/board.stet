@@ -26,8 +26,11 @@ pub data HeldValve is Json {
   held: Position,
   normal: Position,
   is_released: Bool,
-  permits: List<Text>,   // The live permits that rely on it.
-  waits_for: List<Tag>,  // The open valves that have to be restored before it.
+  permits: List<Text>,  // The live permits that rely on it.
+
+  // The open valves that have to be restored before it: the first few by tag, and how many in all.
+  waits_for: List<Tag>,
+  waits_for_count: Size,
 } where waits_for.size <= max_shown_waits
 
 // A valve may wait for nearly every vent in the drawing, and a reply may have thousands of valves.
@@ -191,17 +194,26 @@ pub fn Board.held_valve(self, tag: Tag) -> HeldValve? {
       and valve.held == @holds.row(tag)?.position
       and valve.normal == @holds.row(tag)?.normal
       and valve.is_released == @has_released(tag)
-      and every opened: Tag { valve.waits_for.has(opened) == @is_barrier_for(tag, opened) }
+  }
+
+  // It shows all that the valve waits for, or else 200 of them.
+  claim if result is some(valve) {
+    valve.waits_for.size == min(valve.waits_for_count, 200)
+      and (every opened in valve.waits_for { @is_barrier_for(tag, opened) })
+      and (valve.waits_for_count > 200
+        or every opened: Tag { valve.waits_for.has(opened) == @is_barrier_for(tag, opened) })
   }
 
   (held, normal) = try @holds.read(tag, hold => (hold.position, hold.normal))
+  awaited = @waits_for(tag)
   HeldValve {
     tag,
     held,
     normal,
-    is_released: @is_released(tag),
+    is_released: not @is_relied_on(tag) and not awaited.any(opened => @is_relied_on(opened)),
     permits: @relying_on(tag),
-    waits_for: @waits_for(tag),
+    waits_for: awaited.first_items(max_shown_waits),
+    waits_for_count: awaited.size,
   }
 }
 
@@ -213,9 +225,16 @@ pub fn Board.held_valves(self, released: Bool?, cursor: Str, limit: Int) -> stor
       and (released is none or released == valve.is_released)
   }
 
-  @holds.all_by(it => it.open_first).page(cursor, limit, (tag, _) => {
-    if released is none or released == @is_released(tag) { @held_valve(tag) } else { none }
-  })
+  @holds.all_by(it => it.open_first).page(cursor, limit, (tag, _) => @wanted_valve(tag, released))
+}
+
+fn Board.wanted_valve(self, tag: Tag, released: Bool?) -> HeldValve? {
+  claim if result is some(valve) {
+    valve.is_released == @has_released(valve.tag)
+      and (released is none or released == valve.is_released)
+  }
+
+  if released is none or released == @is_released(tag) { @held_valve(tag) } else { none }
 }
 
 // Every plan was traced on the piping as it is, so that can't change while any valve is held.
@@ -235,8 +254,12 @@ pub fn Board.conflicts(self, plan: Plan) -> List<HeldValve> {
   claim result.is_empty() == @has_room_for(plan)
 
   plan.tags().filter_map(tag => {
-    held = try @holds.read(tag, hold => hold.position)
-    if held == plan.position_of(tag) and not @is_released(tag) { none } else { @held_valve(tag) }
+    agrees = try @holds.read(tag, hold => hold.position == plan.position_of(tag))
+    if agrees and @is_relied_on(tag) { return none }
+
+    // Other writes wait for a submit, so this goes through what the valve waits for only once.
+    valve = try @held_valve(tag)
+    if agrees and not valve.is_released { none } else { valve }
   })
 }
 
@@ -450,7 +473,7 @@ pub fn Board.restore(edit self, tag: Tag, position: Position) {
   claim if (old self).is_valid() { @is_valid() and @may_follow(old self) }
 
   valve = @held_valve(tag) else fail Refusal.not_held
-  if @is_relied_on(tag) or not valve.waits_for.is_empty() { fail Refusal.still_needed(valve) }
+  if @is_relied_on(tag) or valve.waits_for_count > 0 { fail Refusal.still_needed(valve) }
   if position != valve.normal { fail Refusal.not_normal }
   @holds.remove(tag)
 }

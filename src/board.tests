@@ -186,3 +186,64 @@ test "the released valves are listed after their vents, whatever those are calle
   expect board.held_valves(true, "", 100).items.map(valve => valve.tag)
     == ["VENT-1"] + separator_b().close
 }
+
+test "a valve shows the first 200 vents that it waits for, and waits for them all" {
+  count = each(199, 200, 201)
+  vents: List<Tag> = List.filled_by(count, i => "D{i}")
+  var board = Board(), drawing = platform()
+  for tag in vents {
+    drawing.vents.push(piping.Vent { tag, section: "separator_b" })
+  }
+
+  board.replace_piping(drawing)
+
+  // D99 is the last in order of tag.
+  board.submit("waiting", Plan { ..both_separators(), open: ["D99"] })
+  for (id, open) in [("a", vents[..150]), ("b", vents[150..])] {
+    board.submit(id, Plan { ..separator_b(), open })
+    board.isolate(id)
+    _ = board.end(id)
+  }
+
+  valve = board.held_valve("V-301") else panic("it's held")
+  expect valve.waits_for == vents.sorted().first_items(200) and valve.waits_for_count == count
+  expect not valve.is_released and board.held_valve("D0")?.waits_for_count == 0
+  expect board.end("waiting")[..count].sorted() == vents.sorted()
+  for tag in vents.sorted() {
+    expect board.restore("V-301", :closed) fails Refusal.still_needed(_)
+    board.restore(tag, :closed)
+  }
+
+  board.restore("V-301", :closed)
+}
+
+fn long_tags(letter: Str, count: Size) -> List<Tag> {
+  List.filled_by(count, i => "{letter}{i.zero_pad(63)}")
+}
+
+// slow/many_vents.stet does the same through the routes.
+test "the restoration of 8,400 vents behind 200 valves is complete, and small enough to send" {
+  set_time_limit(5m)
+  (close, vents) = (long_tags("V", 200), long_tags("D", 8_400))
+  var board = Board()
+  board.replace_piping(Piping {
+    sections: ["wells", "tank"],
+    sources: [piping.Source { section: "wells", required_closed: 1 }],
+    valves: close.map(tag => piping.Valve { tag, from: "wells", to: "tank", normal: :open }),
+    vents: vents.map(tag => piping.Vent { tag, section: "tank" }),
+  })
+
+  for number, open in vents.chunks(200) {
+    var permit = Permit("work", Plan { work: ["tank"], close, open }, signed("pia"))
+    for (step, name) in isolating_steps(permit.plan)[..400] { permit.take_step(step, signed(name)) }
+    board.add_permit("{number}", permit)
+  }
+
+  for number in 0..42 { board.take_step("{number}", :cancel, signed("pia")) }
+  listed = board.restoration(board.plan("41")).safe_to_restore
+  expect listed.size == 8_600 and json.encode(listed).size < 5_000_000
+  expect listed[..8_400].all(valve => valve.held is :open and valve.waits_for_count == 0)
+  expect listed[8_400..].all(
+    valve => valve.waits_for == vents[..200] and valve.waits_for_count == 8_400
+  )
+}

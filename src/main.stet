@@ -24,8 +24,8 @@ fn add_routes(edit router: http.Router<Text>) {
   log_routes.add_routes(edit router)
   router.health("/healthz", () => true)
 
-  // On the largest piping and plans, these can come close to the usual limit of 250 ms.
-  router.with(http.Options { cpu: 2s }, group => {
+  // These need more than the usual limits for the largest backlogs, which slow/ has.
+  router.with(http.Options { cpu: 10s, memory: 2 << 30 }, group => {
     permit_routes.add_routes(edit group)
     step_routes.add_routes(edit group)
   })

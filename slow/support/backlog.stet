@@ -3,7 +3,7 @@ import exec
 import json
 import tasks
 import web
-import ./client {
+import /test/support/client {
   Plan, Source, Valve, Vent, application, call, hire, isolate, signed_in, start, timed,
   timed_conflict, valve, vent,
 }
@@ -102,7 +102,8 @@ fn check_list(restoration: json.Node, vents: [Text], close: [Text]) {
     tags.push(listed.at("tag").text())
   }
 
-  if tags != vents + close { panic("safe_to_restore is wrong") }
+  if tags.first_items(vents.size).sorted() != vents { panic("the vents aren't first") }
+  if tags[vents.size..] != close { panic("the closed valves are wrong") }
 }
 
 // Each permit closes 200 valves of its own, and five at a time share 200 vents. One more keeps a
