@@ -645,3 +645,39 @@ test "a repeat of any write, at any later time, shows the permit as it is then" 
     }
   })
 }
+
+// Vera restores all that the service lets her, and returns the tags that are still held.
+fn Crew.restore_what_is_allowed(self) -> List<Text> {
+  for valve in json.parse(@verifier.get("/valves").body).at("valves").items() {
+    (tag, seen) =
+      (valve.at("tag").text(), if valve.at("normal").text() == "open" { open } else { closed })
+    _ = @verifier.post("/valves/{tag}/take", "")
+    _ = @verifier.post("/valves/{tag}/restore", seen)
+  }
+
+  json.parse(@verifier.get("/valves").body)
+    .at("valves")
+    .items()
+    .map(valve => valve.at("tag").text())
+}
+
+test "a vent's barriers stay closed while an operator is on the way to open it" with scenarios {
+  with_server(() => {
+    crew = muster()
+    id = crew.submit(separator_b()).text_at("id")
+    crew.isolate(id, Plan { ..separator_b(), open: [] })
+    _ = crew.setter.post("/permits/{id}/valves/D-202/take", "")
+    _ = crew.planner.post("/permits/{id}/cancel", "")
+    expect crew.restore_what_is_allowed() == separator_b().open + separator_b().close
+  })
+}
+
+test "no permit comes to rely on a valve that an operator is on the way to restore" with scenarios {
+  with_server(() => {
+    crew = muster()
+    _ = crew.planner.post("/permits/{crew.submit(separator_b()).text_at("id")}/cancel", "")
+    _ = crew.setter.post("/valves/V-201/take", "")
+    expect crew.restore_what_is_allowed() == ["V-201"]
+    expect crew.submit(separator_b()).status() == 409
+  })
+}
