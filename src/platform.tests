@@ -90,6 +90,9 @@ fn random_sound_plans(piping: Piping, edit rng: random.Rng) -> List<Plan> {
   plans
 }
 
+// A move that an operator has been told to make, and is on the way to. With no permit, it restores.
+data Errand { operator: Text, tag: Tag, position: Position, permit: Int? }
+
 type World {
   piping: Piping = line(),
   plans: List<Plan> = sound_plans,  // Those that a planner may submit.
@@ -98,6 +101,8 @@ type World {
   submitted: List<Plan> = [],             // A permit's id is its index here.
   live: List<Int> = [],
   told_to_restore: Set<Tag> = Set(),
+  has_slow_operators: Bool,
+  errands: List<Errand> = [],
   now: Moment = Moment.epoch(),
 }
 
@@ -175,14 +180,64 @@ fn World.restore(edit self, tag: Tag) -> Bool {
   true
 }
 
+// An operator sets out if the board would record the move now.
+fn World.set_out(edit self, operator: Str, tag: Tag, permit: Int?) {
+  position = if permit is some(id) { @submitted[id].position_of(tag) } else { @normal(tag) }
+  errand = Errand { operator, tag, position, permit }
+  var trial = copy self
+  if trial.record(errand) { @errands.push(errand) }
+}
+
+fn World.record(edit self, errand: Errand) -> Bool {
+  (tag, position) = (errand.tag, errand.position)
+  if errand.permit is some(id) {
+    return @take_step(id, :set(Report { tag, position }), errand.operator)
+  }
+
+  @board.restore(tag, position) catch _ { return false }
+  _ = @told_to_restore.swap_remove(tag)
+  true
+}
+
+// The operator moves the valve, whatever has happened meanwhile, and only then tells the board.
+fn World.arrive(edit self, errand: Errand) {
+  @positions[errand.tag] = errand.position
+  @expect_no_harm()
+  _ = @record(errand)
+}
+
+// Two slow operators come and go, and a third verifies valves whether or not they have them.
+fn World.run_errands(edit self, edit rng: random.Rng) {
+  (operator, released) = (if rng.below(2) == 0 { "siv" } else { "tor" }, @told_to_restore.keys())
+  match rng.below(8) {
+    0..=3 if not @live.is_empty() => {
+      id = @live[rng.below(@live.size)]
+      listed = @submitted[id].tags()
+      tag = listed[rng.below(listed.size)]
+      @set_out(operator, tag, id)
+      _ = @take_step(id, :verify(Report { tag, position: @position(tag) }), "vera")
+    }
+    4 if not released.is_empty() => @set_out(operator, released[rng.below(released.size)], none)
+    5 | 6 if not @errands.is_empty() => @arrive(@errands.swap_remove(rng.below(@errands.size)))
+    else => @restore_what_is_allowed()
+  }
+}
+
+// The second round finds the valves that waited for a vent in the first.
+fn World.restore_what_is_allowed(edit self) {
+  for tag in @piping.tags() + @piping.tags() { _ = @restore(tag) }
+}
+
 // Every valve on the list can be restored, in the order that it's given.
 fn World.follow_list(edit self, id: Int) {
+  if not @errands.is_empty() { return @restore_what_is_allowed() }
   listed = @board.restoration(@submitted[id]).safe_to_restore
   for valve in listed { expect @restore(valve.tag) }
 }
 
 // So can every valve on the pages of released ones, which leave none out.
 fn World.follow_pages(edit self, limit: Int) {
+  if not @errands.is_empty() { return @restore_what_is_allowed() }
   var page = @board.held_valves(true, "", limit), listed = copy page.items
   while page.next is some(cursor) {
     page = @board.held_valves(true, cursor, limit)
@@ -242,10 +297,12 @@ fn World.run(edit self, turns: Size, edit rng: random.Rng) {
   @board.replace_piping(@piping)
   for _ in 0..turns {
     @take_a_turn(edit rng)
+    if @has_slow_operators { @run_errands(edit rng) }
     @expect_no_harm()
   }
 
   for id in copy @live { @end(id) }
+  while @errands.pop() is some(errand) { @arrive(errand) }
   for tag in @piping.tags() {
     expect @position(tag) == @normal(tag) or @told_to_restore.has(tag)
   }
@@ -257,14 +314,14 @@ fn World.run(edit self, turns: Size, edit rng: random.Rng) {
 }
 
 test "no order of work exposes a crew or a vent, and every valve comes back" (seed: u32) {
-  var world = World {}, rng = random.new(seed)
+  var world = World { has_slow_operators: each(false, true) }, rng = random.new(seed)
   world.run(60, edit rng)
 }
 
 // The second drawing uses the first one's tags for other valves, and the old permits are still
 // there.
 test "that holds on random drawings too, one after another on the same board" (seed: u32) {
-  var world = World {}, rng = random.new(seed)
+  var world = World { has_slow_operators: each(false, true) }, rng = random.new(seed)
   for _ in 0..2 {
     world.plans = []
     while world.plans.size < 3 {
