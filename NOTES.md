@@ -14,6 +14,10 @@
 8. A released valve is on the list of the permit whose end released it. It stays released until an
    operator signs for restoring it.
 9. People sign only for themselves, and only for what their role allows.
+10. No valve is recorded as set or restored except by the one operator who has taken it for that move.
+11. While I have a valve, making my move can't open a vent to pressure or undo a live permit's
+    protection, whatever has happened since I took it.
+12. A valve stays mine until I record the move, or I or the area authority sign for giving it back.
 
 ## Other rules
 - The piping gives the required number of closed valves, for each pressure source. A planner can ask
@@ -33,6 +37,8 @@
   from a source, and not the full required number.
 - Each permit sets and verifies all of its own valves, even those that another already holds.
 - Until a valve is verified, any operator can set it again, and someone else then has to verify it.
+- Verifying a valve, or ending its permit, ignores a take and doesn't end it. The taker's set is then
+  refused, so they have to give the valve back.
 - The area authority can issue a permit again at any time, which stops the work until it's accepted.
 - A suspended permit can't be finished or canceled, once work has begun, until a lead accepts it again.
 - An ended permit's valves stay held until an operator records each as restored, even if none was

@@ -4,9 +4,9 @@ An HTTP service that checks valve isolation plans against a platform's piping, a
 permits that would undo another crew's protection.
 
 A planner lists the valves to close and the vents to open, and the service traces the piping for
-paths that remain. One operator sets each valve and another verifies it. The area authority issues
-the permit and a crew lead accepts it, and both do that again each shift. Finishing the work yields
-the valves that are safe to restore, in order. NOTES.md has the rules, and the open questions.
+paths that remain. One operator takes and sets each valve, and another verifies it. The area authority
+issues the permit and a crew lead accepts it, and both do that again each shift. Finishing the work
+yields the valves that are safe to restore, in order. NOTES.md has the rules.
 
 ## Running it
 
@@ -26,8 +26,9 @@ restoration that the limits allow is a reply of 226 MB, which takes about 1 GB o
 
 A password can't be changed. If an account is stolen, the admin takes its role away, and its owner
 joins under a new name and is given the role there. What the thief signed still stands, so look for it
-in `GET /log`, and check those valves and permits on the platform. Nothing takes an admin's rights
-away, so keep that account with the most care.
+in `GET /log`, and check those valves and permits on the platform. The area authority gives back any
+valve that the account had taken. Nothing takes an admin's rights away, so keep that account with the
+most care.
 
 ## Routes
 
@@ -41,13 +42,16 @@ The admin and everyone who has a role can read everything.
 | `PUT /piping` | admin | As in examples/platform.json |
 | `POST /plans/check` | any | A plan: `work`, `close`, `open`, and optionally `required_closed`. It saves nothing |
 | `POST /permits` | planner | `title` and `plan` |
-| `POST /permits/:id/valves/:tag/set` | operator | `position`: `open` or `closed` |
+| `POST /permits/:id/valves/:tag/take` | operator | It responds with the `tag`, and the `position` to set |
+| `POST /permits/:id/valves/:tag/set` | that operator | `position`: `open` or `closed` |
 | `POST /permits/:id/valves/:tag/verify` | another operator | `position` |
 | `POST /permits/:id/issue` | area authority | `crew_lead`, by name |
 | `POST /permits/:id/accept` | that crew lead | |
 | `POST /permits/:id/finish` | that crew lead | It responds with a `restoration` |
 | `POST /permits/:id/cancel` | planner or area authority | The same, if work never began |
-| `POST /valves/:tag/restore` | operator | `position`, which has to be its normal one |
+| `POST /valves/:tag/take` | operator | It responds with the `tag`, and the `position` to restore |
+| `POST /valves/:tag/restore` | that operator | `position`, which has to be its normal one |
+| `POST /valves/:tag/give-back` | its taker, or area authority | It ends a take with no move recorded |
 | `GET /piping`, `/permits/:id`, `/permits/:id/restoration` | any | |
 | `GET /permits` | any | `?only_live=true` |
 | `GET /valves` | any | The held valves, or with `?released=true` those to restore |
@@ -63,8 +67,18 @@ the shift changes, and ends as `finished` or `canceled`. Work is allowed only wh
 A refusal has an `error` and a `message`. An unsafe plan gets 422, with a leaking path in `details`,
 and a conflict gets 409, with the valves and the permits that hold them.
 
+An operator takes a valve before going to move it. A take is refused whenever recording that move would
+be, and otherwise gets 409 `valve_taken` if anyone has the valve. A held valve's `taken_by` says who.
+A set or a restore needs the caller's own take for that very move, or it gets 409 `not_taken`. A take
+lasts until its move is recorded or it's given back, even if the permit ends, the shift changes, the
+operator loses their role or the server restarts. **Before giving back an operator's valve, the area
+authority must first make sure that the operator isn't on the way to it,** since nothing keeps their
+move safe after that.
+
 To retry a write safely, send the same `idempotency-key` header. It isn't done again, and the reply
-shows the permit as it is now, with its `restoration` if it has ended.
+shows the permit as it is now, with its `restoration` if it has ended. A retried take gets 409
+`not_taken` unless the caller still has the valve for that move. A key lasts a day, and after that the
+request is a new one.
 
 ## What's proved
 

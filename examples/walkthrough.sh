@@ -35,6 +35,7 @@ id=$(call "$pia" POST /permits '{"title": "Replace the demister", "plan": {"work
 
 for step in V-201:closed V-202:closed V-203:closed V-204:closed V-301:closed V-302:closed D-202:open; do
   seen="{\"position\": \"${step#*:}\"}"
+  call "$ola" POST "/permits/$id/valves/${step%:*}/take" > /dev/null
   call "$ola" POST "/permits/$id/valves/${step%:*}/set" "$seen" > /dev/null
   echo "$step: $(call "$vera" POST "/permits/$id/valves/${step%:*}/verify" "$seen" | field "['status']")"
 done
@@ -42,15 +43,15 @@ done
 call "$astrid" POST "/permits/$id/issue" '{"crew_lead": "dag"}' | field "['status']"
 call "$dag" POST "/permits/$id/accept" | field "['status']"
 
-echo "Opening a valve under the crew:"
-call "$ola" POST /valves/V-201/restore '{"position": "open"}' | field "['error']"
+echo "Asking to open a valve under the crew:"
+call "$ola" POST /valves/V-201/take | field "['error']"
 
 echo "Finished, so these are safe to restore:"
 call "$dag" POST "/permits/$id/finish" | python3 -c "
 import json, sys
 for valve in json.load(sys.stdin)['restoration']['safe_to_restore']: print(valve['tag'], valve['normal'])
 " | while read -r tag normal; do
-  echo "$tag: $normal"
+  echo "$tag: $(call "$ola" POST "/valves/$tag/take" | field "['position']")"
   call "$ola" POST "/valves/$tag/restore" "{\"position\": \"$normal\"}"
 done
 

@@ -13,7 +13,7 @@ pub fn check_reader(state: State, caller: SignedIn<Text>) {
   }
 }
 
-pub type Action = plan | operate | issue | lead | cancel
+pub type Action = plan | operate | give_back | issue | lead | cancel
 
 pub table action_for(step: Step) -> Action {
   :set(_) or :verify(_) => :operate
@@ -23,11 +23,11 @@ pub table action_for(step: Step) -> Action {
 }
 
 table may(role: Role, action: Action) -> Bool {
-  :planner        | :plan or :cancel  => true
-  :operator       | :operate          => true
-  :area_authority | :issue or :cancel => true
-  :crew_lead      | :lead             => true
-  _               | _                 => false
+  :planner        | :plan or :cancel                => true
+  :operator       | :operate or :give_back          => true
+  :area_authority | :issue or :cancel or :give_back => true
+  :crew_lead      | :lead                           => true
+  _               | _                               => false
 }
 
 // The caller's signature for an action, if their role allows it.
@@ -45,6 +45,11 @@ pub fn admin_signature(_: Staff<Text>, tx: Tx) -> Signature { callers_signature(
 fn callers_signature(tx: Tx) -> Signature {
   member = tx.members.get(tx.user_id) else panic("accounts are never removed")
   Signature(Person { id: tx.user_id, name: member.name }, tx.now)
+}
+
+// An operator may give back only their own.
+pub fn may_end_any_take(state: State, tx: Tx) -> Bool {
+  state.roles.get(tx.user_id) == :area_authority
 }
 
 pub fn crew_lead(state: State, tx: Tx, name: Str) -> Person {

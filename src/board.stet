@@ -1,10 +1,10 @@
 // The permit board: the piping, the permits, and the valves that they hold. Its tables can be
 // edited only by the methods here.
-part board_rules, vent_safety, proofs/board
+part takes, board_rules, vent_safety, proofs/board
 
 import json { Json }
 import server/store
-import ./permits { Permit, Signature, Status, Step }
+import ./permits { Permit, Person, Report, Signature, Status, Step }
 import ./piping { Flaw, Piping, Position, Section, Tag }
 import ./plans { Plan, Problem }
 import ./tracing { Walk, leads }
@@ -21,17 +21,20 @@ pub data Hold {
 }
 
 // A held valve, and what keeps it from being restored.
-pub data HeldValve is Json {
+pub data HeldValve {
   tag: Tag,
   held: Position,
   normal: Position,
   is_released: Bool,
+  taken_by: Text?,
   permits: List<Text>,  // The live permits that rely on it.
 
   // The open valves that have to be restored before it: the first few by tag, and how many in all.
   waits_for: List<Tag>,
   waits_for_count: Size,
 } where waits_for.size <= max_shown_waits
+
+pub HeldValve is Json { writes_null = true }
 
 // A valve may wait for nearly every vent in the drawing, and a reply may have thousands of valves.
 const max_shown_waits = 200
@@ -54,6 +57,8 @@ pub type Refusal =
   | not_held
   | still_needed(HeldValve)
   | not_normal
+  | valve_taken(HeldValve)
+  | not_taken
 
 pub const max_live_permits = 1_000
 
@@ -115,6 +120,7 @@ pub type Board {
   drawings: store.Table<Int, Piping> = store.Table(),
   permits: store.Table<Text, Permit, store.InMemory, PermitIndexes> = store.Table(),
   holds: store.Table<Tag, Hold, store.InMemory, HoldIndexes> = store.Table(),
+  takes: store.Table<Tag, Take> = store.Table(),
 }
 
 pub Board is store.Tables { may edit }
@@ -211,6 +217,7 @@ pub fn Board.held_valve(self, tag: Tag) -> HeldValve? {
     held,
     normal,
     is_released: not @is_relied_on(tag) and not awaited.any(opened => @is_relied_on(opened)),
+    taken_by: @takes.get(tag)?.by.name,
     permits: @relying_on(tag),
     waits_for: awaited.first_items(max_shown_waits),
     waits_for_count: awaited.size,
@@ -331,6 +338,10 @@ pub fn Board.take_step(edit self, id: Str, step: Step, take signature: Signature
   verifies_barrier = step is :verify(_) and not permit.has_barriers()
   permit.take_step(step, signature) catch refusal { fail Refusal.step(refusal) }
   if verifies_barrier { @check_room_for_barriers(permit.plan) }
+  if step is :set(report) {
+    @finish_take(report.tag, signature.by, Move { position: report.position, permit: id })
+  }
+
   @permits.put(id, permit)
 
   // A permit that never had its barriers never let anything be opened, or shielded what was.
@@ -465,15 +476,26 @@ fn Board.held_among(self, tags: [Tag]) -> List<HeldValve> {
 }
 
 // Records that a valve is back in its normal position, which frees it for any plan.
-pub fn Board.restore(edit self, tag: Tag, position: Position) {
-  // A valve is restored just if no live permit relies on it, and nothing is still open behind it.
-  claim succeeds == ((old @holds).row(tag)?.normal == position and (old self).is_restorable(tag))
+pub fn Board.restore(edit self, tag: Tag, position: Position, operator: Person) {
+  // A valve is restored just if no live permit relies on it, nothing is still open behind it, and
+  // this operator has taken it for that.
+  claim succeeds
+    == ((old @holds).row(tag)?.normal == position
+      and (old self).is_restorable(tag)
+      and (old @takes).row(tag) is some(taken)
+      and taken.by.id == operator.id
+      and taken.move == Move { position, permit: none })
   claim if succeeds { @holds.row(tag) is none }
   claim @holds.differs_only_at(old @holds, tag)
   claim if (old self).is_valid() { @is_valid() and @may_follow(old self) }
 
+  if position != @position_to_restore(tag) { fail Refusal.not_normal }
+  @finish_take(tag, operator, Move { position, permit: none })
+  @holds.remove(tag)
+}
+
+fn Board.position_to_restore(self, tag: Tag) -> Position {
   valve = @held_valve(tag) else fail Refusal.not_held
   if @is_relied_on(tag) or valve.waits_for_count > 0 { fail Refusal.still_needed(valve) }
-  if position != valve.normal { fail Refusal.not_normal }
-  @holds.remove(tag)
+  valve.normal
 }

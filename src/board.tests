@@ -1,5 +1,7 @@
 import random
-import ./samples { isolating_steps, level_gauge, platform, separator_a, separator_b, signed }
+import ./samples {
+  isolating_steps, level_gauge, person, platform, separator_a, separator_b, signed,
+}
 
 fn board_with(plans: [(Str, Plan)]) -> Board {
   var board = Board()
@@ -15,7 +17,15 @@ fn Board.submit(edit self, id: Str, plan: Plan) {
 fn Board.plan(self, id: Str) -> Plan { (@permit(id) else panic("no such permit")).plan }
 
 fn Board.isolate(edit self, id: Str) {
-  for (step, name) in isolating_steps(@plan(id)) { @take_step(id, step, signed(name)) }
+  for (step, name) in isolating_steps(@plan(id)) {
+    if step is :set(report) { _ = @take_valve(report.tag, id, person(name)) }
+    @take_step(id, step, signed(name))
+  }
+}
+
+fn Board.take_and_restore(edit self, tag: Tag, position: Position) {
+  expect @take_valve(tag, none, person("ola")).position == position
+  @restore(tag, position, person("ola"))
 }
 
 // Ends a permit, and returns the valves that are then safe to restore.
@@ -121,19 +131,21 @@ test "no new permit can rely on a valve that an operator has been told to restor
 test "a valve is restored to its normal position, after its vents and when nobody relies on it" {
   var board = board_with([("a", separator_a()), ("b", separator_b())])
   board.isolate("b")
-  expect board.restore("D-202", :closed) fails Refusal.still_needed(_)
+  expect board.restore("D-202", :closed, person("ola")) fails Refusal.still_needed(_)
   _ = board.end("b")
-  expect board.restore("V-201", :open) fails Refusal.still_needed(_)
-  expect board.restore("D-202", :open) fails Refusal.not_normal
-  board.restore("D-202", :closed)
-  board.restore("V-201", :open)
-  expect board.restore("V-201", :open) fails Refusal.not_held
-  expect board.restore("V-301", :closed) fails Refusal.still_needed(_)
+  expect board.restore("V-201", :open, person("ola")) fails Refusal.still_needed(_)
+  expect board.restore("D-202", :open, person("ola")) fails Refusal.not_normal
+  board.take_and_restore("D-202", :closed)
+  board.take_and_restore("V-201", :open)
+  expect board.restore("V-201", :open, person("ola")) fails Refusal.not_held
+  expect board.restore("V-301", :closed, person("ola")) fails Refusal.still_needed(_)
 }
 
 test "an old permit's list is complete even if its valve has since been held the other way" {
   var board = board_with([("gauge", level_gauge())])
-  for tag in board.end("gauge") { board.restore(tag, platform().normal_positions()[tag]) }
+  for tag in board.end("gauge") {
+    board.take_and_restore(tag, platform().normal_positions()[tag])
+  }
 
   close = both_separators().close + ["V-105"]
   board.submit("later", Plan { ..both_separators(), close })
@@ -210,11 +222,11 @@ test "a valve shows the first 200 vents that it waits for, and waits for them al
   expect not valve.is_released and board.held_valve("D0")?.waits_for_count == 0
   expect board.end("waiting")[..count].sorted() == vents.sorted()
   for tag in vents.sorted() {
-    expect board.restore("V-301", :closed) fails Refusal.still_needed(_)
-    board.restore(tag, :closed)
+    expect board.restore("V-301", :closed, person("ola")) fails Refusal.still_needed(_)
+    board.take_and_restore(tag, :closed)
   }
 
-  board.restore("V-301", :closed)
+  board.take_and_restore("V-301", :closed)
 }
 
 fn long_tags(letter: Str, count: Size) -> List<Tag> {

@@ -64,5 +64,7 @@ fn line(entry: Entry) -> Line {
     :restore(seen) => Line { ..base, event: "restore", tag: seen.tag, position: seen.position }
     :role(person, role) => Line { ..base, event: "role", person: person.name, role: some(role) }
     :piping => Line { ..base, event: "piping" }
+    :take_valve(tag, move) => Line { ..base, event: "take", tag, position: move.position }
+    :give_back(tag, move) => Line { ..base, event: "give_back", tag, position: move.position }
   }
 }

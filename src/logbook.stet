@@ -1,7 +1,9 @@
 // Everything that anyone has signed for. A permit has only its latest issue, and a restored valve
 // leaves the board, so this is the only record of earlier shifts and of who restored what.
 import server/store
+import ./board { Move }
 import ./permits { Person, Report, Signature, Step }
+import ./piping { Tag }
 import ./state { Role }
 
 pub type Event =
@@ -10,12 +12,15 @@ pub type Event =
   | restore(Report)
   | role(person: Person, role: Role?)
   | piping
+  | take_valve(tag: Tag, move: Move)
+  | give_back(tag: Tag, move: Move)
 
 pub data Entry { event: Event, signature: Signature }
 
 pub fn Event.permit(self) -> Text? {
   match self {
     :submit(id) | :step(id, _) => id
+    :take_valve(_, move) | :give_back(_, move) => move.permit
     :restore(_) | :role(_, _) | :piping => none
   }
 }

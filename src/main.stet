@@ -15,12 +15,14 @@ import ./permit_routes
 import ./piping_routes
 import ./state { admin_rank, database }
 import ./step_routes
+import ./take_routes
 import ./valve_routes
 
 fn add_routes(edit router: http.Router<Text>) {
   accounts.add_routes(edit router)
   piping_routes.add_routes(edit router)
   valve_routes.add_routes(edit router)
+  take_routes.add_routes(edit router)
   log_routes.add_routes(edit router)
   router.health("/healthz", () => true)
 

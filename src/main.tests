@@ -62,6 +62,7 @@ const open = `{"position":"open"}`
 fn Crew.isolate(self, id: Str, plan: Plan) {
   for tag in plan.close + plan.open {
     seen = if plan.close.has(tag) { closed } else { open }
+    expect @setter.post("/permits/{id}/valves/{tag}/take", "").status() == 200
     expect @setter.post("/permits/{id}/valves/{tag}/set", seen).status() == 200
     expect @verifier.post("/permits/{id}/valves/{tag}/verify", seen).status() == 200
   }
@@ -86,6 +87,7 @@ fn Crew.restore(self, ended: Reply) {
     valve = "restoration.safe_to_restore.{index}"
     (tag, normal) = (ended.text_at("{valve}.tag"), ended.text_at("{valve}.normal"))
     seen = json.object().put("position", normal).finish()
+    expect @setter.post("/valves/{tag}/take", "").text_at("position") == normal
     expect @setter.post("/valves/{tag}/restore", seen).status() == 204
   }
 }
@@ -181,6 +183,7 @@ test "one operator sets each valve, and another verifies it" with scenarios {
     expect crew.planner.post("{valve}/set", closed).status() == 403
     expect crew.setter.post("/permits/none/valves/V-101/set", closed).status() == 404
     expect crew.setter.post("{valve}/set", open).text_at("error") == "wrong_position"
+    expect crew.setter.post("{valve}/take", "").status() == 200
     expect crew.setter.post("{valve}/set", closed).text_at("status") == "isolating"
     expect crew.verifier.post("{valve}/verify", open).text_at("error") == "wrong_position"
     expect crew.setter.post("{valve}/verify", closed).text_at("error") == "same_operator"
@@ -334,13 +337,13 @@ test "the log keeps every signature, and nothing that was refused" with scenario
     crew.restore(crew.night_lead.post("/permits/{id}/finish", ""))
 
     lines = logged(crew.planner.get("/log?permit={id}"))
-    expect lines.size == 20 and lines[..3] == ["pia submit", "ola set", "vera verify"]
-    expect lines[15..]
+    expect lines.size == 27 and lines[..4] == ["pia submit", "ola take", "ola set", "vera verify"]
+    expect lines[22..]
       == ["astrid issue", "dag accept", "astrid issue", "nora accept", "nora finish"]
 
     all = crew.planner.get("/log")
-    expect logged(all).size == muster_lines + 26 and logged(all)[muster_lines + 21] == "ola restore"
-    expect all.text_at("entries.{muster_lines + 21}.tag") == "D-202"
+    expect logged(all).size == muster_lines + 38 and logged(all)[muster_lines + 29] == "ola restore"
+    expect all.text_at("entries.{muster_lines + 29}.tag") == "D-202"
   })
 }
 
@@ -433,7 +436,14 @@ fn set_up_crew(name: Str) -> Customer {
   id = crew.start_work(gauge)
   expect crew.setter.get("/permits").contains(id)
   crew.restore(crew.day_lead.post("/permits/{id}/finish", ""))
-  crew.restore(crew.planner.post("/permits/{crew.submit(gauge).text_at("id")}/cancel", ""))
+
+  unused = crew.submit(gauge).text_at("id")
+  for client in [crew.setter, crew.authority] {
+    expect crew.setter.post("/permits/{unused}/valves/V-101/take", "").status() == 200
+    expect client.post("/valves/V-101/give-back", "").status() == 204
+  }
+
+  crew.restore(crew.planner.post("/permits/{unused}/cancel", ""))
 
   (stranger, spare) = (signed_in("/join", "stranger-{name}"), signed_in("/login", crew.setter.name))
   writes = "POST PUT /* except /join /login /logout /plans/check"
@@ -453,7 +463,7 @@ fn set_up_crew(name: Str) -> Customer {
       (crew.admin, "{writes} /piping /people/*"),
       (crew.planner, "{writes} /permits /permits/:id/cancel"),
       (crew.setter, "{writes} /permits/:id/valves/* /valves/*"),
-      (crew.authority, "{writes} /permits/:id/issue /permits/:id/cancel"),
+      (crew.authority, "{writes} /permits/:id/issue /permits/:id/cancel /valves/:tag/give-back"),
       (crew.day_lead, "{writes} /permits/:id/accept /permits/:id/finish"),
     ],
   }
@@ -550,6 +560,7 @@ test "nobody signs for anything once they've logged out or lost their role" with
     id = crew.post_after_leaving(crew.planner, "planner", "/permits", application(plan))
       .text_at("id")
     permit = "/permits/{id}"
+    _ = crew.post_after_leaving(crew.setter, "operator", "{permit}/valves/V-201/take")
     _ = crew.post_after_leaving(crew.setter, "operator", "{permit}/valves/V-201/set", closed)
     _ = crew.post_after_leaving(crew.verifier, "operator", "{permit}/valves/V-201/verify", closed)
     crew.isolate(id, Plan { ..plan, close: plan.close[1..] })
@@ -558,6 +569,9 @@ test "nobody signs for anything once they've logged out or lost their role" with
     _ = crew.post_after_leaving(crew.authority, "area_authority", "{permit}/issue", to_dag)
     _ = crew.post_after_leaving(crew.day_lead, "crew_lead", "{permit}/accept")
     _ = crew.post_after_leaving(crew.day_lead, "crew_lead", "{permit}/finish")
+    _ = crew.post_after_leaving(crew.verifier, "operator", "/valves/D-202/take")
+    _ = crew.post_after_leaving(crew.verifier, "operator", "/valves/D-202/give-back")
+    _ = crew.post_after_leaving(crew.setter, "operator", "/valves/D-202/take")
     _ = crew.post_after_leaving(crew.setter, "operator", "/valves/D-202/restore", closed)
   })
 }
@@ -629,6 +643,10 @@ test "a repeat of any write, at any later time, shows the permit as it is then" 
     var writes = [submit] + crew.steps(id, is_canceled: ending == "canceled")
     if ending == "suspended" { _ = writes.pop() }
     for done in 1..writes.size {
+      if writes[done].path.strip_suffix("/set") is some(valve) {
+        expect crew.setter.post("{valve}/take", "").status() == 200
+      }
+
       expect writes[done].send().status() == 200
       crew.expect_fresh_repeats(id, writes[..done + 1])
     }

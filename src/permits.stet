@@ -187,9 +187,15 @@ pub fn Permit.take_step(edit self, step: Step, take signature: Signature) {
 // Until a valve is verified it can be set again, as by a verifier who finds it wrong. It's then
 // that operator's work that someone else has to verify.
 fn Permit.set(edit self, report: Report, take signature: Signature) {
+  @check_set(report)
+  @settings[report.tag] = Setting { set: signature }
+}
+
+// Fails just as the step that sets the valve would.
+pub fn Permit.check_set(self, report: Report) {
+  if not @is_live() { fail Refusal.ended }
   @check_report(report)
   if report.position is :open and not @has_barriers() { fail Refusal.barriers_first }
-  @settings[report.tag] = Setting { set: signature }
 }
 
 fn Permit.verify(edit self, report: Report, take signature: Signature) {

@@ -123,6 +123,13 @@ fn World.take_step(edit self, id: Int, step: Step, name: Str) -> Bool {
   true
 }
 
+// Returns the position that the board says to move it to, or none if it refuses.
+fn World.take_valve(edit self, operator: Str, tag: Tag, permit: Int?) -> Position? {
+  move = @board.take_valve(tag, permit.map(id => "{id}"), person(operator)) catch _ { return none }
+  expect not @errands.any(errand => errand.tag == tag)
+  move.position
+}
+
 fn World.submit(edit self, plan: Plan) {
   is_opposed = @live.any(id => {
     other = @submitted[id]
@@ -149,9 +156,11 @@ fn World.operate(edit self, id: Int, count: Int) {
   plan = copy @submitted[id]
   var moved = 0
   for tag in plan.open + plan.close + plan.open {
-    position: Position = if plan.close.has(tag) { :closed } else { :open }
-    if moved == count or not @take_step(id, :set(Report { tag, position }), "ola") { continue }
+    if moved == count { return }
+    position = @take_valve("ola", tag, id) else continue
+    expect (position is :closed) == plan.close.has(tag)
     @positions[tag] = position
+    expect @take_step(id, :set(Report { tag, position }), "ola")
     expect @take_step(id, :verify(Report { tag, position }), "vera")
     @expect_no_harm()
     moved += 1
@@ -172,7 +181,9 @@ fn World.end(edit self, id: Int) {
 
 // An operator tries to restore a valve, whether or not it has been listed.
 fn World.restore(edit self, tag: Tag) -> Bool {
-  @board.restore(tag, @normal(tag)) catch _ { return false }
+  position = @take_valve("ola", tag, none) else return false
+  expect position == @normal(tag)
+  @board.restore(tag, position, person("ola"))
   expect not @is_relied_on(tag)
   @positions[tag] = @normal(tag)
   _ = @told_to_restore.swap_remove(tag)
@@ -180,30 +191,26 @@ fn World.restore(edit self, tag: Tag) -> Bool {
   true
 }
 
-// An operator sets out if the board would record the move now.
 fn World.set_out(edit self, operator: Str, tag: Tag, permit: Int?) {
-  position = if permit is some(id) { @submitted[id].position_of(tag) } else { @normal(tag) }
-  errand = Errand { operator, tag, position, permit }
-  var trial = copy self
-  if trial.record(errand) { @errands.push(errand) }
-}
-
-fn World.record(edit self, errand: Errand) -> Bool {
-  (tag, position) = (errand.tag, errand.position)
-  if errand.permit is some(id) {
-    return @take_step(id, :set(Report { tag, position }), errand.operator)
-  }
-
-  @board.restore(tag, position) catch _ { return false }
-  _ = @told_to_restore.swap_remove(tag)
-  true
+  position = @take_valve(operator, tag, permit) else return
+  @errands.push(Errand { operator, tag, position, permit })
 }
 
 // The operator moves the valve, whatever has happened meanwhile, and only then tells the board.
 fn World.arrive(edit self, errand: Errand) {
-  @positions[errand.tag] = errand.position
+  Errand { operator, tag, position, permit } = errand
+  @positions[tag] = position
   @expect_no_harm()
-  _ = @record(errand)
+  if permit is some(id) {
+    is_wanted = @live.has(id) and @permit(id).settings.get(tag)?.verified is none
+    expect @take_step(id, :set(Report { tag, position }), operator) == is_wanted
+    if not is_wanted {
+      _ = @board.give_back(tag, person(operator), may_end_any_take: false)
+    }
+  } else {
+    @board.restore(tag, position, person(operator))
+    _ = @told_to_restore.swap_remove(tag)
+  }
 }
 
 // Two slow operators come and go, and a third verifies valves whether or not they have them.
@@ -259,6 +266,9 @@ fn World.expect_no_harm(self) {
   }
 
   for tag in @told_to_restore { expect not @is_relied_on(tag) }
+  for errand in @errands {
+    expect @board.held_valve(errand.tag)?.taken_by == errand.operator
+  }
 
   for id in @live {
     if @permit(id).status(@now) is :isolating { continue }

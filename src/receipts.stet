@@ -1,10 +1,12 @@
-// The reply to a write on a permit. The store keeps what a write returns, and gives it to each
-// retry for a day, by when the shift may be over and another crew may rely on the valves. So a
-// write returns only a receipt, and the permit is read afresh for each reply.
+// The reply to a write on a permit, or to a take. The store keeps what a write returns, and gives
+// it to each retry for a day, by when the shift may be over and another crew may rely on the
+// valves. So a write returns only a receipt, and the board is read afresh for each reply.
 import json
-import server/http { Request, Response }
+import server/http { Request, Response, SignedIn }
+import ./piping { Tag }
+import ./refusals
 import ./state { database }
-import ./views { PermitView, permit_view }
+import ./views { Instruction, PermitView, permit_view }
 
 pub fn for_permit(status: u16, id: Str) -> Response {
   http.json(status, json.object().put("id", id).finish())
@@ -23,5 +25,26 @@ pub fn reply(request: Request, take outcome: Response) -> Response {
   })
 
   response = http.json_of(outcome.status, view)
+  if outcome.is_repeat { response.as_repeat() } else { response }
+}
+
+pub fn for_take() -> Response { http.empty(204) }
+
+// Tells the caller to go ahead only if they still have the valve for the move that they asked for.
+pub fn reply_to_take(
+  request: Request,
+  caller: SignedIn<Text>,
+  tag: Tag,
+  permit: Text?,
+  take outcome: Response,
+) -> Response {
+  if outcome.status >= 400 { return outcome }
+  current = database.read(request, state => state.board.take_of(tag))
+  taken = current else return refusals.response_to(:not_taken)
+  if taken.by.id != caller.id or taken.move.permit != permit {
+    return refusals.response_to(:not_taken)
+  }
+
+  response = http.json_of(200, Instruction { tag, position: taken.move.position })
   if outcome.is_repeat { response.as_repeat() } else { response }
 }

@@ -28,6 +28,9 @@ pub fn response_to(refusal: board.Refusal) -> Response {
     :not_held => plain(404, "not_held", "That valve isn't held.")
     :still_needed(valve) => with_details(409, "still_needed", "It can't be restored yet.", valve)
     :not_normal => plain(409, "wrong_position", "That isn't the valve's normal position.")
+    :valve_taken(valve) =>
+      with_details(409, "valve_taken", "An operator has taken it already.", valve)
+    :not_taken => plain(409, "not_taken", "You don't have that valve for this move.")
   }
 }
 

@@ -48,10 +48,19 @@ fn sign(edit state: State, step: Step, signature: Signature) {
   state.board.take_step("b", step, signature) catch _ { panic("the steps are in order") }
 }
 
+// Takes the valve, if the step sets one.
+fn prepare(edit state: State, step: Step, name: Str) {
+  if step is :set(report) { _ = state.board.take_valve(report.tag, "b", person(name)) }
+}
+
 // The lead has accepted permit "b" in the shift that `broken_rule` makes its change in.
 fn with_work_by(lead: Str) -> State {
   var state = with_permit()
-  for (step, name) in isolating_steps(separator_b()) { sign(edit state, step, signed(name)) }
+  for (step, name) in isolating_steps(separator_b()) {
+    prepare(edit state, step, name)
+    sign(edit state, step, signed(name))
+  }
+
   sign(edit state, :issue(person(lead)), signed("astrid"))
   sign(edit state, :accept, signed(lead))
   state.roles.put(person("ann").id, :crew_lead)
@@ -79,6 +88,7 @@ const own_signatures = "people sign for themselves, in their own role"
 test "each step is signed by the caller, at the time, and in the role that it's for" {
   var state = with_permit()
   for (step, name, needed) in signatures() {
+    prepare(edit state, step, name)
     for role in Role.all {
       state.roles.put(person(name).id, role)
       expect broken_rule(state, after => sign(edit after, step, signed(name)), name)
@@ -105,7 +115,7 @@ test "only a planner submits a plan, and only they or the area authority cancel 
 }
 
 fn restore(edit state: State, entry: Entry?) {
-  state.board.restore("D-202", :closed) catch _ { panic("the vent is released") }
+  state.board.restore("D-202", :closed, person("ann")) catch _ { panic("the vent is released") }
   if entry is some(line) { state.log.put("1", line) }
 }
 
@@ -113,6 +123,7 @@ test "a valve is held until an operator signs for restoring it" {
   rule = "a valve is held until an operator signs for restoring it"
   var state = with_permit()
   sign(edit state, :cancel, signed("pia"))
+  _ = state.board.take_valve("D-202", none, person("ann"))
   seen = Report { tag: "D-202", position: :closed }
   entry = Entry { event: :restore(seen), signature: signed("ann") }
   for role in Role.all {

@@ -29,7 +29,7 @@ fn list(caller: SignedIn<Text>, request: Request, wanted: Wanted) -> Valves {
 fn restore(caller: SignedIn<Text>, request: Request, tag: Tag, seen: Seen) -> Response {
   database.write(request, caller, (state, tx) => {
     signature = access.signature(state, tx, :operate)
-    state.board.restore(tag, seen.position) catch board.Refusal(refusal) {
+    state.board.restore(tag, seen.position, signature.by) catch board.Refusal(refusal) {
       return refusals.response_to(refusal)
     }
 

@@ -10,6 +10,9 @@ pub type PageSize = Int where 1 <= it <= 500
 // An operator says what they see, so that the service can catch a valve that's the wrong way.
 pub data Seen is Json { position: Position }
 
+// What an operator who has taken a valve is to do with it.
+pub data Instruction is Json { tag: Tag, position: Position }
+
 pub data Signed is Json { by: Text, at: Moment }
 
 pub fn signed(signature: Signature) -> Signed { Signed { by: signature.by.name, at: signature.at } }

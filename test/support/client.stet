@@ -90,6 +90,7 @@ const open = `{"position":"open"}`
 pub fn isolate(setter: web.Client, verifier: web.Client, id: Str, plan: Plan) {
   for tag in plan.close + plan.open {
     seen = if plan.close.has(tag) { closed } else { open }
+    _ = call(setter, "POST", "/permits/{id}/valves/{tag}/take")
     _ = call(setter, "POST", "/permits/{id}/valves/{tag}/set", seen)
     _ = call(verifier, "POST", "/permits/{id}/valves/{tag}/verify", seen)
   }
@@ -98,6 +99,8 @@ pub fn isolate(setter: web.Client, verifier: web.Client, id: Str, plan: Plan) {
 pub fn restore(operator: web.Client, ended: json.Doc) {
   for listed in ended.at("restoration").at("safe_to_restore").items() {
     seen = json.object().put("position", listed.at("normal").text()).finish()
-    _ = call(operator, "POST", "/valves/{listed.at("tag").text()}/restore", seen)
+    tag = listed.at("tag").text()
+    _ = call(operator, "POST", "/valves/{tag}/take")
+    _ = call(operator, "POST", "/valves/{tag}/restore", seen)
   }
 }

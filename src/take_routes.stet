@@ -1,0 +1,50 @@
+// Taking a valve before moving it, and giving it back.
+import server/http { Request, Response, SignedIn }
+import server/verbs { Verbs }
+import ./access
+import ./board
+import ./piping { Position, Tag }
+import ./receipts
+import ./refusals
+import ./state { database }
+
+pub fn add_routes(edit router: http.Router<Text>) {
+  router.write("POST /permits/:id/valves/:tag/take", take_to_set)
+  router.write("POST /valves/:tag/take", take_to_restore)
+  router.write("POST /valves/:tag/give-back", give_back)
+}
+
+fn take_to_set(caller: SignedIn<Text>, request: Request, id: Text, tag: Tag) -> Response {
+  take_valve(caller, request, tag, id)
+}
+
+fn take_to_restore(caller: SignedIn<Text>, request: Request, tag: Tag) -> Response {
+  take_valve(caller, request, tag, none)
+}
+
+fn take_valve(caller: SignedIn<Text>, request: Request, tag: Tag, permit: Text?) -> Response {
+  outcome = database.write(request, caller, (state, tx) => {
+    signature = access.signature(state, tx, :operate)
+    move = state.board.take_valve(tag, permit, signature.by) catch board.Refusal(refusal) {
+      return refusals.response_to(refusal)
+    }
+
+    state.record(edit tx, :take_valve(tag, move), signature)
+    receipts.for_take()
+  })
+
+  receipts.reply_to_take(request, caller, tag, permit, outcome)
+}
+
+fn give_back(caller: SignedIn<Text>, request: Request, tag: Tag) -> Response {
+  database.write(request, caller, (state, tx) => {
+    signature = access.signature(state, tx, :give_back)
+    may_end_any = access.may_end_any_take(state, tx)
+    move = state.board.give_back(tag, signature.by, may_end_any) catch board.Refusal(refusal) {
+      return refusals.response_to(refusal)
+    }
+
+    state.record(edit tx, :give_back(tag, move), signature)
+    http.empty(204)
+  })
+}
