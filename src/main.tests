@@ -875,3 +875,24 @@ test "a retried take is refused once the caller no longer has the valve for that
     }
   })
 }
+
+test "a take outlasts its operator's role, and a retry still learns when it has ended"
+    with scenarios {
+  with_server(() => {
+    crew = muster()
+    path = "/permits/{crew.submit(separator_b()).text_at("id")}/valves/V-201/take"
+    retrying = crew.setter.with_header("idempotency-key", "take")
+    expect retrying.post(path, "").status() == 200
+    _ = crew.admin.put("/people/ola/role", `{"role":null}`)
+    expect crew.planner.get("/valves").text_at("valves.1.taken_by") == "ola"
+    expect refusal(crew.setter, "/valves/V-201/give-back") == "403 wrong_role"
+
+    if each(false, true) {
+      _ = crew.admin.put("/people/ola/role", `{"role":"operator"}`)
+    }
+
+    expect refusal(retrying, path) == "409 already_done"
+    expect crew.authority.post("/valves/V-201/give-back", "").status() == 204
+    expect refusal(retrying, path) == "409 not_taken"
+  })
+}

@@ -3,6 +3,7 @@
 // valves. So a write returns only a receipt, and the board is read afresh for each reply.
 import json
 import server/http { Request, Response, SignedIn }
+import ./board { Move }
 import ./piping { Tag }
 import ./refusals
 import ./state { database }
@@ -39,12 +40,13 @@ pub fn reply_to_take(
   take outcome: Response,
 ) -> Response {
   if outcome.status >= 400 { return outcome }
-  current = database.read(request, state => state.board.take_of(tag))
-  taken = current else return refusals.response_to(:not_taken)
-  if taken.by.id != caller.id or taken.move.permit != permit {
-    return refusals.response_to(:not_taken)
-  }
-
-  response = http.json_of(200, Instruction { tag, position: taken.move.position })
+  move = own_move(request, caller, tag, permit) else return refusals.response_to(:not_taken)
+  response = http.json_of(200, Instruction { tag, position: move.position })
   if outcome.is_repeat { response.as_repeat() } else { response }
+}
+
+// The move that the caller has this valve for now, if it's the one that they asked for.
+pub fn own_move(request: Request, caller: SignedIn<Text>, tag: Tag, permit: Text?) -> Move? {
+  taken = try database.read(request, state => state.board.take_of(tag))
+  if taken.by.id == caller.id and taken.move.permit == permit { taken.move } else { none }
 }

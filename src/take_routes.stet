@@ -31,7 +31,14 @@ fn take_valve(caller: SignedIn<Text>, request: Request, tag: Tag, permit: Text?)
 
     state.record(edit tx, :take_valve(tag, move), signature)
     receipts.for_take()
-  })
+  }) catch e {
+    // A retry gets this after a change of role, and it could pass for leave to go ahead.
+    if e.cause is :already_done and receipts.own_move(request, caller, tag, permit) is none {
+      return refusals.response_to(:not_taken)
+    }
+
+    fail e
+  }
 
   receipts.reply_to_take(request, caller, tag, permit, outcome)
 }
