@@ -135,9 +135,9 @@ pub fn Board.permit(self, id: Str) -> Permit? { @permits.get(id) }
 pub inline fn Board.all_permit_changes(
   self,
   before: Board,
-  rule: fn(Permit?, Permit?) -> Bool,
+  rule: fn(Text, Permit?, Permit?) -> Bool,
 ) -> Bool {
-  @permits.all_changes(before.permits, (_, old_permit, permit) => rule(old_permit, permit))
+  @permits.all_changes(before.permits, (id, old_permit, permit) => rule(id, old_permit, permit))
 }
 
 // The same for each hold.
@@ -147,6 +147,15 @@ pub inline fn Board.all_hold_changes(
   rule: fn(Tag, Hold?, Hold?) -> Bool,
 ) -> Bool {
   @holds.all_changes(before.holds, (tag, old_hold, hold) => rule(tag, old_hold, hold))
+}
+
+// The same for each take.
+pub inline fn Board.all_take_changes(
+  self,
+  before: Board,
+  rule: fn(Tag, Take?, Take?) -> Bool,
+) -> Bool {
+  @takes.all_changes(before.takes, (tag, old_take, new_take) => rule(tag, old_take, new_take))
 }
 
 // A page of the permits, newest first.

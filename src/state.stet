@@ -3,9 +3,10 @@ import json { Json }
 import server/saved_state { Tx }
 import server/store
 import ./access { Signer }
-import ./board { Board }
+import ./board { Board, Move }
 import ./logbook { Entry, EntryIndexes, Event }
 import ./permits { Report, Signature }
+import ./piping { Tag }
 
 // The library's own role for whoever manages accounts. It gives no part in the work on a permit.
 pub const admin_rank = 1
@@ -44,7 +45,7 @@ pub State is saved_state.Stored {
 
     tx.guard_rule("the log is only added to, in the caller's name", is_true_record)
 
-    is_protected = board.all_permit_changes(before.board, (old_permit, new_permit) => {
+    is_protected = board.all_permit_changes(before.board, (_, old_permit, new_permit) => {
       earlier = old_permit else return true
       new_permit is some(permit) and permit.may_follow(earlier, tx.user_id, tx.now)
     })
@@ -54,7 +55,7 @@ pub State is saved_state.Stored {
     proved require kept_permits
 
     signer = Signer { id: tx.user_id, role: before.roles.get(tx.user_id), now: tx.now }
-    is_signed = board.all_permit_changes(before.board, (old_permit, new_permit) => {
+    is_signed = board.all_permit_changes(before.board, (_, old_permit, new_permit) => {
       signer.signs_changes(old_permit, new_permit else return true)
     })
 
@@ -66,17 +67,20 @@ pub State is saved_state.Stored {
       earlier = old_hold else return true
       if new_hold is some(hold) { return hold.position == earlier.position }
       restored = Event.restore(Report { tag, position: earlier.normal })
-      is_unsigned = log.all_changes(before.log, (_, _, entry) => {
-        not (entry is some(line)
-          and line.event == restored
-          and signer.signs(line.signature, :operator))
-      })
-
-      not is_unsigned
+      after.logs(before, restored, signer, :operator)
     })
 
     kept_holds = tx.keeps_rule("a valve is held until an operator signs for restoring it", is_held)
     proved require kept_holds
+
+    is_taken = after.moves_only_what_was_taken(before, signer)
+    kept_moves =
+      tx.keeps_rule("a move is recorded only by the operator who took the valve for it", is_taken)
+    proved require kept_moves
+
+    is_kept = after.signs_for_takes(before, signer)
+    kept_takes = tx.keeps_rule("a take lasts until its move or its return is signed for", is_kept)
+    proved require kept_takes
 
     // These are never run. They're proved for every route, including any that's added later.
     if not tx.skips_proof {
@@ -84,4 +88,72 @@ pub State is saved_state.Stored {
       proved require if before.board.is_valid() { board.may_follow(before.board) }
     }
   }
+}
+
+// Whether the change adds this event to the log, signed by the caller in this role.
+fn State.logs(self, before: State, event: Event, signer: Signer, role: Role) -> Bool {
+  not @log.all_changes(before.log, (_, _, entry) => {
+    not (entry is some(line) and line.event == event and signer.signs(line.signature, role))
+  })
+}
+
+// A move may be recorded on a permit, by the end of a hold, or in the log.
+fn State.moves_only_what_was_taken(self, before: State, signer: Signer) -> Bool {
+  on_permits = @board.all_permit_changes(before.board, (id, old_permit, new_permit) => {
+    permit = new_permit else return true
+    permit.settings.all((tag, setting) => {
+      (old_permit is some(earlier) and earlier.settings.get(tag)?.set == setting.set)
+        or @uses_take(before, signer, tag, Move {
+          position: permit.plan.position_of(tag),
+          permit: id,
+        })
+    })
+  })
+
+  in_holds = @board.all_hold_changes(before.board, (tag, old_hold, new_hold) => {
+    earlier = old_hold else return true
+    new_hold is not none
+      or @uses_take(before, signer, tag, Move { position: earlier.normal, permit: none })
+  })
+
+  in_log = @log.all_changes(before.log, (_, _, entry) => match entry?.event {
+    some(:step(id, :set(seen))) =>
+      @uses_take(before, signer, seen.tag, Move { position: seen.position, permit: id })
+    some(:restore(seen)) =>
+      @uses_take(before, signer, seen.tag, Move { position: seen.position, permit: none })
+    else => true
+  })
+
+  on_permits and in_holds and in_log
+}
+
+// Whether the change ends the caller's own take for this very move.
+fn State.uses_take(self, before: State, signer: Signer, tag: Tag, move: Move) -> Bool {
+  before.board.take_of(tag) is some(taken)
+    and taken.by.id == signer.id
+    and taken.move == move
+    and @board.take_of(tag) is none
+}
+
+// A take begins and ends only with a signature in the log, and is never edited.
+fn State.signs_for_takes(self, before: State, signer: Signer) -> Bool {
+  @board.all_take_changes(before.board, (tag, old_take, new_take) => match (old_take, new_take) {
+    (none, some(taken)) =>
+      taken.by.id == signer.id and @logs(before, :take_valve(tag, taken.move), signer, :operator)
+    (some(taken), none) => {
+      seen = Report { tag, position: taken.move.position }
+      moved: Event = if taken.move.permit is some(id) {
+        :step(id, :set(seen))
+      } else {
+        :restore(seen)
+      }
+
+      given_back = Event.give_back(tag, taken.move)
+      by_operator =
+        @logs(before, moved, signer, :operator) or @logs(before, given_back, signer, :operator)
+      (by_operator and taken.by.id == signer.id)
+        or @logs(before, given_back, signer, :area_authority)
+    }
+    else => false
+  })
 }

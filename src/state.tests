@@ -44,8 +44,17 @@ fn with_permit() -> State {
   state
 }
 
+fn add_line(edit state: State, event: Event, signature: Signature) {
+  state.log.insert("line {state.log.size()}", Entry { event, signature })
+}
+
 fn sign(edit state: State, step: Step, signature: Signature) {
   state.board.take_step("b", step, signature) catch _ { panic("the steps are in order") }
+}
+
+fn sign_and_log(edit state: State, step: Step, signature: Signature) {
+  sign(edit state, step, signature)
+  add_line(edit state, :step("b", step), signature)
 }
 
 // Takes the valve, if the step sets one.
@@ -91,14 +100,16 @@ test "each step is signed by the caller, at the time, and in the role that it's 
     prepare(edit state, step, name)
     for role in Role.all {
       state.roles.put(person(name).id, role)
-      expect broken_rule(state, after => sign(edit after, step, signed(name)), name)
+      expect broken_rule(state, after => sign_and_log(edit after, step, signed(name)), name)
         == if role == needed { none } else { some(own_signatures) }
     }
 
     for holder in [name[..], "ann"] { state.roles.put(person(holder).id, needed) }
     late = signed(name, Moment.epoch() + 1m)
     expect broken_rule(state, after => sign(edit after, step, late), name) == own_signatures
-    expect broken_rule(state, after => sign(edit after, step, signed(name)), "ann") is not none
+    expect broken_rule(state, after => sign(edit after, step, signed(name)), "ann") is some(broken)
+      and (broken == own_signatures or step is :finish)
+
     sign(edit state, step, signed(name))
   }
 }
@@ -137,5 +148,84 @@ test "a valve is held until an operator signs for restoring it" {
   for other in [Report { ..seen, tag: "V-201" }, Report { ..seen, position: :open }] {
     wrong = Entry { event: :restore(other), signature: signed("ann") }
     expect broken_rule(state, after => restore(edit after, wrong)) == rule
+  }
+}
+
+const closes_v_201 = Move { position: :closed, permit: "b" }
+const sets_v_201 = Step.set(Report { tag: "V-201", position: :closed })
+
+// Ola has taken V-201 for permit "b".
+fn with_take() -> State {
+  var state = with_permit()
+  for name in ["ola", "ann"] { state.roles.put(person(name).id, :operator) }
+  prepare(edit state, sets_v_201, "ola")
+  state
+}
+
+fn give_back(edit state: State) {
+  _ = state.board.give_back("V-201", person("ola"), false) catch _ { panic("Ola has it") }
+}
+
+test "a move is recorded only by the operator who took the valve for it" {
+  rule = "a move is recorded only by the operator who took the valve for it"
+  state = with_take()
+  expect broken_rule(state, after => sign_and_log(edit after, sets_v_201, signed("ola")), "ola")
+    is none
+  expect broken_rule(
+    state,
+    after => add_line(edit after, :step("b", sets_v_201), signed("ola")),
+    "ola",
+  ) == rule
+
+  restored = Event.restore(Report { tag: "V-201", position: :closed })
+  for (event, name) in [
+    (Event.step("b", sets_v_201), "ann"),
+    (:step("c", sets_v_201), "ola"),
+    (restored, "ola"),
+  ] {
+    broken = broken_rule(state, after => {
+      give_back(edit after)
+      add_line(edit after, event, signed(name))
+    }, name)
+
+    expect broken == rule
+  }
+}
+
+const lasting_takes = "a take lasts until its move or its return is signed for"
+
+test "only the taker or the area authority gives a valve back, and signs for it" {
+  var state = with_take()
+  (name, role) = (each("ola", "ann"), each(Role.all))
+  state.roles.put(person(name).id, role)
+  expect broken_rule(state, after => give_back(edit after), name) == lasting_takes
+
+  broken = broken_rule(state, after => {
+    give_back(edit after)
+    add_line(edit after, :give_back("V-201", closes_v_201), signed(name))
+  }, name)
+
+  is_allowed = role is :area_authority or (name == "ola" and role is :operator)
+  expect broken == if is_allowed { none } else { some(lasting_takes) }
+}
+
+fn take_v_201(edit state: State, taker: Str) {
+  _ = state.board.take_valve("V-201", "b", person(taker)) catch _ { panic("nobody has it") }
+  add_line(edit state, :take_valve("V-201", closes_v_201), signed("ann"))
+}
+
+test "only an operator takes a valve, for themselves, and not from another" {
+  var state = with_take()
+  expect broken_rule(state, after => {
+    give_back(edit after)
+    take_v_201(edit after, "ann")
+  }) == lasting_takes
+
+  give_back(edit state)
+  expect broken_rule(state, after => take_v_201(edit after, "ola")) == lasting_takes
+  for role in Role.all {
+    state.roles.put(person("ann").id, role)
+    expect broken_rule(state, after => take_v_201(edit after, "ann"))
+      == if role is :operator { none } else { some(lasting_takes) }
   }
 }
