@@ -209,6 +209,7 @@ pub fn Board.held_valve(self, tag: Tag) -> HeldValve? {
       and valve.held == @holds.row(tag)?.position
       and valve.normal == @holds.row(tag)?.normal
       and valve.is_released == @has_released(tag)
+      and valve.taken_by == @takes.row(tag)?.by.name
   }
 
   // It shows all that the valve waits for, or else 200 of them.

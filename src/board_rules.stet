@@ -72,7 +72,30 @@ spec fn Board.holds_for(self, plan: Plan) -> Bool {
 
 // src/state.stet has every change prove that it keeps this true.
 pub spec fn Board.is_valid(self) -> Bool {
-  @has_no_flaws() and @protects_live_permits() and @holds_barriers() and @knows_normals()
+  @has_no_flaws()
+    and @protects_live_permits()
+    and @holds_barriers()
+    and @knows_normals()
+    and @allows_takes()
+}
+
+// A taken valve is held. It's either to be set the way that it's held, or can be restored at once.
+spec fn Board.allows_takes(self) -> Bool {
+  every tag: Tag {
+    if @takes.row(tag) is some(taken) {
+      @holds.row(tag) is some(hold) and match taken.move.permit {
+        some(_) => taken.move.position == hold.position
+        none => taken.move.position == hold.normal and @is_restorable(tag)
+      }
+    }
+  }
+}
+
+// An operator may be on the way to open it.
+spec fn Board.is_taken_to_open(self, tag: Tag) -> Bool { @takes.row(tag)?.move.position == :open }
+
+spec fn Board.is_opening_for_permit(self, tag: Tag) -> Bool {
+  @is_taken_to_open(tag) and @takes.row(tag)?.move.permit is not none
 }
 
 // A valve is restored to its position in the drawing, and a vent is restored by closing it.
@@ -122,9 +145,31 @@ pub proof fn permits_agree(board: Board, first: Text, second: Text) {
   }
 }
 
+// Whenever an operator makes the move that they have a valve for, no live permit needs it
+// otherwise.
+pub proof fn no_move_undoes_a_permit(board: Board, tag: Tag, id: Text) {
+  require board.is_valid()
+
+  claim if board.takes.row(tag) is some(taken)
+      and board.permits.row(id) is some(permit)
+      and permit.is_live() {
+    match taken.move.position {
+      :open => not permit.plan.close.has(tag)
+      :closed => not permit.plan.open.has(tag)
+    }
+  }
+}
+
 // How a valid board may change. src/state.stet has every change prove this too.
 pub spec fn Board.may_follow(self, before: Board) -> Bool {
-  @keeps_releases(before) and @keeps_guards(before)
+  @keeps_releases(before) and @keeps_guards(before) and @opens_behind_barriers(before)
+}
+
+// Nothing is taken to be opened for a permit unless a live one shields it at that moment.
+spec fn Board.opens_behind_barriers(self, before: Board) -> Bool {
+  every tag: Tag {
+    if @is_opening_for_permit(tag) { before.is_opening_for_permit(tag) or @is_shielded(tag) }
+  }
 }
 
 // A list in an operator's hand stays true: nobody comes to need a released valve before it's

@@ -11,6 +11,10 @@ pub fn Board.take_of(self, tag: Tag) -> Take? { @takes.get(tag) }
 
 // Takes a valve to set for a permit, or with no permit, to restore. Returns the move to make.
 pub fn Board.take_valve(edit self, tag: Tag, permit: Text?, take operator: Person) -> Move {
+  claim if succeeds {
+    result.permit == permit and @takes.row(tag) == Take { by: operator, move: result }
+  }
+
   claim if (old self).is_valid() { @is_valid() and @may_follow(old self) }
 
   position = match permit {

@@ -6,33 +6,47 @@ part of board
 pub spec data Platform { closed: List<Tag>, opened: List<Tag> }
 
 // What's assumed of the operators, as a change leaves the board as `board`. A valve is closed once
-// it's verified as closed, and stays so until it's restored. Nothing is opened until a live permit
-// lists it and has all of its closed valves verified, and it may then be open until it's restored.
+// it's verified as closed, and stays so until it's taken to be opened, or restored. A vent may be
+// opened at any time while it's taken for that, however long ago its permit ended. So may whatever
+// a live permit shields, as it was before there were takes. Either may then be open until it's
+// restored.
 pub spec fn Platform.may_follow(self, before: Platform, board: Board) -> Bool {
-  (every tag in before.closed { board.holds.row(tag) is none or @closed.has(tag) })
+  (every tag in before.closed {
+    board.holds.row(tag) is none or board.is_taken_to_open(tag) or @closed.has(tag)
+  })
     and (every id: Text {
       if board.permits.row(id) is some(permit) and permit.is_live() and permit.has_barriers() {
         every tag in permit.plan.close { @closed.has(tag) }
       }
     })
     and every tag in @opened {
-      board.is_shielded(tag) or (before.opened.has(tag) and board.holds.row(tag) is not none)
+      (board.is_vent(tag) and board.is_taken_to_open(tag))
+        or board.is_shielded(tag)
+        or (before.opened.has(tag) and board.holds.row(tag) is not none)
     }
 }
 
-// Whatever may be open is guarded by a permit whose valves are really closed.
+spec fn Board.is_vent(self, tag: Tag) -> Bool {
+  @drawings.row(piping_key) is some(piping) and any vent in piping.vents { vent.tag == tag }
+}
+
+// Whatever may be open, or is about to be, is guarded by a permit whose valves are really closed.
 pub spec fn Board.accounts_for(self, platform: Platform) -> Bool {
-  every opened in platform.opened {
-    any id: Text {
-      @guards(id, opened)
-        and @permits.row(id) is some(permit)
-        and every tag in permit.plan.close { platform.closed.has(tag) }
+  every opened: Tag {
+    if platform.opened.has(opened) or @is_opening_for_permit(opened) {
+      any id: Text {
+        @guards(id, opened)
+          and @permits.row(id) is some(permit)
+          and every tag in permit.plan.close { platform.closed.has(tag) }
+      }
     }
   }
 }
 
 // That's so while the platform is in production...
 pub proof fn starts_accounted_for(board: Board) {
+  require every tag: Tag { board.takes.row(tag) is none }
+
   claim board.accounts_for(Platform { closed: [], opened: [] })
 }
 
