@@ -87,6 +87,9 @@ pub fn run_deep(count: Size) {
   if verdict.at("conflicts").items().count() != 400 { panic("a conflict was missed") }
   refused = timed_conflict("submit its plan", planner, "/permits", application(plan))
   if refused.at("error").text() != "valve_conflict" { panic("the refusal is wrong") }
+  _ = timed_conflict("take a closed valve", crew.setter, "/valves/{valve(0)}/take")
+  _ = timed("take a vent", crew.setter, "POST", "/valves/{vent(0)}/take")
+  _ = timed("give it back", crew.setter, "POST", "/valves/{vent(0)}/give-back")
   _ = timed("list the needed valves", planner, "GET", "/valves?released=false&limit=500")
   if exec.stop(server, :term, 60s) is not :exited(0) { panic("the server didn't stop cleanly") }
 }
