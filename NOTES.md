@@ -1,5 +1,9 @@
 # Notes
 
+## Open questions for the owner
+1. **May a taker who is no longer an operator give their valve back?** Today they get 403, by rule 9,
+   and the area authority has to do it.
+
 ## Rules that must always hold
 1. Pressure can't reach my work: every path to it from a pressure source crosses the required number
    of valves that my own permit keeps closed.
@@ -39,6 +43,8 @@
 - Until a valve is verified, any operator can set it again, and someone else then has to verify it.
 - Verifying a valve, or ending its permit, ignores a take and doesn't end it. The taker's set is then
   refused, so they have to give the valve back.
+- Once the admin has set someone's role, a retry of their earlier take gets 409 `already_done` if they
+  still have the valve for that move.
 - The area authority can issue a permit again at any time, which stops the work until it's accepted.
 - A suspended permit can't be finished or canceled, once work has begun, until a lead accepts it again.
 - An ended permit's valves stay held until an operator records each as restored, even if none was

@@ -104,10 +104,15 @@ These are in `State.rules`, so they also cover a route that's added later.
   lead whom it names, in the shift that it was issued in.
 - A released valve stays released, and is in no live permit's plan, until it's restored.
 - A valve stays held, in the same position, until an operator signs in the log for restoring it.
+- A valve is recorded as set or restored only by the one operator who has taken it for that move, and
+  that ends the take.
+- Only an operator takes a valve, for themselves. It stays theirs, for the same move, until they record
+  that move, or they or the area authority sign in the log for giving it back.
+- For as long as a valve is taken, no live permit demands the opposite of its move.
 - No vent is ever open to pressure, while isolating or restoring: every path from a source to a vent
-  that may be open crosses a valve that was verified as closed, and hasn't been restored since.
-  src/vent_safety.stet shows that, for operators who open only what a live permit lists, after its
-  closed valves are verified, and move a held valve back only when the service would record it.
+  that may be open crosses a valve that was verified as closed, and hasn't been taken to be opened
+  since. src/vent_safety.stet shows that, for operators who move a held valve only while they have it,
+  to the position that they were given, however late they do so.
 
 ### Of the functions that the routes call
 That a route passes them what was sent, and sends back what they return, is only tested.
@@ -125,22 +130,26 @@ That a route passes them what was sent, and sends back what they return, is only
 - `safe_to_restore` has only released valves. It has all of the plan's that are, and every valve
   that ending the permit has just released, whoever closed it. Each has its normal position, and
   comes after everything that it waits for.
-- A held valve can be restored exactly when no live permit relies on it, it waits for nothing, and
-  the position given is its normal one in the drawing, which for a vent is closed.
+- A held valve can be restored exactly when no live permit relies on it, it waits for nothing, the
+  caller has taken it for that, and the position given is its normal one in the drawing, which for a
+  vent is closed.
+- `taken_by` names whoever has the valve. `waits_for` has only what the valve waits for, and never more
+  than 200. It has all of that if `waits_for_count` is 200 or less.
 
 ## What's only tested
 
-- That a step which is in order is accepted, and that every valve can be restored in the end.
-  Simulated platforms check that on random drawings, plans and orders of work, and look at the pipes
-  themselves after each move.
+- That a step or a take which is in order is accepted, and that every valve can be restored in the end.
+  Simulated platforms check that on random drawings, plans and orders of work, with operators who are
+  slow to arrive, and look at the pipes themselves after each move.
+- That `waits_for_count` is right, and that `waits_for` has the first in order of tag.
 - That `GET /valves` is in a safe order, that a retry's reply is fresh, and that no more than 1,000
   valves are left closed for one vent.
-- That the path shown for a leak is real, and which names a refusal gives.
+- That the path shown for a leak is real, and which error and names a refusal gives.
 - Which shift a moment belongs to, including when the clocks change. The proofs take that as given.
 - Signing in and out, who may read or load the piping, and that a permit is issued to someone who is
   a crew lead.
 - The JSON that's read and sent, that the pages of a list leave nothing out, and that each signature
-  on a permit gets its line in the log.
+  on a permit, each setting of a role and each drawing gets its line in the log.
 - Races between requests, crashes and disk faults, and the largest inputs (test/). The scripts in slow/
   have the largest backlogs of unrestored valves. They take minutes, so `sh slow/run` runs them.
 
@@ -148,9 +157,9 @@ That a route passes them what was sent, and sends back what they return, is only
 
 Every change is refused unless only an admin changes a role, and the log is only added to, in the
 caller's name. Those two aren't proved. The proved rules about how a permit changes, who signs it and
-who restores a valve are checked then too.
+who takes, moves or gives back a valve are checked then too.
 
 Nothing can check that the drawing matches the platform, that a signature is truthful, that two
 accounts are two people, or that the server's clock is right. Nor can the service stop a hand on a
-valve. It refuses to record a wrong move, but by then the move is made, so an operator has to work
-from a fresh list, in its order.
+valve. An operator has to take it first, move it only after a 200, and leave it alone once the take has
+ended.
