@@ -110,9 +110,9 @@ These are in `State.rules`, so they also cover a route that's added later.
   that move, or they or the area authority sign in the log for giving it back.
 - For as long as a valve is taken, no live permit demands the opposite of its move.
 - No vent is ever open to pressure, while isolating or restoring: every path from a source to a vent
-  that may be open crosses a valve that was verified as closed, and hasn't been taken to be opened
-  since. src/vent_safety.stet shows that, for operators who move a held valve only while they have it,
-  to the position that they were given, however late they do so.
+  that may be open crosses a valve that was verified as closed, and hasn't since been restored or
+  taken to be opened. src/vent_safety.stet shows that, for operators who move a valve only while they
+  have it, to the position that they were given, however late they do so.
 
 ### Of the functions that the routes call
 That a route passes them what was sent, and sends back what they return, is only tested.
