@@ -221,7 +221,7 @@ pub fn Board.held_valve(self, tag: Tag) -> HeldValve? {
   }
 
   (held, normal) = try @holds.read(tag, hold => (hold.position, hold.normal))
-  awaited = @waits_for(tag)
+  awaited = @waits_for(tag)  // It may be long, and calling `is_released` would read it again.
   HeldValve {
     tag,
     held,

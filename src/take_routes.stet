@@ -3,7 +3,7 @@ import server/http { Request, Response, SignedIn }
 import server/verbs { Verbs }
 import ./access
 import ./board
-import ./piping { Position, Tag }
+import ./piping { Tag }
 import ./receipts
 import ./refusals
 import ./state { database }
