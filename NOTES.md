@@ -1,10 +1,12 @@
 # Notes
 
 ## Open questions for the owner
-1. **May a taker who is no longer an operator give their valve back?** Today they get 403, by rule 9,
-   and the area authority has to do it.
+1. **Which permits does a clear affect?** It changes none, but today its line is in the log of each
+   live permit that lists the valve then, as a report's is.
 
 ## Rules that must always hold
+What rules 1, 2 and 11 say about pressure assumes that no valve has failed.
+
 1. Pressure can't reach my work: every path to it from a pressure source crosses the required number
    of valves that my own permit keeps closed.
 2. My section is drained through a vent that my permit keeps open, and no vent is ever opened to
@@ -14,7 +16,7 @@
 5. No permit is issued until one operator has set each of its valves, and another has verified it.
 6. Nobody works on a permit that wasn't issued and accepted in the current shift.
 7. My permit is never dropped or given another plan, and once work has begun, only the lead who has
-   accepted it for this shift can end it.
+   accepted it for this shift can end it. The one exception is the area authority's transfer.
 8. A released valve is on the list of the permit whose end released it. It stays released until an
    operator signs for restoring it.
 9. People sign only for themselves, and only for what their role allows.
@@ -22,16 +24,25 @@
 11. While I have a valve, making my move can't open a vent to pressure or undo a live permit's
     protection, whatever has happened since I took it.
 12. A valve stays mine until I record the move, or I or the area authority sign for giving it back.
+13. Once a valve is reported, nobody works on a permit that lists it until it's cleared, two operators
+    have set and verified it since the report, and the permit is issued and accepted again.
+14. Stopping, reporting and clearing never release a valve, or let a barrier be restored before its vent.
+15. Begun work always has a live permit covering its sections, until a lead finishes it.
+16. Size never defeats a report or a permit's end.
 
 ## Other rules
 - The piping gives the required number of closed valves, for each pressure source. A planner can ask
   for more, and never for fewer. A bleed between two closed valves is allowed, but isn't demanded.
 - The shift changes at 07:00 and 19:00, Norwegian time, whether or not anyone tells the service.
-- A permit is live from the moment that its plan is accepted until it's finished or canceled. So it
-  holds its valves before it's issued, and while it's suspended between shifts.
+- A permit is live from the moment that its plan is accepted until it's finished, canceled or
+  transferred. So it holds its valves before it's issued, and while it's suspended or stopped.
 - The piping can be replaced only when every valve has been restored.
-- A refused request changes nothing and isn't logged, since it may be a mistyped tag. So a report that
-  a barrier is open doesn't stop the work.
+- A refused request changes nothing and isn't logged, since it may be a mistyped tag. So a set or a
+  verify that says a barrier is open doesn't stop the work. That takes a stop, or a report of the valve.
+- A stopped permit can be stopped again, which replaces its `stopped`, tag and all. It can be canceled
+  if work never began on it, and a transfer ends it as `transferred` either way.
+- A failure whose tag has left the drawing can be cleared, but not reported again.
+- A taker who is no longer an operator gets 403 from give-back, so the area authority has to do it.
 - Each accepted setting of a role gets a `role` line in the log, with `person` and `role` (null if it's
   taken away), and each accepted drawing gets a `piping` line. Both are in the admin's name, and are
   added even if the role or the drawing is the same as before.
@@ -51,9 +62,9 @@
   recorded as set, since someone may have moved one.
 - A released valve can't be in a new plan until it's restored, because an operator may be on the way
   to it. So to correct a plan, submit the new one before canceling the old.
-- If a permit's closed valves were all verified, they aren't restored until what it opened has been.
+- If a permit's closed valves were ever all verified, they aren't restored until what it opens has been.
   The exception is a valve or vent that another live permit keeps open, if that permit's closed valves
-  were all verified by the time this one ended.
+  are all verified at the moment that this one ends.
 - Valves that an ended permit has left closed for another's vent are released once no live permit
   lists that vent. A plan's closed valves can't be verified if they and those left closed for something
   that it opens add up to more than 1,000.
