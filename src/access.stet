@@ -13,13 +13,14 @@ pub fn check_reader(state: State, caller: SignedIn<Text>) {
   }
 }
 
-pub type Action = plan | operate | give_back | issue | lead | cancel
+pub type Action = plan | operate | give_back | issue | lead | cancel | stop
 
 pub table action_for(step: Step) -> Action {
   :set(_) or :verify(_) => :operate
   :issue(_)             => :issue
   :accept or :finish    => :lead
   :cancel               => :cancel
+  :stop(_)              => :stop
 }
 
 table may(role: Role, action: Action) -> Bool {
@@ -27,6 +28,7 @@ table may(role: Role, action: Action) -> Bool {
   :operator       | :operate or :give_back          => true
   :area_authority | :issue or :cancel or :give_back => true
   :crew_lead      | :lead                           => true
+  _               | :stop                           => true
   _               | _                               => false
 }
 
@@ -70,6 +72,10 @@ pub fn Signer.signs(self, signature: Signature, role: Role) -> Bool {
     and signature.shift == shifts.at(@now)
 }
 
+pub fn Signer.signs_in_any_role(self, signature: Signature) -> Bool {
+  @role is some(role) and @signs(signature, role)
+}
+
 // Whether each signature that a change puts on a permit is this person's, and theirs to give. It's
 // a rule for every route, so it names the roles itself, and doesn't ask `may`.
 pub fn Signer.signs_changes(self, before: Permit?, after: Permit) -> Bool {
@@ -86,7 +92,12 @@ pub fn Signer.signs_changes(self, before: Permit?, after: Permit) -> Bool {
     some(issue) if issue.accepted is some(accepted) =>
       before?.issue == Issue { ..issue, accepted: none } and @signs(accepted, :crew_lead)
     some(issue) => @signs(issue.issued, :area_authority)
-    none => false
+    none => after.stopped is some(stop) and @signs_in_any_role(stop.signature)
+  }
+
+  is_stopped = before?.stopped == after.stopped or match after.stopped {
+    some(stop) => @signs_in_any_role(stop.signature)
+    none => after.issue is some(issue) and @signs(issue.issued, :area_authority)
   }
 
   is_ended = before?.ended == after.ended or match after.ended {
@@ -95,5 +106,5 @@ pub fn Signer.signs_changes(self, before: Permit?, after: Permit) -> Bool {
     none => false
   }
 
-  is_planned and are_valves_signed and is_issued and is_ended
+  is_planned and are_valves_signed and is_issued and is_stopped and is_ended
 }

@@ -22,6 +22,7 @@ data Line {
   crew_lead: Text? = none,
   person: Text? = none,
   role: Role?? = none,  // It's null for one that was taken away.
+  reason: Text? = none,
 }
 
 data Lines is Json { entries: List<Line>, next: Text? }
@@ -61,6 +62,7 @@ fn line(entry: Entry) -> Line {
     :step(_, :accept) => Line { ..base, event: "accept" }
     :step(_, :finish) => Line { ..base, event: "finish" }
     :step(_, :cancel) => Line { ..base, event: "cancel" }
+    :step(_, :stop(reason)) => Line { ..base, event: "stop", reason }
     :restore(seen) => Line { ..base, event: "restore", tag: seen.tag, position: seen.position }
     :role(person, role) => Line { ..base, event: "role", person: person.name, role: some(role) }
     :piping => Line { ..base, event: "piping" }

@@ -58,6 +58,7 @@ fn Crew.submit(self, plan: Plan) -> Reply { @planner.post("/permits", applicatio
 
 const closed = `{"position":"closed"}`
 const open = `{"position":"open"}`
+const leaking = `{"reason":"Leaking"}`
 
 fn Crew.isolate(self, id: Str, plan: Plan) {
   for tag in plan.close + plan.open {
@@ -72,12 +73,16 @@ fn Crew.issue(self, id: Str, crew_lead: Str) -> Reply {
   @authority.post("/permits/{id}/issue", json.object().put("crew_lead", crew_lead).finish())
 }
 
+fn Crew.put_to_work(self, id: Str, lead: TestClient) {
+  expect @issue(id, lead.name).text_at("status") == "issued"
+  expect lead.post("/permits/{id}/accept", "").text_at("status") == "working"
+}
+
 // Takes a plan all the way to a permit that the day's crew is working on, and returns its id.
 fn Crew.start_work(self, plan: Plan) -> Text {
   id = @submit(plan).text_at("id")
   @isolate(id, plan)
-  expect @issue(id, @day_lead.name).status() == 200
-  expect @day_lead.post("/permits/{id}/accept", "").text_at("status") == "working"
+  @put_to_work(id, @day_lead)
   id
 }
 
@@ -435,6 +440,8 @@ fn set_up_crew(name: Str) -> Customer {
   _ = crew.planner.post("/plans/check", json.encode(gauge))
   id = crew.start_work(gauge)
   expect crew.setter.get("/permits").contains(id)
+  expect crew.setter.post("/permits/{id}/stop", leaking).status() == 200
+  crew.put_to_work(id, crew.day_lead)
   crew.restore(crew.day_lead.post("/permits/{id}/finish", ""))
 
   unused = crew.submit(gauge).text_at("id")
@@ -447,6 +454,7 @@ fn set_up_crew(name: Str) -> Customer {
 
   (stranger, spare) = (signed_in("/join", "stranger-{name}"), signed_in("/login", crew.setter.name))
   writes = "POST PUT /* except /join /login /logout /plans/check"
+  reserved = "{writes} /permits/:id/stop"  // The writes that aren't open to every role.
   Customer {
     people: [
       crew.admin,
@@ -461,10 +469,10 @@ fn set_up_crew(name: Str) -> Customer {
     refused: [
       (stranger, all_but_accounts),
       (crew.admin, "{writes} /piping /people/*"),
-      (crew.planner, "{writes} /permits /permits/:id/cancel"),
-      (crew.setter, "{writes} /permits/:id/valves/* /valves/*"),
-      (crew.authority, "{writes} /permits/:id/issue /permits/:id/cancel /valves/:tag/give-back"),
-      (crew.day_lead, "{writes} /permits/:id/accept /permits/:id/finish"),
+      (crew.planner, "{reserved} /permits /permits/:id/cancel"),
+      (crew.setter, "{reserved} /permits/:id/valves/* /valves/*"),
+      (crew.authority, "{reserved} /permits/:id/issue /permits/:id/cancel /valves/:tag/give-back"),
+      (crew.day_lead, "{reserved} /permits/:id/accept /permits/:id/finish"),
     ],
   }
 }
@@ -894,5 +902,60 @@ test "a take outlasts its operator's role, and a retry still learns when it has 
     expect refusal(retrying, path) == "409 already_done"
     expect crew.authority.post("/valves/V-201/give-back", "").status() == 204
     expect refusal(retrying, path) == "409 not_taken"
+  })
+}
+
+fn because(reason: Str) -> Text { json.object().put("reason", reason).finish() }
+
+// None of these has a reason of 1 to 500 bytes.
+fn bad_reasons() -> List<Text> { [`{}`, because(""), because("ø".repeat(250) + "!")] }
+
+test "a stop withdraws the issue, and leaves the valves signed" with scenarios {
+  with_server(() => {
+    crew = muster()
+    (ola, dag, id) = (crew.setter, crew.day_lead, crew.submit(separator_b()).text_at("id"))
+    (permit, gas) = ("/permits/{id}", because("Smell of gas"))
+    expect refusal(ola, "{permit}/stop", gas) == "409 not_issued"
+    crew.isolate(id, separator_b())
+    expect refusal(ola, "{permit}/stop", gas) == "409 not_issued"
+    crew.put_to_work(id, dag)
+    for body in bad_reasons() { expect ola.post("{permit}/stop", body).status() == 400 }
+    expect refusal(crew.admin, "{permit}/stop", gas) == "403 wrong_role"
+    expect refusal(ola, "/permits/none/stop", gas) == "404 not_found"
+
+    valves = ola.get(permit).json_at("valves")
+    stopped = ola.post("{permit}/stop", gas)
+    expect stopped.status() == 200 and stopped.text_at("status") == "stopped"
+    expect stopped.json_at("valves") == valves and not stopped.contains(`"issue"`)
+    log = ola.get("/log?permit={id}")
+    expect logged(log)[24..] == ["ola stop"] and log.text_at("entries.24.reason") == "Smell of gas"
+    expect stopped.json_at("stopped")
+      == json.object()
+        .put("by", "ola")
+        .put("at", log.text_at("entries.24.at"))
+        .put("reason", "Smell of gas")
+        .finish()
+
+    expect refusal(dag, "{permit}/accept") == "409 not_issued"
+    crew.put_to_work(id, dag)
+    expect not dag.get(permit).contains("stopped")
+    expect dag.post("{permit}/finish", "").text_at("status") == "finished"
+    expect refusal(ola, "{permit}/stop", gas) == "409 ended"
+  })
+}
+
+test "a permit that's stopped before work begins can be canceled" with scenarios {
+  with_server(() => {
+    crew = muster()
+    id = crew.submit(separator_b()).text_at("id")
+    crew.isolate(id, separator_b())
+    _ = crew.issue(id, "dag")
+    for client in [crew.planner, crew.setter, crew.authority, crew.night_lead] {
+      stopped = client.post("/permits/{id}/stop", because("ø".repeat(250)))
+      expect stopped.text_at("stopped.by") == client.name
+    }
+
+    canceled = crew.planner.post("/permits/{id}/cancel", "")
+    expect canceled.text_at("status") == "canceled" and not canceled.contains("stopped")
   })
 }

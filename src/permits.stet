@@ -5,6 +5,7 @@ import ./plans { Plan }
 import ./shifts { Shift }
 
 pub type Title = Text where 1 <= it.size <= 500
+pub type Reason = Text where 1 <= it.size <= 500
 pub data Person { id: Text, name: Text }
 
 pub type Signature { pub readonly by: Person, pub readonly at: Moment, pub readonly shift: Shift }
@@ -26,7 +27,17 @@ pub data Report { tag: Tag, position: Position }
 // The area authority's leave for one crew lead to work for one shift, once that lead accepts it.
 pub data Issue { issued: Signature, crew_lead: Person, accepted: Signature? = none }
 
-pub type Step = set(Report) | verify(Report) | issue(crew_lead: Person) | accept | finish | cancel
+// Who stopped the work and why, with the valve if it was for one that failed.
+pub data Stop { signature: Signature, reason: Reason, tag: Tag? = none }
+
+pub type Step =
+  | set(Report)
+  | verify(Report)
+  | issue(crew_lead: Person)
+  | accept
+  | finish
+  | cancel
+  | stop(Reason)
 
 pub table Refusal  | message: Str {
   not_in_plan      | "The plan doesn't list that valve."
@@ -45,7 +56,15 @@ pub table Refusal  | message: Str {
 }
 
 // Work may go on only while a permit is `working`. It's `suspended` once its shift is over.
-pub type Status = isolating | isolated | issued | working | suspended | finished | canceled
+pub type Status =
+  | isolating
+  | isolated
+  | issued
+  | working
+  | suspended
+  | stopped
+  | finished
+  | canceled
 
 // Each permit has its own settings, even of a valve that another permit already holds.
 pub type Permit {
@@ -56,6 +75,7 @@ pub type Permit {
   pub readonly issue: Issue? = none,
   pub readonly has_work_begun: Bool = false,
   pub readonly ended: Signature? = none,
+  pub readonly stopped: Stop? = none,  // The latest stop, unless it has been issued since.
 }
   // Nobody verifies their own work.
   claim @settings.all((_, setting) => setting.verified?.by.id != setting.set.by.id)
@@ -68,6 +88,9 @@ pub type Permit {
   // It's issued only once every valve is verified.
   claim @issue is none
     or every tag in @plan.close + @plan.open { @settings.get(tag)?.verified is not none }
+
+  // A stop withdraws the issue, and a new issue ends the stop.
+  claim @issue is none or @stopped is none
 
   // It's accepted only by the lead that it's issued to, and in the same shift.
   claim if @issue is some(issue) and issue.accepted is some(accepted) {
@@ -105,7 +128,8 @@ spec fn Permit.has_two_signatures(self, tag: Tag) -> Bool {
 
 pub fn Permit.status(self, now: Moment) -> Status {
   claim (result is :finished | :canceled) == not @is_live()
-  claim if @is_live() {
+  claim (result is :stopped) == (@is_live() and @stopped is not none)
+  claim if @is_live() and result is not :stopped {
     (result is not :isolating) == every tag in @plan.close + @plan.open { @has_two_signatures(tag) }
   }
 
@@ -122,6 +146,7 @@ pub fn Permit.status(self, now: Moment) -> Status {
     return if @has_work_begun { :finished } else { :canceled }
   }
 
+  if @stopped is not none { return :stopped }
   issue = @issue else return if @is_isolated() { :isolated } else { :isolating }
   if issue.issued.shift != shifts.at(now) { return :suspended }
   if issue.accepted is none { :issued } else { :working }
@@ -144,7 +169,13 @@ pub spec fn Permit.has_taken(self, before: Permit, step: Step, signature: Signat
       :accept => before.issue is some(issue)
         and issue.accepted is none
         and @issue == Issue { ..issue, accepted: signature }
+      :stop(_) => @issue is none
       else => @issue == before.issue
+    }
+    and match step {
+      :stop(reason) => @stopped == Stop { signature, reason }
+      :issue(_) => @stopped is none
+      else => @stopped == before.stopped
     }
     and match step {
       :finish => @ended == signature and @has_work_begun
@@ -181,6 +212,10 @@ pub fn Permit.take_step(edit self, step: Step, take signature: Signature) {
     :accept => @accept(signature)
     :finish => @finish(signature)
     :cancel => @cancel(signature)
+    :stop(reason) => {
+      if not @can_stop() { fail Refusal.not_issued }
+      @stop(Stop { signature, reason })
+    }
   }
 }
 
@@ -214,6 +249,7 @@ fn Permit.check_report(self, report: Report) {
 // This replaces any earlier issue and its acceptance, so it also hands the work to another lead.
 fn Permit.issue_to(edit self, crew_lead: Person, take signature: Signature) {
   if not @is_isolated() { fail Refusal.not_isolated }
+  @stopped = none
   @issue = Issue { issued: signature, crew_lead }
 }
 
@@ -233,6 +269,14 @@ fn Permit.finish(edit self, take signature: Signature) {
 fn Permit.cancel(edit self, take signature: Signature) {
   if @has_work_begun { fail Refusal.work_has_begun }
   @ended = signature
+}
+
+// One that's still `isolating` or `isolated` has no work to stop.
+fn Permit.can_stop(self) -> Bool { @issue is not none or @stopped is not none }
+
+fn Permit.stop(edit self, take stop: Stop) {
+  @issue = none
+  @stopped = stop
 }
 
 // The issue that a crew lead signs under, which has to be theirs and for the current shift.

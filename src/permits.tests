@@ -120,6 +120,21 @@ test "once work has begun, a permit can't be canceled, even between crews" {
   expect permit.take_step(:cancel, signed("pia", night)) fails Refusal.work_has_begun
 }
 
+test "a stop lasts across shifts, until the permit is issued and accepted again" {
+  var permit = working_permit()
+  permit.take_step(:stop("Gas"), signed("ola", each(day, night)))
+  expect permit.status(day) == :stopped and permit.status(night) == :stopped
+  for step in [Step.accept, :finish] {
+    expect permit.take_step(step, signed("dag", day)) fails Refusal.not_issued
+  }
+
+  expect permit.take_step(:cancel, signed("pia", day)) fails Refusal.work_has_begun
+  permit.take_step(:stop("Fire"), signed("pia", night))
+  expect permit.stopped == Stop { signature: signed("pia", night), reason: "Fire" }
+  permit.take_step(:issue(person("dag")), signed("astrid", night))
+  expect permit.status(night) == :issued
+}
+
 test "a canceled permit takes no more steps" (step: Step) {
   var permit = isolated_permit()
   permit.take_step(:issue(person("dag")), signed("astrid", day))

@@ -125,6 +125,17 @@ test "only a planner submits a plan, and only they or the area authority cancel 
     == if role is :planner | :area_authority { none } else { some(own_signatures) }
 }
 
+test "anyone who has a role stops work, in their own name" {
+  var state = with_work_by("dag")
+  stop = Step.stop("Gas")
+  state.roles.put(person("ann").id, each(Role.all))
+  expect broken_rule(state, after => sign(edit after, stop, signed("ann"))) is none
+  for caller in ["ann", "bo"] {
+    expect broken_rule(state, after => sign(edit after, stop, signed("bo")), caller)
+      == own_signatures
+  }
+}
+
 fn restore(edit state: State, entry: Entry?) {
   state.board.restore("D-202", :closed, person("ann")) catch _ { panic("the vent is released") }
   if entry is some(line) { state.log.put("1", line) }

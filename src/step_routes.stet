@@ -10,7 +10,7 @@ import ./piping { Tag }
 import ./receipts
 import ./refusals
 import ./state { database, State }
-import ./views { Seen }
+import ./views { Seen, Why }
 
 pub fn add_routes(edit router: http.Router<Text>) {
   router.write("POST /permits/:id/valves/:tag/set", set)
@@ -19,6 +19,7 @@ pub fn add_routes(edit router: http.Router<Text>) {
   router.write("POST /permits/:id/accept", accept)
   router.write("POST /permits/:id/finish", finish)
   router.write("POST /permits/:id/cancel", cancel)
+  router.write("POST /permits/:id/stop", stop)
 }
 
 fn set(caller: SignedIn<Text>, request: Request, id: Str, tag: Tag, seen: Seen) -> Response {
@@ -51,6 +52,10 @@ fn finish(caller: SignedIn<Text>, request: Request, id: Str) -> Response {
 
 fn cancel(caller: SignedIn<Text>, request: Request, id: Str) -> Response {
   sign(caller, request, id, :cancel)
+}
+
+fn stop(caller: SignedIn<Text>, request: Request, id: Str, why: Why) -> Response {
+  sign(caller, request, id, :stop(why.reason))
 }
 
 fn sign(caller: SignedIn<Text>, request: Request, id: Str, step: Step) -> Response {

@@ -1,7 +1,7 @@
 // What clients send and are shown. These aren't the stored types, so either can change alone.
 import json { Json }
 import ./board { Restoration }
-import ./permits { Issue, Permit, Signature, Status }
+import ./permits { Issue, Permit, Reason, Signature, Status, Stop }
 import ./piping { Position, Tag }
 import ./plans { Plan }
 
@@ -9,6 +9,8 @@ pub type PageSize = Int where 1 <= it <= 500
 
 // An operator says what they see, so that the service can catch a valve that's the wrong way.
 pub data Seen is Json { position: Position }
+
+pub data Why is Json { reason: Reason }
 
 // What an operator who has taken a valve is to do with it.
 pub data Instruction is Json { tag: Tag, position: Position }
@@ -21,6 +23,8 @@ data ValveView { tag: Tag, position: Position, set: Signed?, verified: Signed? }
 
 data IssueView { issued: Signed, crew_lead: Text, shift_ends: Moment, accepted: Signed? }
 
+data StopView { by: Text, at: Moment, reason: Text, tag: Tag? }
+
 pub data PermitView is Json {
   id: Text,
   title: Text,
@@ -29,6 +33,7 @@ pub data PermitView is Json {
   planned: Signed,
   valves: List<ValveView>,
   issue: IssueView?,
+  stopped: StopView?,
   ended: Signed?,
   restoration: Restoration? = none,  // Only in the reply to a write, once the permit has ended.
 }
@@ -59,6 +64,7 @@ pub fn permit_view(id: Str, permit: Permit, now: Moment) -> PermitView {
     planned: signed(permit.planned),
     valves,
     issue: permit.issue.map(issue_view),
+    stopped: if permit.is_live() { permit.stopped.map(stop_view) } else { none },
     ended: permit.ended.map(signed),
   }
 }
@@ -70,4 +76,8 @@ fn issue_view(issue: Issue) -> IssueView {
     shift_ends: issue.issued.shift.ends,
     accepted: issue.accepted.map(signed),
   }
+}
+
+fn stop_view(stop: Stop) -> StopView {
+  StopView { by: stop.signature.by.name, at: stop.signature.at, reason: stop.reason, tag: stop.tag }
 }
