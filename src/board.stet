@@ -1,10 +1,10 @@
 // The permit board: the piping, the permits, and the valves that they hold. Its tables can be
 // edited only by the methods here.
-part takes, board_rules, vent_safety, proofs/board
+part takes, failures, board_rules, vent_safety, proofs/board
 
 import json { Json }
 import server/store
-import ./permits { Permit, Person, Report, Signature, Status, Step }
+import ./permits { Permit, Person, Reason, Report, Signature, Status, Step, Stop }
 import ./piping { Flaw, Piping, Position, Section, Tag }
 import ./plans { Plan, Problem }
 import ./tracing { Walk, leads }
@@ -59,6 +59,9 @@ pub type Refusal =
   | not_normal
   | valve_taken(HeldValve)
   | not_taken
+  | no_such_valve
+  | valve_failed(List<Tag>)
+  | not_failed
 
 pub const max_live_permits = 1_000
 
@@ -121,6 +124,7 @@ pub type Board {
   permits: store.Table<Text, Permit, store.InMemory, PermitIndexes> = store.Table(),
   holds: store.Table<Tag, Hold, store.InMemory, HoldIndexes> = store.Table(),
   takes: store.Table<Tag, Take> = store.Table(),
+  failures: store.Table<Tag, Failure> = store.Table(),
 }
 
 pub Board is store.Tables { may edit }
@@ -282,12 +286,14 @@ pub fn Board.conflicts(self, plan: Plan) -> List<HeldValve> {
 
 // Adds a permit, and holds its valves from this moment on.
 pub fn Board.add_permit(edit self, id: Str, take permit: Permit) {
-  // Just the sound plans that are in nobody's way get a permit, up to the limit.
+  // Just the sound plans that are in nobody's way and list no failed valve get a permit, up to the
+  // limit.
   claim succeeds
     == ((old @drawings).row(piping_key) is some(piping)
       and permit.plan.is_sound(piping)
       and (old self).has_room_for(permit.plan)
-      and (old @permits).count_by(it => it.live, live_key) < 1_000)
+      and (old @permits).count_by(it => it.live, live_key) < 1_000
+      and every tag in permit.plan.close + permit.plan.open { not (old self).has_failed(tag) })
 
   claim if succeeds { @permits.row(id) == permit }
   claim if (old self).is_valid() { @is_valid() and @may_follow(old self) }
@@ -301,6 +307,9 @@ pub fn Board.add_permit(edit self, id: Str, take permit: Permit) {
   if @permits.count_by(it => it.live, live_key) >= max_live_permits {
     fail Refusal.too_many_permits
   }
+
+  failed = @failed_in(permit.plan)
+  if not failed.is_empty() { fail Refusal.valve_failed(failed) }
 
   proof plans.sound_plan_is_definite(permit.plan, piping)
   @hold(permit.plan, piping.normal_positions())
@@ -345,9 +354,13 @@ pub fn Board.take_step(edit self, id: Str, step: Step, take signature: Signature
   claim if (old self).is_valid() { @is_valid() and @may_follow(old self) }
 
   var permit = @permits.get(id) else fail Refusal.no_such_permit
-  verifies_barrier = step is :verify(_) and not permit.has_barriers()
+  verifies_barrier = step is :verify(_) and not permit.has_ever_had_barriers()
   permit.take_step(step, signature) catch refusal { fail Refusal.step(refusal) }
   if verifies_barrier { @check_room_for_barriers(permit.plan) }
+  if step is :verify(report) and @failures.has(report.tag) {
+    fail Refusal.valve_failed([report.tag])
+  }
+
   if step is :set(report) {
     @finish_take(report.tag, signature.by, Move { position: report.position, permit: id })
   }
@@ -355,7 +368,7 @@ pub fn Board.take_step(edit self, id: Str, step: Step, take signature: Signature
   @permits.put(id, permit)
 
   // A permit that never had its barriers never let anything be opened, or shielded what was.
-  if not permit.is_live() and permit.has_barriers() { @leave_barriers(permit.plan) }
+  if not permit.is_live() and permit.has_ever_had_barriers() { @leave_barriers(permit.plan) }
 }
 
 // A permit always has to be able to end, so this is checked before it has its barriers. From then

@@ -259,3 +259,55 @@ test "the restoration of 8,400 vents behind 200 valves is complete, and small en
     valve => valve.waits_for == vents[..200] and valve.waits_for_count == 8_400
   )
 }
+
+fn Board.report(edit self, tag: Tag) -> List<Text> {
+  @report_failure(tag, Failure { reason: "Leaking", reported: signed("vera") })
+}
+
+fn Board.signed_valves(self, id: Str) -> List<Tag> {
+  permit = @permit(id) else panic("no such permit")
+  permit.plan.tags().filter(tag => permit.settings.has(tag))
+}
+
+test "a failed vent loses its own signatures, and a failed barrier those of every vent too" {
+  var board = board_with([("a", separator_a()), ("b", separator_b()), ("old", separator_a())])
+  for id in ["a", "b", "old"] { board.isolate(id) }
+  _ = board.end("old")
+  expect board.report("D-102") == ["a"]
+  expect board.signed_valves("a") == separator_a().close + ["D-101", "D-103"]
+  expect board.report("V-101") == ["a"]
+  expect board.signed_valves("a") == separator_a().close[1..]
+  for id in ["b", "old"] { expect board.signed_valves(id) == board.plan(id).tags() }
+}
+
+test "a later report acts again, and a clear brings back no signature" {
+  var board = board_with([("b", separator_b())])
+  _ = board.report("V-201")
+  expect board.isolate("b") fails Refusal.valve_failed(["V-201"])
+  expect board.signed_valves("b") == ["V-201"]
+  _ = board.report("V-201")
+  expect board.clear_failure("V-201") == ["b"] and board.signed_valves("b") == []
+  expect board.clear_failure("V-201") fails Refusal.not_failed
+  board.isolate("b")
+}
+
+test "a plan is refused for its failed valves only if nothing else is wrong with it" {
+  var board = board_with([("gauge", level_gauge())])
+  for tag in ["V-302", "D-102", "V-101", "V-201"] { _ = board.report(tag) }
+  shuts_gauge = Plan { ..separator_a(), close: separator_a().close + ["V-105"] }
+  expect board.submit("a", Plan { ..separator_a(), open: [] }) fails Refusal.unsafe_plan(_)
+  expect board.submit("a", shuts_gauge) fails Refusal.conflicts(_)
+  expect board.submit("a", separator_a()) fails Refusal.valve_failed(["D-102", "V-101", "V-302"])
+}
+
+test "a permit that has lost a barrier leaves its closed valves for its vent, and excuses nobody" {
+  var board = board_with([("b", separator_b()), ("both", both_separators())])
+  for id in ["b", "both"] { board.isolate(id) }
+  _ = board.report("V-301")
+  if each(false, true) { _ = board.report("V-302") }
+  expect board.end("both") == []
+  expect board.end("b").first() == "D-202"
+  for tag in separator_b().close + both_separators().close {
+    expect board.held_valve(tag)?.waits_for == ["D-202"]
+  }
+}

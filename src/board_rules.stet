@@ -77,6 +77,36 @@ pub spec fn Board.is_valid(self) -> Bool {
     and @holds_barriers()
     and @knows_normals()
     and @allows_takes()
+    and @distrusts_failures()
+}
+
+spec fn Board.has_failed(self, tag: Tag) -> Bool { @failures.row(tag) is not none }
+
+// A failed valve isn't verified on any live permit that lists it.
+spec fn Board.distrusts_failures(self) -> Bool {
+  every id: Text {
+    every tag: Tag {
+      if @permits.row(id) is some(permit) and relies_on(permit, tag) and @has_failed(tag) {
+        permit.settings.get(tag)?.verified is none
+      }
+    }
+  }
+}
+
+// No live permit that lists the valve has a signature for it, or an issue.
+spec fn Board.is_unsigned(self, tag: Tag) -> Bool {
+  every id: Text {
+    if @permits.row(id) is some(permit) and relies_on(permit, tag) {
+      permit.settings.get(tag) is none and permit.issue is none
+    }
+  }
+}
+
+// The same valves are held, taken and released, and each waits for what it did.
+spec fn Board.needs_the_same_valves(self, before: Board) -> Bool {
+  identical(@holds, before.holds)
+    and identical(@takes, before.takes)
+    and every tag: Tag { @is_free(tag) == before.is_free(tag) }
 }
 
 // A taken valve is held. It's either to be set the way that it's held, or can be restored at once.
@@ -160,9 +190,28 @@ pub proof fn no_move_undoes_a_permit(board: Board, tag: Tag, id: Text) {
   }
 }
 
+// Nobody works on a permit that lists a failed valve, and it isn't shown as ready for work.
+pub proof fn nobody_works_behind_a_failure(board: Board, id: Text, tag: Tag, now: Moment) {
+  require board.is_valid(), board.has_failed(tag)
+
+  claim if board.permits.row(id) is some(permit) and relies_on(permit, tag) {
+    permit.status(now) is :isolating | :stopped
+  }
+}
+
 // How a valid board may change. src/state.stet has every change prove this too.
 pub spec fn Board.may_follow(self, before: Board) -> Bool {
-  @keeps_releases(before) and @keeps_guards(before) and @opens_behind_barriers(before)
+  @keeps_releases(before)
+    and @keeps_guards(before)
+    and @opens_behind_barriers(before)
+    and @acts_on_reports(before)
+}
+
+// So any signature that a live permit has for a valve is later than that valve's latest report.
+spec fn Board.acts_on_reports(self, before: Board) -> Bool {
+  every tag: Tag {
+    if @has_failed(tag) and @failures.row(tag) != before.failures.row(tag) { @is_unsigned(tag) }
+  }
 }
 
 // Nothing is taken to be opened for a permit unless a live one shields it at that moment.
@@ -180,10 +229,10 @@ spec fn Board.keeps_releases(self, before: Board) -> Bool {
   }
 }
 
-// This permit's closed valves were all verified, and still have to stay closed for `opened`.
+// This permit's closed valves were once all verified, and still have to stay closed for `opened`.
 spec fn Board.guards(self, id: Text, opened: Tag) -> Bool {
   @permits.row(id) is some(permit)
-    and permit.has_barriers()
+    and permit.has_ever_had_barriers()
     and permit.plan.open.has(opened)
     and @holds.row(opened) is not none
     and @drawings.row(piping_key) is some(piping)

@@ -76,6 +76,9 @@ pub type Permit {
   pub readonly has_work_begun: Bool = false,
   pub readonly ended: Signature? = none,
   pub readonly stopped: Stop? = none,  // The latest stop, unless it has been issued since.
+
+  // Its closed valves were all verified, and then one of them failed.
+  pub readonly has_lost_barriers: Bool = false,
 }
   // Nobody verifies their own work.
   claim @settings.all((_, setting) => setting.verified?.by.id != setting.set.by.id)
@@ -116,6 +119,9 @@ pub fn Permit.has_barriers(self) -> Bool {
 
   @plan.close.all(tag => @is_verified(tag))
 }
+
+// Once this is so, an operator may have opened something behind its closed valves.
+pub fn Permit.has_ever_had_barriers(self) -> Bool { @has_lost_barriers or @has_barriers() }
 
 fn Permit.is_isolated(self) -> Bool { @has_barriers() and @plan.open.all(tag => @is_verified(tag)) }
 
@@ -279,6 +285,43 @@ fn Permit.stop(edit self, take stop: Stop) {
   @stopped = stop
 }
 
+// Withdraws all that rested on one of the plan's valves, which has failed.
+pub fn Permit.lose_valve(edit self, tag: Tag, stop: Stop) {
+  claim @has_lost(old self, tag, stop)
+
+  if @can_stop() { @stop(stop) }
+  if @plan.close.has(tag) {
+    @has_lost_barriers = @has_ever_had_barriers()
+    closed = Set.of(@plan.close)
+    @settings.retain((other, _) => other != tag and closed.has(other))
+  } else {
+    _ = @settings.swap_remove(tag)
+  }
+}
+
+// What a report of one of its valves does to a permit.
+pub spec fn Permit.has_lost(self, before: Permit, failed: Tag, stop: Stop) -> Bool {
+  @title == before.title
+    and @plan == before.plan
+    and @planned == before.planned
+    and @has_work_begun == before.has_work_begun
+    and @ended == before.ended
+    and @has_ever_had_barriers() == before.has_ever_had_barriers()
+    and @issue is none
+    and (if before.issue is none and before.stopped is none {
+      @stopped is none
+    } else {
+      @stopped == stop
+    })
+    and every tag: Tag {
+      if tag == failed or (@plan.close.has(failed) and not @plan.close.has(tag)) {
+        @settings.get(tag) is none
+      } else {
+        @settings.get(tag) == before.settings.get(tag)
+      }
+    }
+}
+
 // The issue that a crew lead signs under, which has to be theirs and for the current shift.
 fn Permit.issue_for(self, signature: Signature) -> Issue {
   issue = @issue else fail Refusal.not_issued
@@ -288,12 +331,23 @@ fn Permit.issue_for(self, signature: Signature) -> Issue {
 }
 
 // Whether a change that `caller` makes at `now` may turn `before` into this permit. It's a rule for
-// every route, so it looks only at the two permits, and not at the steps above.
-pub fn Permit.may_follow(self, before: Permit, caller: Str, now: Moment) -> Bool {
+// every route, so it looks only at the two permits and the plan's `failed` valves, and not at the
+// steps above.
+pub fn Permit.may_follow(
+  self,
+  before: Permit,
+  caller: Str,
+  now: Moment,
+  failed: [Tag] = [],
+) -> Bool {
+  has_failed_barrier = failed.any(tag => @plan.close.has(tag))
   is_same_job = @title == before.title and @plan == before.plan and @planned == before.planned
   forgets_nothing = (@has_work_begun or not before.has_work_begun)
     and before.settings.all((tag, setting) => {
-      setting.verified is none or @settings.get(tag) == setting
+      setting.verified is none
+        or @settings.get(tag) == setting
+        or failed.has(tag)
+        or (has_failed_barrier and not @plan.close.has(tag))
     })
 
   before.is_live()

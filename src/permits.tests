@@ -156,3 +156,14 @@ test "no change swaps a plan, forgets a verification or begun work, or edits an 
   expect not isolated_permit().may_follow(before, dag, day)
   expect not new_permit().may_follow(isolated_permit(), dag, day)
 }
+
+test "only a failure undoes a verification, of that valve or of what's opened behind it" {
+  (before, vera) = (working_permit(), person("vera").id)
+  var after = copy before
+  tag: Tag = each("V-201", "D-202")
+  after.lose_valve(tag, Stop { signature: signed("vera", day), reason: "Leaking", tag })
+  expect after.may_follow(before, vera, day, [tag])
+  expect not after.may_follow(before, vera, day, [])
+  expect after.may_follow(before, vera, day, ["V-202"]) == (tag == "D-202")
+  expect after.may_follow(before, vera, day, ["D-202"]) == (tag == "D-202")
+}

@@ -31,6 +31,9 @@ pub fn response_to(refusal: board.Refusal) -> Response {
     :valve_taken(valve) =>
       with_details(409, "valve_taken", "An operator has taken it already.", valve)
     :not_taken => plain(409, "not_taken", "You don't have that valve for this move.")
+    :no_such_valve => plain(404, "not_found", "The drawing has no such valve or vent.")
+    :valve_failed(tags) => with_details(409, "valve_failed", "These valves have failed.", tags)
+    :not_failed => plain(409, "not_failed", "That valve isn't marked as failed.")
   }
 }
 

@@ -47,7 +47,8 @@ pub State is saved_state.Stored {
 
     is_protected = board.all_permit_changes(before.board, (_, old_permit, new_permit) => {
       earlier = old_permit else return true
-      new_permit is some(permit) and permit.may_follow(earlier, tx.user_id, tx.now)
+      new_permit is some(permit)
+        and permit.may_follow(earlier, tx.user_id, tx.now, board.failed_in(permit.plan))
     })
 
     kept_permits =

@@ -1,5 +1,6 @@
 // No vent is ever opened to pressure, either while isolating or while restoring. That's about the
 // real valves, so this says how they move, and shows it from the rules that every change keeps.
+// It assumes that no valve really fails, whatever is reported.
 part of board
 
 // The valves that are really closed, and the valves and vents that may really have been opened.

@@ -1,0 +1,48 @@
+// A valve that's reported as failed stops the work behind it, and can't be relied on again until
+// it's cleared. Neither a report nor a clear changes what's held or taken.
+part of board
+
+pub data Failure { reason: Reason, reported: Signature }
+
+// The plan's failed valves, in order of tag.
+pub fn Board.failed_in(self, plan: Plan) -> List<Tag> {
+  claim every tag: Tag {
+    result.has(tag) == (plan.tags().has(tag) and @has_failed(tag))
+  }
+
+  Set.of(plan.tags().filter(tag => @failures.has(tag))).keys().sorted()
+}
+
+// Marks a valve as failed, and returns the ids of the live permits that list it.
+pub fn Board.report_failure(edit self, tag: Tag, failure: Failure) -> List<Text> {
+  claim succeeds == ((old @drawings).row(piping_key) is some(piping) and piping.has_tag(tag))
+  claim if succeeds { @failures.row(tag) == failure and @is_unsigned(tag) }
+  claim @needs_the_same_valves(old self)
+  claim if (old self).is_valid() { @is_valid() and @may_follow(old self) }
+
+  if @drawings.read(piping_key, piping => piping.tags().has(tag)) != true {
+    fail Refusal.no_such_valve
+  }
+
+  stop = Stop { signature: failure.reported, reason: failure.reason, tag }
+  affected = @relying_on(tag)
+  for id in affected {
+    is_found = @permits.update(id, permit => permit.lose_valve(tag, stop))
+    if not is_found { panic("a permit is never dropped") }
+  }
+
+  @failures.put(tag, failure)
+  affected
+}
+
+// Ends a failure, and returns the ids of the live permits that list the valve.
+pub fn Board.clear_failure(edit self, tag: Tag) -> List<Text> {
+  claim succeeds == (old self).has_failed(tag)
+  claim not @has_failed(tag)
+  claim identical(@permits, old @permits) and @needs_the_same_valves(old self)
+  claim if (old self).is_valid() { @is_valid() and @may_follow(old self) }
+
+  if not @failures.has(tag) { fail Refusal.not_failed }
+  @failures.remove(tag)
+  @relying_on(tag)
+}
