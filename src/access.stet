@@ -13,7 +13,7 @@ pub fn check_reader(state: State, caller: SignedIn<Text>) {
   }
 }
 
-pub type Action = plan | operate | give_back | issue | lead | cancel | stop
+pub type Action = plan | operate | give_back | issue | lead | cancel | stop | report | clear
 
 pub table action_for(step: Step) -> Action {
   :set(_) or :verify(_) => :operate
@@ -28,7 +28,8 @@ table may(role: Role, action: Action) -> Bool {
   :operator       | :operate or :give_back          => true
   :area_authority | :issue or :cancel or :give_back => true
   :crew_lead      | :lead                           => true
-  _               | :stop                           => true
+  :area_authority | :clear                          => true
+  _               | :stop or :report                => true
   _               | _                               => false
 }
 

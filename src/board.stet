@@ -26,6 +26,7 @@ pub data HeldValve {
   held: Position,
   normal: Position,
   is_released: Bool,
+  is_failed: Bool,
   taken_by: Text?,
   permits: List<Text>,  // The live permits that rely on it.
 
@@ -162,6 +163,15 @@ pub inline fn Board.all_take_changes(
   @takes.all_changes(before.takes, (tag, old_take, new_take) => rule(tag, old_take, new_take))
 }
 
+// The same for each failure.
+pub inline fn Board.all_failure_changes(
+  self,
+  before: Board,
+  rule: fn(Tag, Failure?, Failure?) -> Bool,
+) -> Bool {
+  @failures.all_changes(before.failures, (tag, earlier, failure) => rule(tag, earlier, failure))
+}
+
 // A page of the permits, newest first.
 pub fn Board.list_permits(
   self,
@@ -213,6 +223,7 @@ pub fn Board.held_valve(self, tag: Tag) -> HeldValve? {
       and valve.held == @holds.row(tag)?.position
       and valve.normal == @holds.row(tag)?.normal
       and valve.is_released == @has_released(tag)
+      and valve.is_failed == @has_failed(tag)
       and valve.taken_by == @takes.row(tag)?.by.name
   }
 
@@ -231,6 +242,7 @@ pub fn Board.held_valve(self, tag: Tag) -> HeldValve? {
     held,
     normal,
     is_released: not @is_relied_on(tag) and not awaited.any(opened => @is_relied_on(opened)),
+    is_failed: @failures.has(tag),
     taken_by: @takes.get(tag)?.by.name,
     permits: @relying_on(tag),
     waits_for: awaited.first_items(max_shown_waits),

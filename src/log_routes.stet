@@ -68,5 +68,7 @@ fn line(entry: Entry) -> Line {
     :piping => Line { ..base, event: "piping" }
     :take_valve(tag, move) => Line { ..base, event: "take", tag, position: move.position }
     :give_back(tag, move) => Line { ..base, event: "give_back", tag, position: move.position }
+    :report(tag, reason, _) => Line { ..base, event: "report", tag, reason }
+    :clear(tag, reason, _) => Line { ..base, event: "clear", tag, reason }
   }
 }

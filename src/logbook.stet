@@ -2,7 +2,7 @@
 // leaves the board, so this is the only record of earlier shifts and of who restored what.
 import server/store
 import ./board { Move }
-import ./permits { Person, Report, Signature, Step }
+import ./permits { Person, Reason, Report, Signature, Step }
 import ./piping { Tag }
 import ./state { Role }
 
@@ -14,6 +14,8 @@ pub type Event =
   | piping
   | take_valve(tag: Tag, move: Move)
   | give_back(tag: Tag, move: Move)
+  | report(tag: Tag, reason: Reason, permits: List<Text>)
+  | clear(tag: Tag, reason: Reason, permits: List<Text>)
 
 pub data Entry { event: Event, signature: Signature }
 
@@ -21,14 +23,20 @@ pub fn Event.permit(self) -> Text? {
   match self {
     :submit(id) | :step(id, _) => id
     :take_valve(_, move) | :give_back(_, move) => move.permit
-    :restore(_) | :role(_, _) | :piping => none
+    :restore(_) | :role(_, _) | :piping | :report(_, _, _) | :clear(_, _, _) => none
   }
+}
+
+// The permits whose logs show it.
+fn Event.affected_permits(self) -> List<Text> {
+  if self is :report(_, _, ids) | :clear(_, _, ids) { return ids }
+  if @permit() is some(id) { [id] } else { [] }
 }
 
 pub data EntryIndexes { permit: store.Index<Text> }
 
 pub EntryIndexes is store.Indexes<Text, Entry> {
   fn add_keys(edit self, _id: Text, entry: Entry) {
-    if entry.event.permit() is some(id) { @permit.add(id) }
+    for id in entry.event.affected_permits() { @permit.add(id) }
   }
 }

@@ -10,6 +10,7 @@ import server/http
 import server/members
 import server/saved_state
 import ./accounts
+import ./failure_routes
 import ./log_routes
 import ./permit_routes
 import ./piping_routes
@@ -30,6 +31,7 @@ fn add_routes(edit router: http.Router<Text>) {
   router.with(http.Options { cpu: 10s, memory: 2 << 30 }, group => {
     permit_routes.add_routes(edit group)
     step_routes.add_routes(edit group)
+    failure_routes.add_routes(edit group)
   })
 }
 

@@ -59,6 +59,7 @@ fn Crew.submit(self, plan: Plan) -> Reply { @planner.post("/permits", applicatio
 const closed = `{"position":"closed"}`
 const open = `{"position":"open"}`
 const leaking = `{"reason":"Leaking"}`
+const repaired = `{"reason":"Repaired"}`
 
 fn Crew.isolate(self, id: Str, plan: Plan) {
   for tag in plan.close + plan.open {
@@ -78,11 +79,13 @@ fn Crew.put_to_work(self, id: Str, lead: TestClient) {
   expect lead.post("/permits/{id}/accept", "").text_at("status") == "working"
 }
 
-// Takes a plan all the way to a permit that the day's crew is working on, and returns its id.
-fn Crew.start_work(self, plan: Plan) -> Text {
+fn Crew.start_work(self, plan: Plan) -> Text { @start_work_by(@day_lead, plan) }
+
+// Takes a plan all the way to a permit that this lead's crew is working on, and returns its id.
+fn Crew.start_work_by(self, lead: TestClient, plan: Plan) -> Text {
   id = @submit(plan).text_at("id")
   @isolate(id, plan)
-  @put_to_work(id, @day_lead)
+  @put_to_work(id, lead)
   id
 }
 
@@ -432,10 +435,20 @@ fn gauge_and_separator() -> Plan {
   Plan { ..level_gauge(), work: ["level_gauge", "separator_a"] }
 }
 
+const authority_writes: List<Text> = [
+  "/permits/:id/issue", "/permits/:id/cancel", "/valves/:tag/give-back", "/valves/:tag/clear",
+]
+
 // Everyone shares one platform, so a customer here is a crew. Its set-up passes through every
 // route, and says which of them each role may write to.
 fn set_up_crew(name: Str) -> Customer {
   crew = muster("-{name}")
+
+  // access_test finds these again by their position, so they come before the restores, whose
+  // number varies.
+  report(crew.setter, "D-301")
+  expect crew.authority.post("/valves/D-301/clear", repaired).status() == 204
+
   gauge = gauge_and_separator()
   _ = crew.planner.post("/plans/check", json.encode(gauge))
   id = crew.start_work(gauge)
@@ -454,7 +467,7 @@ fn set_up_crew(name: Str) -> Customer {
 
   (stranger, spare) = (signed_in("/join", "stranger-{name}"), signed_in("/login", crew.setter.name))
   writes = "POST PUT /* except /join /login /logout /plans/check"
-  reserved = "{writes} /permits/:id/stop"  // The writes that aren't open to every role.
+  reserved = "{writes} /permits/:id/stop /valves/:tag/report"  // Every role may use those two.
   Customer {
     people: [
       crew.admin,
@@ -471,7 +484,8 @@ fn set_up_crew(name: Str) -> Customer {
       (crew.admin, "{writes} /piping /people/*"),
       (crew.planner, "{reserved} /permits /permits/:id/cancel"),
       (crew.setter, "{reserved} /permits/:id/valves/* /valves/*"),
-      (crew.authority, "{reserved} /permits/:id/issue /permits/:id/cancel /valves/:tag/give-back"),
+      (crew.setter, "POST /valves/:tag/clear"),
+      (crew.authority, "{reserved} {authority_writes.join(" ")}"),
       (crew.day_lead, "{reserved} /permits/:id/accept /permits/:id/finish"),
     ],
   }
@@ -957,5 +971,151 @@ test "a permit that's stopped before work begins can be canceled" with scenarios
 
     canceled = crew.planner.post("/permits/{id}/cancel", "")
     expect canceled.text_at("status") == "canceled" and not canceled.contains("stopped")
+  })
+}
+
+fn report(client: TestClient, tag: Str) {
+  expect client.post("/valves/{tag}/report", leaking).status() == 204
+}
+
+fn Crew.status(self, id: Str) -> Text { @planner.get("/permits/{id}").text_at("status") }
+
+// The valves that have no signatures. Each of the others has to have both.
+fn Crew.unsigned(self, id: Str) -> List<Text> {
+  var tags = List<Text>()
+  for valve in json.parse(@planner.get("/permits/{id}").body).at("valves").items() {
+    signers = ["set", "verified"].filter_map(step => valve.at(step).at("by").as_text())
+    if signers.is_empty() {
+      tags.push(valve.at("tag").text())
+    } else {
+      expect signers == ["ola", "vera"]
+    }
+  }
+
+  tags
+}
+
+fn separator_a_unbled() -> Plan { Plan { ..separator_a(), open: ["D-102"] } }
+
+test "a failed barrier stops its crew until it's cleared, isolated, issued and accepted"
+    with scenarios {
+  with_server(() => {
+    crew = muster()
+    (ola, vera, astrid) = (crew.setter, crew.verifier, crew.authority)
+    a = crew.start_work_by(crew.night_lead, separator_a_unbled())
+    b = crew.start_work(separator_b())
+    permit = "/permits/{b}"
+    report(vera, "V-201")
+    expect crew.status(a) == "working" and crew.status(b) == "stopped"
+    shown = ola.get(permit)
+    expect ["by", "reason", "tag"].map(field => shown.text_at("stopped.{field}"))
+      == ["vera", "Leaking", "V-201"]
+    expect crew.unsigned(b) == ["V-201", "D-202"]
+
+    for step in ["accept", "finish"] {
+      expect refusal(crew.day_lead, "{permit}/{step}") == "409 not_issued"
+    }
+
+    expect refusal(astrid, "{permit}/issue", `{"crew_lead":"dag"}`) == "409 not_isolated"
+    expect refusal(astrid, "{permit}/cancel") == "409 work_has_begun"
+    expect refusal(ola, "{permit}/valves/D-202/take") == "409 barriers_first"
+    expect ola.post("{permit}/valves/V-201/take", "").status() == 200
+    expect ola.post("{permit}/valves/V-201/set", closed).status() == 200
+    expect refusal(ola, "{permit}/valves/V-201/verify", closed) == "409 same_operator"
+    expect refusal(vera, "{permit}/valves/V-201/verify", closed) == "409 valve_failed"
+    expect vera.post("{permit}/valves/V-201/verify", closed).json_at("details") == `["V-201"]`
+
+    expect refusal(vera, "/valves/V-201/clear", repaired) == "403 wrong_role"
+    expect astrid.post("/valves/V-201/clear", repaired).status() == 204
+    expect refusal(astrid, "/valves/V-201/clear", repaired) == "409 not_failed"
+    log = ola.get("/log?permit={b}")
+    expect logged(log)[24..] == ["vera report", "ola take", "ola set", "astrid clear"]
+    for (line, reason) in [("entries.24", "Leaking"), ("entries.27", "Repaired")] {
+      expect log.text_at("{line}.tag") == "V-201" and log.text_at("{line}.reason") == reason
+    }
+
+    expect vera.post("{permit}/valves/V-201/verify", closed).status() == 200
+    crew.isolate(b, Plan { ..separator_b(), close: [] })
+    expect crew.status(b) == "stopped"
+    crew.put_to_work(b, crew.day_lead)
+  })
+}
+
+test "a failure outlasts a new drawing, and keeps its valve out of new plans" with scenarios {
+  with_server(() => {
+    crew = muster()
+    (pia, plan) = (crew.planner, json.encode(separator_b()))
+    expect refusal(pia, "/valves/V-999/report", leaking) == "404 not_found"
+    expect refusal(crew.authority, "/valves/V-999/clear", repaired) == "409 not_failed"
+    expect refusal(crew.admin, "/valves/V-203/report", leaking) == "403 wrong_role"
+    report(pia, "V-203")
+    for body in bad_reasons() {
+      for route in ["report", "clear"] {
+        expect crew.authority.post("/valves/V-203/{route}", body).status() == 400
+      }
+    }
+
+    if each(false, true) {
+      expect crew.admin.put("/piping", platform_json.replace("V-203", "V-205")).status() == 204
+      expect refusal(pia, "/valves/V-203/report", leaking) == "404 not_found"
+    }
+
+    expect crew.admin.put("/piping", platform_json).status() == 204
+    expect pia.post("/plans/check", plan).body
+      == `{"is_acceptable":false,"problems":[],"conflicts":[],"failed":["V-203"]}`
+    expect refusal(pia, "/permits", application(separator_b())) == "409 valve_failed"
+    expect crew.authority.post("/valves/V-203/clear", repaired).status() == 204
+    expect crew.submit(separator_b()).status() == 201
+  })
+}
+
+// It does without V-301, by isolating separator A too.
+fn around_crossover() -> Plan {
+  Plan { ..separator_b(), close: ["V-201", "V-202", "V-203", "V-204", "V-102", "V-103", "V-302"] }
+}
+
+// The tags of the valves in a list that pass a test.
+fn tags_where(valves: Str, is_wanted: fn(json.Node) -> Bool fails json.Error) -> List<Text> {
+  json.parse(valves).root().items().filter_map(valve => {
+    if is_wanted(valve) { some(valve.at("tag").text()) } else { none }
+  })
+}
+
+fn tags_in(valves: Str) -> List<Text> { tags_where(valves, _ => true) }
+
+test "a permit that has lost a barrier doesn't excuse another's closed valves" with scenarios {
+  with_server(() => {
+    (crew, is_reported) = (muster(), each(false, true))
+    _ = crew.start_work(separator_b())
+    c = crew.start_work_by(crew.night_lead, around_crossover())
+    if is_reported { report(crew.verifier, "V-301") }
+    finished = crew.night_lead.post("/permits/{c}/finish", "")
+    expect finished.status() == 200
+    safe = tags_in(finished.json_at("restoration.safe_to_restore"))
+    if is_reported {
+      held = finished.json_at("restoration.still_held")
+      expect safe == []
+      expect tags_where(held, valve => valve.at("waits_for").item(0).as_text() == "D-202")
+        == around_crossover().close
+    } else {
+      expect safe == ["V-102", "V-103"]
+    }
+  })
+}
+
+test "a permit that's accepted as its valve is reported ends up stopped" with scenarios {
+  with_server(() => {
+    crew = muster()
+    id = crew.submit(separator_b()).text_at("id")
+    crew.isolate(id, separator_b())
+    _ = crew.issue(id, "dag")
+    statuses = race(
+      () => crew.verifier.post("/valves/V-201/report", leaking),
+      () => crew.day_lead.post("/permits/{id}/accept", ""),
+    )
+
+    expect crew.status(id) == "stopped"
+    is_canceled = crew.planner.post("/permits/{id}/cancel", "").status() == 200
+    expect statuses == [204, if is_canceled { 409 } else { 200 }]
   })
 }

@@ -6,6 +6,7 @@ import server/verbs { Verbs }
 import ./access
 import ./board { HeldValve, Restoration, Summary }
 import ./permits { Permit, Title }
+import ./piping { Tag }
 import ./plans { Plan, Problem }
 import ./receipts
 import ./refusals
@@ -20,7 +21,12 @@ pub fn add_routes(edit router: http.Router<Text>) {
   router.read("GET /permits/:id/restoration", show_restoration)
 }
 
-data Verdict is Json { is_acceptable: Bool, problems: List<Problem>, conflicts: List<HeldValve> }
+data Verdict is Json {
+  is_acceptable: Bool,
+  problems: List<Problem>,
+  conflicts: List<HeldValve>,
+  failed: List<Tag>,
+}
 
 // This saves nothing, so a planner can try a plan as often as they like.
 fn check_plan(caller: SignedIn<Text>, request: Request, plan: Plan) -> Response {
@@ -28,8 +34,9 @@ fn check_plan(caller: SignedIn<Text>, request: Request, plan: Plan) -> Response 
     access.check_reader(state, caller)
     piping = state.board.piping() else return refusals.response_to(:no_piping)
     (problems, conflicts) = (plan.problems(piping), state.board.conflicts(plan))
-    is_acceptable = problems.is_empty() and conflicts.is_empty()
-    http.json_of(200, Verdict { is_acceptable, problems, conflicts })
+    failed = state.board.failed_in(plan)
+    is_acceptable = problems.is_empty() and conflicts.is_empty() and failed.is_empty()
+    http.json_of(200, Verdict { is_acceptable, problems, conflicts, failed })
   })
 }
 

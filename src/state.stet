@@ -83,6 +83,11 @@ pub State is saved_state.Stored {
     kept_takes = tx.keeps_rule("a take lasts until its move or its return is signed for", is_kept)
     proved require kept_takes
 
+    is_reported = after.signs_for_failures(before, signer)
+    kept_failures =
+      tx.keeps_rule("a failure is signed for, and only the area authority clears it", is_reported)
+    proved require kept_failures
+
     // These are never run. They're proved for every route, including any that's added later.
     if not tx.skips_proof {
       proved require if before.board.is_valid() { board.is_valid() }
@@ -156,5 +161,21 @@ fn State.signs_for_takes(self, before: State, signer: Signer) -> Bool {
         or @logs(before, given_back, signer, :area_authority)
     }
     else => false
+  })
+}
+
+fn State.signs_for_failures(self, before: State, signer: Signer) -> Bool {
+  @board.all_failure_changes(before.board, (tag, _, new_failure) => match new_failure {
+    some(failure) => signer.signs_in_any_role(failure.reported)
+    none => @logs_clear(before, tag, signer)
+  })
+}
+
+fn State.logs_clear(self, before: State, tag: Tag, signer: Signer) -> Bool {
+  not @log.all_changes(before.log, (_, _, entry) => {
+    not (entry is some(line)
+      and line.event is :clear(cleared, _, _)
+      and cleared == tag
+      and signer.signs(line.signature, :area_authority))
   })
 }

@@ -240,3 +240,28 @@ test "only an operator takes a valve, for themselves, and not from another" {
       == if role is :operator { none } else { some(lasting_takes) }
   }
 }
+
+fn report(edit state: State, name: Str) {
+  failure = board.Failure { reason: "Leaking", reported: signed(name) }
+  _ = state.board.report_failure("V-201", failure) catch _ { panic("it's in the drawing") }
+}
+
+fn clear(edit state: State, logged: Tag) {
+  _ = state.board.clear_failure("V-201") catch _ { panic("it has failed") }
+  add_line(edit state, :clear(logged, "Repaired", []), signed("ann"))
+}
+
+test "a failure is signed for, and only the area authority clears it" {
+  rule = "a failure is signed for, and only the area authority clears it"
+  var state = with_permit()
+  expect broken_rule(state, after => report(edit after, "ann")) == rule
+  role = each(Role.all)
+  state.roles.put(person("ann").id, role)
+  expect broken_rule(state, after => report(edit after, "ann")) is none
+  expect broken_rule(state, after => report(edit after, "bo")) == rule
+
+  report(edit state, "bo")
+  expect broken_rule(state, after => clear(edit after, "V-202")) == rule
+  expect broken_rule(state, after => clear(edit after, "V-201"))
+    == if role is :area_authority { none } else { some(rule) }
+}
