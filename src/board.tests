@@ -311,3 +311,18 @@ test "a permit that has lost a barrier leaves its closed valves for its vent, an
     expect board.held_valve(tag)?.waits_for == ["D-202"]
   }
 }
+
+test "only those who are opening something behind a failed valve are called back, once each" {
+  var board = board_with([("a", separator_a()), ("gauge", level_gauge()), ("b", separator_b())])
+  for id in ["a", "gauge"] { board.isolate(id) }
+  for tag in ["D-101", "D-102", "D-103", "V-105"] { _ = board.report(tag) }
+  _ = board.take_valve("D-101", "a", person("tor"))
+  _ = board.take_valve("D-102", "a", person("siv"))
+  _ = board.take_valve("V-105", "gauge", person("tor"))
+  _ = board.take_valve("V-202", "b", person("closer"))
+  _ = board.end("b")
+  _ = board.take_valve("V-201", none, person("restorer"))
+  for tag in ["V-201", "V-301"] { _ = board.report(tag) }
+  failures = board.failed_valves("", 100).items
+  expect failures.map(failure => failure.call_back.join(" ")) == ["", "", "", "", "", "siv tor"]
+}

@@ -1,16 +1,18 @@
-// Reporting a failed valve, and clearing it.
+// Reporting a failed valve, clearing it, and listing those that have failed.
+import json { Json }
 import server/http { Request, Response, SignedIn }
 import server/verbs { Verbs }
 import ./access
-import ./board { Failure }
+import ./board { FailedValve, Failure }
 import ./piping { Tag }
 import ./refusals
 import ./state { database }
-import ./views { Why }
+import ./views { PageSize, Why }
 
 pub fn add_routes(edit router: http.Router<Text>) {
   router.write("POST /valves/:tag/report", report)
   router.write("POST /valves/:tag/clear", clear)
+  router.read("GET /failures", list)
 }
 
 fn report(caller: SignedIn<Text>, request: Request, tag: Tag, why: Why) -> Response {
@@ -35,5 +37,16 @@ fn clear(caller: SignedIn<Text>, request: Request, tag: Tag, why: Why) -> Respon
 
     state.record(edit tx, :clear(tag, why.reason, affected), signature)
     http.empty(204)
+  })
+}
+
+data Wanted is http.Query { from: Text = "", limit: PageSize = 100 }
+data Failures is Json { failures: List<FailedValve>, next: Text? }
+
+fn list(caller: SignedIn<Text>, request: Request, wanted: Wanted) -> Failures {
+  database.read(request, state => {
+    access.check_reader(state, caller)
+    page = state.board.failed_valves(wanted.from, wanted.limit)
+    Failures { failures: page.items, next: page.next }
   })
 }

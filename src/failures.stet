@@ -4,6 +4,15 @@ part of board
 
 pub data Failure { reason: Reason, reported: Signature }
 
+pub data FailedValve is Json {
+  tag: Tag,
+  reason: Text,
+  by: Text,
+  at: Moment,
+  permits: List<Text>,    // The live ones that list it, oldest first.
+  call_back: List<Text>,  // The operators who may be on the way to open something behind it.
+}
+
 // The plan's failed valves, in order of tag.
 pub fn Board.failed_in(self, plan: Plan) -> List<Tag> {
   claim every tag: Tag {
@@ -45,4 +54,41 @@ pub fn Board.clear_failure(edit self, tag: Tag) -> List<Text> {
   if not @failures.has(tag) { fail Refusal.not_failed }
   @failures.remove(tag)
   @relying_on(tag)
+}
+
+// A page of the failures, in order of tag.
+pub fn Board.failed_valves(self, cursor: Str, limit: Int) -> store.Page<FailedValve> {
+  openers = @openers_behind_failures()
+  @failures.all().page(cursor, limit, (tag, failure) => FailedValve {
+    tag,
+    reason: failure.reason,
+    by: failure.reported.by.name,
+    at: failure.reported.at,
+    permits: @relying_on(tag),
+    call_back: if openers.get(tag) is some(names) { names.keys().sorted() } else { [] },
+  })
+}
+
+// For each failed valve, who has something taken to open for a permit that closes it. A take
+// outlasts its permit, so ended ones count too.
+fn Board.openers_behind_failures(self) -> Map<Tag, Set<Text>> {
+  var openers = Map<Tag, Set<Text>>()
+  for id, names in @openers_by_permit() {
+    closed = @permits.read(id, permit => permit.plan.close.filter(tag => @failures.has(tag)))
+      else panic("a permit is never dropped")
+    for tag in closed { openers.get_or_insert(tag, Set()).add_all(names) }
+  }
+
+  openers
+}
+
+fn Board.openers_by_permit(self) -> Map<Text, Set<Text>> {
+  var openers = Map<Text, Set<Text>>()
+  for taken in @takes.all().values() {
+    if taken.move.position is :open and taken.move.permit is some(id) {
+      openers.get_or_insert(id, Set()).add(taken.by.name)
+    }
+  }
+
+  openers
 }

@@ -505,7 +505,7 @@ fn with_piping(scene: fn()) {
 }
 
 // The set-up above has to leave the board empty, so that the piping can be loaded again. This one
-// leaves a live permit, so that each read has something to show.
+// leaves a live permit and a failure, so that each read has something to show.
 fn set_up_readers(name: Str) -> Customer {
   admin = signed_in("/login", "root")
   (planner, dismissed) =
@@ -513,6 +513,7 @@ fn set_up_readers(name: Str) -> Customer {
   (stranger, logged_out) =
     (signed_in("/join", "stranger-{name}"), signed_in("/login", planner.name))
   id = planner.post("/permits", application(gauge_and_separator())).text_at("id")
+  report(planner, "D-203")
   for path in board_reads(id) { expect planner.get(path).status() == 200 }
   expect logged_out.post("/logout", "").status() == 204
   expect admin.put("/people/{dismissed.name}/role", `{"role":null}`).status() == 204
@@ -524,7 +525,15 @@ fn set_up_readers(name: Str) -> Customer {
 }
 
 fn board_reads(id: Str) -> List<Text> {
-  ["/piping", "/permits", "/permits/{id}", "/permits/{id}/restoration", "/valves", "/log"]
+  [
+    "/piping",
+    "/permits",
+    "/permits/{id}",
+    "/permits/{id}/restoration",
+    "/valves",
+    "/failures",
+    "/log",
+  ]
 }
 
 test "a busy board is refused to those who have no role, have lost it or have logged out"
@@ -1083,6 +1092,10 @@ fn tags_where(valves: Str, is_wanted: fn(json.Node) -> Bool fails json.Error) ->
 
 fn tags_in(valves: Str) -> List<Text> { tags_where(valves, _ => true) }
 
+fn waits_for_d_202(valve: json.Node) -> Bool {
+  valve.at("waits_for").items().map(tag => tag.text()) == ["D-202"]
+}
+
 test "a permit that has lost a barrier doesn't excuse another's closed valves" with scenarios {
   with_server(() => {
     (crew, is_reported) = (muster(), each(false, true))
@@ -1095,8 +1108,7 @@ test "a permit that has lost a barrier doesn't excuse another's closed valves" w
     if is_reported {
       held = finished.json_at("restoration.still_held")
       expect safe == []
-      expect tags_where(held, valve => valve.at("waits_for").item(0).as_text() == "D-202")
-        == around_crossover().close
+      expect tags_where(held, waits_for_d_202) == around_crossover().close
     } else {
       expect safe == ["V-102", "V-103"]
     }
@@ -1117,5 +1129,103 @@ test "a permit that's accepted as its valve is reported ends up stopped" with sc
     expect crew.status(id) == "stopped"
     is_canceled = crew.planner.post("/permits/{id}/cancel", "").status() == 200
     expect statuses == [204, if is_canceled { 409 } else { 200 }]
+  })
+}
+
+test "failures and their stops outlast a restart and a shift, and release nothing" with scenarios {
+  with_server(() => {
+    crew = muster()
+    dag = crew.day_lead
+    a = crew.start_work_by(crew.night_lead, separator_a_unbled())
+    b = crew.start_work(separator_b())
+    report(dag, "D-202")
+    expect crew.status(a) == "working" and crew.status(b) == "stopped"
+    expect crew.unsigned(a) == [] and crew.unsigned(b) == ["D-202"]
+    report(dag, "V-301")
+    kill()
+    start([])
+    wait(9h)
+    expect crew.status(a) == "stopped" and crew.status(b) == "stopped"
+
+    failures = dag.get("/failures")
+    expect tags_in(failures.json_at("failures")) == ["D-202", "V-301"]
+    expect failures.json_at("failures.0.permits") == json.encode([b])
+    expect failures.json_at("failures.1.permits") == json.encode([a, b])
+    held = dag.get("/valves").json_at("valves")
+    expect tags_where(held, valve => valve.at("is_failed").bool()) == ["D-202", "V-301"]
+    expect tags_where(held, valve => valve.at("is_released").bool()) == []
+
+    for (query, tags) in [
+      ("", "D-202 V-301"),
+      ("permit={b}", "D-202 V-301"),
+      ("permit={a}", "V-301"),
+    ] {
+      reported = tags_where(
+        dag.get("/log?{query}").json_at("entries"),
+        line => line.at("event").text() == "report",
+      )
+      expect reported.join(" ") == tags
+    }
+  })
+}
+
+test "failures come in pages by tag, each with its latest report" with scenarios {
+  with_server(() => {
+    crew = muster()
+    for tag in ["V-301", "D-101", "V-102"] { report(crew.setter, tag) }
+    wait(1h)
+    expect crew.planner.post("/valves/V-301/report", because("Stuck")).status() == 204
+    first = crew.admin.get("/failures?limit=2")
+    expect tags_in(first.json_at("failures")) == ["D-101", "V-102"]
+    last = crew.admin.get("/failures?from={first.text_at("next")}")
+    expect tags_in(last.json_at("failures")) == ["V-301"] and not last.contains("next")
+    expect last.text_at("failures.0.by") == "pia" and last.text_at("failures.0.reason") == "Stuck"
+    expect last.text_at("failures.0.at").starts_with("2027-03-01T10:")
+  })
+}
+
+test "an operator on the way to a vent is called back, even once the permit has ended"
+    with scenarios {
+  with_server(() => {
+    crew = muster()
+    (ola, vera, id) = (crew.setter, crew.verifier, crew.submit(separator_b()).text_at("id"))
+    crew.isolate(id, Plan { ..separator_b(), open: [] })
+    expect ola.post("/permits/{id}/valves/D-202/take", "").status() == 200
+    report(vera, "V-202")
+    expect crew.status(id) == "isolating"
+    expect vera.get("/failures").json_at("failures.0.call_back") == `["ola"]`
+    expect refusal(ola, "/permits/{id}/valves/D-202/set", open) == "409 barriers_first"
+
+    safe = crew.planner.post("/permits/{id}/cancel", "").json_at("restoration.safe_to_restore")
+    expect tags_in(safe) == separator_b().open + separator_b().close
+    expect tags_where(safe, waits_for_d_202) == separator_b().close
+    failures = vera.get("/failures")
+    expect failures.json_at("failures.0.permits") == "[]"
+    expect failures.json_at("failures.0.call_back") == `["ola"]`
+    expect refusal(vera, "/valves/V-201/take") == "409 still_needed"
+
+    expect ola.post("/valves/D-202/give-back", "").status() == 204
+    expect vera.get("/failures").json_at("failures.0.call_back") == "[]"
+    expect crew.restore_what_is_allowed() == []
+    expect tags_in(vera.get("/failures").json_at("failures")) == ["V-202"]
+  })
+}
+
+test "whatever fails, a report stops all of its permits or none, and a retry doesn't repeat it"
+    with scenarios {
+  set_time_limit(5m)
+  with_server(() => {
+    crew = muster()
+    ids = [separator_a_unbled(), separator_b()].map(plan => crew.start_work(plan))
+    write = Write { client: crew.verifier, path: "/valves/V-301/report", body: leaking }
+    reply = simulate(() => write.send())
+    has_failed = crew.setter.get("/failures").int_at("failures.size") == 1
+    if reply.end is :status(204) { expect has_failed }
+    for id in ids {
+      expect crew.status(id) == if has_failed { "stopped" } else { "working" }
+    }
+
+    expect write.send().status() == 204
+    expect logged(crew.setter.get("/log")).count(line => line == "vera report") == 1
   })
 }
