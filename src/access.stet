@@ -13,7 +13,17 @@ pub fn check_reader(state: State, caller: SignedIn<Text>) {
   }
 }
 
-pub type Action = plan | operate | give_back | issue | lead | cancel | stop | report | clear
+pub type Action =
+  | plan
+  | operate
+  | give_back
+  | issue
+  | lead
+  | cancel
+  | stop
+  | report
+  | clear
+  | transfer
 
 pub table action_for(step: Step) -> Action {
   :set(_) or :verify(_) => :operate
@@ -28,7 +38,7 @@ table may(role: Role, action: Action) -> Bool {
   :operator       | :operate or :give_back          => true
   :area_authority | :issue or :cancel or :give_back => true
   :crew_lead      | :lead                           => true
-  :area_authority | :clear                          => true
+  :area_authority | :clear or :transfer             => true
   _               | :stop or :report                => true
   _               | _                               => false
 }
@@ -102,6 +112,7 @@ pub fn Signer.signs_changes(self, before: Permit?, after: Permit) -> Bool {
   }
 
   is_ended = before?.ended == after.ended or match after.ended {
+    some(ended) if after.transferred_to is not none => @signs(ended, :area_authority)
     some(ended) if after.has_work_begun => @signs(ended, :crew_lead)
     some(ended) => @signs(ended, :planner) or @signs(ended, :area_authority)
     none => false

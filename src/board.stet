@@ -1,10 +1,10 @@
 // The permit board: the piping, the permits, and the valves that they hold. Its tables can be
 // edited only by the methods here.
-part takes, failures, board_rules, vent_safety, proofs/board
+part takes, failures, transfers, board_rules, vent_safety, proofs/board
 
 import json { Json }
 import server/store
-import ./permits { Permit, Person, Reason, Report, Signature, Status, Step, Stop }
+import ./permits { Permit, Person, Reason, Report, Signature, Status, Step, Stop, Transfer }
 import ./piping { Flaw, Piping, Position, Section, Tag }
 import ./plans { Plan, Problem }
 import ./tracing { Walk, leads }

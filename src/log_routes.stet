@@ -22,6 +22,7 @@ data Line {
   crew_lead: Text? = none,
   person: Text? = none,
   role: Role?? = none,  // It's null for one that was taken away.
+  to: Text? = none,
   reason: Text? = none,
 }
 
@@ -70,5 +71,6 @@ fn line(entry: Entry) -> Line {
     :give_back(tag, move) => Line { ..base, event: "give_back", tag, position: move.position }
     :report(tag, reason, _) => Line { ..base, event: "report", tag, reason }
     :clear(tag, reason, _) => Line { ..base, event: "clear", tag, reason }
+    :transfer(moved) => Line { ..base, event: "transfer", to: moved.to, reason: moved.reason }
   }
 }

@@ -2,7 +2,7 @@
 // leaves the board, so this is the only record of earlier shifts and of who restored what.
 import server/store
 import ./board { Move }
-import ./permits { Person, Reason, Report, Signature, Step }
+import ./permits { Person, Reason, Report, Signature, Step, Transfer }
 import ./piping { Tag }
 import ./state { Role }
 
@@ -16,6 +16,7 @@ pub type Event =
   | give_back(tag: Tag, move: Move)
   | report(tag: Tag, reason: Reason, permits: List<Text>)
   | clear(tag: Tag, reason: Reason, permits: List<Text>)
+  | transfer(Transfer)
 
 pub data Entry { event: Event, signature: Signature }
 
@@ -23,14 +24,18 @@ pub fn Event.permit(self) -> Text? {
   match self {
     :submit(id) | :step(id, _) => id
     :take_valve(_, move) | :give_back(_, move) => move.permit
+    :transfer(transfer) => transfer.from
     :restore(_) | :role(_, _) | :piping | :report(_, _, _) | :clear(_, _, _) => none
   }
 }
 
 // The permits whose logs show it.
 fn Event.affected_permits(self) -> List<Text> {
-  if self is :report(_, _, ids) | :clear(_, _, ids) { return ids }
-  if @permit() is some(id) { [id] } else { [] }
+  match self {
+    :report(_, _, ids) | :clear(_, _, ids) => ids
+    :transfer(transfer) => [transfer.from, transfer.to]
+    else => if @permit() is some(id) { [id] } else { [] }
+  }
 }
 
 pub data EntryIndexes { permit: store.Index<Text> }

@@ -436,7 +436,8 @@ fn gauge_and_separator() -> Plan {
 }
 
 const authority_writes: List<Text> = [
-  "/permits/:id/issue", "/permits/:id/cancel", "/valves/:tag/give-back", "/valves/:tag/clear",
+  "/permits/:id/issue", "/permits/:id/cancel", "/permits/:id/transfer", "/valves/:tag/give-back",
+  "/valves/:tag/clear",
 ]
 
 // Everyone shares one platform, so a customer here is a crew. Its set-up passes through every
@@ -451,9 +452,10 @@ fn set_up_crew(name: Str) -> Customer {
 
   gauge = gauge_and_separator()
   _ = crew.planner.post("/plans/check", json.encode(gauge))
-  id = crew.start_work(gauge)
+  (first, id) = (crew.start_work(gauge), crew.start_work(gauge))
   expect crew.setter.get("/permits").contains(id)
-  expect crew.setter.post("/permits/{id}/stop", leaking).status() == 200
+  expect crew.setter.post("/permits/{first}/stop", leaking).status() == 200
+  expect crew.transfer(first, id).status() == 200
   crew.put_to_work(id, crew.day_lead)
   crew.restore(crew.day_lead.post("/permits/{id}/finish", ""))
 
@@ -658,7 +660,7 @@ fn Crew.expect_fresh_repeats(self, id: Str, writes: [Write]) {
       expect repeat.json_at(field) == permit.json_at(field)
     }
 
-    if permit.text_at("status") is "finished" | "canceled" {
+    if permit.text_at("status") is "finished" | "canceled" | "transferred" {
       expect repeat.json_at("restoration") == @admin.get("/permits/{id}/restoration").body
     }
   }
@@ -733,9 +735,10 @@ test "no permit comes to rely on a valve that an operator is on the way to resto
 
 // Returns the status and the error of a write that has to be refused.
 fn refusal(client: TestClient, path: Str, body: Str = "") -> Text {
-  reply = client.post(path, body)
-  "{reply.status()} {reply.text_at("error")}"
+  error_of(client.post(path, body))
 }
+
+fn error_of(reply: Reply) -> Text { "{reply.status()} {reply.text_at("error")}" }
 
 test "a valve is set only by the operator who has taken it" with scenarios {
   with_server(() => {
@@ -1227,5 +1230,82 @@ test "whatever fails, a report stops all of its permits or none, and a retry doe
 
     expect write.send().status() == 204
     expect logged(crew.setter.get("/log")).count(line => line == "vera report") == 1
+  })
+}
+
+fn destination(to: Str, reason: Str = "Long repair") -> Text {
+  json.object().put("to", to).put("reason", reason).finish()
+}
+
+fn Crew.transfer(self, from: Str, to: Str) -> Reply {
+  @authority.post("/permits/{from}/transfer", destination(to))
+}
+
+test "work that a failure has stopped moves to a permit with other barriers" with scenarios {
+  with_server(() => {
+    crew = muster()
+    b = crew.start_work(separator_b())
+    a = crew.submit(separator_a_unbled()).text_at("id")
+    c = crew.submit(around_crossover()).text_at("id")
+    for to in [c, b] { expect error_of(crew.transfer(b, to)) == "409 not_stopped" }
+    report(crew.verifier, "V-301")
+    for to in [a, b] { expect error_of(crew.transfer(b, to)) == "409 not_covered" }
+    expect error_of(crew.transfer(b, c)) == "409 not_isolated"
+    expect crew.planner.post("/permits/{a}/cancel", "").status() == 200
+    crew.isolate(c, around_crossover())
+    crew.put_to_work(c, crew.night_lead)
+
+    moved = crew.transfer(b, c)
+    expect moved.status() == 200 and moved.text_at("status") == "transferred"
+    expect tags_in(moved.json_at("restoration.safe_to_restore")) == ["V-301"]
+    expect moved.json_at("restoration.safe_to_restore.0.waits_for") == "[]"
+    expect crew.status(c) == "stopped"
+    expect crew.planner.get("/permits/{c}").text_at("stopped.by") == "astrid"
+    for id in [b, c] {
+      log = crew.planner.get("/log?permit={id}")
+      expect logged(log).last() == "astrid transfer"
+      line = "entries.{logged(log).size - 1}"
+      expect ["permit", "to", "reason"].map(field => log.text_at("{line}.{field}"))
+        == [b, c, "Long repair"]
+    }
+
+    expect refusal(crew.night_lead, "/permits/{c}/finish") == "409 not_issued"
+    crew.put_to_work(c, crew.day_lead)
+    expect crew.day_lead.post("/permits/{c}/finish", "").text_at("status") == "finished"
+  })
+}
+
+test "work begun on a permit counts as begun on the one that it's transferred to" with scenarios {
+  with_server(() => {
+    crew = muster()
+    (b, c) = (crew.start_work(separator_b()), crew.submit(around_crossover()).text_at("id"))
+    crew.isolate(c, around_crossover())
+    expect crew.authority.post("/permits/{b}/stop", leaking).status() == 200
+    path = "/permits/{b}/transfer"
+    expect refusal(crew.day_lead, path, destination(c)) == "403 wrong_role"
+    expect crew.authority.post(path, destination(c, "")).status() == 400
+    write = Write { client: crew.authority, path, body: destination(c) }
+    expect write.send().status() == 200
+    crew.expect_fresh_repeats(b, [write])
+
+    expect refusal(crew.planner, "/permits/{c}/cancel") == "409 work_has_begun"
+    for (from, to) in [(c, b), (b, c)] { expect error_of(crew.transfer(from, to)) == "409 ended" }
+    expect crew.transfer(b, "none").status() == 404 and crew.transfer("none", b).status() == 404
+    report(crew.verifier, "V-102")
+    expect crew.status(c) == "stopped"
+    expect crew.planner.get("/permits/{c}").text_at("stopped.by") == "vera"
+  })
+}
+
+test "a permit that's canceled as work moves to it either ends or gets the work" with scenarios {
+  with_server(() => {
+    crew = muster()
+    (b, c) = (crew.start_work(separator_b()), crew.submit(around_crossover()).text_at("id"))
+    crew.isolate(c, around_crossover())
+    report(crew.verifier, "V-301")
+    statuses = race(() => crew.transfer(b, c), () => crew.planner.post("/permits/{c}/cancel", ""))
+    outcome = "{crew.status(b)} {crew.status(c)}"
+    expect (statuses == [200, 409] and outcome == "transferred stopped")
+      or (statuses == [409, 200] and outcome == "stopped canceled")
   })
 }

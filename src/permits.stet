@@ -30,6 +30,9 @@ pub data Issue { issued: Signature, crew_lead: Person, accepted: Signature? = no
 // Who stopped the work and why, with the valve if it was for one that failed.
 pub data Stop { signature: Signature, reason: Reason, tag: Tag? = none }
 
+// The area authority's moving of work from one permit to another, by their ids.
+pub data Transfer { from: Text, to: Text, reason: Reason }
+
 pub type Step =
   | set(Report)
   | verify(Report)
@@ -52,7 +55,9 @@ pub table Refusal  | message: Str {
   already_accepted | "The permit has been accepted for this shift already."
   not_accepted     | "The crew lead hasn't accepted the permit for this shift."
   work_has_begun   | "The pipe may be open, so a crew lead has to finish this permit."
-  ended            | "The permit has been finished or canceled."
+  ended            | "The permit has been finished, canceled or transferred."
+  not_stopped      | "Only a stopped permit's work can be transferred."
+  not_covered      | "It takes another permit with all of the work, and no lower required_closed."
 }
 
 // Work may go on only while a permit is `working`. It's `suspended` once its shift is over.
@@ -65,6 +70,7 @@ pub type Status =
   | stopped
   | finished
   | canceled
+  | transferred
 
 // Each permit has its own settings, even of a valve that another permit already holds.
 pub type Permit {
@@ -79,6 +85,7 @@ pub type Permit {
 
   // Its closed valves were all verified, and then one of them failed.
   pub readonly has_lost_barriers: Bool = false,
+  pub readonly transferred_to: Text? = none,
 }
   // Nobody verifies their own work.
   claim @settings.all((_, setting) => setting.verified?.by.id != setting.set.by.id)
@@ -94,6 +101,8 @@ pub type Permit {
 
   // A stop withdraws the issue, and a new issue ends the stop.
   claim @issue is none or @stopped is none
+
+  claim @transferred_to is none or @ended is not none
 
   // It's accepted only by the lead that it's issued to, and in the same shift.
   claim if @issue is some(issue) and issue.accepted is some(accepted) {
@@ -133,7 +142,7 @@ spec fn Permit.has_two_signatures(self, tag: Tag) -> Bool {
 }
 
 pub fn Permit.status(self, now: Moment) -> Status {
-  claim (result is :finished | :canceled) == not @is_live()
+  claim (result is :finished | :canceled | :transferred) == not @is_live()
   claim (result is :stopped) == (@is_live() and @stopped is not none)
   claim if @is_live() and result is not :stopped {
     (result is not :isolating) == every tag in @plan.close + @plan.open { @has_two_signatures(tag) }
@@ -148,6 +157,7 @@ pub fn Permit.status(self, now: Moment) -> Status {
       and accepted.shift == shifts.at(now)
   }
 
+  if @transferred_to is not none { return :transferred }
   if not @is_live() {
     return if @has_work_begun { :finished } else { :canceled }
   }
@@ -162,6 +172,7 @@ pub fn Permit.status(self, now: Moment) -> Status {
 // about that very valve.
 pub spec fn Permit.has_taken(self, before: Permit, step: Step, signature: Signature) -> Bool {
   @planned == before.planned
+    and @transferred_to is none
     and (every tag: Tag {
       match step {
         :set(report) if report.tag == tag => @settings.get(tag) == Setting { set: signature }
@@ -306,6 +317,7 @@ pub spec fn Permit.has_lost(self, before: Permit, failed: Tag, stop: Stop) -> Bo
     and @planned == before.planned
     and @has_work_begun == before.has_work_begun
     and @ended == before.ended
+    and @transferred_to == before.transferred_to
     and @has_ever_had_barriers() == before.has_ever_had_barriers()
     and @issue is none
     and (if before.issue is none and before.stopped is none {
@@ -320,6 +332,23 @@ pub spec fn Permit.has_lost(self, before: Permit, failed: Tag, stop: Stop) -> Bo
         @settings.get(tag) == before.settings.get(tag)
       }
     }
+}
+
+// Ends this permit and stops its successor, so that a lead has to accept the work afresh.
+pub fn Permit.transfer(
+  edit self,
+  edit successor: Permit,
+  transfer: Transfer,
+  signature: Signature,
+) {
+  if not @is_live() or not successor.is_live() { fail Refusal.ended }
+  if @stopped is none { fail Refusal.not_stopped }
+  if transfer.from == transfer.to or not successor.plan.covers(@plan) { fail Refusal.not_covered }
+  if not successor.is_isolated() { fail Refusal.not_isolated }
+  @ended = signature
+  @transferred_to = transfer.to
+  successor.stop(Stop { signature, reason: transfer.reason })
+  if @has_work_begun { successor.has_work_begun = true }
 }
 
 // The issue that a crew lead signs under, which has to be theirs and for the current shift.
@@ -353,7 +382,10 @@ pub fn Permit.may_follow(
   before.is_live()
     and is_same_job
     and forgets_nothing
-    and (@is_live() or not @has_work_begun or before.is_worked_by(caller, now))
+    and (@is_live()
+      or not @has_work_begun
+      or before.is_worked_by(caller, now)
+      or @transferred_to is not none)
 }
 
 fn Permit.is_worked_by(self, lead: Str, now: Moment) -> Bool {

@@ -1,3 +1,4 @@
+import ./piping { Section }
 import ./samples { isolating_steps, person, separator_b, signed }
 
 fn new_permit() -> Permit { Permit("work", separator_b(), signed("pia")) }
@@ -166,4 +167,37 @@ test "only a failure undoes a verification, of that valve or of what's opened be
   expect not after.may_follow(before, vera, day, [])
   expect after.may_follow(before, vera, day, ["V-202"]) == (tag == "D-202")
   expect after.may_follow(before, vera, day, ["D-202"]) == (tag == "D-202")
+}
+
+const to_c = Transfer { from: "b", to: "c", reason: "Long repair" }
+
+test "a transfer needs every work section, and at least as many closed valves" {
+  plan = Plan { ..separator_b(), work: ["separator_b", "b_inlet"], required_closed: 2 }
+  var permit = Permit { ..working_permit(), plan }
+  permit.take_step(:stop("Gas"), signed("ola", day))
+  (sections, required_closed) = (each(1, 2, 3), each(1, 2, 3))
+  work: List<Section> = ["b_inlet", "separator_b", "b_outlet"]
+  var successor = Permit {
+    ..isolated_permit(),
+    plan: Plan { ..plan, work: work[..sections], required_closed },
+  }
+
+  if sections >= 2 and required_closed >= 2 {
+    permit.transfer(edit successor, to_c, signed("astrid", day))
+  } else {
+    expect permit.transfer(edit successor, to_c, signed("astrid", day)) fails Refusal.not_covered
+  }
+}
+
+test "after a transfer, work has begun if it had on either permit" {
+  (on_old, on_new) = (each(false, true), each(false, true))
+  var permit = if on_old { working_permit() } else { isolated_permit() }
+  var successor = if on_new { working_permit() } else { isolated_permit() }
+  for step in [Step.issue(person("dag")), :stop("Gas")] {
+    permit.take_step(step, signed("astrid", day))
+  }
+
+  permit.transfer(edit successor, to_c, signed("astrid", day))
+  expect permit.status(day) == :transferred and successor.status(day) == :stopped
+  expect successor.has_work_begun == (on_old or on_new)
 }

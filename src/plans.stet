@@ -32,6 +32,11 @@ pub spec fn Plan.demands(self, tag: Tag, position: Position) -> Bool {
   }
 }
 
+// Whether it has all of the other's work, and asks for at least as many closed valves.
+pub fn Plan.covers(self, other: Plan) -> Bool {
+  other.work.all(section => @work.has(section)) and @required_closed >= other.required_closed
+}
+
 pub data Names { names: List<Text> }
 
 // Everything that pressure reaches, and one path by which it gets to the first of those.

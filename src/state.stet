@@ -55,6 +55,10 @@ pub State is saved_state.Stored {
       tx.keeps_rule("a permit is kept, and only its lead ends begun work", is_protected)
     proved require kept_permits
 
+    is_covered = after.covers_transferred_work(before)
+    kept_work = tx.keeps_rule("transferred work goes to a live permit that covers it", is_covered)
+    proved require kept_work
+
     signer = Signer { id: tx.user_id, role: before.roles.get(tx.user_id), now: tx.now }
     is_signed = board.all_permit_changes(before.board, (_, old_permit, new_permit) => {
       signer.signs_changes(old_permit, new_permit else return true)
@@ -100,6 +104,19 @@ pub State is saved_state.Stored {
 fn State.logs(self, before: State, event: Event, signer: Signer, role: Role) -> Bool {
   not @log.all_changes(before.log, (_, _, entry) => {
     not (entry is some(line) and line.event == event and signer.signs(line.signature, role))
+  })
+}
+
+// A transfer is the one way for begun work to leave a permit without its lead.
+fn State.covers_transferred_work(self, before: State) -> Bool {
+  @board.all_permit_changes(before.board, (_, _, new_permit) => {
+    permit = new_permit else return true
+    successor = @board.permit(permit.transferred_to else return true) else return false
+    successor.is_live()
+      and successor.stopped is not none
+      and (successor.has_work_begun or not permit.has_work_begun)
+      and permit.plan.work.all(section => successor.plan.work.has(section))
+      and successor.plan.required_closed >= permit.plan.required_closed
   })
 }
 

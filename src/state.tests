@@ -265,3 +265,36 @@ test "a failure is signed for, and only the area authority clears it" {
   expect broken_rule(state, after => clear(edit after, "V-201"))
     == if role is :area_authority { none } else { some(rule) }
 }
+
+// Dag's work on permit "b" is stopped, and "c" is isolated.
+fn with_successor() -> State {
+  var state = with_work_by("dag"), successor = Permit("work", separator_b(), signed("pia"))
+  sign(edit state, :stop("Gas"), signed("dag"))
+  for (step, name) in isolating_steps(separator_b()) { successor.take_step(step, signed(name)) }
+  state.board.add_permit("c", successor)
+  state
+}
+
+fn transfer(edit state: State) {
+  moved = permits.Transfer { from: "b", to: "c", reason: "Long repair" }
+  state.board.transfer(moved, signed("ann")) catch _ { panic("it's stopped and covered") }
+}
+
+test "only the area authority transfers work, and only to a permit that's then live and stopped" {
+  var state = with_successor()
+  for role in Role.all {
+    state.roles.put(person("ann").id, role)
+    expect broken_rule(state, after => transfer(edit after))
+      == if role is :area_authority { none } else { some(own_signatures) }
+  }
+
+  state.roles.put(person("ann").id, :area_authority)
+  broken = broken_rule(state, after => {
+    transfer(edit after)
+    after.board.take_step("c", :issue(person("dag")), signed("ann")) catch _ {
+      panic("it's isolated")
+    }
+  })
+
+  expect broken == "transferred work goes to a live permit that covers it"
+}

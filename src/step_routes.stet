@@ -5,7 +5,7 @@ import server/saved_state { Tx }
 import server/verbs { Verbs }
 import ./access
 import ./board
-import ./permits { Report, Signature, Step }
+import ./permits { Reason, Report, Signature, Step, Transfer }
 import ./piping { Tag }
 import ./receipts
 import ./refusals
@@ -20,6 +20,7 @@ pub fn add_routes(edit router: http.Router<Text>) {
   router.write("POST /permits/:id/finish", finish)
   router.write("POST /permits/:id/cancel", cancel)
   router.write("POST /permits/:id/stop", stop)
+  router.write("POST /permits/:id/transfer", transfer)
 }
 
 fn set(caller: SignedIn<Text>, request: Request, id: Str, tag: Tag, seen: Seen) -> Response {
@@ -56,6 +57,23 @@ fn cancel(caller: SignedIn<Text>, request: Request, id: Str) -> Response {
 
 fn stop(caller: SignedIn<Text>, request: Request, id: Str, why: Why) -> Response {
   sign(caller, request, id, :stop(why.reason))
+}
+
+data Destination is Json { to: Text, reason: Reason }
+
+fn transfer(caller: SignedIn<Text>, request: Request, id: Str, body: Destination) -> Response {
+  outcome = database.write(request, caller, (state, tx) => {
+    signature = access.signature(state, tx, :transfer)
+    moved = Transfer { from: id, to: body.to, reason: body.reason }
+    state.board.transfer(moved, signature) catch board.Refusal(refusal) {
+      return refusals.response_to(refusal)
+    }
+
+    state.record(edit tx, :transfer(moved), signature)
+    receipts.for_permit(200, id)
+  })
+
+  receipts.reply(request, outcome)
 }
 
 fn sign(caller: SignedIn<Text>, request: Request, id: Str, step: Step) -> Response {
