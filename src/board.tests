@@ -326,3 +326,15 @@ test "only those who are opening something behind a failed valve are called back
   failures = board.failed_valves("", 100).items
   expect failures.map(failure => failure.call_back.join(" ")) == ["", "", "", "", "", "siv tor"]
 }
+
+test "a transferred permit's closed valves wait for a vent that its successor doesn't keep open" {
+  with_bleed = Plan { ..separator_b(), open: ["D-202", "D-203"] }
+  var board = board_with([("b", with_bleed), ("both", both_separators())])
+  for id in ["b", "both"] { board.isolate(id) }
+  board.take_step("b", :issue(person("dag")), signed("astrid"))
+  _ = board.report("V-301")
+  board.transfer(Transfer { from: "b", to: "both", reason: "Long repair" }, signed("astrid"))
+  listed = board.restoration(with_bleed).safe_to_restore
+  expect listed.map(valve => valve.tag) == ["D-203", "V-301", "V-302"]
+  expect listed[1..].all(valve => valve.waits_for == ["D-203"])
+}

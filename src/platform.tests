@@ -1,9 +1,9 @@
 // Random days on small platforms. Operators move real valves just as the board tells them to, and
 // after every move the test looks at the pipes themselves for anything that would hurt a crew.
 import random
-import ./board { Board }
+import ./board { Board, Failure }
 import ./model { fewest_closed, is_safe }
-import ./permits { Permit, Report, Step }
+import ./permits { Permit, Report, Step, Transfer }
 import ./piping { Piping, Position, Section, Source, Tag, Valve, Vent }
 import ./plans { Plan }
 import ./samples { person, signed }
@@ -104,6 +104,13 @@ type World {
   has_slow_operators: Bool,
   errands: List<Errand> = [],
   now: Moment = Moment.epoch(),
+
+  // Reported valves don't really leak here, so the pipes still have to be safe after every move.
+  has_reports: Bool,
+  failed: Set<Tag> = Set(),
+  unset: Set<(Int, Tag)> = Set(),  // Each permit's valves that haven't been set since a report.
+  halted: Set<Int> = Set(),  // The permits that haven't been accepted since a stop or a report.
+  begun: Map<Int, List<Section>> = Map(),  // The unfinished work, by the permit that now has it.
 }
 
 fn World.normal(self, tag: Tag) -> Position {
@@ -120,6 +127,17 @@ fn World.is_relied_on(self, tag: Tag) -> Bool {
 
 fn World.take_step(edit self, id: Int, step: Step, name: Str) -> Bool {
   @board.take_step("{id}", step, signed(name, @now)) catch _ { return false }
+  match step {
+    :set(report) => _ = @unset.swap_remove((id, report.tag))
+    :accept => {
+      _ = @halted.swap_remove(id)
+      @begun.get_or_insert(id, []).extend(@submitted[id].work)
+    }
+    :finish => _ = @begun.swap_remove(id)
+    :stop(_) => @halted.add(id)
+    else => {}
+  }
+
   true
 }
 
@@ -138,15 +156,15 @@ fn World.submit(edit self, plan: Plan) {
 
   id = @submitted.size
   @board.add_permit("{id}", Permit("work", plan, signed("pia"))) catch _ {
-    // The only other reason to refuse is a valve that an ended permit has left.
+    // The only other reasons to refuse are a failed valve, and one that an ended permit has left.
     expect is_opposed or (plan.close + plan.open).any(tag => {
-      @board.held_valve(tag) is not none and not @is_relied_on(tag)
+      @failed.has(tag) or (@board.held_valve(tag) is not none and not @is_relied_on(tag))
     })
 
     return
   }
 
-  expect not is_opposed
+  expect not is_opposed and not plan.tags().any(tag => @failed.has(tag))
   @submitted.push(plan)
   @live.push(id)
 }
@@ -161,7 +179,7 @@ fn World.operate(edit self, id: Int, count: Int) {
     expect (position is :closed) == plan.close.has(tag)
     @positions[tag] = position
     expect @take_step(id, :set(Report { tag, position }), "ola")
-    expect @take_step(id, :verify(Report { tag, position }), "vera")
+    expect @take_step(id, :verify(Report { tag, position }), "vera") == not @failed.has(tag)
     @expect_no_harm()
     moved += 1
   }
@@ -169,10 +187,15 @@ fn World.operate(edit self, id: Int, count: Int) {
 
 fn World.end(edit self, id: Int) {
   if not @take_step(id, :cancel, "pia") {
+    if @halted.has(id) { @repair(id) }
     expect @take_step(id, :issue(person("dag")), "astrid") and @take_step(id, :accept, "dag")
     expect @take_step(id, :finish, "dag")
   }
 
+  @note_end(id)
+}
+
+fn World.note_end(edit self, id: Int) {
   @live.retain(other => other != id)
   for valve in @board.restoration(@submitted[id]).safe_to_restore {
     @told_to_restore.add(valve.tag)
@@ -202,7 +225,12 @@ fn World.arrive(edit self, errand: Errand) {
   @positions[tag] = position
   @expect_no_harm()
   if permit is some(id) {
-    is_wanted = @live.has(id) and @permit(id).settings.get(tag)?.verified is none
+    is_wanted = @live.has(id)
+      and @permit(id).settings.get(tag)?.verified is none
+      and (position is :closed
+        or @submitted[id].close.all(
+          barrier => @permit(id).settings.get(barrier)?.verified is not none
+        ))
     expect @take_step(id, :set(Report { tag, position }), operator) == is_wanted
     if not is_wanted {
       _ = @board.give_back(tag, person(operator), may_end_any_take: false)
@@ -228,6 +256,59 @@ fn World.run_errands(edit self, edit rng: random.Rng) {
     5 | 6 if not @errands.is_empty() => @arrive(@errands.swap_remove(rng.below(@errands.size)))
     else => @restore_what_is_allowed()
   }
+}
+
+fn World.report(edit self, tag: Tag) {
+  _ = @board.report_failure(tag, Failure { reason: "Leaking", reported: signed("vera", @now) })
+  @failed.add(tag)
+  for id in @live.filter(id => @submitted[id].tags().has(tag)) {
+    @halted.add(id)
+    @unset.add((id, tag))
+  }
+}
+
+fn World.clear_failures(edit self) {
+  for tag in @failed { _ = @board.clear_failure(tag) }
+  @failed = Set()
+}
+
+// However it was stopped, a permit can be isolated again.
+fn World.repair(edit self, id: Int) {
+  while @errands.pop() is some(errand) { @arrive(errand) }
+  @clear_failures()
+  @operate(id, @submitted[id].tags().size)
+}
+
+fn World.transfer(edit self, from: Int, to: Int) {
+  transfer = Transfer { from: "{from}", to: "{to}", reason: "Long repair" }
+  @board.transfer(transfer, signed("astrid", @now)) catch _ { return }
+  if @begun.swap_remove(from) is some(work) { @begun.get_or_insert(to, []).extend(work) }
+  @halted.add(to)
+  @note_end(from)
+}
+
+// What's held, whether it's released, who has it, and what it waits for.
+fn World.holdings(self) -> List<(Tag, Bool, Text?, List<Tag>)> {
+  valves = @board.held_valves(none, "", 100).items
+  valves.map(valve => (valve.tag, valve.is_released, valve.taken_by, valve.waits_for))
+}
+
+fn World.raise_alarms(edit self, edit rng: random.Rng) {
+  if @live.is_empty() { return }
+  (id, holdings) = (@live[rng.below(@live.size)], @holdings())
+  listed = @submitted[id].tags()
+  match rng.below(12) {
+    0 => @report(listed[rng.below(listed.size)])
+    1 => _ = @take_step(id, :stop("Gas"), "ola")
+    2 | 3 => @clear_failures()
+    4 | 5 => {
+      for to in copy @live { @transfer(id, to) }
+      return
+    }
+    else => {}
+  }
+
+  expect @holdings() == holdings
 }
 
 // The second round finds the valves that waited for a vent in the first.
@@ -270,9 +351,18 @@ fn World.expect_no_harm(self) {
     expect @board.held_valve(errand.tag)?.taken_by == errand.operator
   }
 
+  for id, work in @begun {
+    expect @live.has(id) and work.all(section => @submitted[id].work.has(section))
+  }
+
   for id in @live {
-    if @permit(id).status(@now) is :isolating { continue }
-    plan = @submitted[id]
+    (plan, status) = (@submitted[id], @permit(id).status(@now))
+    if status is :isolating { continue }
+    if status is :working {
+      expect not @halted.has(id)
+      expect not plan.tags().any(tag => @failed.has(tag) or @unset.has((id, tag)))
+    }
+
     for section in plan.work {
       for source in @piping.sources {
         expect fewest_closed(valves, closed, source.section, section) is some(count)
@@ -308,6 +398,7 @@ fn World.run(edit self, turns: Size, edit rng: random.Rng) {
   for _ in 0..turns {
     @take_a_turn(edit rng)
     if @has_slow_operators { @run_errands(edit rng) }
+    if @has_reports { @raise_alarms(edit rng) }
     @expect_no_harm()
   }
 
@@ -323,15 +414,19 @@ fn World.run(edit self, turns: Size, edit rng: random.Rng) {
   }
 }
 
+fn each_world() -> World {
+  World { has_slow_operators: each(false, true), has_reports: each(false, true) }
+}
+
 test "no order of work exposes a crew or a vent, and every valve comes back" (seed: u32) {
-  var world = World { has_slow_operators: each(false, true) }, rng = random.new(seed)
+  var world = each_world(), rng = random.new(seed)
   world.run(60, edit rng)
 }
 
 // The second drawing uses the first one's tags for other valves, and the old permits are still
 // there.
 test "that holds on random drawings too, one after another on the same board" (seed: u32) {
-  var world = World { has_slow_operators: each(false, true) }, rng = random.new(seed)
+  var world = each_world(), rng = random.new(seed)
   for _ in 0..2 {
     world.plans = []
     while world.plans.size < 3 {
