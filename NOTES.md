@@ -67,7 +67,9 @@ What rules 1, 2 and 11 say about pressure assumes that no valve has failed.
   are all verified at the moment that this one ends.
 - Valves that an ended permit has left closed for another's vent are released once no live permit
   lists that vent. A plan's closed valves can't be verified if they and those left closed for something
-  that it opens add up to more than 1,000.
+  that it opens add up to more than 1,000. The last to be verified also counts, once each, the other
+  closed valves of live permits that open any of the same things and have ever had all of theirs
+  verified. Once a permit has passed that, it's never refused for room again.
 - `waits_for` shows the first 200 by tag, but the valve waits for all `waits_for_count` of them, and
   `safe_to_restore` is never cut short.
 - A person has one role at a time, and an admin may give themselves one. Taking it away doesn't undo

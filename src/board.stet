@@ -368,7 +368,7 @@ pub fn Board.take_step(edit self, id: Str, step: Step, take signature: Signature
   var permit = @permits.get(id) else fail Refusal.no_such_permit
   verifies_barrier = step is :verify(_) and not permit.has_ever_had_barriers()
   permit.take_step(step, signature) catch refusal { fail Refusal.step(refusal) }
-  if verifies_barrier { @check_room_for_barriers(permit.plan) }
+  if verifies_barrier { @check_room_for_barriers(permit) }
   if step is :verify(report) and @failures.has(report.tag) {
     fail Refusal.valve_failed([report.tag])
   }
@@ -383,14 +383,28 @@ pub fn Board.take_step(edit self, id: Str, step: Step, take signature: Signature
   if not permit.is_live() and permit.has_ever_had_barriers() { @leave_barriers(permit.plan) }
 }
 
-// A permit always has to be able to end, so this is checked before it has its barriers. From then
-// on it shields what it opens, and no other permit can take the room.
-fn Board.check_room_for_barriers(self, plan: Plan) {
+// A permit always has to be able to end, so this is checked before it first has its barriers. One
+// report can then leave every live permit on a vent with no other to excuse it, so the last valve
+// is verified only if there's room for all of theirs too.
+fn Board.check_room_for_barriers(self, permit: Permit) {
+  plan = permit.plan
+  needed = if permit.has_barriers() { @barriers_alongside(plan).size } else { plan.close.size }
   crowded = plan.open.filter(tag => {
-    @holds.read(tag, hold => hold.behind.size + plan.close.size > max_barriers) == true
+    @holds.read(tag, hold => hold.behind.size + needed > max_barriers) == true
   })
 
   if not crowded.is_empty() { fail Refusal.too_many_barriers(crowded) }
+}
+
+// The plan's closed valves, and all that live permits may leave closed for anything that it opens.
+fn Board.barriers_alongside(self, plan: Plan) -> Set<Tag> {
+  var barriers = Set.of(plan.close)
+  for id in Set.of(plan.open.flat_map(tag => @relying_on(tag))) {
+    other = @permits.get(id) else panic("a permit is never dropped")
+    if other.has_ever_had_barriers() { barriers.extend(other.plan.close) }
+  }
+
+  barriers
 }
 
 // Keeps an ended permit's closed valves shut for as long as what it opened needs them. That's until

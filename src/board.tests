@@ -188,6 +188,29 @@ test "no run of permits leaves more than 1,000 valves closed for one vent" (seed
   }
 }
 
+test "permits that all lose their barriers at once still have room to end, or to be repaired" {
+  set_time_limit(120s)
+  var board = Board()
+  board.replace_piping(long_line())
+  for number, count in [200, 200, 200, 200, 200, 5, 2] {
+    close: List<Tag> = List.filled_by(count, i => if i == 0 { "V0" } else { "V{200 * number + i}" })
+    board.submit("{number}", Plan { work: ["s3000"], close, open: ["D0"] })
+  }
+
+  // The first six close 1,000 different valves.
+  for number in 0..6 { board.isolate("{number}") }
+  expect board.isolate("6") fails Refusal.too_many_barriers(["D0"])
+  for tag in board.plan("5").close {
+    _ = board.report(tag)
+    _ = board.clear_failure(tag)
+  }
+
+  for number in 0..5 { _ = board.end("{number}") }
+  board.isolate("5")
+  for id in ["5", "6"] { _ = board.end(id) }
+  expect board.holds.get("D0")?.behind.size == 1_000
+}
+
 test "the released valves are listed after their vents, whatever those are called" {
   var board = Board(), drawing = platform()
   drawing.vents.push(piping.Vent { tag: "VENT-1", section: "separator_b" })
