@@ -194,6 +194,12 @@ fn summary(id: Str, permit: Permit, now: Moment) -> Summary {
 
 // The ids of the live permits that list this valve.
 fn Board.relying_on(self, tag: Tag) -> List<Text> {
+  claim every id: Text {
+    result.has(id) == (@permits.row(id) is some(permit) and relies_on(permit, tag))
+  }
+
+  claim piping.all_differ(result)
+
   @permits.all_with_key(it => it.relies_on, tag).keys()
 }
 
@@ -354,6 +360,8 @@ pub fn Board.take_step(edit self, id: Str, step: Step, take signature: Signature
   } else {
     identical(self, old self)
   }
+
+  claim if step is :stop(_) { @needs_the_same_valves(old self) }
 
   // Every valve that a step releases is on that permit's list, whoever closed it.
   claim every tag: Tag {

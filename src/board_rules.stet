@@ -102,6 +102,19 @@ spec fn Board.is_unsigned(self, tag: Tag) -> Bool {
   }
 }
 
+// These permits have lost the valve, and the others are as they were.
+spec fn Board.has_withdrawn(self, before: Board, ids: [Text], tag: Tag, stop: Stop) -> Bool {
+  every id: Text {
+    if ids.has(id) {
+      before.permits.row(id) is some(earlier)
+        and @permits.row(id) is some(permit)
+        and permit.has_lost(earlier, tag, stop)
+    } else {
+      identical(@permits.row(id), before.permits.row(id))
+    }
+  }
+}
+
 // The same valves are held, taken and released, and each waits for what it did.
 spec fn Board.needs_the_same_valves(self, before: Board) -> Bool {
   identical(@holds, before.holds)

@@ -35,13 +35,22 @@ pub fn Board.report_failure(edit self, tag: Tag, failure: Failure) -> List<Text>
 
   stop = Stop { signature: failure.reported, reason: failure.reason, tag }
   affected = @relying_on(tag)
-  for id in affected {
+  @withdraw(affected, tag, stop)
+  @failures.put(tag, failure)
+  affected
+}
+
+fn Board.withdraw(edit self, ids: [Text], tag: Tag, stop: Stop) {
+  proved require piping.all_differ(ids)
+
+  claim @has_withdrawn(old self, ids, tag, stop)
+
+  for done, id in ids {
+    invariant @has_withdrawn(old self, ids[..done], tag, stop)
+
     is_found = @permits.update(id, permit => permit.lose_valve(tag, stop))
     if not is_found { panic("a permit is never dropped") }
   }
-
-  @failures.put(tag, failure)
-  affected
 }
 
 // Ends a failure, and returns the ids of the live permits that list the valve.
