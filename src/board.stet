@@ -66,8 +66,8 @@ pub type Refusal =
 
 pub const max_live_permits = 1_000
 
-// The most valves in a hold's `behind`. Ending a permit saves up to 200 holds in one change, which
-// the store refuses if it's over 64 MiB.
+// The most valves in a hold's `behind`. Ending a permit saves up to 200 holds in one change, and
+// its reply goes through all that their valves wait for, so neither may grow without limit.
 const max_barriers = 1_000
 
 // The piping is one row, so that a change which leaves it alone doesn't copy it.

@@ -18,6 +18,7 @@ pub fn add_routes(edit router: http.Router<Text>) {
 fn report(caller: SignedIn<Text>, request: Request, tag: Tag, why: Why) -> Response {
   database.write(request, caller, (state, tx) => {
     signature = access.signature(state, tx, :report)
+    tx.allow_when_full()
     failure = Failure { reason: why.reason, reported: signature }
     affected = state.board.report_failure(tag, failure) catch board.Refusal(refusal) {
       return refusals.response_to(refusal)

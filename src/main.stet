@@ -19,6 +19,10 @@ import ./step_routes
 import ./take_routes
 import ./valve_routes
 
+// A report rewrites every live permit that lists its valve. For 1,000 of the largest that's about
+// 170 MB, and the store's usual limit is 64 MiB.
+const max_change_bytes = 512 << 20
+
 fn add_routes(edit router: http.Router<Text>) {
   accounts.add_routes(edit router)
   piping_routes.add_routes(edit router)
@@ -27,7 +31,7 @@ fn add_routes(edit router: http.Router<Text>) {
   log_routes.add_routes(edit router)
   router.health("/healthz", () => true)
 
-  // These need more than the usual limits for the largest backlogs, which slow/ has.
+  // These need more than the usual limits for the largest backlogs and reports, which slow/ has.
   router.with(http.Options { cpu: 10s, memory: 2 << 30 }, group => {
     permit_routes.add_routes(edit group)
     step_routes.add_routes(edit group)
@@ -50,7 +54,7 @@ fn main() {
 
   // Check the settings first, since opening the data may upgrade it, and that can't be undone.
   http_config.validate(host)
-  with saved_state.Store = database.open() {
+  with saved_state.Store = database.open(saved_state.Options { max_change_bytes }) {
     members.add_admin_from_env("ADMIN_NAME", "ADMIN_PASSWORD", database, admin_rank)
     cores.each(config.core_count(port), _ => {
       http.serve(

@@ -64,6 +64,7 @@ data Destination is Json { to: Text, reason: Reason }
 fn transfer(caller: SignedIn<Text>, request: Request, id: Str, body: Destination) -> Response {
   outcome = database.write(request, caller, (state, tx) => {
     signature = access.signature(state, tx, :transfer)
+    tx.allow_when_full()
     moved = Transfer { from: id, to: body.to, reason: body.reason }
     state.board.transfer(moved, signature) catch board.Refusal(refusal) {
       return refusals.response_to(refusal)
@@ -92,6 +93,7 @@ fn take_step(
   step: Step,
   signature: Signature,
 ) -> Response {
+  if step is :stop(_) | :finish | :cancel { tx.allow_when_full() }
   state.board.take_step(id, step, signature) catch board.Refusal(refusal) {
     return refusals.response_to(refusal)
   }

@@ -5,8 +5,8 @@ import exec
 import json
 import web
 import ./support/client {
-  Plan, Source, Valve, Vent, application, call, hire, isolate, restore, section, signed_in, start,
-  timed, valve, vent,
+  Plan, Source, Valve, Vent, application, call, hire, isolate, longest_reason, restore, section,
+  signed_in, start, timed, valve, vent,
 }
 
 fn joint(number: Int, from: Int, to: Int) -> Valve {
@@ -62,6 +62,13 @@ fn pile_up_barriers(planner: web.Client, setter: web.Client, verifier: web.Clien
   id
 }
 
+fn move_work(authority: web.Client, from: Str, to: Str) {
+  _ = call(authority, "POST", "/permits/{from}/issue", `{"crew_lead":"dag"}`)
+  _ = timed("stop", authority, "POST", "/permits/{from}/stop", longest_reason())
+  destination = json.object().put("to", to).put("reason", "Long repair").finish()
+  _ = timed("transfer", authority, "POST", "/permits/{from}/transfer", destination)
+}
+
 fn main() {
   var server = start()
   admin = signed_in("/login", "root")
@@ -89,15 +96,30 @@ fn main() {
     id = call(planner, "POST", "/permits", application(plan)).at("id").text()
   }
 
-  _ = timed("submit the 1,000th", planner, "POST", "/permits", application(plan))
+  newest = timed("submit the 1,000th", planner, "POST", "/permits", application(plan))
   isolate(setter, verifier, id, plan)
   last = timed("end one of 1,000", planner, "POST", "/permits/{id}/cancel")
   if last.at("restoration").at("safe_to_restore").items().count() > 0 {
     panic("a hold was released")
   }
 
+  authority = hire(admin, "astrid", "area_authority")
+  from = newest.at("id").text()
+  to = call(planner, "POST", "/permits", application(plan)).at("id").text()
+  for permit in [from, to] { isolate(setter, verifier, permit, plan) }
+  move_work(authority, from, to)
+  for tag in [plan.open[0], plan.close[0]] {
+    _ = timed("report", lead, "POST", "/valves/{tag}/report", longest_reason())
+  }
+
   _ = exec.stop(server, :kill, 0s)
   server = start()
+  _ = timed("clear", authority, "POST", "/valves/{plan.open[0]}/clear", longest_reason())
+  failures = timed("list the failures", lead, "GET", "/failures")
+  if failures.at("failures").item(0).at("permits").items().count() != 999 {
+    panic("a failure's permits are wrong")
+  }
+
   _ = timed("list the valves", lead, "GET", "/valves?limit=500")
   _ = timed("list the permits", lead, "GET", "/permits?only_live=true&limit=500")
   _ = timed("read the log", lead, "GET", "/log?limit=500")

@@ -1,17 +1,19 @@
-// Piles up canceled permits that nobody restores, and asks for the replies that show their valves.
+// Piles up permits on the same valves, and makes the requests that have to go through them all.
 import exec
 import json
 import tasks
 import web
 import /test/support/client {
-  Plan, Source, Valve, Vent, application, call, hire, isolate, signed_in, start, timed,
-  timed_conflict, valve, vent,
+  Plan, Source, Valve, Vent, application, call, hire, isolate, longest_reason, section, signed_in,
+  start, timed, timed_conflict, valve, vent,
 }
+
+const tank = section(0)
 
 // A line of sections from the wells to a tank, which has every vent. Each is joined to the next by
 // a bank of 200 valves.
 fn piping(banks: Size, vents: Size) -> Text {
-  sections: List<Text> = ["wells"] + List.filled_by(banks - 1, i => "s{i}") + ["tank"]
+  sections: List<Text> = ["wells"] + List.filled_by(banks - 1, i => "s{i}") + [tank]
   valves = List.filled_by(200 * banks, i => {
     Valve { tag: valve(i), from: sections[i / 200], to: sections[i / 200 + 1] }
   })
@@ -20,14 +22,14 @@ fn piping(banks: Size, vents: Size) -> Text {
     .put("sections", sections)
     .put("sources", [Source { section: "wells", required_closed: 1 }])
     .put("valves", valves)
-    .put("vents", List.filled_by(vents, i => Vent { tag: vent(i), section: "tank" }))
+    .put("vents", List.filled_by(vents, i => Vent { tag: vent(i), section: tank }))
     .finish()
 }
 
 // It closes one bank of valves, and opens one group of 200 vents.
 fn plan_for(bank: Int, group: Int) -> Plan {
   Plan {
-    work: ["tank"],
+    work: List.filled(200, tank),
     close: List.filled_by(200, i => valve(200 * bank + i)),
     open: List.filled_by(200, i => vent(200 * group + i)),
   }
@@ -40,8 +42,8 @@ fn muster(drawing: Str) -> Crew {
   _ = call(admin, "PUT", "/piping", drawing)
   Crew {
     planner: hire(admin, "pia", "planner"),
-    setter: hire(admin, "ola", "operator"),
-    verifier: hire(admin, "vera", "operator"),
+    setter: hire(admin, "o".repeat(64), "operator"),
+    verifier: hire(admin, "v".repeat(64), "operator"),
   }
 }
 
@@ -51,11 +53,11 @@ fn Crew.submit(self, take plan: Plan) -> Permit {
   Permit { id: call(@planner, "POST", "/permits", application(plan)).at("id").text(), plan }
 }
 
-// Sets and verifies the permits' closed valves side by side, with each at a different valve.
-fn Crew.set_barriers(self, permits: [Permit]) {
-  for round in 0..200 {
+// Sets and verifies the permits' first closed valves side by side, with each at a different valve.
+fn Crew.set_barriers(self, permits: [Permit], count: Size = 200) {
+  for round in 0..count {
     _ = tasks.map_index(permits.size, i => {
-      close: List<Text> = [permits[i].plan.close[(round + i) % 200]]
+      close: List<Text> = [permits[i].plan.close[(round + i) % count]]
       isolate(@setter, @verifier, permits[i].id, Plan { work: [], close, open: [] })
     })
   }
@@ -133,5 +135,22 @@ pub fn run_wide(count: Size) {
   }
 
   _ = timed("list the needed valves", planner, "GET", "/valves?released=false&limit=500")
+  if exec.stop(server, :term, 60s) is not :exited(0) { panic("the server didn't stop cleanly") }
+}
+
+// As many permits as may be live have the same plan, each with its first `signed` valves verified.
+pub fn run_report(signed: Size) {
+  server = start()
+  crew = muster(piping(1, 19_800))
+  permits = List.filled_by(1_000, _ => crew.submit(plan_for(0, 0)))
+  for turn in permits.chunks(signed) { crew.set_barriers(turn, signed) }
+
+  _ = timed("report", crew.verifier, "POST", "/valves/{valve(0)}/report", longest_reason())
+  for permit in permits {
+    shown = call(crew.planner, "GET", "/permits/{permit.id}")
+    setters = shown.at("valves").items().filter_map(listed => listed.at("set").at("by").as_text())
+    if setters.size != signed - 1 { panic("the wrong signatures were lost") }
+  }
+
   if exec.stop(server, :term, 60s) is not :exited(0) { panic("the server didn't stop cleanly") }
 }

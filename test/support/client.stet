@@ -84,6 +84,8 @@ pub fn application(plan: Plan) -> Text {
   json.object().put("title", "t".repeat(500)).put("plan", plan).finish()
 }
 
+pub fn longest_reason() -> Text { json.object().put("reason", "r".repeat(500)).finish() }
+
 const closed = `{"position":"closed"}`
 const open = `{"position":"open"}`
 
