@@ -32,7 +32,8 @@ fn add_routes(edit router: http.Router<Text>) {
   router.health("/healthz", () => true)
 
   // These need more than the usual limits for the largest backlogs and reports, which slow/ has.
-  router.with(http.Options { cpu: 10s, memory: 2 << 30 }, group => {
+  // The slowest restoration, of 1,000 valves that each wait for 19,000 vents, takes over 30 s.
+  router.with(http.Options { cpu: 10s, memory: 2 << 30, time_limit: 5m }, group => {
     permit_routes.add_routes(edit group)
     step_routes.add_routes(edit group)
     failure_routes.add_routes(edit group)
