@@ -69,7 +69,8 @@ What rules 1, 2 and 11 say about pressure assumes that no valve has failed.
   lists that vent. A plan's closed valves can't be verified if they and those left closed for something
   that it opens add up to more than 1,000. The last to be verified also counts, once each, the other
   closed valves of live permits that open any of the same things and have ever had all of theirs
-  verified. Once a permit has passed that, it's never refused for room again.
+  verified. Once a permit has passed that, it's never refused for room again. Nor is one whose closed
+  valves were all verified by a build that had no reports.
 - `waits_for` shows the first 200 by tag, but the valve waits for all `waits_for_count` of them, and
   `safe_to_restore` is never cut short.
 - A person has one role at a time, and an admin may give themselves one. Taking it away doesn't undo

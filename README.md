@@ -6,7 +6,8 @@ permits that would undo another crew's protection.
 A planner lists the valves to close and the vents to open, and the service traces the piping for
 paths that remain. One operator takes and sets each valve, and another verifies it. The area authority
 issues the permit and a crew lead accepts it, and both do that again each shift. Finishing the work
-yields the valves that are safe to restore, in order. NOTES.md has the rules.
+yields the valves that are safe to restore, in order. Anyone with a role can stop the work, or report a
+valve that has failed. NOTES.md has the rules.
 
 ## Running it
 
@@ -21,8 +22,10 @@ examples/platform.json. It needs curl and Python, and a server with no data yet.
 
 Permits and the log are kept for good, in memory, with no quota. A planner who submits and cancels the
 largest plans without a pause adds about 5 MB a second. Once three quarters of the memory limit
-(`STET_MEMORY`, or else the machine's) is in use, writes get 507 until you raise it. The largest
-restoration that the limits allow is a reply of 226 MB, which takes about 1 GB of memory to send.
+(`STET_MEMORY`, or else the machine's) is in use, writes get 507 until you raise it, though stops, reports
+and the ends of permits may use what's left. The largest restoration that the limits allow is a reply of
+226 MB, and the largest report rewrites 1,000 permits while other writes wait about 3 s. Each takes
+about 1 GB of memory, so leave that much free. The slowest restoration takes about 35 s.
 
 A password can't be changed. If an account is stolen, the admin takes its role away, and its owner
 joins under a new name and is given the role there. What the thief signed still stands, so look for it
@@ -49,21 +52,27 @@ The admin and everyone who has a role can read everything.
 | `POST /permits/:id/accept` | that crew lead | |
 | `POST /permits/:id/finish` | that crew lead | It responds with a `restoration` |
 | `POST /permits/:id/cancel` | planner or area authority | The same, if work never began |
+| `POST /permits/:id/stop` | any role | `reason` |
+| `POST /permits/:id/transfer` | area authority | `to`, a permit's id, and `reason`. It responds with a `restoration` |
+| `POST /valves/:tag/report` | any role | `reason` |
+| `POST /valves/:tag/clear` | area authority | `reason` |
 | `POST /valves/:tag/take` | operator | It responds with the `tag`, and the `position` to restore |
 | `POST /valves/:tag/restore` | that operator | `position`, which has to be its normal one |
 | `POST /valves/:tag/give-back` | its taker, or area authority | It ends a take with no move recorded |
 | `GET /piping`, `/permits/:id`, `/permits/:id/restoration` | any | |
 | `GET /permits` | any | `?only_live=true` |
 | `GET /valves` | any | The held valves, or with `?released=true` those to restore |
+| `GET /failures` | any | The failed valves, by tag |
 | `GET /log` | any | Every signature, or with `?permit=ID` one permit's |
 
-The last three come in pages: send `limit`, and the previous page's `next` as `from`. `GET /valves`
+The last four come in pages: send `limit`, and the previous page's `next` as `from`. `GET /valves`
 has the open valves first, which is a safe order to restore in. But a permit may end between two
 pages, so heed each valve's `waits_for`. In every reply, that has only the first 200 in order of tag,
 and `waits_for_count` says how many the valve waits for in all.
 
 A permit's `status` goes from `isolating` to `isolated`, `issued` and `working`, is `suspended` when
-the shift changes, and ends as `finished` or `canceled`. Work is allowed only while it's `working`.
+the shift changes, may be `stopped`, and ends as `finished`, `canceled` or `transferred`. Work is
+allowed only while it's `working`.
 A refusal has an `error` and a `message`. An unsafe plan gets 422, with a leaking path in `details`,
 and a conflict gets 409, with the valves and the permits that hold them.
 
@@ -80,9 +89,31 @@ shows the permit as it is now, with its `restoration` if it has ended. A retried
 `not_taken` unless the caller still has the valve for that move. A key lasts a day, and after that the
 request is a new one.
 
+## When a barrier fails
+
+A stop, a report, a clear and a transfer each need a `reason` of 1 to 500 bytes, and add one line to the
+log, which each affected permit's log shows too.
+
+- **A stop** withdraws a permit's issue and acceptance. It's `stopped`, across shifts, until it's issued
+  again or ends, and its field `stopped` has the latest stop's `by`, `at`, `reason` and any `tag`. An
+  `isolating` or `isolated` permit gets 409 `not_issued`.
+- **A report** marks a valve or vent as failed. On each live permit that lists it, it loses its
+  signatures, and if the plan closes it, so does all that the plan opens. The permit is stopped, or goes
+  back to `isolating` if it was that or `isolated`. A failed valve shows `is_failed`, and can still be
+  taken, set and restored. Verifying it, or submitting a plan with it, gets 409 `valve_failed`, and a
+  plan check lists it in `failed`.
+- **A report ends no take.** In `GET /failures`, each has its live `permits`, and in `call_back` the
+  operators who may be on the way to open something behind it. Someone has to reach them.
+- **A clear** is the only end to a failure, and brings back no signature.
+- **A transfer** moves a stopped permit's work to another, which needs all of its work sections, no lower
+  `required_closed` in its plan, and every valve verified. Otherwise it gets 409 `ended`, `not_stopped`,
+  `not_covered` or `not_isolated`. The old permit ends, and the new one is stopped until it's issued
+  again. Work begun on the old one counts as begun on the new.
+
 ## What's proved
 
-All of it is given that the store works as documented.
+All of it is given that the store works as documented. **The promises about pressure assume that no
+valve has failed.**
 
 ### Of every change that any route can make
 These are in `State.rules`, so they also cover a route that's added later.
@@ -94,11 +125,18 @@ These are in `State.rules`, so they also cover a route that's added later.
   can reach.
 - No two live permits demand opposite positions of one valve, and each one's valves stay held.
 - A permit is never dropped, its plan never changes, and it never changes at all once it has ended.
-  A verification is never undone. Once work has begun, only the lead who accepted it for the current
-  shift can end it.
+  A verification is undone only for a failed valve, or for what the plan opens behind one. Once work has
+  begun, only the lead who accepted it for the current shift can end it, unless it's transferred.
+- A transfer leaves the work with a live, stopped permit that has all of its sections and no lower
+  `required_closed`, and work that had begun counts as begun there. So begun work always has a live
+  permit, until a lead finishes it.
 - Each signature on a permit is the caller's own, at the time of the change. A planner submits, an
-  operator sets or verifies, the area authority issues, and a crew lead accepts or finishes. A planner
-  or the area authority cancels.
+  operator sets or verifies, the area authority issues or transfers, and a crew lead accepts or
+  finishes. A planner or the area authority cancels, and anyone with a role stops.
+- A failure is signed by a caller who has a role, and lasts until the area authority signs in the log
+  for clearing it. As it's recorded, every live permit that lists the valve loses its issue and that
+  valve's signatures, and until it's cleared, each is `isolating` or `stopped`. So before anyone works
+  on one, the valve has to be cleared, set and verified afresh, and the permit issued and accepted.
 - A permit is issued only when each of its valves has been set and then verified by someone else.
   Nothing is recorded as opened on it until its closed valves are verified. It's accepted only by the
   lead whom it names, in the shift that it was issued in.
@@ -119,10 +157,13 @@ That a route passes them what was sent, and sends back what they return, is only
 
 - A drawing is accepted exactly when it has no flaws and no valve is held.
 - The plan check reports no problem exactly when a plan is as safe as above, and its names are right.
-  Such a plan gets its permit exactly when none of its valves is released or held the other way, and
-  fewer than 1,000 permits are live.
+  Such a plan gets its permit exactly when none of its valves is failed, released or held the other
+  way, and fewer than 1,000 permits are live.
 - A valve is set or verified only in the position that the plan demands, and only by a report about
   that valve. A refused step changes nothing.
+- A report is accepted exactly when its tag is in the drawing, and a clear exactly when its valve has
+  failed. Neither of those, nor a stop, changes what's held, released or taken, or what a valve waits
+  for. A clear changes no permit.
 - A permit that's shown as `isolated`, `issued`, `working` or `suspended` has every valve verified.
   It's `working` only if it was issued and accepted in the current shift.
 - A held valve is shown as released exactly when no live permit relies on it, or on anything that it
@@ -133,14 +174,17 @@ That a route passes them what was sent, and sends back what they return, is only
 - A held valve can be restored exactly when no live permit relies on it, it waits for nothing, the
   caller has taken it for that, and the position given is its normal one in the drawing, which for a
   vent is closed.
-- `taken_by` names whoever has the valve. `waits_for` has only what the valve waits for, and never more
-  than 200. It has all of that if `waits_for_count` is 200 or less.
+- `taken_by` names whoever has the valve, and `is_failed` says whether it has failed. `waits_for` has
+  only what the valve waits for, and never more than 200. It has all of that if `waits_for_count` is
+  200 or less.
 
 ## What's only tested
 
 - That a step or a take which is in order is accepted, and that every valve can be restored in the end.
   Simulated platforms check that on random drawings, plans and orders of work, with operators who are
   slow to arrive, and look at the pipes themselves after each move.
+- That a stopped permit can be isolated again, that a transfer which is in order is accepted, and all
+  that `GET /failures` shows.
 - That `waits_for_count` is right, and that `waits_for` has the first in order of tag.
 - That `GET /valves` is in a safe order, that a retry's reply is fresh, and that no more than 1,000
   valves are left closed for one vent.
@@ -149,15 +193,19 @@ That a route passes them what was sent, and sends back what they return, is only
 - Signing in and out, who may read or load the piping, and that a permit is issued to someone who is
   a crew lead.
 - The JSON that's read and sent, that the pages of a list leave nothing out, and that each signature
-  on a permit, each setting of a role and each drawing gets its line in the log.
+  on a permit, each report and clear, each setting of a role and each drawing gets its line in the
+  log.
 - Races between requests, crashes and disk faults, and the largest inputs (test/). The scripts in slow/
-  have the largest backlogs of unrestored valves. They take minutes, so `sh slow/run` runs them.
+  have the largest backlogs of unrestored valves, and a report of over 64 MiB. They take minutes, so
+  `sh slow/run` runs them. The very largest report, the slowest restoration, and a report and a cancel
+  once memory is full, were only tried by hand.
 
 ## What's checked as it runs
 
 Every change is refused unless only an admin changes a role, and the log is only added to, in the
-caller's name. Those two aren't proved. The proved rules about how a permit changes, who signs it and
-who takes, moves or gives back a valve are checked then too.
+caller's name. Those two aren't proved. The proved rules about how a permit changes, who signs it, where
+transferred work goes, and who takes, moves, gives back, reports or clears a valve are checked then
+too.
 
 Nothing can check that the drawing matches the platform, that a signature is truthful, that two
 accounts are two people, or that the server's clock is right. Nor can the service stop a hand on a
