@@ -45,9 +45,7 @@ fn Board.withdraw(edit self, ids: [Text], tag: Tag, stop: Stop) {
 
   claim @has_withdrawn(old self, ids, tag, stop)
 
-  for done, id in ids {
-    invariant @has_withdrawn(old self, ids[..done], tag, stop)
-
+  for id in ids {
     is_found = @permits.update(id, permit => permit.lose_valve(tag, stop))
     if not is_found { panic("a permit is never dropped") }
   }
