@@ -1,8 +1,11 @@
 # Notes
 
 ## Open questions for the owner
-1. **Which permits does a clear affect?** It changes none, but today its line is in the log of each
-   live permit that lists the valve then, as a report's is.
+1. **What should happen when a new drawing shows that a crew or an open vent isn't protected?** A
+   drawing can keep every held valve as it was, and still add a bypass or a source, or raise a
+   `required_closed`. The ticket on live drawings would accept it, but that breaks rules 1, 2 and 11, so
+   today it's refused. If the drawing is right, the danger is real, and the service stops nobody: the
+   admin has to tell the area authority.
 
 ## Rules that must always hold
 What rules 1, 2 and 11 say about pressure assumes that no valve has failed.
@@ -29,6 +32,8 @@ What rules 1, 2 and 11 say about pressure assumes that no valve has failed.
 14. Stopping, reporting and clearing never release a valve, or let a barrier be restored before its vent.
 15. Begun work always has a live permit covering its sections, until a lead finishes it.
 16. Size never defeats a report or a permit's end.
+17. Loading a drawing changes no permit, signature, take, failure or held valve.
+18. For as long as a valve is held, its tag means the same valve in the drawing.
 
 ## Other rules
 - The piping gives the required number of closed valves, for each pressure source. A planner can ask
@@ -36,7 +41,13 @@ What rules 1, 2 and 11 say about pressure assumes that no valve has failed.
 - The shift changes at 07:00 and 19:00, Norwegian time, whether or not anyone tells the service.
 - A permit is live from the moment that its plan is accepted until it's finished, canceled or
   transferred. So it holds its valves before it's issued, and while it's suspended or stopped.
-- The piping can be replaced only when every valve has been restored.
+- A new drawing has to have each held valve as it was, and each live permit's plan has to pass the plan
+  check's trace on it, even if none of its valves has been set yet.
+- A vent that's held open, and is cut off from pressure by the valves that ended permits have left closed
+  for it, has to be cut off by them in a new drawing too. One closed valve on each path is enough. That
+  isn't asked while a live permit keeps the vent open with all of its closed valves verified. A vent that
+  no source could reach at all counts as cut off, even if no valve was left closed for it.
+- A clear's line shows in the log of each live permit that lists the valve then, as a report's does.
 - A refused request changes nothing and isn't logged, since it may be a mistyped tag. So a set or a
   verify that says a barrier is open doesn't stop the work. That takes a stop, or a report of the valve.
 - A stopped permit can be stopped again, which replaces its `stopped`, tag and all. It can be canceled
