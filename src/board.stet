@@ -1,11 +1,11 @@
 // The permit board: the piping, the permits, and the valves that they hold. Its tables can be
 // edited only by the methods here.
-part takes, failures, transfers, board_rules, vent_safety, proofs/board
+part drawings, takes, failures, transfers, board_rules, vent_safety, proofs/board
 
 import json { Json }
 import server/store
 import ./permits { Permit, Person, Reason, Report, Signature, Status, Step, Stop, Transfer }
-import ./piping { Flaw, Piping, Position, Section, Tag }
+import ./piping { Flaw, Piping, Position, Section, Source, Tag, Vent }
 import ./plans { Plan, Problem }
 import ./tracing { Walk, leads }
 
@@ -48,7 +48,8 @@ pub data Summary is Json { id: Text, title: Text, status: Status }
 pub type Refusal =
   | no_piping
   | invalid_piping(List<Flaw>)
-  | piping_in_use
+  | piping_in_use(changed: List<Tag>)
+  | piping_exposes(Exposed)
   | unsafe_plan(List<Problem>)
   | conflicts(List<HeldValve>)
   | too_many_permits
@@ -274,17 +275,6 @@ fn Board.wanted_valve(self, tag: Tag, released: Bool?) -> HeldValve? {
   }
 
   if released is none or released == @is_released(tag) { @held_valve(tag) } else { none }
-}
-
-// Every plan was traced on the piping as it is, so that can't change while any valve is held.
-pub fn Board.replace_piping(edit self, take piping: Piping) {
-  claim succeeds == (piping.is_flawless() and (old @holds).size() == 0)
-  claim if (old self).is_valid() { @is_valid() and @may_follow(old self) }
-
-  flaws = piping.flaws()
-  if not flaws.is_empty() { fail Refusal.invalid_piping(flaws) }
-  if @holds.size() > 0 { fail Refusal.piping_in_use }
-  @drawings.put(piping_key, piping)
 }
 
 // The valves that a plan can't have. That includes a released one in either position, since an

@@ -171,7 +171,8 @@ test "a planner's sound plan becomes a permit, whose valves stay held after a cr
     verdict = crew.planner.post("/plans/check", json.encode(shuts_gauge()))
     expect verdict.json_at("is_acceptable") == "false"
     expect verdict.json_at("conflicts") == refused.json_at("details")
-    expect crew.admin.put("/piping", platform_json).text_at("error") == "piping_in_use"
+    renamed = platform_json.replace("V-105", "V-107")
+    expect crew.admin.put("/piping", renamed).text_at("error") == "piping_in_use"
   })
 }
 
@@ -506,8 +507,8 @@ fn with_piping(scene: fn()) {
   })
 }
 
-// The set-up above has to leave the board empty, so that the piping can be loaded again. This one
-// leaves a live permit and a failure, so that each read has something to show.
+// The set-up above leaves the board empty. This one leaves a live permit and a failure, so that
+// each read has something to show.
 fn set_up_readers(name: Str) -> Customer {
   admin = signed_in("/login", "root")
   (planner, dismissed) =

@@ -57,6 +57,18 @@ pub fn Piping.normal_positions(self) -> Map<Tag, Position> {
   positions
 }
 
+// Those of the tags that don't mean the valve or vent that they did in the earlier drawing, sorted.
+pub fn Piping.changed_since(self, earlier: Piping, tags: [Tag]) -> List<Tag> {
+  (valves, vents) = (Set.of(@valves), Set.of(@vents))
+  same_valves = earlier.valves.filter(valve => {
+    valves.has(valve) or valves.has(Valve { ..valve, from: valve.to, to: valve.from })
+  })
+
+  same_vents = earlier.vents.filter(vent => vents.has(vent))
+  same = Set.of(same_valves.map(valve => valve.tag) + same_vents.map(vent => vent.tag))
+  tags.filter(tag => not same.has(tag)).sorted()
+}
+
 pub type FlawKind = no_source | repeated_section | unknown_section | repeated_tag | joins_itself
 pub data Flaw is Json { kind: FlawKind, name: Text? = none }
 

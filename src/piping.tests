@@ -28,6 +28,27 @@ test "a valve joins two different sections" {
     == [Flaw { kind: :joins_itself, name: "V-105" }]
 }
 
+fn changed_by(old_text: Str, new_text: Str) -> List<Tag> {
+  drawing = json.decode<Piping>(platform_json.replace(old_text, new_text))
+  drawing.changed_since(platform(), platform().tags())
+}
+
+test "a valve keeps its tag, its sections in either order, and its normal position" {
+  ends = `"from": "wells", "to": "b_inlet"`
+  expect changed_by(ends, `"from": "b_inlet", "to": "wells"`) == []
+  expect changed_by(ends, `"from": "wells", "to": "b_outlet"`) == ["V-201"]
+  expect changed_by(ends, `"from": "b_outlet", "to": "b_inlet"`) == ["V-201"]
+  expect changed_by(`"normal": "closed"`, `"normal": "open"`) == ["V-301", "V-302"]
+  expect changed_by("V-201", "V-205") == ["V-201"]
+}
+
+test "a vent keeps its section, and can't swap tags with a valve" {
+  expect changed_by("b_inlet", "b_feed") == ["D-201", "V-201", "V-202"]
+  var swapped = platform()
+  swap(edit swapped.valves[0].tag, edit swapped.vents[0].tag)
+  expect swapped.changed_since(platform(), platform().tags()) == ["D-101", "V-101"]
+}
+
 test "a source needs a closed valve, and a tag has to fit in a path" {
   expect flaws_after(`"required_closed": 1`, `"required_closed": 0`) fails json.Error { .. }
   expect flaws_after("V-101", each("", "V/101", "..")) fails json.Error { .. }

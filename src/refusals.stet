@@ -1,13 +1,15 @@
 // The response to each refusal. It has the same `error` and `message` as the library's own errors.
 import json { Json }
 import server/http { Response }
-import ./board { max_live_permits }
+import ./board { Exposed, max_live_permits }
 
 pub fn response_to(refusal: board.Refusal) -> Response {
   match refusal {
     :no_piping => plain(409, "no_piping", "No piping has been loaded.")
     :invalid_piping(flaws) => with_details(422, "invalid_piping", "The piping has flaws.", flaws)
-    :piping_in_use => plain(409, "piping_in_use", "Every valve has to be restored first.")
+    :piping_in_use(tags) =>
+      with_details(409, "piping_in_use", "These held valves are missing or have changed.", tags)
+    :piping_exposes(exposed) => exposure(exposed)
     :unsafe_plan(problems) => with_details(422, "unsafe_plan", "The plan isn't safe.", problems)
     :conflicts(valves) => with_details(
       409,
@@ -35,6 +37,18 @@ pub fn response_to(refusal: board.Refusal) -> Response {
     :valve_failed(tags) => with_details(409, "valve_failed", "These valves have failed.", tags)
     :not_failed => plain(409, "not_failed", "That valve isn't marked as failed.")
   }
+}
+
+// No held valve has changed, so `details` is empty.
+fn exposure(exposed: Exposed) -> Response {
+  body = json.object()
+    .put("error", "piping_in_use")
+    .put("message", "On this drawing, pressure gets past the valves of these permits and vents.")
+    .put("details", List<Text>())
+    .put("permits", exposed.permits)
+    .put("vents", exposed.vents)
+
+  http.json(409, body.finish())
 }
 
 fn plain(status: u16, code: Str, message: Str) -> Response {

@@ -1,13 +1,19 @@
 // What the tests of several modules share.
 import json
 import ./permits { Person, Report, Signature, Step }
-import ./piping { Piping }
+import ./piping { Piping, Section, Tag, Valve }
 import ./plans { Plan }
 
 pub const platform_json: Str = embed "../examples/platform.json"
 
 pub fn platform() -> Piping {
   json.try_decode<Piping>(platform_json) else panic("the example platform can't be read")
+}
+
+// The example platform, with one more valve.
+pub fn with_bypass(from: Section, to: Section) -> Piping {
+  bypass = Valve { tag: "V-901", from, to, normal: :closed }
+  Piping { ..platform(), valves: platform().valves + [bypass] }
 }
 
 // Two closed valves on each process line, with a bleed between them, and one on the wash water.
