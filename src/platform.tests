@@ -90,6 +90,35 @@ fn random_sound_plans(piping: Piping, edit rng: random.Rng) -> List<Plan> {
   plans
 }
 
+// The drawing with one thing added, changed or removed. It has no flaws, and keeps a valve.
+fn revised(take piping: Piping, edit rng: random.Rng) -> Piping {
+  (size, at) = (piping.sections.size, rng.below(piping.sections.size))
+  (here, there) = (piping.sections[at], piping.sections[(at + 1 + rng.below(size - 1)) % size])
+  (tag, index) = ("N{rng.below(4)}", rng.below(piping.valves.size))
+  (is_new, valve) = (not piping.tags().has(tag), copy piping.valves[index])
+  match rng.below(10) {
+    0..=2 if is_new => piping.valves.push(Valve { tag, from: here, to: there, normal: :closed })
+    3 if is_new => piping.vents.push(Vent { tag, section: here })
+    4 => {
+      piping.sources.truncate(1)
+      piping.sources.push(Source { section: here, required_closed: 1 })
+    }
+    5 => piping.sources[0].required_closed = 1 + rng.below(2)
+    6 => piping.valves[index] = Valve { ..valve, from: valve.to, to: valve.from }
+    7 => piping.valves[index].normal = if valve.normal is :open { :closed } else { :open }
+    8 if piping.vents.size > 1 => piping.vents[0].section = here
+    else => if piping.valves.size > 1 { _ = piping.valves.remove(index) }
+  }
+
+  piping
+}
+
+fn meaning(piping: Piping, tag: Tag) -> Text? {
+  if piping.vents.first_where(vent => vent.tag == tag) is some(vent) { return "on {vent.section}" }
+  valve = try piping.valves.first_where(valve => valve.tag == tag)
+  "{valve.normal} between {[valve.from, valve.to].sorted()}"
+}
+
 // A move that an operator has been told to make, and is on the way to. With no permit, it restores.
 data Errand { operator: Text, tag: Tag, position: Position, permit: Int? }
 
@@ -104,6 +133,7 @@ type World {
   has_slow_operators: Bool,
   errands: List<Errand> = [],
   now: Moment = Moment.epoch(),
+  has_revisions: Bool = false,
 
   // Reported valves don't really leak here, so the pipes still have to be safe after every move.
   has_reports: Bool,
@@ -311,6 +341,42 @@ fn World.raise_alarms(edit self, edit rng: random.Rng) {
   expect @holdings() == holdings
 }
 
+// The pipes become whatever the board accepts, and it has to have a reason for what it refuses.
+fn World.revise(edit self, edit rng: random.Rng) {
+  (drawing, holdings) = (revised(@piping, edit rng), @holdings())
+  held = holdings.map(holding => holding.0).sorted()
+  changed = held.filter(tag => meaning(drawing, tag) != meaning(@piping, tag))
+  unsafe = @live.filter(id => not is_safe(drawing, @submitted[id])).map(id => "{id}").sorted()
+  @board.replace_piping(drawing) catch refusal {
+    if not changed.is_empty() {
+      expect refusal == :piping_in_use(changed)
+      return
+    }
+
+    :piping_exposes(exposed) = refusal else panic("no held valve has changed")
+    expect exposed.permits == unsafe and unsafe.size + exposed.vents.size > 0
+    for vent in drawing.vents.filter(vent => exposed.vents.has(vent.tag)) {
+      waiting = holdings.filter(holding => holding.3.has(vent.tag)).map(holding => holding.0)
+      expect @board.held_valve(vent.tag)?.held == :open
+      expect is_cut_off(@piping, waiting, vent) and not is_cut_off(drawing, waiting, vent)
+    }
+
+    return
+  }
+
+  expect changed == [] and unsafe == [] and @holdings() == holdings
+  @positions.retain((tag, _) => held.has(tag))
+  @plans.retain(plan => plan.tags().all(tag => drawing.tags().has(tag)) and is_safe(drawing, plan))
+  if @plans.size < 3 { @plans.extend(random_sound_plans(drawing, edit rng)) }
+  @piping = drawing
+}
+
+fn is_cut_off(piping: Piping, closed: [Tag], vent: Vent) -> Bool {
+  piping.sources.all(
+    source => fewest_closed(piping.valves, closed, source.section, vent.section) != 0
+  )
+}
+
 // The second round finds the valves that waited for a vent in the first.
 fn World.restore_what_is_allowed(edit self) {
   for tag in @piping.tags() + @piping.tags() { _ = @restore(tag) }
@@ -365,8 +431,12 @@ fn World.expect_no_harm(self) {
 
     for section in plan.work {
       for source in @piping.sources {
-        expect fewest_closed(valves, closed, source.section, section) is some(count)
-          and count >= max(plan.required_closed, source.required_closed)
+        count = fewest_closed(valves, closed, source.section, section) else {
+          expect @has_revisions  // Only a revision leaves sections with no pipe between them.
+          continue
+        }
+
+        expect count >= max(plan.required_closed, source.required_closed)
       }
 
       expect open_vents.any(vent => fewest_closed(valves, closed, vent.section, section) == 0)
@@ -377,7 +447,8 @@ fn World.expect_no_harm(self) {
 fn World.take_a_turn(edit self, edit rng: random.Rng) {
   id = if @live.is_empty() { none } else { some(@live[rng.below(@live.size)]) }
   match (rng.below(10), id) {
-    (0 | 1, _) | (_, none) if rng.below(2) == 0 => @submit(copy @plans[rng.below(@plans.size)])
+    (0 | 1, _) | (_, none) if rng.below(2) == 0 and not @plans.is_empty() =>
+      @submit(copy @plans[rng.below(@plans.size)])
     (2 | 3 | 4, some(live)) => @operate(live, 1 + rng.below(4))
     (5, some(live)) =>
       _ = @take_step(live, :issue(person("dag")), "astrid") and @take_step(live, :accept, "dag")
@@ -399,6 +470,7 @@ fn World.run(edit self, turns: Size, edit rng: random.Rng) {
     @take_a_turn(edit rng)
     if @has_slow_operators { @run_errands(edit rng) }
     if @has_reports { @raise_alarms(edit rng) }
+    if @has_revisions and rng.below(3) == 0 { @revise(edit rng) }
     @expect_no_harm()
   }
 
@@ -437,4 +509,10 @@ test "that holds on random drawings too, one after another on the same board" (s
     world.positions = Map()
     world.run(50, edit rng)
   }
+}
+
+test "that holds while the drawing is revised under the permits" (seed: u32) {
+  set_time_limit(120s)
+  var world = World { ..each_world(), has_revisions: true }, rng = random.new(seed)
+  world.run(80, edit rng)
 }
