@@ -5,9 +5,9 @@ part drawings, takes, failures, transfers, board_rules, vent_safety, proofs/boar
 import json { Json }
 import server/store
 import ./permits { Permit, Person, Reason, Report, Signature, Status, Step, Stop, Transfer }
-import ./piping { Flaw, Piping, Position, Section, Source, Tag, Vent }
-import ./plans { Plan, Problem }
-import ./tracing { Walk, leads }
+import ./piping { Flaw, Piping, Position, Section, Tag, Vent }
+import ./plans { Plan, Problem, Survey }
+import ./tracing { Network, Walk, leads }
 
 // A valve or a vent that's out of production. It's held from when a permit first lists it
 // until an operator has restored it.

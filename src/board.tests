@@ -380,7 +380,10 @@ fn Board.exposed_by(edit self, drawing: Piping) -> List<Text> {
 }
 
 fn with_source(section: Section, required_closed: piping.ValveCount) -> Piping {
-  Piping { ..platform(), sources: platform().sources + [Source { section, required_closed }] }
+  Piping {
+    ..platform(),
+    sources: platform().sources + [piping.Source { section, required_closed }],
+  }
 }
 
 test "a drawing can't leave a live permit short of closed valves, even one with none set yet" {

@@ -15,7 +15,8 @@ pub fn Board.replace_piping(edit self, take piping: Piping) {
     changed = piping.changed_since(earlier, @holds.all().keys())
     if not changed.is_empty() { fail Refusal.piping_in_use(changed) }
 
-    (permits, vents) = (@unsafe_permits(piping), @exposed_vents(earlier, piping))
+    survey = Survey(piping)
+    (permits, vents) = (@unsafe_permits(survey), @exposed_vents(earlier, survey))
     if not permits.is_empty() or not vents.is_empty() {
       fail Refusal.piping_exposes(Exposed { permits, vents })
     }
@@ -24,30 +25,28 @@ pub fn Board.replace_piping(edit self, take piping: Piping) {
   @drawings.put(piping_key, piping)
 }
 
-fn Board.unsafe_permits(self, piping: Piping) -> List<Text> {
+fn Board.unsafe_permits(self, survey: Survey) -> List<Text> {
   @permits.all_with_key(it => it.live, live_key).keys().filter(id => {
-    @permits.read(id, permit => permit.plan.problems(piping).is_empty()) == false
+    @permits.read(id, permit => permit.plan.problems_in(survey).is_empty()) == false
   })
 }
 
 // An ended permit's vent may still be open, with only the valves that were left closed for it to
 // keep pressure away, unless a live permit has taken over.
-fn Board.exposed_vents(self, earlier: Piping, piping: Piping) -> List<Tag> {
-  exposed = piping.vents.filter(vent => {
+fn Board.exposed_vents(self, earlier: Piping, survey: Survey) -> List<Tag> {
+  network = Network(earlier.valves, earlier.sources)
+  exposed = survey.piping.vents.filter(vent => {
     @permits.count_by(it => it.shields, vent.tag) == 0
-      and @holds.read(vent.tag, hold => {
-        closed = hold.behind.keys()
-        hold.position is :open
-          and reaches(piping, closed, vent)
-          and not reaches(earlier, closed, vent)
-      }) == true
+      and @holds.read(vent.tag, hold => hold.position) == :open
+      and @reaches(survey.network, vent)
+      and not @reaches(network, vent)
   })
 
   exposed.map(vent => vent.tag).sorted()
 }
 
-// Whether pressure has a path to the vent with no closed valve on it.
-fn reaches(piping: Piping, closed: [Tag], vent: Vent) -> Bool {
-  sources = piping.sources.map(source => Source { ..source, required_closed: 1 })
-  tracing.follow(piping.valves, closed, sources).reaches(vent.section)
+// Whether pressure has a path to the vent that crosses none of the valves left closed for it.
+fn Board.reaches(self, network: Network, vent: Vent) -> Bool {
+  closed = @holds.read(vent.tag, hold => hold.behind.keys()) else []
+  network.follow(closed, at_most: 1).reaches(vent.section)
 }

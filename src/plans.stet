@@ -2,7 +2,7 @@
 // no credit for a valve that another permit holds, since that permit may end first.
 import json { Json }
 import ./piping { Piping, Position, Section, Source, Tag, Valve, ValveCount, all_differ, repeats }
-import ./tracing { Path, Trace, Walk, crossed, leads }
+import ./tracing { Network, Path, Trace, Walk, crossed, leads }
 
 // `close` and `open` may each name valves and vents. `required_closed` can raise the number of
 // closed valves that each source requires, as for hot work, and can't lower it.
@@ -115,31 +115,53 @@ pub proof fn sound_plan_is_definite(plan: Plan, piping: Piping) {
   claim every tag in plan.open { not plan.close.has(tag) }
 }
 
-// Returns what's wrong with the plan. A slip in its names is reported alone, since a trace of such
-// a plan would mislead.
+// A drawing that's ready to have any number of plans checked on it.
+pub type Survey {
+  pub readonly piping: read Piping,
+  pub readonly network: Network,
+  sections: Set<Section>,
+  tags: Set<Tag>,
+}
+  claim identical(@network.valves, @piping.valves) and identical(@network.sources, @piping.sources)
+  claim every section: Section { @sections.has(section) == @piping.sections.has(section) }
+  claim every tag: Tag { @tags.has(tag) == @piping.has_tag(tag) }
+
+pub fn Survey.new(piping: Piping) -> Survey {
+  claim identical(result.piping, piping)
+
+  network = Network(piping.valves, piping.sources)
+  Survey { piping, network, sections: Set.of(piping.sections), tags: Set.of(piping.tags()) }
+}
+
 pub fn Plan.problems(self, piping: Piping) -> List<Problem> {
   claim result.is_empty() == @is_sound(piping)
 
-  var problems = @naming_problems(piping)
-  if not problems.is_empty() { return problems }
-  if @leak_to_work(piping) is some(leak) { problems.push(:work_not_isolated(leak)) }
-  if @leak_to_opened(piping) is some(leak) { problems.push(:opened_to_pressure(leak)) }
+  @problems_in(Survey(piping))
+}
 
-  undrained = @undrained(piping)
+// Returns what's wrong with the plan. A slip in its names is reported alone, since a trace of such
+// a plan would mislead.
+pub fn Plan.problems_in(self, survey: Survey) -> List<Problem> {
+  claim result.is_empty() == @is_sound(survey.piping)
+
+  var problems = @naming_problems(survey)
+  if not problems.is_empty() { return problems }
+  if @leak_to_work(survey) is some(leak) { problems.push(:work_not_isolated(leak)) }
+  if @leak_to_opened(survey) is some(leak) { problems.push(:opened_to_pressure(leak)) }
+
+  undrained = @undrained(survey.piping)
   if not undrained.is_empty() { problems.push(:work_not_drained(Names { names: undrained })) }
   problems
 }
 
-fn Plan.naming_problems(self, piping: Piping) -> List<Problem> {
-  claim result.is_empty() == @is_well_named(piping)
+fn Plan.naming_problems(self, survey: Survey) -> List<Problem> {
+  claim result.is_empty() == @is_well_named(survey.piping)
 
   var problems = List<Problem>()
-  sections = Set.of(piping.sections)
-  strays = @work.filter(section => not sections.has(section))
+  strays = @work.filter(section => not survey.sections.has(section))
   if not strays.is_empty() { problems.push(:unknown_sections(Names { names: strays })) }
 
-  tags = Set.of(piping.tags())
-  unknown = @tags().filter(tag => not tags.has(tag))
+  unknown = @tags().filter(tag => not survey.tags.has(tag))
   if not unknown.is_empty() { problems.push(:unknown_tags(Names { names: unknown })) }
 
   repeated = repeats(@tags())
@@ -147,25 +169,20 @@ fn Plan.naming_problems(self, piping: Piping) -> List<Problem> {
   problems
 }
 
-fn Plan.leak_to_work(self, piping: Piping) -> Leak? {
-  claim (result is none) == @isolates(piping)
+fn Plan.leak_to_work(self, survey: Survey) -> Leak? {
+  claim (result is none) == @isolates(survey.piping)
 
-  sources = piping.sources.map(source => {
-    Source { ..source, required_closed: max(source.required_closed, @required_closed) }
-  })
-
-  trace = tracing.follow(piping.valves, @close, sources)
+  trace = survey.network.follow(@close, at_least: @required_closed)
   exposed = @work.filter(section => trace.reaches(section))
   first = try exposed.first()
   Leak { names: exposed, example: trace.path_to(first) }
 }
 
-fn Plan.leak_to_opened(self, piping: Piping) -> Leak? {
-  claim (result is none) == @opens_nothing_to_pressure(piping)
+fn Plan.leak_to_opened(self, survey: Survey) -> Leak? {
+  claim (result is none) == @opens_nothing_to_pressure(survey.piping)
 
-  sources = piping.sources.map(source => Source { ..source, required_closed: 1 })
-  trace = tracing.follow(piping.valves, @close, sources)
-  opened = Set.of(@open)
+  trace = survey.network.follow(@close, at_most: 1)
+  (piping, opened) = (survey.piping, Set.of(@open))
   vents = piping.vents.filter(vent => opened.has(vent.tag) and trace.reaches(vent.section))
 
   // An open valve has the same pressure on both sides, so either will do.
@@ -180,10 +197,36 @@ fn Plan.leak_to_opened(self, piping: Piping) -> Leak? {
 fn Plan.undrained(self, piping: Piping) -> List<Section> {
   claim result.is_empty() == @drains(piping)
 
+  opened = Set.of(@open)
   outlets = piping.vents
-    .filter(vent => @open.has(vent.tag))
+    .filter(vent => opened.has(vent.tag))
     .map(vent => Source { section: vent.section, required_closed: 1 })
 
-  trace = tracing.follow(piping.valves.filter(valve => @open.has(valve.tag)), [], outlets)
+  valves = piping.valves.filter(valve => opened.has(valve.tag))
+  network = Network(valves, outlets)
+  trace = network.follow([])
+  prove valves == piping.valves.filter(valve => @open.has(valve.tag))
+  prove network.sources_within(1, 9) == outlets
+  prove every vent in piping.vents {
+    not @open.has(vent.tag) or outlets.has(Source { section: vent.section, required_closed: 1 })
+  }
+
+  prove every section: Section {
+    trace.reaches(section) == tracing.falls_short(valves, [], outlets, section, 1)
+  }
+
+  prove every vent in piping.vents {
+    every section: Section {
+      every walk: Walk {
+        if @open.has(vent.tag) and leads(valves, vent.section, walk.path, section) {
+          trace.reaches(section)
+        }
+      }
+    }
+  } by {
+    prove crossed(walk.path, []) == 0
+    prove outlets.has(Source { section: vent.section, required_closed: 1 })
+  }
+
   @work.filter(section => not trace.reaches(section))
 }

@@ -1,18 +1,22 @@
 import ./model { fewest_closed }
 import ./samples { platform }
 
-fn traced(closed: [Tag]) -> Trace { follow(platform().valves, closed, platform().sources) }
+const example: piping.Piping = platform()
+
+fn network() -> Network { Network(example.valves, example.sources) }
 
 test "pressure goes round a closed valve, and flows backward" {
-  trace = traced(["V-101", "V-102", "V-106"])
+  pipes = network()
+  trace = pipes.follow(["V-101", "V-102", "V-106"])
   expect trace.reaches("separator_a")
   expect trace.path_to("separator_a")
     == Path { source: "export_line", valves: ["V-104", "V-103"], closed: 0, required_closed: 2 }
 }
 
 test "a normally closed valve counts only if it's named" {
-  expect traced(["V-201", "V-202", "V-203", "V-204", "V-302"]).reaches("separator_b")
-  expect not traced(["V-201", "V-202", "V-203", "V-204", "V-302", "V-301"]).reaches("separator_b")
+  closed: List<Tag> = ["V-201", "V-202", "V-203", "V-204", "V-302"]
+  expect network().follow(closed).reaches("separator_b")
+  expect not network().follow(closed + ["V-301"]).reaches("separator_b")
 }
 
 type Spot = Int where 0 <= it <= 5
@@ -29,7 +33,8 @@ test "a trace agrees with trying every path" (links: List<Link>, demands: List<(
   sources = demands.first_items(3)
     .map(((spot, demand)) => Source { section: "s{spot}", required_closed: demand })
 
-  trace = follow(valves, closed, sources)
+  pipes = Network(valves, sources)
+  trace = pipes.follow(closed)
   for spot in 0..=5 {
     section: Section = "s{spot}"
     expect trace.reaches(section) == sources.any(source => {

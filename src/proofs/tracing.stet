@@ -5,14 +5,37 @@ spec fn touches(valve: Valve, section: Section) -> Bool {
   valve.from == section or valve.to == section
 }
 
-spec fn lists_links(links: Map<Section, List<Size>>, valves: [Valve], count: Int) -> Bool {
-  every section: Section {
+spec fn far_side(valve: Valve, section: Section) -> Section {
+  if valve.from == section { valve.to } else { valve.from }
+}
+
+spec fn is_numbering(numbers: Map<Section, Size>, names: [Section]) -> Bool {
+  (every number, name in names { numbers.get(name) == number }) and every name: Section {
+    if numbers.get(name) is some(number) { number < names.size and names[number] == name }
+  }
+}
+
+spec fn lists_links(links: [List<Size>], ends: [(Size, Size)], count: Int) -> Bool {
+  every number, indexes in links {
     every index: Size {
-      (links.get(section) is some(indexes) and indexes.has(index))
-        == (index < count and index < valves.size and touches(valves[index], section))
+      indexes.has(index)
+        == (index < count
+          and index < ends.size
+          and (ends[index].0 == number or ends[index].1 == number))
     }
   }
 }
+
+spec fn lists_tags(tagged: Map<Tag, List<Size>>, valves: [Valve], count: Int) -> Bool {
+  every tag: Tag {
+    every index: Size {
+      (tagged.get(tag) is some(indexes) and indexes.has(index))
+        == (index < count and index < valves.size and valves[index].tag == tag)
+    }
+  }
+}
+
+spec fn Trace.is_of(self, network: Network) -> Bool { identical(@network, network) }
 
 spec fn Trace.starts_from(self, sources: [Source]) -> Bool {
   every source in sources { @shortfall(source.section) >= source.required_closed }
