@@ -10,7 +10,9 @@ import ./state { database }
 
 pub fn add_routes(edit router: http.Router<Text>) {
   router.read("GET /piping", show)
-  router.with(http.Options { max_body: 16 << 20, cpu: 2s }, group => {
+
+  // Each live permit and open vent is traced again, which takes about 7 s at the limits.
+  router.with(http.Options { max_body: 16 << 20, cpu: 60s, time_limit: 5m }, group => {
     // allow(mass-assignment): the admin supplies the whole drawing.
     group.write("PUT /piping", load)
   })

@@ -50,9 +50,15 @@ pub fn timed(what: Str, client: web.Client, method: Str, path: Url, body: Str = 
 }
 
 // The same, for a write that has to get 409.
-pub fn timed_conflict(what: Str, client: web.Client, path: Url, body: Str = "") -> json.Doc {
+pub fn timed_conflict(
+  what: Str,
+  client: web.Client,
+  path: Url,
+  body: Str = "",
+  method: Str = "POST",
+) -> json.Doc {
   began = Clock.monotonic()
-  request = web.Request { method: "POST", body: :bytes("application/json", copy body.bytes) }
+  request = web.Request { method, body: :bytes("application/json", copy body.bytes) }
   :response(reply) = client.send(path, request) else panic("there was no response")
   print_time(what, began)
   if reply.status != 409 { panic("it wasn't refused with 409") }
