@@ -5,9 +5,9 @@ part drawings, takes, failures, transfers, board_rules, vent_safety, proofs/boar
 import json { Json }
 import server/store
 import ./permits { Permit, Person, Reason, Report, Signature, Status, Step, Stop, Transfer }
-import ./piping { Flaw, Piping, Position, Section, Tag, Vent }
+import ./piping { Flaw, Piping, Position, Section, Source, Tag, Valve, Vent, tags_are_unique }
 import ./plans { Plan, Problem, Survey }
-import ./tracing { Network, Walk, leads }
+import ./tracing { Network, Walk, crossed, falls_short, leads }
 
 // A valve or a vent that's out of production. It's held from when a permit first lists it
 // until an operator has restored it.
@@ -294,6 +294,8 @@ pub fn Board.conflicts(self, plan: Plan) -> List<HeldValve> {
 
 // Adds a permit, and holds its valves from this moment on.
 pub fn Board.add_permit(edit self, id: Str, take permit: Permit) {
+  require not permit.has_lost_barriers
+
   // Just the sound plans that are in nobody's way and list no failed valve get a permit, up to the
   // limit.
   claim succeeds
@@ -418,8 +420,21 @@ fn Board.leave_barriers(edit self, plan: Plan) {
     }
   }
 
+  claim if @drawings.row(piping_key) is some(piping) {
+    every vent in piping.vents {
+      if (old self).shuts_in(piping.valves, piping.sources, vent)
+          or (plan.is_sound(piping) and plan.open.has(vent.tag) and not @is_shielded(vent.tag)) {
+        @shuts_in(piping.valves, piping.sources, vent)
+      }
+    }
+  }
+
   for done, tag in plan.open {
     invariant @holds_the_same_way(old self)
+    invariant every opened in plan.open[..done] {
+      @is_shielded(opened) or @holds.row(opened) is not none
+    }
+
     invariant every other: Tag {
       every opened: Tag {
         @is_barrier_for(other, opened)
@@ -433,6 +448,10 @@ fn Board.leave_barriers(edit self, plan: Plan) {
     if @permits.count_by(it => it.shields, tag) > 0 { continue }
     is_held = @holds.update(tag, hold => hold.behind.extend(plan.close))
     if not is_held { panic("a permit's valves are held until it ends") }
+  }
+
+  proof if @drawings.row(piping_key) is some(piping) {
+    left_barriers_shut_in(old self, self, plan, piping)
   }
 }
 

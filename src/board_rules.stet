@@ -146,6 +146,8 @@ spec fn Board.knows_normals(self) -> Bool {
   if @drawings.row(piping_key) is some(piping) {
     (every valve in piping.valves { @restores_to(valve.tag, valve.normal) })
       and every vent in piping.vents { @restores_to(vent.tag, :closed) }
+  } else {
+    every tag: Tag { @holds.row(tag) is none }
   }
 }
 
@@ -218,6 +220,41 @@ pub spec fn Board.may_follow(self, before: Board) -> Bool {
     and @keeps_guards(before)
     and @opens_behind_barriers(before)
     and @acts_on_reports(before)
+    and @keeps_held_tags(before)
+    and @trusts_only_verified(before)
+}
+
+// For as long as a valve is held, its tag means the same valve in the drawing.
+spec fn Board.keeps_held_tags(self, before: Board) -> Bool {
+  identical(@drawings.row(piping_key), before.drawings.row(piping_key))
+    or (@drawings.row(piping_key) is some(piping)
+      and if before.drawings.row(piping_key) is some(earlier) {
+        every tag: Tag { before.holds.row(tag) is none or piping.keeps(earlier, tag) }
+      })
+}
+
+// The board counts on this valve's being closed, to keep pressure from something that may be open.
+spec fn Board.trusts(self, tag: Tag) -> Bool {
+  (any opened: Tag { @is_barrier_for(tag, opened) }) or any id: Text {
+    @permits.row(id) is some(permit)
+      and permit.is_live()
+      and permit.has_ever_had_barriers()
+      and permit.plan.close.has(tag)
+  }
+}
+
+// It comes to count on a valve only as all of a live permit's closed valves are verified.
+spec fn Board.trusts_only_verified(self, before: Board) -> Bool {
+  every tag: Tag {
+    if @trusts(tag) and not before.trusts(tag) {
+      any id: Text {
+        @permits.row(id) is some(permit)
+          and permit.is_live()
+          and permit.has_barriers()
+          and permit.plan.close.has(tag)
+      }
+    }
+  }
 }
 
 // So any signature that a live permit has for a valve is later than that valve's latest report.
@@ -242,15 +279,39 @@ spec fn Board.keeps_releases(self, before: Board) -> Bool {
   }
 }
 
+// Every path from a pressure source to the vent crosses a valve that was left closed for it.
+spec fn Board.shuts_in(self, valves: [Valve], sources: [Source], vent: Vent) -> Bool {
+  @holds.row(vent.tag) is some(hold) and is_cut_off(valves, hold.behind, sources, vent.section)
+}
+
+spec fn is_cut_off(valves: [Valve], closed: Set<Tag>, sources: [Source], section: Section) -> Bool {
+  opaque
+
+  every source in sources {
+    every walk: Walk {
+      if leads(valves, source.section, walk.path, section) {
+        any valve in walk.path { closed.has(valve.tag) }
+      }
+    }
+  }
+}
+
 // This permit's closed valves were once all verified, and still have to stay closed for `opened`.
+// Once it has ended, the drawing may change, so long as pressure still can't get to a vent.
 spec fn Board.guards(self, id: Text, opened: Tag) -> Bool {
   @permits.row(id) is some(permit)
     and permit.has_ever_had_barriers()
     and permit.plan.open.has(opened)
-    and @holds.row(opened) is not none
+    and @holds.row(opened)?.position == :open
     and @drawings.row(piping_key) is some(piping)
-    and permit.plan.is_sound(piping)
-    and (permit.is_live() or every tag in permit.plan.close { @is_barrier_for(tag, opened) })
+    and if permit.is_live() {
+      permit.plan.is_sound(piping)
+    } else {
+      (every tag in permit.plan.close { @is_barrier_for(tag, opened) })
+        and every vent in piping.vents {
+          vent.tag != opened or @shuts_in(piping.valves, piping.sources, vent)
+        }
+    }
 }
 
 // A permit's closed valves guard what it opened until that's restored, or a live permit takes over.

@@ -6,7 +6,36 @@ part of board
 // to pressure.
 pub data Exposed { permits: List<Text>, vents: List<Tag> }
 
+// The drawing has each held valve as it was, and exposes no live permit and no vent.
+spec fn Board.has_room_for_drawing(self, piping: Piping) -> Bool {
+  if @drawings.row(piping_key) is some(earlier) {
+    (every tag: Tag { @holds.row(tag) is none or piping.keeps(earlier, tag) })
+      and @suits_live_permits(piping)
+      and every vent in piping.vents { not @exposes(earlier, piping, vent) }
+  }
+}
+
+spec fn Board.suits_live_permits(self, piping: Piping) -> Bool {
+  every id: Text {
+    if @permits.row(id) is some(permit) and permit.is_live() { permit.plan.is_sound(piping) }
+  }
+}
+
+// An ended permit's vent may still be open, with only the valves that were left closed for it to
+// keep pressure away, unless a live permit has taken over.
+spec fn Board.exposes(self, earlier: Piping, piping: Piping, vent: Vent) -> Bool {
+  @holds.row(vent.tag)?.position == :open
+    and not @is_shielded(vent.tag)
+    and @shuts_in(earlier.valves, earlier.sources, vent)
+    and not @shuts_in(piping.valves, piping.sources, vent)
+}
+
 pub fn Board.replace_piping(edit self, take piping: Piping) {
+  claim succeeds == (piping.is_flawless() and (old self).has_room_for_drawing(piping))
+
+  // It changes no permit, signature, take, failure or held valve.
+  claim identical(self, Board { ..old self, drawings: @drawings })
+  claim if succeeds { @drawings.row(piping_key) == piping } else { identical(self, old self) }
   claim if (old self).is_valid() { @is_valid() and @may_follow(old self) }
 
   flaws = piping.flaws()
@@ -23,30 +52,40 @@ pub fn Board.replace_piping(edit self, take piping: Piping) {
   }
 
   @drawings.put(piping_key, piping)
+  proof if (old self).is_valid() { new_drawing_keeps_rules(old self, self, old piping) }
 }
 
 fn Board.unsafe_permits(self, survey: Survey) -> List<Text> {
+  claim result.is_empty() == @suits_live_permits(survey.piping)
+
   @permits.all_with_key(it => it.live, live_key).keys().filter(id => {
     @permits.read(id, permit => permit.plan.problems_in(survey).is_empty()) == false
   })
 }
 
-// An ended permit's vent may still be open, with only the valves that were left closed for it to
-// keep pressure away, unless a live permit has taken over.
 fn Board.exposed_vents(self, earlier: Piping, survey: Survey) -> List<Tag> {
+  claim result.is_empty()
+    == every vent in survey.piping.vents { not @exposes(earlier, survey.piping, vent) }
+
   network = Network(earlier.valves, earlier.sources)
   exposed = survey.piping.vents.filter(vent => {
-    @permits.count_by(it => it.shields, vent.tag) == 0
-      and @holds.read(vent.tag, hold => hold.position) == :open
-      and @reaches(survey.network, vent)
-      and not @reaches(network, vent)
+    @is_left_open(vent.tag) and @reaches(survey.network, vent) and not @reaches(network, vent)
   })
 
   exposed.map(vent => vent.tag).sorted()
 }
 
+fn Board.is_left_open(self, tag: Tag) -> Bool {
+  claim result == (@holds.row(tag)?.position == :open and not @is_shielded(tag))
+
+  @holds.read(tag, hold => hold.position) == :open and @permits.count_by(it => it.shields, tag) == 0
+}
+
 // Whether pressure has a path to the vent that crosses none of the valves left closed for it.
 fn Board.reaches(self, network: Network, vent: Vent) -> Bool {
-  closed = @holds.read(vent.tag, hold => hold.behind.keys()) else []
+  claim result == not @shuts_in(network.valves, network.sources, vent)
+
+  closed = @holds.read(vent.tag, hold => hold.behind.keys()) else panic("an open vent is held")
+  proof shut_in_by(self, network, closed, vent)
   network.follow(closed, at_most: 1).reaches(vent.section)
 }

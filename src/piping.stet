@@ -57,8 +57,27 @@ pub fn Piping.normal_positions(self) -> Map<Tag, Position> {
   positions
 }
 
+// The tag means the same valve or vent as it did in the earlier drawing.
+pub spec fn Piping.keeps(self, earlier: Piping, tag: Tag) -> Bool {
+  (any was in earlier.valves {
+    was.tag == tag and any valve in @valves { valve.is_same_as(was) }
+  }) or any was in earlier.vents { was.tag == tag and @vents.has(was) }
+}
+
+spec fn Valve.is_same_as(self, other: Valve) -> Bool {
+  @tag == other.tag
+    and @normal == other.normal
+    and ((@from == other.from and @to == other.to) or (@from == other.to and @to == other.from))
+}
+
 // Those of the tags that don't mean the valve or vent that they did in the earlier drawing, sorted.
 pub fn Piping.changed_since(self, earlier: Piping, tags: [Tag]) -> List<Tag> {
+  claim every tag: Tag {
+    result.has(tag) == (tags.has(tag) and not @keeps(earlier, tag))
+  }
+
+  claim result.is_sorted()
+
   (valves, vents) = (Set.of(@valves), Set.of(@vents))
   same_valves = earlier.valves.filter(valve => {
     valves.has(valve) or valves.has(Valve { ..valve, from: valve.to, to: valve.from })
@@ -88,6 +107,22 @@ spec fn Piping.lists_its_sections(self) -> Bool {
   (every source in @sources { @sections.has(source.section) })
     and (every valve in @valves { @sections.has(valve.from) and @sections.has(valve.to) })
     and every vent in @vents { @sections.has(vent.section) }
+}
+
+pub proof fn tags_are_unique(piping: Piping) {
+  require piping.is_flawless()
+
+  claim every a in piping.valves {
+    every b in piping.valves { a.tag != b.tag or a == b }
+  }
+
+  claim every a in piping.vents {
+    every b in piping.vents { a.tag != b.tag or a == b }
+  }
+
+  claim every valve in piping.valves {
+    every vent in piping.vents { valve.tag != vent.tag }
+  }
 }
 
 // Returns the slips in the drawing. Any of them could hide a path from a trace.

@@ -31,22 +31,19 @@ spec fn Board.is_vent(self, tag: Tag) -> Bool {
   @drawings.row(piping_key) is some(piping) and any vent in piping.vents { vent.tag == tag }
 }
 
-// Whatever may be open, or is about to be, is guarded by a permit whose valves are really closed.
+// Whatever may be open, or is about to be, is guarded by a permit, and each valve that the board
+// counts on is really closed.
 pub spec fn Board.accounts_for(self, platform: Platform) -> Bool {
-  every opened: Tag {
+  (every tag: Tag { not @trusts(tag) or platform.closed.has(tag) }) and every opened: Tag {
     if platform.opened.has(opened) or @is_opening_for_permit(opened) {
-      any id: Text {
-        @guards(id, opened)
-          and @permits.row(id) is some(permit)
-          and every tag in permit.plan.close { platform.closed.has(tag) }
-      }
+      any id: Text { @guards(id, opened) }
     }
   }
 }
 
 // That's so while the platform is in production...
 pub proof fn starts_accounted_for(board: Board) {
-  require every tag: Tag { board.takes.row(tag) is none }
+  require board.is_valid(), every tag: Tag { board.holds.row(tag) is none }
 
   claim board.accounts_for(Platform { closed: [], opened: [] })
 }

@@ -84,3 +84,92 @@ proof fn list_is_in_safe_order(board: Board, listed: [Tag], tags: [Tag], valves:
     }
   }
 }
+
+proof fn shut_in_by(board: Board, network: Network, closed: [Tag], vent: Vent) {
+  require board.holds.row(vent.tag) is not none
+  require every tag: Tag { closed.has(tag) == board.is_barrier_for(tag, vent.tag) }
+
+  claim board.shuts_in(network.valves, network.sources, vent)
+    == not falls_short(network.valves, closed, network.sources_within(1, 1), vent.section, 1)
+
+  prove every walk: Walk {
+    (crossed(walk.path, closed) >= 1)
+      == any valve in walk.path { board.is_barrier_for(valve.tag, vent.tag) }
+  }
+
+  prove every source in network.sources {
+    network.sources_within(1, 1).has(Source { section: source.section, required_closed: 1 })
+  }
+}
+
+proof fn new_drawing_keeps_rules(before: Board, after: Board, piping: Piping) {
+  require before.is_valid(), piping.is_flawless(), before.has_room_for_drawing(piping)
+  require identical(after, Board { ..before, drawings: after.drawings })
+  require after.drawings.row(piping_key) == piping
+
+  claim after.is_valid() and after.may_follow(before)
+
+  tags_are_unique(piping)
+  if before.drawings.row(piping_key) is some(earlier) {
+    prove every vent in piping.vents {
+      before.holds.row(vent.tag) is none or earlier.vents.has(vent)
+    }
+
+    prove every vent in piping.vents {
+      after.shuts_in(piping.valves, piping.sources, vent)
+        == before.shuts_in(piping.valves, piping.sources, vent)
+    }
+
+    prove after.keeps_guards(before)
+  }
+}
+
+proof fn left_barriers_shut_in(before: Board, after: Board, plan: Plan, piping: Piping) {
+  require after.holds_the_same_way(before)
+  require every tag: Tag {
+    every opened: Tag {
+      after.is_barrier_for(tag, opened) or not before.is_barrier_for(tag, opened)
+    }
+  }
+
+  claim every vent in piping.vents {
+    if before.shuts_in(piping.valves, piping.sources, vent) {
+      after.shuts_in(piping.valves, piping.sources, vent)
+    }
+  } by {
+    if before.holds.row(vent.tag) is some(earlier) and after.holds.row(vent.tag) is some(hold) {
+      prove every tag: Tag {
+        before.is_barrier_for(tag, vent.tag) == earlier.behind.has(tag)
+      }
+
+      more_valves_cut_off(piping, earlier.behind, hold.behind, vent.section)
+    }
+  }
+
+  claim every vent in piping.vents {
+    if plan.is_sound(piping)
+        and plan.open.has(vent.tag)
+        and after.holds.row(vent.tag) is not none
+        and every tag in plan.close { after.is_barrier_for(tag, vent.tag) } {
+      after.shuts_in(piping.valves, piping.sources, vent)
+    }
+  } by {
+    if after.holds.row(vent.tag) is some(left) {
+      sound_plan_cuts_off(plan, piping, left.behind, vent)
+    }
+  }
+}
+
+proof fn more_valves_cut_off(piping: Piping, fewer: Set<Tag>, more: Set<Tag>, section: Section) {
+  require every tag: Tag { more.has(tag) or not fewer.has(tag) }
+  require is_cut_off(piping.valves, fewer, piping.sources, section)
+
+  claim is_cut_off(piping.valves, more, piping.sources, section)
+}
+
+proof fn sound_plan_cuts_off(plan: Plan, piping: Piping, closed: Set<Tag>, vent: Vent) {
+  require plan.is_sound(piping), piping.vents.has(vent), plan.open.has(vent.tag)
+  require every tag in plan.close { closed.has(tag) }
+
+  claim is_cut_off(piping.valves, closed, piping.sources, vent.section)
+}
