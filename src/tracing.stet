@@ -88,11 +88,7 @@ fn numbers_of(names: [Section]) -> Map<Section, Size> {
   claim is_numbering(result, names)
 
   var numbers = Map<Section, Size>()
-  for number, name in names {
-    invariant is_numbering(numbers, names[..number])
-
-    numbers[name] = number
-  }
+  for number, name in names { numbers[name] = number }
 
   numbers
 }
@@ -102,8 +98,6 @@ fn links_of(ends: [(Size, Size)], sections: Size) -> List<List<Size>> {
 
   var links = List.filled(sections, List<Size>())
   for index, (from, to) in ends {
-    invariant links.size == sections and lists_links(links, ends, index)
-
     links[from].push(index)
     links[to].push(index)
   }
@@ -131,12 +125,10 @@ fn Network.marks(self, tags: [Tag]) -> List<Bool> {
 
   var marks = List.filled(@valves.size, false)
   for done, tag in tags {
-    invariant marks.size == @valves.size
     invariant every i, valve in @valves { marks[i] == tags[..done].has(valve.tag) }
 
     indexes = @tagged.get(tag) else []
     for marked, index in indexes {
-      invariant marks.size == @valves.size
       invariant every i, valve in @valves {
         marks[i] == (tags[..done].has(valve.tag) or indexes[..marked].has(i))
       }

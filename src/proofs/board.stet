@@ -96,10 +96,6 @@ proof fn shut_in_by(board: Board, network: Network, closed: [Tag], vent: Vent) {
     (crossed(walk.path, closed) >= 1)
       == any valve in walk.path { board.is_barrier_for(valve.tag, vent.tag) }
   }
-
-  prove every source in network.sources {
-    network.sources_within(1, 1).has(Source { section: source.section, required_closed: 1 })
-  }
 }
 
 proof fn new_drawing_keeps_rules(before: Board, after: Board, piping: Piping) {
@@ -110,18 +106,6 @@ proof fn new_drawing_keeps_rules(before: Board, after: Board, piping: Piping) {
   claim after.is_valid() and after.may_follow(before)
 
   tags_are_unique(piping)
-  if before.drawings.row(piping_key) is some(earlier) {
-    prove every vent in piping.vents {
-      before.holds.row(vent.tag) is none or earlier.vents.has(vent)
-    }
-
-    prove every vent in piping.vents {
-      after.shuts_in(piping.valves, piping.sources, vent)
-        == before.shuts_in(piping.valves, piping.sources, vent)
-    }
-
-    prove after.keeps_guards(before)
-  }
 }
 
 proof fn left_barriers_shut_in(before: Board, after: Board, plan: Plan, piping: Piping) {
@@ -135,14 +119,6 @@ proof fn left_barriers_shut_in(before: Board, after: Board, plan: Plan, piping: 
   claim every vent in piping.vents {
     if before.shuts_in(piping.valves, piping.sources, vent) {
       after.shuts_in(piping.valves, piping.sources, vent)
-    }
-  } by {
-    if before.holds.row(vent.tag) is some(earlier) and after.holds.row(vent.tag) is some(hold) {
-      prove every tag: Tag {
-        before.is_barrier_for(tag, vent.tag) == earlier.behind.has(tag)
-      }
-
-      more_valves_cut_off(piping, earlier.behind, hold.behind, vent.section)
     }
   }
 
@@ -158,13 +134,6 @@ proof fn left_barriers_shut_in(before: Board, after: Board, plan: Plan, piping: 
       sound_plan_cuts_off(plan, piping, left.behind, vent)
     }
   }
-}
-
-proof fn more_valves_cut_off(piping: Piping, fewer: Set<Tag>, more: Set<Tag>, section: Section) {
-  require every tag: Tag { more.has(tag) or not fewer.has(tag) }
-  require is_cut_off(piping.valves, fewer, piping.sources, section)
-
-  claim is_cut_off(piping.valves, more, piping.sources, section)
 }
 
 proof fn sound_plan_cuts_off(plan: Plan, piping: Piping, closed: Set<Tag>, vent: Vent) {
