@@ -89,6 +89,23 @@ shows the permit as it is now, with its `restoration` if it has ended. A retried
 `not_taken` unless the caller still has the valve for that move. A key lasts a day, and after that the
 request is a new one.
 
+## Updating the drawing
+
+The admin can load a drawing while permits are live. It changes no permit, signature, take, failure or
+held valve, and the next plan is traced on it. It's refused, and changes nothing, for the first of these:
+
+- **It has flaws:** 422 `invalid_piping`.
+- **A held valve is missing or differs:** 409 `piping_in_use`, with those tags, sorted, in `details`. A
+  valve has to keep its two sections, in either order, and its `normal`, and a vent its section. One
+  that's released or taken is held until it's restored.
+- **It lets pressure past the held valves,** as a new bypass or source or a higher `required_closed` may:
+  409 `piping_in_use`, with `details` empty. `permits` has the live permits whose plans it would make
+  unsafe, and `vents` the vents that ended permits may have left open, and that it would expose. It can
+  be loaded once those have ended or been restored. **If the new drawing is the true one, they may be in
+  danger now,** and the refusal stops no work, so tell the area authority.
+
+With the largest drawing, 1,000 live permits and 9,800 vents left open, other writes wait 5 to 7 s for it.
+
 ## When a barrier fails
 
 A stop, a report, a clear and a transfer each need a `reason` of 1 to 500 bytes, and add one line to the
@@ -122,7 +139,7 @@ These are in `State.rules`, so they also cover a route that's added later.
   is listed, once.
 - Every path from a pressure source to a live permit's work crosses the required number of valves
   that its own plan closes. The plan also drains the work to a vent, and opens nothing that pressure
-  can reach.
+  can reach. That's on the drawing as it is now, whichever one the plan was submitted on.
 - No two live permits demand opposite positions of one valve, and each one's valves stay held.
 - A permit is never dropped, its plan never changes, and it never changes at all once it has ended.
   A verification is undone only for a failed valve, or for what the plan opens behind one. Once work has
@@ -141,21 +158,24 @@ These are in `State.rules`, so they also cover a route that's added later.
   Nothing is recorded as opened on it until its closed valves are verified. It's accepted only by the
   lead whom it names, in the shift that it was issued in.
 - A released valve stays released, and is in no live permit's plan, until it's restored.
-- A valve stays held, in the same position, until an operator signs in the log for restoring it.
+- A valve stays held, in the same position, until an operator signs in the log for restoring it. For as
+  long as it's held, its tag means the same valve or vent in the drawing.
 - A valve is recorded as set or restored only by the one operator who has taken it for that move, and
   that ends the take.
 - Only an operator takes a valve, for themselves. It stays theirs, for the same move, until they record
   that move, or they or the area authority sign in the log for giving it back.
 - For as long as a valve is taken, no live permit demands the opposite of its move.
-- No vent is ever open to pressure, while isolating or restoring: every path from a source to a vent
-  that may be open crosses a valve that was verified as closed, and hasn't since been restored or
-  taken to be opened. src/vent_safety.stet shows that, for operators who move a valve only while they
-  have it, to the position that they were given, however late they do so.
+- No vent is ever open to pressure, while isolating or restoring: every path in the current drawing
+  from a source to a vent that may be open crosses a valve that was verified as closed, and hasn't since
+  been restored or taken to be opened. src/vent_safety.stet shows that, for operators who move a valve
+  only while they have it, to the position that they were given, however late they do so.
 
 ### Of the functions that the routes call
 That a route passes them what was sent, and sends back what they return, is only tested.
 
-- A drawing is accepted exactly when it has no flaws and no valve is held.
+- A drawing is accepted exactly when it has no flaws, has each held valve as it was, leaves every live
+  permit's plan as safe as above, and exposes no vent in the way that NOTES.md describes. Loading it
+  changes nothing else on the board, and a refused one changes nothing at all.
 - The plan check reports no problem exactly when a plan is as safe as above, and its names are right.
   Such a plan gets its permit exactly when none of its valves is failed, released or held the other
   way, and fewer than 1,000 permits are live.
@@ -182,7 +202,9 @@ That a route passes them what was sent, and sends back what they return, is only
 
 - That a step or a take which is in order is accepted, and that every valve can be restored in the end.
   Simulated platforms check that on random drawings, plans and orders of work, with operators who are
-  slow to arrive, and look at the pipes themselves after each move.
+  slow to arrive and drawings that are revised under them, and look at the pipes themselves after each
+  move.
+- That the same drawing can always be loaded again.
 - That a stopped permit can be isolated again, that a transfer which is in order is accepted, and all
   that `GET /failures` shows.
 - That `waits_for_count` is right, and that `waits_for` has the first in order of tag.
@@ -196,9 +218,9 @@ That a route passes them what was sent, and sends back what they return, is only
   on a permit, each report and clear, each setting of a role and each drawing gets its line in the
   log.
 - Races between requests, crashes and disk faults, and the largest inputs (test/). The scripts in slow/
-  have the largest backlogs of unrestored valves, and a report of over 64 MiB. They take minutes, so
-  `sh slow/run` runs them. The very largest report, the slowest restoration, and a report and a cancel
-  once memory is full, were only tried by hand.
+  have the largest backlogs of unrestored valves, a report of over 64 MiB, and the largest drawing loaded
+  under 1,000 permits. They take minutes, so `sh slow/run` runs them. The very largest report, the slowest
+  restoration, and a report and a cancel once memory is full, were only tried by hand.
 
 ## What's checked as it runs
 

@@ -89,7 +89,10 @@ fn main() {
   id = pile_up_barriers(planner, setter, verifier)
   restore(setter, timed("end the last of a chain", planner, "POST", "/permits/{id}/cancel"))
 
-  // This is refused unless every valve was restored.
+  if call(lead, "GET", "/valves").at("valves").items().count() > 0 {
+    panic("a valve wasn't restored")
+  }
+
   _ = call(admin, "PUT", "/piping", piping(410, 0))
   plan = plan_for(410)
   for _ in 0..999 {
