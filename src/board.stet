@@ -294,7 +294,7 @@ pub fn Board.conflicts(self, plan: Plan) -> List<HeldValve> {
 
 // Adds a permit, and holds its valves from this moment on.
 pub fn Board.add_permit(edit self, id: Str, take permit: Permit) {
-  require not permit.has_lost_barriers
+  require not permit.has_lost_barriers  // It's new, so no report has touched it.
 
   // Just the sound plans that are in nobody's way and list no failed valve get a permit, up to the
   // limit.

@@ -67,6 +67,10 @@ fn Crew.cancel(self, permits: [Permit]) {
   for permit in permits { _ = call(@planner, "POST", "/permits/{permit.id}/cancel") }
 }
 
+fn reload(drawing: Str) {
+  _ = timed("load the drawing again", signed_in("/login", "root"), "PUT", "/piping", drawing)
+}
+
 // Each permit closes the same 200 valves, and opens 200 vents of its own.
 pub fn run_deep(count: Size) {
   server = start()
@@ -92,6 +96,7 @@ pub fn run_deep(count: Size) {
   _ = timed_conflict("take a closed valve", crew.setter, "/valves/{valve(0)}/take")
   _ = timed("take a vent", crew.setter, "POST", "/valves/{vent(0)}/take")
   _ = timed("give it back", crew.setter, "POST", "/valves/{vent(0)}/give-back")
+  reload(piping(1, vents.size))
   _ = timed("list the needed valves", planner, "GET", "/valves?released=false&limit=500")
   if exec.stop(server, :term, 60s) is not :exited(0) { panic("the server didn't stop cleanly") }
 }
@@ -134,6 +139,7 @@ pub fn run_wide(count: Size) {
     if listed != 200 * (count + groups) { panic("a valve was left out") }
   }
 
+  reload(piping(count, 200 * groups))
   _ = timed("list the needed valves", planner, "GET", "/valves?released=false&limit=500")
   if exec.stop(server, :term, 60s) is not :exited(0) { panic("the server didn't stop cleanly") }
 }
