@@ -104,7 +104,7 @@ held valve, and the next plan is traced on it. It's refused, and changes nothing
   be loaded once those have ended or been restored. **If the new drawing is the true one, they may be in
   danger now,** and the refusal stops no work, so tell the area authority.
 
-With the largest drawing, 1,000 live permits and 9,800 vents left open, other writes wait 5 to 7 s for it.
+With the largest drawing, 1,000 live permits and 9,800 vents left open, other writes wait 3 to 7 s for it.
 
 ## When a barrier fails
 
