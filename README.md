@@ -129,8 +129,11 @@ log, which each affected permit's log shows too.
 
 ## What's proved
 
-All of it is given that the store works as documented. **The promises about pressure assume that no
-valve has failed.**
+All of it assumes that the store works as documented. **The promises about pressure also assume that no
+valve has failed, and that the last drawing to be accepted is true.** A refused drawing counts for
+nothing, even if it shows a real bypass.
+
+A *step* on a permit is a set, verify, issue, accept, stop, finish or cancel.
 
 ### Of every change that any route can make
 These are in `State.rules`, so they also cover a route that's added later.
@@ -138,15 +141,17 @@ These are in `State.rules`, so they also cover a route that's added later.
 - The stored drawing has no flaws. No two valves or vents share a tag, and each section that it names
   is listed, once.
 - Every path from a pressure source to a live permit's work crosses the required number of valves
-  that its own plan closes. The plan also drains the work to a vent, and opens nothing that pressure
-  can reach. That's on the drawing as it is now, whichever one the plan was submitted on.
+  that its own plan closes. The plan also drains the work to a vent, and closes at least one valve on
+  every path from a source to anything that it opens. That's on the drawing as it is now, whichever one
+  the plan was submitted on.
 - No two live permits demand opposite positions of one valve, and each one's valves stay held.
 - A permit is never dropped, its plan never changes, and it never changes at all once it has ended.
   A verification is undone only for a failed valve, or for what the plan opens behind one. Once work has
   begun, only the lead who accepted it for the current shift can end it, unless it's transferred.
 - A transfer leaves the work with a live, stopped permit that has all of its sections and no lower
   `required_closed`, and work that had begun counts as begun there. So begun work always has a live
-  permit, until a lead finishes it.
+  permit, until a lead finishes it. A transfer is also refused unless the old permit is stopped and
+  the new one has every valve verified, but that's only tested.
 - Each signature on a permit is the caller's own, at the time of the change. A planner submits, an
   operator sets or verifies, the area authority issues or transfers, and a crew lead accepts or
   finishes. A planner or the area authority cancels, and anyone with a role stops.
@@ -165,32 +170,35 @@ These are in `State.rules`, so they also cover a route that's added later.
 - Only an operator takes a valve, for themselves. It stays theirs, for the same move, until they record
   that move, or they or the area authority sign in the log for giving it back.
 - For as long as a valve is taken, no live permit demands the opposite of its move.
-- No vent is ever open to pressure, while isolating or restoring: every path in the current drawing
-  from a source to a vent that may be open crosses a valve that was verified as closed, and hasn't since
-  been restored or taken to be opened. src/vent_safety.stet shows that, for operators who move a valve
-  only while they have it, to the position that they were given, however late they do so.
+- No vent is ever open to pressure, while isolating or restoring: every path from a source to a vent
+  that may be open crosses at least one valve that was verified as closed, and hasn't since been
+  restored or taken to be opened. This assumes that operators move a valve only while they have it, to
+  the position that they were given. They may be as late as they like (src/vent_safety.stet).
 
 ### Of the functions that the routes call
 That a route passes them what was sent, and sends back what they return, is only tested.
 
 - A drawing is accepted exactly when it has no flaws, has each held valve as it was, leaves every live
-  permit's plan as safe as above, and exposes no vent in the way that NOTES.md describes. Loading it
-  changes nothing else on the board, and a refused one changes nothing at all.
+  permit's plan as safe as above, and lets no pressure past the valves that ended permits left closed
+  for an open vent (NOTES.md has the details). Loading it changes no permit, take, failure or held
+  valve, and a refused one changes nothing at all.
 - The plan check reports no problem exactly when a plan is as safe as above, and its names are right.
   Such a plan gets its permit exactly when none of its valves is failed, released or held the other
   way, and fewer than 1,000 permits are live.
-- A valve is set or verified only in the position that the plan demands, and only by a report about
-  that valve. A refused step changes nothing.
+- A valve is set or verified only in the position that the plan demands, and signing for one valve
+  signs for no other. A refused step changes nothing.
 - A report is accepted exactly when its tag is in the drawing, and a clear exactly when its valve has
   failed. Neither of those, nor a stop, changes what's held, released or taken, or what a valve waits
   for. A clear changes no permit.
 - A permit that's shown as `isolated`, `issued`, `working` or `suspended` has every valve verified.
   It's `working` only if it was issued and accepted in the current shift.
-- A held valve is shown as released exactly when no live permit relies on it, or on anything that it
-  waits for.
-- `safe_to_restore` has only released valves. It has all of the plan's that are, and every valve
-  that ending the permit has just released, whoever closed it. Each has its normal position, and
-  comes after everything that it waits for.
+- A held valve is shown as released exactly when no live permit relies either on it or on anything
+  that it waits for.
+- `safe_to_restore` has only released valves, and all of the plan's that are released. Each has its
+  normal position, and comes after everything that it waits for.
+- At the moment that a permit ends, `safe_to_restore` also has every other valve that this releases.
+  **That isn't so of a list that's read later:** a valve that another permit closed drops off it once its
+  vent is restored (REVIEWS.md). `GET /valves?released=true` still shows it.
 - A held valve can be restored exactly when no live permit relies on it, it waits for nothing, the
   caller has taken it for that, and the position given is its normal one in the drawing, which for a
   vent is closed.
@@ -206,8 +214,10 @@ That a route passes them what was sent, and sends back what they return, is only
   move.
 - That the same drawing can always be loaded again.
 - That a stopped permit can be isolated again, that a transfer which is in order is accepted, and all
-  that `GET /failures` shows.
-- That `waits_for_count` is right, and that `waits_for` has the first in order of tag.
+  that `GET /failures` and `still_held` show.
+- That `waits_for_count` is right, that `waits_for` has the first in order of tag, and that lists pass on
+  each valve's `waits_for`, `taken_by` and `is_failed` unchanged.
+- That the name shown with a signature or a take is its account's. The proofs go by the account's id.
 - That `GET /valves` is in a safe order, that a retry's reply is fresh, and that no more than 1,000
   valves are left closed for one vent.
 - That the path shown for a leak is real, and which error and names a refusal gives.
@@ -224,8 +234,8 @@ That a route passes them what was sent, and sends back what they return, is only
 
 ## What's checked as it runs
 
-Every change is refused unless only an admin changes a role, and the log is only added to, in the
-caller's name. Those two aren't proved. The proved rules about how a permit changes, who signs it, where
+Two rules are checked on every change, and aren't proved: only an admin changes a role, and the log is
+only added to, in the caller's name. The proved rules about how a permit changes, who signs it, where
 transferred work goes, and who takes, moves, gives back, reports or clears a valve are checked then
 too.
 
