@@ -1216,6 +1216,45 @@ test "an operator on the way to a vent is called back, even once the permit has 
   })
 }
 
+// Each failed valve's tag, and then whom to call back.
+fn Crew.call_backs(self) -> List<Text> {
+  json.parse(@planner.get("/failures").body).at("failures").items().map(failure => {
+    names: List<Text> = failure.at("call_back").items().map(name => name.text())
+    ([failure.at("tag").text()] + names).join(" ")
+  })
+}
+
+test "an operator is called back for the valves of a permit that has taken over their vent"
+    with scenarios {
+  with_server(() => {
+    crew = muster()
+    (pia, ola, vera) = (crew.planner, crew.setter, crew.verifier)
+    plans = [
+      around_crossover(),
+      Plan { ..around_crossover(), close: around_crossover().close[..6] + ["V-301"] },
+    ]
+
+    ids = plans.map(plan => crew.submit(plan).text_at("id"))
+    for index, id in ids { crew.isolate(id, Plan { ..plans[index], open: [] }) }
+    (c, e) = (ids[0], ids[1])
+    expect ola.post("/permits/{e}/valves/D-202/take", "").status() == 200
+    expect pia.post("/permits/{e}/cancel", "").status() == 200
+    expect vera.post("/valves/V-301/take", "").status() == 200
+    expect vera.post("/valves/V-301/restore", closed).status() == 204
+    for tag in ["V-302", "V-105", "V-301"] { report(vera, tag) }
+    expect crew.call_backs() == ["V-105", "V-301 ola", "V-302 ola"]
+
+    held = pia.post("/permits/{c}/cancel", "").json_at("restoration.safe_to_restore")
+    expect tags_where(held, waits_for_d_202).has("V-302")
+    expect crew.call_backs() == ["V-105", "V-301 ola", "V-302 ola"]
+    kill()
+    start([])
+    expect crew.call_backs() == ["V-105", "V-301 ola", "V-302 ola"]
+    expect ola.post("/valves/D-202/give-back", "").status() == 204
+    expect crew.call_backs() == ["V-105", "V-301", "V-302"]
+  })
+}
+
 test "whatever fails, a report stops all of its permits or none, and a retry doesn't repeat it"
     with scenarios {
   set_time_limit(5m)
