@@ -402,6 +402,40 @@ fn World.follow_pages(edit self, limit: Int) {
   expect @told_to_restore.is_empty()
 }
 
+// Whom the board would say to call back, if this valve were reported now.
+fn World.call_back(self, tag: Tag) -> List<Text> {
+  var board = copy @board
+  _ = board.report_failure(tag, Failure { reason: "Leaking", reported: signed("vera", @now) })
+  failure = board.failed_valves("", 100).items.first_where(failure => failure.tag == tag)
+  failure?.call_back else panic("it has just failed")
+}
+
+// Whether the rules have this errand's operator called back when the valve fails.
+fn World.is_behind(self, errand: Errand, tag: Tag) -> Bool {
+  id = errand.permit else return false
+  plans = @live.map(live => @submitted[live]).filter(plan => plan.open.has(errand.tag))
+  errand.position is :open
+    and ((plans + [@submitted[id]]).any(plan => plan.close.has(tag))
+      or @holdings().any(holding => holding.0 == tag and holding.3.has(errand.tag)))
+}
+
+// An operator who's on the way to open a vent is called back for any valve whose leak would reach
+// it, and nobody is called back without a reason.
+fn World.expect_call_backs(self) {
+  if not @errands.any(errand => errand.position is :open) { return }
+  closed = @piping.valves.map(valve => valve.tag).filter(tag => @position(tag) is :closed)
+  for tag in @piping.tags() {
+    (names, others) = (@call_back(tag), closed.filter(other => other != tag))
+    for errand in @errands.filter(errand => errand.position is :open) {
+      vent = @piping.vents.first_where(vent => vent.tag == errand.tag) else continue
+      expect is_cut_off(@piping, others, vent) or names.has(errand.operator)
+    }
+
+    behind = @errands.filter(errand => @is_behind(errand, tag))
+    expect names == Set.of(behind.map(errand => errand.operator)).keys().sorted()
+  }
+}
+
 fn World.expect_no_harm(self) {
   valves = @piping.valves
   closed = valves.map(valve => valve.tag).filter(tag => @position(tag) is :closed)
@@ -472,6 +506,7 @@ fn World.run(edit self, turns: Size, edit rng: random.Rng) {
     if @has_reports { @raise_alarms(edit rng) }
     if @has_revisions and rng.below(3) == 0 { @revise(edit rng) }
     @expect_no_harm()
+    if @has_reports { @expect_call_backs() }
   }
 
   for id in copy @live { @end(id) }
@@ -515,4 +550,25 @@ test "that holds while the drawing is revised under the permits" (seed: u32) {
   set_time_limit(120s)
   var world = World { ..each_world(), has_revisions: true }, rng = random.new(seed)
   world.run(80, edit rng)
+}
+
+// The days above seldom keep an operator on the way for this long.
+test "whoever comes to protect a vent, the operator who's opening it is called back" (seed: u32) {
+  var world = World { has_slow_operators: true, has_reports: true }, rng = random.new(seed)
+  world.board.replace_piping(world.piping)
+  for _ in 0..12 {
+    if world.live.size < 1 + rng.below(3) { world.submit(sound_plans[rng.below(3)]) }
+    if world.live.is_empty() { break }
+    id = world.live[rng.below(world.live.size)]
+    match rng.below(4) {
+      0 => world.end(id)
+      1 => world.restore_what_is_allowed()
+      else => {
+        world.operate(id, 1)
+        world.set_out("siv", "D4", id)
+      }
+    }
+
+    world.expect_call_backs()
+  }
 }
