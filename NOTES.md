@@ -34,6 +34,7 @@ What rules 1, 2 and 11 say about pressure assumes that no valve has failed.
 16. Size never defeats a report or a permit's end.
 17. Loading a drawing changes no permit, signature, take, failure or held valve.
 18. For as long as a valve is held, its tag means the same valve in the drawing.
+19. An operator on the way to open a vent is in the `call_back` of each failed valve that protects it.
 
 ## Other rules
 - The piping gives the required number of closed valves, for each pressure source. A planner can ask

@@ -120,7 +120,9 @@ log, which each affected permit's log shows too.
   taken, set and restored. Verifying it, or submitting a plan with it, gets 409 `valve_failed`, and a
   plan check lists it in `failed`.
 - **A report ends no take.** In `GET /failures`, each has its live `permits`, and in `call_back` the
-  operators who may be on the way to open something behind it. Someone has to reach them.
+  operators who may be on the way to open something behind it. Someone has to reach them. They're those
+  who have something taken to open for a permit, if that permit closes the failed valve, or a live one
+  that opens the same thing does, or the failed valve waits for that thing.
 - **A clear** is the only end to a failure, and brings back no signature.
 - **A transfer** moves a stopped permit's work to another, which needs all of its work sections, no lower
   `required_closed` in its plan, and every valve verified. Otherwise it gets 409 `ended`, `not_stopped`,

@@ -76,12 +76,24 @@ pub fn Board.failed_valves(self, cursor: Str, limit: Int) -> store.Page<FailedVa
   })
 }
 
-// For each failed valve, who has something taken to open for a permit that closes it. A take
-// outlasts its permit, so ended ones count too.
+// For each failed valve, who has something taken to open behind it. The valve may be closed by a
+// permit that they're opening it for, or have been left closed for it by one that has ended.
 fn Board.openers_behind_failures(self) -> Map<Tag, Set<Text>> {
-  var openers = Map<Tag, Set<Text>>()
-  for id, names in @openers_by_permit() {
-    closed = @permits.read(id, permit => permit.plan.close.filter(tag => @failures.has(tag)))
+  var openers = Map<Tag, Set<Text>>(), by_permit = Map<Text, Set<Text>>()
+  for (opened, taken) in @takes.all().to_list() {
+    if taken.move.position is not :open { continue }
+
+    // A take outlasts its own permit, and serves every live one that opens the same thing.
+    own = taken.move.permit else continue
+    for id in [own] + @relying_on(opened) { by_permit.get_or_insert(id, Set()).add(taken.by.name) }
+
+    left_closed = @holds.read(opened, hold => @failed_among(hold.behind.keys()))
+      else panic("a taken valve is held")
+    for tag in left_closed { openers.get_or_insert(tag, Set()).add(taken.by.name) }
+  }
+
+  for id, names in by_permit {
+    closed = @permits.read(id, permit => @failed_among(permit.plan.close))
       else panic("a permit is never dropped")
     for tag in closed { openers.get_or_insert(tag, Set()).add_all(names) }
   }
@@ -89,13 +101,4 @@ fn Board.openers_behind_failures(self) -> Map<Tag, Set<Text>> {
   openers
 }
 
-fn Board.openers_by_permit(self) -> Map<Text, Set<Text>> {
-  var openers = Map<Text, Set<Text>>()
-  for taken in @takes.all().values() {
-    if taken.move.position is :open and taken.move.permit is some(id) {
-      openers.get_or_insert(id, Set()).add(taken.by.name)
-    }
-  }
-
-  openers
-}
+fn Board.failed_among(self, tags: [Tag]) -> List<Tag> { tags.filter(tag => @failures.has(tag)) }
