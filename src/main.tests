@@ -1351,6 +1351,65 @@ test "a permit that's canceled as work moves to it either ends or gets the work"
   })
 }
 
+// Submits a plan under this title, isolates it, and returns its permit's id.
+fn Crew.prepare(self, title: Str, plan: Plan) -> Text {
+  body = json.object().put("title", title).put("plan", plan).finish()
+  id = @planner.post("/permits", body).text_at("id")
+  @isolate(id, plan)
+  id
+}
+
+// The titles of the work that a permit has inherited, and then the id that its own has gone to.
+fn Crew.lineage(self, shown: Reply) -> (List<Text>, Text?) {
+  permit = json.parse(shown.body)
+  titles: List<Text> = permit.at("inherited").items().map(work => {
+    title = work.at("title").text()
+    expect @planner.get("/permits/{work.at("id").text()}").text_at("title") == title
+    title
+  })
+
+  expect permit.at("transferred_to").as_text() is not none or not shown.contains("transferred_to")
+  (titles, permit.at("transferred_to").as_text())
+}
+
+fn Crew.lineage_of(self, id: Str) -> (List<Text>, Text?) { @lineage(@planner.get("/permits/{id}")) }
+
+const demister = "Replace the demister"
+
+test "a permit shows the work that has come to it, through any number of transfers" with scenarios {
+  with_server(() => {
+    crew = muster()
+    nora = crew.night_lead
+    (b, c) = (crew.prepare(demister, separator_b()), crew.prepare("Paint", around_crossover()))
+    crew.put_to_work(b, crew.day_lead)
+    crew.put_to_work(c, nora)
+    for id in [b, c] { expect crew.lineage_of(id) == ([], none) }
+    report(crew.verifier, "V-301")
+    expect crew.lineage(crew.transfer(b, c)) == ([], c)
+    inherited = json.object().put("id", b).put("title", demister).finish()
+    for shown in [
+      crew.issue(c, "nora"),
+      nora.post("/permits/{c}/accept", ""),
+      nora.get("/permits/{c}"),
+    ] {
+      expect shown.json_at("inherited") == "[{inherited}]"
+    }
+
+    g = crew.prepare("Inspect", around_crossover())
+    expect crew.verifier.post("/permits/{c}/stop", leaking).status() == 200
+    expect error_of(crew.transfer(c, b)) == "409 ended"
+    expect [b, c, g].map(id => crew.lineage_of(id)) == [([], c), ([demister], none), ([], none)]
+    expect crew.transfer(c, g).status() == 200
+    kill()
+    start([])
+    expect [b, c, g].map(id => crew.lineage_of(id))
+      == [([], c), ([demister], g), ([demister, "Paint"], none)]
+    crew.put_to_work(g, nora)
+    expect crew.lineage(nora.post("/permits/{g}/finish", "")) == ([demister, "Paint"], none)
+    expect not ["inherited", "transferred_to"].any(field => nora.get("/permits").contains(field))
+  })
+}
+
 fn Crew.load(self, drawing: Piping) -> Reply { @admin.put("/piping", json.encode(drawing)) }
 
 fn with_sample_line() -> Piping {
