@@ -1,5 +1,6 @@
 // These tests run the real server on a simulated network, disk and clock.
 import json
+import random
 import tasks
 import server/access_test { Customer }
 import server/request_search
@@ -1407,6 +1408,35 @@ test "a permit shows the work that has come to it, through any number of transfe
     crew.put_to_work(g, nora)
     expect crew.lineage(nora.post("/permits/{g}/finish", "")) == ([demister, "Paint"], none)
     expect not ["inherited", "transferred_to"].any(field => nora.get("/permits").contains(field))
+  })
+}
+
+test "however work is moved about, each permit shows all that has come to it" (seed: u32)
+    with scenarios {
+  set_time_limit(5m)
+  with_server(() => {
+    crew = muster()
+    var rng = random.new(seed), live: List<Int> = [0, 1, 2, 3, 4]
+    ids = live.map(number => crew.prepare("Job {number}", separator_b()))
+    var ledger: List<(List<Text>, Text?)> = List.filled(ids.size, ([], none))
+    while not live.is_empty() {
+      from = live.swap_remove(rng.below(live.size))
+      permit = "/permits/{ids[from]}"
+      expect crew.lineage(crew.issue(ids[from], "dag")) == ledger[from]
+      expect crew.lineage(crew.day_lead.post("{permit}/accept", "")) == ledger[from]
+      if live.is_empty() or rng.below(5) == 0 {
+        expect crew.lineage(crew.day_lead.post("{permit}/finish", "")) == ledger[from]
+        continue
+      }
+
+      to = live[rng.below(live.size)]
+      ledger[to].0 = (ledger[to].0 + ledger[from].0 + ["Job {from}"]).sorted()
+      ledger[from].1 = ids[to]
+      expect crew.setter.post("{permit}/stop", leaking).status() == 200
+      expect crew.lineage(crew.transfer(ids[from], ids[to])) == ledger[from]
+    }
+
+    expect ids.map(id => crew.lineage_of(id)) == ledger
   })
 }
 
