@@ -35,6 +35,7 @@ What rules 1, 2 and 11 say about pressure assumes that no valve has failed.
 17. Loading a drawing changes no permit, signature, take, failure or held valve.
 18. For as long as a valve is held, its tag means the same valve in the drawing.
 19. An operator on the way to open a vent is in the `call_back` of each failed valve that protects it.
+20. A permit never loses sight of work that it inherited.
 
 ## Other rules
 - The piping gives the required number of closed valves, for each pressure source. A planner can ask

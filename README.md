@@ -128,6 +128,10 @@ log, which each affected permit's log shows too.
   `required_closed` in its plan, and every valve verified. Otherwise it gets 409 `ended`, `not_stopped`,
   `not_covered` or `not_isolated`. The old permit ends, and the new one is stopped until it's issued
   again. Work begun on the old one counts as begun on the new.
+- **A permit shows whose work it carries.** Its `inherited` has the `id` and `title` of each permit whose
+  work has come to it, directly or through earlier transfers, oldest first. Its lead has to see that all
+  of those jobs are closed up before finishing it. A transferred permit has `transferred_to`, an id. Both
+  last for good, and `GET /permits` has neither.
 
 ## What's proved
 

@@ -74,8 +74,10 @@ const max_barriers = 1_000
 // The piping is one row, so that a change which leaves it alone doesn't copy it.
 const piping_key = 0
 
-// Only live permits are indexed.
 data PermitIndexes {
+  transferred_to: store.Index<Text>,
+
+  // These have only live permits.
   live: store.Index<Int>,
   relies_on: store.Index<Tag>,
   shields: store.Index<Tag>,  // What it keeps open, once its barriers are verified.
@@ -94,7 +96,11 @@ PermitIndexes is store.Indexes<Text, Permit> {
     }
 
     claim @live.has(live_key) == ((old @live).has(live_key) or permit.is_live())
+    claim every id: Text {
+      @transferred_to.has(id) == ((old @transferred_to).has(id) or permit.transferred_to == id)
+    }
 
+    if permit.transferred_to is some(successor) { @transferred_to.add(successor) }
     if not permit.is_live() { return }
     @live.add(live_key)
     add_all(edit @relies_on, permit.plan.tags())

@@ -73,7 +73,7 @@ fn show(caller: SignedIn<Text>, request: Request, id: Str) -> PermitView {
   now = Clock.now()
   database.read(request, state => {
     access.check_reader(state, caller)
-    permit_view(id, error.found(state.board.permit(id)), now)
+    permit_view(state.board, id, error.found(state.board.permit(id)), now)
   })
 }
 

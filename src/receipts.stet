@@ -22,7 +22,7 @@ pub fn reply(request: Request, take outcome: Response) -> Response {
   view = database.read(request, state => {
     permit = state.board.permit(id) else panic("a permit is never dropped")
     restoration = if permit.is_live() { none } else { some(state.board.restoration(permit.plan)) }
-    PermitView { ..permit_view(id, permit, now), restoration }
+    PermitView { ..permit_view(state.board, id, permit, now), restoration }
   })
 
   response = http.json_of(outcome.status, view)

@@ -22,3 +22,30 @@ pub fn Board.transfer(edit self, transfer: Transfer, signature: Signature) {
   @permits.put(transfer.from, permit)
   if permit.has_ever_had_barriers() { @leave_barriers(permit.plan) }
 }
+
+// A permit whose work has come to another.
+pub data Inherited is Json { id: Text, title: Text }
+
+// Oldest first, which is the order of their ids.
+pub fn Board.inherited_by(self, id: Str) -> List<Inherited> {
+  @predecessors(id).sorted().map(from => {
+    title = @permits.read(from, permit => permit.title) else panic("a permit is never dropped")
+    Inherited { id: from, title }
+  })
+}
+
+// The permits that were transferred to this one, or to one of those. None comes twice, since a
+// permit is transferred only once, and only to one that's still live.
+fn Board.predecessors(self, id: Str) -> List<Text> {
+  var found = @transferred_to(id), done = 0
+  while done < found.size {
+    found.append(@transferred_to(found[done]))
+    done += 1
+  }
+
+  found
+}
+
+fn Board.transferred_to(self, id: Str) -> List<Text> {
+  @permits.all_with_key(it => it.transferred_to, id).keys()
+}

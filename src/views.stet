@@ -1,6 +1,6 @@
 // What clients send and are shown. These aren't the stored types, so either can change alone.
 import json { Json }
-import ./board { Restoration }
+import ./board { Board, Inherited, Restoration }
 import ./permits { Issue, Permit, Reason, Signature, Status, Stop }
 import ./piping { Position, Tag }
 import ./plans { Plan }
@@ -35,10 +35,12 @@ pub data PermitView is Json {
   issue: IssueView?,
   stopped: StopView?,
   ended: Signed?,
+  inherited: List<Inherited>,
+  transferred_to: Text?,
   restoration: Restoration? = none,  // Only in the reply to a write, once the permit has ended.
 }
 
-pub fn permit_view(id: Str, permit: Permit, now: Moment) -> PermitView {
+pub fn permit_view(board: Board, id: Str, permit: Permit, now: Moment) -> PermitView {
   claim result.status == permit.status(now)
   claim result.valves.map(valve => valve.tag) == permit.plan.close + permit.plan.open
   claim every valve in result.valves { permit.plan.demands(valve.tag, valve.position) }
@@ -66,6 +68,8 @@ pub fn permit_view(id: Str, permit: Permit, now: Moment) -> PermitView {
     issue: permit.issue.map(issue_view),
     stopped: if permit.is_live() { permit.stopped.map(stop_view) } else { none },
     ended: permit.ended.map(signed),
+    inherited: board.inherited_by(id),
+    transferred_to: permit.transferred_to,
   }
 }
 
