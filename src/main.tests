@@ -1121,6 +1121,41 @@ test "a permit that has lost a barrier doesn't excuse another's closed valves" w
   })
 }
 
+fn Crew.restore_valve(self, tag: Str) {
+  position = @verifier.post("/valves/{tag}/take", "").text_at("position")
+  seen = json.object().put("position", position).finish()
+  expect @verifier.post("/valves/{tag}/restore", seen).status() == 204
+}
+
+test "a valve that another permit closed stays on the list once its vent is restored"
+    with scenarios {
+  with_server(() => {
+    crew = muster()
+    (c, b) = (crew.start_work(around_crossover()), crew.submit(separator_b()).text_at("id"))
+    expect crew.day_lead.post("/permits/{c}/finish", "").status() == 200
+    crew.isolate(b, separator_b())
+    crew.put_to_work(b, crew.day_lead)
+    finish = Write { client: crew.day_lead, path: "/permits/{b}/finish" }
+    listed = tags_in(finish.send().json_at("restoration.safe_to_restore"))
+    expect listed == ["D-202"] + separator_b().close + ["V-102", "V-103"]
+
+    path = "/permits/{b}/restoration"
+    for done, tag in listed {
+      crew.restore_valve(tag)
+      if done == 0 and each(false, true) {
+        kill()
+        start([])
+      }
+
+      expect tags_in(crew.setter.get(path).json_at("safe_to_restore")) == listed[done + 1..]
+      expect finish.send().json_at("restoration") == crew.setter.get(path).body
+    }
+
+    expect crew.setter.get(path).body == `{"safe_to_restore":[],"still_held":[]}`
+    expect crew.submit(separator_a_unbled()).status() == 201
+  })
+}
+
 test "a permit that's accepted as its valve is reported ends up stopped" with scenarios {
   with_server(() => {
     crew = muster()
