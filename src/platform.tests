@@ -1,7 +1,7 @@
 // Random days on small platforms. Operators move real valves just as the board tells them to, and
 // after every move the test looks at the pipes themselves for anything that would hurt a crew.
 import random
-import ./board { Board, Failure }
+import ./board { Board, Failure, HeldValve }
 import ./model { fewest_closed, is_safe }
 import ./permits { Permit, Report, Step, Transfer }
 import ./piping { Piping, Position, Section, Source, Tag, Valve, Vent }
@@ -130,6 +130,7 @@ type World {
   submitted: List<Plan> = [],             // A permit's id is its index here.
   live: List<Int> = [],
   told_to_restore: Set<Tag> = Set(),
+  unrestored: Map<Int, List<Tag>> = Map(),  // What's left of the valves that each end released.
   has_slow_operators: Bool,
   errands: List<Errand> = [],
   now: Moment = Moment.epoch(),
@@ -225,10 +226,35 @@ fn World.end(edit self, id: Int) {
   @note_end(id)
 }
 
+fn World.list(self, id: Int) -> List<HeldValve> {
+  @board.restoration(@submitted[id]).safe_to_restore
+}
+
 fn World.note_end(edit self, id: Int) {
   @live.retain(other => other != id)
-  for valve in @board.restoration(@submitted[id]).safe_to_restore {
-    @told_to_restore.add(valve.tag)
+  listed = @list(id).map(valve => valve.tag)
+  @unrestored[id] = listed.filter(tag => not @told_to_restore.has(tag))
+  @told_to_restore.extend(listed)
+  expect @holdings().all(holding => holding.1 == @told_to_restore.has(holding.0))
+}
+
+fn World.note_restored(edit self, tag: Tag) {
+  _ = @told_to_restore.swap_remove(tag)
+  for id in @unrestored.keys() { @unrestored[id].retain(other => other != tag) }
+  @expect_whole_lists()
+}
+
+// Each list still has all that its permit's end released, in the same order. Anything else is there
+// for the sake of a valve that the plan has now.
+fn World.expect_whole_lists(self) {
+  for id, unrestored in @unrestored {
+    (listed, planned) = (@list(id), @submitted[id].tags())
+    expect listed.map(valve => valve.tag).filter(tag => unrestored.has(tag)) == unrestored
+    for valve in listed.filter(valve => not unrestored.has(valve.tag)) {
+      expect planned.has(valve.tag)
+        or valve.waits_for.any(tag => planned.has(tag))
+        or listed.any(other => other.waits_for.has(valve.tag))
+    }
   }
 }
 
@@ -239,7 +265,7 @@ fn World.restore(edit self, tag: Tag) -> Bool {
   @board.restore(tag, position, person("ola"))
   expect not @is_relied_on(tag)
   @positions[tag] = @normal(tag)
-  _ = @told_to_restore.swap_remove(tag)
+  @note_restored(tag)
   @expect_no_harm()
   true
 }
@@ -267,7 +293,7 @@ fn World.arrive(edit self, errand: Errand) {
     }
   } else {
     @board.restore(tag, position, person(operator))
-    _ = @told_to_restore.swap_remove(tag)
+    @note_restored(tag)
   }
 }
 
@@ -385,8 +411,7 @@ fn World.restore_what_is_allowed(edit self) {
 // Every valve on the list can be restored, in the order that it's given.
 fn World.follow_list(edit self, id: Int) {
   if not @errands.is_empty() { return @restore_what_is_allowed() }
-  listed = @board.restoration(@submitted[id]).safe_to_restore
-  for valve in listed { expect @restore(valve.tag) }
+  for valve in @list(id) { expect @restore(valve.tag) }
 }
 
 // So can every valve on the pages of released ones, which leave none out.
