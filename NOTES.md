@@ -20,8 +20,8 @@ What rules 1, 2 and 11 say about pressure assumes that no valve has failed.
 6. Nobody works on a permit that wasn't issued and accepted in the current shift.
 7. My permit is never dropped or given another plan, and once work has begun, only the lead who has
    accepted it for this shift can end it. The one exception is the area authority's transfer.
-8. A released valve is on the list of the permit whose end released it. It stays released until an
-   operator signs for restoring it.
+8. A released valve is on the list of the permit whose end released it. It stays released, and on that
+   list, until an operator signs for restoring it.
 9. People sign only for themselves, and only for what their role allows.
 10. No valve is recorded as set or restored except by the one operator who has taken it for that move.
 11. While I have a valve, making my move can't open a vent to pressure or undo a live permit's
@@ -84,6 +84,8 @@ What rules 1, 2 and 11 say about pressure assumes that no valve has failed.
   closed valves of live permits that open any of the same things and have ever had all of theirs
   verified. Once a permit has passed that, it's never refused for room again. Nor is one whose closed
   valves were all verified by a build that had no reports.
+- A permit that ended under an older build lists a valve that another permit closed only until that
+  valve's vent is restored. `GET /valves?released=true` has it either way.
 - `waits_for` shows the first 200 by tag, but the valve waits for all `waits_for_count` of them, and
   `safe_to_restore` is never cut short.
 - A person has one role at a time, and an admin may give themselves one. Taking it away doesn't undo

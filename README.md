@@ -203,8 +203,7 @@ That a route passes them what was sent, and sends back what they return, is only
 - `safe_to_restore` has only released valves, and all of the plan's that are released. Each has its
   normal position, and comes after everything that it waits for.
 - At the moment that a permit ends, `safe_to_restore` also has every other valve that this releases.
-  **That isn't so of a list that's read later:** a valve that another permit closed drops off it once its
-  vent is restored (REVIEWS.md). `GET /valves?released=true` still shows it.
+  That they stay on it until they're restored is only tested.
 - A held valve can be restored exactly when no live permit relies on it, it waits for nothing, the
   caller has taken it for that, and the position given is its normal one in the drawing, which for a
   vent is closed.

@@ -1,6 +1,6 @@
 // The permit board: the piping, the permits, and the valves that they hold. Its tables can be
 // edited only by the methods here.
-part drawings, takes, failures, transfers, board_rules, vent_safety, proofs/board
+part drawings, takes, failures, transfers, leftovers, board_rules, vent_safety, proofs/board
 
 import json { Json }
 import server/store
@@ -133,6 +133,7 @@ pub type Board {
   holds: store.Table<Tag, Hold, store.InMemory, HoldIndexes> = store.Table(),
   takes: store.Table<Tag, Take> = store.Table(),
   failures: store.Table<Tag, Failure> = store.Table(),
+  leftovers: store.Table<Tag, Leftover, store.InMemory, LeftoverIndexes> = store.Table(),
 }
 
 pub Board is store.Tables { may edit }
@@ -365,7 +366,7 @@ pub fn Board.take_step(edit self, id: Str, step: Step, take signature: Signature
   claim every tag: Tag {
     if @has_released(tag) and not (old self).has_released(tag) {
       @permits.row(id) is some(after)
-        and any valve in @restoration(after.plan).safe_to_restore { valve.tag == tag }
+        and any valve in @restoration(id, after.plan).safe_to_restore { valve.tag == tag }
     }
   }
 
@@ -384,9 +385,11 @@ pub fn Board.take_step(edit self, id: Str, step: Step, take signature: Signature
   }
 
   @permits.put(id, permit)
+  if permit.is_live() { return }
+  @note_leftovers(id, permit.plan)
 
   // A permit that never had its barriers never let anything be opened, or shielded what was.
-  if not permit.is_live() and permit.has_ever_had_barriers() { @leave_barriers(permit.plan) }
+  if permit.has_ever_had_barriers() { @leave_barriers(permit.plan) }
 }
 
 // A permit always has to be able to end, so this is checked before it first has its barriers. One
@@ -461,10 +464,11 @@ fn Board.leave_barriers(edit self, plan: Plan) {
   }
 }
 
-// What can be restored of a plan's valves now, along with any vent that another crew has left open
-// behind them, and any valve that was left closed for them. Long after a permit has ended, another
-// may have held its valves the other way, so this goes by how they're held and not by the plan.
-pub fn Board.restoration(self, plan: Plan) -> Restoration {
+// What can be restored of a permit's valves now, along with any vent that another crew has left
+// open behind them, and any valve that was left closed for them. Long after a permit has ended,
+// another may have held its valves the other way, so this goes by how they're held and not by the
+// plan.
+pub fn Board.restoration(self, id: Str, plan: Plan) -> Restoration {
   // A valve is never listed as safe to restore while any live permit relies on it.
   claim every valve in result.safe_to_restore { @has_released(valve.tag) }
 
@@ -482,7 +486,7 @@ pub fn Board.restoration(self, plan: Plan) -> Restoration {
   // from letting pressure in behind an open vent.
   claim if @is_valid() { @is_safe_order(result.safe_to_restore) }
 
-  listed = @with_leftovers(plan)
+  listed = @with_leftovers(id, plan)
   tags = @with_awaited(listed)
   valves = @held_among(tags)
   safe_to_restore = valves.filter(valve => valve.is_released)
@@ -492,23 +496,18 @@ pub fn Board.restoration(self, plan: Plan) -> Restoration {
   Restoration { safe_to_restore, still_held: valves.filter(valve => not valve.is_released) }
 }
 
-// The plan's valves, and the released ones that other permits have left closed for them.
-fn Board.with_leftovers(self, plan: Plan) -> List<Tag> {
+// The plan's valves, and the released ones that other permits have left closed for them, now or
+// when this one ended.
+fn Board.with_leftovers(self, id: Str, plan: Plan) -> List<Tag> {
   claim every tag: Tag {
     result.has(tag)
-      == (plan.tags().has(tag) or (@is_unneeded(tag) and @is_barrier_for_any(tag, plan.tags())))
+      == (plan.tags().has(tag)
+        or (@is_unneeded(tag)
+          and (@leftovers.row(tag)?.permit == id or @is_barrier_for_any(tag, plan.tags()))))
   }
 
-  var barriers = Set<Tag>()
   listed = plan.tags()
-  for done, tag in listed {
-    invariant every other: Tag {
-      barriers.has(other) == @is_barrier_for_any(other, listed[..done])
-    }
-
-    if @holds.get(tag) is some(hold) { barriers.add_all(hold.behind) }
-  }
-
+  barriers = Set.of(@leftovers_of(id) + @left_closed_for(listed))
   listed + barriers.keys().filter(tag => not listed.has(tag) and @is_released(tag))
 }
 
@@ -564,6 +563,7 @@ pub fn Board.restore(edit self, tag: Tag, position: Position, operator: Person) 
   if position != @position_to_restore(tag) { fail Refusal.not_normal }
   @finish_take(tag, operator, Move { position, permit: none })
   @holds.remove(tag)
+  @leftovers.remove(tag)
 }
 
 fn Board.position_to_restore(self, tag: Tag) -> Position {

@@ -31,7 +31,7 @@ fn Board.take_and_restore(edit self, tag: Tag, position: Position) {
 // Ends a permit, and returns the valves that are then safe to restore.
 fn Board.end(edit self, id: Str) -> List<Tag> {
   @take_step(id, :cancel, signed("pia"))
-  @restoration(@plan(id)).safe_to_restore.map(valve => valve.tag)
+  @restoration(id, @plan(id)).safe_to_restore.map(valve => valve.tag)
 }
 
 test "an unsafe plan gets no permit, and holds nothing" {
@@ -76,9 +76,9 @@ test "there's a limit on live permits" {
 test "ending a permit releases its vents and then its valves, apart from those that another needs" {
   var board = board_with([("a", separator_a()), ("b", separator_b())])
   board.isolate("a")
-  expect board.restoration(separator_a()).safe_to_restore == []
+  expect board.restoration("a", separator_a()).safe_to_restore == []
   expect board.end("a") == ["D-101", "D-102", "D-103", "V-101", "V-102", "V-103", "V-104", "V-106"]
-  expect board.restoration(separator_a()).still_held.map(valve => (valve.tag, valve.permits))
+  expect board.restoration("a", separator_a()).still_held.map(valve => (valve.tag, valve.permits))
     == [("V-301", ["b"]), ("V-302", ["b"])]
 }
 
@@ -119,6 +119,20 @@ test "the last permit on a vent lists the valves that other crews have left clos
     == ["D-202"] + separator_b().close + ["V-101", "V-102", "V-103", "V-104", "V-106"]
 }
 
+test "valves that were left for a vent keep their order, on the list of the end that released them" {
+  backwards = Plan { ..both_separators(), close: both_separators().close.reversed() }
+  var board = board_with([("first", separator_b()), ("last", separator_b()), ("both", backwards)])
+  board.isolate("both")
+  for id in ["both", "first", "last"] { _ = board.end(id) }
+  board.take_and_restore("D-202", :closed)
+  lists = ["first", "last"].map(id => {
+    board.restoration(id, separator_b()).safe_to_restore.map(valve => valve.tag)
+  })
+
+  expect lists[0] == separator_b().close
+  expect lists[1] == separator_b().close + ["V-106", "V-104", "V-103", "V-102", "V-101"]
+}
+
 test "a permit that never had its barriers leaves none behind" {
   var board = board_with([("b", separator_b()), ("both", both_separators())])
   expect board.end("b") == ["V-301", "V-302"]
@@ -155,7 +169,8 @@ test "an old permit's list is complete even if its valve has since been held the
   board.isolate("later")
   _ = board.end("later")
   only_v_105 = Plan { ..level_gauge(), close: [] }
-  expect board.restoration(only_v_105).safe_to_restore.map(valve => valve.tag) == ["D-202", "V-105"]
+  expect board.restoration("gauge", only_v_105).safe_to_restore.map(valve => valve.tag)
+    == ["D-202", "V-105"]
 }
 
 // A line of 3,000 valves from the wells, with two vents at its end.
@@ -278,7 +293,7 @@ test "the restoration of 8,400 vents behind 200 valves is complete, and small en
   }
 
   for number in 0..42 { board.take_step("{number}", :cancel, signed("pia")) }
-  listed = board.restoration(board.plan("41")).safe_to_restore
+  listed = board.restoration("41", board.plan("41")).safe_to_restore
   expect listed.size == 8_600 and json.encode(listed).size < 5_000_000
   expect listed[..8_400].all(valve => valve.held is :open and valve.waits_for_count == 0)
   expect listed[8_400..].all(
@@ -360,7 +375,7 @@ test "a transferred permit's closed valves wait for a vent that its successor do
   board.take_step("b", :issue(person("dag")), signed("astrid"))
   _ = board.report("V-301")
   board.transfer(Transfer { from: "b", to: "both", reason: "Long repair" }, signed("astrid"))
-  listed = board.restoration(with_bleed).safe_to_restore
+  listed = board.restoration("b", with_bleed).safe_to_restore
   expect listed.map(valve => valve.tag) == ["D-203", "V-301", "V-302"]
   expect listed[1..].all(valve => valve.waits_for == ["D-203"])
 }

@@ -21,7 +21,12 @@ pub fn reply(request: Request, take outcome: Response) -> Response {
   now = Clock.now()
   view = database.read(request, state => {
     permit = state.board.permit(id) else panic("a permit is never dropped")
-    restoration = if permit.is_live() { none } else { some(state.board.restoration(permit.plan)) }
+    restoration = if permit.is_live() {
+      none
+    } else {
+      some(state.board.restoration(id, permit.plan))
+    }
+
     PermitView { ..permit_view(state.board, id, permit, now), restoration }
   })
 

@@ -9,7 +9,9 @@ pub fn Board.transfer(edit self, transfer: Transfer, signature: Signature) {
   claim every tag: Tag {
     if @has_released(tag) and not (old self).has_released(tag) {
       @permits.row(transfer.from) is some(after)
-        and any valve in @restoration(after.plan).safe_to_restore { valve.tag == tag }
+        and any valve in @restoration(transfer.from, after.plan).safe_to_restore {
+          valve.tag == tag
+        }
     }
   }
 
@@ -20,6 +22,7 @@ pub fn Board.transfer(edit self, transfer: Transfer, signature: Signature) {
   permit.transfer(edit successor, transfer, signature) catch refusal { fail Refusal.step(refusal) }
   @permits.put(transfer.to, successor)
   @permits.put(transfer.from, permit)
+  @note_leftovers(transfer.from, permit.plan)
   if permit.has_ever_had_barriers() { @leave_barriers(permit.plan) }
 }
 
