@@ -18,6 +18,18 @@ data Piping is json.Json {
   vents: List<Vent>,
 }
 
+pub const plan_a = Plan {
+  work: ["separator_a"],
+  close: ["V-101", "V-102", "V-103", "V-104", "V-106", "V-301", "V-302"],
+  open: ["D-102"],
+}
+
+pub const plan_b = Plan {
+  work: ["separator_b"],
+  close: ["V-201", "V-202", "V-203", "V-204", "V-301", "V-302"],
+  open: ["D-202"],
+}
+
 // Each tank has 200 valves from the gas, and 200 vents.
 pub fn tank(number: Int) -> Plan {
   Plan {
@@ -90,16 +102,33 @@ pub fn Crew.expect_status(self, id: Str, status: Str) {
   }
 }
 
+// Vera takes a valve for a new permit and gives it back, again and again, with a new key for each.
+pub fn Crew.use_keys(self, rounds: Int) {
+  id = @submit(plan_b)
+  for round in 0..rounds {
+    _ = call(with_key(@vera, "take-{id}-{round}"), "POST", "/permits/{id}/valves/V-201/take")
+    _ = call(with_key(@vera, "give-{id}-{round}"), "POST", "/valves/V-201/give-back")
+  }
+}
+
+// Repeats some writes until one gets 507.
+pub fn until_full(write: fn(Int) fails error.Error | json.Error) {
+  var round = 0
+  loop {
+    write(round) catch error.Error { code: "507", .. } { return }
+    round += 1
+  }
+}
+
 // Submits and cancels permits on this plan until a submit gets 507. It's four at a time for speed,
 // and then one at a time, since a write in progress takes memory too.
 pub fn Crew.fill_memory(self, plan: Plan) {
   for at_once in [4, 1] {
-    tasks.each_index(
-      at_once,
-      _ => loop {
-        id = @submit(plan) catch error.Error { code: "507", .. } { break }
+    tasks.each_index(at_once, _ => {
+      loop {
+        id = @submit(plan) catch error.Error { code: "507", .. } { return }
         _ = call(@pia, "POST", "/permits/{id}/cancel")
-      },
-    )
+      }
+    })
   }
 }

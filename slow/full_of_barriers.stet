@@ -1,0 +1,14 @@
+// Memory is filled by permits whose ends each leave 200 valves closed for 200 vents. That takes far
+// more than the permits do.
+import /test/support/client { Plan, isolate }
+import /test/support/emergency
+import /test/support/tanks { tank }
+
+fn main() {
+  emergency.run("200M", crew => {
+    tanks.until_full(number => {
+      plan = tank(number % 40)
+      isolate(crew.ola, crew.vera, crew.submit(plan), Plan { ..plan, open: [] })
+    })
+  })
+}

@@ -1,0 +1,64 @@
+// However memory was filled, every stop, report and end that's in order goes through.
+import error
+import exec
+import json
+import random
+import web
+import ./client { call, longest_reason, start }
+import ./tanks { Crew, muster, plan_a, plan_b, restart, tank, with_key }
+
+data Write { client: web.Client, path: Url, body: Text = "" }
+
+fn live_permits(crew: Crew) -> List<Text> {
+  var ids = List<Text>(), from: Text = ""
+  loop {
+    page = call(crew.pia, "GET", "/permits?only_live=true&from={from}")
+    ids.extend(page.at("permits").items().map(permit => permit.at("id").text()))
+    from = page.at("next").as_text() else return ids
+  }
+}
+
+// `fill` makes ordinary writes until one gets 507. It has 40 tanks to use, and begins no work.
+pub fn run(memory: Setting, fill: fn(Crew) fails error.Error | json.Error) {
+  var server = start(memory), rng = random.new(1)
+  (crew, reason) = (muster(40), longest_reason())
+  begun = [plan_a, plan_b, plan_b].map(plan => crew.start_work(plan, crew.dag, "dag"))
+  crew.use_keys(600)
+  fill(crew)
+  Console.print("memory is full")
+
+  _ = call(with_key(crew.vera, "first"), "POST", "/permits/{begun[1]}/stop", reason)
+  destination = json.object().put("to", begun[2]).put("reason", "Long repair").finish()
+  var writes: List<Write> = [
+    Write { client: copy crew.dag, path: "/permits/{begun[0]}/finish" },
+    Write { client: copy crew.astrid, path: "/permits/{begun[1]}/transfer", body: destination },
+  ]
+
+  for id in live_permits(crew).filter(id => not begun.has(id)) {
+    writes.push(Write { client: copy crew.pia, path: "/permits/{id}/cancel" })
+  }
+
+  // The first reports come while every permit is live, and the other writes in any order.
+  reports = (tank(0).open[..10] + tank(0).close[..10]).map(tag => {
+    Write { client: copy crew.vera, path: "/valves/{tag}/report", body: reason }
+  })
+
+  stop = Write { client: copy crew.vera, path: "/permits/{begun[2]}/stop", body: reason }
+  writes.extend(reports[4..] + List.filled(100, stop))
+  rng.shuffle(edit writes)
+  writes = reports[..4] + writes
+  for number, write in writes {
+    if number == 2 or number == writes.size / 2 { restart(edit server, memory) }
+    client = if rng.below(3) == 0 {
+      copy write.client
+    } else {
+      with_key(write.client, "key-{number}")
+    }
+
+    _ = call(client, "POST", write.path, write.body)
+  }
+
+  if live_permits(crew) != [begun[2]] { panic("a permit didn't end") }
+  crew.expect_status(begun[2], "stopped")
+  if exec.stop(server, :term, 60s) is not :exited(0) { panic("the server didn't stop cleanly") }
+}
