@@ -31,7 +31,7 @@ What rules 1, 2 and 11 say about pressure assumes that no valve has failed.
     have set and verified it since the report, and the permit is issued and accepted again.
 14. Stopping, reporting and clearing never release a valve, or let a barrier be restored before its vent.
 15. Begun work always has a live permit covering its sections, until a lead finishes it.
-16. Size never defeats a report or a permit's end.
+16. Neither size nor full memory ever defeats a stop, a report or a permit's end.
 17. Loading a drawing changes no permit, signature, take, failure or held valve.
 18. For as long as a valve is held, its tag means the same valve in the drawing.
 19. An operator on the way to open a vent is in the `call_back` of each failed valve that protects it.
@@ -88,6 +88,8 @@ What rules 1, 2 and 11 say about pressure assumes that no valve has failed.
   valve's vent is restored. `GET /valves?released=true` has it either way.
 - `waits_for` shows the first 200 by tag, but the valve waits for all `waits_for_count` of them, and
   `safe_to_restore` is never cut short.
+- A caller may use any number of idempotency keys. With memory full, a retry still gets its reply, and a
+  write that's out of order still gets its usual refusal.
 - A person has one role at a time, and an admin may give themselves one. Taking it away doesn't undo
   what they've signed. Accounts, permits and the log are kept for good, with no quota. A password
   can't be changed.

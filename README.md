@@ -20,18 +20,39 @@ examples/platform.json. It needs curl and Python, and a server with no data yet.
 
     sh examples/walkthrough.sh
 
-Permits and the log are kept for good, in memory, with no quota. A planner who submits and cancels the
-largest plans without a pause adds about 5 MB a second. Once three quarters of the memory limit
-(`STET_MEMORY`, or else the machine's) is in use, writes get 507 until you raise it, though stops, reports
-and the ends of permits may use what's left. The largest restoration that the limits allow is a reply of
-226 MB, and the largest report rewrites 1,000 permits while other writes wait about 3 s. Each takes
-about 1 GB of memory, so leave that much free. The slowest restoration takes about 35 s.
-
 A password can't be changed. If an account is stolen, the admin takes its role away, and its owner
 joins under a new name and is given the role there. What the thief signed still stands, so look for it
 in `GET /log`, and check those valves and permits on the platform. The area authority gives back any
 valve that the account had taken. Nothing takes an admin's rights away, so keep that account with the
 most care.
+
+## Memory
+
+Permits and the log are kept for good, in memory, with no quota. A planner who submits and cancels the
+largest plans without a pause adds about 5 MB a second. Memory is full once the data and a reserve take
+60% of the limit (`STET_MEMORY`, or else the machine's). Writes and new accounts then get 507 until you
+raise it. Stops, reports, finishes, cancels and transfers still go through, with or without an
+`idempotency-key`, and so do logins and changes of role.
+
+The reserve is what it would take to report the live permits' valves and to end them all, so it grows
+and shrinks with the board (src/reserve.stet). **Set the limit to at least 400 MB, and to twice the data
+and the reserve together.**
+
+| For | Data | Reserve |
+|-|-|-|
+| 1,000 live permits of a few valves each | 10 MB | 30 MB |
+| 1,000 of the largest plans, with nothing set | 90 MB | 250 MB |
+| The same, with every valve verified | 0.8 GB | 1.3 GB |
+| The largest restoration, which is a reply of 226 MB | 0.6 GB | 1.7 GB |
+| Each ended permit of the largest plan, and each valve that's left closed for a vent | 40 KB, and 150 bytes | |
+
+Each stop and report is logged too, and a further tenth of the limit is kept for that. At 400 MB, it
+holds over 30,000 stops, or 1,000 more reports of a valve that 200 permits share. So raise the limit at
+the first 507, and don't lower it. **Raise it by half before upgrading a server that's nearly full,**
+since older builds kept no reserve.
+
+The largest report rewrites 1,000 permits while other writes wait about 3 s. The slowest restoration
+takes about 35 s.
 
 ## Routes
 
@@ -234,8 +255,10 @@ That a route passes them what was sent, and sends back what they return, is only
   log.
 - Races between requests, crashes and disk faults, and the largest inputs (test/). The scripts in slow/
   have the largest backlogs of unrestored valves, a report of over 64 MiB, and the largest drawing loaded
-  under 1,000 permits. They take minutes, so `sh slow/run` runs them. The very largest report, the slowest
-  restoration, and a report and a cancel once memory is full, were only tried by hand.
+  under 1,000 permits. They take minutes, so `sh slow/run` runs them. The very largest report and the
+  slowest restoration were only tried by hand.
+- That stops, reports and ends go through once memory is full. Scripts in test/ and slow/ fill it in five
+  ways. The reserve's figures are measured, and the largest restoration with memory full was tried by hand.
 
 ## What's checked as it runs
 

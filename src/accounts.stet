@@ -8,6 +8,7 @@ import server/verbs { Verbs }
 import ./access
 import ./permits { Person }
 import ./state { database, Role }
+import ./writes
 
 pub fn add_routes(edit router: http.Router<Text>) {
   router.write("POST /logout", log_out)
@@ -22,6 +23,7 @@ pub fn add_routes(edit router: http.Router<Text>) {
 
 // server/members limits the rate of these two itself.
 fn join(_: Anyone<NoLimit>, request: Request) -> Response {
+  writes.check_room()
   members.sign_up_by_name(request, database)
 }
 
@@ -36,9 +38,10 @@ fn log_out(caller: SignedIn<Text>, request: Request) -> Response {
 // The field has to be sent, and null takes the role away.
 data NewRole is Json { role: Role?? }
 
+// It's urgent, since a stolen account could otherwise use up what's kept for stops and reports.
 fn set_role(admin: Staff<Text>, request: Request, name: Str, body: NewRole) -> Response {
   new_role = error.check_field("role", body.role, "is needed")
-  database.write(request, admin, (state, tx) => {
+  writes.write(request, admin, :urgent, (state, tx) => {
     member = error.found(tx.members.any_by_name(name))
     match new_role {
       some(role) => state.roles.put(member.id, role)

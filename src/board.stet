@@ -1,6 +1,14 @@
 // The permit board: the piping, the permits, and the valves that they hold. Its tables can be
 // edited only by the methods here.
-part drawings, takes, failures, transfers, leftovers, board_rules, vent_safety, proofs/board
+part drawings
+part takes
+part failures
+part transfers
+part leftovers
+part reserve
+part board_rules
+part vent_safety
+part proofs/board
 
 import json { Json }
 import server/store
@@ -76,11 +84,13 @@ const piping_key = 0
 
 data PermitIndexes {
   transferred_to: store.Index<Text>,
+  reserve: store.Index<Int>,
 
   // These have only live permits.
   live: store.Index<Int>,
   relies_on: store.Index<Tag>,
   shields: store.Index<Tag>,  // What it keeps open, once its barriers are verified.
+  waits_to_leave: store.Index<Int>,
 }
 
 const live_key = 0
@@ -101,10 +111,14 @@ PermitIndexes is store.Indexes<Text, Permit> {
     }
 
     if permit.transferred_to is some(successor) { @transferred_to.add(successor) }
+    if reserve_for(permit) > 0 { @reserve.add_amount(total_key, reserve_for(permit)) }
     if not permit.is_live() { return }
     @live.add(live_key)
     add_all(edit @relies_on, permit.plan.tags())
     if permit.has_barriers() { add_all(edit @shields, permit.plan.open) }
+    if permit.has_ever_had_barriers() {
+      @waits_to_leave.add_amount(total_key, permit.plan.close.size * permit.plan.open.size)
+    }
   }
 }
 
@@ -114,7 +128,7 @@ fn add_all(edit index: store.Index<Tag>, tags: [Tag]) {
   for tag in tags { index.add(tag) }
 }
 
-data HoldIndexes { behind: store.Index<Tag>, open_first: store.Index<Int> }
+data HoldIndexes { behind: store.Index<Tag>, open_first: store.Index<Int>, waits: store.Index<Int> }
 
 HoldIndexes is store.Indexes<Tag, Hold> {
   fn add_keys(edit self, _tag: Tag, hold: Hold) {
@@ -123,6 +137,7 @@ HoldIndexes is store.Indexes<Tag, Hold> {
     }
 
     for tag in hold.behind { @behind.add(tag) }
+    @waits.add_amount(total_key, hold.behind.size)
     @open_first.add(if hold.position is :open { 0 } else { 1 })
   }
 }

@@ -8,6 +8,7 @@ import ./piping { Tag }
 import ./refusals
 import ./state { database }
 import ./views { PageSize, Why }
+import ./writes
 
 pub fn add_routes(edit router: http.Router<Text>) {
   router.write("POST /valves/:tag/report", report)
@@ -16,9 +17,8 @@ pub fn add_routes(edit router: http.Router<Text>) {
 }
 
 fn report(caller: SignedIn<Text>, request: Request, tag: Tag, why: Why) -> Response {
-  database.write(request, caller, (state, tx) => {
+  writes.write(request, caller, :urgent, (state, tx) => {
     signature = access.signature(state, tx, :report)
-    tx.allow_when_full()
     failure = Failure { reason: why.reason, reported: signature }
     affected = state.board.report_failure(tag, failure) catch board.Refusal(refusal) {
       return refusals.response_to(refusal)
@@ -30,7 +30,7 @@ fn report(caller: SignedIn<Text>, request: Request, tag: Tag, why: Why) -> Respo
 }
 
 fn clear(caller: SignedIn<Text>, request: Request, tag: Tag, why: Why) -> Response {
-  database.write(request, caller, (state, tx) => {
+  writes.write(request, caller, :routine, (state, tx) => {
     signature = access.signature(state, tx, :clear)
     affected = state.board.clear_failure(tag) catch board.Refusal(refusal) {
       return refusals.response_to(refusal)

@@ -23,6 +23,13 @@ import ./valve_routes
 // 170 MB, and the store's usual limit is 64 MiB.
 const max_change_bytes = 512 << 20
 
+// A limit on a caller's keys would refuse their stops and reports too. src/writes.stet sees that
+// keys don't fill memory.
+const store_options = saved_state.Options {
+  max_change_bytes,
+  max_idempotency_keys_per_caller: system.no_limit,
+}
+
 fn add_routes(edit router: http.Router<Text>) {
   accounts.add_routes(edit router)
   piping_routes.add_routes(edit router)
@@ -55,7 +62,7 @@ fn main() {
 
   // Check the settings first, since opening the data may upgrade it, and that can't be undone.
   http_config.validate(host)
-  with saved_state.Store = database.open(saved_state.Options { max_change_bytes }) {
+  with saved_state.Store = database.open(store_options) {
     members.add_admin_from_env("ADMIN_NAME", "ADMIN_PASSWORD", database, admin_rank)
     cores.each(config.core_count(port), _ => {
       http.serve(

@@ -1,6 +1,7 @@
 // These tests run the real server on a simulated network, disk and clock.
 import json
 import random
+import runtime
 import tasks
 import server/access_test { Customer }
 import server/request_search
@@ -1700,5 +1701,23 @@ test "whatever fails, a drawing is loaded along with its line in the log, and th
     if reply.end is :status(204) { expect is_loaded }
     expect (logged(crew.planner.get("/log")).last() == "root piping") == is_loaded
     expect crew.status(b) == "working"
+  })
+}
+
+// This shortage is past what even an urgent write may use, so the scripts in test/ try those.
+test "with memory full, a new write gets 507, and a retry or a refusal its usual answer"
+    with scenarios {
+  with_server(() => {
+    crew = muster()
+    id = crew.submit_once(separator_b(), 1).text_at("id")
+    runtime.simulate_memory_shortage(true)
+    expect error_of(crew.submit(separator_b())) == "507 memory"
+    expect error_of(crew.load(platform())) == "507 memory"
+    expect error_of(anonymous().post("/join", "name=ann&password=ann+password", :form))
+      == "507 memory"
+
+    expect crew.submit_once(separator_b(), 1).text_at("id") == id
+    expect refusal(crew.setter, "/permits/{id}/valves/D-202/take") == "409 barriers_first"
+    expect logged(crew.admin.get("/log"))[muster_lines..] == ["pia submit"]
   })
 }

@@ -12,6 +12,7 @@ import ./receipts
 import ./refusals
 import ./state { database }
 import ./views { PageSize, PermitView, permit_view }
+import ./writes
 
 pub fn add_routes(edit router: http.Router<Text>) {
   router.read("POST /plans/check", check_plan)
@@ -43,7 +44,7 @@ fn check_plan(caller: SignedIn<Text>, request: Request, plan: Plan) -> Response 
 data Application is Json { title: Title, plan: Plan }
 
 fn submit(caller: SignedIn<Text>, request: Request, application: Application) -> Response {
-  outcome = database.write(request, caller, (state, tx) => {
+  outcome = writes.write(request, caller, :routine, (state, tx) => {
     permit = Permit(application.title, application.plan, access.signature(state, tx, :plan))
     id = tx.new_id()
     state.board.add_permit(id, permit) catch board.Refusal(refusal) {

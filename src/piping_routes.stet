@@ -7,6 +7,7 @@ import ./board
 import ./piping { Piping }
 import ./refusals
 import ./state { database }
+import ./writes
 
 pub fn add_routes(edit router: http.Router<Text>) {
   router.read("GET /piping", show)
@@ -26,7 +27,7 @@ fn show(caller: SignedIn<Text>, request: Request) -> Piping {
 }
 
 fn load(admin: Staff<Text>, request: Request, piping: Piping) -> Response {
-  database.write(request, admin, (state, tx) => {
+  writes.write(request, admin, :routine, (state, tx) => {
     state.board.replace_piping(piping) catch board.Refusal(refusal) {
       return refusals.response_to(refusal)
     }

@@ -11,6 +11,7 @@ import ./receipts
 import ./refusals
 import ./state { database, State }
 import ./views { Seen, Why }
+import ./writes
 
 pub fn add_routes(edit router: http.Router<Text>) {
   router.write("POST /permits/:id/valves/:tag/set", set)
@@ -34,7 +35,7 @@ fn verify(caller: SignedIn<Text>, request: Request, id: Str, tag: Tag, seen: See
 data Recipient is Json { crew_lead: Text }
 
 fn issue(caller: SignedIn<Text>, request: Request, id: Str, recipient: Recipient) -> Response {
-  outcome = database.write(request, caller, (state, tx) => {
+  outcome = writes.write(request, caller, :routine, (state, tx) => {
     signature = access.signature(state, tx, :issue)
     crew_lead = access.crew_lead(state, tx, recipient.crew_lead)
     take_step(edit state, edit tx, id, :issue(crew_lead), signature)
@@ -62,9 +63,8 @@ fn stop(caller: SignedIn<Text>, request: Request, id: Str, why: Why) -> Response
 data Destination is Json { to: Text, reason: Reason }
 
 fn transfer(caller: SignedIn<Text>, request: Request, id: Str, body: Destination) -> Response {
-  outcome = database.write(request, caller, (state, tx) => {
+  outcome = writes.write(request, caller, :urgent, (state, tx) => {
     signature = access.signature(state, tx, :transfer)
-    tx.allow_when_full()
     moved = Transfer { from: id, to: body.to, reason: body.reason }
     state.board.transfer(moved, signature) catch board.Refusal(refusal) {
       return refusals.response_to(refusal)
@@ -78,7 +78,7 @@ fn transfer(caller: SignedIn<Text>, request: Request, id: Str, body: Destination
 }
 
 fn sign(caller: SignedIn<Text>, request: Request, id: Str, step: Step) -> Response {
-  outcome = database.write(request, caller, (state, tx) => {
+  outcome = writes.write(request, caller, writes.urgency_of(step), (state, tx) => {
     signature = access.signature(state, tx, access.action_for(step))
     take_step(edit state, edit tx, id, step, signature)
   })
@@ -93,7 +93,6 @@ fn take_step(
   step: Step,
   signature: Signature,
 ) -> Response {
-  if step is :stop(_) | :finish | :cancel { tx.allow_when_full() }
   state.board.take_step(id, step, signature) catch board.Refusal(refusal) {
     return refusals.response_to(refusal)
   }

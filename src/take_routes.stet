@@ -7,6 +7,7 @@ import ./piping { Tag }
 import ./receipts
 import ./refusals
 import ./state { database }
+import ./writes
 
 pub fn add_routes(edit router: http.Router<Text>) {
   router.write("POST /permits/:id/valves/:tag/take", take_to_set)
@@ -23,7 +24,7 @@ fn take_to_restore(caller: SignedIn<Text>, request: Request, tag: Tag) -> Respon
 }
 
 fn take_valve(caller: SignedIn<Text>, request: Request, tag: Tag, permit: Text?) -> Response {
-  outcome = database.write(request, caller, (state, tx) => {
+  outcome = writes.write(request, caller, :routine, (state, tx) => {
     signature = access.signature(state, tx, :operate)
     move = state.board.take_valve(tag, permit, signature.by) catch board.Refusal(refusal) {
       return refusals.response_to(refusal)
@@ -44,7 +45,7 @@ fn take_valve(caller: SignedIn<Text>, request: Request, tag: Tag, permit: Text?)
 }
 
 fn give_back(caller: SignedIn<Text>, request: Request, tag: Tag) -> Response {
-  database.write(request, caller, (state, tx) => {
+  writes.write(request, caller, :routine, (state, tx) => {
     signature = access.signature(state, tx, :give_back)
     may_end_any = access.may_end_any_take(state, tx)
     move = state.board.give_back(tag, signature.by, may_end_any) catch board.Refusal(refusal) {

@@ -9,6 +9,7 @@ import ./piping { Tag }
 import ./refusals
 import ./state { database }
 import ./views { PageSize, Seen }
+import ./writes
 
 pub fn add_routes(edit router: http.Router<Text>) {
   router.read("GET /valves", list)
@@ -27,7 +28,7 @@ fn list(caller: SignedIn<Text>, request: Request, wanted: Wanted) -> Valves {
 }
 
 fn restore(caller: SignedIn<Text>, request: Request, tag: Tag, seen: Seen) -> Response {
-  database.write(request, caller, (state, tx) => {
+  writes.write(request, caller, :routine, (state, tx) => {
     signature = access.signature(state, tx, :operate)
     state.board.restore(tag, seen.position, signature.by) catch board.Refusal(refusal) {
       return refusals.response_to(refusal)

@@ -3,8 +3,9 @@ import error
 import exec
 import json
 import random
+import tasks
 import web
-import ./client { call, longest_reason, start }
+import ./client { call, longest_reason, signed_in, start }
 import ./tanks { Crew, muster, plan_a, plan_b, restart, tank, with_key }
 
 data Write { client: web.Client, path: Url, body: Text = "" }
@@ -27,7 +28,17 @@ pub fn run(memory: Setting, fill: fn(Crew) fails error.Error | json.Error) {
   fill(crew)
   Console.print("memory is full")
 
-  _ = call(with_key(crew.vera, "first"), "POST", "/permits/{begun[1]}/stop", reason)
+  // Someone logs in to stop the work, just as others report.
+  _ = tasks.map_index(4, i => {
+    (client, path): (web.Client, Url) = if i == 0 {
+      (signed_in("/login", "vera"), "/permits/{begun[1]}/stop")
+    } else {
+      (copy crew.vera, "/valves/{tank(0).open[i]}/report")
+    }
+
+    call(with_key(client, "together-{i}"), "POST", path, reason)
+  })
+
   destination = json.object().put("to", begun[2]).put("reason", "Long repair").finish()
   var writes: List<Write> = [
     Write { client: copy crew.dag, path: "/permits/{begun[0]}/finish" },
@@ -58,6 +69,7 @@ pub fn run(memory: Setting, fill: fn(Crew) fails error.Error | json.Error) {
     _ = call(client, "POST", write.path, write.body)
   }
 
+  _ = call(signed_in("/login", "root"), "PUT", "/people/vera/role", `{"role":null}`)
   if live_permits(crew) != [begun[2]] { panic("a permit didn't end") }
   crew.expect_status(begun[2], "stopped")
   if exec.stop(server, :term, 60s) is not :exited(0) { panic("the server didn't stop cleanly") }
