@@ -189,7 +189,8 @@ These are in `State.rules`, so they also cover a route that's added later.
 - A permit is issued only when each of its valves has been set and then verified by someone else.
   Nothing is recorded as opened on it until its closed valves are verified. It's accepted only by the
   lead whom it names, in the shift that it was issued in.
-- A released valve stays released, and is in no live permit's plan, until it's restored.
+- A released valve stays released, and is in no live permit's plan, until it's restored. Until then it also
+  stays in the `safe_to_restore` of the permit whose end released it.
 - A valve stays held, in the same position, until an operator signs in the log for restoring it. For as
   long as it's held, its tag means the same valve or vent in the drawing.
 - A valve is recorded as set or restored only by the one operator who has taken it for that move, and
@@ -223,8 +224,10 @@ That a route passes them what was sent, and sends back what they return, is only
   that it waits for.
 - `safe_to_restore` has only released valves, and all of the plan's that are released. Each has its
   normal position, and comes after everything that it waits for.
-- At the moment that a permit ends, `safe_to_restore` also has every other valve that this releases.
-  That they stay on it until they're restored is only tested.
+- A finish, cancel or transfer puts every valve that it releases in that permit's `safe_to_restore`,
+  whichever permit closed it. A permit that ended under an older build may lose some (NOTES.md).
+- `inherited` has each permit that was transferred to this one, or to another that it has, with its
+  title.
 - A held valve can be restored exactly when no live permit relies on it, it waits for nothing, the
   caller has taken it for that, and the position given is its normal one in the drawing, which for a
   vent is closed.
@@ -238,6 +241,9 @@ That a route passes them what was sent, and sends back what they return, is only
   Simulated platforms check that on random drawings, plans and orders of work, with operators who are
   slow to arrive and drawings that are revised under them, and look at the pipes themselves after each
   move.
+- That `call_back` has every operator who's on the way to open a vent that the valve's leak would reach.
+  The simulated platforms check that against the pipes too.
+- That `inherited` is oldest first, and that a restoration keeps its order as valves are restored.
 - That the same drawing can always be loaded again.
 - That a stopped permit can be isolated again, that a transfer which is in order is accepted, and all
   that `GET /failures` and `still_held` show.

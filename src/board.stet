@@ -386,6 +386,7 @@ pub fn Board.take_step(edit self, id: Str, step: Step, take signature: Signature
   }
 
   claim if (old self).is_valid() { @is_valid() and @may_follow(old self) }
+  claim if (old self).is_valid() { @lists_releases(old self, id) }
 
   var permit = @permits.get(id) else fail Refusal.no_such_permit
   verifies_barrier = step is :verify(_) and not permit.has_ever_had_barriers()
@@ -494,6 +495,14 @@ pub fn Board.restoration(self, id: Str, plan: Plan) -> Restoration {
   claim every tag: Tag {
     if @has_released(tag) and (plan.tags().has(tag) or @is_barrier_for_any(tag, plan.tags())) {
       any valve in result.safe_to_restore { valve.tag == tag }
+    }
+  }
+
+  claim if @permits.row(id)?.plan == plan {
+    every tag: Tag {
+      if @lists(id, tag) {
+        any valve in result.safe_to_restore { valve.tag == tag }
+      }
     }
   }
 

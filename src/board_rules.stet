@@ -47,6 +47,20 @@ spec fn Board.has_released(self, tag: Tag) -> Bool {
   @holds.row(tag) is not none and @is_unneeded(tag)
 }
 
+// The valve is released, and this permit's restoration has to show it.
+spec fn Board.lists(self, id: Str, tag: Tag) -> Bool {
+  @has_released(tag)
+    and @permits.row(id) is some(permit)
+    and (permit.plan.tags().has(tag) or @leftovers.row(tag)?.permit == id)
+}
+
+// Whatever has been released since then is on this permit's list, where `keeps_lists` keeps it.
+spec fn Board.lists_releases(self, before: Board, id: Str) -> Bool {
+  every tag: Tag {
+    if @has_released(tag) and not before.has_released(tag) { @lists(id, tag) }
+  }
+}
+
 // Whatever is open behind each of these valves comes before it.
 spec fn Board.is_safe_order(self, valves: [HeldValve]) -> Bool {
   every i in 0..valves.size {
@@ -217,6 +231,7 @@ pub proof fn nobody_works_behind_a_failure(board: Board, id: Text, tag: Tag, now
 // How a valid board may change. src/state.stet has every change prove this too.
 pub spec fn Board.may_follow(self, before: Board) -> Bool {
   @keeps_releases(before)
+    and @keeps_lists(before)
     and @keeps_guards(before)
     and @opens_behind_barriers(before)
     and @acts_on_reports(before)
@@ -276,6 +291,15 @@ spec fn Board.opens_behind_barriers(self, before: Board) -> Bool {
 spec fn Board.keeps_releases(self, before: Board) -> Bool {
   every tag: Tag {
     if before.has_released(tag) { @is_unneeded(tag) }
+  }
+}
+
+// A valve stays on a permit's list until it's restored.
+spec fn Board.keeps_lists(self, before: Board) -> Bool {
+  every id: Text {
+    every tag: Tag {
+      if before.lists(id, tag) and @holds.row(tag) is not none { @lists(id, tag) }
+    }
   }
 }
 

@@ -14,14 +14,41 @@ LeftoverIndexes is store.Indexes<Tag, Leftover> {
 // Finding out which valves are released can take too long for a write. So this notes them all, and
 // if another permit still needs one, its end takes the valve over.
 fn Board.note_leftovers(edit self, id: Str, plan: Plan) {
-  for place, tag in @left_closed_for(plan.open) {
-    if not plan.close.has(tag) { @leftovers.put(tag, Leftover { permit: id, place }) }
+  claim every tag: Tag {
+    plan.close.has(tag)
+      or if @is_barrier_for_any(tag, plan.open) {
+        @leftovers.row(tag)?.permit == id
+      } else {
+        @leftovers.row(tag) == (old @leftovers).row(tag)
+      }
   }
 
-  for tag in plan.close { @leftovers.remove(tag) }
+  barriers = @left_closed_for(plan.open).filter(tag => not plan.close.has(tag))
+  for place, tag in barriers {
+    invariant every other: Tag {
+      if barriers[..place].has(other) {
+        @leftovers.row(other)?.permit == id
+      } else {
+        @leftovers.row(other) == (old @leftovers).row(other)
+      }
+    }
+
+    @leftovers.put(tag, Leftover { permit: id, place })
+  }
+
+  spec noted = @leftovers
+  for tag in plan.close {
+    invariant every other: Tag {
+      plan.close.has(other) or @leftovers.row(other) == noted.row(other)
+    }
+
+    @leftovers.remove(tag)
+  }
 }
 
 fn Board.leftovers_of(self, id: Str) -> List<Tag> {
+  claim every tag: Tag { result.has(tag) == (@leftovers.row(tag)?.permit == id) }
+
   noted = @leftovers.all_with_key(it => it.permit, id).to_list()
   noted.sorted_by(((_, leftover)) => leftover.place).map(((tag, _)) => tag)
 }
