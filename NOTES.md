@@ -1,11 +1,10 @@
 # Notes
 
 ## Open questions for the owner
-1. **What should happen when a new drawing shows that a crew or an open vent isn't protected?** A
-   drawing can keep every held valve as it was, and still add a bypass or a source, or raise a
-   `required_closed`. The ticket on live drawings would accept it, but that breaks rules 1, 2 and 11, so
-   today it's refused. If the drawing is right, the danger is real, and the service stops nobody: the
-   admin has to tell the area authority.
+1. **Should the log move to disk?** Each stop and report adds a line to it, and it's kept in memory for
+   good, so no reserve can keep rule 16 for ever. Once memory is full, there's room for some 90 more stops
+   for each MB of the limit, and logins draw on that too. The store's tables on disk would lift that, but
+   they're experimental, and moving to them is hard to undo. So today the limit has to be raised in time.
 
 ## Rules that must always hold
 What rules 1, 2 and 11 say about pressure assumes that no valve has failed.

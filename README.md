@@ -154,6 +154,23 @@ log, which each affected permit's log shows too.
   of those jobs are closed up before finishing it. A transferred permit has `transferred_to`, an id. Both
   last for good, and `GET /permits` has neither.
 
+## Limits, and what to do by hand
+
+- **A drawing that shows a bypass is refused, and stops no work and no new permit.** Plans are still
+  traced on the old one. The admin has to tell the area authority, who stops the permits that the refusal
+  names, makes the vents that it names safe, and issues nothing behind the bypass until the drawing is in.
+- **A failed valve that's renamed is a new valve,** which a plan can rely on with no clear. Check
+  `GET /failures` before loading a drawing. Keep a failed valve's tag, or report it under its new one.
+- **Released valves can be reopened up to a failed vent, or up to a failed barrier,** and whoever is
+  opening them isn't in `call_back`. Before restoring a valve, check `GET /failures` against the drawing,
+  and leave it shut if it's what keeps pressure from one that has failed. After a report, look in
+  `GET /valves?released=true` for those that are taken, and reach those operators too.
+- **A retried take gets its 200 even after a report.** An operator who had to retry checks
+  `GET /failures` before opening anything, and gives the valve back if they're in a `call_back`.
+- **With memory full, an issue or an acceptance may get 507.** A stopped or suspended permit whose work
+  has begun then can't be finished, and keeps its valves. Keep the crew off it, raise `STET_MEMORY`,
+  restart the server, and then issue it.
+
 ## What's proved
 
 All of it assumes that the store works as documented. **The promises about pressure also assume that no

@@ -1,5 +1,8 @@
 # Reviews
 
+The four bugs below have since been mended, and a permit now shows the work that it has inherited. The
+owner has settled the other six points, and README.md gives them as limits.
+
 ## 2027-01-08, of 25ea251
 Two bugs, and four gaps for the owner. Each was seen on the built server.
 
