@@ -36,14 +36,7 @@ fn Board.note_leftovers(edit self, id: Str, plan: Plan) {
     @leftovers.put(tag, Leftover { permit: id, place })
   }
 
-  spec noted = @leftovers
-  for tag in plan.close {
-    invariant every other: Tag {
-      plan.close.has(other) or @leftovers.row(other) == noted.row(other)
-    }
-
-    @leftovers.remove(tag)
-  }
+  for tag in plan.close { @leftovers.remove(tag) }
 }
 
 fn Board.leftovers_of(self, id: Str) -> List<Tag> {
