@@ -28,8 +28,8 @@ most care.
 
 ## Memory
 
-Permits and the log are kept for good, in memory, with no quota. A planner who submits and cancels the
-largest plans without a pause adds about 5 MB a second. Memory is full once the data and a reserve take
+Accounts, permits and the log are kept for good, in memory, with no quota. A planner who submits and
+cancels the largest plans without a pause adds about 5 MB a second. Memory is full once the data and a reserve take
 60% of the limit (`STET_MEMORY`, or else the machine's). Writes and new accounts then get 507 until you
 raise it. Stops, reports, finishes, cancels and transfers still go through, with or without an
 `idempotency-key`, and so do logins and changes of role.
@@ -93,7 +93,8 @@ and `waits_for_count` says how many the valve waits for in all.
 
 A permit's `status` goes from `isolating` to `isolated`, `issued` and `working`, is `suspended` when
 the shift changes, may be `stopped`, and ends as `finished`, `canceled` or `transferred`. Work is
-allowed only while it's `working`.
+allowed only while it's `working`. A permit is *live* until it ends, so it holds its valves before it's
+issued, and while it's suspended or stopped. At most 1,000 are live at once.
 A refusal has an `error` and a `message`. An unsafe plan gets 422, with a leaking path in `details`,
 and a conflict gets 409, with the valves and the permits that hold them.
 
