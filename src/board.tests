@@ -1,6 +1,7 @@
 import random
 import ./samples {
-  isolating_steps, level_gauge, person, platform, separator_a, separator_b, signed, with_bypass,
+  isolating_steps, level_gauge, person, platform, separator_a, separator_b, shuts_gauge, signed,
+  with_bypass,
 }
 
 fn board_with(plans: [(Str, Plan)]) -> Board {
@@ -46,14 +47,13 @@ test "permits share a valve that they want in the same position" {
 }
 
 test "a permit can't close another's drain, or open another's barrier" {
-  shuts_gauge = Plan { ..separator_a(), close: separator_a().close + ["V-105"] }
   var board = board_with([("gauge", level_gauge())])
-  expect board.submit("a", shuts_gauge) fails Refusal.conflicts(_)
-  expect board.conflicts(shuts_gauge) is [valve]
+  expect board.submit("a", shuts_gauge()) fails Refusal.conflicts(_)
+  expect board.conflicts(shuts_gauge()) is [valve]
     and valve.tag == "V-105"
     and valve.permits == ["gauge"]
 
-  board = board_with([("a", shuts_gauge)])
+  board = board_with([("a", shuts_gauge())])
   expect board.submit("gauge", level_gauge()) fails Refusal.conflicts(_)
   expect board.relying_on("V-101") == ["a"]
 }
@@ -335,9 +335,8 @@ test "a later report acts again, and a clear brings back no signature" {
 test "a plan is refused for its failed valves only if nothing else is wrong with it" {
   var board = board_with([("gauge", level_gauge())])
   for tag in ["V-302", "D-102", "V-101", "V-201"] { _ = board.report(tag) }
-  shuts_gauge = Plan { ..separator_a(), close: separator_a().close + ["V-105"] }
   expect board.submit("a", Plan { ..separator_a(), open: [] }) fails Refusal.unsafe_plan(_)
-  expect board.submit("a", shuts_gauge) fails Refusal.conflicts(_)
+  expect board.submit("a", shuts_gauge()) fails Refusal.conflicts(_)
   expect board.submit("a", separator_a()) fails Refusal.valve_failed(["D-102", "V-101", "V-302"])
 }
 

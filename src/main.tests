@@ -8,7 +8,9 @@ import server/request_search
 import server/scenarios { Reply, TestClient, kill, wait, start, anonymous, as_user }
 import ./piping { Piping, Position, Valve, Vent }
 import ./plans { Plan }
-import ./samples { level_gauge, platform, platform_json, separator_a, separator_b, with_bypass }
+import ./samples {
+  shuts_gauge, level_gauge, platform, platform_json, separator_a, separator_b, with_bypass,
+}
 
 fn with_server(scene: fn()) {
   scenarios.run(main, settings: ["ADMIN_NAME=root", "ADMIN_PASSWORD=root password"], scene)
@@ -53,24 +55,35 @@ fn muster(suffix: Str = "") -> Crew {
 // That logs one drawing and six roles.
 const muster_lines = 7
 
-fn application(plan: Plan) -> Text {
-  json.object().put("title", "Repair").put("plan", plan).finish()
+fn application(plan: Plan, title: Str = "Repair") -> Text {
+  json.object().put("title", title).put("plan", plan).finish()
 }
 
-fn Crew.submit(self, plan: Plan) -> Reply { @planner.post("/permits", application(plan)) }
+fn Crew.submit(self, plan: Plan, title: Str = "Repair") -> Reply {
+  @planner.post("/permits", application(plan, title))
+}
 
 const closed = `{"position":"closed"}`
 const open = `{"position":"open"}`
 const leaking = `{"reason":"Leaking"}`
 const repaired = `{"reason":"Repaired"}`
 
+fn seen_as(position: Position) -> Text { json.object().put("position", position).finish() }
+
 fn Crew.isolate(self, id: Str, plan: Plan) {
   for tag in plan.close + plan.open {
-    seen = if plan.close.has(tag) { closed } else { open }
+    seen = seen_as(plan.position_of(tag))
     expect @setter.post("/permits/{id}/valves/{tag}/take", "").status() == 200
     expect @setter.post("/permits/{id}/valves/{tag}/set", seen).status() == 200
     expect @verifier.post("/permits/{id}/valves/{tag}/verify", seen).status() == 200
   }
+}
+
+// Submits a plan and isolates its work, and returns its permit's id.
+fn Crew.prepare(self, plan: Plan, title: Str = "Repair") -> Text {
+  id = @submit(plan, title).text_at("id")
+  @isolate(id, plan)
+  id
 }
 
 fn Crew.issue(self, id: Str, crew_lead: Str) -> Reply {
@@ -86,26 +99,30 @@ fn Crew.start_work(self, plan: Plan) -> Text { @start_work_by(@day_lead, plan) }
 
 // Takes a plan all the way to a permit that this lead's crew is working on, and returns its id.
 fn Crew.start_work_by(self, lead: TestClient, plan: Plan) -> Text {
-  id = @submit(plan).text_at("id")
-  @isolate(id, plan)
+  id = @prepare(plan)
   @put_to_work(id, lead)
   id
 }
 
+const normal_positions = platform().normal_positions()
+
+// Tries to take and restore one of the example platform's valves, and returns whether that worked.
+// It records the move even if the take is refused.
+fn restore_valve(operator: TestClient, tag: Str) -> Bool {
+  normal = normal_positions[tag]
+  taken = operator.post("/valves/{tag}/take", "")
+  restored = operator.post("/valves/{tag}/restore", seen_as(normal))
+  if restored.status() == 204 { expect taken.text_at("position") == normal.name }
+  restored.status() == 204
+}
+
 // Restores the valves that a finish or a cancel has listed, in their order.
-fn Crew.restore(self, ended: Reply) {
+fn Crew.restore_listed(self, ended: Reply) {
   for index in 0..ended.int_at("restoration.safe_to_restore.size") {
     valve = "restoration.safe_to_restore.{index}"
     (tag, normal) = (ended.text_at("{valve}.tag"), ended.text_at("{valve}.normal"))
-    seen = json.object().put("position", normal).finish()
-    expect @setter.post("/valves/{tag}/take", "").text_at("position") == normal
-    expect @setter.post("/valves/{tag}/restore", seen).status() == 204
+    expect normal == normal_positions[tag].name and restore_valve(@setter, tag)
   }
-}
-
-// It's sound, but it closes the valve that the level gauge drains through.
-fn shuts_gauge() -> Plan {
-  Plan { ..separator_a(), close: separator_a().close + ["V-105"] }
 }
 
 test "only an admin gives out roles" with scenarios {
@@ -181,9 +198,9 @@ test "a planner's sound plan becomes a permit, whose valves stay held after a cr
 
 test "of two opposed plans that arrive together, just one gets a permit" with scenarios {
   with_server(() => {
-    (crew, plans) = (muster(), [level_gauge(), shuts_gauge()])
-    statuses = simulate(only: [], () => tasks.map_index(2, i => crew.submit(plans[i]).status()))
-    expect statuses.sorted() == [201, 409]
+    crew = muster()
+    replies = race(() => crew.submit(level_gauge()), () => crew.submit(shuts_gauge()))
+    expect statuses_of(replies).sorted() == [201, 409]
   })
 }
 
@@ -277,7 +294,7 @@ test "once its valves are restored, a finished permit is in nobody's way" with s
     expect crew.day_lead.post("/valves/D-102/restore", closed).status() == 403
     expect crew.setter.post("/valves/D-102/restore", open).text_at("error") == "wrong_position"
 
-    crew.restore(finished)
+    crew.restore_listed(finished)
     expect crew.setter.get("/valves").int_at("valves.size") == 0
     expect crew.admin.put("/piping", platform_json).status() == 204
     expect crew.submit(shuts_gauge()).status() == 201
@@ -288,35 +305,34 @@ test "a valve that's shared as its permit finishes is either kept or refused" wi
   with_server(() => {
     crew = muster()
     a = crew.start_work(separator_a())
-    replies = simulate(only: [], () => tasks.map_index(2, i => {
-      if i == 0 {
-        crew.day_lead.post("/permits/{a}/finish", "")
-      } else {
-        crew.submit(separator_b())
-      }
-    }))
-
+    replies =
+      race(() => crew.day_lead.post("/permits/{a}/finish", ""), () => crew.submit(separator_b()))
     is_listed = replies[0].json_at("restoration.safe_to_restore").contains("V-301")
     expect replies[1].status() == if is_listed { 409 } else { 201 }
   })
 }
 
-// Sends two requests at once, in many orders, and returns their statuses.
-fn race(first: fn() -> Reply, second: fn() -> Reply) -> List<Int> {
-  replies =
-    simulate(only: [], () => tasks.map_index(2, i => if i == 0 { first() } else { second() }))
-  replies.map(reply => Int(reply.status()))
+// Sends several requests at once, in many orders.
+fn race_all(count: Size, send: fn(Size) -> Reply) -> List<Reply> {
+  simulate(only: [], () => tasks.map_index(count, i => send(i)))
 }
+
+fn race(first: fn() -> Reply, second: fn() -> Reply) -> List<Reply> {
+  race_all(2, i => if i == 0 { first() } else { second() })
+}
+
+fn statuses_of(replies: [Reply]) -> List<Int> { replies.map(reply => reply.status()) }
 
 test "a permit that's canceled as its crew accepts is either ended or worked on" with scenarios {
   with_server(() => {
     crew = muster()
-    id = crew.submit(separator_b()).text_at("id")
-    crew.isolate(id, separator_b())
+    id = crew.prepare(separator_b())
     _ = crew.issue(id, "dag")
-    statuses = race(
-      () => crew.planner.post("/permits/{id}/cancel", ""),
-      () => crew.day_lead.post("/permits/{id}/accept", ""),
+    statuses = statuses_of(
+      race(
+        () => crew.planner.post("/permits/{id}/cancel", ""),
+        () => crew.day_lead.post("/permits/{id}/accept", ""),
+      )
     )
 
     released = crew.setter.get("/valves?released=true").int_at("valves.size")
@@ -328,7 +344,8 @@ test "a drawing that arrives with a plan is either refused or used to check it" 
   with_server(() => {
     (crew, stricter) =
       (muster(), platform_json.replace(`"required_closed": 2`, `"required_closed": 3`))
-    statuses = race(() => crew.admin.put("/piping", stricter), () => crew.submit(separator_b()))
+    statuses =
+      statuses_of(race(() => crew.admin.put("/piping", stricter), () => crew.submit(separator_b())))
     expect statuses == [204, 422] or statuses == [409, 201]
   })
 }
@@ -346,7 +363,7 @@ test "the log keeps every signature, and nothing that was refused" with scenario
     expect crew.night_lead.post("/permits/{id}/finish", "").status() == 409
     _ = crew.issue(id, "nora")
     _ = crew.night_lead.post("/permits/{id}/accept", "")
-    crew.restore(crew.night_lead.post("/permits/{id}/finish", ""))
+    crew.restore_listed(crew.night_lead.post("/permits/{id}/finish", ""))
 
     lines = logged(crew.planner.get("/log?permit={id}"))
     expect lines.size == 27 and lines[..4] == ["pia submit", "ola take", "ola set", "vera verify"]
@@ -396,23 +413,20 @@ test "the incoming shift can list the permits that are still live" with scenario
   })
 }
 
-fn Crew.submit_once(self, plan: Plan, key: Int) -> Reply {
-  @planner.with_header("idempotency-key", "key-{key}").post("/permits", application(plan))
-}
-
 // This runs many times, each with a different crash, power loss or disk fault.
 test "whatever fails, an acknowledged permit keeps its valves, and a retry doesn't repeat it"
     with scenarios {
   set_time_limit(5m)
   with_server(() => {
     (crew, wanted) = (muster(), [level_gauge(), shuts_gauge(), separator_b()])
-    replies = simulate(() => tasks.map_index(3, i => crew.submit_once(wanted[i], i)))
+    writes = List.filled_by(3, i => crew.submission(wanted[i], "key-{i}"))
+    replies = simulate(() => tasks.map_index(3, i => writes[i].send()))
     holders = crew.setter.get("/valves")
     for reply in replies {
       if reply.end is :status(201) { expect holders.contains(reply.text_at("id")) }
     }
 
-    retries = tasks.map_index(3, i => crew.submit_once(wanted[i], i).status())
+    retries = tasks.map_index(3, i => writes[i].send().status())
     expect retries == [201, 409, 201] or retries == [409, 201, 201]
     expect crew.setter.get("/permits").int_at("permits.size") == 2
     expect crew.setter.get("/log").int_at("entries.size") == muster_lines + 2
@@ -461,7 +475,7 @@ fn set_up_crew(name: Str) -> Customer {
   expect crew.setter.post("/permits/{first}/stop", leaking).status() == 200
   expect crew.transfer(first, id).status() == 200
   crew.put_to_work(id, crew.day_lead)
-  crew.restore(crew.day_lead.post("/permits/{id}/finish", ""))
+  crew.restore_listed(crew.day_lead.post("/permits/{id}/finish", ""))
 
   unused = crew.submit(gauge).text_at("id")
   for client in [crew.setter, crew.authority] {
@@ -469,7 +483,7 @@ fn set_up_crew(name: Str) -> Customer {
     expect client.post("/valves/V-101/give-back", "").status() == 204
   }
 
-  crew.restore(crew.planner.post("/permits/{unused}/cancel", ""))
+  crew.restore_listed(crew.planner.post("/permits/{unused}/cancel", ""))
 
   (stranger, spare) = (signed_in("/join", "stranger-{name}"), signed_in("/login", crew.setter.name))
   writes = "POST PUT /* except /join /login /logout /plans/check"
@@ -617,21 +631,26 @@ test "a retried finish doesn't list valves that the next crew relies on" with sc
   with_server(() => {
     crew = muster()
     id = crew.start_work(separator_b())
-    lead = crew.day_lead.with_header("idempotency-key", "finish")
-    crew.restore(lead.post("/permits/{id}/finish", ""))
+    finish = Write { client: crew.day_lead, path: "/permits/{id}/finish" }
+    crew.restore_listed(finish.send())
     _ = crew.start_work(separator_b())
 
-    retried = lead.post("/permits/{id}/finish", "")
+    retried = finish.send()
     expect retried.int_at("restoration.safe_to_restore.size") == 0
     expect retried.int_at("restoration.still_held.size") == 7
   })
 }
 
-// A write that's sent with an idempotency key of its own.
-data Write { client: TestClient, path: Text, body: Text = "" }
+// A write that has an idempotency key, so sending it again is a retry. By default the key is its
+// path.
+data Write { client: TestClient, path: Text, body: Text = "", key: Text? = none }
 
 fn Write.send(self) -> Reply {
-  @client.with_header("idempotency-key", @path).post(@path, @body)
+  @client.with_header("idempotency-key", @key else @path).post(@path, @body)
+}
+
+fn Crew.submission(self, plan: Plan, key: Text? = none) -> Write {
+  Write { client: @planner, path: "/permits", body: application(plan), key }
 }
 
 // Every step of a permit for separator B, up to its end.
@@ -639,7 +658,7 @@ fn Crew.steps(self, id: Str, is_canceled: Bool) -> List<Write> {
   (permit, plan) = ("/permits/{id}", separator_b())
   var steps = List<Write>()
   for tag in plan.close + plan.open {
-    body = if plan.close.has(tag) { closed } else { open }
+    body = seen_as(plan.position_of(tag))
     steps.push(Write { client: @setter, path: "{permit}/valves/{tag}/set", body })
     steps.push(Write { client: @verifier, path: "{permit}/valves/{tag}/verify", body })
   }
@@ -675,7 +694,7 @@ fn Crew.expect_fresh_repeats(self, id: Str, writes: [Write]) {
 test "a repeat of any write, at any later time, shows the permit as it is then" with scenarios {
   with_server(() => {
     (crew, ending) = (muster(), each("finished", "canceled", "suspended"))
-    submit = Write { client: crew.planner, path: "/permits", body: application(separator_b()) }
+    submit = crew.submission(separator_b())
     id = submit.send().text_at("id")
     var writes = [submit] + crew.steps(id, is_canceled: ending == "canceled")
     if ending == "suspended" { _ = writes.pop() }
@@ -688,7 +707,12 @@ test "a repeat of any write, at any later time, shows the permit as it is then" 
       crew.expect_fresh_repeats(id, writes[..done + 1])
     }
 
-    if ending == "suspended" { wait(9h) } else { crew.restore(writes[writes.size - 1].send()) }
+    if ending == "suspended" {
+      wait(9h)
+    } else {
+      crew.restore_listed(writes[writes.size - 1].send())
+    }
+
     expect crew.admin.get("/permits/{id}").text_at("status") == ending
     _ = crew.start_work(separator_b())
     crew.expect_fresh_repeats(id, writes)
@@ -703,18 +727,11 @@ test "a repeat of any write, at any later time, shows the permit as it is then" 
 
 // Vera restores all that the service lets her, and returns the tags that are still held.
 fn Crew.restore_what_is_allowed(self) -> List<Text> {
-  for valve in json.parse(@verifier.get("/valves").body).at("valves").items() {
-    (tag, seen) =
-      (valve.at("tag").text(), if valve.at("normal").text() == "open" { open } else { closed })
-    _ = @verifier.post("/valves/{tag}/take", "")
-    _ = @verifier.post("/valves/{tag}/restore", seen)
-  }
-
-  json.parse(@verifier.get("/valves").body)
-    .at("valves")
-    .items()
-    .map(valve => valve.at("tag").text())
+  for tag in @held_tags() { _ = restore_valve(@verifier, tag) }
+  @held_tags()
 }
+
+fn Crew.held_tags(self) -> List<Text> { tags_in(@verifier.get("/valves").json_at("valves")) }
 
 test "a vent's barriers stay closed while an operator is on the way to open it" with scenarios {
   with_server(() => {
@@ -816,20 +833,16 @@ test "a take outlasts a restart and its shift, until the area authority gives it
     crew = muster()
     _ = crew.day_lead.post("/permits/{crew.start_work(separator_b())}/finish", "")
     for tag in separator_b().open + separator_b().close[1..] {
-      position = crew.verifier.post("/valves/{tag}/take", "").text_at("position")
-      _ = crew.verifier.post(
-        "/valves/{tag}/restore",
-        if position == "open" { open } else { closed },
-      )
+      expect restore_valve(crew.verifier, tag)
     }
 
-    retrying = crew.setter.with_header("idempotency-key", "take")
-    expect retrying.post("/valves/V-201/take", "").text_at("position") == "open"
+    keyed_take = Write { client: crew.setter, path: "/valves/V-201/take" }
+    expect keyed_take.send().text_at("position") == "open"
     kill()
     start([])
     wait(9h)
     expect crew.planner.get("/valves").text_at("valves.0.taken_by") == "ola"
-    expect retrying.post("/valves/V-201/take", "").text_at("position") == "open"
+    expect keyed_take.send().text_at("position") == "open"
     refused = crew.submit(separator_b())
     expect refused.text_at("error") == "valve_conflict"
     expect refused.int_at("details.size") == 1 and refused.text_at("details.0.tag") == "V-201"
@@ -838,7 +851,7 @@ test "a take outlasts a restart and its shift, until the area authority gives it
     expect refusal(crew.day_lead, "/valves/V-201/give-back") == "403 wrong_role"
     expect crew.authority.post("/valves/V-201/give-back", "").status() == 204
     expect logged(crew.planner.get("/log")).last() == "astrid give_back"
-    expect refusal(retrying, "/valves/V-201/take") == "409 not_taken"
+    expect error_of(keyed_take.send()) == "409 not_taken"
     expect refusal(crew.setter, "/valves/V-201/restore", open) == "409 not_taken"
     for tag in ["V-201", "V-999"] {
       expect refusal(crew.authority, "/valves/{tag}/give-back") == "409 not_taken"
@@ -853,8 +866,7 @@ test "of two operators who take a valve together, one gets it, and only for thei
     operators = [crew.setter, crew.verifier]
     valves =
       List.filled_by(2, _ => "/permits/{crew.submit(separator_b()).text_at("id")}/valves/V-201")
-    replies =
-      simulate(only: [], () => tasks.map_index(2, i => operators[i].post("{valves[i]}/take", "")))
+    replies = race_all(2, i => operators[i].post("{valves[i]}/take", ""))
     (winner, loser) = if replies[0].status() == 200 { (0, 1) } else { (1, 0) }
     expect replies[winner].status() == 200 and replies[loser].text_at("error") == "valve_taken"
     expect refusal(operators[winner], "{valves[loser]}/set", closed) == "409 not_taken"
@@ -902,13 +914,13 @@ test "a retried take is refused once the caller no longer has the valve for that
     crew = muster()
     valves =
       List.filled_by(2, _ => "/permits/{crew.submit(separator_b()).text_at("id")}/valves/V-201")
-    retrying = crew.setter.with_header("idempotency-key", "take")
-    expect retrying.post("{valves[0]}/take", "").status() == 200
+    keyed_take = Write { client: crew.setter, path: "{valves[0]}/take" }
+    expect keyed_take.send().status() == 200
     _ = crew.setter.post("{valves[0]}/set", closed)
-    expect refusal(retrying, "{valves[0]}/take") == "409 not_taken"
+    expect error_of(keyed_take.send()) == "409 not_taken"
     for (client, valve) in [(crew.verifier, valves[0]), (crew.setter, valves[1])] {
       expect client.post("{valve}/take", "").status() == 200
-      expect refusal(retrying, "{valves[0]}/take") == "409 not_taken"
+      expect error_of(keyed_take.send()) == "409 not_taken"
       expect client.post("/valves/V-201/give-back", "").status() == 204
     }
   })
@@ -919,8 +931,8 @@ test "a take outlasts its operator's role, and a retry still learns when it has 
   with_server(() => {
     crew = muster()
     path = "/permits/{crew.submit(separator_b()).text_at("id")}/valves/V-201/take"
-    retrying = crew.setter.with_header("idempotency-key", "take")
-    expect retrying.post(path, "").status() == 200
+    keyed_take = Write { client: crew.setter, path }
+    expect keyed_take.send().status() == 200
     _ = crew.admin.put("/people/ola/role", `{"role":null}`)
     expect crew.planner.get("/valves").text_at("valves.1.taken_by") == "ola"
     expect refusal(crew.setter, "/valves/V-201/give-back") == "403 wrong_role"
@@ -929,9 +941,9 @@ test "a take outlasts its operator's role, and a retry still learns when it has 
       _ = crew.admin.put("/people/ola/role", `{"role":"operator"}`)
     }
 
-    expect refusal(retrying, path) == "409 already_done"
+    expect error_of(keyed_take.send()) == "409 already_done"
     expect crew.authority.post("/valves/V-201/give-back", "").status() == 204
-    expect refusal(retrying, path) == "409 not_taken"
+    expect error_of(keyed_take.send()) == "409 not_taken"
   })
 }
 
@@ -977,8 +989,7 @@ test "a stop withdraws the issue, and leaves the valves signed" with scenarios {
 test "a permit that's stopped before work begins can be canceled" with scenarios {
   with_server(() => {
     crew = muster()
-    id = crew.submit(separator_b()).text_at("id")
-    crew.isolate(id, separator_b())
+    id = crew.prepare(separator_b())
     _ = crew.issue(id, "dag")
     for client in [crew.planner, crew.setter, crew.authority, crew.night_lead] {
       stopped = client.post("/permits/{id}/stop", because("ø".repeat(250)))
@@ -1122,12 +1133,6 @@ test "a permit that has lost a barrier doesn't excuse another's closed valves" w
   })
 }
 
-fn Crew.restore_valve(self, tag: Str) {
-  position = @verifier.post("/valves/{tag}/take", "").text_at("position")
-  seen = json.object().put("position", position).finish()
-  expect @verifier.post("/valves/{tag}/restore", seen).status() == 204
-}
-
 test "a valve that another permit closed stays on the list once its vent is restored"
     with scenarios {
   with_server(() => {
@@ -1142,7 +1147,7 @@ test "a valve that another permit closed stays on the list once its vent is rest
 
     path = "/permits/{b}/restoration"
     for done, tag in listed {
-      crew.restore_valve(tag)
+      expect restore_valve(crew.verifier, tag)
       if done == 0 and each(false, true) {
         kill()
         start([])
@@ -1160,12 +1165,13 @@ test "a valve that another permit closed stays on the list once its vent is rest
 test "a permit that's accepted as its valve is reported ends up stopped" with scenarios {
   with_server(() => {
     crew = muster()
-    id = crew.submit(separator_b()).text_at("id")
-    crew.isolate(id, separator_b())
+    id = crew.prepare(separator_b())
     _ = crew.issue(id, "dag")
-    statuses = race(
-      () => crew.verifier.post("/valves/V-201/report", leaking),
-      () => crew.day_lead.post("/permits/{id}/accept", ""),
+    statuses = statuses_of(
+      race(
+        () => crew.verifier.post("/valves/V-201/report", leaking),
+        () => crew.day_lead.post("/permits/{id}/accept", ""),
+      )
     )
 
     expect crew.status(id) == "stopped"
@@ -1276,8 +1282,7 @@ test "an operator is called back for the valves of a permit that has taken over 
     (c, e) = (ids[0], ids[1])
     expect ola.post("/permits/{e}/valves/D-202/take", "").status() == 200
     expect pia.post("/permits/{e}/cancel", "").status() == 200
-    expect vera.post("/valves/V-301/take", "").status() == 200
-    expect vera.post("/valves/V-301/restore", closed).status() == 204
+    expect restore_valve(vera, "V-301")
     for tag in ["V-302", "V-105", "V-301"] { report(vera, tag) }
     expect crew.call_backs() == ["V-105", "V-301 ola", "V-302 ola"]
 
@@ -1356,8 +1361,7 @@ test "work that a failure has stopped moves to a permit with other barriers" wit
 test "work begun on a permit counts as begun on the one that it's transferred to" with scenarios {
   with_server(() => {
     crew = muster()
-    (b, c) = (crew.start_work(separator_b()), crew.submit(around_crossover()).text_at("id"))
-    crew.isolate(c, around_crossover())
+    (b, c) = (crew.start_work(separator_b()), crew.prepare(around_crossover()))
     expect crew.authority.post("/permits/{b}/stop", leaking).status() == 200
     path = "/permits/{b}/transfer"
     expect refusal(crew.day_lead, path, destination(c)) == "403 wrong_role"
@@ -1378,22 +1382,15 @@ test "work begun on a permit counts as begun on the one that it's transferred to
 test "a permit that's canceled as work moves to it either ends or gets the work" with scenarios {
   with_server(() => {
     crew = muster()
-    (b, c) = (crew.start_work(separator_b()), crew.submit(around_crossover()).text_at("id"))
-    crew.isolate(c, around_crossover())
+    (b, c) = (crew.start_work(separator_b()), crew.prepare(around_crossover()))
     report(crew.verifier, "V-301")
-    statuses = race(() => crew.transfer(b, c), () => crew.planner.post("/permits/{c}/cancel", ""))
+    statuses = statuses_of(
+      race(() => crew.transfer(b, c), () => crew.planner.post("/permits/{c}/cancel", ""))
+    )
     outcome = "{crew.status(b)} {crew.status(c)}"
     expect (statuses == [200, 409] and outcome == "transferred stopped")
       or (statuses == [409, 200] and outcome == "stopped canceled")
   })
-}
-
-// Submits a plan under this title, isolates it, and returns its permit's id.
-fn Crew.prepare(self, title: Str, plan: Plan) -> Text {
-  body = json.object().put("title", title).put("plan", plan).finish()
-  id = @planner.post("/permits", body).text_at("id")
-  @isolate(id, plan)
-  id
 }
 
 // The titles of the work that a permit has inherited, and then the id that its own has gone to.
@@ -1417,7 +1414,7 @@ test "a permit shows the work that has come to it, through any number of transfe
   with_server(() => {
     crew = muster()
     nora = crew.night_lead
-    (b, c) = (crew.prepare(demister, separator_b()), crew.prepare("Paint", around_crossover()))
+    (b, c) = (crew.prepare(separator_b(), demister), crew.prepare(around_crossover(), "Paint"))
     crew.put_to_work(b, crew.day_lead)
     crew.put_to_work(c, nora)
     for id in [b, c] { expect crew.lineage_of(id) == ([], none) }
@@ -1432,7 +1429,7 @@ test "a permit shows the work that has come to it, through any number of transfe
       expect shown.json_at("inherited") == "[{inherited}]"
     }
 
-    g = crew.prepare("Inspect", around_crossover())
+    g = crew.prepare(around_crossover(), "Inspect")
     expect crew.verifier.post("/permits/{c}/stop", leaking).status() == 200
     expect error_of(crew.transfer(c, b)) == "409 ended"
     expect [b, c, g].map(id => crew.lineage_of(id)) == [([], c), ([demister], none), ([], none)]
@@ -1453,7 +1450,7 @@ test "however work is moved about, each permit shows all that has come to it" (s
   with_server(() => {
     crew = muster()
     var rng = random.new(seed), live: List<Int> = [0, 1, 2, 3, 4]
-    ids = live.map(number => crew.prepare("Job {number}", separator_b()))
+    ids = live.map(number => crew.prepare(separator_b(), "Job {number}"))
     var ledger: List<(List<Text>, Text?)> = List.filled(ids.size, ([], none))
     while not live.is_empty() {
       from = live.swap_remove(rng.below(live.size))
@@ -1663,7 +1660,7 @@ test "a drawing with a bypass is refused for the crew behind it, and then for th
     expect changed_tags(for_vent) == "[]"
     expect for_vent.json_at("permits") == "[]" and for_vent.json_at("vents") == `["D-202"]`
 
-    crew.restore(finished)
+    crew.restore_listed(finished)
     crew.expect_to_load(bypassed, b)
     expect error_of(crew.submit(separator_b())) == "422 unsafe_plan"
   })
@@ -1679,14 +1676,14 @@ test "a drawing that arrives as a permit's last barrier is verified never expose
       expect crew.setter.post("/permits/{b}/valves/V-201/{step}", closed).status() == 200
     }
 
-    statuses = simulate(only: [], () => tasks.map_index(3, i => match i {
-      0 => crew.verifier.post("/permits/{b}/valves/V-201/verify", closed).status()
-      1 => crew.planner.post("/permits/{b}/cancel", "").status()
-      else => crew.load(with_bypass("wells", "separator_b")).status()
-    }))
+    replies = race_all(3, i => match i {
+      0 => crew.verifier.post("/permits/{b}/valves/V-201/verify", closed)
+      1 => crew.planner.post("/permits/{b}/cancel", "")
+      else => crew.load(with_bypass("wells", "separator_b"))
+    })
 
     // The drawing gets in only after the cancel, and only if that came before the verify.
-    expect statuses is [200, 200, 409] | [409, 200, 409] | [409, 200, 204]
+    expect statuses_of(replies) is [200, 200, 409] | [409, 200, 409] | [409, 200, 204]
   })
 }
 
@@ -1709,14 +1706,15 @@ test "with memory full, a new write gets 507, and a retry or a refusal its usual
     with scenarios {
   with_server(() => {
     crew = muster()
-    id = crew.submit_once(separator_b(), 1).text_at("id")
+    submit = crew.submission(separator_b())
+    id = submit.send().text_at("id")
     runtime.simulate_memory_shortage(true)
     expect error_of(crew.submit(separator_b())) == "507 memory"
     expect error_of(crew.load(platform())) == "507 memory"
     expect error_of(anonymous().post("/join", "name=ann&password=ann+password", :form))
       == "507 memory"
 
-    expect crew.submit_once(separator_b(), 1).text_at("id") == id
+    expect submit.send().text_at("id") == id
     expect refusal(crew.setter, "/permits/{id}/valves/D-202/take") == "409 barriers_first"
     expect logged(crew.admin.get("/log"))[muster_lines..] == ["pia submit"]
   })

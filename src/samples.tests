@@ -39,6 +39,11 @@ pub fn level_gauge() -> Plan {
   Plan { ..separator_a(), work: ["level_gauge"], open: ["V-105", "D-102"] }
 }
 
+// It's sound, but it closes the valve that the level gauge drains through.
+pub fn shuts_gauge() -> Plan {
+  Plan { ..separator_a(), close: separator_a().close + ["V-105"] }
+}
+
 pub fn person(name: Str) -> Person { Person { id: "id of {name}", name } }
 
 pub fn signed(name: Str, at: Moment = Moment.epoch()) -> Signature { Signature(person(name), at) }
