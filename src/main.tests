@@ -8,121 +8,19 @@ import server/request_search
 import server/scenarios { Reply, TestClient, kill, wait, start, anonymous, as_user }
 import ./piping { Piping, Position, Valve, Vent }
 import ./plans { Plan }
+import ./scenes/calls {
+  Write, application, bad_reasons, because, board_reads, closed, destination, error_of, leaking,
+  logged, open, race, race_all, refusal, repaired, seen_as, statuses_of, tags_in, tags_where,
+  waits_for_d_202,
+}
+import ./scenes/crew { Crew, hire, muster, muster_lines, report, restore_valve, signed_in }
 import ./samples {
-  shuts_gauge, level_gauge, platform, platform_json, separator_a, separator_b, with_bypass,
+  around_crossover, separator_a_unbled, shuts_gauge, level_gauge, platform, platform_json,
+  separator_a, separator_b, with_bypass,
 }
 
-fn with_server(scene: fn()) {
+pub fn with_server(scene: fn()) {
   scenarios.run(main, settings: ["ADMIN_NAME=root", "ADMIN_PASSWORD=root password"], scene)
-}
-
-fn signed_in(path: Str, name: Str) -> TestClient {
-  as_user(name).with_login(anonymous().post(path, "name={name}&password={name}+password", :form))
-}
-
-// Someone for each part in a permit's life.
-data Crew {
-  admin: TestClient,
-  planner: TestClient,
-  setter: TestClient,
-  verifier: TestClient,
-  authority: TestClient,
-  day_lead: TestClient,
-  night_lead: TestClient,
-}
-
-fn hire(admin: TestClient, name: Str, role: Str) -> TestClient {
-  client = signed_in("/join", name)
-  expect admin.put("/people/{name}/role", json.object().put("role", role).finish()).status() == 204
-  client
-}
-
-// Loads the example piping, and gives everyone their role. Each name ends with `suffix`.
-fn muster(suffix: Str = "") -> Crew {
-  admin = signed_in("/login", "root")
-  _ = admin.put("/piping", platform_json)
-  Crew {
-    admin,
-    planner: hire(admin, "pia{suffix}", "planner"),
-    setter: hire(admin, "ola{suffix}", "operator"),
-    verifier: hire(admin, "vera{suffix}", "operator"),
-    authority: hire(admin, "astrid{suffix}", "area_authority"),
-    day_lead: hire(admin, "dag{suffix}", "crew_lead"),
-    night_lead: hire(admin, "nora{suffix}", "crew_lead"),
-  }
-}
-
-// That logs one drawing and six roles.
-const muster_lines = 7
-
-fn application(plan: Plan, title: Str = "Repair") -> Text {
-  json.object().put("title", title).put("plan", plan).finish()
-}
-
-fn Crew.submit(self, plan: Plan, title: Str = "Repair") -> Reply {
-  @planner.post("/permits", application(plan, title))
-}
-
-const closed = `{"position":"closed"}`
-const open = `{"position":"open"}`
-const leaking = `{"reason":"Leaking"}`
-const repaired = `{"reason":"Repaired"}`
-
-fn seen_as(position: Position) -> Text { json.object().put("position", position).finish() }
-
-fn Crew.isolate(self, id: Str, plan: Plan) {
-  for tag in plan.close + plan.open {
-    seen = seen_as(plan.position_of(tag))
-    expect @setter.post("/permits/{id}/valves/{tag}/take", "").status() == 200
-    expect @setter.post("/permits/{id}/valves/{tag}/set", seen).status() == 200
-    expect @verifier.post("/permits/{id}/valves/{tag}/verify", seen).status() == 200
-  }
-}
-
-// Submits a plan and isolates its work, and returns its permit's id.
-fn Crew.prepare(self, plan: Plan, title: Str = "Repair") -> Text {
-  id = @submit(plan, title).text_at("id")
-  @isolate(id, plan)
-  id
-}
-
-fn Crew.issue(self, id: Str, crew_lead: Str) -> Reply {
-  @authority.post("/permits/{id}/issue", json.object().put("crew_lead", crew_lead).finish())
-}
-
-fn Crew.put_to_work(self, id: Str, lead: TestClient) {
-  expect @issue(id, lead.name).text_at("status") == "issued"
-  expect lead.post("/permits/{id}/accept", "").text_at("status") == "working"
-}
-
-fn Crew.start_work(self, plan: Plan) -> Text { @start_work_by(@day_lead, plan) }
-
-// Takes a plan all the way to a permit that this lead's crew is working on, and returns its id.
-fn Crew.start_work_by(self, lead: TestClient, plan: Plan) -> Text {
-  id = @prepare(plan)
-  @put_to_work(id, lead)
-  id
-}
-
-const normal_positions = platform().normal_positions()
-
-// Tries to take and restore one of the example platform's valves, and returns whether that worked.
-// It records the move even if the take is refused.
-fn restore_valve(operator: TestClient, tag: Str) -> Bool {
-  normal = normal_positions[tag]
-  taken = operator.post("/valves/{tag}/take", "")
-  restored = operator.post("/valves/{tag}/restore", seen_as(normal))
-  if restored.status() == 204 { expect taken.text_at("position") == normal.name }
-  restored.status() == 204
-}
-
-// Restores the valves that a finish or a cancel has listed, in their order.
-fn Crew.restore_listed(self, ended: Reply) {
-  for index in 0..ended.int_at("restoration.safe_to_restore.size") {
-    valve = "restoration.safe_to_restore.{index}"
-    (tag, normal) = (ended.text_at("{valve}.tag"), ended.text_at("{valve}.normal"))
-    expect normal == normal_positions[tag].name and restore_valve(@setter, tag)
-  }
 }
 
 test "only an admin gives out roles" with scenarios {
@@ -312,17 +210,6 @@ test "a valve that's shared as its permit finishes is either kept or refused" wi
   })
 }
 
-// Sends several requests at once, in many orders.
-fn race_all(count: Size, send: fn(Size) -> Reply) -> List<Reply> {
-  simulate(only: [], () => tasks.map_index(count, i => send(i)))
-}
-
-fn race(first: fn() -> Reply, second: fn() -> Reply) -> List<Reply> {
-  race_all(2, i => if i == 0 { first() } else { second() })
-}
-
-fn statuses_of(replies: [Reply]) -> List<Int> { replies.map(reply => reply.status()) }
-
 test "a permit that's canceled as its crew accepts is either ended or worked on" with scenarios {
   with_server(() => {
     crew = muster()
@@ -348,11 +235,6 @@ test "a drawing that arrives with a plan is either refused or used to check it" 
       statuses_of(race(() => crew.admin.put("/piping", stricter), () => crew.submit(separator_b())))
     expect statuses == [204, 422] or statuses == [409, 201]
   })
-}
-
-fn logged(reply: Reply) -> List<Text> {
-  entries = json.parse(reply.body).at("entries").items()
-  entries.map(entry => "{entry.at("by").text()} {entry.at("event").text()}")
 }
 
 test "the log keeps every signature, and nothing that was refused" with scenarios {
@@ -544,18 +426,6 @@ fn set_up_readers(name: Str) -> Customer {
   }
 }
 
-fn board_reads(id: Str) -> List<Text> {
-  [
-    "/piping",
-    "/permits",
-    "/permits/{id}",
-    "/permits/{id}/restoration",
-    "/valves",
-    "/failures",
-    "/log",
-  ]
-}
-
 test "a busy board is refused to those who have no role, have lost it or have logged out"
     with scenarios {
   set_time_limit(10m)
@@ -641,18 +511,6 @@ test "a retried finish doesn't list valves that the next crew relies on" with sc
   })
 }
 
-// A write that has an idempotency key, so sending it again is a retry. By default the key is its
-// path.
-data Write { client: TestClient, path: Text, body: Text = "", key: Text? = none }
-
-fn Write.send(self) -> Reply {
-  @client.with_header("idempotency-key", @key else @path).post(@path, @body)
-}
-
-fn Crew.submission(self, plan: Plan, key: Text? = none) -> Write {
-  Write { client: @planner, path: "/permits", body: application(plan), key }
-}
-
 // Every step of a permit for separator B, up to its end.
 fn Crew.steps(self, id: Str, is_canceled: Bool) -> List<Write> {
   (permit, plan) = ("/permits/{id}", separator_b())
@@ -672,23 +530,6 @@ fn Crew.steps(self, id: Str, is_canceled: Bool) -> List<Write> {
   }
 
   steps
-}
-
-// Sends each write again, and compares its reply with what the board shows now.
-fn Crew.expect_fresh_repeats(self, id: Str, writes: [Write]) {
-  (permit, log) = (@admin.get("/permits/{id}"), @admin.get("/log"))
-  for write in writes {
-    repeat = write.send()
-    for field in ["id", "status", "valves"] {
-      expect repeat.json_at(field) == permit.json_at(field)
-    }
-
-    if permit.text_at("status") is "finished" | "canceled" | "transferred" {
-      expect repeat.json_at("restoration") == @admin.get("/permits/{id}/restoration").body
-    }
-  }
-
-  expect @admin.get("/log").body == log.body
 }
 
 test "a repeat of any write, at any later time, shows the permit as it is then" with scenarios {
@@ -725,14 +566,6 @@ test "a repeat of any write, at any later time, shows the permit as it is then" 
   })
 }
 
-// Vera restores all that the service lets her, and returns the tags that are still held.
-fn Crew.restore_what_is_allowed(self) -> List<Text> {
-  for tag in @held_tags() { _ = restore_valve(@verifier, tag) }
-  @held_tags()
-}
-
-fn Crew.held_tags(self) -> List<Text> { tags_in(@verifier.get("/valves").json_at("valves")) }
-
 test "a vent's barriers stay closed while an operator is on the way to open it" with scenarios {
   with_server(() => {
     crew = muster()
@@ -753,13 +586,6 @@ test "no permit comes to rely on a valve that an operator is on the way to resto
     expect crew.submit(separator_b()).status() == 409
   })
 }
-
-// Returns the status and the error of a write that has to be refused.
-fn refusal(client: TestClient, path: Str, body: Str = "") -> Text {
-  error_of(client.post(path, body))
-}
-
-fn error_of(reply: Reply) -> Text { "{reply.status()} {reply.text_at("error")}" }
 
 test "a valve is set only by the operator who has taken it" with scenarios {
   with_server(() => {
@@ -947,11 +773,6 @@ test "a take outlasts its operator's role, and a retry still learns when it has 
   })
 }
 
-fn because(reason: Str) -> Text { json.object().put("reason", reason).finish() }
-
-// None of these has a reason of 1 to 500 bytes.
-fn bad_reasons() -> List<Text> { [`{}`, because(""), because("ø".repeat(250) + "!")] }
-
 test "a stop withdraws the issue, and leaves the valves signed" with scenarios {
   with_server(() => {
     crew = muster()
@@ -1000,29 +821,6 @@ test "a permit that's stopped before work begins can be canceled" with scenarios
     expect canceled.text_at("status") == "canceled" and not canceled.contains("stopped")
   })
 }
-
-fn report(client: TestClient, tag: Str) {
-  expect client.post("/valves/{tag}/report", leaking).status() == 204
-}
-
-fn Crew.status(self, id: Str) -> Text { @planner.get("/permits/{id}").text_at("status") }
-
-// The valves that have no signatures. Each of the others has to have both.
-fn Crew.unsigned(self, id: Str) -> List<Text> {
-  var tags = List<Text>()
-  for valve in json.parse(@planner.get("/permits/{id}").body).at("valves").items() {
-    signers = ["set", "verified"].filter_map(step => valve.at(step).at("by").as_text())
-    if signers.is_empty() {
-      tags.push(valve.at("tag").text())
-    } else {
-      expect signers == ["ola", "vera"]
-    }
-  }
-
-  tags
-}
-
-fn separator_a_unbled() -> Plan { Plan { ..separator_a(), open: ["D-102"] } }
 
 test "a failed barrier stops its crew until it's cleared, isolated, issued and accepted"
     with scenarios {
@@ -1094,24 +892,6 @@ test "a failure outlasts a new drawing, and keeps its valve out of new plans" wi
     expect crew.authority.post("/valves/V-203/clear", repaired).status() == 204
     expect crew.submit(separator_b()).status() == 201
   })
-}
-
-// It does without V-301, by isolating separator A too.
-fn around_crossover() -> Plan {
-  Plan { ..separator_b(), close: ["V-201", "V-202", "V-203", "V-204", "V-102", "V-103", "V-302"] }
-}
-
-// The tags of the valves in a list that pass a test.
-fn tags_where(valves: Str, is_wanted: fn(json.Node) -> Bool fails json.Error) -> List<Text> {
-  json.parse(valves).root().items().filter_map(valve => {
-    if is_wanted(valve) { some(valve.at("tag").text()) } else { none }
-  })
-}
-
-fn tags_in(valves: Str) -> List<Text> { tags_where(valves, _ => true) }
-
-fn waits_for_d_202(valve: json.Node) -> Bool {
-  valve.at("waits_for").items().map(tag => tag.text()) == ["D-202"]
 }
 
 test "a permit that has lost a barrier doesn't excuse another's closed valves" with scenarios {
@@ -1316,14 +1096,6 @@ test "whatever fails, a report stops all of its permits or none, and a retry doe
   })
 }
 
-fn destination(to: Str, reason: Str = "Long repair") -> Text {
-  json.object().put("to", to).put("reason", reason).finish()
-}
-
-fn Crew.transfer(self, from: Str, to: Str) -> Reply {
-  @authority.post("/permits/{from}/transfer", destination(to))
-}
-
 test "work that a failure has stopped moves to a permit with other barriers" with scenarios {
   with_server(() => {
     crew = muster()
@@ -1472,8 +1244,6 @@ test "however work is moved about, each permit shows all that has come to it" (s
     expect ids.map(id => crew.lineage_of(id)) == ledger
   })
 }
-
-fn Crew.load(self, drawing: Piping) -> Reply { @admin.put("/piping", json.encode(drawing)) }
 
 fn with_sample_line() -> Piping {
   var drawing = platform()

@@ -34,6 +34,13 @@ pub fn separator_b() -> Plan {
   }
 }
 
+pub fn separator_a_unbled() -> Plan { Plan { ..separator_a(), open: ["D-102"] } }
+
+// It does without V-301, by isolating separator A too.
+pub fn around_crossover() -> Plan {
+  Plan { ..separator_b(), close: ["V-201", "V-202", "V-203", "V-204", "V-102", "V-103", "V-302"] }
+}
+
 // The gauge has no vent of its own, so it drains through separator A.
 pub fn level_gauge() -> Plan {
   Plan { ..separator_a(), work: ["level_gauge"], open: ["V-105", "D-102"] }
