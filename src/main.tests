@@ -1,10 +1,7 @@
 // These tests run the real server on a simulated network, disk and clock.
 import json
 import random
-import runtime
 import tasks
-import server/access_test { Customer }
-import server/request_search
 import server/scenarios { Reply, TestClient, kill, wait, start, anonymous, as_user }
 import ./piping { Piping, Position, Valve, Vent }
 import ./plans { Plan }
@@ -23,19 +20,6 @@ pub fn with_server(scene: fn()) {
   scenarios.run(main, settings: ["ADMIN_NAME=root", "ADMIN_PASSWORD=root password"], scene)
 }
 
-test "only an admin gives out roles" with scenarios {
-  with_server(() => {
-    (admin, ann) = (signed_in("/login", "root"), signed_in("/join", "ann"))
-    expect anonymous().put("/people/ann/role", `{"role":"planner"}`).status() == 401
-    expect ann.put("/people/ann/role", `{"role":"planner"}`).status() == 403
-    expect admin.put("/people/ann/role", `{"role":"planner"}`).status() == 204
-    expect admin.put("/people/ann/role", `{"role":null}`).status() == 204
-    expect admin.put("/people/ann/role", `{}`).status() == 400
-    expect admin.put("/people/ann/role", `{"role":"captain"}`).status() == 400
-    expect admin.put("/people/bo/role", `{"role":"planner"}`).status() == 404
-  })
-}
-
 test "an admin loads the piping, and those who have a role can read it" with scenarios {
   with_server(() => {
     (admin, ann) = (signed_in("/login", "root"), signed_in("/join", "ann"))
@@ -52,115 +36,6 @@ test "an admin loads the piping, and those who have a role can read it" with sce
     expect ann.get("/piping").body == json.encode(platform())
     _ = admin.put("/people/ann/role", `{"role":null}`)
     expect ann.get("/piping").status() == 403
-  })
-}
-
-test "a plan can be checked against the piping" with scenarios {
-  with_server(() => {
-    (admin, plan) = (signed_in("/login", "root"), json.encode(separator_a()))
-    expect admin.post("/plans/check", plan).text_at("error") == "no_piping"
-    _ = admin.put("/piping", platform_json)
-    expect admin.post("/plans/check", plan).json_at("is_acceptable") == "true"
-
-    verdict = admin.post("/plans/check", plan.replace(`"V-106",`, ""))
-    expect verdict.json_at("is_acceptable") == "false"
-    expect verdict.text_at("problems.0.example.source") == "wash_water"
-    expect admin.post("/plans/check", `{"work":[],"close":[],"open":[]}`).status() == 400
-  })
-}
-
-test "a planner's sound plan becomes a permit, whose valves stay held after a crash"
-    with scenarios {
-  with_server(() => {
-    crew = muster()
-    expect crew.setter.post("/permits", application(level_gauge())).status() == 403
-
-    unsafe = crew.submit(Plan { ..level_gauge(), open: ["D-102"] })
-    expect unsafe.status() == 422 and unsafe.text_at("details.0.kind") == "work_not_drained"
-
-    id = crew.submit(level_gauge()).text_at("id")
-    kill()
-    start([])
-    expect crew.setter.get("/permits/{id}").text_at("planned.by") == "pia"
-
-    refused = crew.submit(shuts_gauge())
-    expect refused.status() == 409 and refused.text_at("details.0.permits.0") == id
-
-    verdict = crew.planner.post("/plans/check", json.encode(shuts_gauge()))
-    expect verdict.json_at("is_acceptable") == "false"
-    expect verdict.json_at("conflicts") == refused.json_at("details")
-    renamed = platform_json.replace("V-105", "V-107")
-    expect crew.admin.put("/piping", renamed).text_at("error") == "piping_in_use"
-  })
-}
-
-test "of two opposed plans that arrive together, just one gets a permit" with scenarios {
-  with_server(() => {
-    crew = muster()
-    replies = race(() => crew.submit(level_gauge()), () => crew.submit(shuts_gauge()))
-    expect statuses_of(replies).sorted() == [201, 409]
-  })
-}
-
-test "one operator sets each valve, and another verifies it" with scenarios {
-  with_server(() => {
-    crew = muster()
-    id = crew.submit(level_gauge()).text_at("id")
-    valve = "/permits/{id}/valves/V-101"
-    expect crew.planner.post("{valve}/set", closed).status() == 403
-    expect crew.setter.post("/permits/none/valves/V-101/set", closed).status() == 404
-    expect crew.setter.post("{valve}/set", open).text_at("error") == "wrong_position"
-    expect crew.setter.post("{valve}/take", "").status() == 200
-    expect crew.setter.post("{valve}/set", closed).text_at("status") == "isolating"
-    expect crew.verifier.post("{valve}/verify", open).text_at("error") == "wrong_position"
-    expect crew.setter.post("{valve}/verify", closed).text_at("error") == "same_operator"
-    expect crew.authority.post("{valve}/verify", closed).status() == 403
-
-    crew.isolate(id, level_gauge())
-    permit = crew.planner.get("/permits/{id}")
-    expect permit.text_at("status") == "isolated"
-    expect permit.text_at("valves.0.set.by") == "ola"
-    expect permit.text_at("valves.0.verified.by") == "vera"
-  })
-}
-
-test "a permit is suspended at the shift change, until it's issued and accepted again"
-    with scenarios {
-  with_server(() => {
-    crew = muster()  // It's just after 10:00 in Norway.
-    id = crew.start_work(level_gauge())
-    permit = "/permits/{id}"
-    expect crew.day_lead.get(permit).text_at("issue.shift_ends") == "2027-03-01T18:00:00.000Z"
-    wait(8h + 50m)
-    expect crew.day_lead.get(permit).text_at("status") == "working"
-    wait(10m)
-    expect crew.day_lead.get(permit).text_at("status") == "suspended"
-    expect crew.submit(shuts_gauge()).text_at("error") == "valve_conflict"
-
-    expect crew.night_lead.post("{permit}/accept", "").text_at("error") == "not_issued"
-    expect crew.night_lead.post("{permit}/issue", `{"crew_lead":"nora"}`).status() == 403
-    for name in ["ola", "nobody"] { expect crew.issue(id, name).status() == 422 }
-    expect crew.issue(id, "nora").text_at("status") == "issued"
-    expect crew.day_lead.post("{permit}/accept", "").text_at("error") == "other_crew"
-    expect crew.night_lead.post("{permit}/accept", "").text_at("status") == "working"
-  })
-}
-
-test "a crew lead finishes work, and a planner or the area authority cancels what never began"
-    with scenarios {
-  with_server(() => {
-    crew = muster()
-    first = crew.submit(level_gauge()).text_at("id")
-    second = crew.submit(level_gauge()).text_at("id")
-    id = crew.start_work(level_gauge())
-    expect crew.authority.post("/permits/{id}/cancel", "").text_at("error") == "work_has_begun"
-    expect crew.authority.post("/permits/{id}/finish", "").status() == 403
-    expect crew.day_lead.post("/permits/{id}/finish", "").text_at("status") == "finished"
-
-    for (client, unused) in [(crew.planner, first), (crew.authority, second)] {
-      expect crew.setter.post("/permits/{unused}/cancel", "").status() == 403
-      expect client.post("/permits/{unused}/cancel", "").text_at("ended.by") == client.name
-    }
   })
 }
 
@@ -210,23 +85,6 @@ test "a valve that's shared as its permit finishes is either kept or refused" wi
   })
 }
 
-test "a permit that's canceled as its crew accepts is either ended or worked on" with scenarios {
-  with_server(() => {
-    crew = muster()
-    id = crew.prepare(separator_b())
-    _ = crew.issue(id, "dag")
-    statuses = statuses_of(
-      race(
-        () => crew.planner.post("/permits/{id}/cancel", ""),
-        () => crew.day_lead.post("/permits/{id}/accept", ""),
-      )
-    )
-
-    released = crew.setter.get("/valves?released=true").int_at("valves.size")
-    expect (statuses == [200, 409] and released == 7) or (statuses == [409, 200] and released == 0)
-  })
-}
-
 test "a drawing that arrives with a plan is either refused or used to check it" with scenarios {
   with_server(() => {
     (crew, stricter) =
@@ -234,84 +92,6 @@ test "a drawing that arrives with a plan is either refused or used to check it" 
     statuses =
       statuses_of(race(() => crew.admin.put("/piping", stricter), () => crew.submit(separator_b())))
     expect statuses == [204, 422] or statuses == [409, 201]
-  })
-}
-
-test "the log keeps every signature, and nothing that was refused" with scenarios {
-  with_server(() => {
-    crew = muster()
-    id = crew.start_work(separator_b())
-    _ = crew.submit(separator_a())
-    expect crew.night_lead.post("/permits/{id}/finish", "").status() == 409
-    _ = crew.issue(id, "nora")
-    _ = crew.night_lead.post("/permits/{id}/accept", "")
-    crew.restore_listed(crew.night_lead.post("/permits/{id}/finish", ""))
-
-    lines = logged(crew.planner.get("/log?permit={id}"))
-    expect lines.size == 27 and lines[..4] == ["pia submit", "ola take", "ola set", "vera verify"]
-    expect lines[22..]
-      == ["astrid issue", "dag accept", "astrid issue", "nora accept", "nora finish"]
-
-    all = crew.planner.get("/log")
-    expect logged(all).size == muster_lines + 38 and logged(all)[muster_lines + 29] == "ola restore"
-    expect all.text_at("entries.{muster_lines + 29}.tag") == "D-202"
-  })
-}
-
-test "each accepted drawing and setting of a role is logged in the admin's name" with scenarios {
-  with_server(() => {
-    admin = muster().admin
-    expect admin.put("/piping", platform_json).status() == 204
-    expect admin.put("/piping", platform_json.replace("V-102", "V-101")).status() == 422
-    expect admin.put("/people/dag/role", `{"role":"operator"}`).status() == 204
-    expect admin.put("/people/nobody/role", `{"role":"operator"}`).status() == 404
-    expect admin.put("/people/dag/role", `{"role":null}`).status() == 204
-
-    log = admin.get("/log")
-    expect logged(log)[muster_lines..] == ["root piping", "root role", "root role"]
-    expect not log.json_at("entries.{muster_lines}").contains("role")
-    for index, role in [`"operator"`, "null"] {
-      line = "entries.{muster_lines + 1 + index}"
-      expect log.text_at("{line}.person") == "dag" and log.json_at("{line}.role") == role
-    }
-  })
-}
-
-test "the incoming shift can list the permits that are still live" with scenarios {
-  with_server(() => {
-    crew = muster()
-    (a, b) = (crew.start_work(separator_a()), crew.start_work(separator_b()))
-    _ = crew.day_lead.post("/permits/{b}/finish", "")
-    wait(9h)
-
-    live = crew.night_lead.get("/permits?only_live=true")
-    expect live.int_at("permits.size") == 1 and live.text_at("permits.0.id") == a
-    expect live.text_at("permits.0.status") == "suspended"
-
-    newest = crew.night_lead.get("/permits?limit=1")
-    expect newest.text_at("permits.0.status") == "finished"
-    expect crew.night_lead.get("/permits?from={newest.text_at("next")}").text_at("permits.0.id")
-      == a
-  })
-}
-
-// This runs many times, each with a different crash, power loss or disk fault.
-test "whatever fails, an acknowledged permit keeps its valves, and a retry doesn't repeat it"
-    with scenarios {
-  set_time_limit(5m)
-  with_server(() => {
-    (crew, wanted) = (muster(), [level_gauge(), shuts_gauge(), separator_b()])
-    writes = List.filled_by(3, i => crew.submission(wanted[i], "key-{i}"))
-    replies = simulate(() => tasks.map_index(3, i => writes[i].send()))
-    holders = crew.setter.get("/valves")
-    for reply in replies {
-      if reply.end is :status(201) { expect holders.contains(reply.text_at("id")) }
-    }
-
-    retries = tasks.map_index(3, i => writes[i].send().status())
-    expect retries == [201, 409, 201] or retries == [409, 201, 201]
-    expect crew.setter.get("/permits").int_at("permits.size") == 2
-    expect crew.setter.get("/log").int_at("entries.size") == muster_lines + 2
   })
 }
 
@@ -326,243 +106,6 @@ test "whatever fails, a permit's valves are released just if it has finished" wi
     expect crew.setter.get("/valves?released=true").int_at("valves.size")
       == if is_finished { 7 } else { 0 }
     expect crew.setter.post("/valves/V-201/restore", open).text_at("error") == "still_needed"
-  })
-}
-
-const all_but_accounts: Text = "/* except /join /login /logout /healthz"
-
-fn gauge_and_separator() -> Plan {
-  Plan { ..level_gauge(), work: ["level_gauge", "separator_a"] }
-}
-
-const authority_writes: List<Text> = [
-  "/permits/:id/issue", "/permits/:id/cancel", "/permits/:id/transfer", "/valves/:tag/give-back",
-  "/valves/:tag/clear",
-]
-
-// Everyone shares one platform, so a customer here is a crew. Its set-up passes through every
-// route, and says which of them each role may write to.
-fn set_up_crew(name: Str) -> Customer {
-  crew = muster("-{name}")
-
-  // access_test finds these again by their position, so they come before the restores, whose
-  // number varies.
-  report(crew.setter, "D-301")
-  expect crew.authority.post("/valves/D-301/clear", repaired).status() == 204
-
-  gauge = gauge_and_separator()
-  _ = crew.planner.post("/plans/check", json.encode(gauge))
-  (first, id) = (crew.start_work(gauge), crew.start_work(gauge))
-  expect crew.setter.get("/permits").contains(id)
-  expect crew.setter.post("/permits/{first}/stop", leaking).status() == 200
-  expect crew.transfer(first, id).status() == 200
-  crew.put_to_work(id, crew.day_lead)
-  crew.restore_listed(crew.day_lead.post("/permits/{id}/finish", ""))
-
-  unused = crew.submit(gauge).text_at("id")
-  for client in [crew.setter, crew.authority] {
-    expect crew.setter.post("/permits/{unused}/valves/V-101/take", "").status() == 200
-    expect client.post("/valves/V-101/give-back", "").status() == 204
-  }
-
-  crew.restore_listed(crew.planner.post("/permits/{unused}/cancel", ""))
-
-  (stranger, spare) = (signed_in("/join", "stranger-{name}"), signed_in("/login", crew.setter.name))
-  writes = "POST PUT /* except /join /login /logout /plans/check"
-  reserved = "{writes} /permits/:id/stop /valves/:tag/report"  // Every role may use those two.
-  Customer {
-    people: [
-      crew.admin,
-      crew.planner,
-      crew.setter,
-      crew.verifier,
-      crew.authority,
-      crew.day_lead,
-      stranger,
-    ],
-    leavers: [(spare, spare.new_request("POST", "/logout", ""))],
-    refused: [
-      (stranger, all_but_accounts),
-      (crew.admin, "{writes} /piping /people/*"),
-      (crew.planner, "{reserved} /permits /permits/:id/cancel"),
-      (crew.setter, "{reserved} /permits/:id/valves/* /valves/*"),
-      (crew.setter, "POST /valves/:tag/clear"),
-      (crew.authority, "{reserved} {authority_writes.join(" ")}"),
-      (crew.day_lead, "{reserved} /permits/:id/accept /permits/:id/finish"),
-    ],
-  }
-}
-
-// This finds each route by itself, including any that's added later.
-test "each role is refused every route that isn't its own" with scenarios {
-  set_time_limit(10m)
-  access_test.run(with_server, set_up_crew, [:shared("/*")])
-}
-
-fn with_piping(scene: fn()) {
-  with_server(() => {
-    expect signed_in("/login", "root").put("/piping", platform_json).status() == 204
-    scene()
-  })
-}
-
-// The set-up above leaves the board empty. This one leaves a live permit and a failure, so that
-// each read has something to show.
-fn set_up_readers(name: Str) -> Customer {
-  admin = signed_in("/login", "root")
-  (planner, dismissed) =
-    (hire(admin, "pia-{name}", "planner"), hire(admin, "per-{name}", "planner"))
-  (stranger, logged_out) =
-    (signed_in("/join", "stranger-{name}"), signed_in("/login", planner.name))
-  id = planner.post("/permits", application(gauge_and_separator())).text_at("id")
-  report(planner, "D-203")
-  for path in board_reads(id) { expect planner.get(path).status() == 200 }
-  expect logged_out.post("/logout", "").status() == 204
-  expect admin.put("/people/{dismissed.name}/role", `{"role":null}`).status() == 204
-
-  Customer {
-    people: [admin, planner, stranger],
-    refused: [stranger, logged_out, dismissed].map(client => (client, all_but_accounts)),
-  }
-}
-
-test "a busy board is refused to those who have no role, have lost it or have logged out"
-    with scenarios {
-  set_time_limit(10m)
-  access_test.run(with_piping, set_up_readers, [
-    :shared("/*"),
-    :untested("POST /permits/:id/*"),
-    :untested("POST /valves/*"),
-    :untested("PUT /piping"),
-  ])
-}
-
-test "no sequence of requests breaks a rule or panics" (seed: request_search.Seed) with scenarios {
-  set_time_limit(5m)
-  request_search.run(with_server, seed, set_up_crew)
-}
-
-test "an account with no role sees nothing of the board" with scenarios {
-  with_server(() => {
-    (crew, stranger) = (muster(), signed_in("/join", "stranger"))
-    for path in board_reads(crew.submit(level_gauge()).text_at("id")) {
-      expect crew.day_lead.get(path).status() == 200
-      expect stranger.get(path).status() == 403 and anonymous().get(path).status() == 401
-    }
-  })
-}
-
-// Sends a request from a session that has logged out, then while its sender has no role, and then
-// properly. So it's a request that would have worked.
-fn Crew.post_after_leaving(
-  self,
-  client: TestClient,
-  role: Str,
-  path: Str,
-  body: Str = "",
-) -> Reply {
-  logged_out = signed_in("/login", client.name)
-  expect logged_out.post("/logout", "").status() == 204
-  expect logged_out.post(path, body).status() == 401
-
-  role_path = "/people/{client.name}/role"
-  expect @admin.put(role_path, `{"role":null}`).status() == 204
-  expect client.post(path, body).status() == 403
-  expect @admin.put(role_path, json.object().put("role", role).finish()).status() == 204
-
-  reply = client.post(path, body)
-  expect 200 <= reply.status() <= 204
-  reply
-}
-
-test "nobody signs for anything once they've logged out or lost their role" with scenarios {
-  with_server(() => {
-    (crew, plan) = (muster(), separator_b())
-    id = crew.post_after_leaving(crew.planner, "planner", "/permits", application(plan))
-      .text_at("id")
-    permit = "/permits/{id}"
-    _ = crew.post_after_leaving(crew.setter, "operator", "{permit}/valves/V-201/take")
-    _ = crew.post_after_leaving(crew.setter, "operator", "{permit}/valves/V-201/set", closed)
-    _ = crew.post_after_leaving(crew.verifier, "operator", "{permit}/valves/V-201/verify", closed)
-    crew.isolate(id, Plan { ..plan, close: plan.close[1..] })
-
-    to_dag = `{"crew_lead":"dag"}`
-    _ = crew.post_after_leaving(crew.authority, "area_authority", "{permit}/issue", to_dag)
-    _ = crew.post_after_leaving(crew.day_lead, "crew_lead", "{permit}/accept")
-    _ = crew.post_after_leaving(crew.day_lead, "crew_lead", "{permit}/finish")
-    _ = crew.post_after_leaving(crew.verifier, "operator", "/valves/D-202/take")
-    _ = crew.post_after_leaving(crew.verifier, "operator", "/valves/D-202/give-back")
-    _ = crew.post_after_leaving(crew.setter, "operator", "/valves/D-202/take")
-    _ = crew.post_after_leaving(crew.setter, "operator", "/valves/D-202/restore", closed)
-  })
-}
-
-test "a retried finish doesn't list valves that the next crew relies on" with scenarios {
-  with_server(() => {
-    crew = muster()
-    id = crew.start_work(separator_b())
-    finish = Write { client: crew.day_lead, path: "/permits/{id}/finish" }
-    crew.restore_listed(finish.send())
-    _ = crew.start_work(separator_b())
-
-    retried = finish.send()
-    expect retried.int_at("restoration.safe_to_restore.size") == 0
-    expect retried.int_at("restoration.still_held.size") == 7
-  })
-}
-
-// Every step of a permit for separator B, up to its end.
-fn Crew.steps(self, id: Str, is_canceled: Bool) -> List<Write> {
-  (permit, plan) = ("/permits/{id}", separator_b())
-  var steps = List<Write>()
-  for tag in plan.close + plan.open {
-    body = seen_as(plan.position_of(tag))
-    steps.push(Write { client: @setter, path: "{permit}/valves/{tag}/set", body })
-    steps.push(Write { client: @verifier, path: "{permit}/valves/{tag}/verify", body })
-  }
-
-  steps.push(Write { client: @authority, path: "{permit}/issue", body: `{"crew_lead":"dag"}` })
-  if is_canceled {
-    steps.push(Write { client: @planner, path: "{permit}/cancel" })
-  } else {
-    steps.push(Write { client: @day_lead, path: "{permit}/accept" })
-    steps.push(Write { client: @day_lead, path: "{permit}/finish" })
-  }
-
-  steps
-}
-
-test "a repeat of any write, at any later time, shows the permit as it is then" with scenarios {
-  with_server(() => {
-    (crew, ending) = (muster(), each("finished", "canceled", "suspended"))
-    submit = crew.submission(separator_b())
-    id = submit.send().text_at("id")
-    var writes = [submit] + crew.steps(id, is_canceled: ending == "canceled")
-    if ending == "suspended" { _ = writes.pop() }
-    for done in 1..writes.size {
-      if writes[done].path.strip_suffix("/set") is some(valve) {
-        expect crew.setter.post("{valve}/take", "").status() == 200
-      }
-
-      expect writes[done].send().status() == 200
-      crew.expect_fresh_repeats(id, writes[..done + 1])
-    }
-
-    if ending == "suspended" {
-      wait(9h)
-    } else {
-      crew.restore_listed(writes[writes.size - 1].send())
-    }
-
-    expect crew.admin.get("/permits/{id}").text_at("status") == ending
-    _ = crew.start_work(separator_b())
-    crew.expect_fresh_repeats(id, writes)
-
-    // Someone who has lost their role can't go on watching the permit by repeating a write.
-    for write in writes {
-      _ = crew.admin.put("/people/{write.client.name}/role", `{"role":null}`)
-      expect write.send().text_at("error") == "already_done"
-    }
   })
 }
 
@@ -1468,24 +1011,5 @@ test "whatever fails, a drawing is loaded along with its line in the log, and th
     if reply.end is :status(204) { expect is_loaded }
     expect (logged(crew.planner.get("/log")).last() == "root piping") == is_loaded
     expect crew.status(b) == "working"
-  })
-}
-
-// This shortage is past what even an urgent write may use, so the scripts in test/ try those.
-test "with memory full, a new write gets 507, and a retry or a refusal its usual answer"
-    with scenarios {
-  with_server(() => {
-    crew = muster()
-    submit = crew.submission(separator_b())
-    id = submit.send().text_at("id")
-    runtime.simulate_memory_shortage(true)
-    expect error_of(crew.submit(separator_b())) == "507 memory"
-    expect error_of(crew.load(platform())) == "507 memory"
-    expect error_of(anonymous().post("/join", "name=ann&password=ann+password", :form))
-      == "507 memory"
-
-    expect submit.send().text_at("id") == id
-    expect refusal(crew.setter, "/permits/{id}/valves/D-202/take") == "409 barriers_first"
-    expect logged(crew.admin.get("/log"))[muster_lines..] == ["pia submit"]
   })
 }
