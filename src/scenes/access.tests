@@ -136,6 +136,10 @@ test "only an admin gives out roles" with scenarios {
   })
 }
 
+test "anyone can ask whether the server is up" with scenarios {
+  with_server(() => { expect anonymous().get("/healthz").status() == 200 })
+}
+
 test "an account with no role sees nothing of the board" with scenarios {
   with_server(() => {
     (crew, stranger) = (muster(), signed_in("/join", "stranger"))

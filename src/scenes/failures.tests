@@ -90,6 +90,32 @@ test "a failure outlasts a new drawing, and keeps its valve out of new plans" wi
   })
 }
 
+test "a failed valve that's renamed is a new valve, and its old tag can still be cleared"
+    with scenarios {
+  with_server(() => {
+    crew = muster()
+    report(crew.verifier, "V-204")
+    expect crew.admin.put("/piping", platform_json.replace("V-204", "V-205")).status() == 204
+    renamed = json.encode(separator_b()).replace("V-204", "V-205")
+    expect crew.planner.post("/plans/check", renamed).json_at("is_acceptable") == "true"
+    expect tags_in(crew.planner.get("/failures").json_at("failures")) == ["V-204"]
+    expect crew.authority.post("/valves/V-204/clear", repaired).status() == 204
+    expect crew.planner.get("/failures").json_at("failures") == "[]"
+  })
+}
+
+test "a failed vent and its barriers can be restored, and it's still failed" with scenarios {
+  with_server(() => {
+    crew = muster()
+    _ = crew.day_lead.post("/permits/{crew.start_work(separator_b())}/finish", "")
+    report(crew.verifier, "D-202")
+    for tag in ["D-202", "V-201"] { expect restore_valve(crew.setter, tag) }
+    failures = crew.setter.get("/failures")
+    expect tags_in(failures.json_at("failures")) == ["D-202"]
+    expect failures.json_at("failures.0.permits") == "[]"
+  })
+}
+
 test "failures and their stops outlast a restart and a shift, and release nothing" with scenarios {
   with_server(() => {
     crew = muster()

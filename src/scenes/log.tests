@@ -1,9 +1,13 @@
 // What the log keeps.
-import server/scenarios
+import server/scenarios { Reply }
 import ../main { with_server }
 import ../samples { platform_json, separator_a, separator_b }
 import ./calls { logged }
-import ./crew { muster, muster_lines }
+import ./crew { muster, muster_lines, restore_valve }
+
+fn move_at(log: Reply, line: Int) -> Text {
+  ["event", "tag", "position"].map(field => log.text_at("entries.{line}.{field}")).join(" ")
+}
 
 test "the log keeps every signature, and nothing that was refused" with scenarios {
   with_server(() => {
@@ -23,6 +27,30 @@ test "the log keeps every signature, and nothing that was refused" with scenario
     all = crew.planner.get("/log")
     expect logged(all).size == muster_lines + 38 and logged(all)[muster_lines + 29] == "ola restore"
     expect all.text_at("entries.{muster_lines + 29}.tag") == "D-202"
+  })
+}
+
+test "a permit's log ends with its finish, and the restoring is only in the whole log"
+    with scenarios {
+  with_server(() => {
+    crew = muster()
+    (ola, id) = (crew.setter, crew.start_work(separator_b()))
+    _ = crew.day_lead.post("/permits/{id}/finish", "")
+    expect restore_valve(ola, "D-202")
+
+    own = ola.get("/log?permit={id}")
+    expect logged(own)[24..] == ["dag finish"] and own.text_at("entries.22.crew_lead") == "dag"
+    expect move_at(own, 3) == "verify V-201 closed"
+
+    all = ola.get("/log")
+    for index, event in ["take", "restore"] {
+      line = logged(all).size - 2 + index
+      expect move_at(all, line) == "{event} D-202 closed"
+      expect not all.json_at("entries.{line}").contains("permit")
+    }
+
+    unknown = ola.get("/log?permit=none")
+    expect unknown.status() == 200 and unknown.json_at("entries") == "[]"
   })
 }
 

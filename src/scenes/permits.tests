@@ -5,7 +5,7 @@ import server/scenarios { kill, start, wait }
 import ../main { with_server }
 import ../plans { Plan }
 import ../samples { level_gauge, platform_json, separator_a, separator_b, shuts_gauge }
-import ./calls { application, closed, open, race, statuses_of }
+import ./calls { application, closed, error_of, open, race, statuses_of }
 import ./crew { muster, muster_lines, signed_in }
 
 test "a plan can be checked against the piping" with scenarios {
@@ -44,6 +44,27 @@ test "a planner's sound plan becomes a permit, whose valves stay held after a cr
     expect verdict.json_at("conflicts") == refused.json_at("details")
     renamed = platform_json.replace("V-105", "V-107")
     expect crew.admin.put("/piping", renamed).text_at("error") == "piping_in_use"
+  })
+}
+
+test "a title has 1 to 500 bytes" with scenarios {
+  with_server(() => {
+    crew = muster()
+    expect [0, 1, 500, 501].map(size => crew.submit(separator_b(), "t".repeat(size)).status())
+      == [400, 201, 201, 400]
+  })
+}
+
+test "with 1,000 permits live, a sound plan is refused until one ends" with scenarios {
+  set_time_limit(120s)
+  with_server(() => {
+    crew = muster()
+    ids = List.filled_by(1_000, _ => crew.submit(separator_b()).text_at("id"))
+    expect error_of(crew.submit(separator_b())) == "409 too_many_permits"
+    verdict = crew.planner.post("/plans/check", json.encode(separator_b()))
+    expect verdict.json_at("is_acceptable") == "true"
+    expect crew.planner.post("/permits/{ids[0]}/cancel", "").status() == 200
+    expect crew.submit(separator_b()).status() == 201
   })
 }
 
@@ -149,6 +170,16 @@ test "the incoming shift can list the permits that are still live" with scenario
     expect newest.text_at("permits.0.status") == "finished"
     expect crew.night_lead.get("/permits?from={newest.text_at("next")}").text_at("permits.0.id")
       == a
+  })
+}
+
+test "a page of permits, or of any other list, has a limit of 1 to 500" with scenarios {
+  with_server(() => {
+    planner = muster().planner
+    for path in ["/permits", "/valves", "/failures", "/log"] {
+      expect [0, 1, 500, 501].map(limit => planner.get("{path}?limit={limit}").status())
+        == [400, 200, 200, 400]
+    }
   })
 }
 

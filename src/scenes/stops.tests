@@ -3,8 +3,8 @@ import json
 import server/scenarios
 import ../main { with_server }
 import ../samples { separator_b }
-import ./calls { bad_reasons, because, logged, refusal }
-import ./crew { muster }
+import ./calls { bad_reasons, because, logged, refusal, tags_in }
+import ./crew { muster, report }
 
 test "a stop withdraws the issue, and leaves the valves signed" with scenarios {
   with_server(() => {
@@ -52,5 +52,19 @@ test "a permit that's stopped before work begins can be canceled" with scenarios
 
     canceled = crew.planner.post("/permits/{id}/cancel", "")
     expect canceled.text_at("status") == "canceled" and not canceled.contains("stopped")
+  })
+}
+
+test "a stop replaces the one that a report made, and leaves the failure" with scenarios {
+  with_server(() => {
+    crew = muster()
+    (pia, permit) = (crew.planner, "/permits/{crew.start_work(separator_b())}")
+    report(crew.verifier, "V-201")
+    expect pia.get(permit).text_at("stopped.tag") == "V-201"
+
+    stopped = pia.post("{permit}/stop", because("Gas"))
+    expect stopped.status() == 200 and not stopped.json_at("stopped").contains("tag")
+    expect stopped.text_at("stopped.by") == "pia" and stopped.text_at("stopped.reason") == "Gas"
+    expect tags_in(pia.get("/failures").json_at("failures")) == ["V-201"]
   })
 }

@@ -5,7 +5,7 @@ import ../main { with_server }
 import ../plans { Plan }
 import ../samples { separator_b }
 import ./calls { Write, closed, error_of, logged, open, race_all, refusal }
-import ./crew { muster, restore_valve }
+import ./crew { muster, report, restore_valve }
 
 test "a valve is set only by the operator who has taken it" with scenarios {
   with_server(() => {
@@ -189,6 +189,20 @@ test "a retried take is refused once the caller no longer has the valve for that
       expect error_of(keyed_take.send()) == "409 not_taken"
       expect client.post("/valves/V-201/give-back", "").status() == 204
     }
+  })
+}
+
+test "after a report, a retried take still says to go, and a new one is refused" with scenarios {
+  with_server(() => {
+    crew = muster()
+    id = crew.submit(separator_b()).text_at("id")
+    crew.isolate(id, Plan { ..separator_b(), open: [] })
+    keyed_take = Write { client: crew.setter, path: "/permits/{id}/valves/D-202/take" }
+    expect keyed_take.send().status() == 200
+    report(crew.verifier, "V-302")
+    retried = keyed_take.send()
+    expect retried.status() == 200 and retried.text_at("position") == "open"
+    expect refusal(crew.setter, keyed_take.path) == "409 barriers_first"
   })
 }
 

@@ -81,6 +81,24 @@ test "work begun on a permit counts as begun on the one that it's transferred to
   })
 }
 
+test "work that never began can be transferred, and then canceled" with scenarios {
+  with_server(() => {
+    crew = muster()
+    (b, c) = (crew.prepare(separator_b()), crew.prepare(around_crossover()))
+    expect crew.issue(b, "dag").status() == 200
+    expect crew.verifier.post("/permits/{b}/stop", leaking).status() == 200
+    moved = crew.transfer(b, c)
+    expect moved.text_at("status") == "transferred"
+    expect tags_in(moved.json_at("restoration.safe_to_restore")) == ["V-301"]
+
+    canceled = crew.planner.post("/permits/{c}/cancel", "")
+    expect canceled.status() == 200 and canceled.text_at("status") == "canceled"
+    expect canceled.int_at("inherited.size") == 1 and canceled.text_at("inherited.0.id") == b
+    expect tags_in(canceled.json_at("restoration.safe_to_restore"))
+      == ["D-202", "V-201", "V-202", "V-203", "V-204", "V-102", "V-103", "V-302"]
+  })
+}
+
 test "a permit that's canceled as work moves to it either ends or gets the work" with scenarios {
   with_server(() => {
     crew = muster()
