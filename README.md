@@ -35,7 +35,7 @@ raise it. Stops, reports, finishes, cancels and transfers still go through, with
 `idempotency-key`, and so do logins and changes of role.
 
 The reserve is what it would take to report the live permits' valves and to end them all, so it grows
-and shrinks with the board (src/reserve.stet). **Set the limit to at least 400 MB, and to twice the data
+and shrinks with the board (src/board/reserve.stet). **Set the limit to at least 400 MB, and to twice the data
 and the reserve together.**
 
 | For | Data | Reserve |
@@ -219,7 +219,7 @@ These are in `State.rules`, so they also cover a route that's added later.
 - No vent is ever open to pressure, while isolating or restoring: every path from a source to a vent
   that may be open crosses at least one valve that was verified as closed, and hasn't since been
   restored or taken to be opened. This assumes that operators move a valve only while they have it, to
-  the position that they were given. They may be as late as they like (src/vent_safety.stet).
+  the position that they were given. They may be as late as they like (src/board/vent_safety.stet).
 
 ### Of the functions that the routes call
 That a route passes them what was sent, and sends back what they return, is only tested.

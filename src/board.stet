@@ -1,13 +1,13 @@
 // The permit board: the piping, the permits, and the valves that they hold. Its tables can be
 // edited only by the methods here.
-part drawings
-part takes
-part failures
-part transfers
-part leftovers
-part reserve
-part board_rules
-part vent_safety
+part board/drawings
+part board/takes
+part board/failures
+part board/transfers
+part board/leftovers
+part board/reserve
+part board/rules
+part board/vent_safety
 part proofs/board
 
 import json { Json }
