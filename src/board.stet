@@ -1,6 +1,9 @@
 // The permit board: the piping, the permits, and the valves that they hold. Its tables can be
 // edited only by the methods here.
 part board/drawings
+part board/new_permits
+part board/held_valves
+part board/pages
 part board/takes
 part board/failures
 part board/transfers
@@ -28,30 +31,8 @@ pub data Hold {
   behind: Set<Tag> = Set(),
 }
 
-// A held valve, and what keeps it from being restored.
-pub data HeldValve {
-  tag: Tag,
-  held: Position,
-  normal: Position,
-  is_released: Bool,
-  is_failed: Bool,
-  taken_by: Text?,
-  permits: List<Text>,  // The live permits that rely on it.
-
-  // The open valves that have to be restored before it: the first few by tag, and how many in all.
-  waits_for: List<Tag>,
-  waits_for_count: Size,
-} where waits_for.size <= max_shown_waits
-
-pub HeldValve is Json { writes_null = true }
-
-// A valve may wait for nearly every vent in the drawing, and a reply may have thousands of valves.
-const max_shown_waits = 200
-
 // `safe_to_restore` is in the order to do it.
 pub data Restoration is Json { safe_to_restore: List<HeldValve>, still_held: List<HeldValve> }
-
-pub data Summary is Json { id: Text, title: Text, status: Status }
 
 pub type Refusal =
   | no_piping
@@ -72,8 +53,6 @@ pub type Refusal =
   | no_such_valve
   | valve_failed(List<Tag>)
   | not_failed
-
-pub const max_live_permits = 1_000
 
 // The most valves in a hold's `behind`. Ending a permit saves up to 200 holds in one change, and
 // its reply goes through all that their valves wait for, so neither may grow without limit.
@@ -193,175 +172,6 @@ pub inline fn Board.all_failure_changes(
   rule: fn(Tag, Failure?, Failure?) -> Bool,
 ) -> Bool {
   @failures.all_changes(before.failures, (tag, earlier, failure) => rule(tag, earlier, failure))
-}
-
-// A page of the permits, newest first.
-pub fn Board.list_permits(
-  self,
-  only_live: Bool,
-  cursor: Str,
-  limit: Int,
-  now: Moment,
-) -> store.Page<Summary> {
-  if only_live {
-    live = @permits.all_with_key(it => it.live, live_key)
-    live.reversed().page(cursor, limit, (id, permit) => summary(id, permit, now))
-  } else {
-    @permits.all().reversed().page(cursor, limit, (id, permit) => summary(id, permit, now))
-  }
-}
-
-fn summary(id: Str, permit: Permit, now: Moment) -> Summary {
-  Summary { id, title: permit.title, status: permit.status(now) }
-}
-
-// The ids of the live permits that list this valve.
-fn Board.relying_on(self, tag: Tag) -> List<Text> {
-  claim every id: Text {
-    result.has(id) == (@permits.row(id) is some(permit) and relies_on(permit, tag))
-  }
-
-  claim piping.all_differ(result)
-
-  @permits.all_with_key(it => it.relies_on, tag).keys()
-}
-
-fn Board.is_relied_on(self, tag: Tag) -> Bool {
-  claim result == not @is_free(tag)
-
-  @permits.count_by(it => it.relies_on, tag) > 0
-}
-
-fn Board.waits_for(self, tag: Tag) -> List<Tag> {
-  claim every opened: Tag { result.has(opened) == @is_barrier_for(tag, opened) }
-
-  @holds.all_with_key(it => it.behind, tag).keys()
-}
-
-// Whether an operator may be told to restore this valve, after those that it waits for.
-fn Board.is_released(self, tag: Tag) -> Bool {
-  claim result == @is_unneeded(tag)
-
-  not @is_relied_on(tag) and not @waits_for(tag).any(opened => @is_relied_on(opened))
-}
-
-pub fn Board.held_valve(self, tag: Tag) -> HeldValve? {
-  claim (result is none) == (@holds.row(tag) is none)
-  claim if result is some(valve) {
-    valve.tag == tag
-      and valve.held == @holds.row(tag)?.position
-      and valve.normal == @holds.row(tag)?.normal
-      and valve.is_released == @has_released(tag)
-      and valve.is_failed == @has_failed(tag)
-      and valve.taken_by == @takes.row(tag)?.by.name
-  }
-
-  // It shows all that the valve waits for, or else 200 of them.
-  claim if result is some(valve) {
-    valve.waits_for.size == min(valve.waits_for_count, 200)
-      and (every opened in valve.waits_for { @is_barrier_for(tag, opened) })
-      and (valve.waits_for_count > 200
-        or every opened: Tag { valve.waits_for.has(opened) == @is_barrier_for(tag, opened) })
-  }
-
-  (held, normal) = try @holds.read(tag, hold => (hold.position, hold.normal))
-  awaited = @waits_for(tag)  // It may be long, and calling `is_released` would read it again.
-  HeldValve {
-    tag,
-    held,
-    normal,
-    is_released: not @is_relied_on(tag) and not awaited.any(opened => @is_relied_on(opened)),
-    is_failed: @failures.has(tag),
-    taken_by: @takes.get(tag)?.by.name,
-    permits: @relying_on(tag),
-    waits_for: awaited.first_items(max_shown_waits),
-    waits_for_count: awaited.size,
-  }
-}
-
-// A page of the held valves, with the open ones first, since the closed ones wait for those. If
-// `released` is given, only those that match it.
-pub fn Board.held_valves(self, released: Bool?, cursor: Str, limit: Int) -> store.Page<HeldValve> {
-  claim every valve in result.items {
-    valve.is_released == @has_released(valve.tag)
-      and (released is none or released == valve.is_released)
-  }
-
-  @holds.all_by(it => it.open_first).page(cursor, limit, (tag, _) => @wanted_valve(tag, released))
-}
-
-fn Board.wanted_valve(self, tag: Tag, released: Bool?) -> HeldValve? {
-  claim if result is some(valve) {
-    valve.is_released == @has_released(valve.tag)
-      and (released is none or released == valve.is_released)
-  }
-
-  if released is none or released == @is_released(tag) { @held_valve(tag) } else { none }
-}
-
-// The valves that a plan can't have. That includes a released one in either position, since an
-// operator may be on the way to restore it.
-pub fn Board.conflicts(self, plan: Plan) -> List<HeldValve> {
-  claim result.is_empty() == @has_room_for(plan)
-
-  plan.tags().filter_map(tag => {
-    agrees = try @holds.read(tag, hold => hold.position == plan.position_of(tag))
-    if agrees and @is_relied_on(tag) { return none }
-
-    // Other writes wait for a submit, so this goes through what the valve waits for only once.
-    valve = try @held_valve(tag)
-    if agrees and not valve.is_released { none } else { valve }
-  })
-}
-
-// Adds a permit, and holds its valves from this moment on.
-pub fn Board.add_permit(edit self, id: Str, take permit: Permit) {
-  require not permit.has_lost_barriers  // It's new, so no report has touched it.
-
-  // Just the sound plans that are in nobody's way and list no failed valve get a permit, up to the
-  // limit.
-  claim succeeds
-    == ((old @drawings).row(piping_key) is some(piping)
-      and permit.plan.is_sound(piping)
-      and (old self).has_room_for(permit.plan)
-      and (old @permits).count_by(it => it.live, live_key) < 1_000
-      and every tag in permit.plan.close + permit.plan.open { not (old self).has_failed(tag) })
-
-  claim if succeeds { @permits.row(id) == permit }
-  claim if (old self).is_valid() { @is_valid() and @may_follow(old self) }
-
-  piping = @piping() else fail Refusal.no_piping
-  problems = permit.plan.problems(piping)
-  if not problems.is_empty() { fail Refusal.unsafe_plan(problems) }
-
-  conflicts = @conflicts(permit.plan)
-  if not conflicts.is_empty() { fail Refusal.conflicts(conflicts) }
-  if @permits.count_by(it => it.live, live_key) >= max_live_permits {
-    fail Refusal.too_many_permits
-  }
-
-  failed = @failed_in(permit.plan)
-  if not failed.is_empty() { fail Refusal.valve_failed(failed) }
-
-  proof plans.sound_plan_is_definite(permit.plan, piping)
-  @hold(permit.plan, piping.normal_positions())
-  prove @holds_for(permit.plan)
-  @permits.insert(id, permit)
-  proof if (old self).is_valid() { new_permit_keeps_releases(old self, self, id, old permit) }
-}
-
-// Holds those of the plan's valves that aren't held yet.
-fn Board.hold(edit self, plan: Plan, normal_positions: Map<Tag, Position>) {
-  claim @has_added_holds(old self, plan, plan.tags(), normal_positions)
-
-  tags = plan.tags()
-  for done, tag in tags {
-    invariant @has_added_holds(old self, plan, tags[..done], normal_positions)
-
-    if @holds.has(tag) { continue }
-    normal = normal_positions.get(tag) else panic("a sound plan names only known valves")
-    @holds.insert(tag, Hold { position: plan.position_of(tag), normal })
-  }
 }
 
 pub fn Board.take_step(edit self, id: Str, step: Step, take signature: Signature) {
