@@ -1,13 +1,15 @@
-// The permit board: the piping, the permits, and the valves that they hold. Its tables can be
-// edited only by the methods here.
+// The permit board: the piping, the permits, and the valves that they hold. This file has its
+// tables, which can be edited only by the methods in its parts.
 part board/drawings
 part board/new_permits
-part board/held_valves
-part board/pages
 part board/takes
-part board/failures
+part board/steps
+part board/barriers
 part board/transfers
-part board/leftovers
+part board/failures
+part board/held_valves
+part board/restorations
+part board/pages
 part board/reserve
 part board/rules
 part board/vent_safety
@@ -31,9 +33,6 @@ pub data Hold {
   behind: Set<Tag> = Set(),
 }
 
-// `safe_to_restore` is in the order to do it.
-pub data Restoration is Json { safe_to_restore: List<HeldValve>, still_held: List<HeldValve> }
-
 pub type Refusal =
   | no_piping
   | invalid_piping(List<Flaw>)
@@ -53,10 +52,6 @@ pub type Refusal =
   | no_such_valve
   | valve_failed(List<Tag>)
   | not_failed
-
-// The most valves in a hold's `behind`. Ending a permit saves up to 200 holds in one change, and
-// its reply goes through all that their valves wait for, so neither may grow without limit.
-const max_barriers = 1_000
 
 // The piping is one row, so that a change which leaves it alone doesn't copy it.
 const piping_key = 0
@@ -172,236 +167,4 @@ pub inline fn Board.all_failure_changes(
   rule: fn(Tag, Failure?, Failure?) -> Bool,
 ) -> Bool {
   @failures.all_changes(before.failures, (tag, earlier, failure) => rule(tag, earlier, failure))
-}
-
-pub fn Board.take_step(edit self, id: Str, step: Step, take signature: Signature) {
-  claim @permits.differs_only_at(old @permits, id)
-  claim @holds_the_same_way(old self)
-  claim if succeeds {
-    (old @permits).row(id) is some(before)
-      and @permits.row(id) is some(after)
-      and after.has_taken(before, step, signature)
-  } else {
-    identical(self, old self)
-  }
-
-  claim if step is :stop(_) { @needs_the_same_valves(old self) }
-
-  // Every valve that a step releases is on that permit's list, whoever closed it.
-  claim every tag: Tag {
-    if @has_released(tag) and not (old self).has_released(tag) {
-      @permits.row(id) is some(after)
-        and any valve in @restoration(id, after.plan).safe_to_restore { valve.tag == tag }
-    }
-  }
-
-  claim if (old self).is_valid() { @is_valid() and @may_follow(old self) }
-  claim if (old self).is_valid() { @lists_releases(old self, id) }
-
-  var permit = @permits.get(id) else fail Refusal.no_such_permit
-  verifies_barrier = step is :verify(_) and not permit.has_ever_had_barriers()
-  permit.take_step(step, signature) catch refusal { fail Refusal.step(refusal) }
-  if verifies_barrier { @check_room_for_barriers(permit) }
-  if step is :verify(report) and @failures.has(report.tag) {
-    fail Refusal.valve_failed([report.tag])
-  }
-
-  if step is :set(report) {
-    @finish_take(report.tag, signature.by, Move { position: report.position, permit: id })
-  }
-
-  @permits.put(id, permit)
-  if permit.is_live() { return }
-  @note_leftovers(id, permit.plan)
-
-  // A permit that never had its barriers never let anything be opened, or shielded what was.
-  if permit.has_ever_had_barriers() { @leave_barriers(permit.plan) }
-}
-
-// A permit always has to be able to end, so this is checked before it first has its barriers. One
-// report can then leave every live permit on a vent with no other to excuse it, so the last valve
-// is verified only if there's room for all of theirs too.
-fn Board.check_room_for_barriers(self, permit: Permit) {
-  plan = permit.plan
-  needed = if permit.has_barriers() { @barriers_alongside(plan).size } else { plan.close.size }
-  crowded = plan.open.filter(tag => {
-    @holds.read(tag, hold => hold.behind.size + needed > max_barriers) == true
-  })
-
-  if not crowded.is_empty() { fail Refusal.too_many_barriers(crowded) }
-}
-
-// The plan's closed valves, and all that live permits may leave closed for anything that it opens.
-fn Board.barriers_alongside(self, plan: Plan) -> Set<Tag> {
-  var barriers = Set.of(plan.close)
-  for id in Set.of(plan.open.flat_map(tag => @relying_on(tag))) {
-    other = @permits.get(id) else panic("a permit is never dropped")
-    if other.has_ever_had_barriers() { barriers.extend(other.plan.close) }
-  }
-
-  barriers
-}
-
-// Keeps an ended permit's closed valves shut for as long as what it opened needs them. That's until
-// it's restored, unless a live permit keeps it open behind verified barriers of its own.
-fn Board.leave_barriers(edit self, plan: Plan) {
-  claim @holds_the_same_way(old self)
-
-  claim every tag: Tag {
-    every opened: Tag {
-      @is_barrier_for(tag, opened)
-        == ((old self).is_barrier_for(tag, opened)
-          or (plan.close.has(tag) and plan.open.has(opened) and not @is_shielded(opened)))
-    }
-  }
-
-  claim if @drawings.row(piping_key) is some(piping) {
-    every vent in piping.vents {
-      if (old self).shuts_in(piping.valves, piping.sources, vent)
-          or (plan.is_sound(piping) and plan.open.has(vent.tag) and not @is_shielded(vent.tag)) {
-        @shuts_in(piping.valves, piping.sources, vent)
-      }
-    }
-  }
-
-  for done, tag in plan.open {
-    invariant @holds_the_same_way(old self)
-    invariant every opened in plan.open[..done] {
-      @is_shielded(opened) or @holds.row(opened) is not none
-    }
-
-    invariant every other: Tag {
-      every opened: Tag {
-        @is_barrier_for(other, opened)
-          == ((old self).is_barrier_for(other, opened)
-            or (plan.close.has(other)
-              and plan.open[..done].has(opened)
-              and not @is_shielded(opened)))
-      }
-    }
-
-    if @permits.count_by(it => it.shields, tag) > 0 { continue }
-    is_held = @holds.update(tag, hold => hold.behind.extend(plan.close))
-    if not is_held { panic("a permit's valves are held until it ends") }
-  }
-
-  proof if @drawings.row(piping_key) is some(piping) {
-    left_barriers_shut_in(old self, self, plan, piping)
-  }
-}
-
-// What can be restored of a permit's valves now, along with any vent that another crew has left
-// open behind them, and any valve that was left closed for them. Long after a permit has ended,
-// another may have held its valves the other way, so this goes by how they're held and not by the
-// plan.
-pub fn Board.restoration(self, id: Str, plan: Plan) -> Restoration {
-  // A valve is never listed as safe to restore while any live permit relies on it.
-  claim every valve in result.safe_to_restore { @has_released(valve.tag) }
-
-  // The operator is told the position that `restore` will ask for.
-  claim every valve in result.safe_to_restore { valve.normal == @holds.row(valve.tag)?.normal }
-
-  // No released valve is left out that's in the plan, or was kept closed for one that is.
-  claim every tag: Tag {
-    if @has_released(tag) and (plan.tags().has(tag) or @is_barrier_for_any(tag, plan.tags())) {
-      any valve in result.safe_to_restore { valve.tag == tag }
-    }
-  }
-
-  claim if @permits.row(id)?.plan == plan {
-    every tag: Tag {
-      if @lists(id, tag) {
-        any valve in result.safe_to_restore { valve.tag == tag }
-      }
-    }
-  }
-
-  // An operator moves a valve before recording it, so the order of this list is all that stops them
-  // from letting pressure in behind an open vent.
-  claim if @is_valid() { @is_safe_order(result.safe_to_restore) }
-
-  listed = @with_leftovers(id, plan)
-  tags = @with_awaited(listed)
-  valves = @held_among(tags)
-  safe_to_restore = valves.filter(valve => valve.is_released)
-
-  proof if @is_valid() { list_is_in_safe_order(self, listed, tags, safe_to_restore) }
-
-  Restoration { safe_to_restore, still_held: valves.filter(valve => not valve.is_released) }
-}
-
-// The plan's valves, and the released ones that other permits have left closed for them, now or
-// when this one ended.
-fn Board.with_leftovers(self, id: Str, plan: Plan) -> List<Tag> {
-  claim every tag: Tag {
-    result.has(tag)
-      == (plan.tags().has(tag)
-        or (@is_unneeded(tag)
-          and (@leftovers.row(tag)?.permit == id or @is_barrier_for_any(tag, plan.tags()))))
-  }
-
-  listed = plan.tags()
-  barriers = Set.of(@leftovers_of(id) + @left_closed_for(listed))
-  listed + barriers.keys().filter(tag => not listed.has(tag) and @is_released(tag))
-}
-
-// These valves, and whatever those that are released wait for.
-fn Board.with_awaited(self, listed: [Tag]) -> List<Tag> {
-  claim every tag: Tag {
-    result.has(tag) == (listed.has(tag) or @is_awaited(tag, listed))
-  }
-
-  var tags = Set.of(listed)
-  for done, tag in listed {
-    invariant every other: Tag {
-      tags.has(other) == (listed.has(other) or @is_awaited(other, listed[..done]))
-    }
-
-    if @is_released(tag) { tags.extend(@waits_for(tag)) }
-  }
-
-  tags.keys()
-}
-
-// Those of the valves that are held, with the open ones first.
-fn Board.held_among(self, tags: [Tag]) -> List<HeldValve> {
-  claim every valve in result {
-    tags.has(valve.tag)
-      and valve.is_released == @has_released(valve.tag)
-      and valve.normal == @holds.row(valve.tag)?.normal
-  }
-
-  claim every tag in tags {
-    @holds.row(tag) is none or any valve in result { valve.tag == tag }
-  }
-
-  claim @lists_open_first(result)
-
-  tags.filter_map(tag => @held_valve(tag)).sorted_by(valve => valve.held is :closed)
-}
-
-// Records that a valve is back in its normal position, which frees it for any plan.
-pub fn Board.restore(edit self, tag: Tag, position: Position, operator: Person) {
-  // A valve is restored just if no live permit relies on it, nothing is still open behind it, and
-  // this operator has taken it for that.
-  claim succeeds
-    == ((old @holds).row(tag)?.normal == position
-      and (old self).is_restorable(tag)
-      and (old @takes).row(tag) is some(taken)
-      and taken.by.id == operator.id
-      and taken.move == Move { position, permit: none })
-  claim if succeeds { @holds.row(tag) is none }
-  claim @holds.differs_only_at(old @holds, tag)
-  claim if (old self).is_valid() { @is_valid() and @may_follow(old self) }
-
-  if position != @position_to_restore(tag) { fail Refusal.not_normal }
-  @finish_take(tag, operator, Move { position, permit: none })
-  @holds.remove(tag)
-  @leftovers.remove(tag)
-}
-
-fn Board.position_to_restore(self, tag: Tag) -> Position {
-  valve = @held_valve(tag) else fail Refusal.not_held
-  if @is_relied_on(tag) or valve.waits_for_count > 0 { fail Refusal.still_needed(valve) }
-  valve.normal
 }

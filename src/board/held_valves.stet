@@ -44,6 +44,22 @@ fn Board.waits_for(self, tag: Tag) -> List<Tag> {
   @holds.all_with_key(it => it.behind, tag).keys()
 }
 
+// The valves that ended permits have left closed for any of these.
+fn Board.left_closed_for(self, tags: [Tag]) -> List<Tag> {
+  claim every tag: Tag { result.has(tag) == @is_barrier_for_any(tag, tags) }
+
+  var barriers = Set<Tag>()
+  for done, tag in tags {
+    invariant every other: Tag {
+      barriers.has(other) == @is_barrier_for_any(other, tags[..done])
+    }
+
+    if @holds.get(tag) is some(hold) { barriers.add_all(hold.behind) }
+  }
+
+  barriers.keys()
+}
+
 // Whether an operator may be told to restore this valve, after those that it waits for.
 fn Board.is_released(self, tag: Tag) -> Bool {
   claim result == @is_unneeded(tag)

@@ -1,0 +1,46 @@
+// A step on a permit, and what it does to the rest of the board.
+part of board
+
+pub fn Board.take_step(edit self, id: Str, step: Step, take signature: Signature) {
+  claim @permits.differs_only_at(old @permits, id)
+  claim @holds_the_same_way(old self)
+  claim if succeeds {
+    (old @permits).row(id) is some(before)
+      and @permits.row(id) is some(after)
+      and after.has_taken(before, step, signature)
+  } else {
+    identical(self, old self)
+  }
+
+  claim if step is :stop(_) { @needs_the_same_valves(old self) }
+
+  // Every valve that a step releases is on that permit's list, whoever closed it.
+  claim every tag: Tag {
+    if @has_released(tag) and not (old self).has_released(tag) {
+      @permits.row(id) is some(after)
+        and any valve in @restoration(id, after.plan).safe_to_restore { valve.tag == tag }
+    }
+  }
+
+  claim if (old self).is_valid() { @is_valid() and @may_follow(old self) }
+  claim if (old self).is_valid() { @lists_releases(old self, id) }
+
+  var permit = @permits.get(id) else fail Refusal.no_such_permit
+  verifies_barrier = step is :verify(_) and not permit.has_ever_had_barriers()
+  permit.take_step(step, signature) catch refusal { fail Refusal.step(refusal) }
+  if verifies_barrier { @check_room_for_barriers(permit) }
+  if step is :verify(report) and @failures.has(report.tag) {
+    fail Refusal.valve_failed([report.tag])
+  }
+
+  if step is :set(report) {
+    @finish_take(report.tag, signature.by, Move { position: report.position, permit: id })
+  }
+
+  @permits.put(id, permit)
+  if permit.is_live() { return }
+  @note_leftovers(id, permit.plan)
+
+  // A permit that never had its barriers never let anything be opened, or shielded what was.
+  if permit.has_ever_had_barriers() { @leave_barriers(permit.plan) }
+}
