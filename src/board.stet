@@ -4,8 +4,8 @@ part board/drawings
 part board/new_permits
 part board/takes
 part board/steps
-part board/barriers
 part board/transfers
+part board/ends
 part board/failures
 part board/held_valves
 part board/restorations

@@ -110,14 +110,14 @@ fn Board.held_among(self, tags: [Tag]) -> List<HeldValve> {
 fn Board.note_leftovers(edit self, id: Str, plan: Plan) {
   claim every tag: Tag {
     plan.close.has(tag)
-      or if @is_barrier_for_any(tag, plan.open) {
+      or if @is_barrier_for_any(tag, plan.tags()) {
         @leftovers.row(tag)?.permit == id
       } else {
         @leftovers.row(tag) == (old @leftovers).row(tag)
       }
   }
 
-  barriers = @left_closed_for(plan.open).filter(tag => not plan.close.has(tag))
+  barriers = @left_closed_for(plan.tags()).filter(tag => not plan.close.has(tag))
   for place, tag in barriers {
     invariant every other: Tag {
       if barriers[..place].has(other) {

@@ -54,7 +54,8 @@ spec fn Board.lists(self, id: Str, tag: Tag) -> Bool {
     and (permit.plan.tags().has(tag) or @leftovers.row(tag)?.permit == id)
 }
 
-// Whatever has been released since then is on this permit's list, where `keeps_lists` keeps it.
+// Whatever has been released since then is on this permit's list, whoever closed it. `keeps_lists`
+// keeps it there, and `restoration` shows it.
 spec fn Board.lists_releases(self, before: Board, id: Str) -> Bool {
   every tag: Tag {
     if @has_released(tag) and not before.has_released(tag) { @lists(id, tag) }

@@ -14,16 +14,8 @@ pub fn Board.take_step(edit self, id: Str, step: Step, take signature: Signature
 
   claim if step is :stop(_) { @needs_the_same_valves(old self) }
 
-  // Every valve that a step releases is on that permit's list, whoever closed it.
-  claim every tag: Tag {
-    if @has_released(tag) and not (old self).has_released(tag) {
-      @permits.row(id) is some(after)
-        and any valve in @restoration(id, after.plan).safe_to_restore { valve.tag == tag }
-    }
-  }
-
+  claim @lists_releases(old self, id)
   claim if (old self).is_valid() { @is_valid() and @may_follow(old self) }
-  claim if (old self).is_valid() { @lists_releases(old self, id) }
 
   var permit = @permits.get(id) else fail Refusal.no_such_permit
   verifies_barrier = step is :verify(_) and not permit.has_ever_had_barriers()
@@ -37,10 +29,5 @@ pub fn Board.take_step(edit self, id: Str, step: Step, take signature: Signature
     @finish_take(report.tag, signature.by, Move { position: report.position, permit: id })
   }
 
-  @permits.put(id, permit)
-  if permit.is_live() { return }
-  @note_leftovers(id, permit.plan)
-
-  // A permit that never had its barriers never let anything be opened, or shielded what was.
-  if permit.has_ever_had_barriers() { @leave_barriers(permit.plan) }
+  if permit.is_live() { @permits.put(id, permit) } else { @end_permit(id, permit) }
 }

@@ -4,27 +4,14 @@ part of board
 pub fn Board.transfer(edit self, transfer: Transfer, signature: Signature) {
   claim @holds_the_same_way(old self)
   claim if fails { identical(self, old self) }
-
-  // Every valve that it releases is on the old permit's list, whoever closed it.
-  claim every tag: Tag {
-    if @has_released(tag) and not (old self).has_released(tag) {
-      @permits.row(transfer.from) is some(after)
-        and any valve in @restoration(transfer.from, after.plan).safe_to_restore {
-          valve.tag == tag
-        }
-    }
-  }
-
+  claim @lists_releases(old self, transfer.from)
   claim if (old self).is_valid() { @is_valid() and @may_follow(old self) }
-  claim if (old self).is_valid() { @lists_releases(old self, transfer.from) }
 
   var permit = @permits.get(transfer.from) else fail Refusal.no_such_permit
   var successor = @permits.get(transfer.to) else fail Refusal.no_such_permit
   permit.transfer(edit successor, transfer, signature) catch refusal { fail Refusal.step(refusal) }
   @permits.put(transfer.to, successor)
-  @permits.put(transfer.from, permit)
-  @note_leftovers(transfer.from, permit.plan)
-  if permit.has_ever_had_barriers() { @leave_barriers(permit.plan) }
+  @end_permit(transfer.from, permit)
 }
 
 // A permit whose work has come to another.
