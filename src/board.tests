@@ -11,6 +11,14 @@ fn board_with(plans: [(Str, Plan)]) -> Board {
   board
 }
 
+// The example platform, with a vented section that's joined to nothing.
+fn with_spare() -> Piping {
+  var drawing = platform()
+  drawing.sections.push("spare")
+  drawing.vents.push(Vent { tag: "D-401", section: "spare" })
+  drawing
+}
+
 fn Board.submit(edit self, id: Str, plan: Plan) {
   @add_permit(id, Permit("work", plan, signed("pia")))
 }
@@ -29,10 +37,14 @@ fn Board.take_and_restore(edit self, tag: Tag, position: Position) {
   @restore(tag, position, person("ola"))
 }
 
+fn Board.list(self, id: Str) -> Restoration { @restoration(id) else panic("no such permit") }
+
+fn Board.safe_tags(self, id: Str) -> List<Tag> { @list(id).safe_to_restore.map(valve => valve.tag) }
+
 // Ends a permit, and returns the valves that are then safe to restore.
 fn Board.end(edit self, id: Str) -> List<Tag> {
   @take_step(id, :cancel, signed("pia"))
-  @restoration(id, @plan(id)).safe_to_restore.map(valve => valve.tag)
+  @safe_tags(id)
 }
 
 test "an unsafe plan gets no permit, and holds nothing" {
@@ -76,9 +88,9 @@ test "there's a limit on live permits" {
 test "ending a permit releases its vents and then its valves, apart from those that another needs" {
   var board = board_with([("a", separator_a()), ("b", separator_b())])
   board.isolate("a")
-  expect board.restoration("a", separator_a()).safe_to_restore == []
+  expect board.list("a").safe_to_restore == []
   expect board.end("a") == ["D-101", "D-102", "D-103", "V-101", "V-102", "V-103", "V-104", "V-106"]
-  expect board.restoration("a", separator_a()).still_held.map(valve => (valve.tag, valve.permits))
+  expect board.list("a").still_held.map(valve => (valve.tag, valve.permits))
     == [("V-301", ["b"]), ("V-302", ["b"])]
 }
 
@@ -125,10 +137,7 @@ test "valves that were left for a vent keep their order, on the list of the end 
   board.isolate("both")
   for id in ["both", "first", "last"] { _ = board.end(id) }
   board.take_and_restore("D-202", :closed)
-  lists = ["first", "last"].map(id => {
-    board.restoration(id, separator_b()).safe_to_restore.map(valve => valve.tag)
-  })
-
+  lists = ["first", "last"].map(id => board.safe_tags(id))
   expect lists[0] == separator_b().close
   expect lists[1] == separator_b().close + ["V-106", "V-104", "V-103", "V-102", "V-101"]
 }
@@ -164,13 +173,12 @@ test "an old permit's list is complete even if its valve has since been held the
     board.take_and_restore(tag, platform().normal_positions()[tag])
   }
 
-  close = both_separators().close + ["V-105"]
-  board.submit("later", Plan { ..both_separators(), close })
+  // V-105 is all that the two plans share, so it alone brings D-401 onto the old list.
+  board.replace_piping(with_spare())
+  board.submit("later", Plan { work: ["spare"], close: ["V-105"], open: ["D-401"] })
   board.isolate("later")
   _ = board.end("later")
-  only_v_105 = Plan { ..level_gauge(), close: [] }
-  expect board.restoration("gauge", only_v_105).safe_to_restore.map(valve => valve.tag)
-    == ["D-202", "V-105"]
+  expect board.safe_tags("gauge") == ["D-401", "V-105"]
 }
 
 // A line of 3,000 valves from the wells, with two vents at its end.
@@ -293,7 +301,7 @@ test "the restoration of 8,400 vents behind 200 valves is complete, and small en
   }
 
   for number in 0..42 { board.take_step("{number}", :cancel, signed("pia")) }
-  listed = board.restoration("41", board.plan("41")).safe_to_restore
+  listed = board.list("41").safe_to_restore
   expect listed.size == 8_600 and json.encode(listed).size < 5_000_000
   expect listed[..8_400].all(valve => valve.held is :open and valve.waits_for_count == 0)
   expect listed[8_400..].all(
@@ -374,7 +382,7 @@ test "a transferred permit's closed valves wait for a vent that its successor do
   board.take_step("b", :issue(person("dag")), signed("astrid"))
   _ = board.report("V-301")
   board.transfer(Transfer { from: "b", to: "both", reason: "Long repair" }, signed("astrid"))
-  listed = board.restoration("b", with_bleed).safe_to_restore
+  listed = board.list("b").safe_to_restore
   expect listed.map(valve => valve.tag) == ["D-203", "V-301", "V-302"]
   expect listed[1..].all(valve => valve.waits_for == ["D-203"])
 }
@@ -482,9 +490,7 @@ test "a vent isn't protected by a valve that could be restored before it" {
 }
 
 test "a vent that was opened with no valve closed can't be joined to a source" {
-  var board = Board(), drawing = platform()
-  drawing.sections.push("spare")
-  drawing.vents.push(Vent { tag: "D-401", section: "spare" })
+  var board = Board(), drawing = with_spare()
   board.replace_piping(drawing)
   board.submit("spare", Plan { work: ["spare"], close: [], open: ["D-401"] })
   board.isolate("spare")

@@ -81,6 +81,6 @@ fn show(caller: SignedIn<Text>, request: Request, id: Str) -> PermitView {
 fn show_restoration(caller: SignedIn<Text>, request: Request, id: Str) -> Restoration {
   database.read(request, state => {
     access.check_reader(state, caller)
-    state.board.restoration(id, error.found(state.board.permit(id)).plan)
+    error.found(state.board.restoration(id))
   })
 }

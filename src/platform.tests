@@ -227,7 +227,7 @@ fn World.end(edit self, id: Int) {
 }
 
 fn World.list(self, id: Int) -> List<HeldValve> {
-  @board.restoration("{id}", @submitted[id]).safe_to_restore
+  @board.restoration("{id}")?.safe_to_restore else panic("no such permit")
 }
 
 fn World.note_end(edit self, id: Int) {

@@ -21,12 +21,7 @@ pub fn reply(request: Request, take outcome: Response) -> Response {
   now = Clock.now()
   view = database.read(request, state => {
     permit = state.board.permit(id) else panic("a permit is never dropped")
-    restoration = if permit.is_live() {
-      none
-    } else {
-      some(state.board.restoration(id, permit.plan))
-    }
-
+    restoration = if permit.is_live() { none } else { state.board.restoration(id) }
     PermitView { ..permit_view(state.board, id, permit, now), restoration }
   })
 

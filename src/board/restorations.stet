@@ -19,33 +19,32 @@ LeftoverIndexes is store.Indexes<Tag, Leftover> {
 // open behind them, and any valve that was left closed for them. Long after a permit has ended,
 // another may have held its valves the other way, so this goes by how they're held and not by the
 // plan.
-pub fn Board.restoration(self, id: Str, plan: Plan) -> Restoration {
-  // A valve is never listed as safe to restore while any live permit relies on it.
-  claim every valve in result.safe_to_restore { @has_released(valve.tag) }
+pub fn Board.restoration(self, id: Str) -> Restoration? {
+  claim (result is none) == (@permits.row(id) is none)
 
-  // The operator is told the position that `restore` will ask for.
-  claim every valve in result.safe_to_restore { valve.normal == @holds.row(valve.tag)?.normal }
-
-  // No released valve is left out that's in the plan, or was kept closed for one that is.
-  claim every tag: Tag {
-    if @has_released(tag) and (plan.tags().has(tag) or @is_barrier_for_any(tag, plan.tags())) {
-      any valve in result.safe_to_restore { valve.tag == tag }
+  // A valve is never listed as safe to restore while any live permit relies on it, and the operator
+  // is told the position that `restore` will ask for.
+  claim if result is some(list) {
+    every valve in list.safe_to_restore {
+      @has_released(valve.tag) and valve.normal == @holds.row(valve.tag)?.normal
     }
   }
 
-  claim if @permits.row(id)?.plan == plan {
+  // No released valve is left out that's on the permit's list, or waits for one of its plan's.
+  claim if result is some(list) and @permits.row(id) is some(permit) {
     every tag: Tag {
-      if @lists(id, tag) {
-        any valve in result.safe_to_restore { valve.tag == tag }
+      if @lists(id, tag) or (@has_released(tag) and @is_barrier_for_any(tag, permit.plan.tags())) {
+        any valve in list.safe_to_restore { valve.tag == tag }
       }
     }
   }
 
   // An operator moves a valve before recording it, so the order of this list is all that stops them
   // from letting pressure in behind an open vent.
-  claim if @is_valid() { @is_safe_order(result.safe_to_restore) }
+  claim if result is some(list) and @is_valid() { @is_safe_order(list.safe_to_restore) }
 
-  listed = @with_leftovers(id, plan)
+  planned = try @permits.read(id, permit => permit.plan.tags())
+  listed = @with_leftovers(id, planned)
   tags = @with_awaited(listed)
   valves = @held_among(tags)
   safe_to_restore = valves.filter(valve => valve.is_released)
@@ -55,19 +54,18 @@ pub fn Board.restoration(self, id: Str, plan: Plan) -> Restoration {
   Restoration { safe_to_restore, still_held: valves.filter(valve => not valve.is_released) }
 }
 
-// The plan's valves, and the released ones that other permits have left closed for them, now or
-// when this one ended.
-fn Board.with_leftovers(self, id: Str, plan: Plan) -> List<Tag> {
+// The permit's own valves, and the released ones that other permits have left closed for them, now
+// or when this one ended.
+fn Board.with_leftovers(self, id: Str, planned: [Tag]) -> List<Tag> {
   claim every tag: Tag {
     result.has(tag)
-      == (plan.tags().has(tag)
+      == (planned.has(tag)
         or (@is_unneeded(tag)
-          and (@leftovers.row(tag)?.permit == id or @is_barrier_for_any(tag, plan.tags()))))
+          and (@leftovers.row(tag)?.permit == id or @is_barrier_for_any(tag, planned))))
   }
 
-  listed = plan.tags()
-  barriers = Set.of(@leftovers_of(id) + @left_closed_for(listed))
-  listed + barriers.keys().filter(tag => not listed.has(tag) and @is_released(tag))
+  barriers = Set.of(@leftovers_of(id) + @left_closed_for(planned))
+  planned + barriers.keys().filter(tag => not planned.has(tag) and @is_released(tag))
 }
 
 // These valves, and whatever those that are released wait for.

@@ -18,6 +18,7 @@ test "finishing work yields the valves that are safe to restore" with scenarios 
     expect finished.text_at("restoration.safe_to_restore.1.waits_for.0") == "D-202"
     expect finished.text_at("restoration.still_held.0.permits.0") == a
     expect crew.setter.get("/permits/{b}/restoration").body == finished.json_at("restoration")
+    expect crew.setter.get("/permits/none/restoration").status() == 404
   })
 }
 
