@@ -17,7 +17,7 @@ part proofs/board
 
 import json { Json }
 import server/store
-import ./permits { Permit, Person, Reason, Report, Signature, Status, Step, Stop, Transfer }
+import ./permits { Permit, Person, Reason, Sighting, Signature, Status, Step, Stop, Transfer }
 import ./piping { Flaw, Piping, Position, Section, Source, Tag, Valve, Vent, tags_are_unique }
 import ./plans { Plan, Problem, Survey }
 import ./tracing { Network, Walk, crossed, falls_short, leads }

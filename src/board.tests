@@ -27,8 +27,8 @@ fn Board.plan(self, id: Str) -> Plan { (@permit(id) else panic("no such permit")
 
 fn Board.isolate(edit self, id: Str) {
   for (step, name) in isolating_steps(@plan(id)) {
-    if step is :set(report) { _ = @take_valve(report.tag, id, person(name)) }
-    @take_step(id, step, signed(name))
+    if step is :set(seen) { _ = @take_valve(seen.tag, id, person(name)) }
+    @sign_step(id, step, signed(name))
   }
 }
 
@@ -43,7 +43,7 @@ fn Board.safe_tags(self, id: Str) -> List<Tag> { @list(id).safe_to_restore.map(v
 
 // Ends a permit, and returns the valves that are then safe to restore.
 fn Board.end(edit self, id: Str) -> List<Tag> {
-  @take_step(id, :cancel, signed("pia"))
+  @sign_step(id, :cancel, signed("pia"))
   @safe_tags(id)
 }
 
@@ -206,7 +206,7 @@ test "no run of permits leaves more than 1,000 valves closed for one vent" (seed
     board.isolate("{number}") catch _ { expect number >= 5 }  // The first five always fit.
     live.push("{number}")
     while not live.is_empty() and rng.below(5) > 0 {
-      board.take_step(live.swap_remove(rng.below(live.size)), :cancel, signed("pia"))
+      board.sign_step(live.swap_remove(rng.below(live.size)), :cancel, signed("pia"))
       for vent in ["D0", "D1"] {
         expect board.holds.get(vent) is some(hold) and hold.behind.size <= 1_000
       }
@@ -296,11 +296,11 @@ test "the restoration of 8,400 vents behind 200 valves is complete, and small en
 
   for number, open in vents.chunks(200) {
     var permit = Permit("work", Plan { work: ["tank"], close, open }, signed("pia"))
-    for (step, name) in isolating_steps(permit.plan)[..400] { permit.take_step(step, signed(name)) }
+    for (step, name) in isolating_steps(permit.plan)[..400] { permit.sign_step(step, signed(name)) }
     board.add_permit("{number}", permit)
   }
 
-  for number in 0..42 { board.take_step("{number}", :cancel, signed("pia")) }
+  for number in 0..42 { board.sign_step("{number}", :cancel, signed("pia")) }
   listed = board.list("41").safe_to_restore
   expect listed.size == 8_600 and json.encode(listed).size < 5_000_000
   expect listed[..8_400].all(valve => valve.held is :open and valve.waits_for_count == 0)
@@ -379,7 +379,7 @@ test "a transferred permit's closed valves wait for a vent that its successor do
   with_bleed = Plan { ..separator_b(), open: ["D-202", "D-203"] }
   var board = board_with([("b", with_bleed), ("both", both_separators())])
   for id in ["b", "both"] { board.isolate(id) }
-  board.take_step("b", :issue(person("dag")), signed("astrid"))
+  board.sign_step("b", :issue(person("dag")), signed("astrid"))
   _ = board.report("V-301")
   board.transfer(Transfer { from: "b", to: "both", reason: "Long repair" }, signed("astrid"))
   listed = board.list("b").safe_to_restore

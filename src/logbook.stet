@@ -2,14 +2,14 @@
 // leaves the board, so this is the only record of earlier shifts and of who restored what.
 import server/store
 import ./board { Move }
-import ./permits { Person, Reason, Report, Signature, Step, Transfer }
+import ./permits { Person, Reason, Sighting, Signature, Step, Transfer }
 import ./piping { Tag }
 import ./state { Role }
 
 pub type Event =
   | submit(permit: Text)
   | step(permit: Text, step: Step)
-  | restore(Report)
+  | restore(Sighting)
   | role(person: Person, role: Role?)
   | piping
   | take_valve(tag: Tag, move: Move)

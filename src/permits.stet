@@ -21,8 +21,8 @@ pub fn Signature.new(take by: Person, at: Moment) -> Signature {
 // An operator's word that a valve is in its position, and a second one's that they've seen it so.
 pub data Setting { set: Signature, verified: Signature? = none }
 
-// What an operator reports of a valve.
-pub data Report { tag: Tag, position: Position }
+// The position that an operator has seen a valve in.
+pub data Sighting { tag: Tag, position: Position }
 
 // The area authority's leave for one crew lead to work for one shift, once that lead accepts it.
 pub data Issue { issued: Signature, crew_lead: Person, accepted: Signature? = none }
@@ -34,8 +34,8 @@ pub data Stop { signature: Signature, reason: Reason, tag: Tag? = none }
 pub data Transfer { from: Text, to: Text, reason: Reason }
 
 pub type Step =
-  | set(Report)
-  | verify(Report)
+  | set(Sighting)
+  | verify(Sighting)
   | issue(crew_lead: Person)
   | accept
   | finish
@@ -168,15 +168,15 @@ pub fn Permit.status(self, now: Moment) -> Status {
   if issue.accepted is none { :issued } else { :working }
 }
 
-// The step puts its signature in one place, and in no other. So a valve gets one only from a report
-// about that very valve.
-pub spec fn Permit.has_taken(self, before: Permit, step: Step, signature: Signature) -> Bool {
+// The step puts its signature in one place, and in no other. So a valve gets one only from a
+// sighting of that very valve.
+pub spec fn Permit.has_signed(self, before: Permit, step: Step, signature: Signature) -> Bool {
   @planned == before.planned
     and @transferred_to is none
     and (every tag: Tag {
       match step {
-        :set(report) if report.tag == tag => @settings.get(tag) == Setting { set: signature }
-        :verify(report) if report.tag == tag => before.settings.get(tag) is some(setting)
+        :set(seen) if seen.tag == tag => @settings.get(tag) == Setting { set: signature }
+        :verify(seen) if seen.tag == tag => before.settings.get(tag) is some(setting)
           and @settings.get(tag) == Setting { set: setting.set, verified: signature }
         else => @settings.get(tag) == before.settings.get(tag)
       }
@@ -201,18 +201,18 @@ pub spec fn Permit.has_taken(self, before: Permit, step: Step, signature: Signat
     }
 }
 
-pub fn Permit.take_step(edit self, step: Step, take signature: Signature) {
+pub fn Permit.sign_step(edit self, step: Step, take signature: Signature) {
   claim @plan == old @plan
   claim if succeeds { (old self).is_live() }
   claim @has_work_begun or not old @has_work_begun
 
   // A valve is set or verified only in the position that the plan demands, and as open only
   // behind the plan's verified barriers.
-  claim if succeeds and step is :set(report) | :verify(report) {
-    @plan.demands(report.tag, report.position) and (report.position is :closed or @has_barriers())
+  claim if succeeds and step is :set(seen) | :verify(seen) {
+    @plan.demands(seen.tag, seen.position) and (seen.position is :closed or @has_barriers())
   }
 
-  claim if succeeds { @has_taken(old self, step, signature) } else { identical(self, old self) }
+  claim if succeeds { @has_signed(old self, step, signature) } else { identical(self, old self) }
 
   // Once the pipe may be open, only the lead who accepted the work for this shift can end it.
   claim if succeeds and not @is_live() and old @has_work_begun {
@@ -223,8 +223,8 @@ pub fn Permit.take_step(edit self, step: Step, take signature: Signature) {
 
   if not @is_live() { fail Refusal.ended }
   match step {
-    :set(report) => @set(report, signature)
-    :verify(report) => @verify(report, signature)
+    :set(seen) => @set(seen, signature)
+    :verify(seen) => @verify(seen, signature)
     :issue(crew_lead) => @issue_to(crew_lead, signature)
     :accept => @accept(signature)
     :finish => @finish(signature)
@@ -238,29 +238,29 @@ pub fn Permit.take_step(edit self, step: Step, take signature: Signature) {
 
 // Until a valve is verified it can be set again, as by a verifier who finds it wrong. It's then
 // that operator's work that someone else has to verify.
-fn Permit.set(edit self, report: Report, take signature: Signature) {
-  @check_set(report)
-  @settings[report.tag] = Setting { set: signature }
+fn Permit.set(edit self, seen: Sighting, take signature: Signature) {
+  @check_set(seen)
+  @settings[seen.tag] = Setting { set: signature }
 }
 
 // Fails just as the step that sets the valve would.
-pub fn Permit.check_set(self, report: Report) {
+pub fn Permit.check_set(self, seen: Sighting) {
   if not @is_live() { fail Refusal.ended }
-  @check_report(report)
-  if report.position is :open and not @has_barriers() { fail Refusal.barriers_first }
+  @check_sighting(seen)
+  if seen.position is :open and not @has_barriers() { fail Refusal.barriers_first }
 }
 
-fn Permit.verify(edit self, report: Report, take signature: Signature) {
-  @check_report(report)
-  setting = @settings.get(report.tag) else fail Refusal.not_set
+fn Permit.verify(edit self, seen: Sighting, take signature: Signature) {
+  @check_sighting(seen)
+  setting = @settings.get(seen.tag) else fail Refusal.not_set
   if setting.set.by.id == signature.by.id { fail Refusal.same_operator }
-  @settings[report.tag] = Setting { ..setting, verified: signature }
+  @settings[seen.tag] = Setting { ..setting, verified: signature }
 }
 
-fn Permit.check_report(self, report: Report) {
-  if not @plan.tags().has(report.tag) { fail Refusal.not_in_plan }
-  if report.position != @plan.position_of(report.tag) { fail Refusal.wrong_position }
-  if @is_verified(report.tag) { fail Refusal.already_verified }
+fn Permit.check_sighting(self, seen: Sighting) {
+  if not @plan.tags().has(seen.tag) { fail Refusal.not_in_plan }
+  if seen.position != @plan.position_of(seen.tag) { fail Refusal.wrong_position }
+  if @is_verified(seen.tag) { fail Refusal.already_verified }
 }
 
 // This replaces any earlier issue and its acceptance, so it also hands the work to another lead.

@@ -9,46 +9,46 @@ const night = day + 12h
 
 fn isolated_permit() -> Permit {
   var permit = new_permit()
-  for (step, name) in isolating_steps(permit.plan) { permit.take_step(step, signed(name)) }
+  for (step, name) in isolating_steps(permit.plan) { permit.sign_step(step, signed(name)) }
   permit
 }
 
 fn working_permit() -> Permit {
   var permit = isolated_permit()
-  permit.take_step(:issue(person("dag")), signed("astrid", day))
-  permit.take_step(:accept, signed("dag", day))
+  permit.sign_step(:issue(person("dag")), signed("astrid", day))
+  permit.sign_step(:accept, signed("dag", day))
   permit
 }
 
-const first_valve = Report { tag: "V-201", position: :closed }
+const first_valve = Sighting { tag: "V-201", position: :closed }
 
 test "a valve is set, and then verified once by someone else" {
   var permit = new_permit()
-  expect permit.take_step(:verify(first_valve), signed("vera")) fails Refusal.not_set
-  permit.take_step(:set(first_valve), signed("ola"))
-  expect permit.take_step(:verify(first_valve), signed("ola")) fails Refusal.same_operator
-  permit.take_step(:verify(first_valve), signed("vera"))
+  expect permit.sign_step(:verify(first_valve), signed("vera")) fails Refusal.not_set
+  permit.sign_step(:set(first_valve), signed("ola"))
+  expect permit.sign_step(:verify(first_valve), signed("ola")) fails Refusal.same_operator
+  permit.sign_step(:verify(first_valve), signed("vera"))
 
   again = each(Step.set(first_valve), Step.verify(first_valve))
-  expect permit.take_step(again, signed("per")) fails Refusal.already_verified
+  expect permit.sign_step(again, signed("per")) fails Refusal.already_verified
 }
 
 test "a verifier who sets the valve again can't verify it" {
   var permit = new_permit()
-  for name in ["ola", "vera"] { permit.take_step(:set(first_valve), signed(name)) }
-  expect permit.take_step(:verify(first_valve), signed("vera")) fails Refusal.same_operator
+  for name in ["ola", "vera"] { permit.sign_step(:set(first_valve), signed(name)) }
+  expect permit.sign_step(:verify(first_valve), signed("vera")) fails Refusal.same_operator
 }
 
-test "a report has to match the plan" {
+test "a sighting has to match the plan" {
   var permit = new_permit()
-  permit.take_step(:set(first_valve), signed("ola"))
+  permit.sign_step(:set(first_valve), signed("ola"))
   (wrong, stray) =
-    (Report { ..first_valve, position: :open }, Report { ..first_valve, tag: "V-101" })
-  expect permit.take_step(
+    (Sighting { ..first_valve, position: :open }, Sighting { ..first_valve, tag: "V-101" })
+  expect permit.sign_step(
     each(Step.set(wrong), Step.verify(wrong)),
     signed("vera"),
   ) fails Refusal.wrong_position
-  expect permit.take_step(:set(stray), signed("ola")) fails Refusal.not_in_plan
+  expect permit.sign_step(:set(stray), signed("ola")) fails Refusal.not_in_plan
 }
 
 test "the vent stays shut until the last closed valve is verified" {
@@ -56,11 +56,11 @@ test "the vent stays shut until the last closed valve is verified" {
   for index, (step, name) in isolating_steps(permit.plan) {
     expect permit.status(day) == :isolating
     if index < 2 * permit.plan.close.size {
-      vent = Report { tag: "D-202", position: :open }
-      expect permit.take_step(:set(vent), signed("ola")) fails Refusal.barriers_first
+      vent = Sighting { tag: "D-202", position: :open }
+      expect permit.sign_step(:set(vent), signed("ola")) fails Refusal.barriers_first
     }
 
-    permit.take_step(step, signed(name))
+    permit.sign_step(step, signed(name))
   }
 
   expect permit.status(day) == :isolated
@@ -69,79 +69,79 @@ test "the vent stays shut until the last closed valve is verified" {
 test "a permit isn't issued while any valve is unverified" {
   var permit = new_permit()
   for (step, name) in isolating_steps(permit.plan) {
-    expect permit.take_step(:issue(person("dag")), signed("astrid")) fails Refusal.not_isolated
-    permit.take_step(step, signed(name))
+    expect permit.sign_step(:issue(person("dag")), signed("astrid")) fails Refusal.not_isolated
+    permit.sign_step(step, signed(name))
   }
 }
 
 test "work begins when the crew lead who is named accepts" {
   var permit = isolated_permit()
-  expect permit.take_step(:accept, signed("dag", day)) fails Refusal.not_issued
-  permit.take_step(:issue(person("dag")), signed("astrid", day))
+  expect permit.sign_step(:accept, signed("dag", day)) fails Refusal.not_issued
+  permit.sign_step(:issue(person("dag")), signed("astrid", day))
   expect permit.status(day) == :issued
-  expect permit.take_step(:accept, signed("nora", day)) fails Refusal.other_crew
-  permit.take_step(:accept, signed("dag", day))
+  expect permit.sign_step(:accept, signed("nora", day)) fails Refusal.other_crew
+  permit.sign_step(:accept, signed("dag", day))
   expect permit.status(day) == :working
-  expect permit.take_step(:accept, signed("dag", day)) fails Refusal.already_accepted
+  expect permit.sign_step(:accept, signed("dag", day)) fails Refusal.already_accepted
 }
 
 test "each shift needs a fresh issue and a fresh acceptance, even from the same lead" {
   var permit = working_permit()
   (later, lead) = (each(night, day + 24h, day - 12h), each("dag", "nora"))
   expect permit.status(later) == :suspended
-  expect permit.take_step(:accept, signed(lead, later)) fails Refusal.not_issued
-  permit.take_step(:issue(person(lead)), signed("astrid", later))
+  expect permit.sign_step(:accept, signed(lead, later)) fails Refusal.not_issued
+  permit.sign_step(:issue(person(lead)), signed("astrid", later))
   expect permit.status(later) == :issued
-  permit.take_step(:accept, signed(lead, later))
+  permit.sign_step(:accept, signed(lead, later))
   expect permit.status(later) == :working
 }
 
 test "a handover within a shift stops the work until the new lead accepts" {
   var permit = working_permit()
-  permit.take_step(:issue(person("nora")), signed("astrid", day))
+  permit.sign_step(:issue(person("nora")), signed("astrid", day))
   expect permit.status(day) == :issued
-  expect permit.take_step(:accept, signed("dag", day)) fails Refusal.other_crew
+  expect permit.sign_step(:accept, signed("dag", day)) fails Refusal.other_crew
 }
 
 test "only the lead who has accepted this shift's issue can finish" {
   var permit = working_permit()
-  expect permit.take_step(:finish, signed("nora", day)) fails Refusal.other_crew
-  expect permit.take_step(:finish, signed("dag", night)) fails Refusal.not_issued
-  permit.take_step(:issue(person("nora")), signed("astrid", night))
-  expect permit.take_step(:finish, signed("nora", night)) fails Refusal.not_accepted
-  permit.take_step(:accept, signed("nora", night))
-  permit.take_step(:finish, signed("nora", night))
+  expect permit.sign_step(:finish, signed("nora", day)) fails Refusal.other_crew
+  expect permit.sign_step(:finish, signed("dag", night)) fails Refusal.not_issued
+  permit.sign_step(:issue(person("nora")), signed("astrid", night))
+  expect permit.sign_step(:finish, signed("nora", night)) fails Refusal.not_accepted
+  permit.sign_step(:accept, signed("nora", night))
+  permit.sign_step(:finish, signed("nora", night))
   expect permit.status(night) == :finished
 }
 
 test "once work has begun, a permit can't be canceled, even between crews" {
   var permit = working_permit()
-  expect permit.take_step(:cancel, signed("pia", each(day, night))) fails Refusal.work_has_begun
-  permit.take_step(:issue(person("nora")), signed("astrid", night))
-  expect permit.take_step(:cancel, signed("pia", night)) fails Refusal.work_has_begun
+  expect permit.sign_step(:cancel, signed("pia", each(day, night))) fails Refusal.work_has_begun
+  permit.sign_step(:issue(person("nora")), signed("astrid", night))
+  expect permit.sign_step(:cancel, signed("pia", night)) fails Refusal.work_has_begun
 }
 
 test "a stop lasts across shifts, until the permit is issued and accepted again" {
   var permit = working_permit()
-  permit.take_step(:stop("Gas"), signed("ola", each(day, night)))
+  permit.sign_step(:stop("Gas"), signed("ola", each(day, night)))
   expect permit.status(day) == :stopped and permit.status(night) == :stopped
   for step in [Step.accept, :finish] {
-    expect permit.take_step(step, signed("dag", day)) fails Refusal.not_issued
+    expect permit.sign_step(step, signed("dag", day)) fails Refusal.not_issued
   }
 
-  expect permit.take_step(:cancel, signed("pia", day)) fails Refusal.work_has_begun
-  permit.take_step(:stop("Fire"), signed("pia", night))
+  expect permit.sign_step(:cancel, signed("pia", day)) fails Refusal.work_has_begun
+  permit.sign_step(:stop("Fire"), signed("pia", night))
   expect permit.stopped == Stop { signature: signed("pia", night), reason: "Fire" }
-  permit.take_step(:issue(person("dag")), signed("astrid", night))
+  permit.sign_step(:issue(person("dag")), signed("astrid", night))
   expect permit.status(night) == :issued
 }
 
 test "a canceled permit takes no more steps" (step: Step) {
   var permit = isolated_permit()
-  permit.take_step(:issue(person("dag")), signed("astrid", day))
-  permit.take_step(:cancel, signed("pia", day))
+  permit.sign_step(:issue(person("dag")), signed("astrid", day))
+  permit.sign_step(:cancel, signed("pia", day))
   expect permit.status(day) == :canceled
-  expect permit.take_step(step, signed("dag", day)) fails Refusal.ended
+  expect permit.sign_step(step, signed("dag", day)) fails Refusal.ended
 }
 
 test "no change swaps a plan, forgets a verification or begun work, or edits an ended permit" {
@@ -174,7 +174,7 @@ const to_c = Transfer { from: "b", to: "c", reason: "Long repair" }
 test "a transfer needs every work section, and at least as many closed valves" {
   plan = Plan { ..separator_b(), work: ["separator_b", "b_inlet"], required_closed: 2 }
   var permit = Permit { ..working_permit(), plan }
-  permit.take_step(:stop("Gas"), signed("ola", day))
+  permit.sign_step(:stop("Gas"), signed("ola", day))
   (sections, required_closed) = (each(1, 2, 3), each(1, 2, 3))
   work: List<Section> = ["b_inlet", "separator_b", "b_outlet"]
   var successor = Permit {
@@ -194,7 +194,7 @@ test "after a transfer, work has begun if it had on either permit" {
   var permit = if on_old { working_permit() } else { isolated_permit() }
   var successor = if on_new { working_permit() } else { isolated_permit() }
   for step in [Step.issue(person("dag")), :stop("Gas")] {
-    permit.take_step(step, signed("astrid", day))
+    permit.sign_step(step, signed("astrid", day))
   }
 
   permit.transfer(edit successor, to_c, signed("astrid", day))

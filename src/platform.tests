@@ -3,7 +3,7 @@
 import random
 import ./board { Board, Failure, HeldValve }
 import ./model { fewest_closed, is_safe }
-import ./permits { Permit, Report, Step, Transfer }
+import ./permits { Permit, Sighting, Step, Transfer }
 import ./piping { Piping, Position, Section, Source, Tag, Valve, Vent }
 import ./plans { Plan }
 import ./samples { person, signed }
@@ -156,10 +156,10 @@ fn World.is_relied_on(self, tag: Tag) -> Bool {
   @live.any(id => @submitted[id].close.has(tag) or @submitted[id].open.has(tag))
 }
 
-fn World.take_step(edit self, id: Int, step: Step, name: Str) -> Bool {
-  @board.take_step("{id}", step, signed(name, @now)) catch _ { return false }
+fn World.sign_step(edit self, id: Int, step: Step, name: Str) -> Bool {
+  @board.sign_step("{id}", step, signed(name, @now)) catch _ { return false }
   match step {
-    :set(report) => _ = @unset.swap_remove((id, report.tag))
+    :set(seen) => _ = @unset.swap_remove((id, seen.tag))
     :accept => {
       _ = @halted.swap_remove(id)
       @begun.get_or_insert(id, []).extend(@submitted[id].work)
@@ -209,18 +209,18 @@ fn World.operate(edit self, id: Int, count: Int) {
     position = @take_valve("ola", tag, id) else continue
     expect (position is :closed) == plan.close.has(tag)
     @positions[tag] = position
-    expect @take_step(id, :set(Report { tag, position }), "ola")
-    expect @take_step(id, :verify(Report { tag, position }), "vera") == not @failed.has(tag)
+    expect @sign_step(id, :set(Sighting { tag, position }), "ola")
+    expect @sign_step(id, :verify(Sighting { tag, position }), "vera") == not @failed.has(tag)
     @expect_no_harm()
     moved += 1
   }
 }
 
 fn World.end(edit self, id: Int) {
-  if not @take_step(id, :cancel, "pia") {
+  if not @sign_step(id, :cancel, "pia") {
     if @halted.has(id) { @repair(id) }
-    expect @take_step(id, :issue(person("dag")), "astrid") and @take_step(id, :accept, "dag")
-    expect @take_step(id, :finish, "dag")
+    expect @sign_step(id, :issue(person("dag")), "astrid") and @sign_step(id, :accept, "dag")
+    expect @sign_step(id, :finish, "dag")
   }
 
   @note_end(id)
@@ -287,7 +287,7 @@ fn World.arrive(edit self, errand: Errand) {
         or @submitted[id].close.all(
           barrier => @permit(id).settings.get(barrier)?.verified is not none
         ))
-    expect @take_step(id, :set(Report { tag, position }), operator) == is_wanted
+    expect @sign_step(id, :set(Sighting { tag, position }), operator) == is_wanted
     if not is_wanted {
       _ = @board.give_back(tag, person(operator), may_end_any_take: false)
     }
@@ -306,7 +306,7 @@ fn World.run_errands(edit self, edit rng: random.Rng) {
       listed = @submitted[id].tags()
       tag = listed[rng.below(listed.size)]
       @set_out(operator, tag, id)
-      _ = @take_step(id, :verify(Report { tag, position: @position(tag) }), "vera")
+      _ = @sign_step(id, :verify(Sighting { tag, position: @position(tag) }), "vera")
     }
     4 if not released.is_empty() => @set_out(operator, released[rng.below(released.size)], none)
     5 | 6 if not @errands.is_empty() => @arrive(@errands.swap_remove(rng.below(@errands.size)))
@@ -355,7 +355,7 @@ fn World.raise_alarms(edit self, edit rng: random.Rng) {
   listed = @submitted[id].tags()
   match rng.below(12) {
     0 => @report(listed[rng.below(listed.size)])
-    1 => _ = @take_step(id, :stop("Gas"), "ola")
+    1 => _ = @sign_step(id, :stop("Gas"), "ola")
     2 | 3 => @clear_failures()
     4 | 5 => {
       for to in copy @live { @transfer(id, to) }
@@ -503,14 +503,14 @@ fn World.expect_no_harm(self) {
   }
 }
 
-fn World.take_a_turn(edit self, edit rng: random.Rng) {
+fn World.play_a_turn(edit self, edit rng: random.Rng) {
   id = if @live.is_empty() { none } else { some(@live[rng.below(@live.size)]) }
   match (rng.below(10), id) {
     (0 | 1, _) | (_, none) if rng.below(2) == 0 and not @plans.is_empty() =>
       @submit(copy @plans[rng.below(@plans.size)])
     (2 | 3 | 4, some(live)) => @operate(live, 1 + rng.below(4))
     (5, some(live)) =>
-      _ = @take_step(live, :issue(person("dag")), "astrid") and @take_step(live, :accept, "dag")
+      _ = @sign_step(live, :issue(person("dag")), "astrid") and @sign_step(live, :accept, "dag")
     (6, some(live)) => @end(live)
     (7, _) if not @submitted.is_empty() => @follow_list(rng.below(@submitted.size))
     (8, _) => @now += 7h
@@ -526,7 +526,7 @@ fn World.take_a_turn(edit self, edit rng: random.Rng) {
 fn World.run(edit self, turns: Size, edit rng: random.Rng) {
   @board.replace_piping(@piping)
   for _ in 0..turns {
-    @take_a_turn(edit rng)
+    @play_a_turn(edit rng)
     if @has_slow_operators { @run_errands(edit rng) }
     if @has_reports { @raise_alarms(edit rng) }
     if @has_revisions and rng.below(3) == 0 { @revise(edit rng) }

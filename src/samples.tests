@@ -1,6 +1,6 @@
 // What the tests of several modules share.
 import json
-import ./permits { Person, Report, Signature, Step }
+import ./permits { Person, Sighting, Signature, Step }
 import ./piping { Piping, Section, Tag, Valve }
 import ./plans { Plan }
 
@@ -55,13 +55,13 @@ pub fn person(name: Str) -> Person { Person { id: "id of {name}", name } }
 
 pub fn signed(name: Str, at: Moment = Moment.epoch()) -> Signature { Signature(person(name), at) }
 
-// The steps that isolate a plan's work, each with the name of the operator who takes it.
+// The steps that isolate a plan's work, each with the name of the operator who signs it.
 pub fn isolating_steps(plan: Plan) -> List<(Step, Text)> {
   var steps = List<(Step, Text)>()
   for tag in plan.tags() {
-    report = Report { tag, position: plan.position_of(tag) }
-    steps.push((:set(report), "ola"))
-    steps.push((:verify(report), "vera"))
+    seen = Sighting { tag, position: plan.position_of(tag) }
+    steps.push((:set(seen), "ola"))
+    steps.push((:verify(seen), "vera"))
   }
 
   steps

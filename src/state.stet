@@ -5,7 +5,7 @@ import server/store
 import ./access { Signer }
 import ./board { Board, Move }
 import ./logbook { Entry, EntryIndexes, Event }
-import ./permits { Report, Signature }
+import ./permits { Sighting, Signature }
 import ./piping { Tag }
 
 // The library's own role for whoever manages accounts. It gives no part in the work on a permit.
@@ -71,7 +71,7 @@ pub State is saved_state.Stored {
     is_held = board.all_hold_changes(before.board, (tag, old_hold, new_hold) => {
       earlier = old_hold else return true
       if new_hold is some(hold) { return hold.position == earlier.position }
-      restored = Event.restore(Report { tag, position: earlier.normal })
+      restored = Event.restore(Sighting { tag, position: earlier.normal })
       after.logs(before, restored, signer, :operator)
     })
 
@@ -164,7 +164,7 @@ fn State.signs_for_takes(self, before: State, signer: Signer) -> Bool {
     (none, some(taken)) =>
       taken.by.id == signer.id and @logs(before, :take_valve(tag, taken.move), signer, :operator)
     (some(taken), none) => {
-      seen = Report { tag, position: taken.move.position }
+      seen = Sighting { tag, position: taken.move.position }
       moved: Event = if taken.move.permit is some(id) {
         :step(id, :set(seen))
       } else {

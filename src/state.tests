@@ -1,6 +1,6 @@
 // These tests break each rule in `State.rules` on purpose. The routes never do, so nothing else
 // would notice if a rule were weakened or removed.
-import ./permits { Permit, Report, Step }
+import ./permits { Permit, Sighting, Step }
 import ./samples { isolating_steps, person, platform, separator_b, signed }
 
 // Returns the name of the rule that refuses this edit, if any does.
@@ -49,7 +49,7 @@ fn add_line(edit state: State, event: Event, signature: Signature) {
 }
 
 fn sign(edit state: State, step: Step, signature: Signature) {
-  state.board.take_step("b", step, signature) catch _ { panic("the steps are in order") }
+  state.board.sign_step("b", step, signature) catch _ { panic("the steps are in order") }
 }
 
 fn sign_and_log(edit state: State, step: Step, signature: Signature) {
@@ -59,7 +59,7 @@ fn sign_and_log(edit state: State, step: Step, signature: Signature) {
 
 // Takes the valve, if the step sets one.
 fn prepare(edit state: State, step: Step, name: Str) {
-  if step is :set(report) { _ = state.board.take_valve(report.tag, "b", person(name)) }
+  if step is :set(seen) { _ = state.board.take_valve(seen.tag, "b", person(name)) }
 }
 
 // The lead has accepted permit "b" in the shift that `broken_rule` makes its change in.
@@ -146,7 +146,7 @@ test "a valve is held until an operator signs for restoring it" {
   var state = with_permit()
   sign(edit state, :cancel, signed("pia"))
   _ = state.board.take_valve("D-202", none, person("ann"))
-  seen = Report { tag: "D-202", position: :closed }
+  seen = Sighting { tag: "D-202", position: :closed }
   entry = Entry { event: :restore(seen), signature: signed("ann") }
   for role in Role.all {
     state.roles.put(person("ann").id, role)
@@ -156,14 +156,14 @@ test "a valve is held until an operator signs for restoring it" {
 
   state.roles.put(person("ann").id, :operator)
   expect broken_rule(state, after => restore(edit after, none)) == rule
-  for other in [Report { ..seen, tag: "V-201" }, Report { ..seen, position: :open }] {
+  for other in [Sighting { ..seen, tag: "V-201" }, Sighting { ..seen, position: :open }] {
     wrong = Entry { event: :restore(other), signature: signed("ann") }
     expect broken_rule(state, after => restore(edit after, wrong)) == rule
   }
 }
 
 const closes_v_201 = Move { position: :closed, permit: "b" }
-const sets_v_201 = Step.set(Report { tag: "V-201", position: :closed })
+const sets_v_201 = Step.set(Sighting { tag: "V-201", position: :closed })
 
 // Ola has taken V-201 for permit "b".
 fn with_take() -> State {
@@ -188,7 +188,7 @@ test "a move is recorded only by the operator who took the valve for it" {
     "ola",
   ) == rule
 
-  restored = Event.restore(Report { tag: "V-201", position: :closed })
+  restored = Event.restore(Sighting { tag: "V-201", position: :closed })
   for (event, name) in [
     (Event.step("b", sets_v_201), "ann"),
     (:step("c", sets_v_201), "ola"),
@@ -270,7 +270,7 @@ test "a failure is signed for, and only the area authority clears it" {
 fn with_successor() -> State {
   var state = with_work_by("dag"), successor = Permit("work", separator_b(), signed("pia"))
   sign(edit state, :stop("Gas"), signed("dag"))
-  for (step, name) in isolating_steps(separator_b()) { successor.take_step(step, signed(name)) }
+  for (step, name) in isolating_steps(separator_b()) { successor.sign_step(step, signed(name)) }
   state.board.add_permit("c", successor)
   state
 }
@@ -291,7 +291,7 @@ test "only the area authority transfers work, and only to a permit that's then l
   state.roles.put(person("ann").id, :area_authority)
   broken = broken_rule(state, after => {
     transfer(edit after)
-    after.board.take_step("c", :issue(person("dag")), signed("ann")) catch _ {
+    after.board.sign_step("c", :issue(person("dag")), signed("ann")) catch _ {
       panic("it's isolated")
     }
   })

@@ -5,7 +5,7 @@ import server/saved_state { Tx }
 import server/verbs { Verbs }
 import ./access
 import ./board
-import ./permits { Reason, Report, Signature, Step, Transfer }
+import ./permits { Reason, Sighting, Signature, Step, Transfer }
 import ./piping { Tag }
 import ./receipts
 import ./refusals
@@ -25,11 +25,11 @@ pub fn add_routes(edit router: http.Router<Text>) {
 }
 
 fn set(caller: SignedIn<Text>, request: Request, id: Str, tag: Tag, seen: Seen) -> Response {
-  sign(caller, request, id, :set(Report { tag, position: seen.position }))
+  sign(caller, request, id, :set(Sighting { tag, position: seen.position }))
 }
 
 fn verify(caller: SignedIn<Text>, request: Request, id: Str, tag: Tag, seen: Seen) -> Response {
-  sign(caller, request, id, :verify(Report { tag, position: seen.position }))
+  sign(caller, request, id, :verify(Sighting { tag, position: seen.position }))
 }
 
 data Recipient is Json { crew_lead: Text }
@@ -38,7 +38,7 @@ fn issue(caller: SignedIn<Text>, request: Request, id: Str, recipient: Recipient
   outcome = writes.write(request, caller, :routine, (state, tx) => {
     signature = access.signature(state, tx, :issue)
     crew_lead = access.crew_lead(state, tx, recipient.crew_lead)
-    take_step(edit state, edit tx, id, :issue(crew_lead), signature)
+    sign_step(edit state, edit tx, id, :issue(crew_lead), signature)
   })
 
   receipts.reply(request, outcome)
@@ -80,20 +80,20 @@ fn transfer(caller: SignedIn<Text>, request: Request, id: Str, body: Destination
 fn sign(caller: SignedIn<Text>, request: Request, id: Str, step: Step) -> Response {
   outcome = writes.write(request, caller, writes.urgency_of(step), (state, tx) => {
     signature = access.signature(state, tx, access.action_for(step))
-    take_step(edit state, edit tx, id, step, signature)
+    sign_step(edit state, edit tx, id, step, signature)
   })
 
   receipts.reply(request, outcome)
 }
 
-fn take_step(
+fn sign_step(
   edit state: State,
   edit tx: Tx,
   id: Str,
   step: Step,
   signature: Signature,
 ) -> Response {
-  state.board.take_step(id, step, signature) catch board.Refusal(refusal) {
+  state.board.sign_step(id, step, signature) catch board.Refusal(refusal) {
     return refusals.response_to(refusal)
   }
 

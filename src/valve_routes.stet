@@ -4,7 +4,7 @@ import server/http { Request, Response, SignedIn }
 import server/verbs { Verbs }
 import ./access
 import ./board { HeldValve }
-import ./permits { Report }
+import ./permits { Sighting }
 import ./piping { Tag }
 import ./refusals
 import ./state { database }
@@ -34,7 +34,7 @@ fn restore(caller: SignedIn<Text>, request: Request, tag: Tag, seen: Seen) -> Re
       return refusals.response_to(refusal)
     }
 
-    state.record(edit tx, :restore(Report { tag, position: seen.position }), signature)
+    state.record(edit tx, :restore(Sighting { tag, position: seen.position }), signature)
     http.empty(204)
   })
 }

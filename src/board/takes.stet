@@ -34,7 +34,7 @@ pub fn Board.take_valve(edit self, tag: Tag, permit: Text?, take operator: Perso
 fn Board.position_to_set(self, id: Str, tag: Tag) -> Position {
   permit = @permits.get(id) else fail Refusal.no_such_permit
   position = permit.plan.position_of(tag)
-  permit.check_set(Report { tag, position }) catch refusal { fail Refusal.step(refusal) }
+  permit.check_set(Sighting { tag, position }) catch refusal { fail Refusal.step(refusal) }
   position
 }
 
