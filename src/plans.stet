@@ -67,7 +67,7 @@ pub spec fn Plan.isolates(self, piping: Piping) -> Bool {
 
 // Every path from a pressure source to this section crosses a closed valve. One is enough for what
 // is opened, so that a plan can bleed the pipe between two closed valves.
-spec fn Plan.shields(self, piping: Piping, section: Section) -> Bool {
+spec fn Plan.cuts_off(self, piping: Piping, section: Section) -> Bool {
   every source in piping.sources {
     every walk: Walk {
       if leads(piping.valves, source.section, walk.path, section) {
@@ -78,8 +78,8 @@ spec fn Plan.shields(self, piping: Piping, section: Section) -> Bool {
 }
 
 pub spec fn Plan.opens_nothing_to_pressure(self, piping: Piping) -> Bool {
-  (every vent in piping.vents { not @open.has(vent.tag) or @shields(piping, vent.section) })
-    and every valve in piping.valves { not @open.has(valve.tag) or @shields(piping, valve.from) }
+  (every vent in piping.vents { not @open.has(vent.tag) or @cuts_off(piping, vent.section) })
+    and every valve in piping.valves { not @open.has(valve.tag) or @cuts_off(piping, valve.from) }
 }
 
 // Each work section has a path to an open vent, on which the plan keeps every valve open.

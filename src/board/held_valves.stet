@@ -60,11 +60,12 @@ fn Board.left_closed_for(self, tags: [Tag]) -> List<Tag> {
   barriers.keys()
 }
 
-// Whether an operator may be told to restore this valve, after those that it waits for.
-fn Board.is_released(self, tag: Tag) -> Bool {
-  claim result == @is_unneeded(tag)
+// Whether a live permit relies on this valve, or on one that it waits for. A held valve is released
+// once none does.
+fn Board.is_needed(self, tag: Tag) -> Bool {
+  claim result == not @is_unneeded(tag)
 
-  not @is_relied_on(tag) and not @waits_for(tag).any(opened => @is_relied_on(opened))
+  @is_relied_on(tag) or @waits_for(tag).any(opened => @is_relied_on(opened))
 }
 
 pub fn Board.held_valve(self, tag: Tag) -> HeldValve? {
@@ -87,7 +88,7 @@ pub fn Board.held_valve(self, tag: Tag) -> HeldValve? {
   }
 
   (held, normal) = try @holds.read(tag, hold => (hold.position, hold.normal))
-  awaited = @waits_for(tag)  // It may be long, and calling `is_released` would read it again.
+  awaited = @waits_for(tag)  // It may be long, and calling `is_needed` would read it again.
   HeldValve {
     tag,
     held,

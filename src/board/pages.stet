@@ -40,5 +40,5 @@ fn Board.wanted_valve(self, tag: Tag, released: Bool?) -> HeldValve? {
       and (released is none or released == valve.is_released)
   }
 
-  if released is none or released == @is_released(tag) { @held_valve(tag) } else { none }
+  if released is none or released == not @is_needed(tag) { @held_valve(tag) } else { none }
 }

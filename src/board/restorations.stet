@@ -65,7 +65,7 @@ fn Board.with_leftovers(self, id: Str, planned: [Tag]) -> List<Tag> {
   }
 
   barriers = Set.of(@leftovers_of(id) + @left_closed_for(planned))
-  planned + barriers.keys().filter(tag => not planned.has(tag) and @is_released(tag))
+  planned + barriers.keys().filter(tag => not planned.has(tag) and not @is_needed(tag))
 }
 
 // These valves, and whatever those that are released wait for.
@@ -80,7 +80,7 @@ fn Board.with_awaited(self, listed: [Tag]) -> List<Tag> {
       tags.has(other) == (listed.has(other) or @is_awaited(other, listed[..done]))
     }
 
-    if @is_released(tag) { tags.extend(@waits_for(tag)) }
+    if not @is_needed(tag) { tags.extend(@waits_for(tag)) }
   }
 
   tags.keys()
