@@ -28,10 +28,12 @@ pub data Hold {
   position: Position,
   normal: Position,
 
-  // For one that's open, the closed valves of ended permits that may be all that keeps pressure
-  // from it. They stay closed until it's restored.
-  behind: Set<Tag> = Set(),
+  // For one that's open, the valves that wait for it. Ended permits closed them, and they may be
+  // all that keeps pressure from it, so they stay closed until it's restored.
+  waiting: Set<Tag> = Set(),
 }
+
+pub Hold is store.Row { waiting as "behind" }
 
 pub type Refusal =
   | no_piping
@@ -102,16 +104,20 @@ fn add_all(edit index: store.Index<Tag>, tags: [Tag]) {
   for tag in tags { index.add(tag) }
 }
 
-data HoldIndexes { behind: store.Index<Tag>, open_first: store.Index<Int>, waits: store.Index<Int> }
+data HoldIndexes {
+  waiting: store.Index<Tag>,
+  open_first: store.Index<Int>,
+  waits: store.Index<Int>,
+}
 
 HoldIndexes is store.Indexes<Tag, Hold> {
   fn add_keys(edit self, _tag: Tag, hold: Hold) {
     claim every tag: Tag {
-      @behind.has(tag) == ((old @behind).has(tag) or hold.behind.has(tag))
+      @waiting.has(tag) == ((old @waiting).has(tag) or hold.waiting.has(tag))
     }
 
-    for tag in hold.behind { @behind.add(tag) }
-    @waits.add_amount(total_key, hold.behind.size)
+    for tag in hold.waiting { @waiting.add(tag) }
+    @waits.add_amount(total_key, hold.waiting.size)
     @open_first.add(if hold.position is :open { 0 } else { 1 })
   }
 }

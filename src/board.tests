@@ -208,7 +208,7 @@ test "no run of permits leaves more than 1,000 valves closed for one vent" (seed
     while not live.is_empty() and rng.below(5) > 0 {
       board.sign_step(live.swap_remove(rng.below(live.size)), :cancel, signed("pia"))
       for vent in ["D0", "D1"] {
-        expect board.holds.get(vent) is some(hold) and hold.behind.size <= 1_000
+        expect board.holds.get(vent) is some(hold) and hold.waiting.size <= 1_000
       }
     }
   }
@@ -234,7 +234,7 @@ test "permits that all lose their barriers at once still have room to end, or to
   for number in 0..5 { _ = board.end("{number}") }
   board.isolate("5")
   for id in ["5", "6"] { _ = board.end(id) }
-  expect board.holds.get("D0")?.behind.size == 1_000
+  expect board.holds.get("D0")?.waiting.size == 1_000
 }
 
 test "the released valves are listed after their vents, whatever those are called" {

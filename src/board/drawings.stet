@@ -21,7 +21,7 @@ spec fn Board.suits_live_permits(self, piping: Piping) -> Bool {
   }
 }
 
-// An ended permit's vent may still be open, with only the valves that were left closed for it to
+// An ended permit's vent may still be open, with only the valves that wait for it to
 // keep pressure away, unless a live permit has taken over.
 spec fn Board.exposes(self, earlier: Piping, piping: Piping, vent: Vent) -> Bool {
   @holds.row(vent.tag)?.position == :open
@@ -81,11 +81,11 @@ fn Board.is_left_open(self, tag: Tag) -> Bool {
   @holds.read(tag, hold => hold.position) == :open and @permits.count_by(it => it.shields, tag) == 0
 }
 
-// Whether pressure has a path to the vent that crosses none of the valves left closed for it.
+// Whether pressure has a path to the vent that crosses none of the valves that wait for it.
 fn Board.reaches(self, network: Network, vent: Vent) -> Bool {
   claim result == not @shuts_in(network.valves, network.sources, vent)
 
-  closed = @holds.read(vent.tag, hold => hold.behind.keys()) else panic("an open vent is held")
+  closed = @holds.read(vent.tag, hold => hold.waiting.keys()) else panic("an open vent is held")
   proof shut_in_by(self, network, closed, vent)
   network.follow(closed, at_most: 1).reaches(vent.section)
 }

@@ -17,8 +17,8 @@ fn Board.leave_barriers(edit self, plan: Plan) {
 
   claim every tag: Tag {
     every opened: Tag {
-      @is_barrier_for(tag, opened)
-        == ((old self).is_barrier_for(tag, opened)
+      @waits_for(tag, opened)
+        == ((old self).waits_for(tag, opened)
           or (plan.close.has(tag) and plan.open.has(opened) and not @is_shielded(opened)))
     }
   }
@@ -40,8 +40,8 @@ fn Board.leave_barriers(edit self, plan: Plan) {
 
     invariant every other: Tag {
       every opened: Tag {
-        @is_barrier_for(other, opened)
-          == ((old self).is_barrier_for(other, opened)
+        @waits_for(other, opened)
+          == ((old self).waits_for(other, opened)
             or (plan.close.has(other)
               and plan.open[..done].has(opened)
               and not @is_shielded(opened)))
@@ -49,7 +49,7 @@ fn Board.leave_barriers(edit self, plan: Plan) {
     }
 
     if @permits.count_by(it => it.shields, tag) > 0 { continue }
-    is_held = @holds.update(tag, hold => hold.behind.extend(plan.close))
+    is_held = @holds.update(tag, hold => hold.waiting.extend(plan.close))
     if not is_held { panic("a permit's valves are held until it ends") }
   }
 
@@ -58,7 +58,7 @@ fn Board.leave_barriers(edit self, plan: Plan) {
   }
 }
 
-// The most valves in a hold's `behind`. Ending a permit saves up to 200 holds in one change, and
+// The most valves in a hold's `waiting`. Ending a permit saves up to 200 holds in one change, and
 // its reply goes through all that their valves wait for, so neither may grow without limit.
 const max_barriers = 1_000
 
@@ -69,7 +69,7 @@ fn Board.check_room_for_barriers(self, permit: Permit) {
   plan = permit.plan
   needed = if permit.has_barriers() { @barriers_alongside(plan).size } else { plan.close.size }
   crowded = plan.open.filter(tag => {
-    @holds.read(tag, hold => hold.behind.size + needed > max_barriers) == true
+    @holds.read(tag, hold => hold.waiting.size + needed > max_barriers) == true
   })
 
   if not crowded.is_empty() { fail Refusal.too_many_barriers(crowded) }

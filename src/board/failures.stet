@@ -77,7 +77,7 @@ pub fn Board.failed_valves(self, cursor: Str, limit: Int) -> store.Page<FailedVa
 }
 
 // For each failed valve, who has something taken to open behind it. The valve may be closed by a
-// permit that they're opening it for, or have been left closed for it by one that has ended.
+// permit that they're opening it for, or wait for it since another has ended.
 fn Board.openers_behind_failures(self) -> Map<Tag, Set<Text>> {
   var openers = Map<Tag, Set<Text>>(), by_permit = Map<Text, Set<Text>>()
   for (opened, taken) in @takes.all().to_list() {
@@ -87,9 +87,9 @@ fn Board.openers_behind_failures(self) -> Map<Tag, Set<Text>> {
     own = taken.move.permit else continue
     for id in [own] + @relying_on(opened) { by_permit.get_or_insert(id, Set()).add(taken.by.name) }
 
-    left_closed = @holds.read(opened, hold => @failed_among(hold.behind.keys()))
+    waiting = @holds.read(opened, hold => @failed_among(hold.waiting.keys()))
       else panic("a taken valve is held")
-    for tag in left_closed { openers.get_or_insert(tag, Set()).add(taken.by.name) }
+    for tag in waiting { openers.get_or_insert(tag, Set()).add(taken.by.name) }
   }
 
   for id, names in by_permit {

@@ -38,26 +38,25 @@ fn Board.is_relied_on(self, tag: Tag) -> Bool {
   @permits.count_by(it => it.relies_on, tag) > 0
 }
 
-fn Board.waits_for(self, tag: Tag) -> List<Tag> {
-  claim every opened: Tag { result.has(opened) == @is_barrier_for(tag, opened) }
+// The open valves that this one waits for.
+fn Board.awaited_by(self, tag: Tag) -> List<Tag> {
+  claim every opened: Tag { result.has(opened) == @waits_for(tag, opened) }
 
-  @holds.all_with_key(it => it.behind, tag).keys()
+  @holds.all_with_key(it => it.waiting, tag).keys()
 }
 
-// The valves that ended permits have left closed for any of these.
-fn Board.left_closed_for(self, tags: [Tag]) -> List<Tag> {
-  claim every tag: Tag { result.has(tag) == @is_barrier_for_any(tag, tags) }
+// The closed valves that wait for any of these.
+fn Board.waiting_for(self, tags: [Tag]) -> List<Tag> {
+  claim every tag: Tag { result.has(tag) == @waits_for_any(tag, tags) }
 
-  var barriers = Set<Tag>()
+  var waiting = Set<Tag>()
   for done, tag in tags {
-    invariant every other: Tag {
-      barriers.has(other) == @is_barrier_for_any(other, tags[..done])
-    }
+    invariant every other: Tag { waiting.has(other) == @waits_for_any(other, tags[..done]) }
 
-    if @holds.get(tag) is some(hold) { barriers.add_all(hold.behind) }
+    if @holds.get(tag) is some(hold) { waiting.add_all(hold.waiting) }
   }
 
-  barriers.keys()
+  waiting.keys()
 }
 
 // Whether a live permit relies on this valve, or on one that it waits for. A held valve is released
@@ -65,7 +64,7 @@ fn Board.left_closed_for(self, tags: [Tag]) -> List<Tag> {
 fn Board.is_needed(self, tag: Tag) -> Bool {
   claim result == not @is_unneeded(tag)
 
-  @is_relied_on(tag) or @waits_for(tag).any(opened => @is_relied_on(opened))
+  @is_relied_on(tag) or @awaited_by(tag).any(opened => @is_relied_on(opened))
 }
 
 pub fn Board.held_valve(self, tag: Tag) -> HeldValve? {
@@ -82,13 +81,13 @@ pub fn Board.held_valve(self, tag: Tag) -> HeldValve? {
   // It shows all that the valve waits for, or else 200 of them.
   claim if result is some(valve) {
     valve.waits_for.size == min(valve.waits_for_count, 200)
-      and (every opened in valve.waits_for { @is_barrier_for(tag, opened) })
+      and (every opened in valve.waits_for { @waits_for(tag, opened) })
       and (valve.waits_for_count > 200
-        or every opened: Tag { valve.waits_for.has(opened) == @is_barrier_for(tag, opened) })
+        or every opened: Tag { valve.waits_for.has(opened) == @waits_for(tag, opened) })
   }
 
   (held, normal) = try @holds.read(tag, hold => (hold.position, hold.normal))
-  awaited = @waits_for(tag)  // It may be long, and calling `is_needed` would read it again.
+  awaited = @awaited_by(tag)  // It may be long, and calling `is_needed` would read it again.
   HeldValve {
     tag,
     held,

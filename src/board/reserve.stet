@@ -7,7 +7,7 @@ const bytes_per_permit = 8_000
 const bytes_per_name = 400
 const bytes_per_setting = 2_400
 
-// A wait is one valve that's left closed for one vent. An end saves some, and its reply goes
+// A wait is one valve's waiting for one vent. An end saves some, and its reply goes
 // through them, as well as the held valves and the permits whose work it has inherited.
 const bytes_per_saved_wait = 200
 const bytes_per_shown_wait = 500

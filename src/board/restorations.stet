@@ -4,7 +4,7 @@ part of board
 // `safe_to_restore` is in the order to do it.
 pub data Restoration is Json { safe_to_restore: List<HeldValve>, still_held: List<HeldValve> }
 
-// An end can release valves that other permits left closed for its vents. Once those vents are
+// An end can release valves of other permits, which waited for its vents. Once those vents are
 // restored, nothing else ties such a valve to the permit. So this has the last permit to end that
 // needed the valve, and the valve's place on that permit's list.
 pub data Leftover { permit: Text, place: Size }
@@ -15,10 +15,9 @@ LeftoverIndexes is store.Indexes<Tag, Leftover> {
   fn add_keys(edit self, _tag: Tag, leftover: Leftover) { @permit.add(leftover.permit) }
 }
 
-// What can be restored of a permit's valves now, along with any vent that another crew has left
-// open behind them, and any valve that was left closed for them. Long after a permit has ended,
-// another may have held its valves the other way, so this goes by how they're held and not by the
-// plan.
+// What can be restored of a permit's valves now, along with whatever they wait for, and whatever
+// waits for them. Long after a permit has ended, another may have held its valves the other way, so
+// this goes by how they're held and not by the plan.
 pub fn Board.restoration(self, id: Str) -> Restoration? {
   claim (result is none) == (@permits.row(id) is none)
 
@@ -33,7 +32,7 @@ pub fn Board.restoration(self, id: Str) -> Restoration? {
   // No released valve is left out that's on the permit's list, or waits for one of its plan's.
   claim if result is some(list) and @permits.row(id) is some(permit) {
     every tag: Tag {
-      if @lists(id, tag) or (@has_released(tag) and @is_barrier_for_any(tag, permit.plan.tags())) {
+      if @lists(id, tag) or (@has_released(tag) and @waits_for_any(tag, permit.plan.tags())) {
         any valve in list.safe_to_restore { valve.tag == tag }
       }
     }
@@ -54,18 +53,17 @@ pub fn Board.restoration(self, id: Str) -> Restoration? {
   Restoration { safe_to_restore, still_held: valves.filter(valve => not valve.is_released) }
 }
 
-// The permit's own valves, and the released ones that other permits have left closed for them, now
-// or when this one ended.
+// The permit's own valves, and the released ones that wait for them, or did when it ended.
 fn Board.with_leftovers(self, id: Str, planned: [Tag]) -> List<Tag> {
   claim every tag: Tag {
     result.has(tag)
       == (planned.has(tag)
         or (@is_unneeded(tag)
-          and (@leftovers.row(tag)?.permit == id or @is_barrier_for_any(tag, planned))))
+          and (@leftovers.row(tag)?.permit == id or @waits_for_any(tag, planned))))
   }
 
-  barriers = Set.of(@leftovers_of(id) + @left_closed_for(planned))
-  planned + barriers.keys().filter(tag => not planned.has(tag) and not @is_needed(tag))
+  waiting = Set.of(@leftovers_of(id) + @waiting_for(planned))
+  planned + waiting.keys().filter(tag => not planned.has(tag) and not @is_needed(tag))
 }
 
 // These valves, and whatever those that are released wait for.
@@ -80,7 +78,7 @@ fn Board.with_awaited(self, listed: [Tag]) -> List<Tag> {
       tags.has(other) == (listed.has(other) or @is_awaited(other, listed[..done]))
     }
 
-    if not @is_needed(tag) { tags.extend(@waits_for(tag)) }
+    if not @is_needed(tag) { tags.extend(@awaited_by(tag)) }
   }
 
   tags.keys()
@@ -108,17 +106,17 @@ fn Board.held_among(self, tags: [Tag]) -> List<HeldValve> {
 fn Board.note_leftovers(edit self, id: Str, plan: Plan) {
   claim every tag: Tag {
     plan.close.has(tag)
-      or if @is_barrier_for_any(tag, plan.tags()) {
+      or if @waits_for_any(tag, plan.tags()) {
         @leftovers.row(tag)?.permit == id
       } else {
         @leftovers.row(tag) == (old @leftovers).row(tag)
       }
   }
 
-  barriers = @left_closed_for(plan.tags()).filter(tag => not plan.close.has(tag))
-  for place, tag in barriers {
+  waiting = @waiting_for(plan.tags()).filter(tag => not plan.close.has(tag))
+  for place, tag in waiting {
     invariant every other: Tag {
-      if barriers[..place].has(other) {
+      if waiting[..place].has(other) {
         @leftovers.row(other)?.permit == id
       } else {
         @leftovers.row(other) == (old @leftovers).row(other)
@@ -140,7 +138,7 @@ fn Board.leftovers_of(self, id: Str) -> List<Tag> {
 
 // Records that a valve is back in its normal position, which frees it for any plan.
 pub fn Board.restore(edit self, tag: Tag, position: Position, operator: Person) {
-  // A valve is restored just if no live permit relies on it, nothing is still open behind it, and
+  // A valve is restored just if no live permit relies on it, it waits for nothing, and
   // this operator has taken it for that.
   claim succeeds
     == ((old @holds).row(tag)?.normal == position

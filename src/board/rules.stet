@@ -22,24 +22,24 @@ spec fn Board.is_free(self, tag: Tag) -> Bool {
 }
 
 // The valve has to stay closed until `opened` is restored.
-spec fn Board.is_barrier_for(self, tag: Tag, opened: Tag) -> Bool {
-  @holds.row(opened) is some(hold) and hold.behind.has(tag)
+spec fn Board.waits_for(self, tag: Tag, opened: Tag) -> Bool {
+  @holds.row(opened) is some(hold) and hold.waiting.has(tag)
 }
 
-spec fn Board.is_barrier_for_any(self, tag: Tag, tags: [Tag]) -> Bool {
-  any opened in tags { @is_barrier_for(tag, opened) }
+spec fn Board.waits_for_any(self, tag: Tag, tags: [Tag]) -> Bool {
+  any opened in tags { @waits_for(tag, opened) }
 }
 
 // No live permit needs the valve, either for itself or to keep pressure from what it keeps open.
 spec fn Board.is_unneeded(self, tag: Tag) -> Bool {
   @is_free(tag) and every opened: Tag {
-    if @is_barrier_for(tag, opened) { @is_free(opened) }
+    if @waits_for(tag, opened) { @is_free(opened) }
   }
 }
 
 // Nothing that's still open needs it closed, so it can be restored at once.
 spec fn Board.is_restorable(self, tag: Tag) -> Bool {
-  @is_free(tag) and every opened: Tag { not @is_barrier_for(tag, opened) }
+  @is_free(tag) and every opened: Tag { not @waits_for(tag, opened) }
 }
 
 // An operator may be on the way to restore it.
@@ -62,11 +62,11 @@ spec fn Board.lists_releases(self, before: Board, id: Str) -> Bool {
   }
 }
 
-// Whatever is open behind each of these valves comes before it.
+// Each of these valves comes after all that it waits for.
 spec fn Board.is_safe_order(self, valves: [HeldValve]) -> Bool {
   every i in 0..valves.size {
     every opened: Tag {
-      if @is_barrier_for(valves[i].tag, opened) {
+      if @waits_for(valves[i].tag, opened) {
         any j in 0..i { valves[j].tag == opened }
       }
     }
@@ -173,7 +173,7 @@ spec fn Board.restores_to(self, tag: Tag, position: Position) -> Bool {
 spec fn Board.holds_barriers(self) -> Bool {
   every tag: Tag {
     every opened: Tag {
-      if @is_barrier_for(tag, opened) {
+      if @waits_for(tag, opened) {
         @holds.row(tag)?.position == :closed and @holds.row(opened)?.position == :open
       }
     }
@@ -251,7 +251,7 @@ spec fn Board.keeps_held_tags(self, before: Board) -> Bool {
 
 // The board counts on this valve's being closed, to keep pressure from something that may be open.
 spec fn Board.trusts(self, tag: Tag) -> Bool {
-  (any opened: Tag { @is_barrier_for(tag, opened) }) or any id: Text {
+  (any opened: Tag { @waits_for(tag, opened) }) or any id: Text {
     @permits.row(id) is some(permit)
       and permit.is_live()
       and permit.has_ever_had_barriers()
@@ -304,9 +304,9 @@ spec fn Board.keeps_lists(self, before: Board) -> Bool {
   }
 }
 
-// Every path from a pressure source to the vent crosses a valve that was left closed for it.
+// Every path from a pressure source to the vent crosses a valve that waits for it.
 spec fn Board.shuts_in(self, valves: [Valve], sources: [Source], vent: Vent) -> Bool {
-  @holds.row(vent.tag) is some(hold) and is_cut_off(valves, hold.behind, sources, vent.section)
+  @holds.row(vent.tag) is some(hold) and is_cut_off(valves, hold.waiting, sources, vent.section)
 }
 
 spec fn is_cut_off(valves: [Valve], closed: Set<Tag>, sources: [Source], section: Section) -> Bool {
@@ -332,10 +332,9 @@ spec fn Board.guards(self, id: Text, opened: Tag) -> Bool {
     and if permit.is_live() {
       permit.plan.is_sound(piping)
     } else {
-      (every tag in permit.plan.close { @is_barrier_for(tag, opened) })
-        and every vent in piping.vents {
-          vent.tag != opened or @shuts_in(piping.valves, piping.sources, vent)
-        }
+      (every tag in permit.plan.close { @waits_for(tag, opened) }) and every vent in piping.vents {
+        vent.tag != opened or @shuts_in(piping.valves, piping.sources, vent)
+      }
     }
 }
 

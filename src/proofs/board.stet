@@ -6,7 +6,7 @@ proof fn new_permit_keeps_releases(before: Board, after: Board, id: Text, permit
   require after.permits.differs_only_at(before.permits, id), after.permits.row(id) == permit
   require every tag: Tag {
     every opened: Tag {
-      after.is_barrier_for(tag, opened) == before.is_barrier_for(tag, opened)
+      after.waits_for(tag, opened) == before.waits_for(tag, opened)
     }
   }
 
@@ -15,9 +15,7 @@ proof fn new_permit_keeps_releases(before: Board, after: Board, id: Text, permit
   // What a released valve waits for is released too, so the new plan doesn't list that either.
   prove every tag: Tag {
     every opened: Tag {
-      if before.has_released(tag) and before.is_barrier_for(tag, opened) {
-        before.has_released(opened)
-      }
+      if before.has_released(tag) and before.waits_for(tag, opened) { before.has_released(opened) }
     }
   }
 }
@@ -41,7 +39,7 @@ spec fn Board.has_added_holds(
       @holds.row(tag) is some(hold)
         and hold.position == plan.position_of(tag)
         and hold.normal == normal_positions.get(tag)
-        and hold.behind.is_empty()
+        and hold.waiting.is_empty()
     } else {
       identical(@holds.row(tag), before.holds.row(tag))
     }
@@ -49,7 +47,7 @@ spec fn Board.has_added_holds(
 }
 
 spec fn Board.is_awaited(self, opened: Tag, tags: [Tag]) -> Bool {
-  any tag in tags { @is_unneeded(tag) and @is_barrier_for(tag, opened) }
+  any tag in tags { @is_unneeded(tag) and @waits_for(tag, opened) }
 }
 
 spec fn Board.lists_open_first(self, valves: [HeldValve]) -> Bool {
@@ -78,7 +76,7 @@ proof fn list_is_in_safe_order(board: Board, listed: [Tag], tags: [Tag], valves:
   // released and open, which puts it earlier.
   prove every i in 0..valves.size {
     every opened: Tag {
-      if board.is_barrier_for(valves[i].tag, opened) {
+      if board.waits_for(valves[i].tag, opened) {
         any j in 0..i { valves[j].tag == opened }
       }
     }
@@ -87,14 +85,14 @@ proof fn list_is_in_safe_order(board: Board, listed: [Tag], tags: [Tag], valves:
 
 proof fn shut_in_by(board: Board, network: Network, closed: [Tag], vent: Vent) {
   require board.holds.row(vent.tag) is not none
-  require every tag: Tag { closed.has(tag) == board.is_barrier_for(tag, vent.tag) }
+  require every tag: Tag { closed.has(tag) == board.waits_for(tag, vent.tag) }
 
   claim board.shuts_in(network.valves, network.sources, vent)
     == not falls_short(network.valves, closed, network.sources_within(1, 1), vent.section, 1)
 
   prove every walk: Walk {
     (crossed(walk.path, closed) >= 1)
-      == any valve in walk.path { board.is_barrier_for(valve.tag, vent.tag) }
+      == any valve in walk.path { board.waits_for(valve.tag, vent.tag) }
   }
 }
 
@@ -112,7 +110,7 @@ proof fn left_barriers_shut_in(before: Board, after: Board, plan: Plan, piping: 
   require after.holds_the_same_way(before)
   require every tag: Tag {
     every opened: Tag {
-      after.is_barrier_for(tag, opened) or not before.is_barrier_for(tag, opened)
+      after.waits_for(tag, opened) or not before.waits_for(tag, opened)
     }
   }
 
@@ -126,12 +124,12 @@ proof fn left_barriers_shut_in(before: Board, after: Board, plan: Plan, piping: 
     if plan.is_sound(piping)
         and plan.open.has(vent.tag)
         and after.holds.row(vent.tag) is not none
-        and every tag in plan.close { after.is_barrier_for(tag, vent.tag) } {
+        and every tag in plan.close { after.waits_for(tag, vent.tag) } {
       after.shuts_in(piping.valves, piping.sources, vent)
     }
   } by {
     if after.holds.row(vent.tag) is some(left) {
-      sound_plan_cuts_off(plan, piping, left.behind, vent)
+      sound_plan_cuts_off(plan, piping, left.waiting, vent)
     }
   }
 }
