@@ -1,6 +1,7 @@
 // The reply to a write on a permit, or to a take. The store keeps what a write returns, and gives
 // it to each retry for a day, by when the shift may be over and another crew may rely on the
 // valves. So a write returns only a receipt, and the board is read afresh for each reply.
+import error
 import json
 import server/http { Request, Response, SignedIn }
 import ./board { Move }
@@ -25,28 +26,40 @@ pub fn reply(request: Request, take outcome: Response) -> Response {
     PermitView { ..permit_view(state.board, id, permit, now), restoration }
   })
 
-  response = http.json_of(outcome.status, view)
-  if outcome.is_repeat { response.as_repeat() } else { response }
+  in_place_of(outcome, http.json_of(outcome.status, view))
 }
 
 pub fn for_take() -> Response { http.empty(204) }
 
-// Tells the caller to go ahead only if they still have the valve for the move that they asked for.
+// Makes the write that takes a valve, or its retry. The reply tells the caller to go ahead only if
+// they still have the valve for the move that they asked for.
 pub fn reply_to_take(
   request: Request,
   caller: SignedIn<Text>,
   tag: Tag,
   permit: Text?,
-  take outcome: Response,
+  write: fn() -> Response fails error.Error,
 ) -> Response {
+  outcome = write() catch e {
+    // A retry gets this after a change of role, and it could pass for leave to go ahead.
+    if e.cause is :already_done and own_move(request, caller, tag, permit) is none {
+      return refusals.response_to(:not_taken)
+    }
+
+    fail e
+  }
+
   if outcome.status >= 400 { return outcome }
   move = own_move(request, caller, tag, permit) else return refusals.response_to(:not_taken)
-  response = http.json_of(200, Instruction { tag, position: move.position })
-  if outcome.is_repeat { response.as_repeat() } else { response }
+  in_place_of(outcome, http.json_of(200, Instruction { tag, position: move.position }))
 }
 
 // The move that the caller has this valve for now, if it's the one that they asked for.
-pub fn own_move(request: Request, caller: SignedIn<Text>, tag: Tag, permit: Text?) -> Move? {
+fn own_move(request: Request, caller: SignedIn<Text>, tag: Tag, permit: Text?) -> Move? {
   taken = try database.read(request, state => state.board.take_of(tag))
   if taken.by.id == caller.id and taken.move.permit == permit { taken.move } else { none }
+}
+
+fn in_place_of(receipt: Response, take response: Response) -> Response {
+  if receipt.is_repeat { response.as_repeat() } else { response }
 }

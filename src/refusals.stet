@@ -41,9 +41,8 @@ pub fn response_to(refusal: board.Refusal) -> Response {
 
 // No held valve has changed, so `details` is empty.
 fn exposure(exposed: Exposed) -> Response {
-  body = json.object()
-    .put("error", "piping_in_use")
-    .put("message", "On this drawing, pressure gets past the valves of these permits and vents.")
+  message = "On this drawing, pressure gets past the valves of these permits and vents."
+  body = error_body("piping_in_use", message)
     .put("details", List<Text>())
     .put("permits", exposed.permits)
     .put("vents", exposed.vents)
@@ -52,10 +51,13 @@ fn exposure(exposed: Exposed) -> Response {
 }
 
 fn plain(status: u16, code: Str, message: Str) -> Response {
-  http.json(status, json.object().put("error", code).put("message", message).finish())
+  http.json(status, error_body(code, message).finish())
 }
 
 fn with_details<T: Json>(status: u16, code: Str, message: Str, details: T) -> Response {
-  body = json.object().put("error", code).put("message", message).put("details", details)
-  http.json(status, body.finish())
+  http.json(status, error_body(code, message).put("details", details).finish())
+}
+
+fn error_body(code: Str, message: Str) -> json.Writer {
+  json.object().put("error", code).put("message", message)
 }

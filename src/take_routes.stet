@@ -24,24 +24,21 @@ fn take_to_restore(caller: SignedIn<Text>, request: Request, tag: Tag) -> Respon
 }
 
 fn take_valve(caller: SignedIn<Text>, request: Request, tag: Tag, permit: Text?) -> Response {
-  outcome = writes.write(request, caller, :routine, (state, tx) => {
-    signature = access.signature(state, tx, :operate)
-    move = state.board.take_valve(tag, permit, signature.by) catch board.Refusal(refusal) {
-      return refusals.response_to(refusal)
-    }
+  receipts.reply_to_take(
+    request,
+    caller,
+    tag,
+    permit,
+    () => writes.write(request, caller, :routine, (state, tx) => {
+      signature = access.signature(state, tx, :operate)
+      move = state.board.take_valve(tag, permit, signature.by) catch board.Refusal(refusal) {
+        return refusals.response_to(refusal)
+      }
 
-    state.record(edit tx, :take_valve(tag, move), signature)
-    receipts.for_take()
-  }) catch e {
-    // A retry gets this after a change of role, and it could pass for leave to go ahead.
-    if e.cause is :already_done and receipts.own_move(request, caller, tag, permit) is none {
-      return refusals.response_to(:not_taken)
-    }
-
-    fail e
-  }
-
-  receipts.reply_to_take(request, caller, tag, permit, outcome)
+      state.record(edit tx, :take_valve(tag, move), signature)
+      receipts.for_take()
+    }),
+  )
 }
 
 fn give_back(caller: SignedIn<Text>, request: Request, tag: Tag) -> Response {
