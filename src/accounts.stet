@@ -6,6 +6,7 @@ import server/http { Anyone, NoLimit, Request, Response, SignedIn, Staff }
 import server/members
 import server/verbs { Verbs }
 import ./access
+import ./logbook { Entry }
 import ./permits { Person }
 import ./state { database, Role }
 import ./writes
@@ -48,9 +49,10 @@ fn set_role(admin: Staff<Text>, request: Request, name: Str, body: NewRole) -> R
       none => state.roles.remove(member.id)
     }
 
-    person = Person { id: member.id, name: member.name }
-    state.record(edit tx, :role(person, new_role), access.admin_signature(admin, tx))
     tx.withhold_stored_responses(member.id)
-    http.empty(204)
+    Entry {
+      event: :role(Person { id: member.id, name: member.name }, new_role),
+      signature: access.admin_signature(admin, tx),
+    }
   })
 }

@@ -4,8 +4,8 @@ import server/http { Request, Response, SignedIn }
 import server/verbs { Verbs }
 import ./access
 import ./board { FailedValve, Failure }
+import ./logbook { Entry }
 import ./piping { Tag }
-import ./refusals
 import ./state { database }
 import ./views { PageSize, Why }
 import ./writes
@@ -19,25 +19,16 @@ pub fn add_routes(edit router: http.Router<Text>) {
 fn report(caller: SignedIn<Text>, request: Request, tag: Tag, why: Why) -> Response {
   writes.write(request, caller, :urgent, (state, tx) => {
     signature = access.signature(state, tx, :report)
-    failure = Failure { reason: why.reason, reported: signature }
-    affected = state.board.report_failure(tag, failure) catch board.Refusal(refusal) {
-      return refusals.response_to(refusal)
-    }
-
-    state.record(edit tx, :report(tag, why.reason, affected), signature)
-    http.empty(204)
+    affected = state.board.report_failure(tag, Failure { reason: why.reason, reported: signature })
+    Entry { event: :report(tag, why.reason, affected), signature }
   })
 }
 
 fn clear(caller: SignedIn<Text>, request: Request, tag: Tag, why: Why) -> Response {
   writes.write(request, caller, :routine, (state, tx) => {
     signature = access.signature(state, tx, :clear)
-    affected = state.board.clear_failure(tag) catch board.Refusal(refusal) {
-      return refusals.response_to(refusal)
-    }
-
-    state.record(edit tx, :clear(tag, why.reason, affected), signature)
-    http.empty(204)
+    affected = state.board.clear_failure(tag)
+    Entry { event: :clear(tag, why.reason, affected), signature }
   })
 }
 

@@ -5,10 +5,10 @@ import server/http { Request, Response, SignedIn }
 import server/verbs { Verbs }
 import ./access
 import ./board { HeldValve, Restoration, Summary }
+import ./logbook { Entry }
 import ./permits { Permit, Title }
 import ./piping { Tag }
 import ./plans { Plan, Problem }
-import ./receipts
 import ./refusals
 import ./state { database }
 import ./views { PageSize, PermitView, permit_view }
@@ -44,18 +44,12 @@ fn check_plan(caller: SignedIn<Text>, request: Request, plan: Plan) -> Response 
 data Application is Json { title: Title, plan: Plan }
 
 fn submit(caller: SignedIn<Text>, request: Request, application: Application) -> Response {
-  outcome = writes.write(request, caller, :routine, (state, tx) => {
-    permit = Permit(application.title, application.plan, access.signature(state, tx, :plan))
+  writes.write_permit(request, caller, :routine, (state, tx) => {
+    signature = access.signature(state, tx, :plan)
     id = tx.new_id()
-    state.board.add_permit(id, permit) catch board.Refusal(refusal) {
-      return refusals.response_to(refusal)
-    }
-
-    state.record(edit tx, :submit(id), permit.planned)
-    receipts.for_permit(201, id)
+    state.board.add_permit(id, Permit(application.title, application.plan, signature))
+    Entry { event: :submit(id), signature }
   })
-
-  receipts.reply(request, outcome)
 }
 
 data Wanted is http.Query { only_live: Bool = false, from: Text = "", limit: PageSize = 100 }

@@ -3,9 +3,8 @@ import error
 import server/http { Request, Response, SignedIn, Staff }
 import server/verbs { Verbs }
 import ./access
-import ./board
+import ./logbook { Entry }
 import ./piping { Piping }
-import ./refusals
 import ./state { database }
 import ./writes
 
@@ -28,11 +27,7 @@ fn show(caller: SignedIn<Text>, request: Request) -> Piping {
 
 fn load(admin: Staff<Text>, request: Request, piping: Piping) -> Response {
   writes.write(request, admin, :routine, (state, tx) => {
-    state.board.replace_piping(piping) catch board.Refusal(refusal) {
-      return refusals.response_to(refusal)
-    }
-
-    state.record(edit tx, :piping, access.admin_signature(admin, tx))
-    http.empty(204)
+    state.board.replace_piping(piping)
+    Entry { event: :piping, signature: access.admin_signature(admin, tx) }
   })
 }

@@ -5,12 +5,23 @@ import error
 import json
 import server/http { Request, Response, SignedIn }
 import ./board { Move }
+import ./logbook { Event }
 import ./piping { Tag }
 import ./refusals
 import ./state { database }
 import ./views { Instruction, PermitView, permit_view }
 
-pub fn for_permit(status: u16, id: Str) -> Response {
+pub fn for_event(event: Event) -> Response {
+  match event {
+    :submit(id) => for_permit(201, id)
+    :step(id, _) => for_permit(200, id)
+    :transfer(transfer) => for_permit(200, transfer.from)
+    :take_valve(_, _) | :give_back(_, _) | :restore(_) => http.empty(204)
+    :report(_, _, _) | :clear(_, _, _) | :role(_, _) | :piping => http.empty(204)
+  }
+}
+
+fn for_permit(status: u16, id: Str) -> Response {
   http.json(status, json.object().put("id", id).finish())
 }
 
@@ -28,8 +39,6 @@ pub fn reply(request: Request, take outcome: Response) -> Response {
 
   in_place_of(outcome, http.json_of(outcome.status, view))
 }
-
-pub fn for_take() -> Response { http.empty(204) }
 
 // Makes the write that takes a valve, or its retry. The reply tells the caller to go ahead only if
 // they still have the valve for the move that they asked for.

@@ -5,7 +5,7 @@ import server/store
 import ./access { Signer }
 import ./board { Board, Move }
 import ./logbook { Entry, EntryIndexes, Event }
-import ./permits { Sighting, Signature }
+import ./permits { Sighting }
 import ./piping { Tag }
 
 // The library's own role for whoever manages accounts. It gives no part in the work on a permit.
@@ -22,9 +22,7 @@ pub type State {
 
 pub State is store.Tables
 
-pub fn State.record(edit self, edit tx: Tx, take event: Event, take signature: Signature) {
-  @log.insert(tx.new_id(), Entry { event, signature })
-}
+pub fn State.record(edit self, edit tx: Tx, take entry: Entry) { @log.insert(tx.new_id(), entry) }
 
 pub proof fn starts_valid() { claim State {}.board.is_valid() }
 

@@ -1,6 +1,6 @@
 // These tests break each rule in `State.rules` on purpose. The routes never do, so nothing else
 // would notice if a rule were weakened or removed.
-import ./permits { Permit, Sighting, Step }
+import ./permits { Permit, Sighting, Signature, Step }
 import ./samples { isolating_steps, person, platform, separator_b, signed }
 
 // Returns the name of the rule that refuses this edit, if any does.

@@ -1,15 +1,12 @@
 // The steps that people sign for on a permit. Each responds with the permit as it then is.
 import json { Json }
 import server/http { Request, Response, SignedIn }
-import server/saved_state { Tx }
 import server/verbs { Verbs }
 import ./access
-import ./board
-import ./permits { Reason, Sighting, Signature, Step, Transfer }
+import ./logbook { Entry }
+import ./permits { Reason, Sighting, Step, Transfer }
 import ./piping { Tag }
-import ./receipts
-import ./refusals
-import ./state { database, State }
+import ./state { database }
 import ./views { Seen, Why }
 import ./writes
 
@@ -35,13 +32,12 @@ fn verify(caller: SignedIn<Text>, request: Request, id: Str, tag: Tag, seen: See
 data Recipient is Json { crew_lead: Text }
 
 fn issue(caller: SignedIn<Text>, request: Request, id: Str, recipient: Recipient) -> Response {
-  outcome = writes.write(request, caller, :routine, (state, tx) => {
+  writes.write_permit(request, caller, :routine, (state, tx) => {
     signature = access.signature(state, tx, :issue)
-    crew_lead = access.crew_lead(state, tx, recipient.crew_lead)
-    sign_step(edit state, edit tx, id, :issue(crew_lead), signature)
+    step = Step.issue(access.crew_lead(state, tx, recipient.crew_lead))
+    state.board.sign_step(id, step, signature)
+    Entry { event: :step(id, step), signature }
   })
-
-  receipts.reply(request, outcome)
 }
 
 fn accept(caller: SignedIn<Text>, request: Request, id: Str) -> Response {
@@ -63,40 +59,18 @@ fn stop(caller: SignedIn<Text>, request: Request, id: Str, why: Why) -> Response
 data Destination is Json { to: Text, reason: Reason }
 
 fn transfer(caller: SignedIn<Text>, request: Request, id: Str, body: Destination) -> Response {
-  outcome = writes.write(request, caller, :urgent, (state, tx) => {
+  writes.write_permit(request, caller, :urgent, (state, tx) => {
     signature = access.signature(state, tx, :transfer)
     moved = Transfer { from: id, to: body.to, reason: body.reason }
-    state.board.transfer(moved, signature) catch board.Refusal(refusal) {
-      return refusals.response_to(refusal)
-    }
-
-    state.record(edit tx, :transfer(moved), signature)
-    receipts.for_permit(200, id)
+    state.board.transfer(moved, signature)
+    Entry { event: :transfer(moved), signature }
   })
-
-  receipts.reply(request, outcome)
 }
 
 fn sign(caller: SignedIn<Text>, request: Request, id: Str, step: Step) -> Response {
-  outcome = writes.write(request, caller, writes.urgency_of(step), (state, tx) => {
+  writes.write_permit(request, caller, writes.urgency_of(step), (state, tx) => {
     signature = access.signature(state, tx, access.action_for(step))
-    sign_step(edit state, edit tx, id, step, signature)
+    state.board.sign_step(id, step, signature)
+    Entry { event: :step(id, step), signature }
   })
-
-  receipts.reply(request, outcome)
-}
-
-fn sign_step(
-  edit state: State,
-  edit tx: Tx,
-  id: Str,
-  step: Step,
-  signature: Signature,
-) -> Response {
-  state.board.sign_step(id, step, signature) catch board.Refusal(refusal) {
-    return refusals.response_to(refusal)
-  }
-
-  state.record(edit tx, :step(id, step), signature)
-  receipts.for_permit(200, id)
 }

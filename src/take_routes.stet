@@ -2,10 +2,9 @@
 import server/http { Request, Response, SignedIn }
 import server/verbs { Verbs }
 import ./access
-import ./board
+import ./logbook { Entry }
 import ./piping { Tag }
 import ./receipts
-import ./refusals
 import ./state { database }
 import ./writes
 
@@ -24,32 +23,19 @@ fn take_to_restore(caller: SignedIn<Text>, request: Request, tag: Tag) -> Respon
 }
 
 fn take_valve(caller: SignedIn<Text>, request: Request, tag: Tag, permit: Text?) -> Response {
-  receipts.reply_to_take(
-    request,
-    caller,
-    tag,
-    permit,
-    () => writes.write(request, caller, :routine, (state, tx) => {
+  receipts.reply_to_take(request, caller, tag, permit, () => {
+    writes.write(request, caller, :routine, (state, tx) => {
       signature = access.signature(state, tx, :operate)
-      move = state.board.take_valve(tag, permit, signature.by) catch board.Refusal(refusal) {
-        return refusals.response_to(refusal)
-      }
-
-      state.record(edit tx, :take_valve(tag, move), signature)
-      receipts.for_take()
-    }),
-  )
+      move = state.board.take_valve(tag, permit, signature.by)
+      Entry { event: :take_valve(tag, move), signature }
+    })
+  })
 }
 
 fn give_back(caller: SignedIn<Text>, request: Request, tag: Tag) -> Response {
   writes.write(request, caller, :routine, (state, tx) => {
     signature = access.signature(state, tx, :give_back)
-    may_end_any = access.may_end_any_take(state, tx)
-    move = state.board.give_back(tag, signature.by, may_end_any) catch board.Refusal(refusal) {
-      return refusals.response_to(refusal)
-    }
-
-    state.record(edit tx, :give_back(tag, move), signature)
-    http.empty(204)
+    move = state.board.give_back(tag, signature.by, access.may_end_any_take(state, tx))
+    Entry { event: :give_back(tag, move), signature }
   })
 }

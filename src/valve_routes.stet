@@ -4,9 +4,9 @@ import server/http { Request, Response, SignedIn }
 import server/verbs { Verbs }
 import ./access
 import ./board { HeldValve }
+import ./logbook { Entry }
 import ./permits { Sighting }
 import ./piping { Tag }
-import ./refusals
 import ./state { database }
 import ./views { PageSize, Seen }
 import ./writes
@@ -30,11 +30,7 @@ fn list(caller: SignedIn<Text>, request: Request, wanted: Wanted) -> Valves {
 fn restore(caller: SignedIn<Text>, request: Request, tag: Tag, seen: Seen) -> Response {
   writes.write(request, caller, :routine, (state, tx) => {
     signature = access.signature(state, tx, :operate)
-    state.board.restore(tag, seen.position, signature.by) catch board.Refusal(refusal) {
-      return refusals.response_to(refusal)
-    }
-
-    state.record(edit tx, :restore(Sighting { tag, position: seen.position }), signature)
-    http.empty(204)
+    state.board.restore(tag, seen.position, signature.by)
+    Entry { event: :restore(Sighting { tag, position: seen.position }), signature }
   })
 }

@@ -1,11 +1,18 @@
-// Every route's write goes through here, so that routine ones leave memory for the urgent ones.
-// The store's own reserve is only for small changes. Once 70% of the limit is in use it refuses a
-// busy caller's idempotency keys, and from 75% it stops any request that needs much memory.
+// How a route changes the State: it's refused, or else logged and given a receipt. Only
+// server/members writes any other way, for a join, a login or a logout.
+//
+// Routine writes leave memory for the urgent ones. The store's own reserve is only for small
+// changes. Once 70% of the limit is in use it refuses a busy caller's idempotency keys, and from
+// 75% it stops any request that needs much memory.
 import error
 import runtime
 import server/http { Request, Response }
 import server/saved_state
+import ./board
+import ./logbook { Entry }
 import ./permits { Step }
+import ./receipts
+import ./refusals
 import ./state { database, State }
 
 // An urgent write has to go through even when memory is full.
@@ -20,26 +27,42 @@ pub table urgency_of(step: Step) -> Urgency {
 // lines and keys of stops and reports, which can be made again and again.
 const routine_percent = 60
 
+// A route's own part in a write, which returns its line for the log. It has to get the signature
+// itself, since the proof of `State.rules` only sees a test of the role that's made inside it.
+pub type Change = saved_state.Edit<State, Entry, board.Refusal>
+
 // As with the store's own limit, a request that's refused anyway or is a retry doesn't get 507.
 pub inline fn write(
   request: Request,
   by: any saved_state.Author,
   urgency: Urgency,
-  change: saved_state.Edit<State, Response>,
+  change: Change,
 ) -> Response {
   spare = spare_bytes()
   database.write(request, by, (state, tx) => {
-    response = change(edit state, edit tx)
-    match urgency {
-      :urgent => tx.allow_when_full()
-      :routine => if response.status < 400 { check_reserve(state, spare) }
+    if urgency is :urgent { tx.allow_when_full() }
+    entry = change(edit state, edit tx) catch board.Refusal(refusal) {
+      return refusals.response_to(refusal)
     }
 
-    response
+    receipt = receipts.for_event(entry.event)
+    state.record(edit tx, entry)
+    if urgency is :routine { check_reserve(state, spare) }
+    receipt
   })
 }
 
-// For a routine write that the library makes itself.
+// A write that responds with its permit as it then is.
+pub inline fn write_permit(
+  request: Request,
+  by: any saved_state.Author,
+  urgency: Urgency,
+  change: Change,
+) -> Response {
+  receipts.reply(request, write(request, by, urgency, change))
+}
+
+// For a join, which is routine. Logins and logouts have to go through, so they don't ask.
 pub fn check_room() { check_reserve(database.state(), spare_bytes()) }
 
 // It's none if there's no limit, as in a test.
