@@ -32,23 +32,15 @@ pub State is saved_state.Stored {
   keeps_members = true
 
   fn rules(before: State, after: State, edit tx: Tx) {
-    State { roles, board, log } = after  // A new table won't compile until it's listed here.
+    State { roles: _, board, log: _ } = after  // A new table won't compile until it's listed here.
+    signer = Signer { id: tx.user_id, role: before.roles.get(tx.user_id), now: tx.now }
 
-    by_admin = roles.all_changes(before.roles, (_, _, _) => tx.role >= admin_rank)
-    tx.guard_rule("only an admin changes a role", by_admin)
+    tx.guard_rule("only an admin changes a role", after.leaves_roles_to_admins(before, tx.role))
 
-    is_true_record = log.all_changes(before.log, (_, old_entry, entry) => {
-      old_entry is none and entry?.signature.by.id == tx.user_id
-    })
-
+    is_true_record = after.only_adds_to_log(before, signer)
     tx.guard_rule("the log is only added to, in the caller's name", is_true_record)
 
-    is_protected = board.all_permit_changes(before.board, (_, old_permit, new_permit) => {
-      earlier = old_permit else return true
-      new_permit is some(permit)
-        and permit.may_follow(earlier, tx.user_id, tx.now, board.failed_in(permit.plan))
-    })
-
+    is_protected = after.protects_permits(before, signer)
     kept_permits =
       tx.keeps_rule("a permit is kept, and only its lead ends begun work", is_protected)
     proved require kept_permits
@@ -57,22 +49,11 @@ pub State is saved_state.Stored {
     kept_work = tx.keeps_rule("transferred work goes to a live permit that covers it", is_covered)
     proved require kept_work
 
-    signer = Signer { id: tx.user_id, role: before.roles.get(tx.user_id), now: tx.now }
-    is_signed = board.all_permit_changes(before.board, (_, old_permit, new_permit) => {
-      signer.signs_changes(old_permit, new_permit else return true)
-    })
-
+    is_signed = after.signs_for_permits(before, signer)
     kept_signatures = tx.keeps_rule("people sign for themselves, in their own role", is_signed)
     proved require kept_signatures
 
-    // The board's own rules count a valve as restored once its hold has gone.
-    is_held = board.all_hold_changes(before.board, (tag, old_hold, new_hold) => {
-      earlier = old_hold else return true
-      if new_hold is some(hold) { return hold.position == earlier.position }
-      restored = Event.restore(Sighting { tag, position: earlier.normal })
-      after.logs(before, restored, signer, :operator)
-    })
-
+    is_held = after.holds_until_restored(before, signer)
     kept_holds = tx.keeps_rule("a valve is held until an operator signs for restoring it", is_held)
     proved require kept_holds
 
@@ -98,10 +79,22 @@ pub State is saved_state.Stored {
   }
 }
 
-// Whether the change adds this event to the log, signed by the caller in this role.
-fn State.logs(self, before: State, event: Event, signer: Signer, role: Role) -> Bool {
-  not @log.all_changes(before.log, (_, _, entry) => {
-    not (entry is some(line) and line.event == event and signer.signs(line.signature, role))
+fn State.leaves_roles_to_admins(self, before: State, rank: Int) -> Bool {
+  @roles.all_changes(before.roles, (_, _, _) => rank >= admin_rank)
+}
+
+fn State.only_adds_to_log(self, before: State, signer: Signer) -> Bool {
+  @log.all_changes(before.log, (_, old_entry, entry) => {
+    old_entry is none and entry?.signature.by.id == signer.id
+  })
+}
+
+// The proof for a step only goes through if this is `inline`.
+inline fn State.protects_permits(self, before: State, signer: Signer) -> Bool {
+  @board.all_permit_changes(before.board, (_, old_permit, new_permit) => {
+    earlier = old_permit else return true
+    new_permit is some(permit)
+      and permit.may_follow(earlier, signer.id, signer.now, @board.failed_in(permit.plan))
   })
 }
 
@@ -115,6 +108,21 @@ fn State.covers_transferred_work(self, before: State) -> Bool {
       and (successor.has_work_begun or not permit.has_work_begun)
       and permit.plan.work.all(section => successor.plan.work.has(section))
       and successor.plan.required_closed >= permit.plan.required_closed
+  })
+}
+
+fn State.signs_for_permits(self, before: State, signer: Signer) -> Bool {
+  @board.all_permit_changes(before.board, (_, old_permit, new_permit) => {
+    signer.signs_changes(old_permit, new_permit else return true)
+  })
+}
+
+// The board's own rules count a valve as restored once its hold has gone.
+fn State.holds_until_restored(self, before: State, signer: Signer) -> Bool {
+  @board.all_hold_changes(before.board, (tag, old_hold, new_hold) => {
+    earlier = old_hold else return true
+    if new_hold is some(hold) { return hold.position == earlier.position }
+    @logs(before, :restore(Sighting { tag, position: earlier.normal }), signer, :operator)
   })
 }
 
@@ -182,15 +190,25 @@ fn State.signs_for_takes(self, before: State, signer: Signer) -> Bool {
 fn State.signs_for_failures(self, before: State, signer: Signer) -> Bool {
   @board.all_failure_changes(before.board, (tag, _, new_failure) => match new_failure {
     some(failure) => signer.signs_in_any_role(failure.reported)
-    none => @logs_clear(before, tag, signer)
+    none => @logs_any(before, signer, :area_authority, event => {
+      event is :clear(cleared, _, _) and cleared == tag
+    })
   })
 }
 
-fn State.logs_clear(self, before: State, tag: Tag, signer: Signer) -> Bool {
+// Whether the change adds this event to the log, signed by the caller in this role.
+fn State.logs(self, before: State, event: Event, signer: Signer, role: Role) -> Bool {
+  @logs_any(before, signer, role, logged => logged == event)
+}
+
+inline fn State.logs_any(
+  self,
+  before: State,
+  signer: Signer,
+  role: Role,
+  is_wanted: fn(Event) -> Bool,
+) -> Bool {
   not @log.all_changes(before.log, (_, _, entry) => {
-    not (entry is some(line)
-      and line.event is :clear(cleared, _, _)
-      and cleared == tag
-      and signer.signs(line.signature, :area_authority))
+    not (entry is some(line) and is_wanted(line.event) and signer.signs(line.signature, role))
   })
 }

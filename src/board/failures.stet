@@ -29,6 +29,14 @@ pub fn Board.report_failure(edit self, tag: Tag, failure: Failure) -> List<Text>
   claim @needs_the_same_valves(old self)
   claim if (old self).is_valid() { @is_valid() and @may_follow(old self) }
 
+  // It only takes valves' signatures away, so it records no move.
+  claim every id: Text {
+    if @permits.row(id) is some(permit) {
+      (old @permits).row(id) is some(earlier)
+        and permit.settings.all((other, setting) => earlier.settings.get(other) == setting)
+    }
+  }
+
   if @drawings.read(piping_key, piping => piping.tags().has(tag)) != true {
     fail Refusal.no_such_valve
   }
