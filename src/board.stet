@@ -110,6 +110,12 @@ data HoldIndexes {
   waits: store.Index<Int>,
 }
 
+// A hold's key in `open_first`. The closed valves wait for the open ones, so they come after them.
+table rank_of(position: Position) -> Int {
+  :open   => 0
+  :closed => 1
+}
+
 HoldIndexes is store.Indexes<Tag, Hold> {
   fn add_keys(edit self, _tag: Tag, hold: Hold) {
     claim every tag: Tag {
@@ -118,7 +124,7 @@ HoldIndexes is store.Indexes<Tag, Hold> {
 
     for tag in hold.waiting { @waiting.add(tag) }
     @waits.add_amount(total_key, hold.waiting.size)
-    @open_first.add(if hold.position is :open { 0 } else { 1 })
+    @open_first.add(rank_of(hold.position))
   }
 }
 

@@ -18,7 +18,7 @@ const bytes_per_transfer = 3_000
 const total_key = 0
 
 pub fn Board.reserve(self) -> Int {
-  open = @holds.count_by(it => it.open_first, 0)
+  open = @holds.count_by(it => it.open_first, rank_of(:open))
   closed = @holds.size() - open
   new_waits = min(@permits.sum_by(it => it.waits_to_leave, total_key), open * closed)
   shown_waits = min(@holds.sum_by(it => it.waits, total_key) + new_waits, closed * max_shown_waits)
