@@ -1,8 +1,10 @@
 // An isolation plan, and whether it makes its work safe. A plan has to do that by itself: it gets
 // no credit for a valve that another permit holds, since that permit may end first.
+part proofs/plans
+
 import json { Json }
 import ./piping { Piping, Position, Section, Source, Tag, Valve, ValveCount, all_differ, repeats }
-import ./tracing { Network, Path, Trace, Walk, crossed, leads }
+import ./tracing { Network, Path, Trace, Walk, crossed, falls_short, leads }
 
 // `close` and `open` may each name valves and vents. `required_closed` can raise the number of
 // closed valves that each source requires, as for hot work, and can't lower it.
@@ -205,28 +207,6 @@ fn Plan.undrained(self, piping: Piping) -> List<Section> {
   valves = piping.valves.filter(valve => opened.has(valve.tag))
   network = Network(valves, outlets)
   trace = network.follow([])
-  prove valves == piping.valves.filter(valve => @open.has(valve.tag))
-  prove network.sources_within(1, 9) == outlets
-  prove every vent in piping.vents {
-    not @open.has(vent.tag) or outlets.has(Source { section: vent.section, required_closed: 1 })
-  }
-
-  prove every section: Section {
-    trace.reaches(section) == tracing.falls_short(valves, [], outlets, section, 1)
-  }
-
-  prove every vent in piping.vents {
-    every section: Section {
-      every walk: Walk {
-        if @open.has(vent.tag) and leads(valves, vent.section, walk.path, section) {
-          trace.reaches(section)
-        }
-      }
-    }
-  } by {
-    prove crossed(walk.path, []) == 0
-    prove outlets.has(Source { section: vent.section, required_closed: 1 })
-  }
-
+  proof drains_where_traced(self, piping, network)
   @work.filter(section => not trace.reaches(section))
 }
