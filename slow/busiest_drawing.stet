@@ -1,13 +1,13 @@
 // Loads the largest drawing under as many permits as may be live, each with a plan of its own, and
 // then with thousands of vents left open behind different valves.
-import exec
 import json
 import tasks
 import web
 import /test/support/client {
   Plan, Source, Valve, Vent, application, call, hire, isolate, longest_reason, section, signed_in,
-  start, timed, timed_conflict, valve, vent,
+  timed, timed_conflict, valve, vent,
 }
+import /test/support/process { start, stop_cleanly }
 
 const size = 10_000
 const tank = section(size - 1)
@@ -99,5 +99,5 @@ fn main() {
     timed("report meanwhile", setter, "POST", "/valves/{vent(200)}/report", longest_reason())
   })
 
-  if exec.stop(server, :term, 60s) is not :exited(0) { panic("the server didn't stop cleanly") }
+  stop_cleanly(server, 60s)
 }

@@ -2,11 +2,12 @@
 // more than the permits do.
 import /test/support/client { Plan, isolate }
 import /test/support/emergency
+import /test/support/memory { until_full }
 import /test/support/tanks { tank }
 
 fn main() {
   emergency.run("200M", crew => {
-    tanks.until_full(number => {
+    until_full(number => {
       plan = tank(number % 40)
       isolate(crew.ola, crew.vera, crew.submit(plan), Plan { ..plan, open: [] })
     })

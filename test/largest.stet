@@ -1,13 +1,13 @@
 // Runs the largest piping, the largest plan and the most permits through the built server, and
 // checks that what they hold outlasts a kill. It prints how long each kind of request takes.
 import error
-import exec
 import json
 import web
 import ./support/client {
   Plan, Source, Valve, Vent, application, call, hire, isolate, longest_reason, restore, section,
-  signed_in, start, timed, valve, vent,
+  signed_in, timed, valve, vent,
 }
+import ./support/process { restart, start, stop_cleanly }
 
 fn joint(number: Int, from: Int, to: Int) -> Valve {
   Valve { tag: valve(number), from: section(from), to: section(to) }
@@ -115,8 +115,7 @@ fn main() {
     _ = timed("report", lead, "POST", "/valves/{tag}/report", longest_reason())
   }
 
-  _ = exec.stop(server, :kill, 0s)
-  server = start()
+  restart(edit server)
   _ = timed("clear", authority, "POST", "/valves/{plan.open[0]}/clear", longest_reason())
   failures = timed("list the failures", lead, "GET", "/failures")
   if failures.at("failures").item(0).at("permits").items().count() != 999 {
@@ -128,5 +127,5 @@ fn main() {
   _ = timed("read the log", lead, "GET", "/log?limit=500")
   left = timed("read a restoration", lead, "GET", "/permits/{id}/restoration")
   if left.at("still_held").items().count() != 400 { panic("a hold was lost") }
-  if exec.stop(server, :term, 10s) is not :exited(0) { panic("the server didn't stop cleanly") }
+  stop_cleanly(server, 10s)
 }

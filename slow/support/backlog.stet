@@ -1,12 +1,12 @@
 // Piles up permits on the same valves, and makes the requests that have to go through them all.
-import exec
 import json
 import tasks
 import web
 import /test/support/client {
   Plan, Source, Valve, Vent, application, call, hire, isolate, longest_reason, section, signed_in,
-  start, timed, timed_conflict, valve, vent,
+  timed, timed_conflict, valve, vent,
 }
+import /test/support/process { start, stop_cleanly }
 
 const tank = section(0)
 
@@ -98,7 +98,7 @@ pub fn run_deep(count: Size) {
   _ = timed("give it back", crew.setter, "POST", "/valves/{vent(0)}/give-back")
   reload(piping(1, vents.size))
   _ = timed("list the needed valves", planner, "GET", "/valves?released=false&limit=500")
-  if exec.stop(server, :term, 60s) is not :exited(0) { panic("the server didn't stop cleanly") }
+  stop_cleanly(server, 60s)
 }
 
 // The vents come first, and each closed valve waits for all of them.
@@ -141,7 +141,7 @@ pub fn run_wide(count: Size) {
 
   reload(piping(count, 200 * groups))
   _ = timed("list the needed valves", planner, "GET", "/valves?released=false&limit=500")
-  if exec.stop(server, :term, 60s) is not :exited(0) { panic("the server didn't stop cleanly") }
+  stop_cleanly(server, 60s)
 }
 
 // As many permits as may be live have the same plan, each with its first `signed` valves verified.
@@ -158,5 +158,5 @@ pub fn run_report(signed: Size) {
     if setters.size != signed - 1 { panic("the wrong signatures were lost") }
   }
 
-  if exec.stop(server, :term, 60s) is not :exited(0) { panic("the server didn't stop cleanly") }
+  stop_cleanly(server, 60s)
 }

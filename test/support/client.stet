@@ -1,29 +1,7 @@
-// What the scripts share: starting the built server, and calling it.
-import exec
+// Calling the built server.
 import json
 import settings
 import web
-
-// Starts the server, and waits until it says that it's ready. `memory` is its STET_MEMORY.
-pub fn start(memory: Setting? = none) -> exec.Child {
-  program = settings.program("PROGRAM") else panic("PROGRAM isn't set")
-  var options = exec.Start {
-    output: :pipe,
-    settings: [
-      exec.EnvVar { name: "ADMIN_NAME", value: "root" },
-      exec.EnvVar { name: "ADMIN_PASSWORD", value: "root password" },
-    ],
-    overrides: exec.any_environment(),
-  }
-
-  if memory is some(value) {
-    options.settings.push(exec.EnvVar { name: "STET_MEMORY", value })
-  }
-
-  :started(server) = exec.start(program, options) else panic("the server didn't start")
-  if Exec.stream(server, :output)?.next() is none { panic("the server didn't start") }
-  server
-}
 
 pub fn signed_in(path: Url, name: Str) -> web.Client {
   url = settings.url("URL") else panic("URL isn't set")
@@ -32,6 +10,10 @@ pub fn signed_in(path: Url, name: Str) -> web.Client {
   token = call(client, "POST", path, login).at("token").text()
   client.auth = web.bearer_from_secret(token, url)
   client
+}
+
+pub fn with_key(client: web.Client, key: Str) -> web.Client {
+  web.Client { ..client, headers: [("idempotency-key", key)] }
 }
 
 // This fails unless the response is a success.

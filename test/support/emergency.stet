@@ -1,12 +1,13 @@
 // However memory was filled, every stop, report and end that's in order goes through.
 import error
-import exec
 import json
 import random
 import tasks
 import web
-import ./client { call, longest_reason, signed_in, start }
-import ./tanks { Crew, muster, plan_a, plan_b, restart, tank, with_key }
+import ./client { call, longest_reason, signed_in, with_key }
+import ./memory { use_keys }
+import ./process { restart, start, stop_cleanly }
+import ./tanks { Crew, muster, plan_a, plan_b, tank }
 
 data Write { client: web.Client, path: Url, body: Text = "" }
 
@@ -24,7 +25,7 @@ pub fn run(memory: Setting, fill: fn(Crew) fails error.Error | json.Error) {
   var server = start(memory), rng = random.new(1)
   (crew, reason) = (muster(40), longest_reason())
   begun = [plan_a, plan_b, plan_b].map(plan => crew.start_work(plan, crew.dag, "dag"))
-  crew.use_keys(600)
+  use_keys(crew, 600)
   fill(crew)
   Console.print("memory is full")
 
@@ -72,5 +73,5 @@ pub fn run(memory: Setting, fill: fn(Crew) fails error.Error | json.Error) {
   _ = call(signed_in("/login", "root"), "PUT", "/people/vera/role", `{"role":null}`)
   if live_permits(crew) != [begun[2]] { panic("a permit didn't end") }
   crew.expect_status(begun[2], "stopped")
-  if exec.stop(server, :term, 60s) is not :exited(0) { panic("the server didn't stop cleanly") }
+  stop_cleanly(server, 60s)
 }

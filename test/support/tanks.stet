@@ -1,12 +1,8 @@
-// The example platform with tanks added, on a server whose memory is to be filled.
-import error
-import exec
+// The example platform with tanks added, and plans for it.
 import json
-import tasks
 import web
 import ./client {
-  Plan, Source, Valve, Vent, application, call, hire, isolate, section, signed_in, start, valve,
-  vent,
+  Plan, Source, Valve, Vent, application, call, hire, isolate, section, signed_in, valve, vent,
 }
 
 const platform_json: Str = embed "../../examples/platform.json"
@@ -75,15 +71,6 @@ pub fn muster(tanks: Size) -> Crew {
   }
 }
 
-pub fn with_key(client: web.Client, key: Str) -> web.Client {
-  web.Client { ..client, headers: [("idempotency-key", key)] }
-}
-
-pub fn restart(edit server: exec.Child, memory: Setting) {
-  _ = exec.stop(server, :kill, 0s)
-  server = start(memory)
-}
-
 pub fn Crew.submit(self, plan: Plan) -> Text {
   call(@pia, "POST", "/permits", application(plan)).at("id").text()
 }
@@ -99,36 +86,5 @@ pub fn Crew.start_work(self, plan: Plan, lead: web.Client, name: Str) -> Text {
 pub fn Crew.expect_status(self, id: Str, status: Str) {
   if call(@pia, "GET", "/permits/{id}").at("status").text() != status {
     panic("a permit's status is wrong")
-  }
-}
-
-// Vera takes a valve for a new permit and gives it back, again and again, with a new key for each.
-pub fn Crew.use_keys(self, rounds: Int) {
-  id = @submit(plan_b)
-  for round in 0..rounds {
-    _ = call(with_key(@vera, "take-{id}-{round}"), "POST", "/permits/{id}/valves/V-201/take")
-    _ = call(with_key(@vera, "give-{id}-{round}"), "POST", "/valves/V-201/give-back")
-  }
-}
-
-// Repeats some writes until one gets 507.
-pub fn until_full(write: fn(Int) fails error.Error | json.Error) {
-  var round = 0
-  loop {
-    write(round) catch error.Error { code: "507", .. } { return }
-    round += 1
-  }
-}
-
-// Submits and cancels permits on this plan until a submit gets 507. It's four at a time for speed,
-// and then one at a time, since a write in progress takes memory too.
-pub fn Crew.fill_memory(self, plan: Plan) {
-  for at_once in [4, 1] {
-    tasks.each_index(at_once, _ => {
-      loop {
-        id = @submit(plan) catch error.Error { code: "507", .. } { return }
-        _ = call(@pia, "POST", "/permits/{id}/cancel")
-      }
-    })
   }
 }

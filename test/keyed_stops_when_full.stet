@@ -1,16 +1,17 @@
 // With memory full, an operator who has used 1,200 idempotency keys can still stop and report with
 // new ones, and retry.
-import exec
-import ./support/client { call, longest_reason, start }
-import ./support/tanks { muster, plan_a, plan_b, tank, with_key }
+import ./support/client { call, longest_reason, with_key }
+import ./support/memory { fill_memory, use_keys }
+import ./support/process { start, stop_cleanly }
+import ./support/tanks { muster, plan_a, plan_b, tank }
 
 fn main() {
   server = start("400M")
   crew = muster(2)
   (b, a) = (crew.start_work(plan_b, crew.dag, "dag"), crew.start_work(plan_a, crew.nora, "nora"))
-  crew.use_keys(600)
+  use_keys(crew, 600)
   _ = crew.submit(tank(1))
-  crew.fill_memory(tank(1))
+  fill_memory(crew, tank(1))
 
   reason = longest_reason()
   for round in 0..3 {
@@ -25,5 +26,5 @@ fn main() {
     panic("a retried stop was done again")
   }
 
-  if exec.stop(server, :term, 10s) is not :exited(0) { panic("the server didn't stop cleanly") }
+  stop_cleanly(server, 10s)
 }

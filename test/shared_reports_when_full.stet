@@ -1,21 +1,22 @@
 // With memory full, reports of a valve that 200 permits share go through, and so does a cancel.
-import exec
-import ./support/client { call, longest_reason, start, timed }
-import ./support/tanks { Crew, muster, restart, tank }
+import ./support/client { call, longest_reason, timed }
+import ./support/memory { fill_memory }
+import ./support/process { restart, start, stop_cleanly }
+import ./support/tanks { Crew, muster, tank }
 
-const memory: Setting = "400M"
+const limit: Setting = "400M"
 
 fn report(crew: Crew, tag: Str) {
   _ = timed("report", crew.vera, "POST", "/valves/{tag}/report", longest_reason())
 }
 
 fn main() {
-  var server = start(memory)
+  var server = start(limit)
   (crew, plan) = (muster(2), tank(0))
   working = crew.start_work(plan, crew.dag, "dag")
   waiting = List.filled_by(199, _ => crew.submit(plan))
   _ = crew.submit(tank(1))
-  crew.fill_memory(tank(1))
+  fill_memory(crew, tank(1))
 
   report(crew, plan.close[0])
   crew.expect_status(working, "stopped")
@@ -26,7 +27,7 @@ fn main() {
 
   _ = timed("cancel", crew.pia, "POST", "/permits/{waiting[0]}/cancel")
   for tag in plan.close[1..3] { report(crew, tag) }
-  restart(edit server, memory)
+  restart(edit server, limit)
   report(crew, plan.close[3])
-  if exec.stop(server, :term, 10s) is not :exited(0) { panic("the server didn't stop cleanly") }
+  stop_cleanly(server, 10s)
 }
