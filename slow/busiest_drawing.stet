@@ -3,10 +3,9 @@
 import json
 import tasks
 import web
-import /test/support/client {
-  Plan, Source, Valve, Vent, application, call, hire, isolate, longest_reason, section, signed_in,
-  timed, timed_conflict, valve, vent,
-}
+import /test/support/client { call, longest_reason, timed, timed_conflict }
+import /test/support/crew { muster }
+import /test/support/drawing { Plan, Source, Valve, Vent, section, valve, vent }
 import /test/support/process { start, stop_cleanly }
 
 const size = 10_000
@@ -55,10 +54,6 @@ fn plan_for(number: Int, group: Int) -> Plan {
   }
 }
 
-fn submit(planner: web.Client, plan: Plan) -> Text {
-  call(planner, "POST", "/permits", application(plan)).at("id").text()
-}
-
 // Returns the refusal of the drawing with a bypass.
 fn reload(admin: web.Client, when: Str, vents: Size) -> json.Doc {
   _ = timed("load the drawing {when}", admin, "PUT", "/piping", piping(vents))
@@ -67,12 +62,10 @@ fn reload(admin: web.Client, when: Str, vents: Size) -> json.Doc {
 
 fn main() {
   server = start()
-  admin = web.Client { ..signed_in("/login", "root"), timeout: 1m }
-  planner = hire(admin, "pia", "planner")
-  (setter, verifier) = (hire(admin, "ola", "operator"), hire(admin, "vera", "operator"))
+  crew = muster(piping(200))
+  admin = web.Client { ..copy crew.admin, timeout: 1m }
 
-  _ = timed("load the drawing with nothing held", admin, "PUT", "/piping", piping(200))
-  for number in 0..950 { _ = submit(planner, plan_for(number, 0)) }
+  for number in 0..950 { _ = crew.submit(plan_for(number, 0)) }
   if reload(admin, "under 950 permits", 200).at("permits").items().count() != 950 {
     panic("a permit was missed")
   }
@@ -80,12 +73,12 @@ fn main() {
   _ = call(admin, "PUT", "/piping", piping(10_000))
   for group in 1..50 {
     plan = plan_for(group, group)
-    id = submit(planner, plan)
-    isolate(setter, verifier, id, Plan { ..plan, open: [] })
-    _ = call(planner, "POST", "/permits/{id}/cancel")
+    id = crew.submit(plan)
+    crew.isolate(id, Plan { ..plan, open: [] })
+    _ = crew.cancel(id)
   }
 
-  for number in 950..1_000 { _ = submit(planner, plan_for(number, 0)) }
+  for number in 950..1_000 { _ = crew.submit(plan_for(number, 0)) }
   refused = reload(admin, "under 1,000 permits and 9,800 vents", 10_000)
   if refused.at("permits").items().count() != 1_000 { panic("a permit was missed") }
   if refused.at("vents").items().count() != 9_800 { panic("a vent was missed") }
@@ -96,7 +89,7 @@ fn main() {
     call(admin, "PUT", "/piping", drawing)
   } else {
     _ = tasks.sleep(1s)
-    timed("report meanwhile", setter, "POST", "/valves/{vent(200)}/report", longest_reason())
+    timed("report meanwhile", crew.setter, "POST", "/valves/{vent(200)}/report", longest_reason())
   })
 
   stop_cleanly(server, 60s)

@@ -1,6 +1,6 @@
 // Memory is filled by permits whose ends each leave 200 valves closed for 200 vents. That takes far
 // more than the permits do.
-import /test/support/client { Plan, isolate }
+import /test/support/drawing { Plan }
 import /test/support/emergency
 import /test/support/memory { until_full }
 import /test/support/tanks { tank }
@@ -9,7 +9,7 @@ fn main() {
   emergency.run("200M", crew => {
     until_full(number => {
       plan = tank(number % 40)
-      isolate(crew.ola, crew.vera, crew.submit(plan), Plan { ..plan, open: [] })
+      crew.isolate(crew.submit(plan), Plan { ..plan, open: [] })
     })
   })
 }

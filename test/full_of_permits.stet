@@ -1,5 +1,5 @@
 // Memory is filled by live permits that share their valves, so a report rewrites nearly all of it.
-import ./support/client { Plan }
+import ./support/drawing { Plan }
 import ./support/emergency
 import ./support/memory { until_full }
 import ./support/tanks { tank }

@@ -3,10 +3,9 @@
 import error
 import json
 import web
-import ./support/client {
-  Plan, Source, Valve, Vent, application, call, hire, isolate, longest_reason, restore, section,
-  signed_in, timed, valve, vent,
-}
+import ./support/client { call, longest_reason, timed }
+import ./support/crew { Crew, application, muster }
+import ./support/drawing { Plan, Source, Valve, Vent, section, valve, vent }
 import ./support/process { restart, start, stop_cleanly }
 
 fn joint(number: Int, from: Int, to: Int) -> Valve {
@@ -42,21 +41,19 @@ fn plan_for(size: Size) -> Plan {
 
 // Replaces a permit again and again, each time with the same vents behind mostly new valves, for as
 // long as the server lets them be isolated. Returns the last one's id.
-fn pile_up_barriers(planner: web.Client, setter: web.Client, verifier: web.Client) -> Text {
+fn pile_up_barriers(crew: Crew) -> Text {
   base = plan_for(10_000)
-  var id: Text = call(planner, "POST", "/permits", application(base)).at("id").text()
+  var id = crew.submit(base)
   for round in 0..30 {
     plan = Plan {
       ..copy base,
       close: base.close[..9] + List.filled_by(191, i => valve(191 * round + i)),
     }
 
-    next = call(planner, "POST", "/permits", application(plan)).at("id").text()
-    restore(setter, call(planner, "POST", "/permits/{id}/cancel"))
+    next = crew.submit(plan)
+    crew.restore_listed(crew.cancel(id))
     id = next
-    isolate(setter, verifier, id, Plan { ..plan, open: [] }) catch error.Error { code: "409", .. } {
-      break
-    }
+    crew.isolate(id, Plan { ..plan, open: [] }) catch error.Error { code: "409", .. } { break }
   }
 
   id
@@ -71,11 +68,9 @@ fn move_work(authority: web.Client, from: Str, to: Str) {
 
 fn main() {
   var server = start()
-  admin = signed_in("/login", "root")
-  (planner, lead) = (hire(admin, "pia", "planner"), hire(admin, "dag", "crew_lead"))
-  (setter, verifier) = (hire(admin, "ola", "operator"), hire(admin, "vera", "operator"))
+  crew = muster(piping(10_000, 9_801))
+  (planner, lead, authority) = (crew.planner, crew.day_lead, crew.authority)
 
-  _ = timed("load the piping", admin, "PUT", "/piping", piping(10_000, 9_801))
   _ = timed("read the piping", lead, "GET", "/piping")
   var plan = plan_for(10_000)
   leaky =
@@ -83,33 +78,30 @@ fn main() {
   if leaky.at("is_acceptable").bool() { panic("a leak was missed") }
 
   var id = timed("submit", planner, "POST", "/permits", application(plan)).at("id").text()
-  isolate(setter, verifier, id, plan)
-  restore(setter, timed("end", planner, "POST", "/permits/{id}/cancel"))
+  crew.isolate(id, plan)
+  crew.restore_listed(timed("end", planner, "POST", "/permits/{id}/cancel"))
 
-  id = pile_up_barriers(planner, setter, verifier)
-  restore(setter, timed("end the last of a chain", planner, "POST", "/permits/{id}/cancel"))
+  id = pile_up_barriers(crew)
+  crew.restore_listed(timed("end the last of a chain", planner, "POST", "/permits/{id}/cancel"))
 
   if call(lead, "GET", "/valves").at("valves").items().count() > 0 {
     panic("a valve wasn't restored")
   }
 
-  _ = call(admin, "PUT", "/piping", piping(410, 0))
+  _ = call(crew.admin, "PUT", "/piping", piping(410, 0))
   plan = plan_for(410)
-  for _ in 0..999 {
-    id = call(planner, "POST", "/permits", application(plan)).at("id").text()
-  }
+  for _ in 0..999 { id = crew.submit(plan) }
 
   newest = timed("submit the 1,000th", planner, "POST", "/permits", application(plan))
-  isolate(setter, verifier, id, plan)
+  crew.isolate(id, plan)
   last = timed("end one of 1,000", planner, "POST", "/permits/{id}/cancel")
   if last.at("restoration").at("safe_to_restore").items().count() > 0 {
     panic("a hold was released")
   }
 
-  authority = hire(admin, "astrid", "area_authority")
   from = newest.at("id").text()
-  to = call(planner, "POST", "/permits", application(plan)).at("id").text()
-  for permit in [from, to] { isolate(setter, verifier, permit, plan) }
+  to = crew.submit(plan)
+  for permit in [from, to] { crew.isolate(permit, plan) }
   move_work(authority, from, to)
   for tag in [plan.open[0], plan.close[0]] {
     _ = timed("report", lead, "POST", "/valves/{tag}/report", longest_reason())

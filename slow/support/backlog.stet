@@ -1,11 +1,9 @@
 // Piles up permits on the same valves, and makes the requests that have to go through them all.
 import json
 import tasks
-import web
-import /test/support/client {
-  Plan, Source, Valve, Vent, application, call, hire, isolate, longest_reason, section, signed_in,
-  timed, timed_conflict, valve, vent,
-}
+import /test/support/client { call, longest_reason, timed, timed_conflict }
+import /test/support/crew { Crew, application, muster }
+import /test/support/drawing { Plan, Source, Valve, Vent, section, valve, vent }
 import /test/support/process { start, stop_cleanly }
 
 const tank = section(0)
@@ -35,50 +33,35 @@ fn plan_for(bank: Int, group: Int) -> Plan {
   }
 }
 
-data Crew { planner: web.Client, setter: web.Client, verifier: web.Client }
-
-fn muster(drawing: Str) -> Crew {
-  admin = signed_in("/login", "root")
-  _ = call(admin, "PUT", "/piping", drawing)
-  Crew {
-    planner: hire(admin, "pia", "planner"),
-    setter: hire(admin, "o".repeat(64), "operator"),
-    verifier: hire(admin, "v".repeat(64), "operator"),
-  }
-}
+// The operators' names are as long as they may be, which makes each signature the largest.
+fn muster_on(drawing: Str) -> Crew { muster(drawing, "o".repeat(64), "v".repeat(64)) }
 
 data Permit { id: Text, plan: Plan }
 
-fn Crew.submit(self, take plan: Plan) -> Permit {
-  Permit { id: call(@planner, "POST", "/permits", application(plan)).at("id").text(), plan }
-}
+fn new_permit(crew: Crew, take plan: Plan) -> Permit { Permit { id: crew.submit(plan), plan } }
 
 // Sets and verifies the permits' first closed valves side by side, with each at a different valve.
-fn Crew.set_barriers(self, permits: [Permit], count: Size = 200) {
+fn set_barriers(crew: Crew, permits: [Permit], count: Size = 200) {
   for round in 0..count {
     _ = tasks.map_index(permits.size, i => {
       close: List<Text> = [permits[i].plan.close[(round + i) % count]]
-      isolate(@setter, @verifier, permits[i].id, Plan { work: [], close, open: [] })
+      crew.isolate(permits[i].id, Plan { work: [], close, open: [] })
     })
   }
 }
 
-fn Crew.cancel(self, permits: [Permit]) {
-  for permit in permits { _ = call(@planner, "POST", "/permits/{permit.id}/cancel") }
-}
-
-fn reload(drawing: Str) {
-  _ = timed("load the drawing again", signed_in("/login", "root"), "PUT", "/piping", drawing)
+fn reload(crew: Crew, drawing: Str) {
+  _ = timed("load the drawing again", crew.admin, "PUT", "/piping", drawing)
 }
 
 // Each permit closes the same 200 valves, and opens 200 vents of its own.
 pub fn run_deep(count: Size) {
   server = start()
   vents = List.filled_by(200 * count, i => vent(i))
-  crew = muster(piping(1, vents.size))
-  permits = List.filled_by(count, i => crew.submit(plan_for(0, i)))
-  crew.set_barriers(permits)
-  crew.cancel(permits[..count - 1])
+  crew = muster_on(piping(1, vents.size))
+  permits = List.filled_by(count, i => new_permit(crew, plan_for(0, i)))
+  set_barriers(crew, permits)
+  for permit in permits[..count - 1] { _ = crew.cancel(permit.id) }
 
   (planner, id, plan) = (crew.planner, permits[count - 1].id, permits[count - 1].plan)
   ended = timed("cancel the last", planner, "POST", "/permits/{id}/cancel")
@@ -96,7 +79,7 @@ pub fn run_deep(count: Size) {
   _ = timed_conflict("take a closed valve", crew.setter, "/valves/{valve(0)}/take")
   _ = timed("take a vent", crew.setter, "POST", "/valves/{vent(0)}/take")
   _ = timed("give it back", crew.setter, "POST", "/valves/{vent(0)}/give-back")
-  reload(piping(1, vents.size))
+  reload(crew, piping(1, vents.size))
   _ = timed("list the needed valves", planner, "GET", "/valves?released=false&limit=500")
   stop_cleanly(server, 60s)
 }
@@ -121,14 +104,15 @@ fn check_list(restoration: json.Node, vents: [Text], close: [Text]) {
 pub fn run_wide(count: Size) {
   server = start()
   groups = count.ceil_div(5)
-  crew = muster(piping(count, 200 * groups))
-  last = crew.submit(Plan { ..plan_for(0, 0), open: List.filled_by(groups, i => vent(200 * i)) })
+  crew = muster_on(piping(count, 200 * groups))
+  last =
+    new_permit(crew, Plan { ..plan_for(0, 0), open: List.filled_by(groups, i => vent(200 * i)) })
 
   // Those that share vents take turns, or one would take over from another and release its valves.
-  permits = List.filled_by(count, i => crew.submit(plan_for(i, i % groups)))
+  permits = List.filled_by(count, i => new_permit(crew, plan_for(i, i % groups)))
   for turn in permits.chunks(groups) {
-    crew.set_barriers(turn)
-    crew.cancel(turn)
+    set_barriers(crew, turn)
+    for permit in turn { _ = crew.cancel(permit.id) }
   }
 
   (planner, id) = (crew.planner, last.id)
@@ -139,7 +123,7 @@ pub fn run_wide(count: Size) {
     if listed != 200 * (count + groups) { panic("a valve was left out") }
   }
 
-  reload(piping(count, 200 * groups))
+  reload(crew, piping(count, 200 * groups))
   _ = timed("list the needed valves", planner, "GET", "/valves?released=false&limit=500")
   stop_cleanly(server, 60s)
 }
@@ -147,9 +131,9 @@ pub fn run_wide(count: Size) {
 // As many permits as may be live have the same plan, each with its first `signed` valves verified.
 pub fn run_report(signed: Size) {
   server = start()
-  crew = muster(piping(1, 19_800))
-  permits = List.filled_by(1_000, _ => crew.submit(plan_for(0, 0)))
-  for turn in permits.chunks(signed) { crew.set_barriers(turn, signed) }
+  crew = muster_on(piping(1, 19_800))
+  permits = List.filled_by(1_000, _ => new_permit(crew, plan_for(0, 0)))
+  for turn in permits.chunks(signed) { set_barriers(crew, turn, signed) }
 
   _ = timed("report", crew.verifier, "POST", "/valves/{valve(0)}/report", longest_reason())
   for permit in permits {

@@ -55,46 +55,4 @@ fn print_time(what: Str, began: MonotonicTime) {
   Console.print("{what}: {(Clock.monotonic() - began).ms()} ms")
 }
 
-pub fn hire(admin: web.Client, name: Str, role: Str) -> web.Client {
-  client = signed_in("/join", name)
-  _ = call(admin, "PUT", "/people/{name}/role", json.object().put("role", role).finish())
-  client
-}
-
-// Every name is as long as it may be.
-pub fn section(number: Int) -> Text { "s{number.zero_pad(63)}" }
-pub fn valve(number: Int) -> Text { "V{number.zero_pad(63)}" }
-pub fn vent(number: Int) -> Text { "D{number.zero_pad(63)}" }
-
-pub data Source is json.Json { section: Text, required_closed: Int }
-pub data Valve is json.Json { tag: Text, from: Text, to: Text, normal: Text = "open" }
-pub data Vent is json.Json { tag: Text, section: Text }
-
-pub data Plan is json.Json { work: List<Text>, close: List<Text>, open: List<Text> }
-
-pub fn application(plan: Plan) -> Text {
-  json.object().put("title", "t".repeat(500)).put("plan", plan).finish()
-}
-
 pub fn longest_reason() -> Text { json.object().put("reason", "r".repeat(500)).finish() }
-
-const closed = `{"position":"closed"}`
-const open = `{"position":"open"}`
-
-pub fn isolate(setter: web.Client, verifier: web.Client, id: Str, plan: Plan) {
-  for tag in plan.close + plan.open {
-    seen = if plan.close.has(tag) { closed } else { open }
-    _ = call(setter, "POST", "/permits/{id}/valves/{tag}/take")
-    _ = call(setter, "POST", "/permits/{id}/valves/{tag}/set", seen)
-    _ = call(verifier, "POST", "/permits/{id}/valves/{tag}/verify", seen)
-  }
-}
-
-pub fn restore(operator: web.Client, ended: json.Doc) {
-  for listed in ended.at("restoration").at("safe_to_restore").items() {
-    seen = json.object().put("position", listed.at("normal").text()).finish()
-    tag = listed.at("tag").text()
-    _ = call(operator, "POST", "/valves/{tag}/take")
-    _ = call(operator, "POST", "/valves/{tag}/restore", seen)
-  }
-}

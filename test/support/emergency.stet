@@ -5,16 +5,17 @@ import random
 import tasks
 import web
 import ./client { call, longest_reason, signed_in, with_key }
+import ./crew { Crew, muster }
 import ./memory { use_keys }
 import ./process { restart, start, stop_cleanly }
-import ./tanks { Crew, muster, plan_a, plan_b, tank }
+import ./tanks { plan_a, plan_b, tank, with_tanks }
 
 data Write { client: web.Client, path: Url, body: Text = "" }
 
 fn live_permits(crew: Crew) -> List<Text> {
   var ids = List<Text>(), from: Text = ""
   loop {
-    page = call(crew.pia, "GET", "/permits?only_live=true&from={from}")
+    page = call(crew.planner, "GET", "/permits?only_live=true&from={from}")
     ids.extend(page.at("permits").items().map(permit => permit.at("id").text()))
     from = page.at("next").as_text() else return ids
   }
@@ -23,8 +24,8 @@ fn live_permits(crew: Crew) -> List<Text> {
 // `fill` makes ordinary writes until one gets 507. It has 40 tanks to use, and begins no work.
 pub fn run(memory: Setting, fill: fn(Crew) fails error.Error | json.Error) {
   var server = start(memory), rng = random.new(1)
-  (crew, reason) = (muster(40), longest_reason())
-  begun = [plan_a, plan_b, plan_b].map(plan => crew.start_work(plan, crew.dag, "dag"))
+  (crew, reason) = (muster(with_tanks(40)), longest_reason())
+  begun = [plan_a, plan_b, plan_b].map(plan => crew.start_work(plan, crew.day_lead, "dag"))
   use_keys(crew, 600)
   fill(crew)
   Console.print("memory is full")
@@ -34,7 +35,7 @@ pub fn run(memory: Setting, fill: fn(Crew) fails error.Error | json.Error) {
     (client, path): (web.Client, Url) = if i == 0 {
       (signed_in("/login", "vera"), "/permits/{begun[1]}/stop")
     } else {
-      (copy crew.vera, "/valves/{tank(0).open[i]}/report")
+      (copy crew.verifier, "/valves/{tank(0).open[i]}/report")
     }
 
     call(with_key(client, "together-{i}"), "POST", path, reason)
@@ -42,20 +43,20 @@ pub fn run(memory: Setting, fill: fn(Crew) fails error.Error | json.Error) {
 
   destination = json.object().put("to", begun[2]).put("reason", "Long repair").finish()
   var writes: List<Write> = [
-    Write { client: copy crew.dag, path: "/permits/{begun[0]}/finish" },
-    Write { client: copy crew.astrid, path: "/permits/{begun[1]}/transfer", body: destination },
+    Write { client: copy crew.day_lead, path: "/permits/{begun[0]}/finish" },
+    Write { client: copy crew.authority, path: "/permits/{begun[1]}/transfer", body: destination },
   ]
 
   for id in live_permits(crew).filter(id => not begun.has(id)) {
-    writes.push(Write { client: copy crew.pia, path: "/permits/{id}/cancel" })
+    writes.push(Write { client: copy crew.planner, path: "/permits/{id}/cancel" })
   }
 
   // The first reports come while every permit is live, and the other writes in any order.
   reports = (tank(0).open[..10] + tank(0).close[..10]).map(tag => {
-    Write { client: copy crew.vera, path: "/valves/{tag}/report", body: reason }
+    Write { client: copy crew.verifier, path: "/valves/{tag}/report", body: reason }
   })
 
-  stop = Write { client: copy crew.vera, path: "/permits/{begun[2]}/stop", body: reason }
+  stop = Write { client: copy crew.verifier, path: "/permits/{begun[2]}/stop", body: reason }
   writes.extend(reports[4..] + List.filled(100, stop))
   rng.shuffle(edit writes)
   writes = reports[..4] + writes

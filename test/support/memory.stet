@@ -2,15 +2,21 @@
 import error
 import json
 import tasks
-import ./client { Plan, call, with_key }
-import ./tanks { Crew, plan_b }
+import ./client { call, with_key }
+import ./crew { Crew }
+import ./drawing { Plan }
+import ./tanks { plan_b }
 
 // Vera takes a valve for a new permit and gives it back, again and again, with a new key for each.
 pub fn use_keys(crew: Crew, rounds: Int) {
   id = crew.submit(plan_b)
   for round in 0..rounds {
-    _ = call(with_key(crew.vera, "take-{id}-{round}"), "POST", "/permits/{id}/valves/V-201/take")
-    _ = call(with_key(crew.vera, "give-{id}-{round}"), "POST", "/valves/V-201/give-back")
+    _ = call(
+      with_key(crew.verifier, "take-{id}-{round}"),
+      "POST",
+      "/permits/{id}/valves/V-201/take",
+    )
+    _ = call(with_key(crew.verifier, "give-{id}-{round}"), "POST", "/valves/V-201/give-back")
   }
 }
 
@@ -30,7 +36,7 @@ pub fn fill_memory(crew: Crew, plan: Plan) {
     tasks.each_index(at_once, _ => {
       loop {
         id = crew.submit(plan) catch error.Error { code: "507", .. } { return }
-        _ = call(crew.pia, "POST", "/permits/{id}/cancel")
+        _ = crew.cancel(id)
       }
     })
   }

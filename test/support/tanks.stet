@@ -1,9 +1,6 @@
 // The example platform with tanks added, and plans for it.
 import json
-import web
-import ./client {
-  Plan, Source, Valve, Vent, application, call, hire, isolate, section, signed_in, valve, vent,
-}
+import ./drawing { Plan, Source, Valve, Vent, section, valve, vent }
 
 const platform_json: Str = embed "../../examples/platform.json"
 
@@ -35,7 +32,7 @@ pub fn tank(number: Int) -> Plan {
   }
 }
 
-fn piping(tanks: Size) -> Text {
+pub fn with_tanks(tanks: Size) -> Text {
   var drawing = json.decode<Piping>(platform_json)
   drawing.sections.push("gas")
   drawing.sources.push(Source { section: "gas", required_closed: 1 })
@@ -47,44 +44,4 @@ fn piping(tanks: Size) -> Text {
   }
 
   json.encode(drawing)
-}
-
-pub data Crew {
-  pia: web.Client,
-  ola: web.Client,
-  vera: web.Client,
-  astrid: web.Client,
-  dag: web.Client,
-  nora: web.Client,
-}
-
-pub fn muster(tanks: Size) -> Crew {
-  admin = signed_in("/login", "root")
-  _ = call(admin, "PUT", "/piping", piping(tanks))
-  Crew {
-    pia: hire(admin, "pia", "planner"),
-    ola: hire(admin, "ola", "operator"),
-    vera: hire(admin, "vera", "operator"),
-    astrid: hire(admin, "astrid", "area_authority"),
-    dag: hire(admin, "dag", "crew_lead"),
-    nora: hire(admin, "nora", "crew_lead"),
-  }
-}
-
-pub fn Crew.submit(self, plan: Plan) -> Text {
-  call(@pia, "POST", "/permits", application(plan)).at("id").text()
-}
-
-pub fn Crew.start_work(self, plan: Plan, lead: web.Client, name: Str) -> Text {
-  id = @submit(plan)
-  isolate(@ola, @vera, id, plan)
-  _ = call(@astrid, "POST", "/permits/{id}/issue", json.object().put("crew_lead", name).finish())
-  _ = call(lead, "POST", "/permits/{id}/accept")
-  id
-}
-
-pub fn Crew.expect_status(self, id: Str, status: Str) {
-  if call(@pia, "GET", "/permits/{id}").at("status").text() != status {
-    panic("a permit's status is wrong")
-  }
 }
