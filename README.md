@@ -1,64 +1,93 @@
 # Offshore pipe isolation permits
 
-An HTTP service that checks valve isolation plans against a platform's piping, and refuses work
-permits that would undo another crew's protection.
+Before a crew opens a pipe on a platform, that section has to be cut off from pressure and drained.
+This HTTP service checks the plan for doing that against a drawing of the piping. It then follows the
+work permit to its end, and refuses anything that would undo another crew's protection.
 
-A planner lists the valves to close and the vents to open, and the service traces the piping for
-paths that remain. One operator takes and sets each valve, and another verifies it. The area authority
-issues the permit and a crew lead accepts it, and both do that again each shift. Finishing the work
-yields the valves that are safe to restore, in order. Anyone with a role can stop the work, or report a
-valve that has failed. NOTES.md has the rules.
+The rules about pressure, conflicts and signatures are proved for every route, provided that the drawing
+is true and no valve has failed. The JSON, signing in, crashes and memory are only tested. The last three
+sections say exactly which is which, and NOTES.md lists the rules.
 
-## Running it
+## Trying it
+
+Build the server and start it, with a name and a password for its admin.
 
     stet build
     ADMIN_NAME=root ADMIN_PASSWORD='a long password' tmp/main
 
-It listens on `HOST` (127.0.0.1) and `PORT` (8080), and keeps its data in the folder `DATA` (data).
-In another shell, this takes one permit from plan to restoration, on the made-up piping in
-examples/platform.json. It needs curl and Python, and a server with no data yet.
+It prints `ready 8080`. It listens on `HOST` (127.0.0.1) and `PORT` (8080), and keeps its data in the
+folder `DATA` (data).
+
+The made-up platform in examples/platform.json has two separators, which are joined by a crossover. This
+plan is for work on one of them. It closes two valves on each line that could bring pressure, and opens
+a vent to drain it.
+
+    {"work": ["separator_b"],
+     "close": ["V-201", "V-202", "V-203", "V-204", "V-301", "V-302"],
+     "open": ["D-202"]}
+
+In another shell, run the walkthrough, which takes that plan from its permit to putting the valves back.
+It needs curl and Python, and a server with no data yet.
 
     sh examples/walkthrough.sh
 
-A password can't be changed. If an account is stolen, the admin takes its role away, and its owner
-joins under a new name and is given the role there. What the thief signed still stands, so look for it
-in `GET /log`, and check those valves and permits on the platform. The area authority gives back any
-valve that the account had taken. Nothing takes an admin's rights away, so keep that account with the
-most care.
+It first checks the plan without V-301 and V-302, and is shown a path by which pressure gets in. It then
+prints the permit's status after each valve is verified, and after it's issued and accepted.
 
-## Memory
+    A plan that forgets the crossover:
+    {'kind': 'work_not_isolated', 'names': ['separator_b'], 'example': {'source': 'wells', 'valves': ['V-101', 'V-102', 'V-301', 'V-302'], 'closed': 0, 'required_closed': 2}}
+    V-201:closed: isolating
+    V-202:closed: isolating
+    V-203:closed: isolating
+    V-204:closed: isolating
+    V-301:closed: isolating
+    V-302:closed: isolating
+    D-202:open: isolated
+    issued
+    working
+    Asking to open a valve under the crew:
+    still_needed
+    Finished, so these are safe to restore:
+    D-202: closed
+    V-201: open
+    V-202: open
+    V-203: open
+    V-204: open
+    V-301: closed
+    V-302: closed
+    Still held: []
 
-Accounts, permits and the log are kept for good, in memory, with no quota. A planner who submits and
-cancels the largest plans without a pause adds about 5 MB a second. Memory is full once the data and a reserve take
-60% of the limit (`STET_MEMORY`, or else the machine's). Writes and new accounts then get 507 until you
-raise it. Stops, reports, finishes, cancels and transfers still go through, with or without an
-`idempotency-key`, and so do logins and changes of role.
+## A permit's life
 
-The reserve is what it would take to report the live permits' valves and to end them all, so it grows
-and shrinks with the board (src/board/reserve.stet). **Set the limit to at least 400 MB, and to twice the data
-and the reserve together.**
+1. A planner submits a plan, and the service traces the piping for paths that remain. If there are none,
+   and no other permit needs a valve the other way, the plan gets a permit and its valves are *held*.
+2. One operator takes and sets each valve, and another verifies it. The closed valves, or *barriers*,
+   come first.
+3. The area authority issues the permit and a crew lead accepts it. Both do that again each shift.
+4. The lead finishes the work. That *releases* the valves that no other permit needs, and the reply lists
+   them in an order that's safe. A barrier *waits for* the vents behind it, so those come first.
+5. An operator takes each released valve and *restores* it to its normal position, which ends its hold.
 
-| For | Data | Reserve |
-|-|-|-|
-| 1,000 live permits of a few valves each | 10 MB | 30 MB |
-| 1,000 of the largest plans, with nothing set | 90 MB | 250 MB |
-| The same, with every valve verified | 0.8 GB | 1.3 GB |
-| The largest restoration, which is a reply of 226 MB | 0.6 GB | 1.7 GB |
-| Each ended permit of the largest plan, and each valve that's left closed for a vent | 40 KB, and 150 bytes | |
+Anyone with a role can stop the work, or report a valve that has failed.
 
-Each stop and report is logged too, and a further tenth of the limit is kept for that. At 400 MB, it
-holds over 30,000 stops, or 1,000 more reports of a valve that 200 permits share. So raise the limit at
-the first 507, and don't lower it. **Raise it by half before upgrading a server that's nearly full,**
-since older builds kept no reserve.
+A permit's `status` goes from `isolating` to `isolated`, `issued` and `working`, is `suspended` when
+the shift changes, may be `stopped`, and ends as `finished`, `canceled` or `transferred`. Work is
+allowed only while it's `working`. A permit is *live* until it ends, so it holds its valves before it's
+issued, and while it's suspended or stopped. At most 1,000 are live at once.
 
-The largest report rewrites 1,000 permits while other writes wait about 3 s. The slowest restoration
-takes about 35 s.
+An operator takes a valve before going to move it. A take is refused whenever recording that move would
+be, and otherwise gets 409 `valve_taken` if anyone has the valve. A held valve's `taken_by` says who.
+A set or a restore needs the caller's own take for that very move, or it gets 409 `not_taken`. A take
+lasts until its move is recorded or it's given back, even if the permit ends, the shift changes, the
+operator loses their role or the server restarts. **Before giving back an operator's valve, the area
+authority must first make sure that the operator isn't on the way to it,** since nothing keeps their
+move safe after that.
 
 ## Routes
 
 Anyone can `POST /join` or `POST /login` with a `name` and a `password`, and gets a `token` to send
 as a bearer token until `POST /logout`. An account can do nothing until the admin gives it a role.
-The admin and everyone who has a role can read everything.
+The admin and everyone who has a role can read everything, and "any" below means them.
 
 | Route | Who | Body or query |
 |-|-|-|
@@ -80,6 +109,7 @@ The admin and everyone who has a role can read everything.
 | `POST /valves/:tag/take` | operator | It responds with the `tag`, and the `position` to restore |
 | `POST /valves/:tag/restore` | that operator | `position`, which has to be its normal one |
 | `POST /valves/:tag/give-back` | its taker, or area authority | It ends a take with no move recorded |
+| `GET /healthz` | anyone, with no token | It responds with 200 while the server is up |
 | `GET /piping`, `/permits/:id`, `/permits/:id/restoration` | any | |
 | `GET /permits` | any | `?only_live=true` |
 | `GET /valves` | any | The held valves, or with `?released=true` those to restore |
@@ -91,42 +121,13 @@ has the open valves first, which is a safe order to restore in. But a permit may
 pages, so heed each valve's `waits_for`. In every reply, that has only the first 200 in order of tag,
 and `waits_for_count` says how many the valve waits for in all.
 
-A permit's `status` goes from `isolating` to `isolated`, `issued` and `working`, is `suspended` when
-the shift changes, may be `stopped`, and ends as `finished`, `canceled` or `transferred`. Work is
-allowed only while it's `working`. A permit is *live* until it ends, so it holds its valves before it's
-issued, and while it's suspended or stopped. At most 1,000 are live at once.
 A refusal has an `error` and a `message`. An unsafe plan gets 422, with a leaking path in `details`,
 and a conflict gets 409, with the valves and the permits that hold them.
-
-An operator takes a valve before going to move it. A take is refused whenever recording that move would
-be, and otherwise gets 409 `valve_taken` if anyone has the valve. A held valve's `taken_by` says who.
-A set or a restore needs the caller's own take for that very move, or it gets 409 `not_taken`. A take
-lasts until its move is recorded or it's given back, even if the permit ends, the shift changes, the
-operator loses their role or the server restarts. **Before giving back an operator's valve, the area
-authority must first make sure that the operator isn't on the way to it,** since nothing keeps their
-move safe after that.
 
 To retry a write safely, send the same `idempotency-key` header. It isn't done again, and the reply
 shows the permit as it is now, with its `restoration` if it has ended. A retried take gets 409
 `not_taken` unless the caller still has the valve for that move. A key lasts a day, and after that the
 request is a new one.
-
-## Updating the drawing
-
-The admin can load a drawing while permits are live. It changes no permit, signature, take, failure or
-held valve, and the next plan is traced on it. It's refused, and changes nothing, for the first of these:
-
-- **It has flaws:** 422 `invalid_piping`.
-- **A held valve is missing or differs:** 409 `piping_in_use`, with those tags, sorted, in `details`. A
-  valve has to keep its two sections, in either order, and its `normal`, and a vent its section. One
-  that's released or taken is held until it's restored.
-- **It lets pressure past the held valves,** as a new bypass or source or a higher `required_closed` may:
-  409 `piping_in_use`, with `details` empty. `permits` has the live permits whose plans it would make
-  unsafe, and `vents` the vents that ended permits may have left open, and that it would expose. It can
-  be loaded once those have ended or been restored. **If the new drawing is the true one, they may be in
-  danger now,** and the refusal stops no work, so tell the area authority.
-
-With the largest drawing, 1,000 live permits and 9,800 vents left open, other writes wait 3 to 7 s for it.
 
 ## When a barrier fails
 
@@ -155,6 +156,23 @@ log, which each affected permit's log shows too.
   of those jobs are closed up before finishing it. A transferred permit has `transferred_to`, an id. Both
   last for good, and `GET /permits` has neither.
 
+## Updating the drawing
+
+The admin can load a drawing while permits are live. It changes no permit, signature, take, failure or
+held valve, and the next plan is traced on it. It's refused, and changes nothing, for the first of these:
+
+- **It has flaws:** 422 `invalid_piping`.
+- **A held valve is missing or differs:** 409 `piping_in_use`, with those tags, sorted, in `details`. A
+  valve has to keep its two sections, in either order, and its `normal`, and a vent its section. One
+  that's released or taken is held until it's restored.
+- **It lets pressure past the held valves,** as a new bypass or source or a higher `required_closed` may:
+  409 `piping_in_use`, with `details` empty. `permits` has the live permits whose plans it would make
+  unsafe, and `vents` the vents that ended permits may have left open, and that it would expose. It can
+  be loaded once those have ended or been restored. **If the new drawing is the true one, they may be in
+  danger now,** and the refusal stops no work, so tell the area authority.
+
+With the largest drawing, 1,000 live permits and 9,800 vents left open, other writes wait 3 to 7 s for it.
+
 ## Limits, and what to do by hand
 
 - **A drawing that shows a bypass is refused, and stops no work and no new permit.** Plans are still
@@ -172,6 +190,42 @@ log, which each affected permit's log shows too.
   has begun then can't be finished, and keeps its valves. Keep the crew off it, raise `STET_MEMORY`,
   restart the server, and then issue it.
 
+## If an account is stolen
+
+A password can't be changed. If an account is stolen, the admin takes its role away, and its owner
+joins under a new name and is given the role there. What the thief signed still stands, so look for it
+in `GET /log`, and check those valves and permits on the platform. The area authority gives back any
+valve that the account had taken. Nothing takes an admin's rights away, so keep that account with the
+most care.
+
+## Memory
+
+Accounts, permits and the log are kept for good, in memory, with no quota. A planner who submits and
+cancels the largest plans without a pause adds about 5 MB a second. Memory is full once the data and a
+reserve take 60% of the limit (`STET_MEMORY`, or else the machine's). Writes and new accounts then get 507
+until you raise it. Stops, reports, finishes, cancels and transfers still go through, with or without an
+`idempotency-key`, and so do logins and changes of role.
+
+The reserve is what it would take to report the live permits' valves and to end them all, so it grows
+and shrinks with the board (src/board/reserve.stet). **Set the limit to at least 400 MB, and to twice the data
+and the reserve together.**
+
+| For | Data | Reserve |
+|-|-|-|
+| 1,000 live permits of a few valves each | 10 MB | 30 MB |
+| 1,000 of the largest plans, with nothing set | 90 MB | 250 MB |
+| The same, with every valve verified | 0.8 GB | 1.3 GB |
+| The largest restoration, which is a reply of 226 MB | 0.6 GB | 1.7 GB |
+| Each ended permit of the largest plan, and each valve that's left closed for a vent | 40 KB, and 150 bytes | |
+
+Each stop and report is logged too, and a further tenth of the limit is kept for that. At 400 MB, it
+holds over 30,000 stops, or 1,000 more reports of a valve that 200 permits share. Past that, even a stop
+may be refused, so raise the limit at the first 507, and don't lower it. **Raise it by half before
+upgrading a server that's nearly full,** since older builds kept no reserve.
+
+The largest report rewrites 1,000 permits while other writes wait about 3 s. The slowest restoration
+takes about 35 s.
+
 ## What's proved
 
 All of it assumes that the store works as documented. **The promises about pressure also assume that no
@@ -180,7 +234,7 @@ nothing, even if it shows a real bypass.
 
 A *step* on a permit is a set, verify, issue, accept, stop, finish or cancel.
 
-### Of every change that any route can make
+### Every change that any route can make
 These are in `State.rules`, so they also cover a route that's added later.
 
 - The stored drawing has no flaws. No two valves or vents share a tag, and each section that it names
@@ -221,8 +275,8 @@ These are in `State.rules`, so they also cover a route that's added later.
   restored or taken to be opened. This assumes that operators move a valve only while they have it, to
   the position that they were given. They may be as late as they like (src/board/vent_safety.stet).
 
-### Of the functions that the routes call
-That a route passes them what was sent, and sends back what they return, is only tested.
+### The functions that the routes call
+Only tests check that a route passes these what was sent, and sends back what they return.
 
 - A drawing is accepted exactly when it has no flaws, has each held valve as it was, leaves every live
   permit's plan as safe as above, and lets no pressure past the valves that ended permits left closed
@@ -255,33 +309,34 @@ That a route passes them what was sent, and sends back what they return, is only
 
 ## What's only tested
 
-- That a step or a take which is in order is accepted, and that every valve can be restored in the end.
-  Simulated platforms check that on random drawings, plans and orders of work, with operators who are
-  slow to arrive and drawings that are revised under them, and look at the pipes themselves after each
-  move.
-- That `call_back` has every operator who's on the way to open a vent that the valve's leak would reach.
-  The simulated platforms check that against the pipes too.
-- That `inherited` is oldest first, and that a restoration keeps its order as valves are restored.
-- That the same drawing can always be loaded again.
-- That a stopped permit can be isolated again, that a transfer which is in order is accepted, and all
-  that `GET /failures` and `still_held` show.
-- That `waits_for_count` is right, that `waits_for` has the first in order of tag, and that lists pass on
-  each valve's `waits_for`, `taken_by` and `is_failed` unchanged.
-- That the name shown with a signature or a take is its account's. The proofs go by the account's id.
-- That `GET /valves` is in a safe order, that a retry's reply is fresh, and that no more than 1,000
-  valves are left closed for one vent.
-- That the path shown for a leak is real, and which error and names a refusal gives.
-- Which shift a moment belongs to, including when the clocks change. The proofs take that as given.
-- Signing in and out, who may read or load the piping, and that a permit is issued to someone who is
-  a crew lead.
-- The JSON that's read and sent, that the pages of a list leave nothing out, and that each signature
-  on a permit, each report and clear, each setting of a role and each drawing gets its line in the
-  log.
-- Races between requests, crashes and disk faults, and the largest inputs (test/). The scripts in slow/
-  have the largest backlogs of unrestored valves, a report of over 64 MiB, and the largest drawing loaded
-  under 1,000 permits. They take minutes, so `sh slow/run` runs them. The very largest report and the
-  slowest restoration were only tried by hand.
-- That stops, reports and ends go through once memory is full. Scripts in test/ and slow/ fill it in five
+Tests check the following, and no proof does. `stet prove --thorough` runs the proofs, and
+`stet test --thorough --scripts` runs the tests.
+
+- A step or a take which is in order is accepted, and every valve can be restored in the end. Simulated
+  platforms check that on random drawings, plans and orders of work, with operators who are slow to
+  arrive and drawings that are revised under them, and look at the pipes themselves after each move.
+- `call_back` has every operator who's on the way to open a vent that the valve's leak would reach. The
+  simulated platforms check that against the pipes too.
+- `inherited` is oldest first, and a restoration keeps its order as valves are restored.
+- The same drawing can always be loaded again.
+- A stopped permit can be isolated again, and a transfer which is in order is accepted. All that
+  `GET /failures` and `still_held` show is right.
+- `waits_for_count` is right, `waits_for` has the first in order of tag, and lists pass on each valve's
+  `waits_for`, `taken_by` and `is_failed` unchanged.
+- The name shown with a signature or a take is its account's. The proofs go by the account's id.
+- `GET /valves` is in a safe order, a retry's reply is fresh, and no more than 1,000 valves wait for one
+  vent.
+- The path shown for a leak is real, and a refusal gives the right error and names.
+- Each moment belongs to the right shift, even when the clocks change. The proofs take that as given.
+- Signing in and out works, only the right people read the board or load the piping, and a permit is
+  issued only to a crew lead.
+- The JSON is read and sent correctly, and the pages of a list leave nothing out. Each signature on a
+  permit, each report and clear, each setting of a role and each drawing gets its line in the log.
+- The service copes with races between requests, crashes, disk faults and the largest inputs (test/). The
+  scripts in slow/ have the largest backlogs of unrestored valves, a report of over 64 MiB, and the
+  largest drawing loaded under 1,000 permits. They take minutes, so `sh slow/run` runs them. The very
+  largest report and the slowest restoration were only tried by hand.
+- Stops, reports and ends go through once memory is full. Scripts in test/ and slow/ fill it in five
   ways. The reserve's figures are measured, and the largest restoration with memory full was tried by hand.
 
 ## What's checked as it runs
