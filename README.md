@@ -4,9 +4,10 @@ Before a crew opens a pipe on a platform, that section has to be cut off from pr
 This HTTP service checks the plan for doing that against a drawing of the piping. It then follows the
 work permit to its end, and refuses anything that would undo another crew's protection.
 
-The rules about pressure, conflicts and signatures are proved for every route, provided that the drawing
-is true and no valve has failed. The JSON, signing in, crashes and memory are only tested. The last three
-sections say exactly which is which, and NOTES.md lists the rules.
+The rules about pressure, conflicts and who signs a permit are proved for every route, provided that the
+drawing is true, no valve has failed and operators move valves only as they're told. The JSON, signing in,
+crashes and memory are only tested. The last three sections say exactly which is which, and NOTES.md
+lists the rules.
 
 ## Trying it
 
