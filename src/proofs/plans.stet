@@ -34,6 +34,5 @@ proof fn drains_where_traced(plan: Plan, piping: Piping, network: Network) {
     }
   } by {
     prove crossed(walk.path, []) == 0
-    prove network.sources.has(outlet_at(vent))
   }
 }
